@@ -1,0 +1,50 @@
+// Maps for tests.
+
+// Few junctions and few times, so that maps have ties, loops and parallel streets.
+pub type Place = Int where 0 <= it < 8
+
+pub table Pace | word: Str   | seconds: Int? {
+  instant      | "0"         | 0
+  quick        | "1"         | 1
+  steady       | "2"         | 2
+  slow         | "5"         | 5
+  slowest      | "999999999" | 999_999_999
+  closed       | "closed"    | none
+}
+
+// A street with no `back` is one-way.
+pub data Road { from: Place, to: Place, pace: Pace, back: Pace? }
+
+// Street i is named si, and junction n is named jn.
+pub fn map_text(roads: [Road]) -> Text {
+  var text = ""
+  for i, road in roads {
+    text.add(
+      if road.back is some(back) {
+        "s{i} j{road.from} <-> j{road.to} {road.pace.word} {back.word}\n"
+      } else {
+        "s{i} j{road.from} -> j{road.to} {road.pace.word}\n"
+      }
+    )
+  }
+
+  text
+}
+
+// Junction x,y has a street eX,Y to its east, and sX,Y to its south.
+pub fn grid_text(side: Int) -> Text {
+  var text = ""
+  for y in 0..side {
+    for x in 0..side {
+      if x + 1 < side {
+        text.add("e{x},{y} {x},{y} <-> {x + 1},{y} {10 + (x * 7 + y * 13) % 9}\n")
+      }
+
+      if y + 1 < side {
+        text.add("s{x},{y} {x},{y} <-> {x},{y + 1} {10 + (x * 5 + y * 3) % 11}\n")
+      }
+    }
+  }
+
+  text
+}
