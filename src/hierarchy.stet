@@ -1,0 +1,100 @@
+// Works out every shortcut of a map, in memory.
+//
+// Two junctions have a shortcut if some path joins them through junctions that rank below both,
+// whatever its times. So a change of time never adds or removes a shortcut.
+import ./ranking
+import ./road_map { RoadMap, Seconds, Street }
+import ./ways { Time, Way, blocked, chain, no_way }
+
+// A shortcut belongs to its lower junction. `up` leads from there to `upper`, and `down` back.
+pub data Shortcut { upper: u32, up: Way = no_way, down: Way = no_way }
+
+// Here a junction's number is its rank. Streets are in the order of their lower junctions, and
+// rows[rank] has a junction's shortcuts in the order of their upper junctions.
+pub data Hierarchy { junctions: List<Text>, streets: List<Street>, rows: List<List<Shortcut>> }
+
+pub fn build(take map: RoadMap) -> Hierarchy {
+  order = ranking.ranked_junctions(map)
+  var rank_of = List.filled(order.size, u32(0))
+  for rank, junction in order { rank_of[junction] = u32(rank) }
+
+  var streets = take map.streets
+  for edit street in streets {
+    (street.from, street.to) = (rank_of[street.from], rank_of[street.to])
+  }
+
+  streets.sort_by_int(street => min(street.from, street.to))
+  rows = shortcuts_for(order.size, streets)
+  Hierarchy { junctions: order.map(junction => map.junctions[junction]), streets, rows }
+}
+
+// Returns the rows for streets whose junctions are ranks.
+pub fn shortcuts_for(junction_count: Size, streets: [Street]) -> List<List<Shortcut>> {
+  var rows = blank_rows(junction_count, streets)
+  for number, street in streets {
+    if street.from == street.to { continue }
+    edit row = rows[min(street.from, street.to)]
+    upper = max(street.from, street.to)
+    at = row.partition_point(shortcut => shortcut.upper < upper)
+    row[at].consider_street(u32(number), street.from, street.times)
+  }
+
+  // A row is final once every row below it has offered its ways.
+  for rank in 0..junction_count {
+    row = replace(edit rows[rank], [])
+    for i, near in row {
+      offer_ways(u32(rank), near, row[i + 1..], edit rows[near.upper])
+    }
+
+    rows[rank] = row
+  }
+
+  rows
+}
+
+// A junction's upper neighbors all need shortcuts to each other. It's enough to hand them to the
+// lowest of them, which hands them on in its turn.
+fn blank_rows(junction_count: Size, streets: [Street]) -> List<List<Shortcut>> {
+  var uppers = List.filled(junction_count, List<u32>())
+  for street in streets {
+    if street.from == street.to { continue }
+    uppers[min(street.from, street.to)].push(max(street.from, street.to))
+  }
+
+  var rows = List<List<Shortcut>>()
+  for rank in 0..junction_count {
+    var list = replace(edit uppers[rank], [])
+    list.sort()
+    list.dedup()
+    if list.first() is some(parent) { uppers[parent].extend(list[1..]) }
+    rows.push(list.map(upper => Shortcut { upper }))
+  }
+
+  rows
+}
+
+// Offers the ways through junction `rank` to the shortcuts of its neighbor, `near.upper`.
+fn offer_ways(rank: u32, near: Shortcut, farther: [Shortcut], edit row: [Shortcut]) {
+  var at = 0
+  for far in farther {
+    while row[at].upper != far.upper { at += 1 }
+    row[at].consider_junction(rank, near, far)
+  }
+}
+
+fn time_of(seconds: Seconds?) -> Time { seconds else blocked }
+
+// Considers a street between this shortcut's two junctions, which starts at `from`.
+pub fn Shortcut.consider_street(edit self, number: u32, from: u32, times: road_map.Times) {
+  forward = Way { time: time_of(times.forward), via: :street(number) }
+  backward = Way { time: time_of(times.backward), via: :street(number) }
+  @up.consider(if from == @upper { backward } else { forward })
+  @down.consider(if from == @upper { forward } else { backward })
+}
+
+// Considers going through a lower junction. `near` joins that to this shortcut's lower end, and
+// `far` joins it to the upper end.
+pub fn Shortcut.consider_junction(edit self, rank: u32, near: Shortcut, far: Shortcut) {
+  @up.consider(Way { time: chain(near.down.time, far.up.time), via: :junction(rank) })
+  @down.consider(Way { time: chain(far.down.time, near.up.time), via: :junction(rank) })
+}
