@@ -1,0 +1,35 @@
+// The unit that's read, cached and logged. A page ends with a checksum of its number and contents.
+import crc
+
+pub const size = 4096
+pub const capacity = size - 4
+
+pub type Page = [u8; size]
+
+// A file that doesn't hold what was written to it.
+pub type Damage = page(Int) | unknown_format
+
+pub Damage is Shown {
+  fn text(self) -> LogLine {
+    match self {
+      :page(number) => "page {number} is damaged"
+      :unknown_format => "it isn't in this program's format"
+    }
+  }
+}
+
+pub fn blank() -> Page { [u8(0); size] }
+
+// With the number in it, a page that turns up in the wrong place counts as damaged.
+fn checksum(number: Size, page: Page) -> u32 {
+  crc.crc32c(crc.crc32c(0, u64(number).le_bytes()), page[..capacity])
+}
+
+pub fn seal(number: Size, edit page: Page) {
+  sum = checksum(number, page)
+  page.store_le32(capacity, sum)
+}
+
+pub fn is_intact(number: Size, page: Page) -> Bool {
+  page.load_le32(capacity) == checksum(number, page)
+}
