@@ -7,7 +7,10 @@ import ./road_map { RoadMap, Seconds, Street }
 import ./ways { Time, Way, blocked, chain, no_way }
 
 // A shortcut belongs to its lower junction. `up` leads from there to `upper`, and `down` back.
-pub data Shortcut { upper: u32, up: Way = no_way, down: Way = no_way }
+//
+// A junction's parent is the lowest one that it has a shortcut up to, and all the others are
+// ancestors of that. `upper_depth` is how many ancestors `upper` has.
+pub data Shortcut { upper: u32, upper_depth: u32 = 0, up: Way = no_way, down: Way = no_way }
 
 // Here a junction's number is its rank. Streets are in the order of their lower junctions, and
 // rows[rank] has a junction's shortcuts in the order of their upper junctions.
@@ -68,6 +71,12 @@ fn blank_rows(junction_count: Size, streets: [Street]) -> List<List<Shortcut>> {
     list.dedup()
     if list.first() is some(parent) { uppers[parent].extend(list[1..]) }
     rows.push(list.map(upper => Shortcut { upper }))
+  }
+
+  var depths = List.filled(junction_count, u32(0))
+  for rank, edit row in reverse rows {
+    for edit shortcut in row { shortcut.upper_depth = depths[shortcut.upper] }
+    if row.first() is some(to_parent) { depths[rank] = to_parent.upper_depth + 1 }
   }
 
   rows

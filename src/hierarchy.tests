@@ -45,3 +45,16 @@ test "ranking keeps each street between its own junctions" (roads: List<Road>) {
     expect built.junctions[street.to] == "j{road.to}"
   }
 }
+
+test "a junction's shortcuts lead to its ancestors, and give their depths" (roads: List<Road>) {
+  rows = build(road_map.parse(samples.map_text(roads))).rows
+  for rank, row in rows {
+    var ancestors = List<u32>(), at = rank
+    while rows[at].first() is some(to_parent) {
+      ancestors.insert(0, to_parent.upper)
+      at = to_parent.upper
+    }
+
+    for shortcut in row { expect ancestors[shortcut.upper_depth] == shortcut.upper }
+  }
+}
