@@ -76,6 +76,20 @@ pub fn Store.shortcut(edit self, number: Size) -> Shortcut {
   @record(:shortcuts, number, records.decode_shortcut)
 }
 
+// Returns the number of a shortcut that's known to exist.
+pub fn Store.shortcut_between(edit self, lower: u32, upper: u32) -> Size {
+  span = @junction(lower).shortcuts
+  var low = span.start, high = span.end
+  while low < high {
+    middle = (low + high) / 2
+    found = @shortcut(middle).upper
+    if found == upper { return middle }
+    if found < upper { low = middle + 1 } else { high = middle }
+  }
+
+  panic("a junction's upper neighbors all have shortcuts to each other")
+}
+
 pub inline fn Store.each_shortcut(edit self, span: Span, visit: fn(Shortcut)) {
   @each_record(:shortcuts, span, bytes => visit(records.decode_shortcut(bytes)))
 }
