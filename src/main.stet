@@ -7,17 +7,22 @@ import ./hierarchy
 import ./page { Damage }
 import ./pager
 import ./road_map { BadLine }
+import ./routing { Route }
 import ./store { Store }
 
 // Finds the quickest routes on a road map whose travel times keep changing.
 type Command =
-  | build(store: cli.File, map: cli.FileOrDash)  // make a new store from a map
-  | info(store: cli.File)                        // count what a store holds
+  | build(store: cli.File, map: cli.FileOrDash)   // make a new store from a map
+  | route(store: cli.File, from: Text, to: Text)  // print the quickest route
+  | info(store: cli.File)                         // count what a store holds
 
 Command is cli.Cli
 
+const exit_no_route = 1
 const exit_bad_request = 2
 const exit_file_trouble = 3
+
+data UnknownJunction { name: Text }
 
 fn read_all(file: cli.FileOrDash) -> List<u8> { io.reader_or_stdin(file.path()).read_all() }
 
@@ -38,10 +43,36 @@ fn info(folder: Path) -> Text {
   "{counts.join(", ")}\n"
 }
 
+fn find_route(edit roads: Store, from: Str, to: Str) -> Route? {
+  start = roads.find_junction(from) else fail UnknownJunction { name: from }
+  end = roads.find_junction(to) else fail UnknownJunction { name: to }
+  routing.quickest(edit roads, start, end)
+}
+
+// Returns none if there's no route.
+fn directions(folder: Path, from: Str, to: Str) -> Text? {
+  var roads = Store.of(pager.open_to_read(folder))
+  route = try find_route(edit roads, from, to)
+  var text = "{route.seconds} seconds\n"
+  for leg in route.legs {
+    (start, end) = (roads.junction_name(leg.from), roads.junction_name(leg.to))
+    text.add("{roads.street_name(leg.street)} {start} -> {end} {leg.seconds}\n")
+  }
+
+  text
+}
+
+fn print_route(folder: Path, from: Str, to: Str) -> u8 {
+  text = directions(folder, from, to)
+  io.write_stdout(text else "no route\n")
+  if text is none { exit_no_route } else { 0 }
+}
+
 // Each command has let go of the store before this prints, so a slow reader holds nobody up.
 fn run(command: Command) -> u8 {
   match command {
     :build(folder, map_file) => io.write_stdout(build(folder.path(), map_file))
+    :route(folder, from, to) => return print_route(folder.path(), from, to)
     :info(folder) => io.write_stdout(info(folder.path()))
   }
 
@@ -57,6 +88,7 @@ fn main() -> u8 {
   run(command) catch failure {
     match failure {
       BadLine(line) => report(exit_bad_request, "line {line.number}: {line.problem.message}")
+      UnknownJunction(unknown) => report(exit_bad_request, "no junction is named {unknown.name}")
       Damage(damage) => report(exit_file_trouble, "the store can't be used: {damage}")
       io.Error(error) => report(exit_file_trouble, "{error}")
     }

@@ -64,3 +64,47 @@ test "whatever fails, a store is built whole or not at all" with scenarios {
 test "of two builds at once, one wins" with scenarios {
   with_tool(() => check_concurrent("build db town", "build db lane", reads: ["info db"]))
 }
+
+test "a route lists its streets, and keeps to one-way ones" with scenarios {
+  with_town(() => {
+    expect run_command("route db depot castle") == printed("""
+      95 seconds
+      mill-lane depot -> market 40
+      high-street market -> bridge 25
+      castle-gate bridge -> castle 30
+
+      """)
+    expect run_command("route db bridge market")
+      == printed("90 seconds\ncastle-gate bridge -> castle 30\nhill-road castle -> market 60\n")
+    expect run_command("route db depot depot") == printed("0 seconds\n")
+  })
+}
+
+test "a junction that's cut off differs from one that's unknown" with scenarios {
+  with_town(() => {
+    expect run_command("route db depot island")
+      == CommandResult { exit_code: 1, stdout: "no route\n" }
+    expect run_command("route db depot moon") == refused(2, "no junction is named moon")
+    expect run_command("route db moon depot") == refused(2, "no junction is named moon")
+  })
+}
+
+test "a damaged page never changes a route" with scenarios {
+  with_town(() => {
+    right = run_command("route db depot castle")
+    intact = read_file_bytes("db/pages") else panic("it was just built")
+    for number in 0..9 {
+      var bytes = copy intact
+      bytes[number * 4096 + 8] ^= 1
+      write_file("db/pages", bytes)
+
+      // A route doesn't read the links down, or the index of streets.
+      expect run_command("route db depot castle")
+        == if number is 4 | 7 {
+          right
+        } else {
+          refused(3, "the store can't be used: page {number} is damaged")
+        }
+    }
+  })
+}

@@ -22,6 +22,10 @@ printf 'mill-lane depot <-> market 40\nhigh-street market -> bridge 25\n' > map
 expect_exit 0 "$PROGRAM" build db map
 expect_text out '3 junctions, 2 streets'
 
+expect_exit 0 "$PROGRAM" route db depot bridge
+expect_text out '65 seconds'
+expect_exit 1 "$PROGRAM" route db bridge depot
+
 expect_exit 3 "$PROGRAM" info missing
 expect_text err 'no such file or folder'
 
