@@ -1,11 +1,17 @@
 // The pages that are in memory. When there's no room, one that hasn't been used lately goes.
+// A page that differs from the file is held: it stays, and doesn't count against the room.
 import ./page { Page }
 
-type Slot { page: Box<Page>? = none, is_recent: Bool = false }
+type Slot { page: Box<Page>? = none, is_recent: Bool = false, is_held: Bool = false }
 
 // `slots` is indexed by page number, since a search finds a page for nearly every record it reads.
-// `queue` has the numbers of the pages that are here, from the oldest.
-pub type Cache { room: Int, slots: List<Slot>, queue: Deque<Size> = Deque() }
+// `queue` has the numbers of the pages that may go, from the oldest.
+pub type Cache {
+  room: Int,
+  slots: List<Slot>,
+  queue: Deque<Size> = Deque(),
+  pub readonly held: List<Size> = [],
+}
 
 pub fn Cache.new(page_count: Size, room: Int) -> Cache {
   require room > 0
@@ -26,9 +32,16 @@ pub fn Cache.add(edit self, number: Size, take page: Box<Page>) {
 
   while @queue.size >= @room and @queue.pop_front() is some(oldest) {
     edit slot = @slots[oldest]
+    if slot.is_held { continue }
     if replace(edit slot.is_recent, false) { @queue.push_back(oldest) } else { slot.page = none }
   }
 
   @slots[number].page = page
   @queue.push_back(number)
+}
+
+// Returns a page to change, and holds it from now on.
+pub fn Cache.hold(edit self, number: Size) -> edit Page {
+  if not replace(edit @slots[number].is_held, true) { @held.push(number) }
+  (@slots[number].page else panic("a page is added before it's used")).value
 }

@@ -19,3 +19,15 @@ test "a page that's in use outlasts one that isn't" {
   cache.add(2, page_for(2))
   expect cache.has(0) and not cache.has(1)
 }
+
+test "a changed page stays, however many others are read" (reads: List<Number>) {
+  var cache = Cache.new(7, room: 1)
+  cache.add(6, page_for(6))
+  cache.hold(6)[0] = 99
+  cache.hold(6)[1] = 98
+  for number in reads {
+    if not cache.has(number) { cache.add(number, page_for(number)) }
+  }
+
+  expect cache.get(6)[..3] == [99, 98, 6] and cache.held == [6]
+}

@@ -7,12 +7,13 @@ pub const capacity = size - 4
 pub type Page = [u8; size]
 
 // A file that doesn't hold what was written to it.
-pub type Damage = page(Int) | unknown_format | out_of_step
+pub type Damage = page(Int) | redo_log | unknown_format | out_of_step
 
 pub Damage is Shown {
   fn text(self) -> LogLine {
     match self {
       :page(number) => "page {number} is damaged"
+      :redo_log => "its redo log is damaged"
       :unknown_format => "it isn't in this program's format"
       :out_of_step => "its shortcuts don't agree with its streets"
     }

@@ -1,7 +1,12 @@
 // A folder that holds numbered pages, in the file `pages`. Page 0 is the pager's own.
+//
+// A commit writes its pages to the redo log, and only then to their places. If it's cut short, the
+// log stays, and whoever opens the folder next takes those pages from the log. The next commit
+// includes them, so there's no separate step of recovery, and a reader never has to write.
 import io
 import ./cache { Cache }
 import ./page { Damage, Page }
+import ./redo
 
 pub const first_free_page = 1
 
@@ -55,6 +60,10 @@ pub fn create<E>(folder: Path, fill: fn(edit Builder) fails E | io.Error) {
   _turn = take_writers_turn(folder)
   if io.exists(pages_path(folder)) { fail io.error(pages_path(folder), :exists) }
 
+  // A log here belongs to pages that have been deleted, and mustn't be laid over the new ones.
+  redo.retire(folder)
+  io.sync(folder)
+
   draft: Path = "{folder}/pages.new"
   io.remove(draft)
   var builder = Builder { file: io.create_new(draft, replacing: none) }
@@ -65,12 +74,40 @@ pub fn create<E>(folder: Path, fill: fn(edit Builder) fails E | io.Error) {
   io.rename(draft, pages_path(folder))
 }
 
-pub type Pager { file: io.File, root: Root, cache: Cache }
+// Readers share a lock on the pages, and a commit has it alone. Both first pass the folder's lock,
+// which a commit keeps while it waits, so that a stream of readers can't put it off forever.
+fn lock_pages(folder: Path, file: io.File, shared: Bool) {
+  _gate = io.lock("{folder}/", shared: shared)
+  file.lock(shared: shared)
+}
+
+// A view of the pages that no other commit changes. `turn` is none for a reader.
+pub type Pager { folder: Path, file: io.File, turn: io.File?, root: Root, cache: Cache }
 
 pub fn open_to_read(folder: Path) -> Pager {
   file = io.open(pages_path(folder))
-  root = Root.of(load(file, 0).value)
-  Pager { file, root, cache: Cache.new(root.page_count, cached_pages) }
+  lock_pages(folder, file, shared: true)
+  Pager.of(folder, file, none)
+}
+
+// Readers carry on until the commit.
+pub fn open_to_update(folder: Path) -> Pager {
+  _ = io.open(pages_path(folder))  // A folder that isn't a store shouldn't get a lock file.
+  turn = take_writers_turn(folder)
+  Pager.of(folder, io.open_to_write(pages_path(folder), create: false), turn)
+}
+
+fn Pager.of(take folder: Path, take file: io.File, take turn: io.File?) -> Pager {
+  logged = redo.read(folder)
+  root = Root.of(if logged.get(0) is some(bytes) { bytes.value } else { load(file, 0).value })
+  var pages = Cache.new(root.page_count, cached_pages)
+  for number, bytes in logged {
+    if number >= root.page_count { fail Damage.redo_log }
+    pages.add(number, bytes)
+    _ = pages.hold(number)
+  }
+
+  Pager { folder, file, turn, root, cache: pages }
 }
 
 fn load(file: io.File, number: Size) -> Box<Page> {
@@ -93,4 +130,55 @@ fn Pager.fetch(edit self, number: Size) {
 pub inline fn Pager.with_page<T: Owned>(edit self, number: Size, use: fn(Page) -> T) -> T {
   @fetch(number)
   use(@cache.get(number))
+}
+
+// The change is only in memory until the commit.
+pub fn Pager.write(edit self, number: Size, offset: Size, bytes: [u8]) {
+  require @turn is not none, number >= first_free_page, offset + bytes.size <= page.capacity
+
+  @fetch(number)
+  @cache.hold(number)[offset..offset + bytes.size].copy_from(bytes)
+}
+
+// `setback` is why the pages are only in the log, if they are. They're committed all the same.
+pub data Commit { pages: Size, setback: io.Error? }
+
+// If this fails, either all of the changes are there or none.
+pub fn Pager.commit(take self) -> Commit {
+  require @turn is not none
+
+  // No page is overwritten until the log is safely on disk, and the log stays until they all are.
+  claim before redo.publish(_) { redo.write_draft returned _ }
+  claim before io.File.write_at(_, _, _) { redo.publish returned _ }
+  claim before redo.retire(_) { Pager.write_in_place returned _ }
+
+  // Readers are locked out before anything that they read changes.
+  claim before redo.publish(_) { lock_pages(shared: false) returned _ }
+
+  // A commit that reports some pages has logged them.
+  claim if succeeds and result.pages > 0 { redo.publish returned _ }
+
+  numbers = @cache.held.sorted()
+  if numbers.is_empty() { return Commit { pages: 0, setback: none } }
+  for number in numbers { page.seal(number, edit @cache.hold(number)) }
+  redo.write_draft(@folder, numbers, (number, edit log) => log.extend(@cache.get(number)))
+
+  lock_pages(@folder, @file, shared: false)
+  redo.publish(@folder)
+  {
+    @write_in_place(numbers)
+    redo.retire(@folder)
+  } catch error {
+    return Commit { pages: numbers.size, setback: error }
+  }
+
+  Commit { pages: numbers.size, setback: none }
+}
+
+fn Pager.write_in_place(self, numbers: [Size]) {
+  claim if succeeds { io.File.sync returned _ }
+  claim before io.File.write_at(_, _, _) { not io.File.sync called }
+
+  for number in numbers { @file.write_at(number * page.size, @cache.get(number)) }
+  @file.sync()
 }

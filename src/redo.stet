@@ -1,0 +1,58 @@
+// The redo log: the new contents of every page that a commit changes. It's a count, and then each
+// page after its number.
+//
+// The log is synced as a draft and then renamed, so one that has its name is whole and committed.
+// That also means that a log which fails a check is damaged, and not just unfinished.
+import io
+import ./page { Damage, Page }
+
+const entry_size = 8 + page.size
+
+fn log_path(folder: Path) -> Path { "{folder}/redo" }
+
+fn draft_path(folder: Path) -> Path { "{folder}/redo.new" }
+
+// The pages have to be sealed.
+pub fn write_draft(folder: Path, numbers: [Size], add_page: fn(Size, edit List<u8>)) {
+  claim if succeeds { io.File.sync returned _ }
+  claim before io.File.add(_, _) { not io.File.sync called }
+
+  io.remove(draft_path(folder), durable: false)
+  draft = io.create_new(draft_path(folder), replacing: none)
+  var unwritten = List<u8>()
+  unwritten.put_le64(u64(numbers.size))
+  for number in numbers {
+    unwritten.put_le64(u64(number))
+    add_page(number, edit unwritten)
+    if unwritten.size >= 1 << 20 { draft.add(replace(edit unwritten, [])) }
+  }
+
+  draft.add(unwritten)
+  draft.sync()
+}
+
+// This is the moment of commit. The draft replaces any earlier log.
+pub fn publish(folder: Path) { io.rename(draft_path(folder), log_path(folder)) }
+
+// Call this once the log's pages are synced in their places. If a power cut brings the log back, it
+// only repeats what's there, so this needs no sync.
+pub fn retire(folder: Path) { io.remove(log_path(folder), durable: false) }
+
+// Returns the pages by their numbers. There are none if there's no log.
+pub fn read(folder: Path) -> Map<Size, Box<Page>> {
+  var pages = Map<Size, Box<Page>>()
+  log = io.open(log_path(folder)) catch io.Error { reason: :missing, .. } { return pages }
+  count = (log.read_exact(0, 8) else fail Damage.redo_log).load_le64(0)
+  if count == 0 or i128(count) * entry_size + 8 != log.size() { fail Damage.redo_log }
+
+  for i in 0..Int(count) {
+    entry = log.read_exact(8 + i * entry_size, entry_size) else fail Damage.redo_log
+    number = Size.of(entry.load_le64(0)) else fail Damage.redo_log
+    var bytes = Box.of(page.blank())
+    bytes.value.copy_from(entry[8..])
+    if pages.has(number) or not page.is_intact(number, bytes.value) { fail Damage.redo_log }
+    pages[number] = bytes
+  }
+
+  pages
+}
