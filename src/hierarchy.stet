@@ -39,7 +39,7 @@ pub fn shortcuts_for(junction_count: Size, streets: [Street]) -> List<List<Short
     edit row = rows[min(street.from, street.to)]
     upper = max(street.from, street.to)
     at = row.partition_point(shortcut => shortcut.upper < upper)
-    row[at].consider_street(u32(number), street.from, street.times)
+    row[at].consider(ways_along(u32(number), street.from < street.to, street.times))
   }
 
   // A row is final once every row below it has offered its ways.
@@ -87,23 +87,28 @@ fn offer_ways(rank: u32, near: Shortcut, farther: [Shortcut], edit row: [Shortcu
   var at = 0
   for far in farther {
     while row[at].upper != far.upper { at += 1 }
-    row[at].consider_junction(rank, near, far)
+    row[at].consider(ways_through(rank, near, far))
   }
 }
 
 fn time_of(seconds: Seconds?) -> Time { seconds else blocked }
 
-// Considers a street between this shortcut's two junctions, which starts at `from`.
-pub fn Shortcut.consider_street(edit self, number: u32, from: u32, times: road_map.Times) {
+// The ways up and down a street. It `climbs` if it's listed from its lower junction to its upper.
+pub fn ways_along(number: u32, climbs: Bool, times: road_map.Times) -> (Way, Way) {
   forward = Way { time: time_of(times.forward), via: :street(number) }
   backward = Way { time: time_of(times.backward), via: :street(number) }
-  @up.consider(if from == @upper { backward } else { forward })
-  @down.consider(if from == @upper { forward } else { backward })
+  if climbs { (forward, backward) } else { (backward, forward) }
 }
 
-// Considers going through a lower junction. `near` joins that to this shortcut's lower end, and
-// `far` joins it to the upper end.
-pub fn Shortcut.consider_junction(edit self, rank: u32, near: Shortcut, far: Shortcut) {
-  @up.consider(Way { time: chain(near.down.time, far.up.time), via: :junction(rank) })
-  @down.consider(Way { time: chain(far.down.time, near.up.time), via: :junction(rank) })
+// The ways up from `near.upper` to `far.upper` and back down, through the junction that has both of
+// these shortcuts.
+pub inline fn ways_through(rank: u32, near: Shortcut, far: Shortcut) -> (Way, Way) {
+  up = Way { time: chain(near.down.time, far.up.time), via: :junction(rank) }
+  down = Way { time: chain(far.down.time, near.up.time), via: :junction(rank) }
+  (up, down)
+}
+
+pub inline fn Shortcut.consider(edit self, offer: (Way, Way)) {
+  @up.consider(offer.0)
+  @down.consider(offer.1)
 }

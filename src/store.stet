@@ -1,8 +1,9 @@
 // A store's junctions, shortcuts and streets, read from its pages as they're needed.
 import ./hierarchy { Shortcut }
 import ./layout { Layout, Section }
-import ./pager { Pager }
+import ./pager { Commit, Pager }
 import ./records { LinkDown, Starts, StoredStreet }
+import ./road_map { Times }
 
 pub type Store { pager: Pager, layout: Layout }
 
@@ -76,18 +77,42 @@ pub fn Store.shortcut(edit self, number: Size) -> Shortcut {
   @record(:shortcuts, number, records.decode_shortcut)
 }
 
-// Returns the number of a shortcut that's known to exist.
-pub fn Store.shortcut_between(edit self, lower: u32, upper: u32) -> Size {
-  span = @junction(lower).shortcuts
-  var low = span.start, high = span.end
-  while low < high {
-    middle = (low + high) / 2
-    found = @shortcut(middle).upper
-    if found == upper { return middle }
-    if found < upper { low = middle + 1 } else { high = middle }
+// Finds the record that begins with a rank, in a span that's sorted by that, and moves the span's
+// start past it. The steps double, so a run of rising ranks costs little more than one pass.
+inline fn Store.seek(edit self, section: Section, edit span: Span, rank: u32) -> Size? {
+  var end = span.end, step = 1
+  while span.start < end {
+    probe = span.start + min(step - 1, (end - span.start) / 2)
+    found = @record(section, probe, bytes => bytes.load_le32(0))
+    if found > rank {
+      end = probe
+    } else {
+      span.start = probe + 1
+      if found == rank { return probe }
+      step *= 2
+    }
   }
 
-  panic("a junction's upper neighbors all have shortcuts to each other")
+  none
+}
+
+// Returns the number of the shortcut up to `upper`, among the rest of a junction's shortcuts.
+pub fn Store.seek_shortcut(edit self, edit rest: Span, upper: u32) -> Size? {
+  @seek(:shortcuts, edit rest, upper)
+}
+
+// Returns the number of the shortcut from `lower`, among the rest of a junction's links down.
+pub fn Store.seek_link_down(edit self, edit rest: Span, lower: u32) -> Size? {
+  @record(:links_down, try @seek(:links_down, edit rest, lower), records.decode_link).shortcut
+}
+
+pub fn missing_shortcut() -> never {
+  panic("a street's ends have a shortcut, and so do any two upper neighbors of a junction")
+}
+
+pub fn Store.shortcut_between(edit self, lower: u32, upper: u32) -> Size {
+  var row = @junction(lower).shortcuts
+  @seek_shortcut(edit row, upper) else missing_shortcut()
 }
 
 pub inline fn Store.each_shortcut(edit self, span: Span, visit: fn(Shortcut)) {
@@ -142,3 +167,18 @@ fn Store.find_name<E>(
 
   none
 }
+
+fn Store.set_record(edit self, section: Section, index: Size, bytes: [u8]) {
+  (number, offset) = @locate(section, index)
+  @pager.write(number, offset, bytes)
+}
+
+pub fn Store.set_shortcut(edit self, number: Size, shortcut: Shortcut) {
+  @set_record(:shortcuts, number, records.encode_shortcut(shortcut))
+}
+
+pub fn Store.set_street_times(edit self, number: u32, times: Times) {
+  @set_record(:streets, number, records.encode_street(StoredStreet { ..@street(number), times }))
+}
+
+pub fn Store.commit(take self) -> Commit { @pager.commit() }

@@ -46,3 +46,22 @@ pub fn Way.consider(edit self, offer: Way) {
 
   if offer.beats(self) { self = offer }
 }
+
+// What it means for the best way when one of the candidates gets a new time.
+pub type Effect = unaffected | beaten | undermined
+
+pub fn Way.effect_of(self, offer: Way) -> Effect {
+  // A shortcut is passed over only if its time is still the least, and still that of its own way.
+  claim if result is :unaffected { @time <= offer.time and (@via != offer.via or self == offer) }
+
+  // The other candidates are looked at again just when the way that was in use has got slower.
+  claim (result is :undermined) == (@via == offer.via and offer.time > @time)
+
+  if offer.beats(self) {
+    :beaten
+  } else if @via == offer.via and offer != self {
+    :undermined
+  } else {
+    :unaffected
+  }
+}
