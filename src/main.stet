@@ -6,15 +6,18 @@ import ./building
 import ./hierarchy
 import ./page { Damage }
 import ./pager
-import ./road_map { BadLine }
+import ./road_map { BadLine, Problem }
 import ./routing { Route }
 import ./store { Store }
+import ./updating { Change }
 
 // Finds the quickest routes on a road map whose travel times keep changing.
 type Command =
-  | build(store: cli.File, map: cli.FileOrDash)   // make a new store from a map
+  | build(store: cli.File, map: cli.FileOrDash)  // make a new store from a map
   | route(store: cli.File, from: Text, to: Text)  // print the quickest route
-  | info(store: cli.File)                         // count what a store holds
+  | set(store: cli.File, street: Text, time: Text, back: Text?)  // change a street's time
+  | update(store: cli.File, changes: cli.FileOrDash)  // make a file's changes, all or none
+  | info(store: cli.File)  // count what a store holds
 
 Command is cli.Cli
 
@@ -68,11 +71,41 @@ fn print_route(folder: Path, from: Str, to: Str) -> u8 {
   if text is none { exit_no_route } else { 0 }
 }
 
+fn set_street(folder: Path, street: Str, time: Str, back: Str?) -> Text {
+  var words: List<Str> = [street, time]
+  if back is some(word) { words.push(word) }
+  var roads = Store.of(pager.open_to_update(folder))
+  change = updating.parse_change(edit roads, words)
+  commit_changes(roads, [change])
+}
+
+fn update(folder: Path, file: cli.FileOrDash) -> Text {
+  input = read_all(file)  // This comes first, so that slow input holds up no other update.
+  var roads = Store.of(pager.open_to_update(folder)), changes = List<Change>()
+  road_map.each_entry(input, words => changes.push(updating.parse_change(edit roads, words)))
+  commit_changes(roads, changes)
+}
+
+fn commit_changes(take roads: Store, changes: [Change]) -> Text {
+  work = updating.apply(edit roads, changes)
+  commit = roads.commit()
+  if commit.setback is some(error) {
+    io.print_error("shortcuts: the update is saved, but only in the redo log for now: {error}")
+  }
+
+  recomputed = work.recomputed.size.with_noun("shortcut", "shortcuts")
+  pages = commit.pages.with_noun("page", "pages")
+  "{recomputed} recomputed, {work.changed.with_commas()} with a new time, {pages} written\n"
+}
+
 // Each command has let go of the store before this prints, so a slow reader holds nobody up.
 fn run(command: Command) -> u8 {
   match command {
     :build(folder, map_file) => io.write_stdout(build(folder.path(), map_file))
     :route(folder, from, to) => return print_route(folder.path(), from, to)
+    :set(folder, street, time, back) =>
+      io.write_stdout(set_street(folder.path(), street, time, back))
+    :update(folder, file) => io.write_stdout(update(folder.path(), file))
     :info(folder) => io.write_stdout(info(folder.path()))
   }
 
@@ -88,6 +121,7 @@ fn main() -> u8 {
   run(command) catch failure {
     match failure {
       BadLine(line) => report(exit_bad_request, "line {line.number}: {line.problem.message}")
+      Problem(problem) => report(exit_bad_request, problem.message)
       UnknownJunction(unknown) => report(exit_bad_request, "no junction is named {unknown.name}")
       Damage(damage) => report(exit_file_trouble, "the store can't be used: {damage}")
       io.Error(error) => report(exit_file_trouble, "{error}")

@@ -13,7 +13,12 @@ const town = """
   """
 
 fn with_tool(scene: fn()) {
-  scenarios.run(main, autostart: false, files: [("town", town), ("lane", "l a -> b 1")], scene)
+  scenarios.run(
+    main,
+    autostart: false,
+    files: [("town", town), ("lane", "l a -> b 1"), ("storm", "high-street closed\nferry 600 700")],
+    scene,
+  )
 }
 
 // The town's store is in db.
@@ -107,4 +112,64 @@ test "a damaged page never changes a route" with scenarios {
         }
     }
   })
+}
+
+fn time_of(ends: Str) -> Text { run_command("route db {ends}").stdout.cut('\n').0 }
+
+test "a street closes, reopens and takes a time for each direction" with scenarios {
+  with_town(() => {
+    expect run_command("set db high-street closed")
+      == printed("2 shortcuts recomputed, 2 with a new time, 2 pages written\n")
+    expect time_of("depot castle") == "130 seconds"
+    expect run_command("set db high-street 5").exit_code == 0
+    expect time_of("depot castle") == "75 seconds" and time_of("bridge market") == "90 seconds"
+    expect run_command("set db ferry 600 closed").exit_code == 0
+    expect time_of("bridge island") == "600 seconds" and time_of("island bridge") == "no route"
+    expect run_command("set db ferry 600 closed")
+      == printed("0 shortcuts recomputed, 0 with a new time, 0 pages written\n")
+  })
+}
+
+test "in a file of changes, a street's last one stands" with scenarios {
+  with_town(() => {
+    expect run_command("update db -", input: "ferry 1\n# later\nferry 2 3\n").exit_code == 0
+    expect time_of("bridge island") == "2 seconds" and time_of("island bridge") == "3 seconds"
+  })
+}
+
+test "a mistake in a change leaves the store as it was" with scenarios {
+  with_town(() => {
+    before = read_file_bytes("db/pages")
+    expect run_command("set db canal 5") == refused(2, "no street has this name")
+    expect run_command("set db high-street 5 5") == refused(2, "a one-way street has only one time")
+    expect run_command("set db ferry -5")
+      == refused(2, "a time is a whole number of seconds up to 999999999, or closed")
+    expect run_command("update db -", input: "ferry 1\ncanal 2")
+      == refused(2, "line 2: no street has this name")
+    expect run_command("update db -", input: "ferry")
+      == refused(2, "line 1: expected STREET TIME [BACK]")
+    expect read_file_bytes("db/pages") == before
+  })
+}
+
+const views: List<Text> = [
+  "route db depot island",
+  "route db market bridge",
+  "route db island depot",
+]
+
+test "whatever fails, an update is made whole or not at all" with scenarios {
+  with_town(() => check_all_or_nothing("update db storm", reads: views))
+}
+
+table Concurrent | arguments: Str {
+  storm          | "update db storm"
+  repair         | "set db ferry 5"
+  jam            | "set db castle-gate 500"
+  route          | "route db depot island"
+}
+
+test "two commands at once act as if one ran after the other" with scenarios {
+  (first, second) = (each(Concurrent.all), each(Concurrent.all))
+  with_town(() => check_concurrent(first.arguments, second.arguments, reads: views))
 }

@@ -21,6 +21,8 @@ pub data RoadMap { junctions: List<Text>, streets: List<Street> }
 pub table Problem  | message: Str {
   not_utf8         | "it isn't UTF-8"
   not_a_street     | "expected STREET FROM <-> TO TIME [BACK], or STREET FROM -> TO TIME"
+  not_a_change     | "expected STREET TIME [BACK]"
+  unknown_street   | "no street has this name"
   bad_time         | "a time is a whole number of seconds up to 999999999, or closed"
   one_way          | "a one-way street has only one time"
   repeated_street  | "an earlier street has this name"

@@ -4,11 +4,19 @@
 // are visited from the lowest up, and each shortcut is recomputed at most once.
 import ./hierarchy { Shortcut, ways_through }
 import ./records { LinkDown }
-import ./road_map { Times }
+import ./road_map { Problem, Times }
 import ./store { Junction, Store }
 import ./ways { Way }
 
 pub data Change { street: u32, times: Times }
+
+// Reads STREET TIME [BACK].
+pub fn parse_change(edit roads: Store, words: [Str]) -> Change {
+  if words.size is not 2 | 3 { fail Problem.not_a_change }
+  street = roads.find_street(words[0]) else fail Problem.unknown_street
+  is_one_way = roads.street(street).is_one_way
+  Change { street, times: road_map.parse_times(words[1], words.get(2), is_one_way) }
+}
 
 // `recomputed` has shortcuts' numbers, and `changed` is how many of those have a new time.
 pub data Report { recomputed: List<Size> = [], changed: Size = 0 }
