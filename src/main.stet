@@ -15,6 +15,7 @@ import ./updating { Change }
 type Command =
   | build(store: cli.File, map: cli.FileOrDash)  // make a new store from a map
   | route(store: cli.File, from: Text, to: Text)  // print the quickest route
+  | routes(store: cli.File, queries: cli.FileOrDash)  // answer each line, FROM TO, as it arrives
   | set(store: cli.File, street: Text, time: Text, back: Text?)  // change a street's time
   | update(store: cli.File, changes: cli.FileOrDash)  // make a file's changes, all or none
   | info(store: cli.File)  // count what a store holds
@@ -26,6 +27,8 @@ const exit_bad_request = 2
 const exit_file_trouble = 3
 
 data UnknownJunction { name: Text }
+
+fn UnknownJunction.message(self) -> Text { "no junction is named {@name}" }
 
 fn read_all(file: cli.FileOrDash) -> List<u8> { io.reader_or_stdin(file.path()).read_all() }
 
@@ -71,6 +74,36 @@ fn print_route(folder: Path, from: Str, to: Str) -> u8 {
   if text is none { exit_no_route } else { 0 }
 }
 
+// Returns a route's time and streets on one line.
+fn answer(edit roads: Store, words: [Str]) -> Text {
+  [from, to] = words else fail Problem.not_a_query
+  route = find_route(edit roads, from, to) else return "no route"
+  var text = "{route.seconds}"
+  for leg in route.legs { text.add(" {roads.street_name(leg.street)}") }
+  text
+}
+
+// The store is only locked while a line is being answered, so each sees the latest update.
+fn print_routes(folder: Path, file: cli.FileOrDash) -> u8 {
+  var memory: pager.Memory? = pager.open_to_read(folder).close(), exit_code: u8 = 0
+  io.reader_or_stdin(file.path()).each_line(line => {
+    var roads = Store.of(pager.open_to_read(folder, memory.take()))
+    text = answer(edit roads, road_map.words_of(line)) catch failure {
+      exit_code = exit_bad_request
+      match failure {
+        Problem(problem) => "error: {problem.message}"
+        UnknownJunction(unknown) => "error: {unknown.message()}"
+        else => fail failure
+      }
+    }
+
+    memory = roads.close()
+    io.write_stdout("{text}\n")
+  })
+
+  exit_code
+}
+
 fn set_street(folder: Path, street: Str, time: Str, back: Str?) -> Text {
   var words: List<Str> = [street, time]
   if back is some(word) { words.push(word) }
@@ -103,6 +136,7 @@ fn run(command: Command) -> u8 {
   match command {
     :build(folder, map_file) => io.write_stdout(build(folder.path(), map_file))
     :route(folder, from, to) => return print_route(folder.path(), from, to)
+    :routes(folder, file) => return print_routes(folder.path(), file)
     :set(folder, street, time, back) =>
       io.write_stdout(set_street(folder.path(), street, time, back))
     :update(folder, file) => io.write_stdout(update(folder.path(), file))
@@ -122,7 +156,7 @@ fn main() -> u8 {
     match failure {
       BadLine(line) => report(exit_bad_request, "line {line.number}: {line.problem.message}")
       Problem(problem) => report(exit_bad_request, problem.message)
-      UnknownJunction(unknown) => report(exit_bad_request, "no junction is named {unknown.name}")
+      UnknownJunction(unknown) => report(exit_bad_request, unknown.message())
       Damage(damage) => report(exit_file_trouble, "the store can't be used: {damage}")
       io.Error(error) => report(exit_file_trouble, "{error}")
     }

@@ -119,7 +119,7 @@ fn time_of(ends: Str) -> Text { run_command("route db {ends}").stdout.cut('\n').
 test "a street closes, reopens and takes a time for each direction" with scenarios {
   with_town(() => {
     expect run_command("set db high-street closed")
-      == printed("2 shortcuts recomputed, 2 with a new time, 2 pages written\n")
+      == printed("2 shortcuts recomputed, 2 with a new time, 3 pages written\n")
     expect time_of("depot castle") == "130 seconds"
     expect run_command("set db high-street 5").exit_code == 0
     expect time_of("depot castle") == "75 seconds" and time_of("bridge market") == "90 seconds"
@@ -172,4 +172,24 @@ table Concurrent | arguments: Str {
 test "two commands at once act as if one ran after the other" with scenarios {
   (first, second) = (each(Concurrent.all), each(Concurrent.all))
   with_town(() => check_concurrent(first.arguments, second.arguments, reads: views))
+}
+
+test "routes answers every line, and carries on after a mistake" with scenarios {
+  with_town(() => {
+    queries = "depot bridge\ndepot island\ndepot moon\n\ndepot depot"
+    expect run_command("routes db -", input: queries) == CommandResult {
+      exit_code: 2,
+      stdout: """
+        65 mill-lane high-street
+        no route
+        error: no junction is named moon
+        error: expected FROM TO
+        0
+
+        """,
+    }
+
+    expect run_command("routes nowhere -")
+      == refused(3, "\"nowhere/pages\": no such file or folder")
+  })
 }

@@ -3,6 +3,7 @@
 // A commit writes its pages to the redo log, and only then to their places. If it's cut short, the
 // log stays, and whoever opens the folder next takes those pages from the log. The next commit
 // includes them, so there's no separate step of recovery, and a reader never has to write.
+import crc
 import io
 import ./cache { Cache }
 import ./page { Damage, Page }
@@ -15,20 +16,22 @@ const format_name = "road shortcuts 1"
 
 fn pages_path(folder: Path) -> Path { "{folder}/pages" }
 
-// What page 0 holds, after the format's name.
-data Root { page_count: Size }
+// What page 0 holds, after the format's name. `stamp` is a checksum of every page that has ever
+// been written, so it tells a reader whether the pages that it remembers are still current.
+data Root { page_count: Size, stamp: u64 }
 
 fn Root.page(self) -> Page {
   var bytes = page.blank()
   bytes[..16].copy_from(format_name)
   bytes.store_le64(16, u64(@page_count))
+  bytes.store_le64(24, @stamp)
   page.seal(0, edit bytes)
   bytes
 }
 
 fn Root.of(bytes: Page) -> Root {
   if not bytes.starts_with(format_name) { fail Damage.unknown_format }
-  Root { page_count: Size(bytes.load_le64(16)) }
+  Root { page_count: Size(bytes.load_le64(16)), stamp: bytes.load_le64(24) }
 }
 
 // Waits until nobody else is writing to the folder. The turn lasts until the file is dropped.
@@ -39,11 +42,17 @@ fn take_writers_turn(folder: Path) -> io.File {
 }
 
 // Takes the pages of a new file, in order.
-pub type Builder { file: io.File, page_count: Size = first_free_page, unwritten: List<u8> = [] }
+pub type Builder {
+  file: io.File,
+  page_count: Size = first_free_page,
+  stamp: u64 = 0,
+  unwritten: List<u8> = [],
+}
 
 pub fn Builder.add(edit self, take bytes: Page) {
   page.seal(@page_count, edit bytes)
   @unwritten.extend(bytes)
+  @stamp = crc.crc64(@stamp, bytes)
   @page_count += 1
   if @unwritten.size >= 1 << 20 { @flush() }
 }
@@ -69,7 +78,7 @@ pub fn create<E>(folder: Path, fill: fn(edit Builder) fails E | io.Error) {
   var builder = Builder { file: io.create_new(draft, replacing: none) }
   fill(edit builder)
   builder.flush()
-  builder.file.write_at(0, Root { page_count: builder.page_count }.page())
+  builder.file.write_at(0, Root { page_count: builder.page_count, stamp: builder.stamp }.page())
   builder.file.sync()
   io.rename(draft, pages_path(folder))
 }
@@ -84,22 +93,37 @@ fn lock_pages(folder: Path, file: io.File, shared: Bool) {
 // A view of the pages that no other commit changes. `turn` is none for a reader.
 pub type Pager { folder: Path, file: io.File, turn: io.File?, root: Root, cache: Cache }
 
-pub fn open_to_read(folder: Path) -> Pager {
+// The pages that a reader had when it let go of the file.
+pub type Memory { root: Root, cache: Cache }
+
+pub fn Pager.close(take self) -> Memory { Memory { root: @root, cache: take @cache } }
+
+// `memory` is used if nothing has been committed since it was made.
+pub fn open_to_read(folder: Path, take memory: Memory? = none) -> Pager {
   file = io.open(pages_path(folder))
   lock_pages(folder, file, shared: true)
-  Pager.of(folder, file, none)
+  Pager.of(folder, file, turn: none, memory: memory)
 }
 
 // Readers carry on until the commit.
 pub fn open_to_update(folder: Path) -> Pager {
   _ = io.open(pages_path(folder))  // A folder that isn't a store shouldn't get a lock file.
   turn = take_writers_turn(folder)
-  Pager.of(folder, io.open_to_write(pages_path(folder), create: false), turn)
+  Pager.of(folder, io.open_to_write(pages_path(folder), create: false), turn, memory: none)
 }
 
-fn Pager.of(take folder: Path, take file: io.File, take turn: io.File?) -> Pager {
+fn Pager.of(
+  take folder: Path,
+  take file: io.File,
+  take turn: io.File?,
+  take memory: Memory?,
+) -> Pager {
   logged = redo.read(folder)
   root = Root.of(if logged.get(0) is some(bytes) { bytes.value } else { load(file, 0).value })
+  if take memory is some(known) and known.root == root and logged.is_empty() {
+    return Pager { folder, file, turn, root, cache: known.cache }
+  }
+
   var pages = Cache.new(root.page_count, cached_pages)
   for number, bytes in logged {
     if number >= root.page_count { fail Damage.redo_log }
@@ -158,9 +182,8 @@ pub fn Pager.commit(take self) -> Commit {
   // A commit that reports some pages has logged them.
   claim if succeeds and result.pages > 0 { redo.publish returned _ }
 
-  numbers = @cache.held.sorted()
-  if numbers.is_empty() { return Commit { pages: 0, setback: none } }
-  for number in numbers { page.seal(number, edit @cache.hold(number)) }
+  if @cache.held.is_empty() { return Commit { pages: 0, setback: none } }
+  numbers = @seal_changes()
   redo.write_draft(@folder, numbers, (number, edit log) => log.extend(@cache.get(number)))
 
   lock_pages(@folder, @file, shared: false)
@@ -173,6 +196,18 @@ pub fn Pager.commit(take self) -> Commit {
   }
 
   Commit { pages: numbers.size, setback: none }
+}
+
+// Returns the numbers of the pages to write, which include the root with its new stamp.
+fn Pager.seal_changes(edit self) -> List<Size> {
+  for number in @cache.held.sorted() {
+    page.seal(number, edit @cache.hold(number))
+    @root.stamp = crc.crc64(@root.stamp, @cache.get(number))
+  }
+
+  @fetch(0)
+  @cache.hold(0) = @root.page()
+  @cache.held.sorted()
 }
 
 fn Pager.write_in_place(self, numbers: [Size]) {

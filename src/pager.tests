@@ -64,7 +64,7 @@ test "changes count only once they're committed" {
   create_sample()
   write_and_give_up()
   expect first_bytes() == [1, 2, 3]
-  expect commit_bytes([3, 1], 9) == Commit { pages: 2, setback: none }
+  expect commit_bytes([3, 1], 9) == Commit { pages: 3, setback: none }
   expect first_bytes() == [9, 2, 9] and not Fs.files.has("db/redo")
 }
 
@@ -102,4 +102,31 @@ test "a power cut at any point leaves all of a commit or none" {
   is_acknowledged = (commit_bytes([1, 3], 9).pages > 0) catch _ { false }
   Disk.restart(each(0..10))
   expect first_bytes() == [9, 2, 9] or (first_bytes() == [1, 2, 3] and not is_acknowledged)
+}
+
+// Returns page 1's first byte, and whether that page was remembered.
+fn read_again(take memory: Memory) -> (u8, Bool) {
+  var pager = open_to_read("db", memory)
+  was_remembered = pager.cache.has(1)
+  (pager.with_page(1, bytes => bytes[0]), was_remembered)
+}
+
+fn remember_first_page() -> Memory {
+  var pager = open_to_read("db")
+  pager.fetch(1)
+  pager.close()
+}
+
+test "a reader's memory lasts until a commit, or until the file is replaced" {
+  create_sample()
+  expect read_again(remember_first_page()) == (1, true)
+
+  before_commit = remember_first_page()
+  before_replacing = remember_first_page()
+  _ = commit_bytes([1], 9)
+  expect read_again(before_commit) == (9, false)
+
+  io.remove("db/pages")
+  create("db", (edit builder) => for _ in 1..=3 { builder.add([u8(7); page.size]) })
+  expect read_again(before_replacing) == (7, false)
 }

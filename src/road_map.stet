@@ -22,6 +22,7 @@ pub table Problem  | message: Str {
   not_utf8         | "it isn't UTF-8"
   not_a_street     | "expected STREET FROM <-> TO TIME [BACK], or STREET FROM -> TO TIME"
   not_a_change     | "expected STREET TIME [BACK]"
+  not_a_query      | "expected FROM TO"
   unknown_street   | "no street has this name"
   bad_time         | "a time is a whole number of seconds up to 999999999, or closed"
   one_way          | "a one-way street has only one time"

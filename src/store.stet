@@ -182,3 +182,5 @@ pub fn Store.set_street_times(edit self, number: u32, times: Times) {
 }
 
 pub fn Store.commit(take self) -> Commit { @pager.commit() }
+
+pub fn Store.close(take self) -> pager.Memory { @pager.close() }
