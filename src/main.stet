@@ -3,6 +3,7 @@ import cli
 import io
 import system
 import ./building
+import ./checking
 import ./hierarchy
 import ./page { Damage }
 import ./pager
@@ -18,6 +19,7 @@ type Command =
   | routes(store: cli.File, queries: cli.FileOrDash)  // answer each line, FROM TO, as it arrives
   | set(store: cli.File, street: Text, time: Text, back: Text?)  // change a street's time
   | update(store: cli.File, changes: cli.FileOrDash)  // make a file's changes, all or none
+  | check(store: cli.File)  // check every page and every shortcut
   | info(store: cli.File)  // count what a store holds
 
 Command is cli.Cli
@@ -47,6 +49,11 @@ fn info(folder: Path) -> Text {
   ]
 
   "{counts.join(", ")}\n"
+}
+
+fn check(folder: Path) -> Text {
+  checking.check(Store.of(pager.open_to_read(folder)))
+  "ok\n"
 }
 
 fn find_route(edit roads: Store, from: Str, to: Str) -> Route? {
@@ -140,6 +147,7 @@ fn run(command: Command) -> u8 {
     :set(folder, street, time, back) =>
       io.write_stdout(set_street(folder.path(), street, time, back))
     :update(folder, file) => io.write_stdout(update(folder.path(), file))
+    :check(folder) => io.write_stdout(check(folder.path()))
     :info(folder) => io.write_stdout(info(folder.path()))
   }
 

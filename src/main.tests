@@ -94,7 +94,7 @@ test "a junction that's cut off differs from one that's unknown" with scenarios 
   })
 }
 
-test "a damaged page never changes a route" with scenarios {
+test "a damaged page never changes a route, and check finds it" with scenarios {
   with_town(() => {
     right = run_command("route db depot castle")
     intact = read_file_bytes("db/pages") else panic("it was just built")
@@ -103,13 +103,11 @@ test "a damaged page never changes a route" with scenarios {
       bytes[number * 4096 + 8] ^= 1
       write_file("db/pages", bytes)
 
+      damaged = refused(3, "the store can't be used: page {number} is damaged")
+      expect run_command("check db") == damaged
+
       // A route doesn't read the links down, or the index of streets.
-      expect run_command("route db depot castle")
-        == if number is 4 | 7 {
-          right
-        } else {
-          refused(3, "the store can't be used: page {number} is damaged")
-        }
+      expect run_command("route db depot castle") == if number is 4 | 7 { right } else { damaged }
     }
   })
 }
@@ -153,6 +151,7 @@ test "a mistake in a change leaves the store as it was" with scenarios {
 }
 
 const views: List<Text> = [
+  "check db",
   "route db depot island",
   "route db market bridge",
   "route db island depot",
@@ -191,5 +190,20 @@ test "routes answers every line, and carries on after a mistake" with scenarios 
 
     expect run_command("routes nowhere -")
       == refused(3, "\"nowhere/pages\": no such file or folder")
+  })
+}
+
+test "shortcuts from before an update are noticed, though their page is intact" with scenarios {
+  with_town(() => {
+    stale = read_file_bytes("db/pages") else panic("it was just built")
+    expect run_command("set db high-street closed").exit_code == 0
+    expect run_command("check db") == printed("ok\n")
+
+    var mixed = read_file_bytes("db/pages") else panic("it was just updated")
+    mixed[3 * 4096..4 * 4096].copy_from(stale[3 * 4096..4 * 4096])
+    write_file("db/pages", mixed)
+    out_of_step = refused(3, "the store can't be used: its shortcuts don't agree with its streets")
+    expect run_command("check db") == out_of_step
+    expect run_command("route db depot castle") == out_of_step
   })
 }

@@ -143,7 +143,7 @@ fn load(file: io.File, number: Size) -> Box<Page> {
 
 pub fn Pager.page_count(self) -> Size { @root.page_count }
 
-fn Pager.fetch(edit self, number: Size) {
+pub fn Pager.fetch(edit self, number: Size) {
   if @cache.has(number) {
     @cache.mark_used(number)
   } else {

@@ -26,6 +26,11 @@ pub fn Store.shortcut_count(self) -> Size { @layout.extent(:shortcuts).count }
 
 pub fn Store.page_count(self) -> Size { @pager.page_count() }
 
+// Fails if any is damaged.
+pub fn Store.read_every_page(edit self) {
+  for number in 0..@page_count() { @pager.fetch(number) }
+}
+
 // Returns a record's page in the whole file, and its offset there.
 inline fn Store.locate(self, section: Section, index: Size) -> (Size, Size) {
   require index < @layout.extent(section).count
@@ -117,6 +122,12 @@ pub fn Store.shortcut_between(edit self, lower: u32, upper: u32) -> Size {
 
 pub inline fn Store.each_shortcut(edit self, span: Span, visit: fn(Shortcut)) {
   @each_record(:shortcuts, span, bytes => visit(records.decode_shortcut(bytes)))
+}
+
+pub fn Store.shortcuts(edit self, span: Span) -> List<Shortcut> {
+  var row = List<Shortcut>()
+  @each_shortcut(span, shortcut => row.push(shortcut))
+  row
 }
 
 pub inline fn Store.each_link_down(edit self, span: Span, visit: fn(LinkDown)) {

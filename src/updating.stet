@@ -88,8 +88,7 @@ fn Update.visit(edit self, edit roads: Store, rank: u32) {
 
   if moves.is_empty() { return }
   @report.changed += moves.size
-  var row = List<Shortcut>()
-  roads.each_shortcut(junction.shortcuts, shortcut => row.push(shortcut))
+  row = roads.shortcuts(junction.shortcuts)
   for moved in moves { @spread(edit roads, rank, row, moved) }
 }
 
