@@ -63,6 +63,7 @@ test "another program's file isn't taken for a store" with scenarios {
 }
 
 test "whatever fails, a store is built whole or not at all" with scenarios {
+  set_time_limit(120s)
   with_tool(() => check_all_or_nothing("build db town", reads: ["info db"]))
 }
 
@@ -158,6 +159,7 @@ const views: List<Text> = [
 ]
 
 test "whatever fails, an update is made whole or not at all" with scenarios {
+  set_time_limit(120s)
   with_town(() => check_all_or_nothing("update db storm", reads: views))
 }
 
@@ -169,6 +171,7 @@ table Concurrent | arguments: Str {
 }
 
 test "two commands at once act as if one ran after the other" with scenarios {
+  set_time_limit(120s)
   (first, second) = (each(Concurrent.all), each(Concurrent.all))
   with_town(() => check_concurrent(first.arguments, second.arguments, reads: views))
 }

@@ -172,15 +172,15 @@ pub fn Pager.commit(take self) -> Commit {
   require @turn is not none
 
   // No page is overwritten until the log is safely on disk, and the log stays until they all are.
-  claim before redo.publish(_) { redo.write_draft returned _ }
-  claim before io.File.write_at(_, _, _) { redo.publish returned _ }
+  claim before io.rename(_, _, durable) { durable and io.File.sync returned _ }
+  claim before io.File.write_at(_, _, _) { io.rename returned _ }
   claim before redo.retire(_) { Pager.write_in_place returned _ }
 
   // Readers are locked out before anything that they read changes.
-  claim before redo.publish(_) { lock_pages(shared: false) returned _ }
+  claim before io.rename(_, _, _) { io.File.lock(shared: false) returned _ }
 
-  // A commit that reports some pages has logged them.
-  claim if succeeds and result.pages > 0 { redo.publish returned _ }
+  // Changed pages are never reported as committed unless the log has taken its name.
+  claim if succeeds and not (old @cache.held).is_empty() { io.rename returned _ }
 
   if @cache.held.is_empty() { return Commit { pages: 0, setback: none } }
   numbers = @seal_changes()

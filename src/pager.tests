@@ -130,3 +130,15 @@ test "a reader's memory lasts until a commit, or until the file is replaced" {
   create("db", (edit builder) => for _ in 1..=3 { builder.add([u8(7); page.size]) })
   expect read_again(before_replacing) == (7, false)
 }
+
+test "a commit stands if its pages can't be synced in their places" {
+  create_sample()
+  Fs.syncs_before_failure = 3  // The draft's, and the rename's of the log and its folder.
+  expect commit_bytes([1, 3], 9).setback is not none
+  Fs.syncs_before_failure = none
+
+  // The next commit has to write those pages again, though they read back as if they were saved.
+  expect commit_bytes([2], 8).setback is none
+  Disk.restart(each(0..10))
+  expect first_bytes() == [9, 8, 9]
+}

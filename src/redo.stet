@@ -12,7 +12,7 @@ fn log_path(folder: Path) -> Path { "{folder}/redo" }
 
 fn draft_path(folder: Path) -> Path { "{folder}/redo.new" }
 
-// The pages have to be sealed.
+// The pages have to be sealed. The rename would sync them too, but by then readers are waiting.
 pub fn write_draft(folder: Path, numbers: [Size], add_page: fn(Size, edit List<u8>)) {
   claim if succeeds { io.File.sync returned _ }
   claim before io.File.add(_, _) { not io.File.sync called }

@@ -38,6 +38,9 @@ type Update {
 
 // If a street is changed twice, the later change stands. Nothing is saved until the store's commit.
 pub fn apply(edit roads: Store, changes: [Change]) -> Report {
+  // Ways are only offered upward by spreading a Moved.
+  claim never uses Update.offer except [Update.spread]
+
   var update = Update {}
   for change in changes {
     street = roads.street(change.street)
