@@ -14,4 +14,21 @@
 4. After a kill or a power cut, I have all of an update or none of it, and all of it if I was told
    that it's done.
 5. A route never sees half of an update, and updates that arrive together don't undo each other.
-6. A damaged file is reported, and never gives me a wrong route.
+6. A page or a log whose bytes are damaged is reported, and never gives me a wrong route.
+
+## Other rules
+- A time is at most 999,999,999 seconds and a map has at most 100 million streets, so that no route's
+  time can overflow. A time may be 0.
+- Names are compared byte for byte. No two streets share a name, so a long road is listed in pieces.
+- Two junctions may have several streets, and a street may return to its own junction.
+- A one-way street can't be given a time for the way back.
+- A route from a junction to itself takes 0 seconds and has no streets.
+- Which of two equally quick routes is printed depends only on the map and its present times.
+- If a file of changes names a street twice, the later line stands.
+- `routes` answers a blank line or a comment with an error, so that answers match lines one for one.
+  It carries on after a mistake, and exits with 2 at the end.
+- A commit waits for the queries in progress, and new ones wait for it. Nobody gives up waiting.
+- If an update reaches the redo log but not the pages, it warns and exits with 0, since it's saved.
+- The file `redo` is part of the store whenever it's there. Copy a store as a whole folder, while no
+  update is running. An old page among newer ones passes its checksum, and only `check` is sure to
+  notice if that leaves the shortcuts wrong.
