@@ -1,147 +1,95 @@
 // Ranks junctions by nested dissection: a few junctions that cut the map in two rank highest, and
 // each side is then ranked in the same way. Any ranking gives the right routes, and a good one
 // needs fewer shortcuts. Times play no part, so the ranking stays good however they change.
-import graph { Graph }
 import parallel
+import ./cells { Node }
+import ./cuts
 import ./road_map { RoadMap }
 
-// A connected part of the map. Node i of `links` is junctions[i].
-data Cell { junctions: List<u32>, links: Graph }
+// A smaller cell isn't worth sharing between cores.
+const least_shared = 4096
+
+const scratch_per_node = 7
 
 // Returns the map's junctions from the lowest rank to the highest.
 pub fn ranked_junctions(map: RoadMap) -> List<u32> {
-  var order = List<u32>(), cells = parts_of(whole(map), without: [])
-  while not cells.is_empty() {
-    splits = parallel.map(cells, cell => {
-      cut = smallest_cut(cell.links)
-      (cut.map(node => cell.junctions[node]), parts_of(cell, without: cut))
-    })
+  var spill = List<u32>()
+  var nodes = whole(map, edit spill)
+  var scratch = List.filled(scratch_per_node * nodes.size + 1, u32(0))
+  dissect_parts(edit nodes, spill, [], 0, edit scratch)
 
-    cells.clear()
-    for split in take splits {
-      order.extend(split.0)
-      cells.append(take split.1)
-    }
-  }
-
-  order.reverse()
-  order
+  nodes.sort_by_int(node => node.neighbors[0])
+  nodes.reverse()
+  nodes.map(node => node.junction)
 }
 
-fn whole(map: RoadMap) -> Cell {
-  var neighbors = List.filled(map.junctions.size, List<u32>())
+fn whole(map: RoadMap, edit spill: List<u32>) -> List<Node> {
+  var ends = List.filled(map.junctions.size + 1, u32(0))
   for street in map.streets {
     if street.from == street.to { continue }
-    neighbors[street.from].push(street.to)
-    neighbors[street.to].push(street.from)
+    ends[street.from + 1] += 1
+    ends[street.to + 1] += 1
   }
 
-  for edit list in neighbors {
-    list.sort()
-    list.dedup()
+  for junction in 1..ends.size { ends[junction] += ends[junction - 1] }
+  var all = List.filled(ends[ends.size - 1], u32(0))
+  for street in map.streets {
+    if street.from == street.to { continue }
+    (all[ends[street.from]], all[ends[street.to]]) = (street.to, street.from)
+    ends[street.from] += 1
+    ends[street.to] += 1
   }
 
-  Cell {
-    junctions: List.filled_by(map.junctions.size, junction => u32(junction)),
-    links: Graph.of_u32_lists(neighbors),
-  }
+  var neighbors = List<u32>(), start: u32 = 0
+  List.filled_by(map.junctions.size, junction => {
+    neighbors.clear()
+    neighbors.extend(all[replace(edit start, ends[junction])..ends[junction]])
+    if not neighbors.is_sorted() { neighbors.sort() }
+    neighbors.dedup()
+    Node.of(u32(junction), neighbors, edit spill)
+  })
 }
 
-// Returns the connected parts that are left when some nodes are taken out.
-fn parts_of(cell: Cell, without: [u32]) -> List<Cell> {
-  var is_seen = List.filled(cell.junctions.size, false), parts = List<Cell>()
-  var place: List<u32?> = List.filled(cell.junctions.size, none)
-  for node in without { is_seen[node] = true }
+// Leaves a cell's nodes from the highest rank down, each with the level of its cut in place of its
+// first neighbor.
+fn dissect(edit nodes: [Node], spill: [u32], level: u32, edit scratch: [u32]) {
+  if nodes.size <= 2 {
+    for i, edit node in nodes { node.neighbors[0] = level + u32(i) }
+    return
+  }
 
-  for start in 0..cell.junctions.size {
-    if is_seen[start] { continue }
-    var nodes: List<u32> = [u32(start)], links = Graph.new()
-    (is_seen[start], place[start]) = (true, 0)
-    while links.node_count < nodes.size {
-      for next in cell.links.successors(nodes[links.node_count]) {
-        if not is_seen[next] {
-          (is_seen[next], place[next]) = (true, u32(nodes.size))
-          nodes.push(next)
-        }
+  cut = cuts.smallest_cut(nodes, spill, edit scratch)
+  dissect_parts(edit nodes, spill, cut, level, edit scratch)
+}
 
-        if place[next] is some(target) { links.add(target) }
-      }
+fn dissect_parts(edit nodes: [Node], spill: [u32], cut: [u32], level: u32, edit scratch: [u32]) {
+  (a, b) = (5 * nodes.size, 6 * nodes.size)
+  parts =
+    cells.split(edit nodes, spill, cut, edit scratch[..a], edit scratch[a..b], edit scratch[b..])
+  for edit node in nodes[..cut.size] { node.neighbors[0] = level }
+  dissect_each(edit nodes[cut.size..], parts.spill, parts.bounds, level + 1, edit scratch)
+}
 
-      links.end_node()
+// `nodes` begins at bounds[0].
+fn dissect_each(edit nodes: [Node], spill: [u32], bounds: [Int], level: u32, edit scratch: [u32]) {
+  first = bounds[0]
+  if nodes.size < least_shared or bounds.size <= 2 {
+    for i in 1..bounds.size {
+      dissect(edit nodes[bounds[i - 1] - first..bounds[i] - first], spill, level, edit scratch)
     }
 
-    parts.push(Cell { junctions: nodes.map(node => cell.junctions[node]), links })
+    return
   }
 
-  parts
-}
-
-// A map has no coordinates, so a direction is made from two nodes that are far apart: each node is
-// placed by how much nearer it is to one than to the other. This tries two directions.
-fn smallest_cut(links: Graph) -> List<u32> {
-  if links.node_count <= 2 { return [0] }
-
-  // A cell's nodes are numbered outward from the first, so the last is at its edge.
-  west = hops_from(links, links.node_count - 1)
-  east = hops_from(links, farthest(links, node => west[node]))
-  north = hops_from(links, farthest(links, node => min(west[node], east[node])))
-  south = hops_from(links, farthest(links, node => north[node]))
-
-  (first, second) = parallel.both_complete(
-    () => cut_between(links, west, east),
-    () => cut_between(links, north, south),
-  )
-
-  if first.size <= second.size { first } else { second }
-}
-
-fn farthest(links: Graph, distance: fn(Int) -> u32) -> Int {
-  var best = 0
-  for node in 1..links.node_count {
-    if distance(node) > distance(best) { best = node }
-  }
-
-  best
-}
-
-fn hops_from(links: Graph, start: Size) -> List<u32> {
-  unseen = u32.max_value()
-  var hops = List.filled(links.node_count, unseen), queue: List<u32> = [u32(start)], at = 0
-  hops[start] = 0
-  while at < queue.size {
-    node = queue[at]
-    at += 1
-    for next in links.successors(node) {
-      if hops[next] != unseen { continue }
-      hops[next] = hops[node] + 1
-      queue.push(next)
-    }
-  }
-
-  hops
-}
-
-// Returns the fewest nodes that part the quarter at one end from the quarter at the other. The cut
-// may include those nodes, so there always is one, and neither side keeps over three quarters.
-fn cut_between(links: Graph, one_end: [u32], other_end: [u32]) -> List<u32> {
-  count = links.node_count
-  var nodes = List.filled_by(count, node => u32(node))
-  nodes.sort_by_int(node => Int(one_end[node]) - Int(other_end[node]))
-
-  // Each node is an entrance (2n) and an exit (2n + 1), with room for one unit of flow between.
-  (source, sink) = (2 * count, 2 * count + 1)
-  var edges = List.filled_by(count, node => (2 * node, 2 * node + 1))
-  for node in 0..count {
-    for next in links.successors(node) { edges.push((2 * node + 1, 2 * Int(next))) }
-  }
-
-  for i in 0..count.ceil_div(4) {
-    edges.push((source, 2 * Int(nodes[i])))
-    edges.push((2 * Int(nodes[count - 1 - i]) + 1, sink))
-  }
-
-  network = graph.Network.from_edges(sink + 1, edges) else panic("max_streets bounds the network")
-  capacities = List.filled_by(edges.size, edge => if edge < count { u32(1) } else { u32(2) })
-  is_near = network.max_flow(source, sink, capacities).is_source_side
-  nodes.filter(node => is_near[2 * Int(node)] and not is_near[2 * Int(node) + 1])
+  middle =
+    bounds.partition_point(bound => 2 * (bound - first) < nodes.size).clamp(1, bounds.size - 2)
+  size = bounds[middle] - first
+  nodes.edit_split(size, (edit left, edit right) => {
+    scratch.edit_split(scratch_per_node * size, (edit left_scratch, edit right_scratch) => {
+      _ = parallel.both_complete(
+        () => dissect_each(edit left, spill, bounds[..middle + 1], level, edit left_scratch),
+        () => dissect_each(edit right, spill, bounds[middle..], level, edit right_scratch),
+      )
+    })
+  })
 }

@@ -1,3 +1,4 @@
+import ./plain_ranking
 import ./road_map
 import ./samples { Road }
 
@@ -24,8 +25,35 @@ test "the bridge between two towns ranks highest" {
 }
 
 test "a grid is cut by no more junctions than it is wide" {
-  cell = parts_of(whole(road_map.parse(samples.grid_text(12))), without: [])[0]
-  cut = smallest_cut(cell.links)
+  var spill = List<u32>(), scratch = List.filled(scratch_per_node * 144, u32(0))
+  var nodes = whole(road_map.parse(samples.grid_text(12)), edit spill)
+  cut = cuts.smallest_cut(nodes, spill, edit scratch)
   expect cut.size <= 12
-  expect parts_of(cell, without: cut).all(part => part.junctions.size <= 108)
+
+  bounds = cells.split(
+    edit nodes,
+    spill,
+    cut,
+    edit scratch[..720],
+    edit scratch[720..864],
+    edit scratch[864..],
+  ).bounds
+  for i in 1..bounds.size { expect bounds[i] - bounds[i - 1] <= 108 }
+}
+
+fn expect_plain_ranks(text: Str) {
+  map = road_map.parse(text)
+  expect ranked_junctions(map) == plain_ranking.ranked_junctions(map)
+}
+
+test "a small map is ranked as the plain version ranks it" (roads: List<Road>) {
+  expect_plain_ranks(samples.map_text(roads))
+}
+
+test "so is a patchy grid, with some busy junctions" (seed: u32, side: samples.Side) {
+  expect_plain_ranks(samples.patchy_text(side, seed))
+}
+
+test "so is a map that's large enough to share between cores" {
+  expect_plain_ranks(samples.patchy_text(70, 1))
 }

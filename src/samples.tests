@@ -1,4 +1,5 @@
 // Maps for tests.
+import random
 
 // Few junctions and few times, so that maps have ties, loops and parallel streets.
 pub type Place = Int where 0 <= it < 8
@@ -42,6 +43,27 @@ pub fn grid_text(side: Int) -> Text {
 
       if y + 1 < side {
         text.add("s{x},{y} {x},{y} <-> {x},{y + 1} {10 + (x * 5 + y * 3) % 11}\n")
+      }
+    }
+  }
+
+  text
+}
+
+pub type Side = Int where 2 <= it <= 14
+
+// A grid with gaps, one-way streets and many ties. A few streets cross the map to its first row.
+pub fn patchy_text(side: Int, seed: Int) -> Text {
+  var text = "", rng = random.new(seed)
+  for y in 0..side {
+    for x in 0..side {
+      for (kind, a, b) in [("e", x + 1, y), ("s", x, y + 1), ("far", rng.below(3), 0)] {
+        if a >= side or b >= side or rng.below(100) < if kind == "far" { 96 } else { 20 } {
+          continue
+        }
+
+        arrow = if rng.below(8) == 0 { "->" } else { "<->" }
+        text.add("{kind}{x},{y} {x},{y} {arrow} {a},{b} {rng.below(4)}\n")
       }
     }
   }
