@@ -1,7 +1,6 @@
 // Checks a whole store: every page's checksum, and every shortcut against the streets.
-import ./hierarchy { Shortcut }
+import ./hierarchy { Shortcut, Street }
 import ./page { Damage }
-import ./road_map { Street }
 import ./store { Store }
 
 pub fn check(take roads: Store) {

@@ -3,7 +3,7 @@
 // Two junctions have a shortcut if some path joins them through junctions that rank below both,
 // whatever its times. So a change of time never adds or removes a shortcut.
 import ./ranking
-import ./road_map { RoadMap, Seconds, Street }
+import ./road_map { RoadMap, Seconds, Times }
 import ./ways { Time, Way, blocked, chain, no_way }
 
 // A shortcut belongs to its lower junction. `up` leads from there to `upper`, and `down` back.
@@ -12,23 +12,32 @@ import ./ways { Time, Way, blocked, chain, no_way }
 // ancestors of that. `upper_depth` is how many ancestors `upper` has.
 pub data Shortcut { upper: u32, upper_depth: u32 = 0, up: Way = no_way, down: Way = no_way }
 
+pub data Street { name: Text, from: u32, to: u32, is_one_way: Bool, times: Times }
+
 // Here a junction's number is its rank. Streets are in the order of their lower junctions, and
 // rows[rank] has a junction's shortcuts in the order of their upper junctions.
 pub data Hierarchy { junctions: List<Text>, streets: List<Street>, rows: List<List<Shortcut>> }
 
-pub fn build(take map: RoadMap) -> Hierarchy {
+pub fn build(map: RoadMap) -> Hierarchy {
   order = ranking.ranked_junctions(map)
   var rank_of = List.filled(order.size, u32(0))
   for rank, junction in order { rank_of[junction] = u32(rank) }
 
-  var streets = take map.streets
-  for edit street in streets {
-    (street.from, street.to) = (rank_of[street.from], rank_of[street.to])
-  }
+  var streets = List.filled_by(map.streets.size, number => Street {
+    name: map.street_names.get(number).utf8_lossy(),
+    from: rank_of[map.streets[number].from],
+    to: rank_of[map.streets[number].to],
+    is_one_way: map.streets[number].times.is_one_way(),
+    times: map.streets[number].times.unpack(),
+  })
 
   streets.sort_by_int(street => min(street.from, street.to))
   rows = shortcuts_for(order.size, streets)
-  Hierarchy { junctions: order.map(junction => map.junctions[junction]), streets, rows }
+  Hierarchy {
+    junctions: order.map(junction => map.junctions.get(junction).utf8_lossy()),
+    streets,
+    rows,
+  }
 }
 
 // Returns the rows for streets whose junctions are ranks.
@@ -94,7 +103,7 @@ fn offer_ways(rank: u32, near: Shortcut, farther: [Shortcut], edit row: [Shortcu
 fn time_of(seconds: Seconds?) -> Time { seconds else blocked }
 
 // The ways up and down a street. It `climbs` if it's listed from its lower junction to its upper.
-pub fn ways_along(number: u32, climbs: Bool, times: road_map.Times) -> (Way, Way) {
+pub fn ways_along(number: u32, climbs: Bool, times: Times) -> (Way, Way) {
   forward = Way { time: time_of(times.forward), via: :street(number) }
   backward = Way { time: time_of(times.backward), via: :street(number) }
   if climbs { (forward, backward) } else { (backward, forward) }

@@ -35,7 +35,7 @@ fn UnknownJunction.message(self) -> Text { "no junction is named {@name}" }
 fn read_all(file: cli.FileOrDash) -> List<u8> { io.reader_or_stdin(file.path()).read_all() }
 
 fn build(folder: Path, map_file: cli.FileOrDash) -> Text {
-  building.create(folder, hierarchy.build(road_map.parse(read_all(map_file))))
+  building.create(folder, hierarchy.build(road_map.read(io.reader_or_stdin(map_file.path()))))
   info(folder)
 }
 
@@ -112,8 +112,8 @@ fn print_routes(folder: Path, file: cli.FileOrDash) -> u8 {
 }
 
 fn set_street(folder: Path, street: Str, time: Str, back: Str?) -> Text {
-  var words: List<Str> = [street, time]
-  if back is some(word) { words.push(word) }
+  var words: List<[u8]> = [street.bytes, time.bytes]
+  if back is some(word) { words.push(word.bytes) }
   var roads = Store.of(pager.open_to_update(folder))
   change = updating.parse_change(edit roads, words)
   commit_changes(roads, [change])
@@ -122,7 +122,10 @@ fn set_street(folder: Path, street: Str, time: Str, back: Str?) -> Text {
 fn update(folder: Path, file: cli.FileOrDash) -> Text {
   input = read_all(file)  // This comes first, so that slow input holds up no other update.
   var roads = Store.of(pager.open_to_update(folder)), changes = List<Change>()
-  road_map.each_entry(input, words => changes.push(updating.parse_change(edit roads, words)))
+  _ = road_map.each_entry(
+    road_map.without_byte_order_mark(input),
+    (_, words) => changes.push(updating.parse_change(edit roads, words)),
+  )
   commit_changes(roads, changes)
 }
 

@@ -26,7 +26,7 @@ pub fn ranked_junctions(map: RoadMap) -> List<u32> {
 }
 
 fn whole(map: RoadMap) -> Cell {
-  var neighbors = List.filled(map.junctions.size, List<u32>())
+  var neighbors = List.filled(map.junctions.count(), List<u32>())
   for street in map.streets {
     if street.from == street.to { continue }
     neighbors[street.from].push(street.to)
@@ -39,7 +39,7 @@ fn whole(map: RoadMap) -> Cell {
   }
 
   Cell {
-    junctions: List.filled_by(map.junctions.size, junction => u32(junction)),
+    junctions: List.filled_by(map.junctions.count(), junction => u32(junction)),
     links: Graph.of_u32_lists(neighbors),
   }
 }

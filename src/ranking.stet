@@ -24,7 +24,7 @@ pub fn ranked_junctions(map: RoadMap) -> List<u32> {
 }
 
 fn whole(map: RoadMap, edit spill: List<u32>) -> List<Node> {
-  var ends = List.filled(map.junctions.size + 1, u32(0))
+  var ends = List.filled(map.junctions.count() + 1, u32(0))
   for street in map.streets {
     if street.from == street.to { continue }
     ends[street.from + 1] += 1
@@ -41,7 +41,7 @@ fn whole(map: RoadMap, edit spill: List<u32>) -> List<Node> {
   }
 
   var neighbors = List<u32>(), start: u32 = 0
-  List.filled_by(map.junctions.size, junction => {
+  List.filled_by(map.junctions.count(), junction => {
     neighbors.clear()
     neighbors.extend(all[replace(edit start, ends[junction])..ends[junction]])
     if not neighbors.is_sorted() { neighbors.sort() }

@@ -4,12 +4,12 @@ import ./samples { Road }
 
 fn ranked_names(text: Str) -> List<Text> {
   map = road_map.parse(text)
-  ranked_junctions(map).map(junction => map.junctions[junction])
+  ranked_junctions(map).map(junction => map.junctions.get(junction).utf8_lossy())
 }
 
 test "every junction gets one rank" (roads: List<Road>) {
   map = road_map.parse(samples.map_text(roads))
-  expect ranked_junctions(map).sorted() == List.filled_by(map.junctions.size, i => u32(i))
+  expect ranked_junctions(map).sorted() == List.filled_by(map.junctions.count(), i => u32(i))
 }
 
 test "the bridge between two towns ranks highest" {

@@ -3,6 +3,11 @@
 //     mill-lane  depot  <-> market 40
 //     hill-road  market <-> castle 90 60
 //     high-st    market  -> bridge closed
+import cores
+import io
+import streams
+import system
+import ./names { Names, Numbering }
 
 // These two limits keep every junction's number within 32 bits, and every route's time within 60.
 pub const max_streets = 100_000_000
@@ -13,10 +18,33 @@ pub type Seconds = Int where 0 <= it <= max_seconds
 // How long a street takes in each direction, or none if it can't be driven that way.
 pub data Times { forward: Seconds?, backward: Seconds? }
 
-// `from` and `to` are indexes into the map's junctions.
-pub data Street { name: Text, from: u32, to: u32, is_one_way: Bool, times: Times }
+// A street's times as they're kept. Each is a number of seconds or `closed`, and a one-way street
+// has `no_way_back`.
+pub data PackedTimes { forward: u32, backward: u32 }
 
-pub data RoadMap { junctions: List<Text>, streets: List<Street> }
+const closed: u32 = 0xffff_fffe
+const no_way_back: u32 = 0xffff_ffff
+
+pub fn Times.pack(self, is_one_way: Bool) -> PackedTimes {
+  // Packing loses nothing.
+  claim result.is_one_way() == is_one_way
+  claim if not is_one_way or @backward is none { result.unpack() == self }
+
+  forward = if @forward is some(seconds) { u32(seconds) } else { closed }
+  backward = if @backward is some(seconds) { u32(seconds) } else { closed }
+  PackedTimes { forward, backward: if is_one_way { no_way_back } else { backward } }
+}
+
+pub inline fn PackedTimes.unpack(self) -> Times {
+  Times { forward: Seconds.of(@forward), backward: Seconds.of(@backward) }
+}
+
+pub fn PackedTimes.is_one_way(self) -> Bool { @backward == no_way_back }
+
+// `from` and `to` are junctions' numbers.
+pub data Street { from: u32, to: u32, times: PackedTimes }
+
+pub data RoadMap { junctions: Names, street_names: Names, streets: List<Street> }
 
 pub table Problem  | message: Str {
   not_utf8         | "it isn't UTF-8"
@@ -33,14 +61,14 @@ pub table Problem  | message: Str {
 pub data BadLine { number: Int, problem: Problem }
 
 // Returns none for "closed".
-fn parse_time(word: Str) -> Seconds? {
+fn parse_time(word: [u8]) -> Seconds? {
   if word == "closed" { return none }
   number = word.parse_digits(10) else fail Problem.bad_time
   Seconds.of(number) else fail Problem.bad_time
 }
 
 // A two-way street takes the same time in both directions, unless `back` is given.
-pub fn parse_times(time: Str, back: Str?, is_one_way: Bool) -> Times {
+pub fn parse_times(time: [u8], back: [u8]?, is_one_way: Bool) -> Times {
   // Nothing opens a one-way street in the wrong direction.
   claim if succeeds and is_one_way { result.backward is none }
 
@@ -59,42 +87,130 @@ pub fn words_of(line: [u8]) -> List<Str> {
   if text.trim_start().starts_with("#") { [] } else { text.words().list() }
 }
 
-// Passes on the words of each line that has some, and adds the line's number to any problem.
-pub fn each_entry<E>(input: [u8], handle: fn([Str]) fails E | Problem) {
-  for index, line in (input.strip_prefix("\u{feff}") else input).lines() {
-    {
-      words = words_of(line)
-      if not words.is_empty() { handle(words) }
-    } catch Problem(problem) {
-      fail BadLine { number: index + 1, problem }
-    }
+pub fn without_byte_order_mark(input: [u8]) -> [u8] { input.strip_prefix("\u{feff}") else input }
+
+// Passes on the number and the words of each line that has some, and adds that number to any
+// problem. Returns how many lines have ended.
+pub inline fn each_entry<E>(input: [u8], handle: fn(Int, [[u8]]) fails E | Problem) -> Int {
+  valid_size = input.find_invalid_utf8() else input.size
+  var words = List<[u8]>(), number = 0, end = -1
+  for line in input.split('\n') {
+    number += 1
+    end += line.size + 1
+    if end > valid_size { fail BadLine { number, problem: :not_utf8 } }
+
+    words.clear()
+    for word in line.words() { words.push(word) }
+    if words.is_empty() or words[0].starts_with("#") { continue }
+    handle(number, words) catch Problem(problem) { fail BadLine { number, problem } }
   }
+
+  number - 1
+}
+
+// Some whole lines of a map, as far as the first that's wrong in itself. Each street has three
+// `names`, which are its own and its junctions', and each of those has its hash.
+type Batch {
+  names: Names = Names.new(),
+  hashes: List<u64> = [],
+  streets: List<(Int, PackedTimes)> = [],  // with their lines
+  line_count: Int = 0,
+  mistake: BadLine? = none,
+}
+
+fn Batch.of(input: [u8]) -> Batch {
+  var batch = Batch {}
+  batch.line_count = each_entry(input, (line, words) => {
+    [name, from, arrow, to, time, ..] = words else fail Problem.not_a_street
+    is_one_way = arrow == "->"
+    if words.size > 6 or not (is_one_way or arrow == "<->") { fail Problem.not_a_street }
+    for word in [name, from, to] {
+      batch.names.push(word)
+      batch.hashes.push(names.hash(word))
+    }
+
+    // The street counts even if its times are wrong, since a repeated name is reported first.
+    batch.streets.push((line, PackedTimes { forward: closed, backward: closed }))
+    times = parse_times(time, words.get(5), is_one_way)
+    batch.streets[batch.streets.size - 1].1 = times.pack(is_one_way)
+  }) catch mistake {
+    batch.mistake = mistake
+    0
+  }
+
+  batch
 }
 
 // Numbers the junctions in the order that they're first named.
-pub fn parse(input: [u8]) -> RoadMap {
-  var numbers = Map<Text, u32>(), names = Set<Text>(), streets = List<Street>()
-  each_entry(input, words => {
-    [name, from, arrow, to, time, ..] = words else fail Problem.not_a_street
-    if words.size > 6 or arrow is not "->" | "<->" { fail Problem.not_a_street }
-    if names.has(name) { fail Problem.repeated_street }
-    if streets.size == max_streets { fail Problem.too_many_streets }
-
-    is_one_way = arrow == "->"
-    names.add(name)
-    streets.push(Street {
-      name,
-      from: number_of(edit numbers, from),
-      to: number_of(edit numbers, to),
-      is_one_way,
-      times: parse_times(time, words.get(5), is_one_way),
-    })
-  })
-
-  RoadMap { junctions: numbers.keys(), streets }
+type Draft {
+  junctions: Numbering = Numbering.new(),
+  street_names: Numbering = Numbering.new(),
+  streets: List<Street> = [],
+  line_count: Int = 0,
 }
 
-fn number_of(edit numbers: Map<Text, u32>, junction: Str) -> u32 {
-  next = u32(numbers.size)
-  numbers.get_or_insert(junction, next)
+fn Draft.add(edit self, batch: Batch) {
+  for i, (line, times) in batch.streets {
+    if batch.hashes.slice(3 * i + 24, 3 * i + 27) is some(later) {
+      @street_names.prefetch(later[0])
+      @junctions.prefetch(later[1])
+      @junctions.prefetch(later[2])
+    }
+
+    number = @street_names.number_of(batch.names.get(3 * i), batch.hashes[3 * i])
+    if number < @streets.size { @refuse(line, :repeated_street) }
+    if @streets.size == max_streets { @refuse(line, :too_many_streets) }
+
+    from = @junctions.number_of(batch.names.get(3 * i + 1), batch.hashes[3 * i + 1])
+    to = @junctions.number_of(batch.names.get(3 * i + 2), batch.hashes[3 * i + 2])
+    @streets.push(Street { from, to, times })
+  }
+
+  if batch.mistake is some(mistake) { @refuse(mistake.number, mistake.problem) }
+  @line_count += batch.line_count
+}
+
+fn Draft.refuse(self, line: Int, problem: Problem) -> never {
+  fail BadLine { number: @line_count + line, problem }
+}
+
+fn Draft.finish(take self) -> RoadMap {
+  RoadMap {
+    junctions: take @junctions.names,
+    street_names: take @street_names.names,
+    streets: take @streets,
+  }
+}
+
+pub fn parse(input: [u8]) -> RoadMap {
+  var draft = Draft {}
+  draft.add(Batch.of(without_byte_order_mark(input)))
+  draft.finish()
+}
+
+type Source { file: io.Reader, lines: streams.LineReader, is_at_start: Bool = true }
+
+fn Source.next(edit self) -> List<u8>? {
+  has_more = @lines.next(() => @file.next()) catch streams.LineTooLong(_) {
+    panic("there's no limit")
+  }
+
+  if not has_more { return none }
+  piece = @lines.take_line_with_ending()
+  if replace(edit @is_at_start, false) { copy without_byte_order_mark(piece) } else { piece }
+}
+
+// Gives the same map as `parse`, with the lines shared between cores.
+pub fn read(take file: io.Reader) -> RoadMap {
+  lines = streams.LineReader.new_batching(system.no_limit, batch_bytes: 1 << 18)
+  (draft, _) = cores.fold_stream(
+    Source { file, lines },
+    Source.next,
+    :in_order,
+    Draft {},
+    piece => Batch.of(piece),
+    (edit draft, take batch) => draft.add(batch),
+  )
+
+  draft.finish()
 }

@@ -11,9 +11,9 @@ import ./ways { Way }
 pub data Change { street: u32, times: Times }
 
 // Reads STREET TIME [BACK].
-pub fn parse_change(edit roads: Store, words: [Str]) -> Change {
+pub fn parse_change(edit roads: Store, words: [[u8]]) -> Change {
   if words.size is not 2 | 3 { fail Problem.not_a_change }
-  street = roads.find_street(words[0]) else fail Problem.unknown_street
+  street = roads.find_street(words[0].utf8_lossy()) else fail Problem.unknown_street
   is_one_way = roads.street(street).is_one_way
   Change { street, times: road_map.parse_times(words[1], words.get(2), is_one_way) }
 }
