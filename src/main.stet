@@ -2,15 +2,15 @@
 import cli
 import io
 import system
-import ./building
-import ./checking
-import ./hierarchy
+import ./old/building
+import ./old/checking
+import ./old/hierarchy
 import ./page { Damage }
-import ./pager
+import ./old/pager
 import ./road_map { BadLine, Problem }
-import ./routing { Route }
-import ./store { Store }
-import ./updating { Change }
+import ./old/routing { Route }
+import ./old/store { Store }
+import ./old/updating { Change }
 
 // Finds the quickest routes on a road map whose travel times keep changing.
 type Command =

@@ -3,8 +3,8 @@ import system { FakeDisk }
 import ./harness
 import ./hierarchy { Hierarchy }
 import ./pager
-import ./road_map
-import ./samples { Pace, Road }
+import /src/road_map
+import /src/samples { Pace, Road }
 
 with Fs, Disk, FileInfo, FileControl = FakeDisk.new()
 

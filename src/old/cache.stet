@@ -1,6 +1,6 @@
 // The pages that are in memory. When there's no room, one that hasn't been used lately goes.
 // A page that differs from the file is held: it stays, and doesn't count against the room.
-import ./page { Page }
+import /src/page { Page }
 
 type Slot { page: Box<Page>? = none, is_recent: Bool = false, is_held: Bool = false }
 

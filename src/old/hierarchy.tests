@@ -1,4 +1,4 @@
-import ./samples { Road }
+import /src/samples { Road }
 
 // The quickest path whose inner junctions all rank below both ends, by relaxing every street.
 fn time_through_lower(streets: [Street], from: Int, to: Int) -> Int? {

@@ -1,6 +1,6 @@
 import system { FakeDisk }
 import ./harness
-import ./samples { Road }
+import /src/samples { Road }
 
 with Fs, Disk, FileInfo, FileControl = FakeDisk.new()
 

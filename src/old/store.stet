@@ -3,7 +3,7 @@ import ./hierarchy { Shortcut }
 import ./layout { Layout, Section }
 import ./pager { Commit, Pager }
 import ./records { LinkDown, Starts, StoredStreet }
-import ./road_map { Times }
+import /src/road_map { Times }
 
 pub type Store { pager: Pager, layout: Layout }
 

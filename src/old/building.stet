@@ -1,7 +1,7 @@
 // Writes a new store.
 import ./hierarchy { Hierarchy }
 import ./layout { Layout, Section }
-import ./page { Page }
+import /src/page { Page }
 import ./pager { Builder }
 import ./records { LinkDown, Starts, StoredStreet }
 

@@ -1,9 +1,9 @@
 // Finds a quickest route. Some quickest route always climbs by shortcuts to its highest junction
 // and then descends, so the search only climbs: forward from the start, and backward from the end.
 import ./hierarchy { Shortcut }
-import ./page { Damage }
+import /src/page { Damage }
 import ./records
-import ./road_map { Seconds }
+import /src/road_map { Seconds }
 import ./store { Span, Store }
 import ./ways { Time, Via, blocked, chain }
 

@@ -1,9 +1,9 @@
 // Builds stores, and compares their routes with the model's.
 import ./building
 import ./hierarchy
-import ./model { Lane }
+import /src/model { Lane }
 import ./pager
-import ./road_map
+import /src/road_map
 import ./routing
 import ./store { Store }
 

@@ -1,6 +1,6 @@
 // Where each record is. A store is a few sections, each an array of records that begins on a page
 // of its own. No record crosses from one page to the next.
-import ./page { Page }
+import /src/page { Page }
 import ./pager
 
 pub type RecordSize = Int where 1 <= it <= page.capacity

@@ -6,8 +6,8 @@
 import crc
 import io
 import ./cache { Cache }
-import ./page { Damage, Page }
-import ./redo
+import /src/page { Damage, Page }
+import /src/redo
 
 pub const first_free_page = 1
 

@@ -2,8 +2,8 @@
 //
 // Two junctions have a shortcut if some path joins them through junctions that rank below both,
 // whatever its times. So a change of time never adds or removes a shortcut.
-import ./ranking
-import ./road_map { RoadMap, Seconds, Times }
+import /src/ranking
+import /src/road_map { RoadMap, Seconds, Times }
 import ./ways { Time, Way, blocked, chain, no_way }
 
 // A shortcut belongs to its lower junction. `up` leads from there to `upper`, and `down` back.

@@ -1,6 +1,6 @@
 // Checks a whole store: every page's checksum, and every shortcut against the streets.
 import ./hierarchy { Shortcut, Street }
-import ./page { Damage }
+import /src/page { Damage }
 import ./store { Store }
 
 pub fn check(take roads: Store) {

@@ -1,7 +1,7 @@
 // The bytes of each kind of record. Numbers are little-endian.
 import ./hierarchy { Shortcut }
 import ./layout { Section }
-import ./road_map { Seconds, Times }
+import /src/road_map { Seconds, Times }
 import ./ways { Time, Via, Way }
 
 // Where a junction's items begin in four other sections. They end where the next junction's begin.

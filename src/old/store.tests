@@ -1,7 +1,7 @@
 import system { FakeDisk }
 import ./building
-import ./road_map
-import ./samples { Road }
+import /src/road_map
+import /src/samples { Road }
 
 with Fs, Disk, FileInfo, FileControl = FakeDisk.new()
 

@@ -4,7 +4,7 @@
 // are visited from the lowest up, and each shortcut is recomputed at most once.
 import ./hierarchy { Shortcut, ways_through }
 import ./records { LinkDown }
-import ./road_map { Problem, Times }
+import /src/road_map { Problem, Times }
 import ./store { Junction, Store }
 import ./ways { Way }
 
