@@ -2,6 +2,7 @@
 // each side is then ranked in the same way. Any ranking gives the right routes, and a good one
 // needs fewer shortcuts. Times play no part, so the ranking stays good however they change.
 import parallel
+import ./buckets { Buckets }
 import ./cells { Node }
 import ./cuts
 import ./road_map { RoadMap }
@@ -11,42 +12,73 @@ const least_shared = 4096
 
 const scratch_per_node = 7
 
-// Returns the map's junctions from the lowest rank to the highest.
-pub fn ranked_junctions(map: RoadMap) -> List<u32> {
+// `order` has the junctions from the lowest to the highest, with each cell's together.
+//
+// precedence[i] belongs to order[i], and settles ties between equally quick ways. It ranks the
+// junctions too, but a level of the dissection at a time.
+pub data Ranking { order: List<u32>, precedence: List<u32> }
+
+pub fn rank(map: RoadMap) -> Ranking {
   var spill = List<u32>()
   var nodes = whole(map, edit spill)
-  var scratch = List.filled(scratch_per_node * nodes.size + 1, u32(0))
-  dissect_parts(edit nodes, spill, [], 0, edit scratch)
+  dissect_map(edit nodes, spill)
 
-  nodes.sort_by_int(node => node.neighbors[0])
-  nodes.reverse()
-  nodes.map(node => node.junction)
+  var next = List<u32>()
+  for node in nodes {
+    next.grow_to(Int(level_of(node)) + 1, 0)
+    next[level_of(node)] += 1
+  }
+
+  var total: u32 = 0
+  for edit count in reverse next { total += replace(edit count, total) }
+
+  var ranking = Ranking {
+    order: List.filled(nodes.size, u32(0)),
+    precedence: List.filled(nodes.size, u32(0)),
+  }
+
+  for i in 0..nodes.size {
+    node = nodes[nodes.size - 1 - i]
+    (ranking.order[i], ranking.precedence[i]) = (node.junction, next[level_of(node)])
+    next[level_of(node)] += 1
+  }
+
+  ranking
 }
 
+pub fn ranked_junctions(map: RoadMap) -> List<u32> {
+  ranking = rank(map)
+  var junctions = copy ranking.order
+  for i, junction in ranking.order { junctions[ranking.precedence[i]] = junction }
+  junctions
+}
+
+fn dissect_map(edit nodes: [Node], spill: [u32]) {
+  var scratch = List.filled(scratch_per_node * nodes.size + 1, u32(0))
+  dissect_parts(edit nodes, spill, [], 0, edit scratch)
+}
+
+fn level_of(dissected: Node) -> u32 { dissected.neighbors[0] }
+
 fn whole(map: RoadMap, edit spill: List<u32>) -> List<Node> {
-  var ends = List.filled(map.junctions.count() + 1, u32(0))
-  for street in map.streets {
-    if street.from == street.to { continue }
-    ends[street.from + 1] += 1
-    ends[street.to + 1] += 1
-  }
+  var all = Buckets.of(
+    map.junctions.count(),
+    put => for street in map.streets {
+      if street.from != street.to {
+        put(street.from, street.to)
+        put(street.to, street.from)
+      }
+    },
+  )
 
-  for junction in 1..ends.size { ends[junction] += ends[junction - 1] }
-  var all = List.filled(ends[ends.size - 1], u32(0))
-  for street in map.streets {
-    if street.from == street.to { continue }
-    (all[ends[street.from]], all[ends[street.to]]) = (street.to, street.from)
-    ends[street.from] += 1
-    ends[street.to] += 1
-  }
-
-  var neighbors = List<u32>(), start: u32 = 0
+  var distinct = List<u32>()
   List.filled_by(map.junctions.count(), junction => {
-    neighbors.clear()
-    neighbors.extend(all[replace(edit start, ends[junction])..ends[junction]])
+    edit neighbors = all.get(junction)
     if not neighbors.is_sorted() { neighbors.sort() }
-    neighbors.dedup()
-    Node.of(u32(junction), neighbors, edit spill)
+    distinct.clear()
+    distinct.extend(neighbors)
+    distinct.dedup()
+    Node.of(u32(junction), distinct, edit spill)
   })
 }
 

@@ -1,0 +1,24 @@
+// A short list of numbers for each of many keys, packed end to end.
+
+pub type Buckets { starts: List<Size>, items: List<u32> }
+
+// `fill` is called twice, and has to put the same items both times. They stay in that order.
+pub inline fn Buckets.of(key_count: Size, fill: fn(fn(u32, u32))) -> Buckets {
+  var starts = List.filled(key_count + 2, Size(0))
+  fill((key, _) => { starts[Int(key) + 2] += 1 })
+  for i in 2..starts.size { starts[i] += starts[i - 1] }
+
+  // Each key's count was put one place too far, so filling its bucket leaves the next one's start.
+  var items = List.filled(starts[key_count + 1], u32(0))
+  fill((key, item) => {
+    items[starts[Int(key) + 1]] = item
+    starts[Int(key) + 1] += 1
+  })
+
+  Buckets { starts, items }
+}
+
+pub inline fn Buckets.get(self, key: Int) -> edit [u32] { @items[@starts[key]..@starts[key + 1]] }
+
+// How many items the keys from `first` up to `end` have.
+pub inline fn Buckets.count(self, first: Int, end: Int) -> Int { @starts[end] - @starts[first] }
