@@ -23,15 +23,17 @@ pub Damage is Shown {
 pub fn blank() -> Page { [u8(0); size] }
 
 // With the number in it, a page that turns up in the wrong place counts as damaged.
-fn checksum(number: Size, page: Page) -> u32 {
+fn checksum(number: Size, page: [u8]) -> u32 {
   crc.crc32c(crc.crc32c(0, u64(number).le_bytes()), page[..capacity])
 }
 
-pub fn seal(number: Size, edit page: Page) {
+pub fn seal(number: Size, edit page: [u8]) {
   sum = checksum(number, page)
   page.store_le32(capacity, sum)
 }
 
-pub fn is_intact(number: Size, page: Page) -> Bool {
-  page.load_le32(capacity) == checksum(number, page)
+pub fn is_intact(number: Size, page: [u8]) -> Bool {
+  stored_checksum(page) == checksum(number, page)
 }
+
+pub fn stored_checksum(page: [u8]) -> u32 { page.load_le32(capacity) }

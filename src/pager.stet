@@ -1,0 +1,205 @@
+// A folder that holds numbered pages, in the file `pages`. Page 0 is the root.
+//
+// A commit writes its pages to the redo log, and only then to their places. If it's cut short, the
+// log stays, and whoever opens the folder next takes those pages from the log. The next commit
+// includes them, so there's no separate step of recovery, and a reader never has to write.
+import io
+import ./page { Damage, Page }
+import ./redo
+import ./root { Root }
+
+pub const first_free_page = 1
+
+// The most that's written in one call.
+const write_size = 1 << 18
+
+// Sealed pages, each with its number.
+pub type Pages = List<(Size, Box<Page>)>
+
+fn pages_path(folder: Path) -> Path { "{folder}/pages" }
+
+// A view of the pages that no other commit changes. `turn` is none for a reader. The pages that are
+// `held` in memory stand in for the file's. A draft is a file that's still being made.
+pub type Pager {
+  folder: Path,
+  file: io.File,
+  turn: io.File?,
+  pub root: Root,
+  held: Map<Size, Box<Page>> = Map(),
+  is_draft: Bool = false,
+}
+
+// Waits until nobody else is writing to the folder. The turn lasts until the file is dropped.
+fn take_writers_turn(folder: Path) -> io.File {
+  turn = io.open_to_write("{folder}/writer.lock", durable: false)
+  turn.lock()
+  turn
+}
+
+// Readers share a lock on the pages, and a commit has it alone. Both first pass the folder's lock,
+// which a commit keeps while it waits, so that a stream of readers can't put it off forever.
+fn lock_out_readers(folder: Path, file: io.File) -> io.Lock {
+  gate = io.lock("{folder}/", shared: false)
+  file.lock(shared: false)
+  gate
+}
+
+// The file is opened inside the gate, so it can't be replaced before it's locked.
+fn open_shared(folder: Path) -> io.File {
+  _gate = io.lock("{folder}/", shared: true) catch error {
+    _ = io.open(pages_path(folder))  // If there's no store, this says so.
+    fail error
+  }
+
+  file = io.open(pages_path(folder))
+  file.lock(shared: true)
+  file
+}
+
+pub fn open_to_read(folder: Path) -> Pager { Pager.of(folder, open_shared(folder), turn: none) }
+
+// Readers carry on until the commit.
+pub fn open_to_update(folder: Path) -> Pager {
+  _ = io.open(pages_path(folder))  // A folder that isn't a store shouldn't get a lock file.
+  turn = take_writers_turn(folder)
+  Pager.of(folder, io.open_to_write(pages_path(folder), create: false), turn)
+}
+
+fn Pager.of(take folder: Path, take file: io.File, take turn: io.File?) -> Pager {
+  var held = redo.read(folder)
+  first = held.get(0) else read_root(file)
+  root = Root.of(first)
+  if held.any((number, _) => number >= root.page_count()) { fail Damage.redo_log }
+  Pager { folder, file, turn, root, held }
+}
+
+fn read_root(file: io.File) -> Box<Page> {
+  var bytes = Box.of(page.blank())
+  read_pages(file, 0, edit bytes.value)
+  bytes
+}
+
+fn read_pages(file: io.File, first: Size, edit into: [u8]) {
+  whole = file.read_at(first * page.size, edit into) / page.size
+  for i in 0..into.size / page.size {
+    if i >= whole or not page.is_intact(first + i, into.chunk(i, page.size)) {
+      fail Damage.page(first + i)
+    }
+  }
+}
+
+// Fills `into` with whole pages, from `first` on. Fails if any is damaged.
+pub fn Pager.load(self, first: Size, edit into: [u8]) {
+  count = into.size / page.size
+  var done = 0
+  for i in 0..count {
+    if @held.is_empty() { break }
+    bytes = @held.get(first + i) else continue
+    if done < i {
+      read_pages(@file, first + done, edit into[done * page.size..i * page.size])
+    }
+
+    into.chunk(i, page.size).copy_from(bytes.value)
+    done = i + 1
+  }
+
+  if done < count {
+    read_pages(@file, first + done, edit into[done * page.size..])
+  }
+}
+
+// What's left to do for some new pages, once `put` has had them.
+pub type Receipt { checksums: List<(Size, u32)>, unwritten: Pages }
+
+// New pages are added in two steps, so that several cores can take the first at once. Only a
+// draft's go straight to the file.
+pub fn Pager.put(self, take pages: Pages) -> Receipt {
+  checksums = pages.map(((number, bytes)) => (number, page.stored_checksum(bytes.value)))
+  if not @is_draft { return Receipt { checksums, unwritten: pages } }
+  write_pages(@file, pages.map(entry => entry.0), (i, edit out) => out.extend(pages[i].1.value))
+  Receipt { checksums, unwritten: [] }
+}
+
+pub fn Pager.accept(edit self, take receipt: Receipt) {
+  for (number, checksum) in receipt.checksums { @root.note_write(number, checksum) }
+  for (number, bytes) in take receipt.unwritten { @held[number] = bytes }
+}
+
+// Pages that are next to each other are written together. `add` is given an index of `numbers`.
+fn write_pages(file: io.File, numbers: [Size], add: fn(Size, edit List<u8>)) {
+  var run = List<u8>()
+  for i, number in numbers {
+    add(i, edit run)
+    if numbers.get(i + 1) != number + 1 or run.size >= write_size {
+      file.write_at((number + 1) * page.size - run.size, run)
+      run.clear()
+    }
+  }
+}
+
+// Makes a file of the pages that `fill` puts. It appears whole or not at all, and never replaces
+// one.
+pub fn create<E>(folder: Path, take root: Root, fill: fn(edit Pager) fails E | io.Error) {
+  io.make_folders(folder)
+  _turn = take_writers_turn(folder)
+  if io.exists(pages_path(folder)) { fail io.error(pages_path(folder), :exists) }
+
+  // A log here belongs to pages that have been deleted, and mustn't be laid over the new ones.
+  redo.retire(folder)
+  io.sync(folder)
+  io.rename(write_draft(folder, root, fill), pages_path(folder))
+}
+
+fn write_draft<E>(folder: Path, take root: Root, fill: fn(edit Pager) fails E | io.Error) -> Path {
+  path: Path = "{folder}/pages.new"
+  io.remove(path)
+  file = io.create_new(path, replacing: pages_path(folder))
+  var draft = Pager { folder, file, turn: none, root, is_draft: true }
+  fill(edit draft)
+  draft.file.write_at(0, draft.root.sealed().value)
+  draft.file.sync()
+  path
+}
+
+// `setback` is why the pages are only in the log, if they are. They're committed all the same.
+pub data Commit { pages: Size, setback: io.Error? }
+
+// If this fails, either all of the changes are there or none.
+pub fn Pager.commit(edit self) -> Commit {
+  require @turn is not none
+
+  // No page is overwritten until the log is safely on disk, and the log stays until they all are.
+  claim before io.rename(_, _, durable) { durable and io.File.sync returned _ }
+  claim before io.File.write_at(_, _, _) { io.rename returned _ }
+  claim before redo.retire(_) { Pager.write_in_place returned _ }
+
+  // Readers are locked out before anything that they read changes.
+  claim before io.rename(_, _, _) { io.File.lock(shared: false) returned _ }
+
+  // Changed pages are never reported as committed unless the log has taken its name.
+  claim if succeeds and not (old @held).is_empty() { io.rename returned _ }
+
+  if @held.is_empty() { return Commit { pages: 0, setback: none } }
+  @held[0] = @root.sealed()
+  numbers = @held.keys().sorted()
+  redo.write_draft(@folder, numbers, (number, edit log) => log.extend(@held[number].value))
+
+  _ = lock_out_readers(@folder, @file)
+  redo.publish(@folder)
+  {
+    @write_in_place(numbers)
+    redo.retire(@folder)
+  } catch error {
+    return Commit { pages: numbers.size, setback: error }
+  }
+
+  Commit { pages: numbers.size, setback: none }
+}
+
+fn Pager.write_in_place(self, numbers: [Size]) {
+  claim if succeeds { io.File.sync returned _ }
+  claim before io.File.write_at(_, _, _) { not io.File.sync called }
+
+  write_pages(@file, numbers, (i, edit out) => out.extend(@held[numbers[i]].value))
+  @file.sync()
+}
