@@ -1,0 +1,123 @@
+// The runs of pages that are in memory. They're all in one list, so a record is just an offset
+// there. A run's pages are closed up over their checksums, which leaves even a long record in one
+// piece.
+import ./page { Damage }
+import ./pager { Pager, Pages }
+import ./root { Root }
+import ./runs
+
+// A vector may be loaded from near the end of a record, so this many bytes follow the last.
+const slack = 64
+
+// slots[number] is where the run that begins with that page is, counted in pages. It's 0 if the run
+// isn't here, and negated if the run is out of date. A run's later pages have `continued`.
+pub type Cache {
+  pub bytes: List<u8> = [],
+  slots: List<i32>,
+  used: Size = 1,
+  changed: List<Size> = [],
+}
+
+const continued = i32.min_value()
+
+pub fn Cache.new(root: Root) -> Cache { Cache { slots: List.filled(root.page_count(), i32(0)) } }
+
+// Returns where a record is in `bytes`. It stays there until the cache is trimmed.
+pub inline fn Cache.locate(edit self, pager: Pager, address: Size) -> Size {
+  number = address >> 12
+  if @slots[number] <= 0 { @load(pager, number) }
+  (Int(@slots[number]) << 12) | (address & 4095)
+}
+
+fn Cache.load(edit self, pager: Pager, number: Size) {
+  is_new = @slots[number] == 0
+  slot = if is_new { @used } else { -Int(@slots[number]) }
+  start = slot * page.size
+  @bytes.grow_to(start + page.size + slack, 0)
+  pager.load(number, edit @bytes[start..start + page.size])
+
+  count = @page_count(slot)
+  if count == 0 or count > @slots.size - number { fail Damage.page(number) }
+  if count > 1 {
+    @bytes.grow_to(start + count * page.size + slack, 0)
+    pager.load(number + 1, edit @bytes[start + page.size..start + count * page.size])
+    for i in 1..count {
+      @bytes.copy_items(start + i * page.size, start + i * page.capacity, page.capacity)
+    }
+  }
+
+  @note_run(number, slot, count)
+}
+
+fn Cache.page_count(self, slot: Int) -> Size { @bytes.load_le32(slot * page.size) }
+
+fn Cache.note_run(edit self, number: Size, slot: Int, count: Size) {
+  @slots[number] = i32(slot)
+  @slots[number + 1..number + count].fill(continued)
+  @used = max(@used, slot + count)
+}
+
+// Returns where a new record goes, which is blank. Records have to be added in order.
+pub inline fn Cache.add(edit self, address: Size, size: Size) -> Size {
+  number = address >> 12
+  if @slots[number] == 0 { @add_run(number, runs.pages_for(size)) }
+  (Int(@slots[number]) << 12) | (address & 4095)
+}
+
+fn Cache.add_run(edit self, number: Size, count: Size) {
+  start = @used * page.size
+  @bytes.truncate(start)
+  @bytes.grow_to(start + count * page.size + slack, 0)
+  @bytes.store_le32(start, u32(count))
+  @note_run(number, @used, count)
+  @changed.push(number)
+}
+
+// Call this for a record that's been changed in `bytes`.
+pub inline fn Cache.mark_changed(edit self, address: Size) {
+  if @changed.last() != address >> 12 { @changed.push(address >> 12) }
+}
+
+// Returns the pages of the runs that are new or changed, in order.
+pub fn Cache.into_changes(take self) -> Pages {
+  @changed.sort()
+  @changed.dedup()
+  var pages: Pages = []
+  for number in @changed {
+    start = Int(@slots[number]) * page.size
+    for i in 0..@page_count(@slots[number]) {
+      var bytes = Box.of(page.blank())
+      bytes.value[..page.capacity].copy_from(@bytes[start..].chunk(i, page.capacity))
+      page.seal(number + i, edit bytes.value)
+      pages.push((number + i, bytes))
+    }
+  }
+
+  pages
+}
+
+// Forgets everything, if it has over `room` bytes.
+pub inline fn Cache.trim(edit self, room: Int) {
+  require @changed.is_empty()
+
+  if @used * page.size > room {
+    @slots.fill(0)
+    @used = 1
+  }
+}
+
+// Brings the cache from one root's time to another's.
+pub fn Cache.refresh(edit self, before: Root, now: Root) {
+  if not before.is_same_file(now) {
+    self = Cache.new(now)
+    return
+  }
+
+  before.each_difference(now, (first, end) => {
+    var start = first
+    while @slots[start] == continued { start -= 1 }
+    for edit slot in @slots[start..end] {
+      if slot > 0 { slot = -slot }
+    }
+  })
+}

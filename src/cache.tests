@@ -1,0 +1,90 @@
+import io
+import system { FakeDisk }
+import ./runs { Placer }
+
+with Fs, Disk, FileInfo, FileControl = FakeDisk.new()
+
+table Length | bytes: Size {
+  tiny       | 1
+  half       | 2044
+  full       | 4088
+  spilling   | 4089
+  long       | 9000
+}
+
+// Each record is filled with its own index. Returns their addresses.
+fn create_records(sizes: [Size], first_changing: Size = 1) -> List<Size> {
+  var placer = Placer.new(1)
+  addresses = sizes.map(size => placer.place(size))
+  pager.create("db", Root.new(placer.next_page, first_changing), (edit draft) => {
+    var cache = Cache.new(draft.root)
+    for i, size in sizes {
+      at = cache.add(addresses[i], size)
+      cache.bytes[at..at + size].fill(u8(i))
+    }
+
+    draft.accept(draft.put(cache.into_changes()))
+  })
+
+  addresses
+}
+
+fn overwrite(address: Size, size: Size, byte: u8) {
+  var writer = pager.open_to_update("db"), cache = Cache.new(writer.root)
+  at = cache.locate(writer, address)
+  cache.bytes[at..at + size].fill(byte)
+  cache.mark_changed(address)
+  writer.accept(writer.put(cache.into_changes()))
+  _ = writer.commit()
+}
+
+// Reads a record as a reader that has kept its cache does.
+fn read_again(edit cache: Cache, edit root: Root, address: Size, size: Size) -> List<u8> {
+  reader = pager.open_to_read("db")
+  cache.refresh(root, reader.root)
+  root = reader.root
+  at = cache.locate(reader, address)
+  copy cache.bytes[at..at + size]
+}
+
+type Step = look(u8) | write(u8, u8) | trim
+type Lengths = List<Length> where 1 <= it.size <= 6
+
+test "a reader's cache always has the latest bytes" (lengths: Lengths, steps: List<Step>) {
+  sizes = lengths.map(length => length.bytes)
+  addresses = create_records(sizes)
+  var latest = List.filled_by(sizes.size, i => u8(i))
+  var root = copy pager.open_to_read("db").root, cache = Cache.new(root)
+  for step in steps {
+    match step {
+      :look(choice) => {
+        i = Int(choice) % sizes.size
+        expect read_again(edit cache, edit root, addresses[i], sizes[i])
+          == List.filled(sizes[i], latest[i])
+      }
+      :write(choice, byte) => {
+        i = Int(choice) % sizes.size
+        overwrite(addresses[i], sizes[i], byte)
+        latest[i] = byte
+      }
+      :trim => {
+        cache.trim(2 * page.size)
+        expect cache.used <= 2
+      }
+    }
+  }
+}
+
+test "a commit puts only its own pages out of date, and a new file all of them" {
+  addresses = create_records([4000, 4000, 4000], first_changing: 2)
+  var root = copy pager.open_to_read("db").root, cache = Cache.new(root)
+  for address in addresses { _ = read_again(edit cache, edit root, address, 1) }
+
+  overwrite(addresses[2], 1, 9)
+  expect read_again(edit cache, edit root, addresses[0], 1) == [0]
+  expect cache.slots == [0, 1, 2, -3]
+
+  io.remove("db/pages")
+  _ = create_records([1, 3000, 4000, 4000], first_changing: 2)
+  expect read_again(edit cache, edit root, addresses[0], 2) == [0, 1]
+}
