@@ -1,0 +1,234 @@
+// A group has two records: its shape, which never changes, and its table of times. A Shape or a
+// Table only says where a record is, in the bytes that are passed to its methods.
+//
+// A group's *columns* are its members and then its boundary, from the lowest rank. A member has a
+// shortcut up to each later column.
+import ./road_map { PackedTimes }
+import ./widths { Width, load, store }
+
+// A shape has these, in order:
+// - the addresses of its table and of its parent's shape, which is 0 if there's none
+// - the first member's precedence, and the counts of members, columns and streets
+// - each column's depth
+// - for each column of the boundary, this group's place among that junction's links
+// - where each member's links end, and where its streets end
+// - for each street, twice the column of its upper end, plus 1 if it's listed from its lower end
+// - where the name of each member and each street ends, counting from the start of the record
+// - the links, and the names
+pub data Shape<W: Width> { at: Size, members: u32, columns: u32, streets: u32 }
+
+// A lower group that has a junction in its boundary, and the junction's column there.
+pub data Link { group: Size, column: u32 }
+
+inline fn header_size<W: Width>() -> Int { 2 * W.word + 4 + 3 * W.small }
+
+pub inline fn shape_at<W: Width>(bytes: [u8], at: Size) -> Shape<W> {
+  counts = bytes[at..at + header_size<W>()][2 * W.word + 4..]
+  Shape<W> {
+    at,
+    members: u32(load(counts, 0, W.small)),
+    columns: u32(load(counts, W.small, W.small)),
+    streets: u32(load(counts, 2 * W.small, W.small)),
+  }
+}
+
+inline fn Shape.depths_at(self) -> Int { @at + header_size<W>() }
+
+inline fn Shape.link_ends_at(self) -> Int {
+  @depths_at() + (2 * Int(@columns) - @members) * W.small
+}
+
+inline fn Shape.street_ends_at(self) -> Int { @link_ends_at() + Int(@members) * W.small }
+
+inline fn Shape.streets_at(self) -> Int { @street_ends_at() + Int(@members) * W.small }
+
+inline fn Shape.name_ends_at(self) -> Int { @streets_at() + Int(@streets) * W.small }
+
+inline fn Shape.links_at(self) -> Int { @name_ends_at() + (Int(@members) + @streets) * W.offset }
+
+pub inline fn Shape.link_at(self, link: Int) -> Int { @links_at() + link * (W.word + W.small) }
+
+pub inline fn Shape.table_address(self, bytes: [u8]) -> Size { Size(load(bytes, @at, W.word)) }
+
+pub inline fn Shape.parent(self, bytes: [u8]) -> Size? {
+  address = Size(load(bytes, @at + W.word, W.word))
+  if address == 0 { none } else { address }
+}
+
+pub inline fn Shape.precedence(self, bytes: [u8]) -> u32 { bytes.load_le32(@at + 2 * W.word) }
+
+pub inline fn Shape.depth(self, bytes: [u8], column: Int) -> Int {
+  load(bytes, @depths_at() + column * W.small, W.small)
+}
+
+// The depths of some columns, each of W.small bytes.
+pub inline fn Shape.depths(self, bytes: [u8], first: Int, end: Int) -> [u8] {
+  from bytes
+
+  bytes[@depths_at() + first * W.small..@depths_at() + end * W.small]
+}
+
+// Returns the column that has a depth, which has to be `first` or a later one.
+pub inline fn Shape.column_of(self, bytes: [u8], depth: Int, first: Int) -> Int? {
+  var column = first, count = Int(@columns) - first
+  while count > 1 {
+    half = count / 2
+    column += if @depth(bytes, column + half) >= depth { half } else { 0 }
+    count -= half
+  }
+
+  if count == 1 and @depth(bytes, column) == depth { column } else { none }
+}
+
+pub inline fn Shape.place_in_links(self, bytes: [u8], column: Int) -> Int {
+  load(bytes, @depths_at() + (Int(@columns) + column - @members) * W.small, W.small)
+}
+
+// The first and the end of a member's items, given where the members' ends are.
+inline fn span<W: Width>(bytes: [u8], ends_at: Int, member: Int) -> (Int, Int) {
+  before = load(bytes, ends_at + (member - 1) * W.small, W.small)
+  (if member == 0 { 0 } else { before }, load(bytes, ends_at + member * W.small, W.small))
+}
+
+pub inline fn Shape.links_of(self, bytes: [u8], member: Int) -> (Int, Int) {
+  span<W>(bytes, @link_ends_at(), member)
+}
+
+pub inline fn Shape.link(self, bytes: [u8], link: Int) -> Link {
+  fields = bytes[@link_at(link)..@link_at(link + 1)]
+  Link { group: Size(load(fields, 0, W.word)), column: u32(load(fields, W.word, W.small)) }
+}
+
+// The streets whose lower end is this member.
+pub inline fn Shape.streets_of(self, bytes: [u8], member: Int) -> (Int, Int) {
+  span<W>(bytes, @street_ends_at(), member)
+}
+
+// A street `climbs` if it's listed from its lower end to its upper.
+pub data Reach { column: Int, climbs: Bool }
+
+pub inline fn Shape.reach(self, bytes: [u8], street: Int) -> Reach {
+  both = load(bytes, @streets_at() + street * W.small, W.small)
+  Reach { column: both >> 1, climbs: both & 1 == 1 }
+}
+
+inline fn Shape.name_end(self, bytes: [u8], index: Int) -> Int {
+  @at + load(bytes, @name_ends_at() + index * W.offset, W.offset)
+}
+
+// Returns the start and end of a name in `bytes`. The members' names come first, and then the
+// streets'.
+pub inline fn Shape.name_span(self, bytes: [u8], index: Int) -> (Int, Int) {
+  start = if index > 0 {
+    @name_end(bytes, index - 1)
+  } else {
+    @link_at(@links_of(bytes, Int(@members) - 1).1)
+  }
+
+  (start, @name_end(bytes, index))
+}
+
+pub inline fn Shape.name(self, bytes: [u8], index: Int) -> [u8] {
+  from bytes
+
+  (start, end) = @name_span(bytes, index)
+  bytes[start..end]
+}
+
+pub fn Shape.size(self, bytes: [u8]) -> Int { @name_end(bytes, Int(@members) + @streets - 1) - @at }
+
+// Where the names begin in a shape that has this many links.
+pub inline fn Shape.names_at(self, link_count: Int) -> Int { @link_at(link_count) }
+
+pub inline fn Shape.set_header(
+  self,
+  edit bytes: [u8],
+  table: Size,
+  parent: Size?,
+  precedence: u32,
+) {
+  store(edit bytes, @at, W.word, table)
+  store(edit bytes, @at + W.word, W.word, parent else 0)
+  bytes.store_le32(@at + 2 * W.word, precedence)
+  for i, count in [@members, @columns, @streets] {
+    store(edit bytes, @at + 2 * W.word + 4 + i * W.small, W.small, count)
+  }
+}
+
+pub inline fn Shape.set_depth(self, edit bytes: [u8], column: Int, depth: u32) {
+  store(edit bytes, @depths_at() + column * W.small, W.small, depth)
+}
+
+pub inline fn Shape.set_place_in_links(self, edit bytes: [u8], column: Int, place: Int) {
+  store(edit bytes, @depths_at() + (Int(@columns) + column - @members) * W.small, W.small, place)
+}
+
+pub inline fn Shape.set_ends(self, edit bytes: [u8], member: Int, links: Int, streets: Int) {
+  store(edit bytes, @link_ends_at() + member * W.small, W.small, links)
+  store(edit bytes, @street_ends_at() + member * W.small, W.small, streets)
+}
+
+pub inline fn Shape.set_link(self, edit bytes: [u8], index: Int, link: Link) {
+  store(edit bytes, @link_at(index), W.word, link.group)
+  store(edit bytes, @link_at(index) + W.word, W.small, link.column)
+}
+
+pub inline fn Shape.set_reach(self, edit bytes: [u8], street: Int, reach: Reach) {
+  store(edit bytes, @streets_at() + street * W.small, W.small, 2 * reach.column + Int(reach.climbs))
+}
+
+// The name goes at `end`, which is moved past it.
+pub inline fn Shape.set_name(self, edit bytes: [u8], index: Int, name: [u8], edit end: Int) {
+  bytes[end..end + name.size].copy_from(name)
+  end += name.size
+  store(edit bytes, @name_ends_at() + index * W.offset, W.offset, end - @at)
+}
+
+// A shortcut has a way `up` from its lower junction and a way back `down`.
+pub type Direction = up | down
+
+// A table has the time of each way, then what each one goes via, and then the streets' times. The
+// ways up come before the ways down, and both are in order of member and then of column.
+pub data Table<W: Width> { at: Size, columns: u32, shortcuts: Size }
+
+pub inline fn Shape.table_at(self, at: Size) -> Table<W> {
+  Table<W> { at, columns: @columns, shortcuts: Size(shortcuts_before(@members, @columns)) }
+}
+
+// How many shortcuts the members below this one have.
+pub inline fn shortcuts_before(member: Int, columns: Int) -> Int {
+  (member * (2 * columns - 1 - member)) >> 1
+}
+
+pub inline fn Table.way(self, direction: Direction, member: Int, column: Int) -> Int {
+  Int(direction) * @shortcuts + shortcuts_before(member, @columns) + column - member - 1
+}
+
+pub inline fn Table.time_at(self, way: Int) -> Int { @at + way * W.word }
+
+pub inline fn Table.via_at(self, way: Int) -> Int { @time_at(2 * @shortcuts) + way * W.small }
+
+pub inline fn Table.street_at(self, street: Int) -> Int { @via_at(2 * @shortcuts) + 8 * street }
+
+pub inline fn Table.time(self, bytes: [u8], way: Int) -> Int { load(bytes, @time_at(way), W.word) }
+
+pub inline fn Table.via(self, bytes: [u8], way: Int) -> Int { load(bytes, @via_at(way), W.small) }
+
+pub inline fn Table.key(self, bytes: [u8], way: Int) -> W.Key {
+  W.key(@time(bytes, way), @via(bytes, way))
+}
+
+pub inline fn Table.set_key(self, edit bytes: [u8], way: Int, key: W.Key) {
+  store(edit bytes, @time_at(way), W.word, W.time_of(key))
+  store(edit bytes, @via_at(way), W.small, W.tie_of(key))
+}
+
+pub inline fn Table.street_times(self, bytes: [u8], street: Int) -> PackedTimes {
+  at = @street_at(street)
+  PackedTimes { forward: bytes.load_le32(at), backward: bytes.load_le32(at + 4) }
+}
+
+pub inline fn Table.set_street_times(self, edit bytes: [u8], street: Int, times: PackedTimes) {
+  bytes.store_le32(@street_at(street), times.forward)
+  bytes.store_le32(@street_at(street) + 4, times.backward)
+}
