@@ -48,6 +48,13 @@ pub inline fn Hierarchy.boundary(self, group: Int) -> [u32] {
 
 pub inline fn Hierarchy.parent(self, group: Int) -> Int? { @group_of[try @boundary(group).first()] }
 
+// The members' names come first, and then those of their streets.
+pub inline fn Hierarchy.each_name(self, group: Int, visit: fn([u8])) {
+  (first, end) = (@first(group), @first(group + 1))
+  for rank in first..end { visit(@map.junctions.get(@junctions[rank])) }
+  for number in @streets.joined(first, end) { visit(@map.street_names.get(number)) }
+}
+
 pub fn build(take map: RoadMap, take ranking: Ranking) -> Hierarchy {
   count = ranking.order.size
   renumber(edit map, places_of(ranking.order))

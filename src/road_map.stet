@@ -41,6 +41,12 @@ pub inline fn PackedTimes.unpack(self) -> Times {
 
 pub fn PackedTimes.is_one_way(self) -> Bool { @backward == no_way_back }
 
+// The most that the street adds to a path.
+pub inline fn PackedTimes.longest(self) -> Seconds {
+  times = @unpack()
+  max(times.forward else 0, times.backward else 0)
+}
+
 // `from` and `to` are junctions' numbers.
 pub data Street { from: u32, to: u32, times: PackedTimes }
 
