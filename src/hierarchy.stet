@@ -48,6 +48,21 @@ pub inline fn Hierarchy.boundary(self, group: Int) -> [u32] {
 
 pub inline fn Hierarchy.parent(self, group: Int) -> Int? { @group_of[try @boundary(group).first()] }
 
+// A group's columns are its members and then its boundary.
+pub inline fn Hierarchy.column_of(self, group: Int, rank: u32) -> Int {
+  if rank < @first(group + 1) { return rank - @first(group) }
+  @members(group) + @boundary(group).partition_point(each => each < rank)
+}
+
+pub inline fn Hierarchy.place_in_links(self, rank: u32, group: Int) -> Int {
+  links = @links.get(rank)
+  if links.size > 256 {
+    return links.partition_point(each => @precedence(each) < @precedence(group))
+  }
+
+  links.find(u32(group)) else panic("a group is a link of each junction in its boundary")
+}
+
 // The members' names come first, and then those of their streets.
 pub inline fn Hierarchy.each_name(self, group: Int, visit: fn([u8])) {
   (first, end) = (@first(group), @first(group + 1))

@@ -1,0 +1,142 @@
+// Writes a new store, a wave of districts at a time.
+import cores
+import ./cache { Cache }
+import ./districts
+import ./hierarchy { Hierarchy }
+import ./layout { Plan }
+import ./name_index { Entry }
+import ./pager { Pager, Receipt }
+import ./records { Link, Reach, Shape }
+import ./ways { Row }
+import ./widths { Narrow, Wide, Width }
+
+pub fn plan_wide(map: Hierarchy) -> Plan {
+  layout.plan<Wide>(map) else panic("max_streets keeps every number within the wide width")
+}
+
+pub fn plan_for(map: Hierarchy) -> Plan { layout.plan<Narrow>(map) else plan_wide(map) }
+
+pub fn create(folder: Path, map: Hierarchy) {
+  plan = plan_for(map)
+  pager.create(folder, plan.root(), (edit draft) => fill(edit draft, map, plan))
+}
+
+type Job = street_index | junction_index | district_list | district(Size)
+
+// Puts every page but the root.
+pub fn fill(edit pager: Pager, map: Hierarchy, plan: Plan) {
+  var jobs: List<Job> = [:street_index, :junction_index, :district_list]
+  for wave in districts.waves(plan.districts) {
+    for number in wave { jobs.push(:district(number)) }
+    run_all(edit pager, map, plan, jobs.take())
+  }
+
+  run_all(edit pager, map, plan, jobs)  // An empty map has no waves.
+}
+
+fn run_all(edit pager: Pager, map: Hierarchy, plan: Plan, jobs: [Job]) {
+  receipts = cores.map(jobs, job => {
+    if plan.contents.is_wide {
+      run<Wide>(pager, map, plan, job)
+    } else {
+      run<Narrow>(pager, map, plan, job)
+    }
+  })
+
+  for receipt in take receipts { pager.accept(receipt) }
+}
+
+fn run<W: Width>(pager: Pager, map: Hierarchy, plan: Plan, job: Job) -> Receipt {
+  var cache = Cache.new(pager.root)
+  match job {
+    :junction_index => plan.contents.junction_index().write<W>(edit cache, add => {
+      for rank, junction in map.junctions {
+        group = map.group_of[rank]
+        add(map.map.junctions.get(junction), Entry {
+          group: plan.shapes[group],
+          index: u32(rank - map.first(group)),
+        })
+      }
+    })
+    :street_index => plan.contents.street_index<W>().write<W>(edit cache, add => {
+      for group, address in plan.shapes {
+        for i, number in map.streets.joined(map.first(group), map.first(group + 1)) {
+          add(map.map.street_names.get(number), Entry {
+            group: address,
+            index: u32(map.members(group) + i),
+          })
+        }
+      }
+    })
+    :district_list => {
+      at = cache.add(layout.districts_address, plan.districts.size * layout.district_size)
+      for i, district in plan.districts {
+        cache.bytes.store_le64(at + i * layout.district_size, u64(plan.shapes[district.start]))
+        cache.bytes.store_le64(at + i * layout.district_size + 8, u64(district.wave))
+      }
+    }
+    :district(number) => {
+      var row = Row.new<W>()
+      end = plan.districts.get(number + 1)?.start else map.group_count()
+      for group in plan.districts[number].start..end {
+        at = cache.add(plan.shapes[group], layout.shape_size<W>(map, group))
+        shape = layout.shape_of<W>(map, group, at)
+        write_shape(edit cache.bytes, shape, map, plan, group)
+
+        table = shape.table_at(cache.add(plan.tables[group], layout.table_size(shape)))
+        for i, street in map.streets.joined(map.first(group), map.first(group + 1)) {
+          table.set_street_times(edit cache.bytes, i, map.map.streets[street].times)
+        }
+
+        row.fill(pager, edit cache, shape, table)
+      }
+    }
+  }
+
+  pager.put(cache.into_changes())
+}
+
+fn write_shape<W: Width>(
+  edit bytes: [u8],
+  shape: Shape<W>,
+  map: Hierarchy,
+  plan: Plan,
+  group: Int,
+) {
+  (first, members) = (map.first(group), map.members(group))
+  parent = map.parent(group).map(number => plan.shapes[number])
+  shape.set_header(edit bytes, plan.tables[group], parent, map.precedence(group))
+  for i, rank in map.boundary(group) {
+    shape.set_depth(edit bytes, members + i, map.depths[rank])
+    shape.set_place_in_links(edit bytes, members + i, map.place_in_links(rank, group))
+  }
+
+  var links = 0, streets = 0
+  for member in 0..members {
+    rank = u32(first + member)
+    shape.set_depth(edit bytes, member, map.depths[rank])
+    for lower in map.links.get(rank) {
+      shape.set_link(edit bytes, links, Link {
+        group: plan.shapes[lower],
+        column: u32(map.column_of(lower, rank)),
+      })
+
+      links += 1
+    }
+
+    for number in map.streets.get(rank) {
+      street = map.map.streets[number]
+      column = map.column_of(group, max(street.from, street.to))
+      shape.set_reach(edit bytes, streets, Reach { column, climbs: street.from < street.to })
+      streets += 1
+    }
+
+    shape.set_ends(edit bytes, member, links, streets)
+  }
+
+  var index = 0, end = shape.names_at(links)
+  map.each_name(group, name => {
+    shape.set_name(edit bytes, index, name, edit end)
+    index += 1
+  })
+}

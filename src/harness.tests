@@ -1,0 +1,118 @@
+// Builds stores, and compares them with the plain version.
+import ./building
+import ./hierarchy
+import ./old/hierarchy as plain
+import ./old/ways as plain_ways { Way }
+import ./pager
+import ./ranking
+import ./records { Direction, Shape }
+import ./road_map
+import ./store { Store }
+import ./vias
+import ./widths { Narrow, Wide, Width }
+
+pub fn build(folder: Path, text: Str, is_wide: Bool = false) {
+  map = road_map.parse(text)
+  built = hierarchy.build(map, ranking.rank(map))
+  plan = if is_wide { building.plan_wide(built) } else { building.plan_for(built) }
+  pager.create(folder, plan.root(), (edit draft) => building.fill(edit draft, built, plan))
+}
+
+// Every junction, street and shortcut has to be the same, and each way has to go the same way.
+pub fn expect_plain_contents(folder: Path, expected: plain.Hierarchy) {
+  var roads = Store.of(pager.open_to_read(folder))
+  expect (roads.contents.junctions, roads.contents.streets)
+    == (expected.rows.size, expected.streets.size)
+  expect roads.contents.shortcuts == expected.rows.sum(row => row.size)
+  expect roads.contents.total_seconds == expected.streets.sum(
+    street => max(Int(street.times.forward else 0), street.times.backward else 0)
+  )
+  if roads.contents.is_wide {
+    expect_groups<Wide>(edit roads, expected)
+  } else {
+    expect_groups<Narrow>(edit roads, expected)
+  }
+}
+
+fn expect_groups<W: Width>(edit roads: Store, expected: plain.Hierarchy) {
+  var ancestors = Map<Int, u32>(), junctions = 0, streets = 0
+  for address in reverse roads.groups<W>() {
+    shape = roads.shape<W>(address)
+    table = roads.table(shape)
+    for member in reverse 0..Int(shape.members) {
+      // The plain version numbers junctions by their precedence.
+      rank = shape.precedence(roads.cache.bytes) + u32(member)
+      ancestors[shape.depth(roads.cache.bytes, member)] = rank
+      junctions += 1
+      expect shape.name(roads.cache.bytes, member) == expected.junctions[rank].bytes
+      found = roads.find_junction(expected.junctions[rank])
+      expect found?.group == address and found?.index == u32(member)
+
+      var row = List<plain.Shortcut>()
+      for column in member + 1..Int(shape.columns) {
+        depth = shape.depth(roads.cache.bytes, column)
+        up = way_of(edit roads, expected, shape, :up, member, column)
+        down = way_of(edit roads, expected, shape, :down, member, column)
+        row.push(plain.Shortcut { upper: ancestors[depth], upper_depth: u32(depth), up, down })
+      }
+
+      expect row == expected.rows[rank]
+
+      (first, end) = shape.streets_of(roads.cache.bytes, member)
+      for i in first..end {
+        street = expected.streets[street_number(roads, expected, shape, i)]
+        (reach, times) =
+          (shape.reach(roads.cache.bytes, i), table.street_times(roads.cache.bytes, i))
+        upper = ancestors[shape.depth(roads.cache.bytes, reach.column)]
+        expect (street.from, street.to) == if reach.climbs { (rank, upper) } else { (upper, rank) }
+        expect times.unpack() == street.times and times.is_one_way() == street.is_one_way
+        entry = roads.contents.street_index<W>().find<W>(roads.pager, edit roads.cache, street.name)
+        expect entry?.group == address and entry?.index == shape.members + u32(i)
+        streets += 1
+      }
+    }
+  }
+
+  expect (junctions, streets) == (expected.rows.size, expected.streets.size)
+}
+
+fn street_number<W: Width>(
+  roads: Store,
+  expected: plain.Hierarchy,
+  shape: Shape<W>,
+  street: Int,
+) -> u32 {
+  name = shape.name(roads.cache.bytes, Int(shape.members) + street)
+  u32(
+    expected.streets.find_where(each => each.name.bytes == name) else panic("it isn't in the map")
+  )
+}
+
+fn way_of<W: Width>(
+  edit roads: Store,
+  expected: plain.Hierarchy,
+  shape: Shape<W>,
+  direction: Direction,
+  member: Int,
+  column: Int,
+) -> Way {
+  table = roads.table(shape)
+  key = table.key(roads.cache.bytes, table.way(direction, member, column))
+  via: plain_ways.Via = match vias.via_of<W>(W.tie_of(key)) {
+    :nothing => :nothing
+    :street(street) => :street(street_number(roads, expected, shape, street))
+    :junction(link, lower_member) => {
+      lower = if link == vias.own_link<W>() {
+        shape
+      } else {
+        roads.shape<W>(
+          shape.link(roads.cache.bytes, shape.links_of(roads.cache.bytes, member).0 + link).group
+        )
+      }
+
+      :junction(lower.precedence(roads.cache.bytes) + u32(lower_member))
+    }
+  }
+
+  Way { time: if W.time_of(key) == W.blocked { plain_ways.blocked } else { W.time_of(key) }, via }
+}
