@@ -2,11 +2,15 @@
 import ./building
 import ./hierarchy
 import ./old/hierarchy as plain
+import ./model { Lane }
+import ./name_index { Entry }
 import ./old/ways as plain_ways { Way }
 import ./pager
+import ./plain_routing
 import ./ranking
 import ./records { Direction, Shape }
 import ./road_map
+import ./routing
 import ./store { Store }
 import ./vias
 import ./widths { Narrow, Wide, Width }
@@ -115,4 +119,45 @@ fn way_of<W: Width>(
   }
 
   Way { time: if W.time_of(key) == W.blocked { plain_ways.blocked } else { W.time_of(key) }, via }
+}
+
+fn entry_of(edit roads: Store, name: Str) -> Entry {
+  roads.find_junction(name) else panic("it's in the map")
+}
+
+// Checks the routes from every `stride`th junction to every junction. Each has to take the model's
+// time, and be the very route that the plain version picks.
+pub fn expect_quickest_routes(folder: Path, map: Str, stride: Int = 1) {
+  var roads = Store.of(pager.open_to_read(folder))
+  built = plain.build(road_map.parse(map))
+  (names, lanes) = (built.junctions, model.lanes_of(map))
+  open_lanes = Set.of(lanes)
+
+  for from in 0..names.size by stride {
+    least = model.times_from(lanes, names[from])
+    for to in 0..names.size {
+      (start, end) = (entry_of(edit roads, names[from]), entry_of(edit roads, names[to]))
+      found = routing.quickest(edit roads, start, end)
+      expect found?.seconds == least.get(names[to])
+      route = found else continue
+
+      var passed: List<Text> = [names[from]], streets = List<Text>()
+      for leg in route.legs {
+        (street, reached) = (leg.street_name(roads).utf8_lossy(), leg.end_name(roads).utf8_lossy())
+        expect open_lanes.has(Lane {
+          street,
+          from: passed[passed.size - 1],
+          to: reached,
+          seconds: leg.seconds,
+        })
+
+        expect not passed.has(reached)
+        passed.push(reached)
+        streets.push(street)
+      }
+
+      expect passed.last() == names[to] and route.legs.sum(leg => leg.seconds) == route.seconds
+      expect streets == plain_routing.streets(built, from, to)
+    }
+  }
 }
