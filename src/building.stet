@@ -127,7 +127,12 @@ fn write_shape<W: Width>(
     for number in map.streets.get(rank) {
       street = map.map.streets[number]
       column = map.column_of(group, max(street.from, street.to))
-      shape.set_reach(edit bytes, streets, Reach { column, climbs: street.from < street.to })
+      shape.set_reach(edit bytes, streets, Reach {
+        column,
+        climbs: street.from < street.to,
+        is_one_way: street.times.is_one_way(),
+      })
+
       streets += 1
     }
 

@@ -70,6 +70,7 @@ fn expect_groups<W: Width>(edit roads: Store, expected: plain.Hierarchy) {
         upper = ancestors[shape.depth(roads.cache.bytes, reach.column)]
         expect (street.from, street.to) == if reach.climbs { (rank, upper) } else { (upper, rank) }
         expect times.unpack() == street.times and times.is_one_way() == street.is_one_way
+        expect reach.is_one_way == street.is_one_way
         entry = roads.contents.street_index<W>().find<W>(roads.pager, edit roads.cache, street.name)
         expect entry?.group == address and entry?.index == shape.members + u32(i)
         streets += 1

@@ -110,7 +110,7 @@ inline fn group_fits<W: Width>(map: Hierarchy, group: Int, size: Size) -> Bool {
   }
 
   fits(size, W.offset)
-    and fits(max(2 * Int(shape.columns), map.depths[map.first(group)]), W.small)
+    and fits(max(4 * Int(shape.columns), map.depths[map.first(group)]), W.small)
     and shape.streets <= vias.max_streets<W>()
     and most_links <= vias.own_link<W>()
 }

@@ -12,7 +12,7 @@ import ./widths { Width, load, store }
 // - each column's depth
 // - for each column of the boundary, this group's place among that junction's links
 // - where each member's links end, and where its streets end
-// - for each street, twice the column of its upper end, plus 1 if it's listed from its lower end
+// - for each street, its Reach
 // - where the name of each member and each street ends, counting from the start of the record
 // - the links, and the names
 pub data Shape<W: Width> { at: Size, members: u32, columns: u32, streets: u32 }
@@ -104,12 +104,13 @@ pub inline fn Shape.streets_of(self, bytes: [u8], member: Int) -> (Int, Int) {
   span<W>(bytes, @street_ends_at(), member)
 }
 
-// A street `climbs` if it's listed from its lower end to its upper.
-pub data Reach { column: Int, climbs: Bool }
+// `column` is that of a street's upper end. It `climbs` if it's listed from its lower end to its
+// upper.
+pub data Reach { column: Int, climbs: Bool, is_one_way: Bool }
 
 pub inline fn Shape.reach(self, bytes: [u8], street: Int) -> Reach {
-  both = load(bytes, @streets_at() + street * W.small, W.small)
-  Reach { column: both >> 1, climbs: both & 1 == 1 }
+  bits = load(bytes, @streets_at() + street * W.small, W.small)
+  Reach { column: bits >> 2, climbs: bits & 1 != 0, is_one_way: bits & 2 != 0 }
 }
 
 inline fn Shape.name_end(self, bytes: [u8], index: Int) -> Int {
@@ -174,7 +175,8 @@ pub inline fn Shape.set_link(self, edit bytes: [u8], index: Int, link: Link) {
 }
 
 pub inline fn Shape.set_reach(self, edit bytes: [u8], street: Int, reach: Reach) {
-  store(edit bytes, @streets_at() + street * W.small, W.small, 2 * reach.column + Int(reach.climbs))
+  bits = 4 * reach.column + 2 * Int(reach.is_one_way) + Int(reach.climbs)
+  store(edit bytes, @streets_at() + street * W.small, W.small, bits)
 }
 
 // The name goes at `end`, which is moved past it.

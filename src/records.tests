@@ -12,7 +12,7 @@ fn sample_shape<W: Width>() -> List<u8> {
   shape.set_ends(edit bytes, 0, 1, 0)
   shape.set_ends(edit bytes, 1, 1, 1)
   shape.set_link(edit bytes, 0, Link { group: 0x55, column: 6 })
-  shape.set_reach(edit bytes, 0, Reach { column: 2, climbs: true })
+  shape.set_reach(edit bytes, 0, Reach { column: 2, climbs: true, is_one_way: false })
   for index, name in ["a", "bc", "s"] { shape.set_name(edit bytes, index, name, edit end) }
 
   expect shape_at<W>(bytes, 0) == shape and shape.size(bytes) == bytes.size
@@ -22,7 +22,7 @@ fn sample_shape<W: Width>() -> List<u8> {
     == [-1, -1, 1, 2, -1]
   expect shape.links_of(bytes, 0) == (0, 1) and shape.streets_of(bytes, 1) == (0, 1)
   expect shape.link(bytes, 0) == Link { group: 0x55, column: 6 }
-  expect shape.reach(bytes, 0) == Reach { column: 2, climbs: true }
+  expect shape.reach(bytes, 0) == Reach { column: 2, climbs: true, is_one_way: false }
   expect [0, 1, 2].map(index => shape.name(bytes, index).utf8_lossy()) == ["a", "bc", "s"]
   bytes
 }
@@ -44,12 +44,12 @@ fn matches(bytes: [u8], hex: Str) -> Bool { codec.hex(bytes) == hex.words().list
 // Existing stores have these bytes, so a change here needs a new `format_name` in root.stet.
 test "records read back, and their bytes stay the same" {
   expect matches(sample_shape<Narrow>(), """
-    11000000 22000000 33000000 0200 0300 0100  0900 0800 0700  4400  0100 0100  0000 0100  0500
+    11000000 22000000 33000000 0200 0300 0100  0900 0800 0700  4400  0100 0100  0000 0100  0900
     3100 3300 3400  55000000 0600  61 6263 73
     """)
   expect matches(sample_shape<Wide>(), """
     1100000000000000 2200000000000000 33000000 02000000 03000000 01000000
-    09000000 08000000 07000000  44000000  01000000 01000000  00000000 01000000  05000000
+    09000000 08000000 07000000  44000000  01000000 01000000  00000000 01000000  09000000
     6900000000000000 6b00000000000000 6c00000000000000  5500000000000000 06000000  61 6263 73
     """)
   expect matches(sample_table<Narrow>(), "01000000 03000000  0200 0400  05000000 06000000")

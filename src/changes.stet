@@ -1,0 +1,84 @@
+// Reads changes, which have a line for each street: STREET TIME [BACK].
+import cores
+import ./cache { Cache }
+import ./layout { Contents }
+import ./pager { Pager }
+import ./road_map { BadLine, PackedTimes, Problem }
+import ./store { Store }
+import ./widths { Narrow, Wide, Width }
+
+// `street` counts from the first of its group's.
+pub data Change { group: Size, street: u32, times: PackedTimes }
+
+// A shorter file isn't worth sharing between cores.
+const least_piece_size = 1 << 12
+
+// A piece that's this long needs the same pages many times, so it keeps more of them.
+const long_piece_size = 1 << 18
+
+fn change_of<W: Width>(
+  pager: Pager,
+  contents: Contents,
+  edit cache: Cache,
+  words: [[u8]],
+) -> Change {
+  if words.size is not 2 | 3 { fail Problem.not_a_change }
+  entry =
+    contents.street_index<W>().find<W>(pager, edit cache, words[0]) else fail Problem.unknown_street
+  shape = store.shape<W>(pager, edit cache, entry.group)
+  street = entry.index - shape.members
+  is_one_way = shape.reach(cache.bytes, street).is_one_way
+  times = road_map.parse_times(words[1], words.get(2), is_one_way)
+  Change { group: entry.group, street, times: times.pack(is_one_way) }
+}
+
+fn look_up(pager: Pager, contents: Contents, edit cache: Cache, words: [[u8]]) -> Change {
+  if contents.is_wide {
+    change_of<Wide>(pager, contents, edit cache, words)
+  } else {
+    change_of<Narrow>(pager, contents, edit cache, words)
+  }
+}
+
+pub fn parse_one(edit roads: Store, words: [[u8]]) -> Change {
+  look_up(roads.pager, roads.contents, edit roads.cache, words)
+}
+
+// Some whole lines, as far as the first mistake.
+data Piece { changes: List<Change> = [], line_count: Int = 0, mistake: BadLine? = none }
+
+fn Piece.of(pager: Pager, contents: Contents, input: [u8]) -> Piece {
+  var piece = Piece {}, cache = Cache.new(pager.root)
+  piece.line_count = road_map.each_entry(input, (_, words) => {
+    cache.trim(if input.size < long_piece_size { 1 << 19 } else { 1 << 25 })
+    piece.changes.push(look_up(pager, contents, edit cache, words))
+  }) catch BadLine(mistake) {
+    piece.mistake = mistake
+    0
+  }
+
+  piece
+}
+
+pub fn parse(roads: Store, input: [u8]) -> List<Change> {
+  var parts = List<[u8]>(), rest = road_map.without_byte_order_mark(input)
+  while not rest.is_empty() {
+    least = min(max(least_piece_size, input.size / 4), rest.size)
+    size = min(least + rest[least..].find_or_end('\n') + 1, rest.size)
+    parts.push(rest[..size])
+    rest = rest[size..]
+  }
+
+  (pager, contents) = (roads.pager, roads.contents)
+  var changes = List<Change>(), line_count = 0
+  for piece in cores.map(parts, part => Piece.of(pager, contents, part)) {
+    if piece.mistake is some(mistake) {
+      fail BadLine { ..mistake, number: line_count + mistake.number }
+    }
+
+    changes.extend(piece.changes)
+    line_count += piece.line_count
+  }
+
+  changes
+}
