@@ -67,10 +67,19 @@ pub fn open_to_update(folder: Path) -> Pager {
 
 fn Pager.of(take folder: Path, take file: io.File, take turn: io.File?) -> Pager {
   var held = redo.read(folder)
+  if held.get(0) is some(logged) and is_for_another_file(file, Root.of(logged)) { held.clear() }
   first = held.get(0) else read_root(file)
   root = Root.of(first)
   if held.any((number, _) => number >= root.page_count()) { fail Damage.redo_log }
   Pager { folder, file, turn, root, held }
+}
+
+// A power cut can keep a log's name and lose that of the new file that it was for. Then the log's
+// commit never finished its sync of the folder, so no page was written and nobody was told that it
+// was done.
+fn is_for_another_file(file: io.File, logged: Root) -> Bool {
+  in_place = read_root(file) catch Damage(_) { return false }  // The commit was writing it.
+  not Root.of(in_place).is_same_file(logged)
 }
 
 fn read_root(file: io.File) -> Box<Page> {
@@ -155,10 +164,45 @@ fn write_draft<E>(folder: Path, take root: Root, fill: fn(edit Pager) fails E | 
   io.remove(path)
   file = io.create_new(path, replacing: pages_path(folder))
   var draft = Pager { folder, file, turn: none, root, is_draft: true }
-  fill(edit draft)
-  draft.file.write_at(0, draft.root.sealed().value)
-  draft.file.sync()
+  {
+    fill(edit draft)
+    draft.file.write_at(0, draft.root.sealed().value)
+    draft.file.sync()
+  } catch io.Error(error) {
+    io.remove(path, durable: false) catch _ {}  // It may be what has filled the disk.
+    fail error
+  }
+
   path
+}
+
+pub fn Pager.can_write(self) -> Bool { @turn is not none }
+
+// Puts a new file in place of this one, whole or not at all, and opens that to update.
+pub fn Pager.replace<E>(
+  take self,
+  take root: Root,
+  fill: fn(edit Pager) fails E | io.Error,
+) -> Pager {
+  require @can_write()
+
+  // The old file's log has to be gone for good before there's a new file to lay it over.
+  if @commit().setback is some(error) { fail error }
+  @file.unlock()
+  redo.retire(@folder)
+  io.sync(@folder)
+
+  draft = write_draft(@folder, root, fill)
+  _gate = lock_out_readers(@folder, @file)
+  io.rename(draft, pages_path(@folder))
+  file = io.open_to_write(pages_path(@folder), create: false)
+  Pager.of(copy @folder, file, take @turn)
+}
+
+// Lets go of the file, and begins a new set of pages that are only ever in memory.
+pub fn Pager.into_memory(take self, take root: Root) -> Pager {
+  @file.unlock()
+  Pager { folder: take @folder, file: take @file, turn: none, root }
 }
 
 // `setback` is why the pages are only in the log, if they are. They're committed all the same.

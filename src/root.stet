@@ -66,7 +66,11 @@ pub fn Root.sealed(self) -> Box<Page> {
 
 // Whether both describe the same file, though perhaps at different times.
 pub fn Root.is_same_file(self, other: Root) -> Bool {
-  @bytes.value[..contents_at] == other.bytes.value[..contents_at]
+  if @is_old() {
+    other.is_old()
+  } else {
+    @bytes.value[..contents_at] == other.bytes.value[..contents_at]
+  }
 }
 
 // Passes on the first page and the end of each band that may differ between the two.

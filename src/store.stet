@@ -5,6 +5,7 @@ import ./layout { Contents }
 import ./name_index { Entry }
 import ./pager { Pager }
 import ./records { Shape, Table }
+import ./root { Root }
 import ./runs
 import ./widths { Narrow, Wide, Width }
 
@@ -15,6 +16,15 @@ pub fn Store.of(take pager: Pager) -> Store {
 
   contents = Contents.decode(pager.root.contents())
   cache = Cache.new(pager.root)
+  Store { pager, contents, cache }
+}
+
+// `cache` was last used under the root `before`.
+pub fn Store.resume(take pager: Pager, before: Root, take cache: Cache) -> Store {
+  require not pager.root.is_old()
+
+  contents = Contents.decode(pager.root.contents())
+  cache.refresh(before, pager.root)
   Store { pager, contents, cache }
 }
 

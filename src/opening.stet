@@ -1,0 +1,58 @@
+// Opens a store for a command. One in the first format is brought up to date on the way.
+import io
+import ./cache { Cache }
+import ./pager { Pager }
+import ./rebuilding
+import ./root { Root }
+import ./store { Store }
+
+pub fn to_update(folder: Path) -> Store {
+  pages = pager.open_to_update(folder)
+  if pages.root.is_old() { rebuilding.upgrade(pages) } else { Store.of(pages) }
+}
+
+// A reader that lets go of the store between its queries, and keeps what's still current.
+//
+// If the store is in the first format and can't be written, `stand_in` is a copy in the present
+// one, with the root that it was made from.
+pub type Session { folder: Path, memory: (Root, Cache)? = none, stand_in: (Root, Store)? = none }
+
+pub fn Session.new(take folder: Path) -> Session { Session { folder } }
+
+// The store is locked while `use` runs.
+pub fn Session.with_store<E>(edit self, use: fn(edit Store) fails E) {
+  pages = if @stand_in is none {
+    upgraded_if_possible(@folder)
+  } else {
+    pager.open_to_read(@folder)
+  }
+
+  if pages.root.is_old() {
+    if @stand_in?.0 != pages.root { @stand_in = (copy pages.root, rebuilding.upgrade(pages)) }
+    if edit @stand_in is some((_, roads)) { use(edit roads) }
+    return
+  }
+
+  @stand_in = none
+  var roads = if @memory.take() is some((root, cache)) {
+    Store.resume(pages, root, cache)
+  } else {
+    Store.of(pages)
+  }
+
+  use(edit roads)
+  @memory = (take roads.pager.root, take roads.cache)
+}
+
+fn upgraded_if_possible(folder: Path) -> Pager {
+  pages = pager.open_to_read(folder)
+  if not pages.root.is_old() { return pages }
+  _ = take pages
+  _ = to_update(folder) catch io.Error(_) {}  // A reader doesn't have to be able to write.
+  pager.open_to_read(folder)
+}
+
+pub fn to_read(folder: Path) -> Store {
+  pages = upgraded_if_possible(folder)
+  if pages.root.is_old() { rebuilding.upgrade(pages) } else { Store.of(pages) }
+}

@@ -1,0 +1,88 @@
+import system { FakeDisk }
+import ./changes
+import ./harness
+import ./old/hierarchy as plain
+import ./page { Damage }
+import ./road_map
+import ./samples { Road }
+import ./updating
+
+// The first release built these pages from this map. The log is of `set ferry 600 700`.
+const old_map: [u8] = embed "golden/old.map"
+const old_pages: [u8] = embed "golden/old.pages"
+const old_log: [u8] = embed "golden/old.redo"
+
+with Fs, Disk, FileInfo, FileControl = FakeDisk.new()
+
+// Returns the map that the store now stands for.
+fn put_old_store(has_log: Bool) -> Text {
+  io.make_folders("db")
+  io.save("db/pages", old_pages)
+  if not has_log { return old_map.utf8_lossy() }
+  io.save("db/redo", old_log)
+  old_map.utf8_lossy().replace("île closed", "île 600 700")
+}
+
+test "an old store is upgraded by whoever opens it, with its log" {
+  map = put_old_store(each(false, true))
+  if each(false, true) { _ = to_update("db") } else { _ = to_read("db") }
+  harness.expect_plain_contents("db", plain.build(road_map.parse(map)))
+  harness.expect_quickest_routes("db", map, stride: 40)
+  rebuilding.check(to_read("db"))
+}
+
+test "a power cut during an upgrade loses nothing" {
+  set_time_limit(120s)
+  map = put_old_store(has_log: true)
+  Disk.garbles_torn_writes = true
+  Disk.power_loss_after = each(0..28)
+  _ = to_update("db") catch _ {}
+  Disk.restart(each(0..3))
+  expect to_read("db").contents.total_seconds
+    == road_map.parse(map).streets.sum(street => street.times.longest())
+}
+
+test "an old store that can't be written is read all the same, and follows its changes" {
+  _ = put_old_store(has_log: false)
+  Fs.denied = ["db/writer.lock"]
+  rebuilding.check(to_read("db"))
+
+  var session = Session.new("db"), totals = List<Int>()
+  for round in 0..3 {
+    if round == 2 { io.save("db/redo", old_log) }
+    session.with_store((edit roads) => totals.push(roads.contents.total_seconds))
+  }
+
+  expect totals == [totals[0], totals[0], totals[0] + 700] and io.read("db/pages") == old_pages
+}
+
+test "damage to an old store is reported" {
+  _ = put_old_store(has_log: false)
+  number = each(0..old_pages.size / 4096)
+  Fs.files["db/pages"][number * 4096 + 8] ^= 1
+  expect to_read("db") fails Damage.page(number)
+}
+
+test "a log that outlived its new file is passed over" {
+  harness.build("other", "s a -> b 1")
+  roads = to_update("other")
+  all = changes.parse(roads, "s 2")
+  var (_, updated) = updating.apply(roads, all)
+  Fs.syncs_before_failure = 3
+  expect updated.commit().setback is not none
+  Fs.syncs_before_failure = none
+
+  map = put_old_store(has_log: false)
+  io.copy_file("other/redo", "db/redo")
+  _ = to_read("db")
+  harness.expect_plain_contents("db", plain.build(road_map.parse(map)))
+}
+
+test "a store passes its check, and is the same once it's widened" (roads: List<Road>) {
+  map = samples.map_text(roads)
+  harness.build("db", map)
+  rebuilding.check(to_read("db"))
+  expect rebuilding.widen(to_update("db")).contents.is_wide
+  rebuilding.check(to_read("db"))
+  harness.expect_plain_contents("db", plain.build(road_map.parse(map)))
+}

@@ -1,0 +1,107 @@
+// Makes a store again from its own streets and ranks: to check it, to widen it, or to bring it from
+// the first format.
+import ./building
+import ./hierarchy { Hierarchy }
+import ./names { Names }
+import ./old_format
+import ./page { Damage }
+import ./pager { Pager }
+import ./ranking { Ranking }
+import ./road_map { RoadMap, Street }
+import ./store { Store }
+import ./widths { Narrow, Wide, Width }
+
+// Junctions are numbered by rank.
+fn read_map<W: Width>(edit roads: Store) -> (RoadMap, Ranking) {
+  var map = RoadMap { junctions: Names.new(), street_names: Names.new(), streets: [] }
+  var precedence = List<u32>(), waiting = List<List<(Size, Bool)>>()
+  for address in roads.groups<W>() {
+    roads.cache.trim(1 << 20)
+    shape = roads.shape<W>(address)
+    table = roads.table(shape)
+    bytes = roads.cache.bytes[..]
+    waiting.grow_to(shape.depth(bytes, 0) + 1, [])
+    for member in 0..Int(shape.members) {
+      rank = u32(precedence.size)
+      precedence.push(shape.precedence(bytes) + u32(member))
+      map.junctions.push(shape.name(bytes, member))
+
+      // A street waits for its upper end, which is the next junction of that depth.
+      (first, end) = shape.streets_of(bytes, member)
+      for street in first..end {
+        reach = shape.reach(bytes, street)
+        waiting[shape.depth(bytes, reach.column)].push((map.streets.size, reach.climbs))
+        map.street_names.push(shape.name(bytes, Int(shape.members) + street))
+        map.streets.push(Street { from: rank, to: rank, times: table.street_times(bytes, street) })
+      }
+
+      for (number, climbs) in waiting[shape.depth(bytes, member)].take() {
+        if climbs { map.streets[number].to = rank } else { map.streets[number].from = rank }
+      }
+    }
+  }
+
+  (map, Ranking { order: List.filled_by(precedence.size, rank => u32(rank)), precedence })
+}
+
+fn hierarchy_of(edit roads: Store) -> Hierarchy {
+  (map, ranking) = if roads.contents.is_wide {
+    read_map<Wide>(edit roads)
+  } else {
+    read_map<Narrow>(edit roads)
+  }
+
+  hierarchy.build(map, ranking)
+}
+
+// Returns every page's checksum, and fails if any is damaged or is from another store.
+fn checksums_of(pager: Pager) -> List<u32> {
+  var checksums = List<u32>(), bytes = List.filled(64 * page.size, u8(0))
+  for first in 0..pager.root.page_count() by 64 {
+    edit pages = bytes[..min(pager.root.page_count() - first, 64) * page.size]
+    pager.load(first, edit pages)
+    for each in pages.chunks(page.size) { checksums.push(page.stored_checksum(each)) }
+  }
+
+  identity = checksums[1..pager.root.first_changing()].sum(checksum => u64(checksum))
+  if identity != pager.root.identity() { fail Damage.out_of_step }
+  checksums
+}
+
+// Checks every page, and that it's just what the streets would give now.
+pub fn check(take roads: Store) {
+  stored = checksums_of(roads.pager)
+  map = hierarchy_of(edit roads)
+  plan = if roads.contents.is_wide { building.plan_wide(map) } else { building.plan_for(map) }
+  if plan.contents != roads.contents { fail Damage.out_of_step }
+
+  var fresh = (take roads.pager).into_memory(plan.root())  // Updates needn't wait for the rest.
+  building.fill(edit fresh, map, plan)
+  if checksums_of(fresh)[1..] != stored[1..] { fail Damage.out_of_step }
+}
+
+// The store has to be open to update, and stays so.
+pub fn widen(take roads: Store) -> Store {
+  _ = checksums_of(roads.pager)
+  map = hierarchy_of(edit roads)
+  plan = building.plan_wide(map)
+  Store.of(
+    (take roads.pager).replace(plan.root(), (edit draft) => building.fill(edit draft, map, plan))
+  )
+}
+
+// Brings a store from the first format. If it's only open to read, that's done in memory.
+pub fn upgrade(take old_pages: Pager) -> Store {
+  (streets, ranking) = old_format.read(old_pages)
+  map = hierarchy.build(streets, ranking)
+  plan = building.plan_for(map)
+  if old_pages.can_write() {
+    return Store.of(
+      old_pages.replace(plan.root(), (edit draft) => building.fill(edit draft, map, plan))
+    )
+  }
+
+  var fresh = old_pages.into_memory(plan.root())
+  building.fill(edit fresh, map, plan)
+  Store.of(fresh)
+}
