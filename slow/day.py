@@ -6,6 +6,7 @@ width in junctions, the distance between its rivers, and the percentage of the d
 """
 import collections
 import contextlib
+import gc
 import hashlib
 import os
 import random
@@ -16,6 +17,7 @@ import time
 
 PROGRAM = os.environ["PROGRAM"]
 side, river_gap, percent = [int(each) for each in sys.argv[1:]] + [1000, 125, 100][len(sys.argv) - 1:]
+gc.disable()  # Its pauses would be timed too.
 rng = random.Random(1)
 seconds, peaks, digest = collections.Counter(), collections.Counter(), hashlib.sha256()
 

@@ -84,8 +84,9 @@ fn run<W: Width>(pager: Pager, map: Hierarchy, plan: Plan, job: Job) -> Receipt 
         write_shape(edit cache.bytes, shape, map, plan, group)
 
         table = shape.table_at(cache.add(plan.tables[group], layout.table_size(shape)))
+        times_at = cache.add(plan.times[group], layout.times_size(shape))
         for i, street in map.streets.joined(map.first(group), map.first(group + 1)) {
-          table.set_street_times(edit cache.bytes, i, map.map.streets[street].times)
+          records.set_street_times(edit cache.bytes, times_at, i, map.map.streets[street].times)
         }
 
         row.fill(pager, edit cache, shape, table)
@@ -105,7 +106,7 @@ fn write_shape<W: Width>(
 ) {
   (first, members) = (map.first(group), map.members(group))
   parent = map.parent(group).map(number => plan.shapes[number])
-  shape.set_header(edit bytes, plan.tables[group], parent, map.precedence(group))
+  shape.set_header(edit bytes, plan.tables[group], plan.times[group], parent, map.precedence(group))
   for i, rank in map.boundary(group) {
     shape.set_depth(edit bytes, members + i, map.depths[rank])
     shape.set_place_in_links(edit bytes, members + i, map.place_in_links(rank, group))

@@ -35,7 +35,7 @@ fn overwrite(address: Size, size: Size, byte: u8) {
   cache.bytes[at..at + size].fill(byte)
   cache.mark_changed(address)
   writer.accept(writer.put(cache.into_changes()))
-  _ = writer.commit()
+  _ = writer.finish()
 }
 
 // Reads a record as a reader that has kept its cache does.

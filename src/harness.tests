@@ -42,7 +42,6 @@ fn expect_groups<W: Width>(edit roads: Store, expected: plain.Hierarchy) {
   var ancestors = Map<Int, u32>(), junctions = 0, streets = 0
   for address in reverse roads.groups<W>() {
     shape = roads.shape<W>(address)
-    table = roads.table(shape)
     for member in reverse 0..Int(shape.members) {
       // The plain version numbers junctions by their precedence.
       rank = shape.precedence(roads.cache.bytes) + u32(member)
@@ -65,8 +64,8 @@ fn expect_groups<W: Width>(edit roads: Store, expected: plain.Hierarchy) {
       (first, end) = shape.streets_of(roads.cache.bytes, member)
       for i in first..end {
         street = expected.streets[street_number(roads, expected, shape, i)]
-        (reach, times) =
-          (shape.reach(roads.cache.bytes, i), table.street_times(roads.cache.bytes, i))
+        reach = shape.reach(roads.cache.bytes, i)
+        times = store.street_times(roads.pager, edit roads.cache, shape, i)
         upper = ancestors[shape.depth(roads.cache.bytes, reach.column)]
         expect (street.from, street.to) == if reach.climbs { (rank, upper) } else { (upper, rank) }
         expect times.unpack() == street.times and times.is_one_way() == street.is_one_way

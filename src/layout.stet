@@ -1,5 +1,6 @@
 // Where everything is. After the root come the districts, the index of junctions, the index of
-// streets, the groups' shapes and then their tables. Shapes and tables are in order of rank.
+// streets, and then the groups' shapes, their tables and their streets' times, each in order of
+// rank.
 import parallel
 import ./districts { District }
 import ./hierarchy { Hierarchy }
@@ -69,6 +70,7 @@ pub data Plan {
   districts: List<District>,
   shapes: List<Size>,
   tables: List<Size>,
+  times: List<Size>,
   first_table_page: Size,
   page_count: Size,
 }
@@ -95,9 +97,11 @@ pub inline fn shape_size<W: Width>(map: Hierarchy, group: Int) -> Size {
   size
 }
 
-// Even an empty table has a byte, so that its address is on a page.
-pub inline fn table_size<W: Width>(shape: Shape<W>) -> Size {
-  max(shape.table_at(0).street_at(shape.streets), 1)
+// Even an empty record has a byte, so that its address is on a page.
+pub inline fn table_size<W: Width>(shape: Shape<W>) -> Size { max(shape.table_at(0).end(), 1) }
+
+pub inline fn times_size<W: Width>(shape: Shape<W>) -> Size {
+  max(Int(shape.streets) * records.times_size, 1)
 }
 
 inline fn fits(number: Int, size: Int) -> Bool { size == 8 or number < 1 << (8 * size) }
@@ -138,11 +142,13 @@ pub fn plan<W: Width>(map: Hierarchy) -> Plan? {
   )
 
   if shapes.has(0) { return none }
-  var tables = List<Size>(), shortcuts = 0
+  var tables = List<Size>(), times = List<Size>(), shortcuts = 0
+  times.reserve(shapes.size)
   tables.reserve(shapes.size)
   for group in 0..shapes.size {
     shape = shape_of<W>(map, group)
     tables.push(table_size(shape))
+    times.push(times_size(shape))
     shortcuts += shape.table_at(0).shortcuts
   }
 
@@ -156,9 +162,9 @@ pub fn plan<W: Width>(map: Hierarchy) -> Plan? {
   }
 
   first_table_page = place(edit shapes, all, contents.first_shape_page<W>())
-  page_count = place(edit tables, all, first_table_page)
+  page_count = place(edit times, all, place(edit tables, all, first_table_page))
   if not fits(page_count * page.size, W.word) { return none }
-  Plan { contents, districts: all, shapes, tables, first_table_page, page_count }
+  Plan { contents, districts: all, shapes, tables, times, first_table_page, page_count }
 }
 
 // Replaces records' sizes with their addresses, and returns the page after the last.

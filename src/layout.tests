@@ -26,6 +26,7 @@ test "districts share no page, and each follows those that it depends on" (
     if group > 0 and district_of[group - 1] != district {
       expect planned.shapes[group] / page.size > planned.shapes[group - 1] / page.size
       expect planned.tables[group] / page.size > planned.tables[group - 1] / page.size
+      expect planned.times[group] / page.size > planned.times[group - 1] / page.size
     }
   }
 }

@@ -2,15 +2,17 @@
 import cli
 import io
 import system
-import ./old/building
-import ./old/checking
-import ./old/hierarchy
+import ./building
+import ./changes { Change }
+import ./hierarchy
+import ./opening { Session }
 import ./page { Damage }
-import ./old/pager
+import ./queries { UnknownJunction }
+import ./ranking
+import ./rebuilding
 import ./road_map { BadLine, Problem }
-import ./old/routing { Route }
-import ./old/store { Store }
-import ./old/updating { Change }
+import ./store { Store }
+import ./updating
 
 // Finds the quickest routes on a road map whose travel times keep changing.
 type Command =
@@ -28,117 +30,76 @@ const exit_no_route = 1
 const exit_bad_request = 2
 const exit_file_trouble = 3
 
-data UnknownJunction { name: Text }
-
-fn UnknownJunction.message(self) -> Text { "no junction is named {@name}" }
-
-fn read_all(file: cli.FileOrDash) -> List<u8> { io.reader_or_stdin(file.path()).read_all() }
-
 fn build(folder: Path, map_file: cli.FileOrDash) -> Text {
-  building.create(folder, hierarchy.build(road_map.read(io.reader_or_stdin(map_file.path()))))
+  map = road_map.read(io.reader_or_stdin(map_file.path()))
+  ranks = ranking.rank(map)
+  building.create(folder, hierarchy.build(map, ranks))
   info(folder)
 }
 
 fn info(folder: Path) -> Text {
-  roads = Store.of(pager.open_to_read(folder))
+  roads = opening.to_read(folder)
   counts = [
-    roads.junction_count().with_noun("junction", "junctions"),
-    roads.street_count().with_noun("street", "streets"),
-    roads.shortcut_count().with_noun("shortcut", "shortcuts"),
-    roads.page_count().with_noun("page", "pages"),
+    roads.contents.junctions.with_noun("junction", "junctions"),
+    roads.contents.streets.with_noun("street", "streets"),
+    roads.contents.shortcuts.with_noun("shortcut", "shortcuts"),
+    roads.pager.root.page_count().with_noun("page", "pages"),
   ]
 
   "{counts.join(", ")}\n"
 }
 
 fn check(folder: Path) -> Text {
-  checking.check(Store.of(pager.open_to_read(folder)))
+  rebuilding.check(opening.to_read(folder))
   "ok\n"
 }
 
-fn find_route(edit roads: Store, from: Str, to: Str) -> Route? {
-  start = roads.find_junction(from) else fail UnknownJunction { name: from }
-  end = roads.find_junction(to) else fail UnknownJunction { name: to }
-  routing.quickest(edit roads, start, end)
-}
-
-// Returns none if there's no route.
-fn directions(folder: Path, from: Str, to: Str) -> Text? {
-  var roads = Store.of(pager.open_to_read(folder))
-  route = try find_route(edit roads, from, to)
-  var text = "{route.seconds} seconds\n"
-  for leg in route.legs {
-    (start, end) = (roads.junction_name(leg.from), roads.junction_name(leg.to))
-    text.add("{roads.street_name(leg.street)} {start} -> {end} {leg.seconds}\n")
-  }
-
-  text
-}
-
 fn print_route(folder: Path, from: Str, to: Str) -> u8 {
-  text = directions(folder, from, to)
-  io.write_stdout(text else "no route\n")
+  text = queries.directions(opening.to_read(folder), from, to)
+  io.write_stdout(text else "no route\n".bytes)
   if text is none { exit_no_route } else { 0 }
 }
 
-// Returns a route's time and streets on one line.
-fn answer(edit roads: Store, words: [Str]) -> Text {
-  [from, to] = words else fail Problem.not_a_query
-  route = find_route(edit roads, from, to) else return "no route"
-  var text = "{route.seconds}"
-  for leg in route.legs { text.add(" {roads.street_name(leg.street)}") }
-  text
-}
-
-// The store is only locked while a line is being answered, so each sees the latest update.
 fn print_routes(folder: Path, file: cli.FileOrDash) -> u8 {
-  var memory: pager.Memory? = pager.open_to_read(folder).close(), exit_code: u8 = 0
-  io.reader_or_stdin(file.path()).each_line(line => {
-    var roads = Store.of(pager.open_to_read(folder, memory.take()))
-    text = answer(edit roads, road_map.words_of(line)) catch failure {
-      exit_code = exit_bad_request
-      match failure {
-        Problem(problem) => "error: {problem.message}"
-        UnknownJunction(unknown) => "error: {unknown.message()}"
-        else => fail failure
-      }
-    }
+  var session = Session.new(folder)
 
-    memory = roads.close()
-    io.write_stdout("{text}\n")
-  })
-
-  exit_code
+  // A store that can't be used is reported even with no queries.
+  session.with_store((edit _) => {})
+  if queries.print_answers(session, io.reader_or_stdin(file.path())) { 0 } else { exit_bad_request }
 }
 
 fn set_street(folder: Path, street: Str, time: Str, back: Str?) -> Text {
   var words: List<[u8]> = [street.bytes, time.bytes]
   if back is some(word) { words.push(word.bytes) }
-  var roads = Store.of(pager.open_to_update(folder))
-  change = updating.parse_change(edit roads, words)
-  commit_changes(roads, [change])
+  commit_changes(folder, (edit roads) => [changes.parse_one(edit roads, words)])
 }
 
 fn update(folder: Path, file: cli.FileOrDash) -> Text {
-  input = read_all(file)  // This comes first, so that slow input holds up no other update.
-  var roads = Store.of(pager.open_to_update(folder)), changes = List<Change>()
-  _ = road_map.each_entry(
-    road_map.without_byte_order_mark(input),
-    (_, words) => changes.push(updating.parse_change(edit roads, words)),
-  )
-  commit_changes(roads, changes)
+  // This comes first, so that slow input holds up no other update.
+  input = io.reader_or_stdin(file.path()).read_all()
+  commit_changes(folder, (edit roads) => changes.parse(roads, input))
 }
 
-fn commit_changes(take roads: Store, changes: [Change]) -> Text {
-  work = updating.apply(edit roads, changes)
-  commit = roads.commit()
+fn commit_changes<E>(
+  folder: Path,
+  parse: fn(edit Store) -> List<Change> fails E | Damage | io.Error,
+) -> Text {
+  var roads = opening.to_update(folder)
+  var all = parse(edit roads)
+  if not updating.has_room(roads, all) {
+    roads = rebuilding.widen(roads)
+    all = parse(edit roads)  // The groups have new addresses.
+  }
+
+  (work, pages) = updating.apply(roads, all)
+  commit = pages.finish()
   if commit.setback is some(error) {
     io.print_error("shortcuts: the update is saved, but only in the redo log for now: {error}")
   }
 
-  recomputed = work.recomputed.size.with_noun("shortcut", "shortcuts")
-  pages = commit.pages.with_noun("page", "pages")
-  "{recomputed} recomputed, {work.changed.with_commas()} with a new time, {pages} written\n"
+  recomputed = work.recomputed.with_noun("shortcut", "shortcuts")
+  written = commit.pages.with_noun("page", "pages")
+  "{recomputed} recomputed, {work.changed.with_commas()} with a new time, {written} written\n"
 }
 
 // Each command has let go of the store before this prints, so a slow reader holds nobody up.

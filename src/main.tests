@@ -37,9 +37,9 @@ fn refused(exit_code: Int, message: Str) -> CommandResult {
 
 test "build and info count what's stored" with scenarios {
   with_tool(() => {
-    expect run_command("build db town") == printed("5 junctions, 6 streets, 7 shortcuts, 9 pages\n")
-    expect run_command("info db") == printed("5 junctions, 6 streets, 7 shortcuts, 9 pages\n")
-    expect run_command("build empty -") == printed("0 junctions, 0 streets, 0 shortcuts, 3 pages\n")
+    expect run_command("build db town") == printed("5 junctions, 6 streets, 7 shortcuts, 7 pages\n")
+    expect run_command("info db") == printed("5 junctions, 6 streets, 7 shortcuts, 7 pages\n")
+    expect run_command("build empty -") == printed("0 junctions, 0 streets, 0 shortcuts, 4 pages\n")
   })
 }
 
@@ -99,7 +99,7 @@ test "a damaged page never changes a route, and check finds it" with scenarios {
   with_town(() => {
     right = run_command("route db depot castle")
     intact = read_file_bytes("db/pages") else panic("it was just built")
-    for number in 0..9 {
+    for number in 0..7 {
       var bytes = copy intact
       bytes[number * 4096 + 8] ^= 1
       write_file("db/pages", bytes)
@@ -107,8 +107,8 @@ test "a damaged page never changes a route, and check finds it" with scenarios {
       damaged = refused(3, "the store can't be used: page {number} is damaged")
       expect run_command("check db") == damaged
 
-      // A route doesn't read the links down, or the index of streets.
-      expect run_command("route db depot castle") == if number is 4 | 7 { right } else { damaged }
+      // A route doesn't read the list of districts, or the index of streets.
+      expect run_command("route db depot castle") == if number is 1 | 3 { right } else { damaged }
     }
   })
 }
@@ -203,7 +203,7 @@ test "shortcuts from before an update are noticed, though their page is intact" 
     expect run_command("check db") == printed("ok\n")
 
     var mixed = read_file_bytes("db/pages") else panic("it was just updated")
-    mixed[3 * 4096..4 * 4096].copy_from(stale[3 * 4096..4 * 4096])
+    mixed[5 * 4096..6 * 4096].copy_from(stale[5 * 4096..6 * 4096])
     write_file("db/pages", mixed)
     out_of_step = refused(3, "the store can't be used: its shortcuts don't agree with its streets")
     expect run_command("check db") == out_of_step

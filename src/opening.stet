@@ -1,6 +1,7 @@
 // Opens a store for a command. One in the first format is brought up to date on the way.
 import io
 import ./cache { Cache }
+import ./page { Damage }
 import ./pager { Pager }
 import ./rebuilding
 import ./root { Root }
@@ -20,7 +21,7 @@ pub type Session { folder: Path, memory: (Root, Cache)? = none, stand_in: (Root,
 pub fn Session.new(take folder: Path) -> Session { Session { folder } }
 
 // The store is locked while `use` runs.
-pub fn Session.with_store<E>(edit self, use: fn(edit Store) fails E) {
+pub fn Session.with_store<E>(edit self, use: fn(edit Store) fails E | Damage | io.Error) {
   pages = if @stand_in is none {
     upgraded_if_possible(@folder)
   } else {

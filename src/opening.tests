@@ -67,9 +67,9 @@ test "a log that outlived its new file is passed over" {
   harness.build("other", "s a -> b 1")
   roads = to_update("other")
   all = changes.parse(roads, "s 2")
-  var (_, updated) = updating.apply(roads, all)
+  (_, updated) = updating.apply(roads, all)
   Fs.syncs_before_failure = 3
-  expect updated.commit().setback is not none
+  expect updated.finish().setback is not none
   Fs.syncs_before_failure = none
 
   map = put_old_store(has_log: false)

@@ -209,7 +209,7 @@ pub fn Pager.into_memory(take self, take root: Root) -> Pager {
 pub data Commit { pages: Size, setback: io.Error? }
 
 // If this fails, either all of the changes are there or none.
-pub fn Pager.commit(edit self) -> Commit {
+fn Pager.commit(edit self) -> Commit {
   require @turn is not none
 
   // No page is overwritten until the log is safely on disk, and the log stays until they all are.
@@ -228,7 +228,8 @@ pub fn Pager.commit(edit self) -> Commit {
   numbers = @held.keys().sorted()
   redo.write_draft(@folder, numbers, (number, edit log) => log.extend(@held[number].value))
 
-  _ = lock_out_readers(@folder, @file)
+  gate = lock_out_readers(@folder, @file)
+  _ = take gate
   redo.publish(@folder)
   {
     @write_in_place(numbers)
@@ -239,6 +240,9 @@ pub fn Pager.commit(edit self) -> Commit {
 
   Commit { pages: numbers.size, setback: none }
 }
+
+// Commits, and lets go of the store.
+pub fn Pager.finish(take self) -> Commit { @commit() }
 
 fn Pager.write_in_place(self, numbers: [Size]) {
   claim if succeeds { io.File.sync returned _ }

@@ -7,6 +7,7 @@ import ./old_format
 import ./page { Damage }
 import ./pager { Pager }
 import ./ranking { Ranking }
+import ./records
 import ./road_map { RoadMap, Street }
 import ./store { Store }
 import ./widths { Narrow, Wide, Width }
@@ -18,7 +19,7 @@ fn read_map<W: Width>(edit roads: Store) -> (RoadMap, Ranking) {
   for address in roads.groups<W>() {
     roads.cache.trim(1 << 20)
     shape = roads.shape<W>(address)
-    table = roads.table(shape)
+    times_at = roads.cache.locate(roads.pager, shape.times_address(roads.cache.bytes))
     bytes = roads.cache.bytes[..]
     waiting.grow_to(shape.depth(bytes, 0) + 1, [])
     for member in 0..Int(shape.members) {
@@ -32,7 +33,11 @@ fn read_map<W: Width>(edit roads: Store) -> (RoadMap, Ranking) {
         reach = shape.reach(bytes, street)
         waiting[shape.depth(bytes, reach.column)].push((map.streets.size, reach.climbs))
         map.street_names.push(shape.name(bytes, Int(shape.members) + street))
-        map.streets.push(Street { from: rank, to: rank, times: table.street_times(bytes, street) })
+        map.streets.push(Street {
+          from: rank,
+          to: rank,
+          times: records.street_times(bytes, times_at, street),
+        })
       }
 
       for (number, climbs) in waiting[shape.depth(bytes, member)].take() {
@@ -54,16 +59,17 @@ fn hierarchy_of(edit roads: Store) -> Hierarchy {
   hierarchy.build(map, ranking)
 }
 
-// Returns every page's checksum, and fails if any is damaged or is from another store.
+// Returns the checksum of every page after the root, and fails if any is damaged or is from another
+// store.
 fn checksums_of(pager: Pager) -> List<u32> {
   var checksums = List<u32>(), bytes = List.filled(64 * page.size, u8(0))
-  for first in 0..pager.root.page_count() by 64 {
+  for first in 1..pager.root.page_count() by 64 {
     edit pages = bytes[..min(pager.root.page_count() - first, 64) * page.size]
     pager.load(first, edit pages)
     for each in pages.chunks(page.size) { checksums.push(page.stored_checksum(each)) }
   }
 
-  identity = checksums[1..pager.root.first_changing()].sum(checksum => u64(checksum))
+  identity = checksums[..pager.root.first_changing() - 1].sum(checksum => u64(checksum))
   if identity != pager.root.identity() { fail Damage.out_of_step }
   checksums
 }
@@ -77,7 +83,7 @@ pub fn check(take roads: Store) {
 
   var fresh = (take roads.pager).into_memory(plan.root())  // Updates needn't wait for the rest.
   building.fill(edit fresh, map, plan)
-  if checksums_of(fresh)[1..] != stored[1..] { fail Damage.out_of_step }
+  if checksums_of(fresh) != stored { fail Damage.out_of_step }
 }
 
 // The store has to be open to update, and stays so.

@@ -1,5 +1,6 @@
-// A group has two records: its shape, which never changes, and its table of times. A Shape or a
-// Table only says where a record is, in the bytes that are passed to its methods.
+// A group has three records: its shape, which never changes, its table of ways, and its streets'
+// times. A Shape or a Table only says where a record is, in the bytes that are passed to its
+// methods.
 //
 // A group's *columns* are its members and then its boundary, from the lowest rank. A member has a
 // shortcut up to each later column.
@@ -7,7 +8,8 @@ import ./road_map { PackedTimes }
 import ./widths { Width, load, store }
 
 // A shape has these, in order:
-// - the addresses of its table and of its parent's shape, which is 0 if there's none
+// - the addresses of its table, its streets' times and its parent's shape, which is 0 if there's
+//   none
 // - the first member's precedence, and the counts of members, columns and streets
 // - each column's depth
 // - for each column of the boundary, this group's place among that junction's links
@@ -20,10 +22,10 @@ pub data Shape<W: Width> { at: Size, members: u32, columns: u32, streets: u32 }
 // A lower group that has a junction in its boundary, and the junction's column there.
 pub data Link { group: Size, column: u32 }
 
-inline fn header_size<W: Width>() -> Int { 2 * W.word + 4 + 3 * W.small }
+inline fn header_size<W: Width>() -> Int { 3 * W.word + 4 + 3 * W.small }
 
 pub inline fn shape_at<W: Width>(bytes: [u8], at: Size) -> Shape<W> {
-  counts = bytes[at..at + header_size<W>()][2 * W.word + 4..]
+  counts = bytes[at..at + header_size<W>()][3 * W.word + 4..]
   Shape<W> {
     at,
     members: u32(load(counts, 0, W.small)),
@@ -50,12 +52,16 @@ pub inline fn Shape.link_at(self, link: Int) -> Int { @links_at() + link * (W.wo
 
 pub inline fn Shape.table_address(self, bytes: [u8]) -> Size { Size(load(bytes, @at, W.word)) }
 
+pub inline fn Shape.times_address(self, bytes: [u8]) -> Size {
+  Size(load(bytes, @at + W.word, W.word))
+}
+
 pub inline fn Shape.parent(self, bytes: [u8]) -> Size? {
-  address = Size(load(bytes, @at + W.word, W.word))
+  address = Size(load(bytes, @at + 2 * W.word, W.word))
   if address == 0 { none } else { address }
 }
 
-pub inline fn Shape.precedence(self, bytes: [u8]) -> u32 { bytes.load_le32(@at + 2 * W.word) }
+pub inline fn Shape.precedence(self, bytes: [u8]) -> u32 { bytes.load_le32(@at + 3 * W.word) }
 
 pub inline fn Shape.depth(self, bytes: [u8], column: Int) -> Int {
   load(bytes, @depths_at() + column * W.small, W.small)
@@ -145,14 +151,16 @@ pub inline fn Shape.set_header(
   self,
   edit bytes: [u8],
   table: Size,
+  times: Size,
   parent: Size?,
   precedence: u32,
 ) {
   store(edit bytes, @at, W.word, table)
-  store(edit bytes, @at + W.word, W.word, parent else 0)
-  bytes.store_le32(@at + 2 * W.word, precedence)
+  store(edit bytes, @at + W.word, W.word, times)
+  store(edit bytes, @at + 2 * W.word, W.word, parent else 0)
+  bytes.store_le32(@at + 3 * W.word, precedence)
   for i, count in [@members, @columns, @streets] {
-    store(edit bytes, @at + 2 * W.word + 4 + i * W.small, W.small, count)
+    store(edit bytes, @at + 3 * W.word + 4 + i * W.small, W.small, count)
   }
 }
 
@@ -189,8 +197,8 @@ pub inline fn Shape.set_name(self, edit bytes: [u8], index: Int, name: [u8], edi
 // A shortcut has a way `up` from its lower junction and a way back `down`.
 pub type Direction = up | down
 
-// A table has the time of each way, then what each one goes via, and then the streets' times. The
-// ways up come before the ways down, and both are in order of member and then of column.
+// A table has the time of each way, and then what each one goes via. The ways up come before the
+// ways down, and both are in order of member and then of column.
 pub data Table<W: Width> { at: Size, columns: u32, shortcuts: Size }
 
 pub inline fn Shape.table_at(self, at: Size) -> Table<W> {
@@ -210,7 +218,7 @@ pub inline fn Table.time_at(self, way: Int) -> Int { @at + way * W.word }
 
 pub inline fn Table.via_at(self, way: Int) -> Int { @time_at(2 * @shortcuts) + way * W.small }
 
-pub inline fn Table.street_at(self, street: Int) -> Int { @via_at(2 * @shortcuts) + 8 * street }
+pub inline fn Table.end(self) -> Int { @via_at(2 * @shortcuts) }
 
 pub inline fn Table.time(self, bytes: [u8], way: Int) -> Int { load(bytes, @time_at(way), W.word) }
 
@@ -225,12 +233,16 @@ pub inline fn Table.set_key(self, edit bytes: [u8], way: Int, key: W.Key) {
   store(edit bytes, @via_at(way), W.small, W.tie_of(key))
 }
 
-pub inline fn Table.street_times(self, bytes: [u8], street: Int) -> PackedTimes {
-  at = @street_at(street)
-  PackedTimes { forward: bytes.load_le32(at), backward: bytes.load_le32(at + 4) }
+// The streets' times have pages of their own, so that a route's streets are an independent check of
+// its shortcuts.
+pub const times_size = 8
+
+pub inline fn street_times(bytes: [u8], at: Size, street: Int) -> PackedTimes {
+  fields = bytes[at + street * times_size..][..times_size]
+  PackedTimes { forward: fields.load_le32(0), backward: fields.load_le32(4) }
 }
 
-pub inline fn Table.set_street_times(self, edit bytes: [u8], street: Int, times: PackedTimes) {
-  bytes.store_le32(@street_at(street), times.forward)
-  bytes.store_le32(@street_at(street) + 4, times.backward)
+pub inline fn set_street_times(edit bytes: [u8], at: Size, street: Int, times: PackedTimes) {
+  bytes.store_le32(at + street * times_size, times.forward)
+  bytes.store_le32(at + street * times_size + 4, times.backward)
 }

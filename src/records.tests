@@ -6,7 +6,7 @@ fn sample_shape<W: Width>() -> List<u8> {
   shape = Shape<W> { at: 0, members: 2, columns: 3, streets: 1 }
   var end = shape.names_at(1)
   var bytes = List.filled(end + 4, u8(0))
-  shape.set_header(edit bytes, 0x11, 0x22, 0x33)
+  shape.set_header(edit bytes, 0x11, 0x66, 0x22, 0x33)
   for column in 0..3 { shape.set_depth(edit bytes, column, u32(9 - column)) }
   shape.set_place_in_links(edit bytes, 2, 0x44)
   shape.set_ends(edit bytes, 0, 1, 0)
@@ -16,7 +16,9 @@ fn sample_shape<W: Width>() -> List<u8> {
   for index, name in ["a", "bc", "s"] { shape.set_name(edit bytes, index, name, edit end) }
 
   expect shape_at<W>(bytes, 0) == shape and shape.size(bytes) == bytes.size
-  expect shape.table_address(bytes) == 0x11 and shape.parent(bytes) == 0x22
+  expect shape.table_address(bytes) == 0x11
+    and shape.times_address(bytes) == 0x66
+    and shape.parent(bytes) == 0x22
   expect shape.precedence(bytes) == 0x33 and shape.place_in_links(bytes, 2) == 0x44
   expect [10, 9, 8, 7, 6].map(depth => shape.column_of(bytes, depth, 1) else -1)
     == [-1, -1, 1, 2, -1]
@@ -29,13 +31,13 @@ fn sample_shape<W: Width>() -> List<u8> {
 
 fn sample_table<W: Width>() -> List<u8> {
   table = Shape<W> { at: 0, members: 1, columns: 2, streets: 1 }.table_at(0)
-  var bytes = List.filled(table.street_at(1), u8(0))
+  var bytes = List.filled(table.end() + times_size, u8(0))
   table.set_key(edit bytes, table.way(:up, 0, 1), W.key(1, 2))
   table.set_key(edit bytes, table.way(:down, 0, 1), W.key(3, 4))
-  table.set_street_times(edit bytes, 0, PackedTimes { forward: 5, backward: 6 })
+  set_street_times(edit bytes, table.end(), 0, PackedTimes { forward: 5, backward: 6 })
 
   expect table.key(bytes, 0) == W.key(1, 2) and table.key(bytes, 1) == W.key(3, 4)
-  expect table.street_times(bytes, 0) == PackedTimes { forward: 5, backward: 6 }
+  expect street_times(bytes, table.end(), 0) == PackedTimes { forward: 5, backward: 6 }
   bytes
 }
 
@@ -44,13 +46,13 @@ fn matches(bytes: [u8], hex: Str) -> Bool { codec.hex(bytes) == hex.words().list
 // Existing stores have these bytes, so a change here needs a new `format_name` in root.stet.
 test "records read back, and their bytes stay the same" {
   expect matches(sample_shape<Narrow>(), """
-    11000000 22000000 33000000 0200 0300 0100  0900 0800 0700  4400  0100 0100  0000 0100  0900
-    3100 3300 3400  55000000 0600  61 6263 73
+    11000000 66000000 22000000 33000000 0200 0300 0100  0900 0800 0700  4400  0100 0100  0000 0100  0900
+    3500 3700 3800  55000000 0600  61 6263 73
     """)
   expect matches(sample_shape<Wide>(), """
-    1100000000000000 2200000000000000 33000000 02000000 03000000 01000000
+    1100000000000000 6600000000000000 2200000000000000 33000000 02000000 03000000 01000000
     09000000 08000000 07000000  44000000  01000000 01000000  00000000 01000000  09000000
-    6900000000000000 6b00000000000000 6c00000000000000  5500000000000000 06000000  61 6263 73
+    7100000000000000 7300000000000000 7400000000000000  5500000000000000 06000000  61 6263 73
     """)
   expect matches(sample_table<Narrow>(), "01000000 03000000  0200 0400  05000000 06000000")
   expect matches(

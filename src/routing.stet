@@ -50,7 +50,6 @@ fn route<W: Width>(edit roads: Store, from: Entry, to: Entry) -> Route? {
 // A way that's yet to be unpacked, and its place in the route.
 data Stretch<W: Width> {
   shape: Shape<W>,
-  table_at: Size,
   via_at: Size,
   member: u32,
   column: u32,
@@ -68,7 +67,7 @@ data Place { leg: Leg, next: u32 }
 // level at a time, and what a step will read is fetched by the one before.
 fn unpack<W: Width>(edit roads: Store, hops: [Hop<W>]) -> List<Leg> {
   var places = List<Place>(), stretches = List<Stretch<W>>(), splits = List<Split>()
-  var streets = List<(Stretch<W>, Int)>()
+  var streets = List<(Stretch<W>, Int, Size)>()
   for place, hop in hops {
     places.push(Place { leg: leg_to(hop.to), next: u32(place + 1) })
     table_at = roads.table(hop.shape).at
@@ -82,8 +81,9 @@ fn unpack<W: Width>(edit roads: Store, hops: [Hop<W>]) -> List<Leg> {
       match vias.via_of<W>(load(roads.cache.bytes, way.via_at, W.small)) {
         :nothing => fail Damage.out_of_step
         :street(street) => {
-          roads.cache.bytes.prefetch(way.shape.table_at(way.table_at).street_at(street))
-          streets.push((way, street))
+          times_at = roads.cache.locate(roads.pager, way.shape.times_address(roads.cache.bytes))
+          roads.cache.bytes.prefetch(times_at + street * records.times_size)
+          streets.push((way, street, times_at))
         }
         :junction(link, member) => splits.push(split(edit roads, way, link, member))
       }
@@ -108,8 +108,8 @@ fn unpack<W: Width>(edit roads: Store, hops: [Hop<W>]) -> List<Leg> {
       )
     }
 
-    for (way, street) in streets {
-      set_street(roads.cache.bytes, way, street, edit places[way.place].leg)
+    for (way, street, times_at) in streets {
+      set_street(roads.cache.bytes, way, street, times_at, edit places[way.place].leg)
     }
 
     splits.clear()
@@ -137,7 +137,6 @@ inline fn stretch<W: Width>(
   bytes.prefetch(shape.link_at(0))
   Stretch<W> {
     shape,
-    table_at,
     via_at,
     member: u32(member),
     column: u32(column),
@@ -162,10 +161,16 @@ inline fn split<W: Width>(edit roads: Store, way: Stretch<W>, link: Int, member:
 }
 
 // The street has to join the way's two ends, and be open in its direction.
-inline fn set_street<W: Width>(bytes: [u8], way: Stretch<W>, street: Int, edit leg: Leg) {
+inline fn set_street<W: Width>(
+  bytes: [u8],
+  way: Stretch<W>,
+  street: Int,
+  times_at: Size,
+  edit leg: Leg,
+) {
   (first, end) = way.shape.streets_of(bytes, way.member)
   if not (first <= street < end) { fail Damage.out_of_step }
-  times = way.shape.table_at(way.table_at).street_times(bytes, street).unpack()
+  times = records.street_times(bytes, times_at, street).unpack()
   leg.seconds = seconds_along(way.shape.reach(bytes, street), times, way.column, way.direction)
     else fail Damage.out_of_step
   (name_start, name_end) = way.shape.name_span(bytes, Int(way.shape.members) + street)

@@ -134,21 +134,19 @@ fn Spread.visit_group(
   @doubts.grow_to(shape.columns, :settled)
   @moved.grow_to(shape.columns, false)
   for member in 0..members {
-    var span = Span {}, is_dirty = false
+    var span = Span {}
     (first, end) = shape.streets_of(cache.bytes, member)
     for change in changes {
-      if first <= change.street < end
-          and @set_street(edit cache.bytes, shape, table, member, change, edit span) {
-        is_dirty = true
+      if first <= change.street < end {
+        @set_street(pager, edit cache, shape, member, change, edit span)
       }
     }
 
     own = @affected(member, shape.columns)
-    if not (span.is_empty() and own.is_empty() and @waiting[deepest - member].is_empty()) {
-      if @visit(pager, edit cache, shape, table, member, own, span) { is_dirty = true }
+    if span.is_empty() and own.is_empty() and @waiting[deepest - member].is_empty() { continue }
+    if @visit(pager, edit cache, shape, table, member, own, span) {
+      cache.mark_changed(shape.table_address(cache.bytes))
     }
-
-    if is_dirty { cache.mark_changed(shape.table_address(cache.bytes)) }
   }
 
   for column in members..@moved_end {
@@ -167,28 +165,29 @@ fn Spread.visit_group(
   @moved[..replace(edit @moved_end, 0)].fill(false)
 }
 
-// Returns whether the street's times were any different.
+// Adds the street's column to `span`, if its times are any different.
 inline fn Spread.set_street(
   edit self,
-  edit bytes: [u8],
+  pager: Pager,
+  edit cache: Cache,
   shape: Shape<W>,
-  table: Table<W>,
   member: Int,
   change: Change,
   edit span: Span,
-) -> Bool {
-  before = table.street_times(bytes, change.street)
-  if before == change.times { return false }
-  table.set_street_times(edit bytes, change.street, change.times)
+) {
+  address = shape.times_address(cache.bytes)
+  at = cache.locate(pager, address)
+  before = records.street_times(cache.bytes, at, change.street)
+  if before == change.times { return }
+  records.set_street_times(edit cache.bytes, at, change.street, change.times)
+  cache.mark_changed(address)
   @report.added_seconds += change.times.longest() - before.longest()
 
-  column = shape.reach(bytes, change.street).column
+  column = shape.reach(cache.bytes, change.street).column
   if column > member {
     @doubts[column] = :new_street
     span.cover(column, column + 1)
   }
-
-  true
 }
 
 // The later columns to which the junction in this column may have a way with a new time.
@@ -252,9 +251,7 @@ inline fn Spread.visit(
   @waiting[depth].clear()
 
   doubtful = @weigh(cache.bytes, table, member, span)
-  if not doubtful.is_empty() {
-    @reconsider(pager, edit cache, shape, table, member, doubtful)
-  }
+  if not doubtful.is_empty() { @reconsider(pager, edit cache, shape, member, doubtful) }
 
   @settle(edit cache.bytes, table, member, span)
 }
@@ -305,7 +302,6 @@ inline fn Spread.reconsider(
   pager: Pager,
   edit cache: Cache,
   shape: Shape<W>,
-  table: Table<W>,
   member: Int,
   doubtful: Span,
 ) {
@@ -339,7 +335,7 @@ inline fn Spread.reconsider(
   (first, end) = shape.streets_of(cache.bytes, member)
   for street in first..end {
     if @doubts[shape.reach(cache.bytes, street).column] is not :settled {
-      @row.offer_street(cache.bytes, shape, table, street)
+      @row.offer_street(pager, edit cache, shape, street)
     }
   }
 }

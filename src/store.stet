@@ -5,6 +5,7 @@ import ./layout { Contents }
 import ./name_index { Entry }
 import ./pager { Pager }
 import ./records { Shape, Table }
+import ./road_map { PackedTimes }
 import ./root { Root }
 import ./runs
 import ./widths { Narrow, Wide, Width }
@@ -35,6 +36,16 @@ pub inline fn shape<W: Width>(pager: Pager, edit cache: Cache, address: Size) ->
 
 pub inline fn table<W: Width>(pager: Pager, edit cache: Cache, of: Shape<W>) -> Table<W> {
   of.table_at(cache.locate(pager, of.table_address(cache.bytes)))
+}
+
+pub inline fn street_times<W: Width>(
+  pager: Pager,
+  edit cache: Cache,
+  of: Shape<W>,
+  street: Int,
+) -> PackedTimes {
+  at = cache.locate(pager, of.times_address(cache.bytes))
+  records.street_times(cache.bytes, at, street)
 }
 
 pub inline fn Store.shape<W: Width>(edit self, address: Size) -> Shape<W> {

@@ -10,8 +10,8 @@ with Fs, Disk, FileInfo, FileControl = FakeDisk.new()
 fn commit_changes(text: Str) -> Report {
   roads = Store.of(pager.open_to_update("db"))
   all = changes.parse(roads, text)
-  var (report, updated) = apply(roads, all)
-  _ = updated.commit()
+  (report, updated) = apply(roads, all)
+  _ = updated.finish()
   report
 }
 

@@ -3,6 +3,7 @@ import ./cache { Cache }
 import ./pager { Pager }
 import ./records { Direction, Shape, Table }
 import ./road_map { Seconds }
+import ./store
 import ./vias { Via, own_link }
 import ./widths { Width, load }
 
@@ -30,12 +31,13 @@ inline fn consider<K: Ordered + Plain>(edit best: K, offer: K) { best = min(best
 
 pub inline fn Row.offer_street(
   edit self,
-  bytes: [u8],
+  pager: Pager,
+  edit cache: Cache,
   shape: Shape<W>,
-  table: Table<W>,
   street: Int,
 ) {
-  (reach, times) = (shape.reach(bytes, street), table.street_times(bytes, street).unpack())
+  times = store.street_times(pager, edit cache, shape, street).unpack()
+  reach = shape.reach(cache.bytes, street)
   via = Via.street(street).number<W>()
   consider(
     edit @best[2 * reach.column + Int(not reach.climbs)],
@@ -180,7 +182,7 @@ pub fn Row.fill(edit self, pager: Pager, edit cache: Cache, shape: Shape<W>, tab
     (first, end) = shape.streets_of(cache.bytes, member)
     for street in first..end {
       if shape.reach(cache.bytes, street).column > member {
-        @offer_street(cache.bytes, shape, table, street)
+        @offer_street(pager, edit cache, shape, street)
       }
     }
 
