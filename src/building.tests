@@ -1,6 +1,6 @@
 import system { FakeDisk }
 import ./harness
-import ./old/hierarchy as plain
+import ./plain_hierarchy as plain
 import ./road_map
 import ./samples { Road }
 import ./store { Store }

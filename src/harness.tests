@@ -1,10 +1,10 @@
 // Builds stores, and compares them with the plain version.
 import ./building
 import ./hierarchy
-import ./old/hierarchy as plain
+import ./plain_hierarchy as plain
 import ./model { Lane }
 import ./name_index { Entry }
-import ./old/ways as plain_ways { Way }
+import ./plain_ways { Way }
 import ./pager
 import ./plain_routing
 import ./ranking

@@ -1,4 +1,4 @@
-import ./old/hierarchy as plain
+import ./plain_hierarchy as plain
 import ./ranking
 import ./road_map
 import ./samples { Road }

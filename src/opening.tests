@@ -1,7 +1,7 @@
 import system { FakeDisk }
 import ./changes
 import ./harness
-import ./old/hierarchy as plain
+import ./plain_hierarchy as plain
 import ./page { Damage }
 import ./road_map
 import ./samples { Road }

@@ -1,6 +1,6 @@
 // The plain version of search.stet and routing.stet, which have to pick the very same route.
-import ./old/hierarchy { Hierarchy, Shortcut }
-import ./old/ways { Time, blocked, chain }
+import ./plain_hierarchy { Hierarchy, Shortcut }
+import ./plain_ways { Time, blocked, chain }
 
 // The best time between one end of the route and an ancestor of it, and where it was reached from.
 data Label { time: Time, below: Int? }

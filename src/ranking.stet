@@ -46,13 +46,6 @@ pub fn rank(map: RoadMap) -> Ranking {
   ranking
 }
 
-pub fn ranked_junctions(map: RoadMap) -> List<u32> {
-  ranking = rank(map)
-  var junctions = copy ranking.order
-  for i, junction in ranking.order { junctions[ranking.precedence[i]] = junction }
-  junctions
-}
-
 fn dissect_map(edit nodes: [Node], spill: [u32]) {
   var scratch = List.filled(scratch_per_node * nodes.size + 1, u32(0))
   dissect_parts(edit nodes, spill, [], 0, edit scratch)

@@ -2,6 +2,14 @@ import ./plain_ranking
 import ./road_map
 import ./samples { Road }
 
+// The plain version's ranks are the precedences.
+fn ranked_junctions(map: RoadMap) -> List<u32> {
+  ranking = rank(map)
+  var junctions = copy ranking.order
+  for i, junction in ranking.order { junctions[ranking.precedence[i]] = junction }
+  junctions
+}
+
 fn ranked_names(text: Str) -> List<Text> {
   map = road_map.parse(text)
   ranked_junctions(map).map(junction => map.junctions.get(junction).utf8_lossy())

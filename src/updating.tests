@@ -1,7 +1,7 @@
 import random
 import system { FakeDisk }
 import ./harness
-import ./old/hierarchy as plain
+import ./plain_hierarchy as plain
 import ./road_map
 import ./samples { Pace, Road }
 
