@@ -14,6 +14,7 @@ const slack = 64
 pub type Cache {
   pub bytes: List<u8> = [],
   slots: List<i32>,
+  reserved: Int = 0,
   used: Size = 1,
   changed: List<Size> = [],
 }
@@ -33,13 +34,13 @@ fn Cache.load(edit self, pager: Pager, number: Size) {
   is_new = @slots[number] == 0
   slot = if is_new { @used } else { -Int(@slots[number]) }
   start = slot * page.size
-  @bytes.grow_to(start + page.size + slack, 0)
+  @make_room(slot + 1)
   pager.load(number, edit @bytes[start..start + page.size])
 
   count = @page_count(slot)
   if count == 0 or count > @slots.size - number { fail Damage.page(number) }
   if count > 1 {
-    @bytes.grow_to(start + count * page.size + slack, 0)
+    @make_room(slot + count)
     pager.load(number + 1, edit @bytes[start + page.size..start + count * page.size])
     for i in 1..count {
       @bytes.copy_items(start + i * page.size, start + i * page.capacity, page.capacity)
@@ -47,6 +48,24 @@ fn Cache.load(edit self, pager: Pager, number: Size) {
   }
 
   @note_run(number, slot, count)
+}
+
+// Moving the list is costly, and space that isn't used is free, so it grows in a few long steps.
+fn Cache.make_room(edit self, page_count: Int) {
+  size = page_count * page.size + slack
+  if size > @reserved {
+    @reserved = if size <= 1 << 19 {
+      1 << 19
+    } else if size <= 1 << 23 {
+      1 << 23
+    } else {
+      max(2 * size, 1 << 29)
+    }
+
+    @bytes.reserve_exact(@reserved - @bytes.size)
+  }
+
+  @bytes.grow_to(size, 0)
 }
 
 fn Cache.page_count(self, slot: Int) -> Size { @bytes.load_le32(slot * page.size) }
@@ -67,7 +86,7 @@ pub inline fn Cache.add(edit self, address: Size, size: Size) -> Size {
 fn Cache.add_run(edit self, number: Size, count: Size) {
   start = @used * page.size
   @bytes.truncate(start)
-  @bytes.grow_to(start + count * page.size + slack, 0)
+  @make_room(@used + count)
   @bytes.store_le32(start, u32(count))
   @note_run(number, @used, count)
   @changed.push(number)

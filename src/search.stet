@@ -89,6 +89,12 @@ simd fn follow_in_lanes<W: Width>(
   edit labels: [W.Key],
 ) {
   (members, deepest) = (Int(shape.members), shape.depth(bytes, 0))
+  for at in table.time_at(table.way(direction, first, first + 1))..table.time_at(
+    table.way(direction, members, members + 1)
+  ) by 64 {
+    bytes.prefetch(at)
+  }
+
   var so_far = [u32(0); 16], starts = [0; 16], least = [u32(W.blocked); 16]
   for member in first..members {
     edit label = labels[deepest - member]
