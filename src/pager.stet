@@ -4,14 +4,12 @@
 // log stays, and whoever opens the folder next takes those pages from the log. The next commit
 // includes them, so there's no separate step of recovery, and a reader never has to write.
 import io
+import ./bulk
 import ./page { Damage, Page }
 import ./redo
 import ./root { Root }
 
 pub const first_free_page = 1
-
-// The most that's written in one call.
-const write_size = 1 << 18
 
 // Sealed pages, each with its number.
 pub type Pages = List<(Size, Box<Page>)>
@@ -139,7 +137,7 @@ fn write_pages(file: io.File, numbers: [Size], add: fn(Size, edit List<u8>)) {
   var run = List<u8>()
   for i, number in numbers {
     add(i, edit run)
-    if numbers.get(i + 1) != number + 1 or run.size >= write_size {
+    if numbers.get(i + 1) != number + 1 or run.size >= bulk.write_size {
       file.write_at((number + 1) * page.size - run.size, run)
       run.clear()
     }
@@ -246,8 +244,14 @@ pub fn Pager.finish(take self) -> Commit { @commit() }
 
 fn Pager.write_in_place(self, numbers: [Size]) {
   claim if succeeds { io.File.sync returned _ }
-  claim before io.File.write_at(_, _, _) { not io.File.sync called }
+  claim if succeeds {
+    after io.File.write_at(_, _, _) returned _ { io.File.sync returned _ }
+  }
 
-  write_pages(@file, numbers, (i, edit out) => out.extend(@held[numbers[i]].value))
+  bulk.in_batches(
+    @file,
+    numbers,
+    batch => write_pages(@file, batch, (i, edit out) => out.extend(@held[batch[i]].value)),
+  )
   @file.sync()
 }

@@ -4,6 +4,7 @@
 // The log is synced as a draft and then renamed, so one that has its name is whole and committed.
 // That also means that a log which fails a check is damaged, and not just unfinished.
 import io
+import ./bulk
 import ./page { Damage, Page }
 
 const entry_size = 8 + page.size
@@ -15,17 +16,27 @@ fn draft_path(folder: Path) -> Path { "{folder}/redo.new" }
 // The pages have to be sealed. The rename would sync them too, but by then readers are waiting.
 pub fn write_draft(folder: Path, numbers: [Size], add_page: fn(Size, edit List<u8>)) {
   claim if succeeds { io.File.sync returned _ }
-  claim before io.File.add(_, _) { not io.File.sync called }
+  claim if succeeds {
+    after io.File.add(_, _) returned _ { io.File.sync returned _ }
+  }
 
   io.remove(draft_path(folder), durable: false)
   draft = io.create_new(draft_path(folder), replacing: none)
   var unwritten = List<u8>()
   unwritten.put_le64(u64(numbers.size))
-  for number in numbers {
-    unwritten.put_le64(u64(number))
-    add_page(number, edit unwritten)
-    if unwritten.size >= 1 << 20 { draft.add(replace(edit unwritten, [])) }
-  }
+  bulk.in_batches(
+    draft,
+    numbers,
+    batch => for number in batch {
+      if unwritten.size >= bulk.write_size {
+        draft.add(unwritten)
+        unwritten.clear()
+      }
+
+      unwritten.put_le64(u64(number))
+      add_page(number, edit unwritten)
+    },
+  )
 
   draft.add(unwritten)
   draft.sync()
