@@ -14,6 +14,7 @@ const slack = 64
 pub type Cache {
   pub bytes: List<u8> = [],
   slots: List<i32>,
+  reach: Int = 1,
   reserved: Int = 0,
   used: Size = 1,
   changed: List<Size> = [],
@@ -22,6 +23,9 @@ pub type Cache {
 const continued = i32.min_value()
 
 pub fn Cache.new(root: Root) -> Cache { Cache { slots: List.filled(root.page_count(), i32(0)) } }
+
+// Call this if most pages will be needed, since it's cheaper to read several at once.
+pub fn Cache.read_ahead(edit self) { @reach = 16 }
 
 // Returns where a record is in `bytes`. It stays there until the cache is trimmed.
 pub inline fn Cache.locate(edit self, pager: Pager, address: Size) -> Size {
@@ -33,21 +37,31 @@ pub inline fn Cache.locate(edit self, pager: Pager, address: Size) -> Size {
 fn Cache.load(edit self, pager: Pager, number: Size) {
   is_new = @slots[number] == 0
   slot = if is_new { @used } else { -Int(@slots[number]) }
-  start = slot * page.size
-  @make_room(slot + 1)
-  pager.load(number, edit @bytes[start..start + page.size])
+  var loaded = 1
+  while is_new and loaded < @reach and @slots.get(number + loaded) == 0 { loaded += 1 }
+  @read(pager, number, slot, loaded)
 
-  count = @page_count(slot)
-  if count == 0 or count > @slots.size - number { fail Damage.page(number) }
-  if count > 1 {
-    @make_room(slot + count)
-    pager.load(number + 1, edit @bytes[start + page.size..start + count * page.size])
+  var done = 0
+  while done < loaded {
+    count = @page_count(slot + done)
+    if count == 0 or count > @slots.size - number - done { fail Damage.page(number + done) }
+    if done + count > loaded {
+      @read(pager, number + loaded, slot + loaded, done + count - loaded)
+    }
+
+    start = (slot + done) * page.size
     for i in 1..count {
       @bytes.copy_items(start + i * page.size, start + i * page.capacity, page.capacity)
     }
-  }
 
-  @note_run(number, slot, count)
+    @note_run(number + done, slot + done, count)
+    done += count
+  }
+}
+
+fn Cache.read(edit self, pager: Pager, first: Size, slot: Int, count: Int) {
+  @make_room(slot + count)
+  pager.load(first, edit @bytes[slot * page.size..(slot + count) * page.size])
 }
 
 // Moving the list is costly, and space that isn't used is free, so it grows in a few long steps.

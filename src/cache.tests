@@ -50,11 +50,16 @@ fn read_again(edit cache: Cache, edit root: Root, address: Size, size: Size) -> 
 type Step = look(u8) | write(u8, u8) | trim
 type Lengths = List<Length> where 1 <= it.size <= 6
 
-test "a reader's cache always has the latest bytes" (lengths: Lengths, steps: List<Step>) {
+test "a reader's cache always has the latest bytes" (
+  lengths: Lengths,
+  steps: List<Step>,
+  reach: u8,
+) {
   sizes = lengths.map(length => length.bytes)
   addresses = create_records(sizes)
   var latest = List.filled_by(sizes.size, i => u8(i))
   var root = copy pager.open_to_read("db").root, cache = Cache.new(root)
+  cache.reach = reach % 5 + 1
   for step in steps {
     match step {
       :look(choice) => {

@@ -50,6 +50,7 @@ fn read_map<W: Width>(edit roads: Store) -> (RoadMap, Ranking) {
 }
 
 fn hierarchy_of(edit roads: Store) -> Hierarchy {
+  roads.cache.read_ahead()
   (map, ranking) = if roads.contents.is_wide {
     read_map<Wide>(edit roads)
   } else {

@@ -33,6 +33,15 @@ fn Job.run(self, pager: Pager, is_wide: Bool, take cache: Cache) -> Outcome {
   Outcome { report, handovers, receipt: pager.put(cache.into_changes()) }
 }
 
+// A district with this many changes of its own needs nearly all of its pages.
+const least_dense = 16
+
+fn Job.new_cache(self, pager: Pager) -> Cache {
+  var cache = Cache.new(pager.root)
+  if @arrivals.is_empty() and @changes.size >= least_dense { cache.read_ahead() }
+  cache
+}
+
 // If a street is changed twice, the later change stands. Nothing is saved until the pager's commit.
 pub fn apply(take roads: Store, take all: List<Change>) -> (Report, Pager) {
   require has_room(roads, all)
@@ -68,7 +77,7 @@ fn by_districts(edit roads: Store, all: [Change]) -> Report {
     for edit job in due { job.arrivals.sort_by(arrival => arrival.group) }
 
     (pager, is_wide) = (roads.pager, roads.contents.is_wide)
-    outcomes = cores.map(due, job => job.run(pager, is_wide, Cache.new(pager.root)))
+    outcomes = cores.map(due, job => job.run(pager, is_wide, job.new_cache(pager)))
     for outcome in take outcomes {
       report.add(outcome.report)
       roads.pager.accept(take outcome.receipt)
