@@ -36,7 +36,7 @@ pub inline fn shape_at<W: Width>(bytes: [u8], at: Size) -> Shape<W> {
 
 inline fn Shape.depths_at(self) -> Int { @at + header_size<W>() }
 
-inline fn Shape.link_ends_at(self) -> Int {
+pub inline fn Shape.link_ends_at(self) -> Int {
   @depths_at() + (2 * Int(@columns) - @members) * W.small
 }
 
@@ -100,8 +100,10 @@ pub inline fn Shape.links_of(self, bytes: [u8], member: Int) -> (Int, Int) {
   span<W>(bytes, @link_ends_at(), member)
 }
 
-pub inline fn Shape.link(self, bytes: [u8], link: Int) -> Link {
-  fields = bytes[@link_at(link)..@link_at(link + 1)]
+pub inline fn Shape.link(self, bytes: [u8], link: Int) -> Link { link_at<W>(bytes, @link_at(link)) }
+
+pub inline fn link_at<W: Width>(bytes: [u8], at: Int) -> Link {
+  fields = bytes[at..][..W.word + W.small]
   Link { group: Size(load(fields, 0, W.word)), column: u32(load(fields, W.word, W.small)) }
 }
 

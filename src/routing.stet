@@ -57,8 +57,16 @@ data Stretch<W: Width> {
   direction: Direction,
 }
 
-// A way that goes through `lower`. Its own lower end is in the column `near` of that group.
-data Split { lower: Junction, near: u32, far_depth: u32, place: u32, direction: Direction }
+// A way that goes through `lower`. Its own lower end is in the column `near` of that group. If
+// there's a `link_at`, those two are yet to be read from there.
+data Split {
+  lower: Junction,
+  link_at: Size,
+  near: u32,
+  far_depth: u32,
+  place: u32,
+  direction: Direction,
+}
 
 // The places make a linked list, so that a way can be split where it is.
 data Place { leg: Leg, next: u32 }
@@ -68,6 +76,10 @@ data Place { leg: Leg, next: u32 }
 fn unpack<W: Width>(edit roads: Store, hops: [Hop<W>]) -> List<Leg> {
   var places = List<Place>(), stretches = List<Stretch<W>>(), splits = List<Split>()
   var streets = List<(Stretch<W>, Int, Size)>()
+  places.reserve(1024)
+  stretches.reserve(256)
+  splits.reserve(256)
+  streets.reserve(256)
   for place, hop in hops {
     places.push(Place { leg: leg_to(hop.to), next: u32(place + 1) })
     table_at = roads.table(hop.shape).at
@@ -83,10 +95,19 @@ fn unpack<W: Width>(edit roads: Store, hops: [Hop<W>]) -> List<Leg> {
         :street(street) => {
           times_at = roads.cache.locate(roads.pager, way.shape.times_address(roads.cache.bytes))
           roads.cache.bytes.prefetch(times_at + street * records.times_size)
+          roads.cache.bytes.prefetch(way.shape.link_at(0))
           streets.push((way, street, times_at))
         }
-        :junction(link, member) => splits.push(split(edit roads, way, link, member))
+        :junction(link, member) => splits.push(split(roads.cache.bytes, way, link, member))
       }
+    }
+
+    for edit way in splits {
+      if way.link_at == 0 { continue }
+      link = records.link_at<W>(roads.cache.bytes, way.link_at)
+      (way.lower.shape_at, way.near) = (roads.cache.locate(roads.pager, link.group), link.column)
+      roads.cache.bytes.prefetch(way.lower.shape_at)
+      roads.cache.bytes.prefetch(way.lower.shape_at + 63)
     }
 
     stretches.clear()
@@ -134,7 +155,7 @@ inline fn stretch<W: Width>(
   table = shape.table_at(table_at)
   via_at = Size(table.via_at(table.way(direction, member, column)))
   bytes.prefetch(via_at)
-  bytes.prefetch(shape.link_at(0))
+  bytes.prefetch(shape.link_ends_at())
   Stretch<W> {
     shape,
     via_at,
@@ -145,19 +166,18 @@ inline fn stretch<W: Width>(
   }
 }
 
-inline fn split<W: Width>(edit roads: Store, way: Stretch<W>, link: Int, member: Int) -> Split {
-  var shape_at = way.shape.at, near = way.member
-  if link != vias.own_link<W>() {
-    lower =
-      way.shape.link(roads.cache.bytes, way.shape.links_of(roads.cache.bytes, way.member).0 + link)
-    (shape_at, near) = (roads.cache.locate(roads.pager, lower.group), lower.column)
-    roads.cache.bytes.prefetch(shape_at)
-    roads.cache.bytes.prefetch(shape_at + 63)
+inline fn split<W: Width>(bytes: [u8], way: Stretch<W>, link: Int, member: Int) -> Split {
+  at = way.shape.link_at(way.shape.links_of(bytes, way.member).0 + link)
+  link_at = if link == vias.own_link<W>() { 0 } else { Size(at) }
+  bytes.prefetch(link_at)
+  Split {
+    lower: Junction { shape_at: way.shape.at, member: u32(member) },
+    link_at,
+    near: way.member,
+    far_depth: u32(way.shape.depth(bytes, way.column)),
+    place: way.place,
+    direction: way.direction,
   }
-
-  far_depth = u32(way.shape.depth(roads.cache.bytes, way.column))
-  lower = Junction { shape_at, member: u32(member) }
-  Split { lower, near, far_depth, place: way.place, direction: way.direction }
 }
 
 // The street has to join the way's two ends, and be open in its direction.
