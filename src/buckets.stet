@@ -1,4 +1,5 @@
 // A short list of numbers for each of many keys, packed end to end.
+import parallel
 
 pub type Buckets { starts: List<Size>, items: List<u32> }
 
@@ -25,4 +26,19 @@ pub inline fn Buckets.count(self, first: Int, end: Int) -> Int { @starts[end] - 
 
 pub inline fn Buckets.joined(self, first: Int, end: Int) -> [u32] {
   @items[@starts[first]..@starts[end]]
+}
+
+pub inline fn Buckets.sort_each_by(edit self, key: pure fn(u32) -> u32) {
+  keys_per_part = 4096
+  (starts, key_count) = (@starts[..], @starts.size - 2)
+  bounds = List.filled_by(
+    key_count.ceil_div(keys_per_part) + 1,
+    part => Int(starts[min(part * keys_per_part, key_count)]),
+  )
+  parallel.parts(edit @items, bounds, (part, edit items) => {
+    for bucket in part * keys_per_part..min((part + 1) * keys_per_part, key_count) {
+      edit list = items[starts[bucket] - bounds[part]..starts[bucket + 1] - bounds[part]]
+      if list.size > 1 { list.sort_by(key) }
+    }
+  })
 }

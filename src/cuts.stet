@@ -1,41 +1,60 @@
 // Finds a few nodes that cut a cell in two.
+import parallel
 import ./cells { Node, count_hops, unseen }
 
+// A map has no coordinates, so a direction is made from two nodes that are far apart: each node is
+// placed by how much nearer it is to one than to the other. This tries two directions. A cell's
+// nodes are numbered outward from the first, so the last is at its edge.
+//
 // `scratch` has room for five numbers a node.
 pub fn smallest_cut(nodes: [Node], spill: [u32], edit scratch: [u32]) -> List<u32> {
+  pole = find_ends(nodes, spill, nodes.size - 1, edit scratch)
+  first = any_cut(nodes, spill, edit scratch)
+  if first.size == 1 { return first }
+  _ = find_ends(nodes, spill, pole, edit scratch)
+  cut_across(nodes, spill, first.size, edit scratch) else first
+}
+
+// Gives the same cut, with both directions tried at once.
+pub fn smallest_cut_on_two_cores(nodes: [Node], spill: [u32], edit scratch: [u32]) -> List<u32> {
+  pole = find_ends(nodes, spill, nodes.size - 1, edit scratch)
+  (first, second) = parallel.both_complete(
+    () => any_cut(nodes, spill, edit scratch),
+    () => {
+      var other = List.filled(5 * nodes.size, u32(0))
+      _ = find_ends(nodes, spill, pole, edit other)
+      any_cut(nodes, spill, edit other)
+    },
+  )
+
+  if second.size < first.size { second } else { first }
+}
+
+fn any_cut(nodes: [Node], spill: [u32], edit scratch: [u32]) -> List<u32> {
+  cut_across(nodes, spill, nodes.size, edit scratch) else panic("a quarter of a cell is a cut")
+}
+
+// Leaves the hops from `start` in scratch, and then those from the node that's farthest from it.
+// Returns a node that's far from both.
+fn find_ends(nodes: [Node], spill: [u32], start: Size, edit scratch: [u32]) -> Size {
+  (a, b) = (nodes.size, 2 * nodes.size)
+  count_hops(nodes, spill, start, edit scratch[..a], edit scratch[a..])
+  end = farthest(scratch[..a], scratch[..a])
+  count_hops(nodes, spill, end, edit scratch[a..b], edit scratch[b..])
+  farthest(scratch[..a], scratch[a..b])
+}
+
+fn cut_across(nodes: [Node], spill: [u32], limit: Int, edit scratch: [u32]) -> List<u32>? {
   (a, b, c, d) = (nodes.size, 2 * nodes.size, 3 * nodes.size, 5 * nodes.size)
-  better_direction(
+  cut_between(
     nodes,
     spill,
+    limit,
     edit scratch[..a],
     edit scratch[a..b],
     edit scratch[b..c],
     edit scratch[c..d],
   )
-}
-
-// A map has no coordinates, so a direction is made from two nodes that are far apart: each node is
-// placed by how much nearer it is to one than to the other. This tries two directions.
-fn better_direction(
-  nodes: [Node],
-  spill: [u32],
-  edit west: [u32],
-  edit east: [u32],
-  edit came: [u32],
-  edit queue: [u32],
-) -> List<u32> {
-  // A cell's nodes are numbered outward from the first, so the last is at its edge.
-  count_hops(nodes, spill, nodes.size - 1, edit west, edit queue)
-  count_hops(nodes, spill, farthest(west, west), edit east, edit queue)
-  pole = farthest(west, east)
-  first = cut_between(nodes, spill, nodes.size, edit west, edit east, edit came, edit queue)
-    else panic("a quarter of a cell is a cut")
-  if first.size == 1 { return first }
-
-  // The same space now serves for north and south.
-  count_hops(nodes, spill, pole, edit west, edit queue)
-  count_hops(nodes, spill, farthest(west, west), edit east, edit queue)
-  cut_between(nodes, spill, first.size, edit west, edit east, edit came, edit queue) else first
 }
 
 // Returns the first of the nodes that are farthest from the nearer of two starts.

@@ -223,16 +223,15 @@ inline fn merge(edit row: List<u32>, more: [u32], edit spare: List<u32>) {
 }
 
 fn links_of(groups: [Group], boundaries: [u32], junction_count: Size) -> Buckets {
-  var in_order = List.filled(junction_count, u32.max_value())
-  for number, group in groups[..groups.size - 1] { in_order[group.precedence] = u32(number) }
-  in_order.retain(number => number != u32.max_value())
-
-  Buckets.of(
+  var links = Buckets.of(
     junction_count,
-    put => for number in in_order {
+    put => for number in 0..groups.size - 1 {
       for rank in boundaries[groups[number].boundary_start..groups[number + 1].boundary_start] {
-        put(rank, number)
+        put(rank, u32(number))
       }
     },
   )
+
+  links.sort_each_by(number => groups[number].precedence)
+  links
 }

@@ -41,7 +41,13 @@ inline fn home(hashed: u64, slot_count: Size) -> Int {
   Int(((hashed >> 32) * u64(slot_count)) >> 32)
 }
 
-pub inline fn Numbering.prefetch(self, hashed: u64) { @slots.prefetch(home(hashed, @slots.size)) }
+// Does as `number_of` does for each name, with its slot fetched ahead.
+pub fn Numbering.numbers_of(edit self, all: Names, hashes: [u64]) -> List<u32> {
+  List.filled_by(hashes.size, i => {
+    if hashes.get(i + 16) is some(later) { @slots.prefetch(home(later, @slots.size)) }
+    @number_of(all.get(i), hashes[i])
+  })
+}
 
 // `hashed` is the name's hash.
 pub inline fn Numbering.number_of(edit self, name: [u8], hashed: u64) -> u32 {

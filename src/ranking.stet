@@ -10,6 +10,9 @@ import ./road_map { RoadMap }
 // A smaller cell isn't worth sharing between cores.
 const least_shared = 4096
 
+// These levels have too few cells to keep the cores busy.
+const top_levels = 2
+
 const scratch_per_node = 7
 
 // `order` has the junctions from the lowest to the highest, with each cell's together.
@@ -83,7 +86,12 @@ fn dissect(edit nodes: [Node], spill: [u32], level: u32, edit scratch: [u32]) {
     return
   }
 
-  cut = cuts.smallest_cut(nodes, spill, edit scratch)
+  cut = if level <= top_levels and nodes.size >= least_shared {
+    cuts.smallest_cut_on_two_cores(nodes, spill, edit scratch)
+  } else {
+    cuts.smallest_cut(nodes, spill, edit scratch)
+  }
+
   dissect_parts(edit nodes, spill, cut, level, edit scratch)
 }
 

@@ -114,31 +114,42 @@ pub inline fn each_entry<E>(input: [u8], handle: fn(Int, [[u8]]) fails E | Probl
   number - 1
 }
 
-// Some whole lines of a map, as far as the first that's wrong in itself. Each street has three
-// `names`, which are its own and its junctions', and each of those has its hash.
+// Some whole lines of a map, as far as the first that's wrong in itself. It numbers its junctions
+// for itself, so the map only has to look each one up once.
 type Batch {
-  names: Names = Names.new(),
-  hashes: List<u64> = [],
-  streets: List<(Int, PackedTimes)> = [],  // with their lines
+  junctions: Numbering = Numbering.new(),
+  junction_hashes: List<u64> = [],
+  street_names: Names = Names.new(),
+  street_hashes: List<u64> = [],
+  streets: List<(Int, Street)> = [],  // with their lines
   line_count: Int = 0,
   mistake: BadLine? = none,
+}
+
+inline fn Batch.number_of(edit self, junction: [u8]) -> u32 {
+  hashed = names.hash(junction)
+  number = @junctions.number_of(junction, hashed)
+  if number == @junction_hashes.size { @junction_hashes.push(hashed) }
+  number
 }
 
 fn Batch.of(input: [u8]) -> Batch {
   var batch = Batch {}
   batch.line_count = each_entry(input, (line, words) => {
-    [name, from, arrow, to, time, ..] = words else fail Problem.not_a_street
+    [name, start, arrow, end, time, ..] = words else fail Problem.not_a_street
     is_one_way = arrow == "->"
     if words.size > 6 or not (is_one_way or arrow == "<->") { fail Problem.not_a_street }
-    for word in [name, from, to] {
-      batch.names.push(word)
-      batch.hashes.push(names.hash(word))
-    }
+    batch.street_names.push(name)
+    batch.street_hashes.push(names.hash(name))
+    from = batch.number_of(start)
+    to = batch.number_of(end)
 
     // The street counts even if its times are wrong, since a repeated name is reported first.
-    batch.streets.push((line, PackedTimes { forward: closed, backward: closed }))
+    batch.streets.push(
+      (line, Street { from, to, times: PackedTimes { forward: closed, backward: closed } })
+    )
     times = parse_times(time, words.get(5), is_one_way)
-    batch.streets[batch.streets.size - 1].1 = times.pack(is_one_way)
+    batch.streets[batch.streets.size - 1].1.times = times.pack(is_one_way)
   }) catch mistake {
     batch.mistake = mistake
     0
@@ -156,20 +167,12 @@ type Draft {
 }
 
 fn Draft.add(edit self, batch: Batch) {
-  for i, (line, times) in batch.streets {
-    if batch.hashes.slice(3 * i + 24, 3 * i + 27) is some(later) {
-      @street_names.prefetch(later[0])
-      @junctions.prefetch(later[1])
-      @junctions.prefetch(later[2])
-    }
-
-    number = @street_names.number_of(batch.names.get(3 * i), batch.hashes[3 * i])
-    if number < @streets.size { @refuse(line, :repeated_street) }
+  ends = @junctions.numbers_of(batch.junctions.names, batch.junction_hashes)
+  numbers = @street_names.numbers_of(batch.street_names, batch.street_hashes)
+  for i, (line, street) in batch.streets {
+    if numbers[i] < @streets.size { @refuse(line, :repeated_street) }
     if @streets.size == max_streets { @refuse(line, :too_many_streets) }
-
-    from = @junctions.number_of(batch.names.get(3 * i + 1), batch.hashes[3 * i + 1])
-    to = @junctions.number_of(batch.names.get(3 * i + 2), batch.hashes[3 * i + 2])
-    @streets.push(Street { from, to, times })
+    @streets.push(Street { ..street, from: ends[street.from], to: ends[street.to] })
   }
 
   if batch.mistake is some(mistake) { @refuse(mistake.number, mistake.problem) }
