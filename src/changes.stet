@@ -16,6 +16,9 @@ const least_piece_size = 1 << 12
 // A piece that's this long needs the same pages many times, so it keeps more of them.
 const long_piece_size = 1 << 18
 
+// A record that's larger than the cache's room isn't read again for every line.
+const lines_per_trim = 48
+
 fn change_of<W: Width>(
   pager: Pager,
   contents: Contents,
@@ -50,7 +53,10 @@ data Piece { changes: List<Change> = [], line_count: Int = 0, mistake: BadLine? 
 fn Piece.of(pager: Pager, contents: Contents, input: [u8]) -> Piece {
   var piece = Piece {}, cache = Cache.new(pager.root)
   piece.line_count = road_map.each_entry(input, (_, words) => {
-    cache.trim(if input.size < long_piece_size { 1 << 19 } else { 1 << 25 })
+    if piece.changes.size % lines_per_trim == 0 {
+      cache.trim(if input.size < long_piece_size { 1 << 18 } else { 1 << 25 })
+    }
+
     piece.changes.push(look_up(pager, contents, edit cache, words))
   }) catch BadLine(mistake) {
     piece.mistake = mistake

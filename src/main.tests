@@ -16,7 +16,13 @@ fn with_tool(scene: fn()) {
   scenarios.run(
     main,
     autostart: false,
-    files: [("town", town), ("lane", "l a -> b 1"), ("storm", "high-street closed\nferry 600 700")],
+    files: [
+      ("town", town),
+      ("lane", "l a -> b 1"),
+      ("storm", "high-street closed\nferry 600 700"),
+      // This widens a store.
+      ("gridlock", "ferry 999999999\ntowpath 999999999\nmill-lane 999999999"),
+    ],
     scene,
   )
 }
@@ -163,11 +169,53 @@ test "whatever fails, an update is made whole or not at all" with scenarios {
   with_town(() => check_all_or_nothing("update db storm", reads: views))
 }
 
+test "so is one that has to widen the store" with scenarios {
+  set_time_limit(120s)
+  with_town(() => check_all_or_nothing("update db gridlock", reads: views))
+}
+
+test "a widened store has routes that 31 bits can't count" with scenarios {
+  with_town(() => {
+    expect run_command("update db gridlock").exit_code == 0
+    expect run_command("update db -", input: "high-street 999999999\nhill-road closed").exit_code
+      == 0
+    expect time_of("market island") == "1999999998 seconds"
+    expect run_command("set db high-street closed").exit_code == 0
+    expect time_of("market island") == "2999999997 seconds"
+  })
+}
+
+// The first release wrote these, and the log opens the ferry.
+const old_pages: [u8] = embed "golden/old.pages"
+const old_log: [u8] = embed "golden/old.redo"
+
+const old_views: List<Text> = ["route old 8,8 île", "route old 0,0 1,0"]
+
+fn with_old_store(scene: fn()) {
+  with_tool(() => {
+    write_file("old/pages", old_pages)
+    write_file("old/redo", old_log)
+    scene()
+  })
+}
+
+test "whatever fails, an update of an old store is made whole or not at all" with scenarios {
+  set_time_limit(120s)
+  with_old_store(() => check_all_or_nothing("set old twin 0", reads: old_views))
+}
+
+test "two commands may both find that a store is old" with scenarios {
+  set_time_limit(120s)
+  second = each("route old 8,8 île", "set old ferry 5")
+  with_old_store(() => check_concurrent("route old île 8,8", second, reads: old_views[..1]))
+}
+
 table Concurrent | arguments: Str {
   storm          | "update db storm"
   repair         | "set db ferry 5"
   jam            | "set db castle-gate 500"
   route          | "route db depot island"
+  gridlock       | "update db gridlock"
 }
 
 test "two commands at once act as if one ran after the other" with scenarios {
@@ -193,6 +241,14 @@ test "routes answers every line, and carries on after a mistake" with scenarios 
 
     expect run_command("routes nowhere -")
       == refused(3, "\"nowhere/pages\": no such file or folder")
+  })
+}
+
+test "routes takes a byte-order mark, CR LF and more lines than it answers at once" with scenarios {
+  with_town(() => {
+    expect run_command("routes db -", input: "\u{feff}{"depot market\r\n".repeat(400)}")
+      == printed("40 mill-lane\n".repeat(400))
+    expect run_command("routes db -", input: "\u{feff}").stdout == "error: expected FROM TO\n"
   })
 }
 

@@ -92,13 +92,12 @@ pub fn print_answers(take session: Session, take input: io.Reader) -> Bool {
       searched + (unread[searched..].find_last('\n') else continue) + 1
     }
 
-    text = if replace(edit is_first, false) {
-      road_map.without_byte_order_mark(unread[..size])
-    } else {
-      unread[..size]
+    var all = unread[..size].lines()
+    if replace(edit is_first, false) and not all.is_empty() {
+      all[0] = road_map.without_byte_order_mark(all[0])
     }
 
-    for lines in text.lines().chunks(most_at_once) {
+    for lines in all.chunks(most_at_once) {
       session.with_store(
         (edit roads) => for line in lines {
           if not answer(edit roads, line, edit out) { all_right = false }
