@@ -211,7 +211,7 @@ fn Pager.commit(edit self) -> Commit {
   require @turn is not none
 
   // No page is overwritten until the log is safely on disk, and the log stays until they all are.
-  claim before io.rename(_, _, durable) { durable and io.File.sync returned _ }
+  claim before io.rename(_, _, durable) { durable and redo.write_draft returned _ }
   claim before io.File.write_at(_, _, _) { io.rename returned _ }
   claim before redo.retire(_) { Pager.write_in_place returned _ }
 
@@ -243,9 +243,11 @@ fn Pager.commit(edit self) -> Commit {
 pub fn Pager.finish(take self) -> Commit { @commit() }
 
 fn Pager.write_in_place(self, numbers: [Size]) {
-  claim if succeeds { io.File.sync returned _ }
+  // The file is synced after the last write.
+  claim before io.File.write_at(_, _, _) { not bulk.in_batches returned _ }
+  claim if succeeds { bulk.in_batches returned _ }
   claim if succeeds {
-    after io.File.write_at(_, _, _) returned _ { io.File.sync returned _ }
+    after bulk.in_batches returned _ { io.File.sync returned _ }
   }
 
   bulk.in_batches(

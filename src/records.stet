@@ -245,6 +245,8 @@ pub inline fn street_times(bytes: [u8], at: Size, street: Int) -> PackedTimes {
 }
 
 pub inline fn set_street_times(edit bytes: [u8], at: Size, street: Int, times: PackedTimes) {
+  claim street_times(bytes, at, street) == times
+
   bytes.store_le32(at + street * times_size, times.forward)
   bytes.store_le32(at + street * times_size + 4, times.backward)
 }

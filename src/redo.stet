@@ -15,9 +15,11 @@ fn draft_path(folder: Path) -> Path { "{folder}/redo.new" }
 
 // The pages have to be sealed. The rename would sync them too, but by then readers are waiting.
 pub fn write_draft(folder: Path, numbers: [Size], add_page: fn(Size, edit List<u8>)) {
-  claim if succeeds { io.File.sync returned _ }
+  // The draft is synced after it's all been written.
+  claim before io.File.add(_, _) { not bulk.in_batches returned _ }
+  claim if succeeds { bulk.in_batches returned _ }
   claim if succeeds {
-    after io.File.add(_, _) returned _ { io.File.sync returned _ }
+    after bulk.in_batches returned _ { io.File.sync returned _ }
   }
 
   io.remove(draft_path(folder), durable: false)
@@ -27,18 +29,16 @@ pub fn write_draft(folder: Path, numbers: [Size], add_page: fn(Size, edit List<u
   bulk.in_batches(
     draft,
     numbers,
-    batch => for number in batch {
-      if unwritten.size >= bulk.write_size {
+    batch => for i, number in batch {
+      unwritten.put_le64(u64(number))
+      add_page(number, edit unwritten)
+      if unwritten.size >= bulk.write_size or i + 1 == batch.size {
         draft.add(unwritten)
         unwritten.clear()
       }
-
-      unwritten.put_le64(u64(number))
-      add_page(number, edit unwritten)
     },
   )
 
-  draft.add(unwritten)
   draft.sync()
 }
 

@@ -30,6 +30,13 @@ pub Narrow is Width {
   inline fn tie_of(key: u64) -> Int { u32.wrap(key) }
 }
 
+// A slower way never wins, and a quicker one always does.
+pub proof fn narrow_keys_keep_order(time: u32, tie: u32, other_time: u32, other_tie: u32) {
+  claim (Narrow.key(time, tie) < Narrow.key(other_time, other_tie))
+    == (time < other_time or (time == other_time and tie < other_tie))
+  claim Narrow.time_of(Narrow.key(time, tie)) == time, Narrow.tie_of(Narrow.key(time, tie)) == tie
+}
+
 pub data Wide {}
 
 pub Wide is Width {
@@ -53,6 +60,8 @@ pub inline fn load(bytes: [u8], at: Int, size: Int) -> Int {
 }
 
 pub inline fn store(edit bytes: [u8], at: Int, size: Int, number: Int) {
+  claim load(bytes, at, size) == number
+
   match size {
     2 => bytes.store_le16(at, u16(number))
     4 => bytes.store_le32(at, u32(number))
