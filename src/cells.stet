@@ -2,7 +2,6 @@
 //
 // Few junctions have over four neighbors. So each node has four places for them, and the loops that
 // go through those need no branch that's hard to predict.
-import arrays
 
 // A place that has no neighbor holds the node's own number. If there are over four, the last place
 // holds `spilled` plus an index into the cell's `spill`, which has a count and then the rest.
@@ -50,7 +49,8 @@ pub fn count_hops(nodes: [Node], spill: [u32], start: Size, edit hops: [u32], ed
     farther = hops[queue[at]] + 1
     if node.neighbors[3] < spilled {
       // A load may wait for every earlier store's address, so all four loads come first.
-      known = arrays.map(node.neighbors, next => hops[next])
+      var known = [u32(0); 4]
+      for k in 0..4 { known[k] = hops[node.neighbors[k]] }
       for k in 0..4 {
         (queue[end], hops[node.neighbors[k]]) = (node.neighbors[k], min(known[k], farther))
         end += Int(known[k] == unseen)
