@@ -94,7 +94,7 @@ fn run<W: Width>(pager: Pager, map: Hierarchy, plan: Plan, job: Job) -> Receipt 
     }
   }
 
-  pager.put(cache.into_changes())
+  cache.save(pager)
 }
 
 fn write_shape<W: Width>(

@@ -2,18 +2,20 @@
 // there. A run's pages are closed up over their checksums, which leaves even a long record in one
 // piece.
 import ./page { Damage }
-import ./pager { Pager, Pages }
+import ./pager { Pager, Pages, Receipt }
 import ./root { Root }
 import ./runs
 
 // A vector may be loaded from near the end of a record, so this many bytes follow the last.
 const slack = 64
 
-// slots[number] is where the run that begins with that page is, counted in pages. It's 0 if the run
-// isn't here, and negated if the run is out of date. A run's later pages have `continued`.
+// slots[number] is where the run that begins with that page is, counted in pages, or 0 if the run
+// isn't here. A run's later pages have `continued`. When a single page goes out of date, its slot
+// is `free` for any other. A longer run keeps its slot, negated.
 pub type Cache {
   pub bytes: List<u8> = [],
   slots: List<i32>,
+  free: List<i32> = [],
   reach: Int = 1,
   reserved: Int = 0,
   used: Size = 1,
@@ -36,6 +38,16 @@ pub inline fn Cache.locate(edit self, pager: Pager, address: Size) -> Size {
 
 fn Cache.load(edit self, pager: Pager, number: Size) {
   is_new = @slots[number] == 0
+  if is_new and @free.pop() is some(spare) {
+    @read(pager, number, spare, 1)
+    if @page_count(spare) == 1 {
+      @slots[number] = spare
+      return
+    }
+
+    @free.push(spare)  // The run is longer, so it's read again into a slot of its own.
+  }
+
   slot = if is_new { @used } else { -Int(@slots[number]) }
   var loaded = 1
   while is_new and loaded < @reach and @slots.get(number + loaded) == 0 { loaded += 1 }
@@ -111,22 +123,27 @@ pub inline fn Cache.mark_changed(edit self, address: Size) {
   if @changed.last() != address >> 12 { @changed.push(address >> 12) }
 }
 
-// Returns the pages of the runs that are new or changed, in order.
-pub fn Cache.into_changes(take self) -> Pages {
+// Gives the pager the runs that are new or changed, a few at a time.
+pub fn Cache.save(take self, pager: Pager) -> Receipt {
   @changed.sort()
   @changed.dedup()
-  var pages: Pages = []
-  for number in @changed {
-    start = Int(@slots[number]) * page.size
-    for i in 0..@page_count(@slots[number]) {
-      var bytes = Box.of(page.blank())
-      bytes.value[..page.capacity].copy_from(@bytes[start..].chunk(i, page.capacity))
-      page.seal(number + i, edit bytes.value)
-      pages.push((number + i, bytes))
+  var receipt = Receipt.new()
+  for numbers in @changed.chunks(64) {
+    var pages: Pages = []
+    for number in numbers {
+      start = Int(@slots[number]) * page.size
+      for i in 0..@page_count(@slots[number]) {
+        var bytes = Box.of(page.blank())
+        bytes.value[..page.capacity].copy_from(@bytes[start..].chunk(i, page.capacity))
+        page.seal(number + i, edit bytes.value)
+        pages.push((number + i, bytes))
+      }
     }
+
+    pager.put(pages, edit receipt)
   }
 
-  pages
+  receipt
 }
 
 // Forgets everything, if it has over `room` bytes.
@@ -136,6 +153,7 @@ pub inline fn Cache.trim(edit self, room: Int) {
   if @used * page.size > room {
     @slots.fill(0)
     @used = 1
+    @free.clear()
   }
 }
 
@@ -149,8 +167,12 @@ pub fn Cache.refresh(edit self, before: Root, now: Root) {
   before.each_difference(now, (first, end) => {
     var start = first
     while @slots[start] == continued { start -= 1 }
-    for edit slot in @slots[start..end] {
-      if slot > 0 { slot = -slot }
+    for number in start..end {
+      slot = @slots[number]
+      if slot <= 0 { continue }
+      is_single = @slots.get(number + 1) != continued
+      @slots[number] = if is_single { 0 } else { -slot }
+      if is_single { @free.push(slot) }
     }
   })
 }

@@ -23,7 +23,7 @@ fn create_records(sizes: [Size], first_changing: Size = 1) -> List<Size> {
       cache.bytes[at..at + size].fill(u8(i))
     }
 
-    draft.accept(draft.put(cache.into_changes()))
+    draft.accept(cache.save(draft))
   })
 
   addresses
@@ -34,7 +34,7 @@ fn overwrite(address: Size, size: Size, byte: u8) {
   at = cache.locate(writer, address)
   cache.bytes[at..at + size].fill(byte)
   cache.mark_changed(address)
-  writer.accept(writer.put(cache.into_changes()))
+  writer.accept(cache.save(writer))
   _ = writer.finish()
 }
 
@@ -87,7 +87,7 @@ test "a commit puts only its own pages out of date, and a new file all of them" 
 
   overwrite(addresses[2], 1, 9)
   expect read_again(edit cache, edit root, addresses[0], 1) == [0]
-  expect cache.slots == [0, 1, 2, -3]
+  expect cache.slots == [0, 1, 2, 0] and cache.free == [3]
 
   io.remove("db/pages")
   _ = create_records([1, 3000, 4000, 4000], first_changing: 2)

@@ -118,13 +118,20 @@ pub fn Pager.load(self, first: Size, edit into: [u8]) {
 // What's left to do for some new pages, once `put` has had them.
 pub type Receipt { checksums: List<(Size, u32)>, unwritten: Pages }
 
+pub fn Receipt.new() -> Receipt { Receipt { checksums: [], unwritten: [] } }
+
 // New pages are added in two steps, so that several cores can take the first at once. Only a
 // draft's go straight to the file.
-pub fn Pager.put(self, take pages: Pages) -> Receipt {
-  checksums = pages.map(((number, bytes)) => (number, page.stored_checksum(bytes.value)))
-  if not @is_draft { return Receipt { checksums, unwritten: pages } }
-  write_pages(@file, pages.map(entry => entry.0), (i, edit out) => out.extend(pages[i].1.value))
-  Receipt { checksums, unwritten: [] }
+pub fn Pager.put(self, take pages: Pages, edit receipt: Receipt) {
+  for (number, bytes) in pages {
+    receipt.checksums.push((number, page.stored_checksum(bytes.value)))
+  }
+
+  if @is_draft {
+    write_pages(@file, pages.map(entry => entry.0), (i, edit out) => out.extend(pages[i].1.value))
+  } else {
+    receipt.unwritten.append(pages)
+  }
 }
 
 pub fn Pager.accept(edit self, take receipt: Receipt) {

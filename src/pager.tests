@@ -5,7 +5,9 @@ with Fs, Disk, FileInfo, FileControl = FakeDisk.new()
 fn put_filled(edit pager: Pager, number: Size, byte: u8) {
   var bytes = Box.of([byte; page.size])
   page.seal(number, edit bytes.value)
-  pager.accept(pager.put([(number, bytes)]))
+  var receipt = Receipt.new()
+  pager.put([(number, bytes)], edit receipt)
+  pager.accept(receipt)
 }
 
 fn fill_sample(edit pager: Pager) {

@@ -30,7 +30,7 @@ fn Job.run(self, pager: Pager, is_wide: Bool, take cache: Cache) -> Outcome {
     spreading.spread<Narrow>(pager, edit cache, @changes, @arrivals, @end)
   }
 
-  Outcome { report, handovers, receipt: pager.put(cache.into_changes()) }
+  Outcome { report, handovers, receipt: cache.save(pager) }
 }
 
 // A district with this many changes of its own needs nearly all of its pages.
