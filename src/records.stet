@@ -144,7 +144,11 @@ pub inline fn Shape.name(self, bytes: [u8], index: Int) -> [u8] {
   bytes[start..end]
 }
 
-pub fn Shape.size(self, bytes: [u8]) -> Int { @name_end(bytes, Int(@members) + @streets - 1) - @at }
+pub fn Shape.size(self, bytes: [u8]) -> Int {
+  require @links_at() <= bytes.size
+
+  @name_end(bytes, Int(@members) + @streets - 1) - @at
+}
 
 // Where the names begin in a shape that has this many links.
 pub inline fn Shape.names_at(self, link_count: Int) -> Int { @link_at(link_count) }
