@@ -11,7 +11,8 @@ const slack = 64
 
 // slots[number] is where the run that begins with that page is, counted in pages, or 0 if the run
 // isn't here. A run's later pages have `continued`. When a single page goes out of date, its slot
-// is `free` for any other. A longer run keeps its slot, negated.
+// is `free` for any other. A longer run keeps its slot, negated. `reach` is how many pages are read
+// at once, and `reserved` is the room in `bytes`.
 pub type Cache {
   pub bytes: List<u8> = [],
   slots: List<i32>,

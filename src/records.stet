@@ -144,10 +144,11 @@ pub inline fn Shape.name(self, bytes: [u8], index: Int) -> [u8] {
   bytes[start..end]
 }
 
-pub fn Shape.size(self, bytes: [u8]) -> Int {
-  require @links_at() <= bytes.size
-
-  @name_end(bytes, Int(@members) + @streets - 1) - @at
+// Returns none if the record doesn't end within `bytes`, after its counts.
+pub fn Shape.size(self, bytes: [u8]) -> Int? {
+  last_end = try bytes.slice(@links_at() - W.offset, @links_at())
+  size = last_end.load_le64_padded()
+  if @links_at() - @at <= size <= bytes.size - @at { Int(size) } else { none }
 }
 
 // Where the names begin in a shape that has this many links.

@@ -16,6 +16,7 @@ fn sample_shape<W: Width>() -> List<u8> {
   for index, name in ["a", "bc", "s"] { shape.set_name(edit bytes, index, name, edit end) }
 
   expect shape_at<W>(bytes, 0) == shape and shape.size(bytes) == bytes.size
+  expect shape.size(bytes[..bytes.size - 1]) is none and shape.size([]) is none
   expect shape.table_address(bytes) == 0x11
     and shape.times_address(bytes) == 0x66
     and shape.parent(bytes) == 0x22

@@ -191,6 +191,7 @@ fn Draft.finish(take self) -> RoadMap {
   }
 }
 
+// For a map that's already in memory, as the tests' are.
 pub fn parse(input: [u8]) -> RoadMap {
   var draft = Draft {}
   draft.add(Batch.of(without_byte_order_mark(input)))

@@ -3,6 +3,7 @@ import ./cache { Cache }
 import ./districts { District }
 import ./layout { Contents }
 import ./name_index { Entry }
+import ./page { Damage }
 import ./pager { Pager }
 import ./records { Shape, Table }
 import ./road_map { PackedTimes }
@@ -81,7 +82,7 @@ pub fn Store.groups<W: Width>(edit self) -> List<Size> {
     @cache.trim(1 << 20)
     var address = runs.first_address(number), used = 0
     while used == 0 or (used + W.word <= runs.room and @has_shape<W>(address)) {
-      size = @shape<W>(address).size(@cache.bytes)
+      size = @shape<W>(address).size(@cache.bytes) else fail Damage.page(number)
       addresses.push(address)
       (address, used) = (address + size, used + size)
     }
