@@ -28,6 +28,13 @@
 - `routes` answers a blank line or a comment with an error, so that answers match lines one for one.
   It carries on after a mistake, and exits with 2 at the end.
 - A commit waits for the queries in progress, and new ones wait for it. Nobody gives up waiting.
+  `routes` takes up to 32 lines that have already arrived as one query.
+- A shortcut counts as recomputed if one of its streets changed, or it has a new time or a new way.
+- A store keeps times in 32 bits while its streets take under 2^31 - 1 seconds all together. An update
+  that might pass that first rewrites the whole store with 64 bits, and it stays so. That's larger and
+  slower, and gives the same answers. So is a store with a huge name or a junction of thousands of streets.
+- A store in the first format that can't be written is converted in memory, by each command that reads it.
+  Converting reads every page, so damage to any of them is reported.
 - If an update reaches the redo log but not the pages, it warns and exits with 0, since it's saved.
 - The file `redo` is part of the store whenever it's there. Copy a store as a whole folder, while no
   update is running. An old page among newer ones passes its checksum, and only `check` is sure to
