@@ -6,16 +6,11 @@ import ./page
 // The most that's written in one call. It's small enough to stay in a core's cache.
 pub const write_size = 1 << 18
 
-const batch_pages = (8 << 20) / page.size
+pub const batch_pages = (8 << 20) / page.size
 
 // Passes on the numbers a batch at a time. While one batch is written, the disk is kept busy with
 // the last, which leaves little for the sync that the caller still has to make.
-pub fn in_batches(
-  file: io.File,
-  numbers: [Size],
-  write: fn([Size]) fails io.Error,
-  size: Int = batch_pages,
-) {
+pub fn in_batches(file: io.File, numbers: [Size], write: fn([Size]) fails io.Error, size: Int) {
   write(numbers.first_items(size))
   for first in size..numbers.size by size {
     _ = tasks.all(() => write(numbers[first..].first_items(size)), () => file.sync())

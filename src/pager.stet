@@ -25,6 +25,7 @@ pub type Pager {
   pub root: Root,
   held: Map<Size, Box<Page>> = Map(),
   is_draft: Bool = false,
+  batch_pages: Int = bulk.batch_pages,
 }
 
 // Waits until nobody else is writing to the folder. The turn lasts until the file is dropped.
@@ -231,7 +232,12 @@ fn Pager.commit(edit self) -> Commit {
   if @held.is_empty() { return Commit { pages: 0, setback: none } }
   @held[0] = @root.sealed()
   numbers = @held.keys().sorted()
-  redo.write_draft(@folder, numbers, (number, edit log) => log.extend(@held[number].value))
+  redo.write_draft(
+    @folder,
+    numbers,
+    @batch_pages,
+    (number, edit log) => log.extend(@held[number].value),
+  )
 
   gate = lock_out_readers(@folder, @file)
   _ = take gate
@@ -261,6 +267,7 @@ fn Pager.write_in_place(self, numbers: [Size]) {
     @file,
     numbers,
     batch => write_pages(@file, batch, (i, edit out) => out.extend(@held[batch[i]].value)),
+    @batch_pages,
   )
   @file.sync()
 }

@@ -1,3 +1,4 @@
+import sim
 import system { FakeDisk }
 
 with Fs, Disk, FileInfo, FileControl = FakeDisk.new()
@@ -10,17 +11,19 @@ fn put_filled(edit pager: Pager, number: Size, byte: u8) {
   pager.accept(receipt)
 }
 
-fn fill_sample(edit pager: Pager) {
-  for number in 1..=3 { put_filled(edit pager, number, u8(number)) }
+// Pages 1 to `count`, each filled with its own number.
+fn create_sample(count: Size = 3) {
+  create(
+    "db",
+    Root.new(count + 1, 1),
+    (edit draft) => for number in 1..=count { put_filled(edit draft, number, u8.wrap(number)) },
+  )
 }
 
-// Pages 1 to 3, each filled with its own number.
-fn create_sample() { create("db", Root.new(4, 1), fill_sample) }
-
-fn first_bytes() -> List<u8> {
-  var bytes = List.filled(3 * page.size, u8(0))
+fn first_bytes(count: Size = 3) -> List<u8> {
+  var bytes = List.filled(count * page.size, u8(0))
   open_to_read("db").load(1, edit bytes)
-  List.filled_by(3, i => bytes[i * page.size])
+  List.filled_by(count, i => bytes[i * page.size])
 }
 
 test "pages read back" {
@@ -55,7 +58,7 @@ fn commit_bytes(numbers: [Size], byte: u8) -> Commit {
 
 // Leaves the folder as a kill would, after the log has its name and one page is torn.
 fn interrupt_commit(numbers: [Size], byte: u8) {
-  redo.write_draft("db", numbers, (number, edit log) => {
+  redo.write_draft("db", numbers, bulk.batch_pages, (number, edit log) => {
     var bytes = [byte; page.size]
     page.seal(number, edit bytes)
     log.extend(bytes)
@@ -124,4 +127,74 @@ test "a commit stands if its pages can't be synced in their places" {
   expect commit_bytes([2], 8).setback is none
   Disk.restart(each(0..10))
   expect first_bytes() == [9, 8, 9]
+}
+
+// Fills pages 1 to `count` with 99, and returns whether the commit said that it was done.
+fn commit_in_batches(count: Size, batch_pages: Int) -> Bool {
+  {
+    var pager = open_to_update("db")
+    pager.batch_pages = batch_pages
+    for number in 1..=count { put_filled(edit pager, number, 99) }
+    pager.commit().pages > 0
+  } catch _ {
+    false
+  }
+}
+
+fn expect_all_or_none(count: Size, is_acknowledged: Bool) {
+  found = first_bytes(count)
+  expect found == List.filled(count, u8(99))
+    or (found == List.filled_by(count, i => u8.wrap(i + 1)) and not is_acknowledged)
+}
+
+test "a power cut at any point leaves all of a commit of several batches or none" {
+  set_time_limit(120s)
+  create_sample(7)
+  last_cut = 32
+  cut = each(0..=last_cut)
+  Disk.garbles_torn_writes = true
+  Disk.power_loss_after = cut
+  is_acknowledged = commit_in_batches(7, 2)
+
+  // The cuts reach past the commit's last step.
+  if cut == last_cut { expect is_acknowledged and not Fs.files.has("db/redo") }
+  Disk.restart(each(0..8))
+  expect_all_or_none(7, is_acknowledged)
+}
+
+// A sync that fails loses its writes for good, though the next one succeeds.
+test "so does one write or sync that fails among the batches, with a power cut later" {
+  set_time_limit(120s)
+  create_sample(7)
+  Disk.failing_changes = [each(0..=32)]
+  is_acknowledged = commit_in_batches(7, 2)
+  Disk.failing_changes = []
+  Disk.restart(each(0..4))
+  expect_all_or_none(7, is_acknowledged)
+}
+
+test "so does any order of a batch's write and the sync beside it" {
+  set_time_limit(120s)
+  create_sample(7)
+  Disk.garbles_torn_writes = true
+  is_acknowledged = simulate(only: [], () => {
+    Disk.power_loss_after = Sim.below(32)
+    commit_in_batches(7, 2)
+  })
+
+  Disk.restart(Sim.below(10))
+  expect_all_or_none(7, is_acknowledged)
+}
+
+test "so does a power cut in a commit that's really over 8 MB" {
+  set_time_limit(120s)
+  count = bulk.batch_pages + 100
+  create_sample(count)
+  Disk.garbles_torn_writes = true
+
+  // A batch is 32 writes. These cuts fall about the log's second batch, and then the pages'.
+  Disk.power_loss_after = each(35, 74) + each(0..6)
+  is_acknowledged = commit_in_batches(count, bulk.batch_pages)
+  Disk.restart(3)
+  expect_all_or_none(count, is_acknowledged)
 }

@@ -14,7 +14,12 @@ fn log_path(folder: Path) -> Path { "{folder}/redo" }
 fn draft_path(folder: Path) -> Path { "{folder}/redo.new" }
 
 // The pages have to be sealed. The rename would sync them too, but by then readers are waiting.
-pub fn write_draft(folder: Path, numbers: [Size], add_page: fn(Size, edit List<u8>)) {
+pub fn write_draft(
+  folder: Path,
+  numbers: [Size],
+  batch_pages: Int,
+  add_page: fn(Size, edit List<u8>),
+) {
   // The draft is synced after it's all been written.
   claim before io.File.add(_, _) { not bulk.in_batches returned _ }
   claim if succeeds { bulk.in_batches returned _ }
@@ -37,6 +42,7 @@ pub fn write_draft(folder: Path, numbers: [Size], add_page: fn(Size, edit List<u
         unwritten.clear()
       }
     },
+    batch_pages,
   )
 
   draft.sync()

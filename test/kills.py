@@ -19,12 +19,25 @@ def stored_times():
     return [None if answer == "no route" else int(answer.split()[0]) for answer in answers]
 
 
-def identity(path):
+def identity(path, least_size=0):
     try:
         stat = os.stat(path)
-        return stat.st_ino, stat.st_mtime_ns
+        return (stat.st_ino, stat.st_mtime_ns) if stat.st_size >= least_size else None
     except FileNotFoundError:
         return None
+
+
+def kill_update(store, watched, least_size=0):
+    """Kills an update just after it touches a file, and returns whether it had finished."""
+    before = identity(watched)
+    update = subprocess.Popen([roads.PROGRAM, "update", store, "changes"], stdout=subprocess.DEVNULL)
+    while update.poll() is None and identity(watched, least_size) in (before, None):
+        pass
+    update.kill()
+    update.wait()
+    print(watched, update.returncode, sorted(os.listdir(store)))
+    assert roads.run("check", store) == "ok\n"
+    return update.returncode == 0
 
 
 # Each update is killed just after it touches one of the files, so that every stage is tried.
@@ -32,18 +45,26 @@ for watched in ["db/redo.new", "db/redo", "db/pages"] * 5:
     changes = roads.retimed(streets, rng.sample(list(streets), 2000), rng)
     with open("changes", "w") as file:
         file.write(roads.changes_text(changes))
-    before = identity(watched)
-    update = subprocess.Popen([roads.PROGRAM, "update", "db", "changes"], stdout=subprocess.DEVNULL)
-    while update.poll() is None and identity(watched) in (before, None):
-        pass
-    update.kill()
-    was_acknowledged = update.wait() == 0
-    print(watched, update.returncode, sorted(os.listdir("db")))
-
-    assert roads.run("check", "db") == "ok\n"
+    was_acknowledged = kill_update("db", watched)
     if was_acknowledged or stored_times() != roads.least_times(streets, queries):
         streets.update(changes)
     roads.expect_quickest(streets, queries)
+
+# A commit of over 8 MB is written in batches. This one is killed as its log passes the first, and
+# then as the pages are being written.
+count = 500_000
+roads.run("build", "long", "-", input="".join(f"s{i} j{i} -> j{i + 1} 0\n" for i in range(count)))
+total = 0
+for seconds, watched in enumerate(["long/redo.new", "long/pages"] * 2, start=1):
+    with open("changes", "w") as file:
+        file.write("".join(f"s{i} {seconds}\n" for i in range(count)))
+    was_acknowledged = kill_update("long", watched, least_size=8 << 20)
+    found = int(roads.run("routes", "long", "-", input=f"j0 j{count}").split()[0])
+    assert found == seconds * count or (found == total and not was_acknowledged), (found, total)
+    total = found
+
+report = roads.run("update", "long", "-", input="".join(f"s{i} 9\n" for i in range(count)))
+assert int(report.split()[-3].replace(",", "")) * 4096 > 8 << 20, report
 
 # Three couriers ask without a pause, while three writers each change their own streets.
 roads.run("build", "line", "-", input="".join(f"s{i} j{i} -> j{i + 1} 0\n" for i in range(600)))
