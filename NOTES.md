@@ -14,7 +14,8 @@
 4. After a kill or a power cut, I have all of an update or none of it, and all of it if I was told
    that it's done.
 5. A route never sees half of an update, and updates that arrive together don't undo each other.
-6. A page or a log whose bytes are damaged is reported, and never gives me a wrong route.
+6. A page or a log whose bytes are damaged is reported, and never gives me a wrong route. Nor does
+   an old but intact page among newer ones.
 
 ## Other rules
 - A time is at most 999,999,999 seconds and a map has at most 100 million streets, so that no route's
@@ -33,9 +34,11 @@
 - A store keeps times in 32 bits while its streets take under 2^31 - 1 seconds all together. An update
   that might pass that first rewrites the whole store with 64 bits, and it stays so. That's larger and
   slower, and gives the same answers. So is a store with a huge name or a junction of thousands of streets.
-- A store in the first format that can't be written is converted in memory, by each command that reads it.
-  Converting reads every page, so damage to any of them is reported.
+- A store in an older format that can't be written is converted in memory, by each command that reads it.
+  Converting reads every page, so damage to any of them is reported. A store in the second format is
+  only converted if its shortcuts agree with its streets.
 - If an update reaches the redo log but not the pages, it warns and exits with 0, since it's saved.
 - The file `redo` is part of the store whenever it's there. Copy a store as a whole folder, while no
-  update is running. An old page among newer ones passes its checksum, and only `check` is sure to
-  notice if that leaves the shortcuts wrong.
+  update is running. A command that reads an old page among newer ones exits with 3, and says that the
+  shortcuts don't agree with the streets. A log that's older than the pages is passed over. If the
+  whole of an earlier store is put back, nothing can tell.

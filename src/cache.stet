@@ -1,6 +1,7 @@
 // The runs of pages that are in memory. They're all in one list, so a record is just an offset
 // there. A run's pages are closed up over their checksums, which leaves even a long record in one
 // piece.
+import ./ledger { Ledger }
 import ./page { Damage }
 import ./pager { Pager, Pages, Receipt }
 import ./root { Root }
@@ -21,6 +22,7 @@ pub type Cache {
   reserved: Int = 0,
   used: Size = 1,
   changed: List<Size> = [],
+  ledger: Ledger = Ledger.new(),
 }
 
 const continued = i32.min_value()
@@ -74,7 +76,7 @@ fn Cache.load(edit self, pager: Pager, number: Size) {
 
 fn Cache.read(edit self, pager: Pager, first: Size, slot: Int, count: Int) {
   @make_room(slot + count)
-  pager.load(first, edit @bytes[slot * page.size..(slot + count) * page.size])
+  pager.load(edit @ledger, first, edit @bytes[slot * page.size..(slot + count) * page.size])
 }
 
 // Moving the list is costly, and space that isn't used is free, so it grows in a few long steps.
@@ -158,22 +160,26 @@ pub inline fn Cache.trim(edit self, room: Int) {
   }
 }
 
-// Brings the cache from one root's time to another's.
-pub fn Cache.refresh(edit self, before: Root, now: Root) {
-  if not before.is_same_file(now) {
-    self = Cache.new(now)
+// Brings the cache from the time of the root `before` to the pager's.
+pub fn Cache.refresh(edit self, before: Root, pager: Pager) {
+  if not before.is_same_file(pager.root) {
+    self = Cache.new(pager.root)
     return
   }
 
-  before.each_difference(now, (first, end) => {
-    var start = first
-    while @slots[start] == continued { start -= 1 }
-    for number in start..end {
-      slot = @slots[number]
-      if slot <= 0 { continue }
-      is_single = @slots.get(number + 1) != continued
-      @slots[number] = if is_single { 0 } else { -slot }
-      if is_single { @free.push(slot) }
-    }
-  })
+  var outdated = List<Size>()
+  pager.each_change(edit @ledger, before, number => outdated.push(number))
+  for number in outdated {
+    if number < @slots.size { @forget_run_with(number) }  // The rest are sheets of the ledger.
+  }
+}
+
+fn Cache.forget_run_with(edit self, number: Size) {
+  var start = number
+  while @slots[start] == continued { start -= 1 }
+  slot = @slots[start]
+  if slot <= 0 { return }
+  is_single = @slots.get(start + 1) != continued
+  @slots[start] = if is_single { 0 } else { -slot }
+  if is_single { @free.push(slot) }
 }

@@ -13,10 +13,10 @@ table Length | bytes: Size {
 }
 
 // Each record is filled with its own index. Returns their addresses.
-fn create_records(sizes: [Size], first_changing: Size = 1) -> List<Size> {
+fn create_records(sizes: [Size], first_changing: Size = 1, per_sheet: Size = 2) -> List<Size> {
   var placer = Placer.new(1)
   addresses = sizes.map(size => placer.place(size))
-  pager.create("db", Root.new(placer.next_page, first_changing), (edit draft) => {
+  pager.create("db", Root.new(placer.next_page, first_changing, per_sheet), (edit draft) => {
     var cache = Cache.new(draft.root)
     for i, size in sizes {
       at = cache.add(addresses[i], size)
@@ -41,7 +41,7 @@ fn overwrite(address: Size, size: Size, byte: u8) {
 // Reads a record as a reader that has kept its cache does.
 fn read_again(edit cache: Cache, edit root: Root, address: Size, size: Size) -> List<u8> {
   reader = pager.open_to_read("db")
-  cache.refresh(root, reader.root)
+  cache.refresh(root, reader)
   root = reader.root
   at = cache.locate(reader, address)
   copy cache.bytes[at..at + size]
@@ -54,9 +54,10 @@ test "a reader's cache always has the latest bytes" (
   lengths: Lengths,
   steps: List<Step>,
   reach: u8,
+  per_sheet: u8,
 ) {
   sizes = lengths.map(length => length.bytes)
-  addresses = create_records(sizes)
+  addresses = create_records(sizes, per_sheet: per_sheet % 20 + 2)
   var latest = List.filled_by(sizes.size, i => u8(i))
   var root = copy pager.open_to_read("db").root, cache = Cache.new(root)
   cache.reach = reach % 5 + 1

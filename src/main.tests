@@ -185,16 +185,19 @@ test "a widened store has routes that 31 bits can't count" with scenarios {
   })
 }
 
-// The first release wrote these, and the log opens the ferry.
-const old_pages: [u8] = embed "golden/old.pages"
-const old_log: [u8] = embed "golden/old.redo"
+// Earlier releases wrote these, and each log opens the ferry.
+const first_pages: [u8] = embed "golden/old.pages"
+const first_log: [u8] = embed "golden/old.redo"
+const second_pages: [u8] = embed "golden/second.pages"
+const second_log: [u8] = embed "golden/second.redo"
 
 const old_views: List<Text> = ["route old 8,8 île", "route old 0,0 1,0"]
 
 fn with_old_store(scene: fn()) {
+  is_first = each(true, false)
   with_tool(() => {
-    write_file("old/pages", old_pages)
-    write_file("old/redo", old_log)
+    write_file("old/pages", if is_first { first_pages } else { second_pages })
+    write_file("old/redo", if is_first { first_log } else { second_log })
     scene()
   })
 }

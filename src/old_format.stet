@@ -1,5 +1,6 @@
 // Reads the map out of a store in the first format. After its root, that has a page with the count
 // of each section's records, and then the sections. Each begins a page, and no record crosses one.
+import ./ledger { Ledger }
 import ./names { Names }
 import ./page
 import ./pager { Pager }
@@ -20,13 +21,13 @@ table Section    | record_size: Int {
 pub fn read(pager: Pager) -> (RoadMap, Ranking) {
   var counts = page.blank(), bytes = page.blank(), number: Size = 2
   var junction_starts = List<Size>(), street_ends = List<Size>()
-  var streets = List<Street>(), text = List<u8>()
-  pager.load(1, edit counts)
+  var streets = List<Street>(), text = List<u8>(), known = Ledger.new()
+  pager.load(edit known, 1, edit counts)
   for section in Section.all {
     (count, per_page) =
       (Size(counts.load_le64(8 * Int(section))), page.capacity / section.record_size)
     for first in 0..count by per_page {
-      pager.load(number, edit bytes)
+      pager.load(edit known, number, edit bytes)
       number += 1
       records = bytes[..min(count - first, per_page) * section.record_size]
       match section {

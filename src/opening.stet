@@ -1,4 +1,4 @@
-// Opens a store for a command. One in the first format is brought up to date on the way.
+// Opens a store for a command. One in an older format is brought up to date on the way.
 import io
 import ./cache { Cache }
 import ./page { Damage }
@@ -14,7 +14,7 @@ pub fn to_update(folder: Path) -> Store {
 
 // A reader that lets go of the store between its queries, and keeps what's still current.
 //
-// If the store is in the first format and can't be written, `stand_in` is a copy in the present
+// If the store is in an older format and can't be written, `stand_in` is a copy in the present
 // one, with the root that it was made from.
 pub type Session { folder: Path, memory: (Root, Cache)? = none, stand_in: (Root, Store)? = none }
 

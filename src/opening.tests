@@ -4,27 +4,35 @@ import ./harness
 import ./plain_hierarchy as plain
 import ./page { Damage }
 import ./road_map
+import ./runs
 import ./samples { Road }
 import ./updating
 
-// The first release built these pages from this map. The log is of `set ferry 600 700`.
+// Earlier releases built these pages from this map. The logs are of `set ferry 600 700`.
 const old_map: [u8] = embed "golden/old.map"
-const old_pages: [u8] = embed "golden/old.pages"
-const old_log: [u8] = embed "golden/old.redo"
+const first_pages: [u8] = embed "golden/old.pages"
+const first_log: [u8] = embed "golden/old.redo"
+const second_pages: [u8] = embed "golden/second.pages"
+const second_log: [u8] = embed "golden/second.redo"
+
+table Release | pages: [u8]  | log: [u8] {
+  first       | first_pages  | first_log
+  second      | second_pages | second_log
+}
 
 with Fs, Disk, FileInfo, FileControl = FakeDisk.new()
 
 // Returns the map that the store now stands for.
-fn put_old_store(has_log: Bool) -> Text {
+fn put_old_store(release: Release, has_log: Bool) -> Text {
   io.make_folders("db")
-  io.save("db/pages", old_pages)
+  io.save("db/pages", release.pages)
   if not has_log { return old_map.utf8_lossy() }
-  io.save("db/redo", old_log)
+  io.save("db/redo", release.log)
   old_map.utf8_lossy().replace("île closed", "île 600 700")
 }
 
 test "an old store is upgraded by whoever opens it, with its log" {
-  map = put_old_store(each(false, true))
+  map = put_old_store(each(Release.all), each(false, true))
   if each(false, true) { _ = to_update("db") } else { _ = to_read("db") }
   harness.expect_plain_contents("db", plain.build(road_map.parse(map)))
   harness.expect_quickest_routes("db", map, stride: 40)
@@ -33,7 +41,7 @@ test "an old store is upgraded by whoever opens it, with its log" {
 
 test "a power cut during an upgrade loses nothing" {
   set_time_limit(120s)
-  map = put_old_store(has_log: true)
+  map = put_old_store(each(Release.all), has_log: true)
   Disk.garbles_torn_writes = true
   Disk.power_loss_after = each(0..28)
   _ = to_update("db") catch _ {}
@@ -43,24 +51,34 @@ test "a power cut during an upgrade loses nothing" {
 }
 
 test "an old store that can't be written is read all the same, and follows its changes" {
-  _ = put_old_store(has_log: false)
+  release = each(Release.all)
+  _ = put_old_store(release, has_log: false)
   Fs.denied = ["db/writer.lock"]
   rebuilding.check(to_read("db"))
 
   var session = Session.new("db"), totals = List<Int>()
   for round in 0..3 {
-    if round == 2 { io.save("db/redo", old_log) }
+    if round == 2 { io.save("db/redo", release.log) }
     session.with_store((edit roads) => totals.push(roads.contents.total_seconds))
   }
 
-  expect totals == [totals[0], totals[0], totals[0] + 700] and io.read("db/pages") == old_pages
+  expect totals == [totals[0], totals[0], totals[0] + 700] and io.read("db/pages") == release.pages
 }
 
 test "damage to an old store is reported" {
-  _ = put_old_store(has_log: false)
-  number = each(0..old_pages.size / 4096)
+  release = each(Release.all)
+  _ = put_old_store(release, has_log: false)
+  number = each(0..release.pages.size / 4096)
   Fs.files["db/pages"][number * 4096 + 8] ^= 1
   expect to_read("db") fails Damage.page(number)
+}
+
+test "a store that mixes old and new pages isn't given a ledger" {
+  _ = put_old_store(:second, has_log: false)
+  entry = second_log[8..].chunk(each(1, 2), 8 + 4096)
+  Fs.files["db/pages"].chunk(Int(entry.load_le64(0)), 4096).copy_from(entry[8..])
+  expect to_read("db") fails Damage.out_of_step
+  expect not Fs.files.has("db/pages.new")
 }
 
 test "a log that outlived its new file is passed over" {
@@ -72,7 +90,7 @@ test "a log that outlived its new file is passed over" {
   expect updated.finish().setback is not none
   Fs.syncs_before_failure = none
 
-  map = put_old_store(has_log: false)
+  map = put_old_store(each(Release.all), has_log: false)
   io.copy_file("other/redo", "db/redo")
   _ = to_read("db")
   harness.expect_plain_contents("db", plain.build(road_map.parse(map)))
@@ -85,4 +103,16 @@ test "a store passes its check, and is the same once it's widened" (roads: List<
   expect rebuilding.widen(to_update("db")).contents.is_wide
   rebuilding.check(to_read("db"))
   harness.expect_plain_contents("db", plain.build(road_map.parse(map)))
+}
+
+test "check finds a wrong shortcut, even if the ledger vouches for it" {
+  harness.build("db", "s a -> b 1")
+  var roads = to_update("db")
+  address = runs.first_address(roads.pager.root.first_changing())
+  at = roads.cache.locate(roads.pager, address)
+  roads.cache.bytes[at] ^= 2
+  roads.cache.mark_changed(address)
+  roads.pager.accept((take roads.cache).save(roads.pager))
+  _ = (take roads.pager).finish()
+  expect rebuilding.check(to_read("db")) fails Damage.out_of_step
 }

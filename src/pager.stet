@@ -5,6 +5,7 @@
 // includes them, so there's no separate step of recovery, and a reader never has to write.
 import io
 import ./bulk
+import ./ledger { Ledger }
 import ./page { Damage, Page }
 import ./redo
 import ./root { Root }
@@ -17,13 +18,15 @@ pub type Pages = List<(Size, Box<Page>)>
 fn pages_path(folder: Path) -> Path { "{folder}/pages" }
 
 // A view of the pages that no other commit changes. `turn` is none for a reader. The pages that are
-// `held` in memory stand in for the file's. A draft is a file that's still being made.
+// `held` in memory stand in for the file's. `unlisted` has the checksums of new pages, which
+// aren't in the ledger yet. A draft is a file that's still being made.
 pub type Pager {
   folder: Path,
   file: io.File,
   turn: io.File?,
   pub root: Root,
   held: Map<Size, Box<Page>> = Map(),
+  unlisted: Map<Size, u32> = Map(),
   is_draft: Bool = false,
   batch_pages: Int = bulk.batch_pages,
 }
@@ -66,19 +69,21 @@ pub fn open_to_update(folder: Path) -> Pager {
 
 fn Pager.of(take folder: Path, take file: io.File, take turn: io.File?) -> Pager {
   var held = redo.read(folder)
-  if held.get(0) is some(logged) and is_for_another_file(file, Root.of(logged)) { held.clear() }
+  if held.get(0) is some(logged) and is_left_over(file, Root.of(logged)) { held.clear() }
   first = held.get(0) else read_root(file)
   root = Root.of(first)
-  if held.any((number, _) => number >= root.page_count()) { fail Damage.redo_log }
+  end = if root.is_old() { root.page_count() } else { root.extent().end() }
+  if held.any((number, _) => number >= end) { fail Damage.redo_log }
   Pager { folder, file, turn, root, held }
 }
 
 // A power cut can keep a log's name and lose that of the new file that it was for. Then the log's
 // commit never finished its sync of the folder, so no page was written and nobody was told that it
-// was done.
-fn is_for_another_file(file: io.File, logged: Root) -> Bool {
-  in_place = read_root(file) catch Damage(_) { return false }  // The commit was writing it.
-  not Root.of(in_place).is_same_file(logged)
+// was done. A log that's older than the file has been put back, and has nothing to add.
+fn is_left_over(file: io.File, logged: Root) -> Bool {
+  bytes = read_root(file) catch Damage(_) { return false }  // The commit was writing it.
+  in_place = Root.of(bytes)
+  not in_place.is_same_file(logged) or logged.commits() < in_place.commits()
 }
 
 fn read_root(file: io.File) -> Box<Page> {
@@ -96,8 +101,31 @@ fn read_pages(file: io.File, first: Size, edit into: [u8]) {
   }
 }
 
-// Fills `into` with whole pages, from `first` on. Fails if any is damaged.
-pub fn Pager.load(self, first: Size, edit into: [u8]) {
+// Fills `into` with whole pages, from `first` on. Fails if any is damaged or out of date. `known`
+// keeps the sheets that this needs for the next call.
+pub fn Pager.load(self, edit known: Ledger, first: Size, edit into: [u8]) {
+  @load_intact(first, edit into)
+  if @root.is_old() { return }
+  for i in 0..into.size / page.size {
+    expected = @unlisted.get(first + i)
+      else known.checksum_of(@root, first + i, sheet => @intact_page(sheet))
+    if page.stored_checksum(into.chunk(i, page.size)) != expected { fail Damage.out_of_step }
+  }
+}
+
+// Passes on the pages that have changed since `known` was used to load them, under the root
+// `before`.
+pub fn Pager.each_change(self, edit known: Ledger, before: Root, visit: fn(Size)) {
+  known.refresh(before, @root, sheet => @intact_page(sheet), visit)
+}
+
+fn Pager.intact_page(self, number: Size) -> Box<Page> {
+  var bytes = Box.of(page.blank())
+  @load_intact(number, edit bytes.value)
+  bytes
+}
+
+fn Pager.load_intact(self, first: Size, edit into: [u8]) {
   count = into.size / page.size
   var done = 0
   for i in 0..count {
@@ -136,8 +164,23 @@ pub fn Pager.put(self, take pages: Pages, edit receipt: Receipt) {
 }
 
 pub fn Pager.accept(edit self, take receipt: Receipt) {
-  for (number, checksum) in receipt.checksums { @root.note_write(number, checksum) }
+  for (number, checksum) in receipt.checksums {
+    @root.note_write(number, checksum)
+    @unlisted[number] = checksum
+  }
+
   for (number, bytes) in take receipt.unwritten { @held[number] = bytes }
+}
+
+// Enters the new pages in the ledger, and returns its changed sheets.
+fn Pager.list_new_pages(edit self) -> Pages {
+  if @unlisted.is_empty() { return [] }
+  var root = copy @root
+  sheets = ledger.enter(edit root, @unlisted, @is_draft, sheet => @intact_page(sheet))
+  root.count_commit()
+  @root = root
+  @unlisted.clear()
+  sheets
 }
 
 // Pages that are next to each other are written together. `add` is given an index of `numbers`.
@@ -172,9 +215,13 @@ fn write_draft<E>(folder: Path, take root: Root, fill: fn(edit Pager) fails E | 
   var draft = Pager { folder, file, turn: none, root, is_draft: true }
   {
     fill(edit draft)
+    for (number, sheet) in draft.list_new_pages() {
+      draft.file.write_at(number * page.size, sheet.value)
+    }
+
     draft.file.write_at(0, draft.root.sealed().value)
     draft.file.sync()
-  } catch io.Error(error) {
+  } catch error {
     io.remove(path, durable: false) catch _ {}  // It may be what has filled the disk.
     fail error
   }
@@ -230,6 +277,7 @@ fn Pager.commit(edit self) -> Commit {
   claim if succeeds and not (old @held).is_empty() { io.rename returned _ }
 
   if @held.is_empty() { return Commit { pages: 0, setback: none } }
+  for (number, sheet) in @list_new_pages() { @held[number] = sheet }
   @held[0] = @root.sealed()
   numbers = @held.keys().sorted()
   redo.write_draft(

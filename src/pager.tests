@@ -12,17 +12,17 @@ fn put_filled(edit pager: Pager, number: Size, byte: u8) {
 }
 
 // Pages 1 to `count`, each filled with its own number.
-fn create_sample(count: Size = 3) {
+fn create_sample(count: Size = 3, per_sheet: Size = 3) {
   create(
     "db",
-    Root.new(count + 1, 1),
+    Root.new(count + 1, 1, per_sheet),
     (edit draft) => for number in 1..=count { put_filled(edit draft, number, u8.wrap(number)) },
   )
 }
 
 fn first_bytes(count: Size = 3) -> List<u8> {
-  var bytes = List.filled(count * page.size, u8(0))
-  open_to_read("db").load(1, edit bytes)
+  var bytes = List.filled(count * page.size, u8(0)), known = Ledger.new()
+  open_to_read("db").load(edit known, 1, edit bytes)
   List.filled_by(count, i => bytes[i * page.size])
 }
 
@@ -58,12 +58,16 @@ fn commit_bytes(numbers: [Size], byte: u8) -> Commit {
 
 // Leaves the folder as a kill would, after the log has its name and one page is torn.
 fn interrupt_commit(numbers: [Size], byte: u8) {
-  redo.write_draft("db", numbers, bulk.batch_pages, (number, edit log) => {
-    var bytes = [byte; page.size]
-    page.seal(number, edit bytes)
-    log.extend(bytes)
-  })
-
+  var pager = open_to_update("db")
+  for number in numbers { put_filled(edit pager, number, byte) }
+  expect pager.list_new_pages().is_empty()
+  pager.held[0] = pager.root.sealed()
+  redo.write_draft(
+    "db",
+    pager.held.keys(),
+    bulk.batch_pages,
+    (number, edit log) => log.extend(pager.held[number].value),
+  )
   redo.publish("db")
   Fs.files["db/pages"][numbers[0] * page.size] = byte
 }
@@ -189,7 +193,7 @@ test "so does any order of a batch's write and the sync beside it" {
 test "so does a power cut in a commit that's really over 8 MB" {
   set_time_limit(120s)
   count = bulk.batch_pages + 100
-  create_sample(count)
+  create_sample(count, per_sheet: 900)
   Disk.garbles_torn_writes = true
 
   // A batch is 32 writes. These cuts fall about the log's second batch, and then the pages'.
@@ -197,4 +201,52 @@ test "so does a power cut in a commit that's really over 8 MB" {
   is_acknowledged = commit_in_batches(count, bulk.batch_pages)
   Disk.restart(3)
   expect_all_or_none(count, is_acknowledged)
+}
+
+test "an old page is refused, whether it has records, is a sheet of the ledger or is the root" {
+  create_sample(9, per_sheet: each(2, 3, 8, 9))
+  earlier = io.read("db/pages")
+  _ = commit_bytes([each(1, 5), 9], 77)
+  expected = first_bytes(9)
+
+  for number in 0..earlier.size / page.size {
+    current = io.read("db/pages")
+    Fs.files["db/pages"].chunk(number, page.size).copy_from(earlier.chunk(number, page.size))
+    if io.read("db/pages") == current {
+      expect first_bytes(9) == expected
+    } else {
+      expect first_bytes(9) fails Damage.out_of_step
+    }
+
+    io.save("db/pages", current)
+  }
+}
+
+test "a commit doesn't come to vouch for an old sheet" {
+  create_sample(9)
+  earlier = io.read("db/pages")
+  _ = commit_bytes([1], 77)
+  for number in [1, 10] {
+    Fs.files["db/pages"].chunk(number, page.size).copy_from(earlier.chunk(number, page.size))
+  }
+
+  expect commit_bytes([2], 78) fails Damage.out_of_step
+}
+
+test "an old log that's put back undoes no later commit" {
+  create_sample()
+  interrupt_commit([1], 9)
+  log = io.read("db/redo")
+  _ = commit_bytes([1], 8)
+  io.save("db/redo", log)
+  expect first_bytes() == [8, 2, 3]
+}
+
+test "a log doesn't hide that the pages have missed a commit" {
+  create_sample()
+  earlier = io.read("db/pages")
+  _ = commit_bytes([1], 8)
+  interrupt_commit([2], 9)
+  io.save("db/pages", earlier)
+  expect first_bytes() fails Damage.out_of_step
 }

@@ -1,7 +1,9 @@
 // Makes a store again from its own streets and ranks: to check it, to widen it, or to bring it from
-// the first format.
+// an older format.
 import ./building
 import ./hierarchy { Hierarchy }
+import ./layout { Plan }
+import ./ledger { Ledger }
 import ./names { Names }
 import ./old_format
 import ./page { Damage }
@@ -63,10 +65,10 @@ fn hierarchy_of(edit roads: Store) -> Hierarchy {
 // Returns the checksum of every page after the root, and fails if any is damaged or is from another
 // store.
 fn checksums_of(pager: Pager) -> List<u32> {
-  var checksums = List<u32>(), bytes = List.filled(64 * page.size, u8(0))
+  var checksums = List<u32>(), bytes = List.filled(64 * page.size, u8(0)), known = Ledger.new()
   for first in 1..pager.root.page_count() by 64 {
     edit pages = bytes[..min(pager.root.page_count() - first, 64) * page.size]
-    pager.load(first, edit pages)
+    pager.load(edit known, first, edit pages)
     for each in pages.chunks(page.size) { checksums.push(page.stored_checksum(each)) }
   }
 
@@ -75,16 +77,37 @@ fn checksums_of(pager: Pager) -> List<u32> {
   checksums
 }
 
-// Checks every page, and that it's just what the streets would give now.
-pub fn check(take roads: Store) {
-  stored = checksums_of(roads.pager)
+// What a store is to be made from. If it has `checksums`, its pages have to come out with those.
+data Recipe { map: Hierarchy, plan: Plan, checksums: List<u32>? = none }
+
+fn Recipe.fill(self, edit fresh: Pager) {
+  building.fill(edit fresh, @map, @plan)
+  if @checksums is some(expected) and checksums_of(fresh) != expected { fail Damage.out_of_step }
+}
+
+fn Recipe.in_place_of(self, take pages: Pager) -> Store {
+  Store.of(pages.replace(@plan.root(), (edit draft) => @fill(edit draft)))
+}
+
+// This lets go of `pages` first, so updates needn't wait for it.
+fn Recipe.in_memory(self, take pages: Pager) -> Store {
+  var fresh = pages.into_memory(@plan.root())
+  @fill(edit fresh)
+  Store.of(fresh)
+}
+
+fn recipe_for_the_same(edit roads: Store) -> Recipe {
+  checksums = checksums_of(roads.pager)
   map = hierarchy_of(edit roads)
   plan = if roads.contents.is_wide { building.plan_wide(map) } else { building.plan_for(map) }
   if plan.contents != roads.contents { fail Damage.out_of_step }
+  Recipe { map, plan, checksums }
+}
 
-  var fresh = (take roads.pager).into_memory(plan.root())  // Updates needn't wait for the rest.
-  building.fill(edit fresh, map, plan)
-  if checksums_of(fresh) != stored { fail Damage.out_of_step }
+// Checks every page, and that it's just what the streets would give now.
+pub fn check(take roads: Store) {
+  recipe = recipe_for_the_same(edit roads)
+  _ = recipe.in_memory(take roads.pager)
 }
 
 // The store has to be open to update, and stays so.
@@ -92,23 +115,21 @@ pub fn widen(take roads: Store) -> Store {
   _ = checksums_of(roads.pager)
   map = hierarchy_of(edit roads)
   plan = building.plan_wide(map)
-  Store.of(
-    (take roads.pager).replace(plan.root(), (edit draft) => building.fill(edit draft, map, plan))
-  )
+  Recipe { map, plan }.in_place_of(take roads.pager)
 }
 
-// Brings a store from the first format. If it's only open to read, that's done in memory.
+// Brings a store from an older format. If it's only open to read, that's done in memory.
 pub fn upgrade(take old_pages: Pager) -> Store {
-  (streets, ranking) = old_format.read(old_pages)
-  map = hierarchy.build(streets, ranking)
-  plan = building.plan_for(map)
-  if old_pages.can_write() {
-    return Store.of(
-      old_pages.replace(plan.root(), (edit draft) => building.fill(edit draft, map, plan))
-    )
+  (recipe, pages) = if old_pages.root.format is :first {
+    (streets, ranking) = old_format.read(old_pages)
+    map = hierarchy.build(streets, ranking)
+    plan = building.plan_for(map)
+    (Recipe { map, plan }, take old_pages)
+  } else {
+    // It has no ledger, so only a full check shows that the new one won't vouch for an old page.
+    var roads = Store.of(old_pages)
+    (recipe_for_the_same(edit roads), take roads.pager)
   }
 
-  var fresh = old_pages.into_memory(plan.root())
-  building.fill(edit fresh, map, plan)
-  Store.of(fresh)
+  if pages.can_write() { recipe.in_place_of(pages) } else { recipe.in_memory(pages) }
 }

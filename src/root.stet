@@ -1,37 +1,44 @@
-// Page 0, which says what the file is and tells a reader what has changed since it last looked.
-import crc
+// Page 0, which says what the file is and vouches for all its other pages.
+import ./ledger { Extent }
 import ./page { Damage, Page }
 
-const format_name = "road shortcuts 2"
-const old_format_name = "road shortcuts 1"
+// The second format has the present one's records, but no ledger or count of commits. Of a first
+// root's fields, only the count of pages is where it is now.
+pub table Format | label: Str {
+  first          | "road shortcuts 1"
+  second         | "road shortcuts 2"
+  present        | "road shortcuts 3"
+}
 
 const contents_at = 40
 pub const contents_size = 128
 
-const stamps_at = contents_at + contents_size
-const band_count = (page.capacity - stamps_at) / 4
+const commits_at = contents_at + contents_size
+const per_sheet_at = commits_at + 8
+const entries_at = per_sheet_at + 4
+const max_entries = (page.capacity - entries_at) / 4
 
-// The pages below `first_changing` never change, and `identity` is the sum of their checksums. The
-// rest are divided into bands, and a band's stamp is a checksum of all that's been written there.
-pub type Root { pub readonly bytes: Box<Page> }
+// The pages below `first_changing` never change, and `identity` is the sum of their checksums.
+pub type Root { pub readonly bytes: Box<Page>, pub readonly format: Format }
 
-pub fn Root.new(page_count: Size, first_changing: Size) -> Root {
+pub fn Root.new(page_count: Size, first_changing: Size, per_sheet: Size = max_entries) -> Root {
   var bytes = Box.of(page.blank())
-  bytes.value[..16].copy_from(format_name)
+  bytes.value[..16].copy_from(Format.present.label)
   bytes.value.store_le64(16, u64(page_count))
   bytes.value.store_le64(32, u64(first_changing))
-  Root { bytes }
+  bytes.value.store_le32(per_sheet_at, u32(per_sheet))
+  Root { bytes, format: :present }
 }
 
 pub fn Root.of(take bytes: Box<Page>) -> Root {
-  root = Root { bytes }
-  if not (root.bytes.value.starts_with(format_name) or root.is_old()) { fail Damage.unknown_format }
-  root
+  format = Format.all.first_where(each => bytes.value.starts_with(each.label))
+    else fail Damage.unknown_format
+  Root { bytes, format }
 }
 
-// Of an old root's fields, only the count of pages is where it is now.
-pub fn Root.is_old(self) -> Bool { @bytes.value.starts_with(old_format_name) }
+pub fn Root.is_old(self) -> Bool { @format is not :present }
 
+// This leaves out the ledger's sheets.
 pub fn Root.page_count(self) -> Size { Size(@bytes.value.load_le64(16)) }
 
 pub fn Root.identity(self) -> u64 { @bytes.value.load_le64(24) }
@@ -39,22 +46,38 @@ pub fn Root.identity(self) -> u64 { @bytes.value.load_le64(24) }
 pub fn Root.first_changing(self) -> Size { Size(@bytes.value.load_le64(32)) }
 
 // Room for the file's user.
-pub fn Root.contents(self) -> [u8] { @bytes.value[contents_at..stamps_at] }
+pub fn Root.contents(self) -> [u8] { @bytes.value[contents_at..commits_at] }
 
 pub fn Root.set_contents(edit self, contents: [u8; contents_size]) {
-  @bytes.value[contents_at..stamps_at].copy_from(contents)
+  @bytes.value[contents_at..commits_at].copy_from(contents)
 }
 
-fn Root.band_size(self) -> Int { (@page_count() - @first_changing()) / band_count + 1 }
+pub fn Root.commits(self) -> u64 {
+  if @is_old() { 0 } else { @bytes.value.load_le64(commits_at) }
+}
+
+pub fn Root.count_commit(edit self) {
+  commits = @commits() + 1
+  @bytes.value.store_le64(commits_at, commits)
+}
+
+pub fn Root.extent(self) -> Extent {
+  require not @is_old()
+
+  Extent { page_count: @page_count(), per_sheet: @bytes.value.load_le32(per_sheet_at) }
+}
+
+// The root's part of the ledger.
+pub fn Root.entries(self) -> [u8] { @bytes.value[entries_at..page.capacity] }
+
+pub fn Root.set_entry(edit self, slot: Size, checksum: u32) {
+  @bytes.value[entries_at..page.capacity].store_le32(4 * slot, checksum)
+}
 
 pub fn Root.note_write(edit self, number: Size, checksum: u32) {
   if number < @first_changing() {
     identity = @identity() +% u64(checksum)
     @bytes.value.store_le64(24, identity)
-  } else {
-    at = stamps_at + 4 * ((number - @first_changing()) / @band_size())
-    stamp = crc.crc32c(@bytes.value.load_le32(at), checksum.le_bytes())
-    @bytes.value.store_le32(at, stamp)
   }
 }
 
@@ -66,20 +89,9 @@ pub fn Root.sealed(self) -> Box<Page> {
 
 // Whether both describe the same file, though perhaps at different times.
 pub fn Root.is_same_file(self, other: Root) -> Bool {
-  if @is_old() {
-    other.is_old()
+  if @format is :first {
+    other.format is :first
   } else {
     @bytes.value[..contents_at] == other.bytes.value[..contents_at]
-  }
-}
-
-// Passes on the first page and the end of each band that may differ between the two.
-pub fn Root.each_difference(self, other: Root, visit: fn(Size, Size)) {
-  if @bytes.value[stamps_at..] == other.bytes.value[stamps_at..] { return }
-  for band in 0..band_count {
-    at = stamps_at + 4 * band
-    if @bytes.value.load_le32(at) == other.bytes.value.load_le32(at) { continue }
-    first = @first_changing() + band * @band_size()
-    visit(first, min(first + @band_size(), @page_count()))
   }
 }

@@ -14,7 +14,7 @@ import ./widths { Narrow, Wide, Width }
 pub data Store { pager: Pager, contents: Contents, cache: Cache }
 
 pub fn Store.of(take pager: Pager) -> Store {
-  require not pager.root.is_old()
+  require pager.root.format is not :first
 
   contents = Contents.decode(pager.root.contents())
   cache = Cache.new(pager.root)
@@ -26,7 +26,7 @@ pub fn Store.resume(take pager: Pager, before: Root, take cache: Cache) -> Store
   require not pager.root.is_old()
 
   contents = Contents.decode(pager.root.contents())
-  cache.refresh(before, pager.root)
+  cache.refresh(before, pager)
   Store { pager, contents, cache }
 }
 

@@ -1,0 +1,128 @@
+// The checksum that each page should have now, which tells a current page from an old but intact
+// one.
+//
+// The ledger has an entry for each page after the root, in order. The root holds the last entries,
+// and in a small store that's all of them. The rest fill *sheets*, which are pages at the end of
+// the file, with entries of their own. So the root vouches for every page.
+import ./page { Damage, Page }
+import ./root { Root }
+
+// `page_count` counts the root and the pages of records, which come before the sheets.
+pub data Extent { page_count: Size where it >= 1, per_sheet: Size where it >= 2 }
+
+// Where a page's checksum is. Sheet 0 is the root.
+pub data Entry { sheet: Size, slot: Size }
+
+// The count of pages in the whole file.
+pub fn Extent.end(self) -> Size { @page_count + max(@page_count - 3, 0) / (@per_sheet - 1) }
+
+pub fn Extent.entry_of(self, number: Size) -> Entry {
+  require 0 < number < @end()
+
+  // An entry is in the root or on a later page, so every chain of them ends at the root.
+  claim result.sheet == 0 or max(number + 1, @page_count) <= result.sheet < @end()
+  claim result.slot < @per_sheet
+
+  sheet = @page_count + (number - 1) / @per_sheet
+  Entry { sheet: if sheet < @end() { sheet } else { 0 }, slot: (number - 1) % @per_sheet }
+}
+
+pub proof fn pages_share_no_entry(extent: Extent, one: Size, other: Size) {
+  require 0 < one < other < extent.end()
+
+  claim extent.entry_of(one) != extent.entry_of(other)
+}
+
+// The sheets that have been read so far, under one root.
+pub type Ledger { sheets: Map<Size, Box<Page>> = Map() }
+
+pub fn Ledger.new() -> Ledger { Ledger {} }
+
+// `read` returns an intact page. This fails if a sheet on the way is out of date.
+pub fn Ledger.checksum_of<E>(
+  edit self,
+  root: Root,
+  number: Size,
+  read: fn(Size) -> Box<Page> fails E | Damage,
+) -> u32 {
+  entry = root.extent().entry_of(number)
+  if entry.sheet == 0 { return root.entries().load_le32(4 * entry.slot) }
+  if not @sheets.has(entry.sheet) { @fetch(root, entry.sheet, read) }
+  @sheets[entry.sheet].value.load_le32(4 * entry.slot)
+}
+
+fn Ledger.fetch<E>(
+  edit self,
+  root: Root,
+  sheet: Size,
+  read: fn(Size) -> Box<Page> fails E | Damage,
+) {
+  bytes = read(sheet)
+  if page.stored_checksum(bytes.value) != @checksum_of(root, sheet, read) {
+    fail Damage.out_of_step
+  }
+
+  @sheets[sheet] = bytes
+}
+
+// Brings the ledger from one root of a file to another. Of the pages that have been looked up, it
+// passes on each that has changed, and perhaps others that have.
+pub fn Ledger.refresh<E>(
+  edit self,
+  before: Root,
+  now: Root,
+  read: fn(Size) -> Box<Page> fails E | Damage,
+  visit: fn(Size),
+) {
+  if before.entries() == now.entries() { return }
+  extent = now.extent()
+  each_difference(extent, extent.end(), before.entries(), now.entries(), visit)
+  for sheet, known in replace(edit @sheets, Map()) {
+    if page.stored_checksum(known.value) == @checksum_of(now, sheet, read) {
+      @sheets[sheet] = known
+    } else {
+      @fetch(now, sheet, read)
+      each_difference(extent, sheet, known.value, @sheets[sheet].value, visit)
+    }
+  }
+}
+
+// The root's entries follow on from the last sheet's, so here it counts as the sheet after that.
+fn each_difference(extent: Extent, sheet: Size, before: [u8], now: [u8], visit: fn(Size)) {
+  first = (sheet - extent.page_count) * extent.per_sheet + 1
+  for slot in 0..extent.per_sheet {
+    if before.load_le32(4 * slot) != now.load_le32(4 * slot) { visit(first + slot) }
+  }
+}
+
+// Enters new checksums, by their pages' numbers, and returns the sealed sheets that have changed.
+// `is_new` says that the file has no sheets yet.
+pub fn enter<E>(
+  edit root: Root,
+  checksums: Map<Size, u32>,
+  is_new: Bool,
+  read: fn(Size) -> Box<Page> fails E | Damage,
+) -> List<(Size, Box<Page>)> {
+  extent = root.extent()
+  var due = Map<Size, List<(Size, u32)>>()
+  for number, checksum in checksums { post(edit due, extent.entry_of(number), checksum) }
+
+  // A sheet's own entry is on a later one. The root changes last, since it vouches for what's read.
+  var earlier = Ledger.new(), changed = List<(Size, Box<Page>)>()
+  for sheet in extent.page_count..extent.end() {
+    entries = due.swap_remove(sheet) else continue
+    if not is_new { earlier.fetch(root, sheet, read) }
+    var bytes = if is_new { Box.of(page.blank()) } else { copy earlier.sheets[sheet] }
+    for (slot, checksum) in entries { bytes.value.store_le32(4 * slot, checksum) }
+    page.seal(sheet, edit bytes.value)
+    post(edit due, extent.entry_of(sheet), page.stored_checksum(bytes.value))
+    changed.push((sheet, bytes))
+  }
+
+  for (slot, checksum) in due.swap_remove(0) else [] { root.set_entry(slot, checksum) }
+  changed
+}
+
+fn post(edit due: Map<Size, List<(Size, u32)>>, entry: Entry, checksum: u32) {
+  due.get_or_insert(entry.sheet, []).push((entry.slot, checksum))
+}
