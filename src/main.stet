@@ -7,6 +7,7 @@ import ./changes { Change }
 import ./hierarchy
 import ./opening { Session }
 import ./page { Damage }
+import ./pager
 import ./queries { UnknownJunction }
 import ./ranking
 import ./rebuilding
@@ -25,6 +26,19 @@ type Command =
   | info(store: cli.File)  // count what a store holds
 
 Command is cli.Cli
+
+// A store is only changed by `create`, `replace` and `commit`, whose claims give the order. The
+// rest of these read, take locks or fill a draft.
+claim never uses files except [
+  files.read,
+  pager.create,
+  pager.Pager.replace,
+  pager.Pager.commit,
+  pager.open_to_read,
+  pager.open_to_update,
+  pager.Pager.put,
+  io.File.unlock,
+]
 
 const exit_no_route = 1
 const exit_bad_request = 2

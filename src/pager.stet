@@ -152,6 +152,8 @@ pub fn Receipt.new() -> Receipt { Receipt { checksums: [], unwritten: [] } }
 // New pages are added in two steps, so that several cores can take the first at once. Only a
 // draft's go straight to the file.
 pub fn Pager.put(self, take pages: Pages, edit receipt: Receipt) {
+  claim if not @is_draft { io.File.write_at never called }
+
   for (number, bytes) in pages {
     receipt.checksums.push((number, page.stored_checksum(bytes.value)))
   }
@@ -195,9 +197,29 @@ fn write_pages(file: io.File, numbers: [Size], add: fn(Size, edit List<u8>)) {
   }
 }
 
+// The log has been removed, and the folder synced since, so no power cut can bring it back.
+spec fn log_is_gone(folder: Path) -> Bool {
+  io.remove(redo.log_path(folder)) returned _ and after io.remove(path, _) returned _ {
+    path != redo.log_path(folder) or io.sync(folder) returned _
+  }
+}
+
 // Makes a file of the pages that `fill` puts. It appears whole or not at all, and never replaces
 // one.
 pub fn create<E>(folder: Path, take root: Root, fill: fn(edit Pager) fails E | io.Error) {
+  // Only a finished draft takes the name, durably, and only once any earlier log is gone for good.
+  claim before io.rename(from, to, durable) {
+    durable and to == pages_path(folder) and last write_draft returned from
+  }
+
+  claim before write_draft(_, _, _) { log_is_gone(folder) }
+  claim if succeeds { io.rename returned _ }
+
+  // Nothing is removed or renamed until the name has been found free, in the writers' turn.
+  claim before io.exists(_) { io.File.lock(shared: false) returned _ }
+  claim before io.remove(_, _) { io.exists(pages_path(folder)) returned false }
+  claim before io.rename(_, _, _) { io.exists(pages_path(folder)) returned false }
+
   io.make_folders(folder)
   _turn = take_writers_turn(folder)
   if io.exists(pages_path(folder)) { fail io.error(pages_path(folder), :exists) }
@@ -209,24 +231,37 @@ pub fn create<E>(folder: Path, take root: Root, fill: fn(edit Pager) fails E | i
 }
 
 fn write_draft<E>(folder: Path, take root: Root, fill: fn(edit Pager) fails E | io.Error) -> Path {
+  // The path is that of a new file, which has been finished.
+  claim if succeeds {
+    io.create_new(result) returned _ and Pager.finish_draft returned _
+  }
+
   path: Path = "{folder}/pages.new"
   io.remove(path)
   file = io.create_new(path, replacing: pages_path(folder))
   var draft = Pager { folder, file, turn: none, root, is_draft: true }
   {
     fill(edit draft)
-    for (number, sheet) in draft.list_new_pages() {
-      draft.file.write_at(number * page.size, sheet.value)
-    }
-
-    draft.file.write_at(0, draft.root.sealed().value)
-    draft.file.sync()
+    draft.finish_draft()
   } catch error {
     io.remove(path, durable: false) catch _ {}  // It may be what has filled the disk.
     fail error
   }
 
   path
+}
+
+// This uses the draft up, so nothing can be put in it afterward.
+fn Pager.finish_draft(take self) {
+  // The root is written, and the file is synced after its last write.
+  claim if succeeds { io.File.write_at(_, 0, _) returned _ }
+  claim if succeeds {
+    after io.File.write_at returned _ { io.File.sync returned _ }
+  }
+
+  for (number, sheet) in @list_new_pages() { @file.write_at(number * page.size, sheet.value) }
+  @file.write_at(0, @root.sealed().value)
+  @file.sync()
 }
 
 pub fn Pager.can_write(self) -> Bool { @turn is not none }
@@ -239,7 +274,25 @@ pub fn Pager.replace<E>(
 ) -> Pager {
   require @can_write()
 
-  // The old file's log has to be gone for good before there's a new file to lay it over.
+  // The old file's log is only removed once its pages are synced in their places. It's gone for
+  // good before there's a new file to lay it over.
+  claim before redo.retire(_) { (old @held).is_empty() or Pager.write_in_place returned _ }
+  claim before write_draft(_, _, _) { log_is_gone(old @folder) }
+
+  // Only a finished draft takes the name, durably, and with readers locked out.
+  claim before io.rename(from, to, durable) {
+    not write_draft called
+      or (durable and to == pages_path(old @folder) and last write_draft returned from)
+  }
+
+  claim before io.rename(_, _, _) {
+    after write_draft returned _ { io.File.lock(shared: false) returned _ }
+  }
+
+  claim if succeeds {
+    write_draft returned _ and after write_draft returned _ { io.rename returned _ }
+  }
+
   if @commit().setback is some(error) { fail error }
   @file.unlock()
   redo.retire(@folder)

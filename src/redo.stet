@@ -9,7 +9,7 @@ import ./page { Damage, Page }
 
 const entry_size = 8 + page.size
 
-fn log_path(folder: Path) -> Path { "{folder}/redo" }
+pub fn log_path(folder: Path) -> Path { "{folder}/redo" }
 
 fn draft_path(folder: Path) -> Path { "{folder}/redo.new" }
 
