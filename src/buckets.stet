@@ -22,7 +22,7 @@ pub inline fn Buckets.of(key_count: Size, fill: fn(fn(u32, u32))) -> Buckets {
 pub inline fn Buckets.get(self, key: Int) -> edit [u32] { @items[@starts[key]..@starts[key + 1]] }
 
 // How many items the keys from `first` up to `end` have.
-pub inline fn Buckets.count(self, first: Int, end: Int) -> Int { @starts[end] - @starts[first] }
+pub inline fn Buckets.count(self, first: Int, end: Int) -> Size { @starts[end] - @starts[first] }
 
 pub inline fn Buckets.joined(self, first: Int, end: Int) -> [u32] {
   @items[@starts[first]..@starts[end]]

@@ -6,7 +6,8 @@ import ./hierarchy { Hierarchy }
 import ./layout { Plan }
 import ./name_index { Entry }
 import ./pager { Pager, Receipt }
-import ./records { Link, Reach, Shape }
+import ./records
+import ./shaping
 import ./ways { Row }
 import ./widths { Narrow, Wide, Width }
 
@@ -60,7 +61,7 @@ fn run<W: Width>(pager: Pager, map: Hierarchy, plan: Plan, job: Job) -> Receipt 
     })
     :street_index => plan.contents.street_index<W>().write<W>(edit cache, add => {
       for group, address in plan.shapes {
-        for i, number in map.streets.joined(map.first(group), map.first(group + 1)) {
+        for i, number in map.streets_of(group) {
           add(map.map.street_names.get(number), Entry {
             group: address,
             index: u32(map.members(group) + i),
@@ -81,11 +82,11 @@ fn run<W: Width>(pager: Pager, map: Hierarchy, plan: Plan, job: Job) -> Receipt 
       for group in plan.districts[number].start..end {
         at = cache.add(plan.shapes[group], layout.shape_size<W>(map, group))
         shape = layout.shape_of<W>(map, group, at)
-        write_shape(edit cache.bytes, shape, map, plan, group)
+        _ = shaping.write(edit cache.bytes, shape, map, plan, group)
 
         table = shape.table_at(cache.add(plan.tables[group], layout.table_size(shape)))
         times_at = cache.add(plan.times[group], layout.times_size(shape))
-        for i, street in map.streets.joined(map.first(group), map.first(group + 1)) {
+        for i, street in map.streets_of(group) {
           records.set_street_times(edit cache.bytes, times_at, i, map.map.streets[street].times)
         }
 
@@ -95,54 +96,4 @@ fn run<W: Width>(pager: Pager, map: Hierarchy, plan: Plan, job: Job) -> Receipt 
   }
 
   cache.save(pager)
-}
-
-fn write_shape<W: Width>(
-  edit bytes: [u8],
-  shape: Shape<W>,
-  map: Hierarchy,
-  plan: Plan,
-  group: Int,
-) {
-  (first, members) = (map.first(group), map.members(group))
-  parent = map.parent(group).map(number => plan.shapes[number])
-  shape.set_header(edit bytes, plan.tables[group], plan.times[group], parent, map.precedence(group))
-  for i, rank in map.boundary(group) {
-    shape.set_depth(edit bytes, members + i, map.depths[rank])
-    shape.set_place_in_links(edit bytes, members + i, map.place_in_links(rank, group))
-  }
-
-  var links = 0, streets = 0
-  for member in 0..members {
-    rank = u32(first + member)
-    shape.set_depth(edit bytes, member, map.depths[rank])
-    for lower in map.links.get(rank) {
-      shape.set_link(edit bytes, links, Link {
-        group: plan.shapes[lower],
-        column: u32(map.column_of(lower, rank)),
-      })
-
-      links += 1
-    }
-
-    for number in map.streets.get(rank) {
-      street = map.map.streets[number]
-      column = map.column_of(group, max(street.from, street.to))
-      shape.set_reach(edit bytes, streets, Reach {
-        column,
-        climbs: street.from < street.to,
-        is_one_way: street.times.is_one_way(),
-      })
-
-      streets += 1
-    }
-
-    shape.set_ends(edit bytes, member, links, streets)
-  }
-
-  var index = 0, end = shape.names_at(links)
-  map.each_name(group, name => {
-    shape.set_name(edit bytes, index, name, edit end)
-    index += 1
-  })
 }

@@ -63,11 +63,20 @@ pub inline fn Hierarchy.place_in_links(self, rank: u32, group: Int) -> Int {
   links.find(u32(group)) else panic("a group is a link of each junction in its boundary")
 }
 
+pub inline fn Hierarchy.rank_in(self, group: Int, column: Int) -> u32 {
+  if column < @members(group) { return u32(@first(group) + column) }
+  @boundary(group)[column - @members(group)]
+}
+
+// Returns the numbers of the streets whose lower ends are a group's members.
+pub inline fn Hierarchy.streets_of(self, group: Int) -> [u32] {
+  @streets.joined(@first(group), @first(group + 1))
+}
+
 // The members' names come first, and then those of their streets.
-pub inline fn Hierarchy.each_name(self, group: Int, visit: fn([u8])) {
-  (first, end) = (@first(group), @first(group + 1))
-  for rank in first..end { visit(@map.junctions.get(@junctions[rank])) }
-  for number in @streets.joined(first, end) { visit(@map.street_names.get(number)) }
+pub inline fn Hierarchy.name(self, group: Int, index: Int) -> [u8] {
+  if index < @members(group) { return @map.junctions.get(@junctions[@first(group) + index]) }
+  @map.street_names.get(@streets_of(group)[index - @members(group)])
 }
 
 pub fn build(take map: RoadMap, take ranking: Ranking) -> Hierarchy {

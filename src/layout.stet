@@ -91,9 +91,9 @@ pub inline fn shape_of<W: Width>(map: Hierarchy, group: Int, at: Size = 0) -> Sh
 }
 
 pub inline fn shape_size<W: Width>(map: Hierarchy, group: Int) -> Size {
-  var size =
-    shape_of<W>(map, group).names_at(map.links.count(map.first(group), map.first(group + 1)))
-  map.each_name(group, name => { size += name.size })
+  shape = shape_of<W>(map, group)
+  var size = shape.names_at(map.links.count(map.first(group), map.first(group + 1)))
+  for index in 0..Int(shape.members) + shape.streets { size += map.name(group, index).size }
   size
 }
 

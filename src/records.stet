@@ -5,7 +5,7 @@
 // A group's *columns* are its members and then its boundary, from the lowest rank. A member has a
 // shortcut up to each later column.
 import ./road_map { PackedTimes }
-import ./widths { Width, load, store }
+import ./widths { Width, load, number_at, same_outside, store }
 
 // A shape has these, in order:
 // - the addresses of its table, its streets' times and its parent's shape, which is 0 if there's
@@ -34,7 +34,7 @@ pub inline fn shape_at<W: Width>(bytes: [u8], at: Size) -> Shape<W> {
   }
 }
 
-inline fn Shape.depths_at(self) -> Int { @at + header_size<W>() }
+pub inline fn Shape.depths_at(self) -> Int { @at + header_size<W>() }
 
 pub inline fn Shape.link_ends_at(self) -> Int {
   @depths_at() + (2 * Int(@columns) - @members) * W.small
@@ -42,9 +42,9 @@ pub inline fn Shape.link_ends_at(self) -> Int {
 
 inline fn Shape.street_ends_at(self) -> Int { @link_ends_at() + Int(@members) * W.small }
 
-inline fn Shape.streets_at(self) -> Int { @street_ends_at() + Int(@members) * W.small }
+pub inline fn Shape.streets_at(self) -> Int { @street_ends_at() + Int(@members) * W.small }
 
-inline fn Shape.name_ends_at(self) -> Int { @streets_at() + Int(@streets) * W.small }
+pub inline fn Shape.name_ends_at(self) -> Int { @streets_at() + Int(@streets) * W.small }
 
 inline fn Shape.links_at(self) -> Int { @name_ends_at() + (Int(@members) + @streets) * W.offset }
 
@@ -121,7 +121,7 @@ pub inline fn Shape.reach(self, bytes: [u8], street: Int) -> Reach {
   Reach { column: bits >> 2, climbs: bits & 1 != 0, is_one_way: bits & 2 != 0 }
 }
 
-inline fn Shape.name_end(self, bytes: [u8], index: Int) -> Int {
+pub inline fn Shape.name_end(self, bytes: [u8], index: Int) -> Int {
   @at + load(bytes, @name_ends_at() + index * W.offset, W.offset)
 }
 
@@ -162,6 +162,11 @@ pub inline fn Shape.set_header(
   parent: Size?,
   precedence: u32,
 ) {
+  claim shape_at<W>(bytes, @at) == self, @precedence(bytes) == precedence
+  claim @table_address(bytes) == table, @times_address(bytes) == times
+  claim (@parent(bytes) else 0) == (parent else 0)
+  claim same_outside(old bytes, bytes, @at, @depths_at()), @depths_at() <= bytes.size
+
   store(edit bytes, @at, W.word, table)
   store(edit bytes, @at + W.word, W.word, times)
   store(edit bytes, @at + 2 * W.word, W.word, parent else 0)
@@ -209,16 +214,59 @@ pub type Direction = up | down
 pub data Table<W: Width> { at: Size, columns: u32, shortcuts: Size }
 
 pub inline fn Shape.table_at(self, at: Size) -> Table<W> {
+  claim result.is_for(self)
+
   Table<W> { at, columns: @columns, shortcuts: Size(shortcuts_before(@members, @columns)) }
 }
 
 // How many shortcuts the members below this one have.
-pub inline fn shortcuts_before(member: Int, columns: Int) -> Int {
+spec fn count_before(member: Int, columns: Int) -> Int {
+  opaque
+
   (member * (2 * columns - 1 - member)) >> 1
 }
 
+pub inline fn shortcuts_before(member: Int, columns: Int) -> Int {
+  claim result == count_before(member, columns)
+
+  (member * (2 * columns - 1 - member)) >> 1
+}
+
+pub spec fn Table.is_for(self, shape: Shape<W>) -> Bool {
+  @columns == shape.columns and @shortcuts == count_before(shape.members, shape.columns)
+}
+
+pub spec fn Table.place(self, direction: Direction, member: Int, column: Int) -> Int {
+  Int(direction) * @shortcuts + count_before(member, @columns) + column - member - 1
+}
+
 pub inline fn Table.way(self, direction: Direction, member: Int, column: Int) -> Int {
+  claim result == @place(direction, member, column)
+
   Int(direction) * @shortcuts + shortcuts_before(member, @columns) + column - member - 1
+}
+
+proof fn members_are_in_order(member: Int, later: Int, columns: Int) {
+  require 0 <= member < later <= columns
+
+  claim count_before(member, columns) >= 0
+  claim count_before(member, columns) + columns - member - 1 <= count_before(later, columns)
+}
+
+// A member's ways up lie within the first half of the table, before those of later members. So each
+// way has a place of its own.
+pub proof fn ways_have_their_own_places<W: Width>(shape: Shape<W>, table: Table<W>, member: Int) {
+  require table.is_for(shape), 0 <= member < shape.members <= shape.columns
+
+  claim 0 <= table.place(:up, member, member + 1)
+  claim table.place(:up, member, shape.columns) <= table.shortcuts
+  claim every later in member + 1..Int(shape.members) {
+    table.place(:up, member, shape.columns) <= table.place(:up, later, later + 1)
+  } by {
+    members_are_in_order(member, later, shape.columns)
+  }
+
+  members_are_in_order(member, shape.members, shape.columns)
 }
 
 pub inline fn Table.time_at(self, way: Int) -> Int { @at + way * W.word }
@@ -227,15 +275,46 @@ pub inline fn Table.via_at(self, way: Int) -> Int { @time_at(2 * @shortcuts) + w
 
 pub inline fn Table.end(self) -> Int { @via_at(2 * @shortcuts) }
 
-pub inline fn Table.time(self, bytes: [u8], way: Int) -> Int { load(bytes, @time_at(way), W.word) }
+pub spec fn Table.size(self) -> Int { 2 * @shortcuts * (W.word + W.small) }
 
-pub inline fn Table.via(self, bytes: [u8], way: Int) -> Int { load(bytes, @via_at(way), W.small) }
+// A way's time, and what it goes via.
+pub spec fn Table.stored(self, bytes: [u8], way: Int) -> (Int, Int) {
+  (
+    number_at(bytes, @at + way * W.word, W.word),
+    number_at(bytes, @at + 2 * @shortcuts * W.word + way * W.small, W.small),
+  )
+}
+
+pub inline fn Table.time(self, bytes: [u8], way: Int) -> Int {
+  claim result == @stored(bytes, way).0
+
+  load(bytes, @time_at(way), W.word)
+}
+
+pub inline fn Table.via(self, bytes: [u8], way: Int) -> Int {
+  claim result == @stored(bytes, way).1
+
+  load(bytes, @via_at(way), W.small)
+}
 
 pub inline fn Table.key(self, bytes: [u8], way: Int) -> W.Key {
   W.key(@time(bytes, way), @via(bytes, way))
 }
 
 pub inline fn Table.set_key(self, edit bytes: [u8], way: Int, key: W.Key) {
+  // The way reads back, and nothing else changes.
+  claim if 0 <= way < 2 * @shortcuts {
+    @key(bytes, way) == key
+      and @stored(bytes, way) == (W.time_of(key), W.tie_of(key))
+      and same_outside(old bytes, bytes, @at, @at + @size())
+  }
+
+  claim if 0 <= way < 2 * @shortcuts {
+    every other in 0..2 * @shortcuts {
+      other == way or @stored(bytes, other) == @stored(old bytes, other)
+    }
+  }
+
   store(edit bytes, @time_at(way), W.word, W.time_of(key))
   store(edit bytes, @via_at(way), W.small, W.tie_of(key))
 }
@@ -251,6 +330,7 @@ pub inline fn street_times(bytes: [u8], at: Size, street: Int) -> PackedTimes {
 
 pub inline fn set_street_times(edit bytes: [u8], at: Size, street: Int, times: PackedTimes) {
   claim street_times(bytes, at, street) == times
+  claim same_outside(old bytes, bytes, at + street * times_size, at + (street + 1) * times_size)
 
   bytes.store_le32(at + street * times_size, times.forward)
   bytes.store_le32(at + street * times_size + 4, times.backward)

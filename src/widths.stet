@@ -50,8 +50,41 @@ pub Wide is Width {
   inline fn tie_of(key: (Int, Int)) -> Int { key.1 }
 }
 
-// Numbers are little-endian, and `size` is 2, 4 or 8.
+// Numbers are little-endian, and `size` is 2, 4 or 8. One that isn't within the bytes counts as 0.
+pub spec fn number_at(bytes: [u8], at: Int, size: Int) -> Int {
+  opaque
+
+  claim result >= 0
+
+  if at < 0 or at + size_of(size) > bytes.size { return 0 }
+  match size {
+    2 => bytes.load_le16(at)
+    4 => bytes.load_le32(at)
+    else => Int(bytes.load_le64(at))
+  }
+}
+
+pub spec fn size_of(size: Int) -> Int {
+  if size is 2 | 4 { size } else { 8 }
+}
+
+// Only the bytes in `first..end` differ, so every number outside them is the same.
+pub spec fn same_outside(before: [u8], after: [u8], first: Int, end: Int) -> Bool {
+  after.size == before.size
+    and (every at in 0..after.size { first <= at < end or after[at] == before[at] })
+}
+
+pub proof fn numbers_stay(before: [u8], after: [u8], first: Int, end: Int, at: Int, size: Int) {
+  about same_outside(before, after, first, end), number_at(after, at, size)
+
+  require same_outside(before, after, first, end), at + size_of(size) <= first or end <= at
+
+  claim number_at(after, at, size) == number_at(before, at, size)
+}
+
 pub inline fn load(bytes: [u8], at: Int, size: Int) -> Int {
+  claim result == number_at(bytes, at, size)
+
   match size {
     2 => bytes.load_le16(at)
     4 => bytes.load_le32(at)
@@ -60,7 +93,8 @@ pub inline fn load(bytes: [u8], at: Int, size: Int) -> Int {
 }
 
 pub inline fn store(edit bytes: [u8], at: Int, size: Int, number: Int) {
-  claim load(bytes, at, size) == number
+  claim load(bytes, at, size) == number, number_at(bytes, at, size) == number
+  claim same_outside(old bytes, bytes, at, at + size_of(size))
 
   match size {
     2 => bytes.store_le16(at, u16(number))
