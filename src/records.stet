@@ -5,7 +5,7 @@
 // A group's *columns* are its members and then its boundary, from the lowest rank. A member has a
 // shortcut up to each later column.
 import ./road_map { PackedTimes }
-import ./widths { Width, load, number_at, same_outside, store }
+import ./widths { Width, load, number_at, parts, same_outside, store }
 
 // A shape has these, in order:
 // - the addresses of its table, its streets' times and its parent's shape, which is 0 if there's
@@ -63,13 +63,22 @@ pub inline fn Shape.parent(self, bytes: [u8]) -> Size? {
 
 pub inline fn Shape.precedence(self, bytes: [u8]) -> u32 { bytes.load_le32(@at + 3 * W.word) }
 
+pub spec fn Shape.depth_in(self, bytes: [u8], column: Int) -> Int {
+  number_at(bytes, @depths_at() + column * W.small, W.small)
+}
+
 pub inline fn Shape.depth(self, bytes: [u8], column: Int) -> Int {
+  claim result == @depth_in(bytes, column)
+
   load(bytes, @depths_at() + column * W.small, W.small)
 }
 
 // The depths of some columns, each of W.small bytes.
 pub inline fn Shape.depths(self, bytes: [u8], first: Int, end: Int) -> [u8] {
   from bytes
+  claim every i in 0..end - first {
+    number_at(result, i * W.small, W.small) == @depth_in(bytes, first + i)
+  }
 
   bytes[@depths_at() + first * W.small..@depths_at() + end * W.small]
 }
@@ -285,10 +294,30 @@ pub spec fn Table.stored(self, bytes: [u8], way: Int) -> (Int, Int) {
   )
 }
 
+pub spec fn Table.seconds(
+  self,
+  bytes: [u8],
+  direction: Direction,
+  member: Int,
+  column: Int,
+) -> Int {
+  @stored(bytes, @place(direction, member, column)).0
+}
+
 pub inline fn Table.time(self, bytes: [u8], way: Int) -> Int {
   claim result == @stored(bytes, way).0
 
   load(bytes, @time_at(way), W.word)
+}
+
+// The narrow times of 16 ways, from this one on.
+pub inline fn Table.lanes(self, bytes: [u8], way: Int) -> [u8] {
+  from bytes
+  proved require W.word == 4
+  claim result.size == 64
+  claim every lane in 0..16 { result.load_le32(4 * lane) == @stored(bytes, way + lane).0 }
+
+  bytes[@time_at(way)..][..64]
 }
 
 pub inline fn Table.via(self, bytes: [u8], way: Int) -> Int {
@@ -298,14 +327,19 @@ pub inline fn Table.via(self, bytes: [u8], way: Int) -> Int {
 }
 
 pub inline fn Table.key(self, bytes: [u8], way: Int) -> W.Key {
+  claim parts<W>(result) == @stored(bytes, way)
+
   W.key(@time(bytes, way), @via(bytes, way))
 }
 
 pub inline fn Table.set_key(self, edit bytes: [u8], way: Int, key: W.Key) {
+  // Every time fits its word, and so does the sum of any two.
+  proved require parts<W>(key).0 <= W.blocked
+
   // The way reads back, and nothing else changes.
   claim if 0 <= way < 2 * @shortcuts {
     @key(bytes, way) == key
-      and @stored(bytes, way) == (W.time_of(key), W.tie_of(key))
+      and @stored(bytes, way) == parts<W>(key)
       and same_outside(old bytes, bytes, @at, @at + @size())
   }
 

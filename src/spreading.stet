@@ -5,11 +5,12 @@
 // some way through a lower junction has a new time.
 import ./cache { Cache }
 import ./changes { Change }
+import ./offers { Source }
 import ./pager { Pager }
 import ./records { Direction, Shape, Table }
 import ./store
 import ./vias { own_link }
-import ./ways { Row, Source, no_way }
+import ./ways { Row, slot_of }
 import ./widths { Width }
 
 // `visited` counts junctions. A shortcut is `recomputed` if it has a changed street, a new time or
@@ -277,14 +278,14 @@ inline fn Spread.weigh(edit self, bytes: [u8], table: Table<W>, member: Int, spa
     if @doubts[column] is :settled {
       for direction in Direction.all {
         stored = table.key(bytes, table.way(direction, member, column))
-        edit best = @row.best[2 * column + Int(direction)]
+        slot = slot_of(column, direction)
         was_offered_again = vias.via_of<W>(W.tie_of(stored)) is :junction(link, _)
           and @examined[min(link, @examined.size - 1)].first
             <= column
             < @examined[min(link, @examined.size - 1)].end
-        match judge(stored, best, was_offered_again) {
+        match judge(stored, @row.best[slot], was_offered_again) {
           :take_offer => {}
-          :keep => best = stored
+          :keep => @row.offer_way(slot, W.time_of(stored), W.tie_of(stored))
           :look_again => @doubts[column] = :undermined
         }
       }
@@ -353,8 +354,7 @@ inline fn Spread.settle(
     var is_new = false, has_moved = false
     for direction in Direction.all {
       way = table.way(direction, member, column)
-      (before, after) =
-        (table.key(bytes, way), replace(edit @row.best[2 * column + Int(direction)], no_way<W>()))
+      (before, after) = (table.key(bytes, way), @row.collect(slot_of(column, direction)))
       table.set_key(edit bytes, way, after)
       is_new |= after != before
       has_moved |= W.time_of(after) != W.time_of(before)

@@ -18,11 +18,17 @@ pub inline fn max_streets<W: Width>() -> Int { first_junction<W>() - 1 }
 // time never put a loop in a route. A blocked way has `nothing`, so no other blocked way replaces
 // it.
 pub inline fn Via.number<W: Width>(self) -> Int {
+  claim if self is :junction(link, member) { result == junction_number<W>(link, member) }
+
   match self {
     :nothing => 0
     :street(street) => 1 + street
     :junction(link, member) => first_junction<W>() + link * max_members + member
   }
+}
+
+pub spec fn junction_number<W: Width>(link: Int, member: Int) -> Int {
+  first_junction<W>() + link * max_members + member
 }
 
 pub inline fn via_of<W: Width>(number: Int) -> Via {

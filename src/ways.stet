@@ -1,22 +1,24 @@
 // Finds the best ways for one junction's shortcuts, from its streets and from the groups below it.
 import ./cache { Cache }
+import ./offers { Source, are_capped }
 import ./pager { Pager }
-import ./records { Direction, Shape, Table }
-import ./road_map { Seconds }
+import ./records { Direction, Reach, Shape, Table }
+import ./road_map { Seconds, Times }
 import ./store
 import ./vias { Via, own_link }
-import ./widths { Width, load }
+import ./widths { Width, consider, is_no_worse, parts }
 
-pub inline fn no_way<W: Width>() -> W.Key { W.key(W.blocked, 0) }
+pub inline fn no_way<W: Width>() -> W.Key {
+  claim parts<W>(result) == (W.blocked, 0)
 
-// The ways through a lower group, from the junction in its `column` to those in `first..end`. The
-// group is that junction's link with this number.
-pub data Source<W: Width> { shape: Shape<W>, link: Int, column: Int, first: Int, end: Int }
+  W.key(W.blocked, 0)
+}
 
 // The best ways so far for one junction: best[2c] goes up to column c of its group, and best[2c +
 // 1] comes back. Between junctions they're all `no_way`. columns[depth] is the column with that
 // depth.
-pub type Row<W: Width> { pub best: List<W.Key> = [], pub readonly columns: List<u32> = [] }
+pub type Row<W: Width> { pub readonly best: List<W.Key> = [], pub readonly columns: List<u32> = [] }
+  claim are_capped<W>(@best)
 
 pub fn Row.new<W: Width>() -> Row<W> { Row<W> {} }
 
@@ -27,7 +29,27 @@ pub inline fn Row.enter(edit self, bytes: [u8], shape: Shape<W>) {
   for column in 0..Int(shape.columns) { @columns[shape.depth(bytes, column)] = u32(column) }
 }
 
-inline fn consider<K: Ordered + Plain>(edit best: K, offer: K) { best = min(best, offer) }
+pub inline fn slot_of(column: Int, direction: Direction) -> Int { 2 * column + Int(direction) }
+
+pub inline fn Row.offer_way(edit self, slot: Int, time: Int, via: Int) {
+  // The quicker of the two is kept, and the other slots are left alone.
+  claim 0 <= slot < @best.size and @best == (old @best).with_item_at(slot, @best[slot])
+  claim parts<W>(@best[slot])
+    == if is_no_worse(parts<W>((old @best)[slot]), (time, via)) {
+      parts<W>((old @best)[slot])
+    } else {
+      (time, via)
+    }
+
+  consider<W>(edit @best[slot], time, via)
+}
+
+// Returns a slot's best way, and leaves it with none.
+pub inline fn Row.collect(edit self, slot: Int) -> W.Key {
+  claim 0 <= slot < @best.size and result == (old @best)[slot], parts<W>(result).0 <= W.blocked
+
+  replace(edit @best[slot], no_way<W>())
+}
 
 pub inline fn Row.offer_street(
   edit self,
@@ -37,13 +59,21 @@ pub inline fn Row.offer_street(
   street: Int,
 ) {
   times = store.street_times(pager, edit cache, shape, street).unpack()
-  reach = shape.reach(cache.bytes, street)
-  via = Via.street(street).number<W>()
-  consider(
-    edit @best[2 * reach.column + Int(not reach.climbs)],
-    W.key(time_of<W>(times.forward), via),
-  )
-  consider(edit @best[2 * reach.column + Int(reach.climbs)], W.key(time_of<W>(times.backward), via))
+  @offer_both_ways(shape.reach(cache.bytes, street), times, Via.street(street).number<W>())
+}
+
+inline fn Row.offer_both_ways(edit self, reach: Reach, times: Times, via: Int) {
+  spec up = if reach.climbs { times.forward } else { times.backward }
+  spec down = if reach.climbs { times.backward } else { times.forward }
+  spec slot = 2 * reach.column
+
+  // Each direction is offered its own time, and a closed one changes no time.
+  claim 0 <= slot and slot + 1 < @best.size and @best.size == old @best.size
+  claim parts<W>(@best[slot]).0 == min(parts<W>((old @best)[slot]).0, up else W.blocked)
+  claim parts<W>(@best[slot + 1]).0 == min(parts<W>((old @best)[slot + 1]).0, down else W.blocked)
+
+  @offer_way(2 * reach.column + Int(not reach.climbs), time_of<W>(times.forward), via)
+  @offer_way(2 * reach.column + Int(reach.climbs), time_of<W>(times.backward), via)
 }
 
 inline fn time_of<W: Width>(seconds: Seconds?) -> Int { seconds else W.blocked }
@@ -51,91 +81,7 @@ inline fn time_of<W: Width>(seconds: Seconds?) -> Int { seconds else W.blocked }
 pub inline fn Row.offer(edit self, pager: Pager, edit cache: Cache, source: Source<W>) {
   table = source.shape.table_at(cache.locate(pager, source.shape.table_address(cache.bytes)))
   members = min(Int(source.shape.members), source.column)
-  if W.word == 4 and members > 1 and source.end - source.first > 2 {
-    offer_in_lanes(cache.bytes, source, table, members, @columns, edit @best)
-  } else {
-    for member in 0..members {
-      offer_member(cache.bytes, source, table, member, @columns, edit @best)
-    }
-  }
-}
-
-inline fn offer_member<W: Width>(
-  bytes: [u8],
-  source: Source<W>,
-  table: Table<W>,
-  member: Int,
-  columns: [u32],
-  edit best: [W.Key],
-) {
-  via = Via.junction(source.link, member).number<W>()
-  (up, down) = (table.way(:up, member, 0), table.way(:down, member, 0))
-  (back, there) = (table.time(bytes, up + source.column), table.time(bytes, down + source.column))
-  for far in source.first..source.end {
-    edit pair = best.chunk(columns[source.shape.depth(bytes, far)], 2)
-    consider(edit pair[0], W.key(there + table.time(bytes, up + far), via))
-    consider(edit pair[1], W.key(table.time(bytes, down + far) + back, via))
-  }
-}
-
-// Does as `offer_member` does for each member, with narrow times. The lanes past the end hold other
-// bytes, whose sums may wrap and aren't used.
-simd fn offer_in_lanes<W: Width>(
-  bytes: [u8],
-  source: Source<W>,
-  table: Table<W>,
-  members: Int,
-  columns: [u32],
-  edit best: [W.Key],
-) {
-  via = Via.junction(source.link, 0).number<W>()
-  for first in source.first..source.end by 16 {
-    var up_times = [u32(W.blocked); 16], up_members = [u32(0); 16]
-    var down_times = [u32(W.blocked); 16], down_members = [u32(0); 16]
-    for member in 0..members {
-      (up, down) = (table.way(:up, member, 0), table.way(:down, member, 0))
-      back = u32(table.time(bytes, up + source.column))
-      there = u32(table.time(bytes, down + source.column))
-      keep_least(
-        bytes[table.time_at(up + first)..][..64],
-        there,
-        u32(member),
-        edit up_times,
-        edit up_members,
-      )
-      keep_least(
-        bytes[table.time_at(down + first)..][..64],
-        back,
-        u32(member),
-        edit down_times,
-        edit down_members,
-      )
-    }
-
-    count = min(source.end - first, 16)
-    depths = source.shape.depths(bytes, first, first + count)
-    for lane in 0..count {
-      edit pair = best.chunk(columns[load(depths, lane * W.small, W.small)], 2)
-      consider(edit pair[0], W.key(up_times[lane], via + up_members[lane]))
-      consider(edit pair[1], W.key(down_times[lane], via + down_members[lane]))
-    }
-  }
-}
-
-inline fn keep_least(
-  times: [u8],
-  lead: u32,
-  member: u32,
-  edit least: [u32; 16],
-  edit whose: [u32; 16],
-) {
-  require times.size == 64
-
-  for lane in 0..16 {
-    time = times.load_le32(4 * lane) +% lead
-    whose[lane] = if time < least[lane] { member } else { whose[lane] }
-    least[lane] = min(time, least[lane])
-  }
+  offers.offer_all(cache.bytes, source, table, members, @columns, edit @best)
 }
 
 // Passes on all the ways through lower junctions that a member has.
@@ -189,8 +135,7 @@ pub fn Row.fill(edit self, pager: Pager, edit cache: Cache, shape: Shape<W>, tab
     for direction in Direction.all {
       start = table.way(direction, member, 0)
       for column in member + 1..Int(shape.columns) {
-        key = replace(edit @best[2 * column + Int(direction)], no_way<W>())
-        table.set_key(edit cache.bytes, start + column, key)
+        table.set_key(edit cache.bytes, start + column, @collect(slot_of(column, direction)))
       }
     }
   }

@@ -17,6 +17,22 @@ pub trait Width: Plain {
   tie_of(key: Self.Key) -> Int
 }
 
+// A key's time and its number.
+pub spec fn parts<W: Width>(key: W.Key) -> (Int, Int) { (W.time_of(key), W.tie_of(key)) }
+
+// Whether one way is quicker than another, or is as quick and doesn't lose the tie.
+pub spec fn is_no_worse(one: (Int, Int), other: (Int, Int)) -> Bool {
+  one.0 < other.0 or (one.0 == other.0 and one.1 <= other.1)
+}
+
+pub inline fn consider<W: Width>(edit best: W.Key, time: Int, tie: Int) {
+  // The quicker of the two is kept.
+  claim parts<W>(best)
+    == if is_no_worse(parts<W>(old best), (time, tie)) { parts<W>(old best) } else { (time, tie) }
+
+  best = min(best, W.key(time, tie))
+}
+
 pub data Narrow {}
 
 pub Narrow is Width {
