@@ -5,6 +5,8 @@
 // some way through a lower junction has a new time.
 import ./cache { Cache }
 import ./changes { Change }
+import ./moves { Moves, Span }
+import ./notices { Mail, Notice }
 import ./offers { Source }
 import ./pager { Pager }
 import ./records { Direction, Shape, Table }
@@ -25,34 +27,17 @@ pub fn Report.add(edit self, other: Report) {
   @added_seconds += other.added_seconds
 }
 
-// News for the junction of this depth, that one of its links has new times. It's a Source whose
-// group is an address.
-data Notice { depth: u32, group: Size, link: u32, column: u32, first: u32, end: u32 }
-
 // The notices for a group and its ancestors, from a district below.
 pub type Handover { pub readonly group: Size, notices: List<Notice> }
 
-// Columns `first..end`. It's empty if `first` isn't the less.
-data Span { first: Int = 1 << 32, end: Int = 0 }
-
-inline fn Span.is_empty(self) -> Bool { @first >= @end }
-
-inline fn Span.cover(edit self, first: Int, end: Int) {
-  (@first, @end) = (min(@first, first), max(@end, end))
-}
-
-// waiting[depth] has the notices for the present group's ancestor of that depth.
-//
-// The rest is for the group and the member in hand. A column is `moved` if one of the group's
-// shortcuts up to it has a new time, and that's the only thing that a change spreads from.
-// examined[link] has the columns for which that link's ways have been offered, with the member's
-// own group last.
+// `mail` lasts from group to group, and the rest is for the group and the member in hand. `retimed`
+// has the streets whose times have changed. examined[link] has the columns for which that link's
+// ways have been offered, with the member's own group last.
 type Spread<W: Width> {
   row: Row<W>,
-  waiting: List<List<Notice>> = [],
-  waiting_count: Int = 0,
-  moved: List<Bool> = [],
-  moved_end: Int = 0,
+  mail: Mail = Mail.new(),
+  retimed: List<u32> = [],
+  moves: Moves = Moves.new(),
   doubts: List<Doubt> = [],
   examined: List<Span> = [],
   report: Report = Report {},
@@ -73,13 +58,20 @@ pub fn spread<W: Width>(
   var state = Spread<W> { row: Row.new<W>() }, handovers = List<Handover>()
   var later = changes, to_come = arrivals, parent: Int = end
   loop {
+    invariant parent < end or state.mail.is_empty()
+
     address = min(parent, min(later.first()?.group else end, to_come.first()?.group else end))
-    if address == end { return (state.report, handovers) }
+    if address == end {
+      // No notice is left behind.
+      prove every depth: Int { state.mail.for_depth(depth).is_empty() }
+      return (state.report, handovers)
+    }
+
     shape = store.shape<W>(pager, edit cache, address)
-    state.waiting.grow_to(shape.depth(cache.bytes, 0) + 1, [])
+    state.mail.make_room(shape.depth(cache.bytes, 0))
 
     while to_come.first() is some(arrival) and arrival.group == address {
-      for notice in arrival.notices { state.post(notice) }
+      for notice in arrival.notices { state.mail.post(notice) }
       to_come = to_come[1..]
     }
 
@@ -89,33 +81,16 @@ pub fn spread<W: Width>(
 
     // Every notice is for an ancestor, so while there's one the parent is due.
     parent = end
-    if state.waiting_count == 0 { continue }
+    if state.mail.is_empty() { continue }
     above = shape.parent(cache.bytes) else panic("notices are for ancestors")
     if above < end {
       parent = above
     } else {
-      handovers.push(Handover { group: above, notices: state.take_notices() })
+      handovers.push(Handover { group: above, notices: state.mail.take_all() })
     }
   }
 }
 
-inline fn Spread.post(edit self, notice: Notice) {
-  @waiting[notice.depth].push(notice)
-  @waiting_count += 1
-}
-
-fn Spread.take_notices(edit self) -> List<Notice> {
-  var all = List<Notice>()
-  for edit notices in @waiting {
-    all.extend(notices)
-    notices.clear()
-  }
-
-  @waiting_count = 0
-  all
-}
-
-// Settles all of a group's members, and only then tells its boundary.
 fn Spread.visit_group(
   edit self,
   pager: Pager,
@@ -124,57 +99,25 @@ fn Spread.visit_group(
   shape: Shape<W>,
   changes: [Change],
 ) {
-  (members, deepest) = (Int(shape.members), shape.depth(cache.bytes, 0))
-  if changes.is_empty()
-      and @waiting[deepest + 1 - members..deepest + 1].all(notices => notices.is_empty()) {
+  @retimed.clear()
+  for change in changes { @set_street(pager, edit cache, shape, change) }
+
+  deepest = shape.depth(cache.bytes, 0)
+  if @retimed.is_empty()
+      and every member in 0..Int(shape.members) { @mail.at(deepest - member).is_empty() } {
     return
   }
 
   table = store.table(pager, edit cache, shape)
-  @row.enter(cache.bytes, shape)
-  @doubts.grow_to(shape.columns, :settled)
-  @moved.grow_to(shape.columns, false)
-  for member in 0..members {
-    var span = Span {}
-    (first, end) = shape.streets_of(cache.bytes, member)
-    for change in changes {
-      if first <= change.street < end {
-        @set_street(pager, edit cache, shape, member, change, edit span)
-      }
-    }
-
-    own = @affected(member, shape.columns)
-    if span.is_empty() and own.is_empty() and @waiting[deepest - member].is_empty() { continue }
-    if @visit(pager, edit cache, shape, table, member, own, span) {
-      cache.mark_changed(shape.table_address(cache.bytes))
-    }
-  }
-
-  for column in members..@moved_end {
-    far = @affected(column, shape.columns)
-    if far.is_empty() { continue }
-    @post(Notice {
-      depth: u32(shape.depth(cache.bytes, column)),
-      group: address,
-      link: u32(shape.place_in_links(cache.bytes, column)),
-      column: u32(column),
-      first: u32(far.first),
-      end: u32(far.end),
-    })
-  }
-
-  @moved[..replace(edit @moved_end, 0)].fill(false)
+  @update_table(pager, edit cache, address, shape, table)
 }
 
-// Adds the street's column to `span`, if its times are any different.
 inline fn Spread.set_street(
   edit self,
   pager: Pager,
   edit cache: Cache,
   shape: Shape<W>,
-  member: Int,
   change: Change,
-  edit span: Span,
 ) {
   address = shape.times_address(cache.bytes)
   at = cache.locate(pager, address)
@@ -183,21 +126,139 @@ inline fn Spread.set_street(
   records.set_street_times(edit cache.bytes, at, change.street, change.times)
   cache.mark_changed(address)
   @report.added_seconds += change.times.longest() - before.longest()
+  @retimed.push(change.street)
+}
 
-  column = shape.reach(cache.bytes, change.street).column
-  if column > member {
-    @doubts[column] = :new_street
-    span.cover(column, column + 1)
+// Settles all of a group's members, and only then tells its boundary.
+inline fn Spread.update_table(
+  edit self,
+  pager: Pager,
+  edit cache: Cache,
+  address: Size,
+  shape: Shape<W>,
+  table: Table<W>,
+) {
+  @row.enter(cache.bytes, shape)
+  @doubts.grow_to(shape.columns, :settled)
+  @moves.reset(shape.columns)
+  for member in 0..Int(shape.members) { @visit_if_due(pager, edit cache, shape, table, member) }
+
+  tell_boundary(edit @mail, @moves, cache.bytes, address, shape)
+}
+
+// Whether the junction in this column has been told of its way through the group to the column
+// `far`.
+spec fn is_told<W: Width>(
+  mail: Mail,
+  bytes: [u8],
+  address: Size,
+  shape: Shape<W>,
+  column: Int,
+  far: Int,
+) -> Bool {
+  any notice in mail.for_depth(shape.depth_in(bytes, column)) {
+    notice.group == address and notice.column == column and notice.first <= far < notice.end
   }
 }
 
-// The later columns to which the junction in this column may have a way with a new time.
-inline fn Spread.affected(self, column: Int, column_count: Int) -> Span {
-  if column >= @moved_end { return Span {} }
-  if @moved[column] { return Span { first: column + 1, end: column_count } }
-  var first = column + 1
-  while not @moved[first] { first += 1 }
-  Span { first, end: @moved_end }
+inline fn tell_boundary<W: Width>(
+  edit mail: Mail,
+  moves: Moves,
+  bytes: [u8],
+  address: Size,
+  shape: Shape<W>,
+) {
+  // A junction is told of each of its ways that has a half which has moved.
+  claim every column in Int(shape.members)..Int(shape.columns) {
+    every far in column + 1..Int(shape.columns) {
+      if moves.has(column) or moves.has(far) { is_told(mail, bytes, address, shape, column, far) }
+    }
+  }
+
+  // No other junction is told anything, and no earlier notice is lost.
+  claim every depth: Int {
+    every notice in mail.for_depth(depth) {
+      (old mail).for_depth(depth).has(notice) or moves.has(notice.column) or moves.has(notice.first)
+    }
+  }
+
+  claim every depth: Int {
+    (old mail).for_depth(depth).is_prefix_of(mail.for_depth(depth))
+  }
+
+  for column in Int(shape.members)..moves.end {
+    invariant every done in Int(shape.members)..column {
+      every far in done + 1..Int(shape.columns) {
+        if moves.has(done) or moves.has(far) { is_told(mail, bytes, address, shape, done, far) }
+      }
+    }
+
+    invariant every depth: Int {
+      every notice in mail.for_depth(depth) {
+        (old mail).for_depth(depth).has(notice)
+          or moves.has(notice.column)
+          or moves.has(notice.first)
+      }
+    }
+
+    invariant every depth: Int {
+      (old mail).for_depth(depth).is_prefix_of(mail.for_depth(depth))
+    }
+
+    span = moves.affected(column, shape.columns)
+    if span.is_empty() { continue }
+    mail.post(Notice {
+      depth: u32(shape.depth(bytes, column)),
+      group: address,
+      link: u32(shape.place_in_links(bytes, column)),
+      column: u32(column),
+      first: u32(span.first),
+      end: u32(span.end),
+    })
+  }
+}
+
+inline fn Spread.visit_if_due(
+  edit self,
+  pager: Pager,
+  edit cache: Cache,
+  shape: Shape<W>,
+  table: Table<W>,
+  member: Size,
+) {
+  streets = doubt_streets(edit @doubts, @retimed, cache.bytes, shape, member)
+  own = @moves.affected(member, shape.columns)
+  if streets.is_empty()
+      and own.is_empty()
+      and @mail.at(shape.depth(cache.bytes, member)).is_empty() {
+    return
+  }
+
+  if @visit(pager, edit cache, shape, table, member, own, streets) {
+    cache.mark_changed(shape.table_address(cache.bytes))
+  }
+}
+
+// Returns the columns to which the member has a street with new times.
+inline fn doubt_streets<W: Width>(
+  edit doubts: [Doubt],
+  retimed: [u32],
+  bytes: [u8],
+  shape: Shape<W>,
+  member: Int,
+) -> Span {
+  var span = Span {}
+  (first, end) = shape.streets_of(bytes, member)
+  for street in retimed {
+    if not (first <= street < end) { continue }
+    column = shape.reach(bytes, street).column
+    if column > member {
+      doubts[column] = :new_street
+      span.cover(column, column + 1)
+    }
+  }
+
+  span
 }
 
 // Brings a member's shortcuts up to date, and returns whether any has changed. `own` has the
@@ -232,7 +293,7 @@ inline fn Spread.visit(
   }
 
   depth = shape.depth(cache.bytes, member)
-  for notice in @waiting[depth] {
+  for notice in @mail.at(depth) {
     lower = store.shape<W>(pager, edit cache, notice.group)
     @row.offer(pager, edit cache, Source<W> {
       shape: lower,
@@ -248,8 +309,7 @@ inline fn Spread.visit(
     span.cover(first, end)
   }
 
-  @waiting_count -= @waiting[depth].size
-  @waiting[depth].clear()
+  @mail.discard(depth)
 
   doubtful = @weigh(cache.bytes, table, member, span)
   if not doubtful.is_empty() { @reconsider(pager, edit cache, shape, member, doubtful) }
@@ -363,8 +423,7 @@ inline fn Spread.settle(
     is_dirty |= is_new
     @report.recomputed += Int(is_new | (replace(edit @doubts[column], :settled) is :new_street))
     @report.changed += Int(has_moved)
-    @moved[column] |= has_moved
-    @moved_end = max(@moved_end, if has_moved { column + 1 } else { 0 })
+    @moves.note(column, has_moved)
   }
 
   is_dirty
