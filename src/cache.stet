@@ -23,7 +23,10 @@ pub type Cache {
   used: Size = 1,
   changed: List<Size> = [],
   ledger: Ledger = Ledger.new(),
+  has_outdated: Bool = false,
 }
+  claim @has_outdated
+    or (@free.is_empty() and every slot in @slots { slot >= 0 or slot == continued })
 
 const continued = i32.min_value()
 
@@ -32,14 +35,29 @@ pub fn Cache.new(root: Root) -> Cache { Cache { slots: List.filled(root.page_cou
 // Call this if most pages will be needed, since it's cheaper to read several at once.
 pub fn Cache.read_ahead(edit self) { @reach = 16 }
 
+// The bytes below this stay as they are, whatever else is located.
+pub inline fn Cache.firm_end(self) -> Size {
+  if @has_outdated { 0 } else { min(@used, @bytes.size / page.size) * page.size }
+}
+
+pub spec fn Cache.extends(self, before: Cache) -> Bool {
+  @firm_end() >= before.firm_end()
+    and every at in 0..before.firm_end() { @bytes[at] == before.bytes[at] }
+}
+
 // Returns where a record is in `bytes`. It stays there until the cache is trimmed.
 pub inline fn Cache.locate(edit self, pager: Pager, address: Size) -> Size {
+  claim if succeeds { @extends(old self) }
+
   number = address >> 12
   if @slots[number] <= 0 { @load(pager, number) }
   (Int(@slots[number]) << 12) | (address & 4095)
 }
 
 fn Cache.load(edit self, pager: Pager, number: Size) {
+  claim if succeeds { @extends(old self) }
+
+  if @slots[number] == continued { fail Damage.page(number) }  // No record begins there.
   is_new = @slots[number] == 0
   if is_new and @free.pop() is some(spare) {
     @read(pager, number, spare, 1)
@@ -58,6 +76,8 @@ fn Cache.load(edit self, pager: Pager, number: Size) {
 
   var done = 0
   while done < loaded {
+    invariant @extends(old self)
+
     count = @page_count(slot + done)
     if count == 0 or count > @slots.size - number - done { fail Damage.page(number + done) }
     if done + count > loaded {
@@ -66,6 +86,8 @@ fn Cache.load(edit self, pager: Pager, number: Size) {
 
     start = (slot + done) * page.size
     for i in 1..count {
+      invariant @extends(old self)
+
       @bytes.copy_items(start + i * page.size, start + i * page.capacity, page.capacity)
     }
 
@@ -99,7 +121,7 @@ fn Cache.make_room(edit self, page_count: Int) {
 
 fn Cache.page_count(self, slot: Int) -> Size { @bytes.load_le32(slot * page.size) }
 
-fn Cache.note_run(edit self, number: Size, slot: Int, count: Size) {
+fn Cache.note_run(edit self, number: Size, slot: Size, count: Size) {
   @slots[number] = i32(slot)
   @slots[number + 1..number + count].fill(continued)
   @used = max(@used, slot + count)
@@ -179,6 +201,7 @@ fn Cache.forget_run_with(edit self, number: Size) {
   while @slots[start] == continued { start -= 1 }
   slot = @slots[start]
   if slot <= 0 { return }
+  @has_outdated = true
   is_single = @slots.get(start + 1) != continued
   @slots[start] = if is_single { 0 } else { -slot }
   if is_single { @free.push(slot) }

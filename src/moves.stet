@@ -6,6 +6,10 @@ pub data Span { first: Int = 1 << 32, end: Int = 0 }
 
 pub spec fn Span.has(self, column: Int) -> Bool { @first <= column < @end }
 
+pub spec fn Span.covers(self, part: Span) -> Bool {
+  part.is_empty() or (@first <= part.first and part.end <= @end)
+}
+
 pub inline fn Span.is_empty(self) -> Bool { @first >= @end }
 
 pub inline fn Span.cover(edit self, first: Int, end: Int) {

@@ -48,11 +48,15 @@ pub inline fn Mail.post(edit self, notice: Notice) {
   @count += 1
 }
 
-pub inline fn Mail.discard(edit self, depth: Int) {
-  claim @for_depth(depth).is_empty()
-  claim every other: Int {
-    other == depth or @for_depth(other) == (old self).for_depth(other)
+// Whether this is `before` without its notices for one depth.
+pub spec fn Mail.is_without(self, before: Mail, gone: Int) -> Bool {
+  every depth: Int {
+    @for_depth(depth) == if depth == gone { [] } else { before.for_depth(depth) }
   }
+}
+
+pub inline fn Mail.discard(edit self, depth: Int) {
+  claim @is_without(old self, depth)
 
   @count -= @waiting[depth].size
   @waiting[depth].clear()

@@ -13,7 +13,7 @@ import ./records { Direction, Shape, Table }
 import ./store
 import ./vias { own_link }
 import ./ways { Row, slot_of }
-import ./widths { Width }
+import ./widths { Width, is_no_worse, parts }
 
 // `visited` counts junctions. A shortcut is `recomputed` if it has a changed street, a new time or
 // a new way, and `changed` if it has a new time. `added_seconds` is the growth in the store's
@@ -129,6 +129,75 @@ inline fn Spread.set_street(
   @retimed.push(change.street)
 }
 
+// Whether either way of a shortcut takes a different time than it did.
+spec fn has_new_time<W: Width>(
+  before: [u8],
+  now: [u8],
+  table: Table<W>,
+  member: Int,
+  column: Int,
+) -> Bool {
+  member < column < table.columns
+    and (table.seconds(now, :up, member, column) != table.seconds(before, :up, member, column)
+      or table.seconds(now, :down, member, column) != table.seconds(before, :down, member, column))
+}
+
+// Whether any of the first members has a shortcut to this column with a new time.
+spec fn has_moved<W: Width>(
+  before: [u8],
+  now: [u8],
+  table: Table<W>,
+  members: Int,
+  column: Int,
+) -> Bool {
+  any member in 0..members { has_new_time(before, now, table, member, column) }
+}
+
+spec fn same_ways<W: Width>(before: [u8], now: [u8], table: Table<W>, member: Int) -> Bool {
+  every column in member + 1..Int(table.columns) {
+    every direction: Direction {
+      way = table.place(direction, member, column)
+      table.stored(now, way) == table.stored(before, way)
+    }
+  }
+}
+
+spec fn is_in_hand<W: Width>(cache: Cache, shape: Shape<W>, table: Table<W>) -> Bool {
+  table.is_for(shape)
+    and shape.members <= shape.columns
+    and table.at + table.size() <= cache.firm_end()
+}
+
+proof fn table_stays<W: Width>(before: Cache, now: Cache, shape: Shape<W>, table: Table<W>) {
+  require is_in_hand(before, shape, table), now.extends(before)
+
+  claim every member in 0..Int(shape.members) {
+    same_ways(before.bytes, now.bytes, table, member)
+  } by {
+    records.ways_have_their_own_places(shape, table, member)
+  }
+
+  prove every way in 0..2 * table.shortcuts {
+    table.stored(now.bytes, way) == table.stored(before.bytes, way)
+  }
+}
+
+// Only this member's ways have changed, and just the columns with a new time have been noted.
+spec fn is_noted<W: Width>(
+  before: [u8],
+  now: [u8],
+  shape: Shape<W>,
+  table: Table<W>,
+  member: Int,
+  earlier: Moves,
+  moves: Moves,
+) -> Bool {
+  (every other in 0..Int(shape.members) { other == member or same_ways(before, now, table, other) })
+    and every column: Int {
+      moves.has(column) == (earlier.has(column) or has_new_time(before, now, table, member, column))
+    }
+}
+
 // Settles all of a group's members, and only then tells its boundary.
 inline fn Spread.update_table(
   edit self,
@@ -138,12 +207,73 @@ inline fn Spread.update_table(
   shape: Shape<W>,
   table: Table<W>,
 ) {
+  require shape.members <= shape.columns, table.end() <= cache.firm_end()
+  proved require table.is_for(shape)
+  spec before = old cache.bytes
+
+  // A change spreads only from a shortcut whose time is new.
+  claim if succeeds {
+    every depth: Int {
+      every notice in @mail.for_depth(depth) {
+        (old @mail).for_depth(depth).has(notice)
+          or has_moved(before, cache.bytes, table, shape.members, notice.column)
+          or has_moved(before, cache.bytes, table, shape.members, notice.first)
+      }
+    }
+  }
+
+  // It spreads to every way above that has such a shortcut for a half.
+  claim if succeeds {
+    every column in Int(shape.members)..Int(shape.columns) {
+      every far in column + 1..Int(shape.columns) {
+        if has_moved(before, cache.bytes, table, shape.members, column)
+            or has_moved(before, cache.bytes, table, shape.members, far) {
+          is_told(@mail, cache.bytes, address, shape, column, far)
+        }
+      }
+    }
+  }
+
   @row.enter(cache.bytes, shape)
   @doubts.grow_to(shape.columns, :settled)
   @moves.reset(shape.columns)
-  for member in 0..Int(shape.members) { @visit_if_due(pager, edit cache, shape, table, member) }
+  for member in 0..Int(shape.members) {
+    invariant is_in_hand(cache, shape, table)
+    invariant every later in member..Int(shape.members) {
+      same_ways(before, cache.bytes, table, later)
+    }
+
+    invariant every column: Int {
+      @moves.has(column) == has_moved(before, cache.bytes, table, member, column)
+    }
+
+    invariant every depth: Int {
+      @mail.for_depth(depth).is_empty() or @mail.for_depth(depth) == (old @mail).for_depth(depth)
+    }
+
+    spec earlier = cache.bytes
+    @visit_if_due(pager, edit cache, shape, table, member)
+    proof moves_add_up(before, earlier, cache.bytes, table, member)
+  }
 
   tell_boundary(edit @mail, @moves, cache.bytes, address, shape)
+}
+
+proof fn moves_add_up<W: Width>(
+  before: [u8],
+  earlier: [u8],
+  now: [u8],
+  table: Table<W>,
+  member: Size,
+) {
+  require same_ways(before, earlier, table, member)
+  require every done in 0..member { same_ways(earlier, now, table, done) }
+
+  claim every column: Int {
+    has_moved(before, now, table, member + 1, column)
+      == (has_moved(before, earlier, table, member, column)
+        or has_new_time(earlier, now, table, member, column))
+  }
 }
 
 // Whether the junction in this column has been told of its way through the group to the column
@@ -226,6 +356,30 @@ inline fn Spread.visit_if_due(
   table: Table<W>,
   member: Size,
 ) {
+  proved require is_in_hand(cache, shape, table) and member < shape.members
+  spec depth = shape.depth_in(old cache.bytes, member)
+  spec has_news = not (old @mail).for_depth(depth).is_empty()
+
+  // A member is visited if it has a notice, or a way through its own group whose half has moved.
+  claim if succeeds
+      and (has_news or any far in member + 1..Int(shape.columns) {
+        (old @moves).has(member) or (old @moves).has(far)
+      }) {
+    Spread.visit returned _
+  }
+
+  // With no notice, no changed street and no new time in its group, it isn't.
+  claim if not has_news and (old @retimed).is_empty() and (old @moves).end <= member {
+    Spread.visit never called
+  }
+
+  claim if succeeds {
+    is_in_hand(cache, shape, table)
+      and is_noted(old cache.bytes, cache.bytes, shape, table, member, old @moves, @moves)
+  }
+
+  claim if succeeds { @mail.is_without(old @mail, depth) }
+
   streets = doubt_streets(edit @doubts, @retimed, cache.bytes, shape, member)
   own = @moves.affected(member, shape.columns)
   if streets.is_empty()
@@ -247,6 +401,8 @@ inline fn doubt_streets<W: Width>(
   shape: Shape<W>,
   member: Int,
 ) -> Span {
+  claim if retimed.is_empty() { result.is_empty() }
+
   var span = Span {}
   (first, end) = shape.streets_of(bytes, member)
   for street in retimed {
@@ -273,7 +429,60 @@ inline fn Spread.visit(
   own: Span,
   streets: Span,
 ) -> Bool {
+  proved require is_in_hand(cache, shape, table) and 0 <= member < shape.members
+  claim if succeeds {
+    is_in_hand(cache, shape, table)
+      and is_noted(old cache.bytes, cache.bytes, shape, table, member, old @moves, @moves)
+  }
+
+  claim if succeeds {
+    @mail.is_without(old @mail, shape.depth_in(old cache.bytes, member))
+  }
+
+  // Nothing is stored while a column is in doubt, until its other candidates have been offered.
+  claim before Spread.settle(_, _, _, _, _, _) {
+    last Spread.weigh returned doubtful
+      and (doubtful.is_empty() or Spread.reconsider(doubtful: doubtful) returned _)
+  }
+
   @report.visited += 1
+  span = @offer_news(pager, edit cache, shape, member, own, streets)
+  doubtful = @weigh(cache.bytes, table, member, span)
+  if not doubtful.is_empty() { @reconsider(pager, edit cache, shape, member, doubtful) }
+
+  proof table_stays(old cache, cache, shape, table)
+  @settle(edit cache.bytes, shape, table, member, span)
+}
+
+// Offers the ways that may have new times, and returns their columns together with `streets`.
+inline fn Spread.offer_news(
+  edit self,
+  pager: Pager,
+  edit cache: Cache,
+  shape: Shape<W>,
+  member: Int,
+  own: Span,
+  streets: Span,
+) -> Span {
+  spec own_depth = shape.depth_in(old cache.bytes, member)
+
+  // Each notice is acted on before it's discarded.
+  claim if succeeds {
+    every notice in (old @mail).for_depth(own_depth) {
+      Spread.offer_notice(notice: notice) returned _
+    }
+  }
+
+  claim if succeeds {
+    every Spread.offer_notice returned part { result.covers(part) }
+  }
+
+  claim if succeeds { result.covers(streets) and result.covers(own) }
+  claim if succeeds {
+    cache.extends(old cache) and @mail.is_without(old @mail, own_depth)
+  }
+
+  depth = shape.depth(cache.bytes, member)
   (first_link, end_link) = shape.links_of(cache.bytes, member)
   @examined.clear()
   @examined.grow_by(end_link - first_link, Span {})
@@ -292,29 +501,40 @@ inline fn Spread.visit(
     span.cover(own.first, own.end)
   }
 
-  depth = shape.depth(cache.bytes, member)
-  for notice in @mail.at(depth) {
-    lower = store.shape<W>(pager, edit cache, notice.group)
-    @row.offer(pager, edit cache, Source<W> {
-      shape: lower,
-      link: notice.link,
-      column: notice.column,
-      first: notice.first,
-      end: notice.end,
-    })
+  for i in 0..@mail.at(depth).size {
+    invariant cache.extends(old cache)
+    invariant every done in 0..i {
+      Spread.offer_notice(notice: @mail.for_depth(depth)[done]) returned _
+    }
 
-    first = Int(@row.columns[lower.depth(cache.bytes, notice.first)])
-    end = Int(@row.columns[lower.depth(cache.bytes, Int(notice.end) - 1)]) + 1
-    @examined[notice.link] = Span { first, end }
-    span.cover(first, end)
+    invariant every Spread.offer_notice returned part { span.covers(part) }
+    invariant span.covers(streets) and span.covers(own)
+
+    part = @offer_notice(pager, edit cache, @mail.at(depth)[i])
+    span.cover(part.first, part.end)
   }
 
   @mail.discard(depth)
+  span
+}
 
-  doubtful = @weigh(cache.bytes, table, member, span)
-  if not doubtful.is_empty() { @reconsider(pager, edit cache, shape, member, doubtful) }
+// Returns the member's columns that the notice is about.
+inline fn Spread.offer_notice(edit self, pager: Pager, edit cache: Cache, notice: Notice) -> Span {
+  claim if succeeds { cache.extends(old cache) }
 
-  @settle(edit cache.bytes, table, member, span)
+  lower = store.shape<W>(pager, edit cache, notice.group)
+  @row.offer(pager, edit cache, Source<W> {
+    shape: lower,
+    link: notice.link,
+    column: notice.column,
+    first: notice.first,
+    end: notice.end,
+  })
+
+  first = Int(@row.columns[lower.depth(cache.bytes, notice.first)])
+  end = Int(@row.columns[lower.depth(cache.bytes, Int(notice.end) - 1)]) + 1
+  @examined[notice.link] = Span { first, end }
+  Span { first, end }
 }
 
 // What a shortcut's way comes to, given the best of the ways that have been offered again.
@@ -366,6 +586,8 @@ inline fn Spread.reconsider(
   member: Int,
   doubtful: Span,
 ) {
+  claim if succeeds { cache.extends(old cache) }
+
   ways.each_source(
     pager,
     edit cache,
@@ -395,6 +617,8 @@ inline fn Spread.reconsider(
 
   (first, end) = shape.streets_of(cache.bytes, member)
   for street in first..end {
+    invariant cache.extends(old cache)
+
     if @doubts[shape.reach(cache.bytes, street).column] is not :settled {
       @row.offer_street(pager, edit cache, shape, street)
     }
@@ -405,26 +629,102 @@ inline fn Spread.reconsider(
 inline fn Spread.settle(
   edit self,
   edit bytes: [u8],
+  shape: Shape<W>,
   table: Table<W>,
   member: Int,
   span: Span,
 ) -> Bool {
+  require span.is_empty() or (member < span.first and span.end <= shape.columns)
+  proved require table.is_for(shape) and 0 <= member < shape.members <= shape.columns
+  claim is_noted(old bytes, bytes, shape, table, member, old @moves, @moves)
+
+  // Each column of the span now has the best ways that were found for it.
+  claim every column in span.first..span.end {
+    has_best(bytes, table, member, column, (old @row).best)
+  }
+
   var is_dirty = false
+  proof records.ways_have_their_own_places(shape, table, member)
   for column in span.first..span.end {
-    var is_new = false, has_moved = false
-    for direction in Direction.all {
-      way = table.way(direction, member, column)
-      (before, after) = (table.key(bytes, way), @row.collect(slot_of(column, direction)))
-      table.set_key(edit bytes, way, after)
-      is_new |= after != before
-      has_moved |= W.time_of(after) != W.time_of(before)
+    invariant every way in 0..2 * table.shortcuts {
+      table.place(:up, member, span.first) <= way < table.place(:up, member, column)
+        or table.place(:down, member, span.first) <= way < table.place(:down, member, column)
+        or table.stored(bytes, way) == table.stored(old bytes, way)
     }
 
+    invariant every each: Int {
+      @moves.has(each)
+        == ((old @moves).has(each) or has_new_time(old bytes, bytes, table, member, each))
+    }
+
+    invariant every done in span.first..column {
+      has_best(bytes, table, member, done, (old @row).best)
+    }
+
+    invariant @row.best.size == (old @row).best.size
+      and every slot in max(2 * column, 0)..@row.best.size {
+        @row.best[slot] == (old @row).best[slot]
+      }
+
+    up = store_way(
+      edit bytes,
+      table,
+      table.way(:up, member, column),
+      @row.collect(slot_of(column, :up)),
+    )
+    down = store_way(
+      edit bytes,
+      table,
+      table.way(:down, member, column),
+      @row.collect(slot_of(column, :down)),
+    )
+    (is_new, is_retimed) = (up.is_new | down.is_new, up.has_new_time | down.has_new_time)
     is_dirty |= is_new
     @report.recomputed += Int(is_new | (replace(edit @doubts[column], :settled) is :new_street))
-    @report.changed += Int(has_moved)
-    @moves.note(column, has_moved)
+    @report.changed += Int(is_retimed)
+    @moves.note(column, is_retimed)
+  }
+
+  prove every other in 0..Int(shape.members) {
+    other == member or same_ways(old bytes, bytes, table, other)
+  } by {
+    records.ways_have_their_own_places(shape, table, other)
   }
 
   is_dirty
+}
+
+spec fn has_best<W: Width>(
+  bytes: [u8],
+  table: Table<W>,
+  member: Int,
+  column: Int,
+  best: [W.Key],
+) -> Bool {
+  0 <= column
+    and 2 * column + 1 < best.size
+    and table.stored(bytes, table.place(:up, member, column)) == parts<W>(best[2 * column])
+    and table.stored(bytes, table.place(:down, member, column)) == parts<W>(best[2 * column + 1])
+}
+
+data Difference { is_new: Bool, has_new_time: Bool }
+
+inline fn store_way<W: Width>(
+  edit bytes: [u8],
+  table: Table<W>,
+  way: Int,
+  key: W.Key,
+) -> Difference {
+  proved require 0 <= way < 2 * table.shortcuts and parts<W>(key).0 <= W.blocked
+  claim table.stored(bytes, way) == parts<W>(key)
+  claim every other in 0..2 * table.shortcuts {
+    other == way or table.stored(bytes, other) == table.stored(old bytes, other)
+  }
+
+  claim result.is_new == (table.stored(bytes, way) != table.stored(old bytes, way))
+  claim result.has_new_time == (table.stored(bytes, way).0 != table.stored(old bytes, way).0)
+
+  before = table.key(bytes, way)
+  table.set_key(edit bytes, way, key)
+  Difference { is_new: key != before, has_new_time: W.time_of(key) != W.time_of(before) }
 }

@@ -58,6 +58,8 @@ pub inline fn Row.offer_street(
   shape: Shape<W>,
   street: Int,
 ) {
+  claim if succeeds { cache.extends(old cache) }
+
   times = store.street_times(pager, edit cache, shape, street).unpack()
   @offer_both_ways(shape.reach(cache.bytes, street), times, Via.street(street).number<W>())
 }
@@ -79,6 +81,8 @@ inline fn Row.offer_both_ways(edit self, reach: Reach, times: Times, via: Int) {
 inline fn time_of<W: Width>(seconds: Seconds?) -> Int { seconds else W.blocked }
 
 pub inline fn Row.offer(edit self, pager: Pager, edit cache: Cache, source: Source<W>) {
+  claim if succeeds { cache.extends(old cache) }
+
   table = source.shape.table_at(cache.locate(pager, source.shape.table_address(cache.bytes)))
   members = min(Int(source.shape.members), source.column)
   offers.offer_all(cache.bytes, source, table, members, @columns, edit @best)
