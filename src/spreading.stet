@@ -5,6 +5,7 @@
 // some way through a lower junction has a new time.
 import ./cache { Cache }
 import ./changes { Change }
+import ./hierarchy
 import ./moves { Moves, Span }
 import ./notices { Mail, Notice }
 import ./offers { Source }
@@ -55,18 +56,22 @@ pub fn spread<W: Width>(
   arrivals: [Handover],
   end: Int,
 ) -> (Report, List<Handover>) {
+  // No change is passed over.
+  claim if succeeds and every change in changes { change.group < end } {
+    every change in changes { Spread.set_street(change: change) returned _ }
+  }
+
   var state = Spread<W> { row: Row.new<W>() }, handovers = List<Handover>()
   var later = changes, to_come = arrivals, parent: Int = end
   loop {
     invariant parent < end or state.mail.is_empty()
-
-    address = min(parent, min(later.first()?.group else end, to_come.first()?.group else end))
-    if address == end {
-      // No notice is left behind.
-      prove every depth: Int { state.mail.for_depth(depth).is_empty() }
-      return (state.report, handovers)
+    invariant later.size <= changes.size and later == changes[changes.size - later.size..]
+    invariant every done in 0..changes.size - later.size {
+      Spread.set_street(change: changes[done]) returned _
     }
 
+    address = min(parent, min(later.first()?.group else end, to_come.first()?.group else end))
+    if address == end { return (state.finish(), handovers) }
     shape = store.shape<W>(pager, edit cache, address)
     state.mail.make_room(shape.depth(cache.bytes, 0))
 
@@ -91,6 +96,13 @@ pub fn spread<W: Width>(
   }
 }
 
+fn Spread.finish(take self) -> Report {
+  // No notice is left behind.
+  proved require every depth: Int { @mail.for_depth(depth).is_empty() }
+
+  @report
+}
+
 fn Spread.visit_group(
   edit self,
   pager: Pager,
@@ -99,6 +111,10 @@ fn Spread.visit_group(
   shape: Shape<W>,
   changes: [Change],
 ) {
+  claim if succeeds {
+    every change in changes { Spread.set_street(change: change) returned _ }
+  }
+
   @retimed.clear()
   for change in changes { @set_street(pager, edit cache, shape, change) }
 
@@ -393,6 +409,10 @@ inline fn Spread.visit_if_due(
   }
 }
 
+spec fn is_doubted(doubts: [Doubt], span: Span, member: Int, column: Int) -> Bool {
+  column <= member or (span.has(column) and doubts.get(column) == Doubt.new_street)
+}
+
 // Returns the columns to which the member has a street with new times.
 inline fn doubt_streets<W: Width>(
   edit doubts: [Doubt],
@@ -402,10 +422,21 @@ inline fn doubt_streets<W: Width>(
   member: Int,
 ) -> Span {
   claim if retimed.is_empty() { result.is_empty() }
+  claim every street in retimed {
+    if shape.streets_of(bytes, member).0 <= street < shape.streets_of(bytes, member).1 {
+      is_doubted(doubts, result, member, shape.reach(bytes, street).column)
+    }
+  }
 
   var span = Span {}
   (first, end) = shape.streets_of(bytes, member)
-  for street in retimed {
+  for i, street in retimed {
+    invariant every done in retimed[..i] {
+      if first <= done < end {
+        is_doubted(doubts, span, member, shape.reach(bytes, done).column)
+      }
+    }
+
     if not (first <= street < end) { continue }
     column = shape.reach(bytes, street).column
     if column > member {
@@ -551,30 +582,166 @@ inline fn judge<K: Ordered>(stored: K, offer: K, was_offered_again: Bool) -> Ver
   if offer <= stored { :take_offer } else if was_offered_again { :look_again } else { :keep }
 }
 
+// A shortcut's candidates were `before` and are `now`, and only those that are offered `again` have
+// changed. Unless the verdict is to look again, it picks the best of all of them.
+pub proof fn verdict_finds_the_best(
+  before: [u64],
+  now: [u64],
+  again: [Bool],
+  stored: Size,
+  offer: Size,
+) {
+  require before.size == now.size == again.size, stored < now.size, offer < now.size, again[offer]
+  require every i in 0..now.size {
+    before[stored] <= before[i]
+      and if again[i] { now[offer] <= now[i] } else { now[i] == before[i] }
+  }
+
+  claim match judge(before[stored], now[offer], again[stored]) {
+    :take_offer => every key in now { now[offer] <= key }
+    :keep => now[stored] == before[stored] and every key in now { now[stored] <= key }
+    :look_again => true
+  }
+}
+
 // Compares the offers with what's stored, and returns the columns that are in doubt.
 inline fn Spread.weigh(edit self, bytes: [u8], table: Table<W>, member: Int, span: Span) -> Span {
+  // Each column is either among those, or has had both its ways decided.
+  claim every column in span.first..span.end {
+    if @doubts.get(column) == Doubt.settled {
+      is_decided<W>(
+        (old @row).best,
+        @row.best,
+        @examined,
+        column,
+        :up,
+        table.stored(bytes, table.place(:up, member, column)),
+      )
+        and is_decided<W>(
+          (old @row).best,
+          @row.best,
+          @examined,
+          column,
+          :down,
+          table.stored(bytes, table.place(:down, member, column)),
+        )
+    } else {
+      result.has(column)
+    }
+  }
+
   var doubtful = Span {}
   for column in span.first..span.end {
-    if @doubts[column] is :settled {
-      for direction in Direction.all {
-        stored = table.key(bytes, table.way(direction, member, column))
-        slot = slot_of(column, direction)
-        was_offered_again = vias.via_of<W>(W.tie_of(stored)) is :junction(link, _)
-          and @examined[min(link, @examined.size - 1)].first
-            <= column
-            < @examined[min(link, @examined.size - 1)].end
-        match judge(stored, @row.best[slot], was_offered_again) {
-          :take_offer => {}
-          :keep => @row.offer_way(slot, W.time_of(stored), W.tie_of(stored))
-          :look_again => @doubts[column] = :undermined
-        }
+    invariant every done in span.first..column {
+      if @doubts.get(done) == Doubt.settled {
+        is_decided<W>(
+          (old @row).best,
+          @row.best,
+          @examined,
+          done,
+          :up,
+          table.stored(bytes, table.place(:up, member, done)),
+        )
+          and is_decided<W>(
+            (old @row).best,
+            @row.best,
+            @examined,
+            done,
+            :down,
+            table.stored(bytes, table.place(:down, member, done)),
+          )
+      } else {
+        doubtful.has(done)
       }
+    }
+
+    invariant @row.best.size == (old @row).best.size
+      and every slot in max(2 * column, 0)..@row.best.size {
+        @row.best[slot] == (old @row).best[slot]
+      }
+
+    if @doubts[column] is :settled {
+      @weigh_way(column, :up, table.key(bytes, table.way(:up, member, column)))
+      @weigh_way(column, :down, table.key(bytes, table.way(:down, member, column)))
     }
 
     if @doubts[column] is not :settled { doubtful.cover(column, column + 1) }
   }
 
   doubtful
+}
+
+// `best` has the better of the offer and the stored way, and not a stored way that's out of date.
+spec fn is_decided<W: Width>(
+  offers: [W.Key],
+  best: [W.Key],
+  examined: [Span],
+  column: Int,
+  direction: Direction,
+  stored: (Int, Int),
+) -> Bool {
+  slot = 2 * column + Int(direction)
+  0 <= slot < best.size == offers.size
+    and if is_no_worse(parts<W>(offers[slot]), stored) {
+      best[slot] == offers[slot]
+    } else {
+      parts<W>(best[slot]) == stored and not goes_by_examined_link<W>(examined, column, stored.1)
+    }
+}
+
+spec fn goes_by_examined_link<W: Width>(examined: [Span], column: Int, via: Int) -> Bool {
+  link = (via - vias.junction_number<W>(0, 0)).floor_div(hierarchy.max_members)
+  link >= 0 and examined.get(min(link, examined.size - 1)) is some(span) and span.has(column)
+}
+
+inline fn Spread.weigh_way(edit self, column: Int, direction: Direction, stored: W.Key) {
+  claim @doubts.get(column) == Doubt.undermined
+    or is_decided<W>((old @row).best, @row.best, @examined, column, direction, parts<W>(stored))
+  claim @doubts == old @doubts
+    or (0 <= column < @doubts.size == old @doubts.size
+      and @doubts == (old @doubts).with_item_at(column, :undermined))
+  claim @row.best.size == (old @row).best.size and every slot in 0..@row.best.size {
+    slot == 2 * column + Int(direction) or @row.best[slot] == (old @row).best[slot]
+  }
+
+  slot = slot_of(column, direction)
+  was_offered_again = vias.via_of<W>(W.tie_of(stored)) is :junction(link, _)
+    and span_for(@examined, link).first <= column < span_for(@examined, link).end
+  match judge(stored, @row.best[slot], was_offered_again) {
+    :take_offer => {}
+    :keep => @row.offer_way(slot, W.time_of(stored), W.tie_of(stored))
+    :look_again => @doubts[column] = :undermined
+  }
+}
+
+inline fn span_for(examined: [Span], link: Int) -> Span { examined[min(link, examined.size - 1)] }
+
+// Drops the columns at either end of a source that aren't in doubt.
+inline fn narrowed<W: Width>(
+  doubts: [Doubt],
+  columns: [u32],
+  bytes: [u8],
+  source: Source<W>,
+) -> Source<W> {
+  claim result == Source<W> { ..source, first: result.first, end: result.end }
+  claim every far in source.first..source.end {
+    result.first <= far < result.end or is_settled(doubts, columns, bytes, source.shape, far)
+  }
+
+  var (first, end) = (source.first, source.end)
+  while first < end and is_settled(doubts, columns, bytes, source.shape, first) { first += 1 }
+  while first < end and is_settled(doubts, columns, bytes, source.shape, end - 1) { end -= 1 }
+  Source<W> { ..source, first, end }
+}
+
+inline fn is_settled<W: Width>(
+  doubts: [Doubt],
+  columns: [u32],
+  bytes: [u8],
+  lower: Shape<W>,
+  far: Int,
+) -> Bool {
+  doubts[columns[lower.depth(bytes, far)]] is :settled
 }
 
 // Offers the rest of the candidates for the columns that are in doubt.
@@ -594,24 +761,12 @@ inline fn Spread.reconsider(
     shape,
     member,
     link => {
-      done = @examined[min(link, @examined.size - 1)]
+      done = span_for(@examined, link)
       doubtful.first < done.first or done.end < doubtful.end
     },
     (edit pages, source) => {
-      var (first, end) = (source.first, source.end)
-      while first < end
-          and @doubts[@row.columns[source.shape.depth(pages.bytes, first)]] is :settled {
-        first += 1
-      }
-
-      while first < end
-          and @doubts[@row.columns[source.shape.depth(pages.bytes, end - 1)]] is :settled {
-        end -= 1
-      }
-
-      if first < end {
-        @row.offer(pager, edit pages, Source<W> { ..source, first, end })
-      }
+      part = narrowed(@doubts, @row.columns, pages.bytes, source)
+      if part.first < part.end { @row.offer(pager, edit pages, part) }
     },
   )
 
