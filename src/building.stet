@@ -12,6 +12,8 @@ import ./ways { Row }
 import ./widths { Narrow, Wide, Width }
 
 pub fn plan_wide(map: Hierarchy) -> Plan {
+  claim result.contents.is_wide
+
   layout.plan<Wide>(map) else panic("max_streets keeps every number within the wide width")
 }
 

@@ -10,6 +10,13 @@ import ./widths { Narrow, Wide, Width }
 // `street` counts from the first of its group's.
 pub data Change { group: Size, street: u32, times: PackedTimes }
 
+// The most that these can add to a store's total.
+pub spec fn seconds_in(all: [Change]) -> Int {
+  claim result >= 0
+
+  all.sum(change => change.times.longest())
+}
+
 // A shorter file isn't worth sharing between cores.
 const least_piece_size = 1 << 12
 

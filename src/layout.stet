@@ -11,7 +11,7 @@ import ./records { Shape }
 import ./root { Root }
 import ./runs { Placer }
 import ./vias
-import ./widths { Wide, Width }
+import ./widths { Narrow, Wide, Width }
 
 // What the root says of a store. `total_seconds` is the sum of every street's longer time.
 pub data Contents {
@@ -23,7 +23,12 @@ pub data Contents {
   total_seconds: Int where it >= 0,
 }
 
+pub spec fn Contents.times_fit(self) -> Bool { @is_wide or @total_seconds < Narrow.blocked }
+
 pub fn Contents.encode(self) -> [u8; root.contents_size] {
+  // No build or update saves a narrow store whose streets together take too long for it.
+  proved require @times_fit()
+
   var bytes = [u8(0); root.contents_size]
   bytes.store_le64(0, u64(@junctions))
   bytes.store_le64(8, u64(@streets))
@@ -46,6 +51,8 @@ pub fn Contents.decode(bytes: [u8]) -> Contents {
 }
 
 pub proof fn contents_read_back(contents: Contents) {
+  require contents.times_fit()
+
   claim Contents.decode(contents.encode()) == contents
 }
 
@@ -65,15 +72,16 @@ pub fn Contents.street_index<W: Width>(self) -> Index {
 pub fn Contents.first_shape_page<W: Width>(self) -> Size { @street_index<W>().end_page<W>() }
 
 // The addresses of each group's records, in a store that's yet to be written.
-pub data Plan {
-  contents: Contents,
-  districts: List<District>,
-  shapes: List<Size>,
-  tables: List<Size>,
-  times: List<Size>,
+pub type Plan {
+  pub readonly contents: Contents,
+  pub readonly districts: List<District>,
+  pub readonly shapes: List<Size>,
+  pub readonly tables: List<Size>,
+  pub readonly times: List<Size>,
   first_table_page: Size,
   page_count: Size,
 }
+  claim @contents.times_fit()
 
 pub fn Plan.root(self) -> Root {
   var first = Root.new(@page_count, @first_table_page)
@@ -121,6 +129,12 @@ inline fn group_fits<W: Width>(map: Hierarchy, group: Int, size: Size) -> Bool {
 
 // Returns none if some number is too large for this width.
 pub fn plan<W: Width>(map: Hierarchy) -> Plan? {
+  claim if result is some(planned) {
+    planned.contents.is_wide == (W.word == Wide.word)
+      and planned.contents.total_seconds == map.map.streets.sum(street => street.times.longest())
+      and planned.contents.total_seconds < W.blocked
+  }
+
   total_seconds = map.map.streets.sum(street => Int(street.times.longest()))
   if total_seconds >= W.blocked { return none }
 

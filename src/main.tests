@@ -185,6 +185,21 @@ test "a widened store has routes that 31 bits can't count" with scenarios {
   })
 }
 
+test "a route that grows to just the narrow limit, or past it, isn't taken for closed"
+    with scenarios {
+  last = each(147_483_648, 147_483_649, 147_483_650)
+  with_tool(() => {
+    expect run_command("build db -", input: "a a -> b closed\nb b -> c 0\nc c -> d 0").exit_code
+      == 0
+    for change in ["a 999999999", "b 999999999", "c {last}"] {
+      expect run_command("set db {change}").exit_code == 0
+    }
+
+    expect time_of("a d") == "{1_999_999_998 + last} seconds"
+    expect run_command("check db") == printed("ok\n")
+  })
+}
+
 // Earlier releases wrote these, and each log opens the ferry.
 const first_pages: [u8] = embed "golden/old.pages"
 const first_log: [u8] = embed "golden/old.redo"

@@ -86,7 +86,8 @@ fn Recipe.fill(self, edit fresh: Pager) {
 }
 
 fn Recipe.in_place_of(self, take pages: Pager) -> Store {
-  Store.of(pages.replace(@plan.root(), (edit draft) => @fill(edit draft)))
+  fresh = pages.replace(@plan.root(), (edit draft) => @fill(edit draft))
+  Store { ..Store.of(fresh), contents: @plan.contents }
 }
 
 // This lets go of `pages` first, so updates needn't wait for it.
@@ -112,6 +113,8 @@ pub fn check(take roads: Store) {
 
 // The store has to be open to update, and stays so.
 pub fn widen(take roads: Store) -> Store {
+  claim if succeeds { result.contents.is_wide }
+
   _ = checksums_of(roads.pager)
   map = hierarchy_of(edit roads)
   plan = building.plan_wide(map)

@@ -43,6 +43,8 @@ pub fn PackedTimes.is_one_way(self) -> Bool { @backward == no_way_back }
 
 // The most that the street adds to a path.
 pub inline fn PackedTimes.longest(self) -> Seconds {
+  claim (@unpack().forward else 0) <= result and (@unpack().backward else 0) <= result
+
   times = @unpack()
   max(times.forward else 0, times.backward else 0)
 }

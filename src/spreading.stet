@@ -4,7 +4,7 @@
 // are visited from the lowest up, each at most once, and only if a street of its own has changed or
 // some way through a lower junction has a new time.
 import ./cache { Cache }
-import ./changes { Change }
+import ./changes { Change, seconds_in }
 import ./hierarchy
 import ./moves { Moves, Span }
 import ./notices { Mail, Notice }
@@ -61,10 +61,13 @@ pub fn spread<W: Width>(
     every change in changes { Spread.set_street(change: change) returned _ }
   }
 
+  claim if succeeds { result.0.added_seconds <= seconds_in(changes) }
+
   var state = Spread<W> { row: Row.new<W>() }, handovers = List<Handover>()
   var later = changes, to_come = arrivals, parent: Int = end
   loop {
     invariant parent < end or state.mail.is_empty()
+    invariant state.report.added_seconds + seconds_in(later) <= seconds_in(changes)
     invariant later.size <= changes.size and later == changes[changes.size - later.size..]
     invariant every done in 0..changes.size - later.size {
       Spread.set_street(change: changes[done]) returned _
@@ -115,8 +118,16 @@ fn Spread.visit_group(
     every change in changes { Spread.set_street(change: change) returned _ }
   }
 
+  claim if succeeds {
+    @report.added_seconds <= old @report.added_seconds + seconds_in(changes)
+  }
+
   @retimed.clear()
-  for change in changes { @set_street(pager, edit cache, shape, change) }
+  for i, change in changes {
+    invariant @report.added_seconds <= old @report.added_seconds + seconds_in(changes[..i])
+
+    @set_street(pager, edit cache, shape, change)
+  }
 
   deepest = shape.depth(cache.bytes, 0)
   if @retimed.is_empty()
@@ -137,12 +148,25 @@ inline fn Spread.set_street(
 ) {
   address = shape.times_address(cache.bytes)
   at = cache.locate(pager, address)
-  before = records.street_times(cache.bytes, at, change.street)
-  if before == change.times { return }
-  records.set_street_times(edit cache.bytes, at, change.street, change.times)
-  cache.mark_changed(address)
+  if @retime(edit cache.bytes, at, change) { cache.mark_changed(address) }
+}
+
+// Returns whether the street's times are any different.
+inline fn Spread.retime(edit self, edit bytes: [u8], at: Size, change: Change) -> Bool {
+  spec was = records.street_times(old bytes, at, change.street)
+
+  // The total follows what's stored, and only a street with new times sets anything off.
+  claim records.street_times(bytes, at, change.street) == change.times,
+    result == (was != change.times)
+  claim @report.added_seconds == old @report.added_seconds + change.times.longest() - was.longest()
+  claim @retimed == if result { old @retimed + [change.street] } else { old @retimed }
+
+  before = records.street_times(bytes, at, change.street)
+  if before == change.times { return false }
+  records.set_street_times(edit bytes, at, change.street, change.times)
   @report.added_seconds += change.times.longest() - before.longest()
   @retimed.push(change.street)
+  true
 }
 
 // Whether either way of a shortcut takes a different time than it did.
