@@ -33,8 +33,35 @@ pub fn expect_plain_contents(folder: Path, expected: plain.Hierarchy) {
   )
   if roads.contents.is_wide {
     expect_groups<Wide>(edit roads, expected)
+    expect_sound_outlines<Wide>(edit roads)
   } else {
     expect_groups<Narrow>(edit roads, expected)
+    expect_sound_outlines<Narrow>(edit roads)
+  }
+}
+
+// The search's proof supposes this of every group, in readings.stet.
+fn expect_sound_outlines<W: Width>(edit roads: Store) {
+  var group_of_depth = Map<Int, Size>()
+  for address in reverse roads.groups<W>() {
+    shape = roads.shape<W>(address)
+    (bytes, members) = (roads.cache.bytes[..], Int(shape.members))
+    deepest = shape.depth(bytes, 0)
+    expect shape.parent(bytes) == group_of_depth.get(deepest - members)
+    expect if shape.parent(bytes) is some(parent) {
+      parent > address
+    } else {
+      deepest - members == -1
+    }
+
+    for member in 0..members {
+      expect shape.depth(bytes, member) == deepest - member
+      group_of_depth[deepest - member] = address
+    }
+
+    for column in members..Int(shape.columns) {
+      expect shape.depth(bytes, column) <= deepest - members
+    }
   }
 }
 

@@ -182,3 +182,29 @@ test "a junction's shortcuts lead to its ancestors, and give their depths" (road
     for shortcut in row { expect ancestors[shortcut.upper_depth] == shortcut.upper }
   }
 }
+
+// The search's proof supposes this, and stores are compared with these rows after every update.
+test "no street or way through a lower junction beats a shortcut" (seed: u32, side: samples.Side) {
+  built = build(road_map.parse(samples.patchy_text(side, seed)))
+  var times = Map<(u32, u32), Time>()
+  for lower, row in built.rows {
+    for shortcut in row {
+      times[(u32(lower), shortcut.upper)] = shortcut.up.time
+      times[(shortcut.upper, u32(lower))] = shortcut.down.time
+    }
+  }
+
+  for street in built.streets {
+    if street.from == street.to { continue }
+    expect times[(street.from, street.to)] <= (street.times.forward else blocked)
+    expect times[(street.to, street.from)] <= (street.times.backward else blocked)
+  }
+
+  for row in built.rows {
+    for from in row {
+      for to in row {
+        expect from == to or times[(from.upper, to.upper)] <= from.down.time + to.up.time
+      }
+    }
+  }
+}
