@@ -85,6 +85,8 @@ pub inline fn Shape.depths(self, bytes: [u8], first: Int, end: Int) -> [u8] {
 
 // Returns the column that has a depth, which has to be `first` or a later one.
 pub inline fn Shape.column_of(self, bytes: [u8], depth: Int, first: Int) -> Int? {
+  claim if result is some(found) { @depth_in(bytes, found) == depth }
+
   var column = first, count = Int(@columns) - first
   while count > 1 {
     half = count / 2

@@ -1,15 +1,34 @@
 // Finds a quickest route, and replaces each of its shortcuts with the streets that it stands for.
+import ./hops { Course, Hop, Junction, Stage }
 import ./name_index { Entry }
 import ./page { Damage }
 import ./records { Direction, Reach, Shape }
 import ./road_map { Seconds, Times }
-import ./search { Hop, Junction }
+import ./search
 import ./store { Store }
 import ./vias
 import ./widths { Narrow, Wide, Width, load }
 
 // One street of a route. Its name is in the store's cache, from `name_start` to `name_end`.
-pub data Leg { name_start: Size, name_end: Size, seconds: Seconds, to: Junction }
+// `course` has the street's own two ends, in the order that it's driven.
+pub data Leg {
+  name_start: Size,
+  name_end: Size,
+  seconds: Seconds,
+  to: Junction,
+  course: ProofOnly<Course?>,
+}
+
+// Each leg's street leads from the junction where the last one ended, to the one that the leg
+// names.
+spec fn join_up(legs: [Leg]) -> Bool {
+  every i, leg in legs {
+    leg.course is some(course)
+      and course.end.is_at(leg.to)
+      and (i == 0
+        or (legs[i - 1].course is some(earlier) and course.follows(earlier, legs[i - 1].to)))
+  }
+}
 
 // A route is good until the store's cache is trimmed.
 pub data Route { seconds: Int, legs: List<Leg> }
@@ -33,6 +52,10 @@ pub fn Leg.end_name(self, roads: Store) -> [u8] {
 
 // Returns none if there's no route. The route is checked against its streets before it's returned.
 pub fn quickest(edit roads: Store, from: Entry, to: Entry) -> Route? {
+  claim if succeeds and result is some(found) {
+    join_up(found.legs) and found.legs.sum(leg => leg.seconds) == found.seconds
+  }
+
   if roads.contents.is_wide {
     route<Wide>(edit roads, from, to)
   } else {
@@ -41,153 +64,341 @@ pub fn quickest(edit roads: Store, from: Entry, to: Entry) -> Route? {
 }
 
 fn route<W: Width>(edit roads: Store, from: Entry, to: Entry) -> Route? {
-  (seconds, hops) = try search.quickest<W>(edit roads, from, to)
-  legs = unpack(edit roads, hops)
+  (seconds, stages) = try search.quickest<W>(edit roads, from, to)
+  legs = unpack(edit roads, stages)
   if legs.sum(leg => leg.seconds) != seconds { fail Damage.out_of_step }
   Route { seconds, legs }
 }
 
 // A way that's yet to be unpacked, and its place in the route.
-data Stretch<W: Width> {
-  shape: Shape<W>,
-  via_at: Size,
-  member: u32,
-  column: u32,
-  place: u32,
-  direction: Direction,
-}
+data Stretch<W: Width> { hop: Hop<W>, via_at: Size, place: u32 }
 
 // A way that goes through `lower`. Its own lower end is in the column `near` of that group. If
 // there's a `link_at`, those two are yet to be read from there.
-data Split {
-  lower: Junction,
-  link_at: Size,
-  near: u32,
-  far_depth: u32,
-  place: u32,
-  direction: Direction,
-}
+data Split { stretch: u32, lower: Junction, link_at: Size, near: u32 }
+
+// A way that's one of its group's streets.
+data Arrival { stretch: u32, street: u32, times_at: Size }
 
 // The places make a linked list, so that a way can be split where it is.
-data Place { leg: Leg, next: u32 }
+data Place { leg: Leg, next: u32, course: ProofOnly<Course> }
+
+const nowhere = u32.max_value()
+
+spec fn are_linked(places: [Place]) -> Bool {
+  places.size <= nowhere and every place in places {
+    place.course.end.is_at(place.leg.to)
+      and (place.leg.course is none or place.leg.course == place.course)
+      and (place.next == nowhere
+        or (place.next < places.size
+          and places[place.next].course.follows(place.course, place.leg.to)))
+  }
+}
+
+spec fn Stretch.fits(self, places: [Place]) -> Bool {
+  @place < places.size and places[@place].course == @hop.course()
+}
+
+// Each stretch has a place of its own.
+spec fn are_placed<W: Width>(stretches: [Stretch<W>], places: [Place]) -> Bool {
+  every i, way in stretches {
+    way.fits(places) and every earlier in 0..i { stretches[earlier].place != way.place }
+  }
+}
+
+// Each place has its street, or a stretch that will give it one.
+spec fn are_provided_for<W: Width>(places: [Place], stretches: [Stretch<W>]) -> Bool {
+  every at, place in places {
+    place.leg.course is not none or any way in stretches { way.place == at }
+  }
+}
+
+spec fn are_in_order(splits: [Split], count: Int) -> Bool {
+  every i, way in splits {
+    way.stretch < count and every earlier in 0..i { splits[earlier].stretch < way.stretch }
+  }
+}
 
 // Nearly every step here misses the processor's cache. So the ways are unpacked side by side, a
 // level at a time, and what a step will read is fetched by the one before.
-fn unpack<W: Width>(edit roads: Store, hops: [Hop<W>]) -> List<Leg> {
-  var places = List<Place>(), stretches = List<Stretch<W>>(), splits = List<Split>()
-  var streets = List<(Stretch<W>, Int, Size)>()
+fn unpack<W: Width>(edit roads: Store, stages: [Stage<W>]) -> List<Leg> {
+  require stages.size < nowhere
+  proved require hops.join_up(stages)
+  claim if succeeds { join_up(result) }
+
+  var places = List<Place>(), stretches = List<Stretch<W>>(), halves = List<Stretch<W>>()
+  var splits = List<Split>(), arrivals = List<Arrival>()
   places.reserve(1024)
   stretches.reserve(256)
+  halves.reserve(256)
   splits.reserve(256)
-  streets.reserve(256)
-  for place, hop in hops {
-    places.push(Place { leg: leg_to(hop.to), next: u32(place + 1) })
-    table_at = roads.table(hop.shape).at
-    stretches.push(
-      stretch(roads.cache.bytes, hop.shape, table_at, hop.direction, hop.member, hop.column, place)
-    )
+  arrivals.reserve(256)
+  for at, stage in stages {
+    invariant places.size == at and stretches.size == at
+    invariant every i in 0..at {
+      stretches[i].place == i
+        and stretches[i].hop == stages[i].hop
+        and places[i].course == stages[i].hop.course()
+        and places[i].leg.to == stages[i].to
+        and places[i].leg.course is none
+        and places[i].next == if i + 1 < stages.size { i + 1 } else { nowhere }
+    }
+
+    next = if at + 1 < stages.size { u32(at + 1) } else { nowhere }
+    places.push(Place { leg: leg_to(stage.to), next, course: proof_only(stage.hop.course()) })
+    table_at = roads.table(stage.hop.shape).at
+    stretches.push(stretch(roads.cache.bytes, stage.hop, table_at, at))
   }
 
+  prove every at in 0..places.size { stretches[at].place == at }
   while not stretches.is_empty() {
-    for way in stretches {
-      match vias.via_of<W>(load(roads.cache.bytes, way.via_at, W.small)) {
-        :nothing => fail Damage.out_of_step
-        :street(street) => {
-          times_at = roads.cache.locate(roads.pager, way.shape.times_address(roads.cache.bytes))
-          roads.cache.bytes.prefetch(times_at + street * records.times_size)
-          roads.cache.bytes.prefetch(way.shape.link_at(0))
-          streets.push((way, street, times_at))
-        }
-        :junction(link, member) => splits.push(split(roads.cache.bytes, way, link, member))
+    invariant are_linked(places), are_placed(stretches, places), are_provided_for(places, stretches)
+
+    sort_out(edit roads, stretches, edit splits, edit arrivals)
+    follow_links<W>(edit roads, edit splits)
+    set_streets(roads.cache.bytes, stretches, arrivals, edit places)
+    halve_all(edit roads, stretches, splits, edit places, edit halves)
+    swap(edit stretches, edit halves)
+  }
+
+  legs_in_order(places)
+}
+
+inline fn sort_out<W: Width>(
+  edit roads: Store,
+  stretches: [Stretch<W>],
+  edit splits: List<Split>,
+  edit arrivals: List<Arrival>,
+) {
+  claim if succeeds { are_sorted_out(splits, arrivals, stretches.size) }
+
+  splits.clear()
+  arrivals.clear()
+  for i, way in stretches {
+    invariant are_sorted_out(splits, arrivals, i)
+
+    match vias.via_of<W>(load(roads.cache.bytes, way.via_at, W.small)) {
+      :nothing => fail Damage.out_of_step
+      :street(street) => {
+        times_at = roads.cache.locate(roads.pager, way.hop.shape.times_address(roads.cache.bytes))
+        roads.cache.bytes.prefetch(times_at + street * records.times_size)
+        roads.cache.bytes.prefetch(way.hop.shape.link_at(0))
+        arrivals.push(Arrival { stretch: u32(i), street: u32(street), times_at })
       }
+      :junction(link, member) =>
+        splits.push(split(roads.cache.bytes, u32(i), way.hop, link, member))
     }
-
-    for edit way in splits {
-      if way.link_at == 0 { continue }
-      link = records.link_at<W>(roads.cache.bytes, way.link_at)
-      (way.lower.shape_at, way.near) = (roads.cache.locate(roads.pager, link.group), link.column)
-      roads.cache.bytes.prefetch(way.lower.shape_at)
-      roads.cache.bytes.prefetch(way.lower.shape_at + 63)
-    }
-
-    stretches.clear()
-    for way in splits {
-      shape = records.shape_at<W>(roads.cache.bytes, way.lower.shape_at)
-      table_at = roads.table(shape).at
-      far = shape.column_of(roads.cache.bytes, way.far_depth, Int(way.near) + 1)
-        else fail Damage.out_of_step
-      (from, to) = if way.direction is :up { (Int(way.near), far) } else { (far, Int(way.near)) }
-
-      // The first half keeps the place, and the second has a new one.
-      places.push(places[way.place])
-      places[way.place] = Place { leg: leg_to(way.lower), next: u32(places.size - 1) }
-      stretches.push(
-        stretch(roads.cache.bytes, shape, table_at, :down, way.lower.member, from, way.place)
-      )
-      stretches.push(
-        stretch(roads.cache.bytes, shape, table_at, :up, way.lower.member, to, places.size - 1)
-      )
-    }
-
-    for (way, street, times_at) in streets {
-      set_street(roads.cache.bytes, way, street, times_at, edit places[way.place].leg)
-    }
-
-    splits.clear()
-    streets.clear()
   }
-
-  var at = 0
-  List.filled_by(places.size, _ => places[replace(edit at, places[at].next)].leg)
 }
 
-inline fn leg_to(to: Junction) -> Leg { Leg { name_start: 0, name_end: 0, seconds: 0, to } }
+spec fn are_sorted_out(splits: [Split], arrivals: [Arrival], count: Int) -> Bool {
+  are_in_order(splits, count) and every i in 0..count {
+    (any way in splits { way.stretch == i }) or any way in arrivals { way.stretch == i }
+  }
+}
 
-inline fn stretch<W: Width>(
+inline fn follow_links<W: Width>(edit roads: Store, edit splits: [Split]) {
+  claim if succeeds {
+    every i, way in splits { way.stretch == (old splits)[i].stretch }
+  }
+
+  for edit way in splits {
+    if way.link_at == 0 { continue }
+    link = records.link_at<W>(roads.cache.bytes, way.link_at)
+    (way.lower.shape_at, way.near) = (roads.cache.locate(roads.pager, link.group), link.column)
+    roads.cache.bytes.prefetch(way.lower.shape_at)
+    roads.cache.bytes.prefetch(way.lower.shape_at + 63)
+  }
+}
+
+inline fn set_streets<W: Width>(
   bytes: [u8],
-  shape: Shape<W>,
-  table_at: Size,
-  direction: Direction,
-  member: Int,
-  column: Int,
-  place: Int,
-) -> Stretch<W> {
-  table = shape.table_at(table_at)
-  via_at = Size(table.via_at(table.way(direction, member, column)))
-  bytes.prefetch(via_at)
-  bytes.prefetch(shape.link_ends_at())
-  Stretch<W> {
-    shape,
-    via_at,
-    member: u32(member),
-    column: u32(column),
-    place: u32(place),
-    direction,
+  stretches: [Stretch<W>],
+  arrivals: [Arrival],
+  edit places: [Place],
+) {
+  proved require are_linked(places)
+    and are_placed(stretches, places)
+    and are_provided_for(places, stretches)
+  claim if succeeds {
+    are_linked(places) and are_placed(stretches, places) and are_provided_for(places, stretches)
+  }
+
+  claim if succeeds { have_streets(stretches, arrivals, places) }
+
+  for i, arrival in arrivals {
+    invariant are_linked(places), are_placed(stretches, places), are_provided_for(places, stretches)
+    invariant have_streets(stretches, arrivals[..i], places)
+
+    way = stretches[arrival.stretch]
+    set_street(bytes, way.hop, arrival.street, arrival.times_at, edit places[way.place].leg)
   }
 }
 
-inline fn split<W: Width>(bytes: [u8], way: Stretch<W>, link: Int, member: Int) -> Split {
+spec fn have_streets<W: Width>(
+  stretches: [Stretch<W>],
+  arrivals: [Arrival],
+  places: [Place],
+) -> Bool {
+  every arrival in arrivals {
+    stretches.get(arrival.stretch) is some(way)
+      and places.get(way.place) is some(place)
+      and place.leg.course is not none
+  }
+}
+
+// Each place has its street, one of the halves, or a split from `first` on.
+spec fn are_accounted_for<W: Width>(
+  places: [Place],
+  halves: [Stretch<W>],
+  stretches: [Stretch<W>],
+  splits: [Split],
+  first: Int,
+) -> Bool {
+  every at, place in places {
+    place.leg.course is not none
+      or (any half in halves { half.place == at })
+      or any i in max(first, 0)..splits.size {
+        stretches.get(splits[i].stretch) is some(way) and way.place == at
+      }
+  }
+}
+
+inline fn halve_all<W: Width>(
+  edit roads: Store,
+  stretches: [Stretch<W>],
+  splits: [Split],
+  edit places: List<Place>,
+  edit halves: List<Stretch<W>>,
+) {
+  proved require are_linked(places)
+    and are_placed(stretches, places)
+    and are_in_order(splits, stretches.size)
+  proved require are_accounted_for(places, [], stretches, splits, 0)
+  claim if succeeds {
+    are_linked(places) and are_placed(halves, places) and are_provided_for(places, halves)
+  }
+
+  halves.clear()
+  for i, way in splits {
+    invariant are_linked(places), are_placed(halves, places)
+    invariant every later in i..splits.size { stretches[splits[later].stretch].fits(places) }
+    invariant every later in i..splits.size {
+      every half in halves { half.place != stretches[splits[later].stretch].place }
+    }
+
+    invariant are_accounted_for(places, halves, stretches, splits, i)
+
+    whole = stretches[way.stretch]
+    shape = records.shape_at<W>(roads.cache.bytes, way.lower.shape_at)
+    table_at = roads.table(shape).at
+    (down, up) = halves_of(roads.cache.bytes, whole.hop, shape, way)
+    split_place(
+      edit places,
+      whole.place,
+      way.lower,
+      proof_only(down.course()),
+      proof_only(up.course()),
+    )
+    halves.push(stretch(roads.cache.bytes, down, table_at, whole.place))
+    halves.push(stretch(roads.cache.bytes, up, table_at, places.size - 1))
+  }
+}
+
+inline fn halves_of<W: Width>(
+  bytes: [u8],
+  whole: Hop<W>,
+  shape: Shape<W>,
+  way: Split,
+) -> (Hop<W>, Hop<W>) {
+  proved require shape.at == way.lower.shape_at
+  claim if succeeds {
+    whole.course().splits_into(result.0.course(), way.lower, result.1.course())
+  }
+
+  near = Int(way.near)
+  if shape.depth(bytes, near) != whole.lower_depth { fail Damage.out_of_step }
+  far = shape.column_of(bytes, whole.upper_depth, near + 1) else fail Damage.out_of_step
+  (from, to) = if whole.direction is :up { (near, far) } else { (far, near) }
+  (
+    Hop.new(bytes, shape, :down, way.lower.member, from),
+    Hop.new(bytes, shape, :up, way.lower.member, to),
+  )
+}
+
+// The first half keeps the place, and the second has a new one.
+inline fn split_place(
+  edit places: List<Place>,
+  at: u32,
+  middle: Junction,
+  first: ProofOnly<Course>,
+  second: ProofOnly<Course>,
+) {
+  require places.size < nowhere
+  proved require are_linked(places)
+    and at < places.size
+    and places[at].course.splits_into(first, middle, second)
+  claim are_linked(places) and places.size == old places.size + 1
+  claim places[at].course == first and places[places.size - 1].course == second
+  claim every other in 0..old places.size { other == at or places[other] == (old places)[other] }
+
+  places.push(Place { leg: leg_to(places[at].leg.to), next: places[at].next, course: second })
+  places[at] = Place { leg: leg_to(middle), next: u32(places.size - 1), course: first }
+}
+
+inline fn legs_in_order(places: [Place]) -> List<Leg> {
+  proved require are_linked(places) and every place in places { place.leg.course is not none }
+  claim join_up(result)
+
+  var legs = List<Leg>(), at: u32 = 0
+  legs.reserve(places.size)
+  for _ in 0..places.size {
+    invariant join_up(legs)
+    invariant if legs.last() is some(last) and at < places.size {
+      last.course is some(course) and places[at].course.follows(course, last.to)
+    }
+
+    legs.push(places[at].leg)
+    at = places[at].next
+  }
+
+  legs
+}
+
+inline fn leg_to(to: Junction) -> Leg {
+  Leg { name_start: 0, name_end: 0, seconds: 0, to, course: proof_only(none) }
+}
+
+inline fn stretch<W: Width>(bytes: [u8], hop: Hop<W>, table_at: Size, place: Int) -> Stretch<W> {
+  table = hop.shape.table_at(table_at)
+  via_at = Size(table.via_at(table.way(hop.direction, hop.member, hop.column)))
+  bytes.prefetch(via_at)
+  bytes.prefetch(hop.shape.link_ends_at())
+  Stretch<W> { hop, via_at, place: u32(place) }
+}
+
+inline fn split<W: Width>(bytes: [u8], index: u32, way: Hop<W>, link: Int, member: Int) -> Split {
   at = way.shape.link_at(way.shape.links_of(bytes, way.member).0 + link)
   link_at = if link == vias.own_link<W>() { 0 } else { Size(at) }
   bytes.prefetch(link_at)
-  Split {
-    lower: Junction { shape_at: way.shape.at, member: u32(member) },
-    link_at,
-    near: way.member,
-    far_depth: u32(way.shape.depth(bytes, way.column)),
-    place: way.place,
-    direction: way.direction,
-  }
+  lower = Junction { shape_at: way.shape.at, member: u32(member) }
+  Split { stretch: index, lower, link_at, near: way.member }
 }
 
-// The street has to join the way's two ends, and be open in its direction.
 inline fn set_street<W: Width>(
   bytes: [u8],
-  way: Stretch<W>,
+  way: Hop<W>,
   street: Int,
   times_at: Size,
   edit leg: Leg,
 ) {
+  // The street joins the way's two ends, so the way's course is its own.
+  claim if succeeds {
+    way.shape.streets_of(bytes, way.member).0 <= street < way.shape.streets_of(bytes, way.member).1
+      and way.shape.reach(bytes, street).column == way.column
+      and leg.course == way.course()
+  }
+
   (first, end) = way.shape.streets_of(bytes, way.member)
   if not (first <= street < end) { fail Damage.out_of_step }
   times = records.street_times(bytes, times_at, street).unpack()
@@ -195,6 +406,7 @@ inline fn set_street<W: Width>(
     else fail Damage.out_of_step
   (name_start, name_end) = way.shape.name_span(bytes, Int(way.shape.members) + street)
   (leg.name_start, leg.name_end) = (Size(name_start), Size(name_end))
+  leg.course = proof_only(way.course())
   bytes.prefetch(name_start)
 }
 

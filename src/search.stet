@@ -2,6 +2,7 @@
 // highest junction and then descends, so the search only climbs: forward from the start, and
 // backward from the end.
 import ./following
+import ./hops { End, Hop, Junction, Stage }
 import ./name_index { Entry }
 import ./network { Lineage, Progress }
 import ./page { Damage }
@@ -10,18 +11,6 @@ import ./records { Direction, Shape, Table }
 import ./store { Store }
 import ./walks { Drive }
 import ./widths { Width }
-
-// A member of the group whose shape is at this place in the cache.
-pub data Junction { shape_at: Size, member: u32 }
-
-// One way of the shortcut from a member to a column. `to` is where that way leads.
-pub data Hop<W: Width> {
-  shape: Shape<W>,
-  member: Int,
-  column: Int,
-  direction: Direction,
-  to: Junction,
-}
 
 // A group that a climb has been through, from this member on.
 data Step<W: Width> { shape: Shape<W>, member: Int }
@@ -152,9 +141,14 @@ spec fn has_passed(line: Lineage, before: Int, now: Int, address: Int) -> Bool {
 
 // Returns the hops between the ancestor `top` and where the climb began, from the top. Each comes
 // from the lowest junction that gives its time.
-fn Climb.descent(self, edit roads: Store, top: Junction, top_depth: Int) -> List<Hop<W>> {
-  var hops = List<Hop<W>>(), upper = top, depth = top_depth
+fn Climb.descent(self, edit roads: Store, top: Junction, top_depth: Int) -> List<Stage<W>> {
+  claim if succeeds { hang_from(result, @direction, top, top_depth) }
+
+  var stages = List<Stage<W>>(), upper = top, depth = top_depth
   while depth < @labels.size - 1 {
+    invariant hang_from(stages, @direction, top, top_depth)
+    invariant upper_end(stages, stages.size, top, top_depth) == End { junction: upper, depth }
+
     step = @steps[W.tie_of(@labels[depth])]
     table = roads.table(step.shape)
     (bytes, shape) = (roads.cache.bytes[..], step.shape)
@@ -169,11 +163,35 @@ fn Climb.descent(self, edit roads: Store, top: Junction, top_depth: Int) -> List
 
     lower = Junction { shape_at: shape.at, member: u32(member) }
     to = if @direction is :up { upper } else { lower }
-    hops.push(Hop<W> { shape, member, column, direction: @direction, to })
-    (upper, depth) = (lower, deepest - member)
+    hop = Hop.new(bytes, shape, @direction, member, column)
+    stages.push(Stage<W> { hop, to })
+    (upper, depth) = (lower, hop.lower_depth)
   }
 
-  hops
+  stages
+}
+
+// Each stage's upper end is the lower end of the one before.
+spec fn hang_from<W: Width>(
+  stages: [Stage<W>],
+  direction: Direction,
+  top: Junction,
+  top_depth: Int,
+) -> Bool {
+  every i, stage in stages {
+    stage.hop.direction == direction
+      and stage.hop.upper_depth == upper_end(stages, i, top, top_depth).depth
+      and upper_end(stages, if direction is :up { i } else { i + 1 }, top, top_depth).junction
+        == stage.to
+  }
+}
+
+spec fn upper_end<W: Width>(stages: [Stage<W>], i: Int, top: Junction, top_depth: Int) -> End {
+  if 0 < i <= stages.size {
+    stages[i - 1].hop.lower_end()
+  } else {
+    End { junction: top, depth: top_depth }
+  }
 }
 
 // Finishes both climbs. Returns the least time, and the highest junction on the way with its depth.
@@ -301,11 +319,13 @@ spec fn keep_pace(
 
 // Returns the least time, and the hops that take it. Ties go to the lowest junction, as they do
 // between a shortcut's ways, which keeps loops out of the route.
-pub fn quickest<W: Width>(edit roads: Store, from: Entry, to: Entry) -> (Int, List<Hop<W>>)? {
+pub fn quickest<W: Width>(edit roads: Store, from: Entry, to: Entry) -> (Int, List<Stage<W>>)? {
+  claim if succeeds and result is some((_, found)) { hops.join_up(found) }
+
   var forward = Climb.new<W>(edit roads, from, :up), backward = Climb.new<W>(edit roads, to, :down)
   (best, junction, depth) = try meet(edit roads, edit forward, edit backward)
-  var hops = forward.descent(edit roads, junction, depth)
-  hops.reverse()
-  hops.append(backward.descent(edit roads, junction, depth))
-  (best, hops)
+  var stages = forward.descent(edit roads, junction, depth)
+  stages.reverse()
+  stages.append(backward.descent(edit roads, junction, depth))
+  (best, stages)
 }
