@@ -250,3 +250,24 @@ test "a log doesn't hide that the pages have missed a commit" {
   io.save("db/pages", earlier)
   expect first_bytes() fails Damage.out_of_step
 }
+
+test "a power cut at any point leaves the old file or all of its replacement, with its ledger" {
+  create_sample(7)
+  last_cut = 28
+  cut = each(0..=last_cut)
+  Disk.garbles_torn_writes = true
+  Disk.power_loss_after = cut
+  is_acknowledged = {
+    _ = open_to_update("db").replace(
+      Root.new(8, 2, 2),
+      (edit draft) => for number in 1..=7 { put_filled(edit draft, number, 99) },
+    )
+    true
+  } catch _ {
+    false
+  }
+
+  if cut == last_cut { expect is_acknowledged }
+  Disk.restart(each(0..6))
+  expect_all_or_none(7, is_acknowledged)
+}
