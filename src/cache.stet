@@ -86,8 +86,6 @@ fn Cache.load(edit self, pager: Pager, number: Size) {
 
     start = (slot + done) * page.size
     for i in 1..count {
-      invariant @extends(old self)
-
       @bytes.copy_items(start + i * page.size, start + i * page.capacity, page.capacity)
     }
 

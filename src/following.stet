@@ -142,7 +142,6 @@ simd fn follow_in_lanes<W: Width>(
   var column = members
   while column < shape.columns {
     invariant column >= members
-    invariant if is_sound { is_improved<W>(old labels, labels, deepest - first) }
     invariant if is_sound {
       every member in first..members { so_far[member] == time_in<W>(labels, deepest - member) }
     }

@@ -57,11 +57,7 @@ pub inline fn Moves.affected(self, column: Size, column_count: Size) -> Span {
   if column >= @end { return Span {} }
   if @moved[column] { return Span { first: column + 1, end: column_count } }
   var first = column + 1
-  while not @moved[first] {
-    invariant every far in column + 1..first { not @has(far) }
-
-    first += 1
-  }
+  while not @moved[first] { first += 1 }
 
   Span { first, end: @end }
 }

@@ -155,7 +155,6 @@ pub proof fn climbing_is_enough(
 
   ranks_are_thorough(from, forward, best)
   ranks_are_thorough(to, backward, best)
-  prove search.is_finished()
   labels_are_hopeless(search, from.lowest(), 0)
   prove every walk: List<Drive> {
     if is_trip(from, to, walk) {

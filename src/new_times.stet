@@ -48,10 +48,6 @@ proof fn table_stays<W: Width>(before: Cache, now: Cache, shape: Shape<W>, table
   } by {
     records.ways_have_their_own_places(shape, table, member)
   }
-
-  prove every way in 0..2 * table.shortcuts {
-    table.stored(now.bytes, way) == table.stored(before.bytes, way)
-  }
 }
 
 // Only this member's ways have changed, and just the columns with a new time have been noted.

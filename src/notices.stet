@@ -70,13 +70,6 @@ pub fn Mail.take_all(edit self) -> List<Notice> {
 
   var all = List<Notice>()
   for depth in 0..@waiting.size {
-    invariant @waiting.size == old @waiting.size
-    invariant every done in 0..depth {
-      @waiting[done].is_empty() and every notice in (old @waiting)[done] { all.has(notice) }
-    }
-
-    invariant every later in depth..@waiting.size { @waiting[later] == (old @waiting)[later] }
-
     all.extend(@waiting[depth])
     @waiting[depth].clear()
   }

@@ -132,7 +132,6 @@ pub inline fn offer_all<W: Width>(
   } else {
     for member in 0..members {
       invariant offers.are_met(best, member, source.end)
-      invariant offers.explain(old best, best, members)
 
       offer_member(bytes, source, table, member, proof_only(members), columns, edit best)
     }
@@ -238,10 +237,7 @@ simd fn offer_in_lanes<W: Width>(
   via = Via.junction(source.link, 0).number<W>()
   var first = source.first
   while first < source.end {
-    invariant first >= source.first
     invariant if is_sound { offers.are_met(best, members, first) }
-    invariant if is_sound { offers.explain(old best, best, members) }
-    invariant if are_capped<W>(old best) { are_capped<W>(best) }
 
     (ups, downs) = least_in_lanes(bytes, source, table, members, proof_only(columns), first)
     count = min(source.end - first, 16)

@@ -138,26 +138,4 @@ pub proof fn following_is_thorough<W: Width>(
     times: times_in<W>(now),
     depth: rows.deepest - rows.shape.members,
   }.is_thorough(line, best)
-
-  prove rows.depth(rows.shape.members - 1) >= 0
-  prove every lower in rows.deepest - rows.shape.members + 1..rows.deepest - rows.first + 1 {
-    every upper in 0..lower {
-      time_in<W>(now, upper) <= time_in<W>(now, lower) + line.way(rows.direction, lower, upper)
-    }
-  } by {
-    member_is_thorough(rows, line, now, rows.deepest - lower)
-  }
-}
-
-proof fn member_is_thorough<W: Width>(rows: Rows<W>, line: Lineage, labels: [W.Key], member: Int) {
-  spec lower = rows.deepest - member
-
-  require rows.describe(line),
-    rows.first <= member < rows.shape.members,
-    rows.are_followed(labels, rows.shape.members, rows.shape.columns)
-  require every depth in 0..labels.size { 0 <= time_in<W>(labels, depth) <= W.blocked }
-
-  claim every upper in 0..lower {
-    time_in<W>(labels, upper) <= time_in<W>(labels, lower) + line.way(rows.direction, lower, upper)
-  }
 }

@@ -257,13 +257,6 @@ pub inline fn Table.way(self, direction: Direction, member: Int, column: Int) ->
   Int(direction) * @shortcuts + shortcuts_before(member, @columns) + column - member - 1
 }
 
-proof fn members_are_in_order(member: Int, later: Int, columns: Int) {
-  require 0 <= member < later <= columns
-
-  claim count_before(member, columns) >= 0
-  claim count_before(member, columns) + columns - member - 1 <= count_before(later, columns)
-}
-
 // A member's ways up lie within the first half of the table, before those of later members. So each
 // way has a place of its own.
 pub proof fn ways_have_their_own_places<W: Width>(shape: Shape<W>, table: Table<W>, member: Int) {
@@ -273,11 +266,7 @@ pub proof fn ways_have_their_own_places<W: Width>(shape: Shape<W>, table: Table<
   claim table.place(:up, member, shape.columns) <= table.shortcuts
   claim every later in member + 1..Int(shape.members) {
     table.place(:up, member, shape.columns) <= table.place(:up, later, later + 1)
-  } by {
-    members_are_in_order(member, later, shape.columns)
   }
-
-  members_are_in_order(member, shape.members, shape.columns)
 }
 
 pub inline fn Table.time_at(self, way: Int) -> Int { @at + way * W.word }

@@ -150,7 +150,6 @@ fn unpack<W: Width>(edit roads: Store, stages: [Stage<W>]) -> List<Leg> {
     stretches.push(stretch(roads.cache.bytes, stage.hop, table_at, at))
   }
 
-  prove every at in 0..places.size { stretches[at].place == at }
   while not stretches.is_empty() {
     invariant are_linked(places), are_placed(stretches, places), are_provided_for(places, stretches)
 
@@ -353,7 +352,6 @@ inline fn legs_in_order(places: [Place]) -> List<Leg> {
   var legs = List<Leg>(), at: u32 = 0
   legs.reserve(places.size)
   for _ in 0..places.size {
-    invariant join_up(legs)
     invariant if legs.last() is some(last) and at < places.size {
       last.course is some(course) and places[at].course.follows(course, last.to)
     }

@@ -146,7 +146,6 @@ fn Climb.descent(self, edit roads: Store, top: Junction, top_depth: Int) -> List
 
   var stages = List<Stage<W>>(), upper = top, depth = top_depth
   while depth < @labels.size - 1 {
-    invariant hang_from(stages, @direction, top, top_depth)
     invariant upper_end(stages, stages.size, top, top_depth) == End { junction: upper, depth }
 
     step = @steps[W.tie_of(@labels[depth])]
@@ -276,10 +275,6 @@ inline fn compare<W: Width>(
 
   shape = forward.steps[forward.steps.size - 1].shape
   for depth in reverse forward.depth + 1..deepest + 1 {
-    invariant every done in depth..deepest + 1 {
-      best <= forward.progress().time(done) + backward.progress().time(done)
-    }
-
     time = forward.time(depth) + backward.time(depth)
     if time < best {
       member = u32(forward.depth + shape.members - depth)

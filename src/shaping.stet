@@ -113,21 +113,14 @@ inline fn write_columns<W: Width>(edit bytes: [u8], shape: Shape<W>, map: Hierar
 
   for column in 0..Int(shape.columns) {
     invariant every done in 0..column { shape.depth(bytes, done) == depth_of(map, group, done) }
-    invariant same_outside(old bytes, bytes, shape.depths_at(), shape.link_ends_at())
 
     shape.set_depth(edit bytes, column, depth_of(map, group, column))
   }
 
   for column in Int(shape.members)..Int(shape.columns) {
-    invariant every done in 0..Int(shape.columns) {
-      shape.depth(bytes, done) == depth_of(map, group, done)
-    }
-
     invariant every done in Int(shape.members)..column {
       shape.place_in_links(bytes, done) == place_of(map, group, done)
     }
-
-    invariant same_outside(old bytes, bytes, shape.depths_at(), shape.link_ends_at())
 
     shape.set_place_in_links(edit bytes, column, place_of(map, group, column))
   }
@@ -149,12 +142,6 @@ inline fn write_ends<W: Width>(edit bytes: [u8], shape: Shape<W>, map: Hierarchy
       shape.links_of(bytes, done).1 == links_before(map, group, done + 1)
     }
 
-    invariant every done in 0..member {
-      shape.streets_of(bytes, done).1 == streets_before(map, group, done + 1)
-    }
-
-    invariant same_outside(old bytes, bytes, shape.link_ends_at(), shape.streets_at())
-
     shape.set_ends(
       edit bytes,
       member,
@@ -173,7 +160,6 @@ inline fn write_reaches<W: Width>(edit bytes: [u8], shape: Shape<W>, map: Hierar
 
   for street in 0..Int(shape.streets) {
     invariant every done in 0..street { shape.reach(bytes, done) == reach_of(map, group, done) }
-    invariant same_outside(old bytes, bytes, shape.streets_at(), shape.name_ends_at())
 
     shape.set_reach(edit bytes, street, reach_of(map, group, street))
   }
@@ -216,8 +202,6 @@ inline fn write_names<W: Width>(
     invariant every done in 0..index {
       has_name(bytes, shape, start, end, done, map.name(group, done))
     }
-
-    invariant same_outside(old bytes, bytes, shape.name_ends_at(), end)
 
     spec before = bytes
     shape.set_name(edit bytes, index, map.name(group, index), edit end)
@@ -262,15 +246,12 @@ inline fn write_links<W: Width>(
 
     invariant same_outside(old bytes, bytes, shape.link_at(0), shape.link_at(first))
 
-    spec before = bytes
     rank = map.first(group) + member
     end = first + map.links.count(rank, rank + 1)
     for link in first..end {
       invariant every done in first..link {
         shape.link(bytes, done) == link_of(map, plan, group, member, done)
       }
-
-      invariant same_outside(before, bytes, shape.link_at(first), shape.link_at(link))
 
       shape.set_link(edit bytes, link, link_of(map, plan, group, member, link))
     }

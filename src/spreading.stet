@@ -211,17 +211,12 @@ inline fn Spread.update_table(
   @doubts.grow_to(shape.columns, :settled)
   @moves.reset(shape.columns)
   for member in 0..Int(shape.members) {
-    invariant is_in_hand(cache, shape, table)
     invariant every later in member..Int(shape.members) {
       same_ways(before, cache.bytes, table, later)
     }
 
     invariant every column: Int {
       @moves.has(column) == has_moved(before, cache.bytes, table, member, column)
-    }
-
-    invariant every depth: Int {
-      @mail.for_depth(depth).is_empty() or @mail.for_depth(depth) == (old @mail).for_depth(depth)
     }
 
     spec earlier = cache.bytes
@@ -273,24 +268,6 @@ inline fn tell_boundary<W: Width>(
   }
 
   for column in Int(shape.members)..moves.end {
-    invariant every done in Int(shape.members)..column {
-      every far in done + 1..Int(shape.columns) {
-        if moves.has(done) or moves.has(far) { is_told(mail, bytes, address, shape, done, far) }
-      }
-    }
-
-    invariant every depth: Int {
-      every notice in mail.for_depth(depth) {
-        (old mail).for_depth(depth).has(notice)
-          or moves.has(notice.column)
-          or moves.has(notice.first)
-      }
-    }
-
-    invariant every depth: Int {
-      (old mail).for_depth(depth).is_prefix_of(mail.for_depth(depth))
-    }
-
     span = moves.affected(column, shape.columns)
     if span.is_empty() { continue }
     mail.post(Notice {

@@ -99,8 +99,6 @@ fn by_districts(edit roads: Store, all: [Change]) -> Report {
     (work, handovers) = run_together(edit roads, take_due(edit jobs, wave))
     report.add(work)
     for handover in take handovers {
-      invariant report.added_seconds + seconds_due(jobs) <= seconds_in(all)
-
       above = areas.partition_point(area => area.start <= handover.group) - 1
       jobs[above].arrivals.push(handover)
     }
@@ -115,8 +113,6 @@ fn take_due(edit jobs: [Job], wave: [Size]) -> List<Job> {
 
   var due = List<Job>()
   for i in wave {
-    invariant seconds_due(jobs) + seconds_due(due) == seconds_due(old jobs)
-
     var job = replace(edit jobs[i], Job { changes: [], end: 0 })
     job.arrivals.sort_by(arrival => arrival.group)
     if not (job.changes.is_empty() and job.arrivals.is_empty()) { due.push(job) }

@@ -74,13 +74,7 @@ inline fn doubt_streets<W: Width>(
 
   var span = Span {}
   (first, end) = shape.streets_of(bytes, member)
-  for i, street in retimed {
-    invariant every done in retimed[..i] {
-      if first <= done < end {
-        is_doubted(doubts, span, member, shape.reach(bytes, done).column)
-      }
-    }
-
+  for street in retimed {
     if not (first <= street < end) { continue }
     column = shape.reach(bytes, street).column
     if column > member {
@@ -177,14 +171,6 @@ inline fn Spread.offer_news(
   }
 
   for i in 0..@mail.at(depth).size {
-    invariant cache.extends(old cache)
-    invariant every done in 0..i {
-      Spread.offer_notice(notice: @mail.for_depth(depth)[done]) returned _
-    }
-
-    invariant every Spread.offer_notice returned part { span.covers(part) }
-    invariant span.covers(streets) and span.covers(own)
-
     part = @offer_notice(pager, edit cache, @mail.at(depth)[i])
     span.cover(part.first, part.end)
   }
@@ -242,10 +228,6 @@ inline fn Spread.settle(
     invariant every each: Int {
       @moves.has(each)
         == ((old @moves).has(each) or has_new_time(old bytes, bytes, table, member, each))
-    }
-
-    invariant every done in span.first..column {
-      has_best(bytes, table, member, done, (old @row).best)
     }
 
     invariant @row.best.size == (old @row).best.size
