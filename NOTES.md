@@ -37,6 +37,7 @@
 - A store in an older format that can't be written is converted in memory, by each command that reads it.
   Converting reads every page, so damage to any of them is reported. A store in the second format is
   only converted if its shortcuts agree with its streets.
+- The counts of pages include the ledger's, which has about one for each thousand in a store over 4 MB.
 - If an update reaches the redo log but not the pages, it warns and exits with 0, since it's saved.
 - The file `redo` is part of the store whenever it's there. Copy a store as a whole folder, while no
   update is running. A command that reads an old page among newer ones exits with 3, and says that the
