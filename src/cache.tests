@@ -94,3 +94,44 @@ test "a commit puts only its own pages out of date, and a new file all of them" 
   _ = create_records([1, 3000, 4000, 4000], first_changing: 2)
   expect read_again(edit cache, edit root, addresses[0], 2) == [0, 1]
 }
+
+// Changes that are alike are what a weak checksum loses. So this flips the same bit of two records,
+// in every pair of their first few words. Returns the records as they now are.
+fn flip_two(addresses: [Size]) -> List<List<u8>> {
+  var latest = List.filled_by(addresses.size, i => List.filled(Length.full.bytes, u8(i)))
+  first = each(0..3)
+  for record in [first, each(first + 1..4)] {
+    at = 4 * each(0..4)
+    latest[record][at] ^= 1
+    overwrite(addresses[record] + at, 1, latest[record][at])
+  }
+
+  latest
+}
+
+// The ledger has sheets of sheets, or one level of them, or none.
+fn create_full_pages() -> List<Size> {
+  create_records(List.filled(8, Length.full.bytes), per_sheet: each(2, 4, 8))
+}
+
+fn read_all(edit cache: Cache, edit root: Root, addresses: [Size]) -> List<List<u8>> {
+  addresses.map(address => read_again(edit cache, edit root, address, Length.full.bytes))
+}
+
+test "however alike two changes are, a reader that has kept its cache sees both" {
+  addresses = create_full_pages()
+  var root = copy pager.open_to_read("db").root, cache = Cache.new(root)
+  _ = read_all(edit cache, edit root, addresses)
+  latest = flip_two(addresses)
+  expect read_all(edit cache, edit root, addresses) == latest
+}
+
+test "however alike two changes are, the new root doesn't vouch for the pages from before" {
+  addresses = create_full_pages()
+  earlier = io.read("db/pages")
+  _ = flip_two(addresses)
+  Fs.files["db/pages"][page.size..].copy_from(earlier[page.size..])
+
+  var root = copy pager.open_to_read("db").root, cache = Cache.new(root)
+  expect read_all(edit cache, edit root, addresses) fails Damage.out_of_step
+}
