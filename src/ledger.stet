@@ -4,6 +4,7 @@
 // The ledger has an entry for each page after the root, in order. The root holds the last entries,
 // and in a small store that's all of them. The rest fill *sheets*, which are pages at the end of
 // the file, with entries of their own. So the root vouches for every page.
+import ./names
 import ./page { Damage, Page }
 import ./root { Root }
 
@@ -114,13 +115,24 @@ pub fn enter<E>(
     if not is_new { earlier.fetch(root, sheet, read) }
     var bytes = if is_new { Box.of(page.blank()) } else { copy earlier.sheets[sheet] }
     for (slot, checksum) in entries { bytes.value.store_le32(4 * slot, checksum) }
-    page.seal(sheet, edit bytes.value)
+    seal_sheet(sheet, edit bytes.value)
     post(edit due, extent.entry_of(sheet), page.stored_checksum(bytes.value))
     changed.push((sheet, bytes))
   }
 
   for (slot, checksum) in due.swap_remove(0) else [] { root.set_entry(slot, checksum) }
   changed
+}
+
+// This is past the last entry, since a sheet has no more of them than the root has room for.
+const hash_at = page.capacity - 8
+
+// A page's checksum is linear, so in a checksum of checksums, like changes to two pages could
+// cancel out. A sheet ends with a hash of its entries to prevent that. Nothing else reads the hash,
+// and a sheet from an earlier release has none.
+fn seal_sheet(sheet: Size, edit bytes: Page) {
+  bytes.store_le64(hash_at, names.hash(bytes[..hash_at]))
+  page.seal(sheet, edit bytes)
 }
 
 fn post(edit due: Map<Size, List<(Size, u32)>>, entry: Entry, checksum: u32) {
