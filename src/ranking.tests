@@ -1,3 +1,5 @@
+import ./building
+import ./hierarchy
 import ./plain_ranking
 import ./road_map
 import ./samples { Road }
@@ -47,6 +49,18 @@ test "a grid is cut by no more junctions than it is wide" {
     edit scratch[864..],
   ).bounds
   for i in 1..bounds.size { expect bounds[i] - bounds[i - 1] <= 108 }
+}
+
+fn shortcuts_in(text: Str) -> Int {
+  map = road_map.parse(text)
+  building.plan_for(hierarchy.build(map, rank(map))).contents.shortcuts
+}
+
+// If the depot ranks highest, it adds at most one shortcut for each other junction.
+test "a depot with streets all over a grid doesn't multiply its shortcuts" {
+  grid = samples.grid_text(60)
+  expect shortcuts_in(grid + samples.spokes_text("depot", 1000, 60, 1))
+    <= shortcuts_in(grid) * 5 / 4 + 60 * 60
 }
 
 fn expect_plain_ranks(text: Str) {
