@@ -63,6 +63,20 @@ test "a depot with streets all over a grid doesn't multiply its shortcuts" {
     <= shortcuts_in(grid) * 5 / 4 + 60 * 60
 }
 
+type Spokes = Int where 0 <= it <= 1500
+type Depots = List<Spokes> where it.size <= 4
+
+// The quarter allows for a grid that's cut a little differently.
+test "nor do a few, however many streets each has" (depots: Depots, seed: u32) {
+  grid = samples.grid_text(40)
+  var text = copy grid
+  for i, count in depots {
+    text.add(samples.spokes_text("depot{i}", count, 40, Int(seed) + i))
+  }
+
+  expect shortcuts_in(text) <= shortcuts_in(grid) * 5 / 4 + depots.size * 40 * 40
+}
+
 fn expect_plain_ranks(text: Str) {
   map = road_map.parse(text)
   expect ranked_junctions(map) == plain_ranking.ranked_junctions(map)
