@@ -24,7 +24,9 @@
 - Two junctions may have several streets, and a street may return to its own junction.
 - A one-way street can't be given a time for the way back.
 - A route from a junction to itself takes 0 seconds and has no streets.
-- Which of two equally quick routes is printed depends only on the map and its present times.
+- Which of two equally quick routes is printed depends only on the map and its present times. But a
+  store keeps the ranks that it was built with, and earlier releases ranked a map differently if it has
+  a junction with over 16 neighbors.
 - If a file of changes names a street twice, the later line stands.
 - `routes` answers a blank line or a comment with an error, so that answers match lines one for one.
   It carries on after a mistake, and exits with 2 at the end.
@@ -33,7 +35,8 @@
 - A shortcut counts as recomputed if one of its streets changed, or it has a new time or a new way.
 - A store keeps times in 32 bits while its streets take under 2^31 - 1 seconds all together. An update
   that might pass that first rewrites the whole store with 64 bits, and it stays so. That's larger and
-  slower, and gives the same answers. So is a store with a huge name or a junction of thousands of streets.
+  slower, and gives the same answers. So is a store with a huge name or a junction of thousands of streets,
+  or on a large map, of a hundred that lead far apart.
 - A store in an older format that can't be written is converted in memory, by each command that reads it.
   Converting reads every page, so damage to any of them is reported. A store in the second format is
   only converted if its shortcuts agree with its streets.

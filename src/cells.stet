@@ -24,6 +24,11 @@ pub inline fn Node.each_near(self, own: u32, spill: [u32], visit: fn(u32)) {
   }
 }
 
+// It has four places, or one for each neighbor if there are more.
+pub inline fn Node.place_count(self, spill: [u32]) -> u32 {
+  if @neighbors[3] < spilled { 4 } else { 3 + spill[@neighbors[3] - spilled] }
+}
+
 // Returns the node `junction` of a cell that's numbered by junctions.
 pub fn Node.of(junction: u32, neighbors: [u32], edit spill: List<u32>) -> Node {
   var node = Node { neighbors: [junction; 4], junction }

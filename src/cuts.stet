@@ -30,6 +30,21 @@ pub fn smallest_cut_on_two_cores(nodes: [Node], spill: [u32], edit scratch: [u32
   if second.size < first.size { second } else { first }
 }
 
+// No ordinary junction has so many neighbors.
+const least_for_hub = 17
+
+// Returns the nodes that have very many neighbors, and at least half as many as the busiest has.
+pub fn hubs(nodes: [Node], spill: [u32]) -> List<u32> {
+  var most: u32 = 0, found = List<u32>()
+  for node in nodes { most = max(most, node.place_count(spill)) }
+  if most < least_for_hub { return found }
+  for i, node in nodes {
+    if node.place_count(spill) >= max(least_for_hub, most / 2) { found.push(u32(i)) }
+  }
+
+  found
+}
+
 fn any_cut(nodes: [Node], spill: [u32], edit scratch: [u32]) -> List<u32> {
   cut_across(nodes, spill, nodes.size, edit scratch) else panic("a quarter of a cell is a cut")
 }

@@ -10,7 +10,8 @@ pub fn ranked_junctions(map: RoadMap) -> List<u32> {
   var order = List<u32>(), cells = parts_of(whole(map), without: [])
   while not cells.is_empty() {
     splits = cells.map(cell => {
-      cut = smallest_cut(cell.links)
+      (smallest, hubs) = (smallest_cut(cell.links), hubs_of(cell.links))
+      cut = if not hubs.is_empty() and hubs.size < smallest.size { hubs } else { smallest }
       (cut.map(node => cell.junctions[node]), parts_of(cell, without: cut))
     })
 
@@ -71,6 +72,15 @@ fn parts_of(cell: Cell, without: [u32]) -> List<Cell> {
   }
 
   parts
+}
+
+// A hub has over 16 neighbors, and at least half as many as any other node.
+fn hubs_of(links: Graph) -> List<u32> {
+  counts = List.filled_by(links.node_count, node => links.successors(node).size)
+  most = counts.max() else 0
+  List
+    .filled_by(links.node_count, node => u32(node))
+    .filter(node => counts[node] > 16 and counts[node] >= most / 2)
 }
 
 // A map has no coordinates, so a direction is made from two nodes that are far apart: each node is

@@ -92,7 +92,11 @@ fn dissect(edit nodes: [Node], spill: [u32], level: u32, edit scratch: [u32]) {
     cuts.smallest_cut(nodes, spill, edit scratch)
   }
 
-  dissect_parts(edit nodes, spill, cut, level, edit scratch)
+  // Every node is only a few hops from a hub, which leaves no direction to cut across. So hubs come
+  // out first, unless the cut is as small in spite of them.
+  hubs = cuts.hubs(nodes, spill)
+  highest = if 0 < hubs.size < cut.size { hubs[..] } else { cut[..] }
+  dissect_parts(edit nodes, spill, highest, level, edit scratch)
 }
 
 fn dissect_parts(edit nodes: [Node], spill: [u32], cut: [u32], level: u32, edit scratch: [u32]) {

@@ -66,15 +66,19 @@ test "a depot with streets all over a grid doesn't multiply its shortcuts" {
 type Spokes = Int where 0 <= it <= 1500
 type Depots = List<Spokes> where it.size <= 4
 
-// The quarter allows for a grid that's cut a little differently.
-test "nor do a few, however many streets each has" (depots: Depots, seed: u32) {
-  grid = samples.grid_text(40)
-  var text = copy grid
+fn grid_with_depots(side: Int, depots: [Spokes], seed: Int) -> Text {
+  var text = samples.grid_text(side)
   for i, count in depots {
-    text.add(samples.spokes_text("depot{i}", count, 40, Int(seed) + i))
+    text.add(samples.spokes_text("depot{i}", count, side, seed + i))
   }
 
-  expect shortcuts_in(text) <= shortcuts_in(grid) * 5 / 4 + depots.size * 40 * 40
+  text
+}
+
+// The quarter allows for a grid that's cut a little differently.
+test "nor do a few, however many streets each has" (depots: Depots, seed: u32) {
+  expect shortcuts_in(grid_with_depots(40, depots, seed))
+    <= shortcuts_in(samples.grid_text(40)) * 5 / 4 + depots.size * 40 * 40
 }
 
 fn expect_plain_ranks(text: Str) {
@@ -88,6 +92,10 @@ test "a small map is ranked as the plain version ranks it" (roads: List<Road>) {
 
 test "so is a patchy grid, with some busy junctions" (seed: u32, side: samples.Side) {
   expect_plain_ranks(samples.patchy_text(side, seed))
+}
+
+test "so is a grid with depots" (depots: Depots, seed: u32, side: samples.Side) {
+  expect_plain_ranks(grid_with_depots(side, depots, seed))
 }
 
 test "so is a map that's large enough to share between cores" {

@@ -74,6 +74,9 @@ pub fn patchy_text(side: Int, seed: Int) -> Text {
 // Streets from a junction of that name to some of a grid's, which may be anywhere.
 pub fn spokes_text(hub: Str, count: Int, side: Int, seed: Int) -> Text {
   var text = "", rng = random.new(seed)
-  for i in 0..count { text.add("{hub}-{i} {hub} <-> {rng.below(side)},{rng.below(side)} 50\n") }
+  for i in 0..count {
+    text.add("{hub}-{i} {hub} <-> {rng.below(side)},{rng.below(side)} 50\n")
+  }
+
   text
 }
