@@ -262,6 +262,13 @@ test "routes answers every line, and carries on after a mistake" with scenarios 
   })
 }
 
+test "routes can begin at a junction whose name begins with #" with scenarios {
+  with_tool(() => {
+    expect run_command("build db -", input: "lane #1 <-> #2 5").exit_code == 0
+    expect run_command("routes db -", input: "#1 #2") == printed("5 lane\n")
+  })
+}
+
 test "routes takes a byte-order mark, CR LF and more lines than it answers at once" with scenarios {
   with_town(() => {
     expect run_command("routes db -", input: "\u{feff}{"depot market\r\n".repeat(400)}")
