@@ -269,6 +269,25 @@ test "routes can begin at a junction whose name begins with #" with scenarios {
   })
 }
 
+test "routes knows every junction that a map can name" with scenarios {
+  var marks: List<Text> = ["\u{85}", "\u{a0}", "\u{2003}", "\u{2028}", "\u{feff}", "é"]
+  for byte in u8(0)..128 {
+    if not byte.is_space() { marks.push("{Char(byte)}") }
+  }
+
+  names = marks.flat_map(mark => [copy mark, "{mark}.j", "j.{mark}"])
+  with_tool(() => {
+    map = List.filled_by(names.size, i => "s{i} {names[i]} <-> depot 1\n").join("")
+    expect run_command("build db -", input: map).exit_code == 0
+
+    queries = names.map(name => "depot {name}\n{name} depot\n").join("")
+    answers = run_command("routes db -", input: queries).stdout.lines()
+    for i, name in names {
+      expect (name, answers[2 * i], answers[2 * i + 1]) == (name, "1 s{i}", "1 s{i}")
+    }
+  })
+}
+
 test "routes takes a byte-order mark, CR LF and more lines than it answers at once" with scenarios {
   with_town(() => {
     expect run_command("routes db -", input: "\u{feff}{"depot market\r\n".repeat(400)}")
