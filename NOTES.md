@@ -28,8 +28,9 @@
   store keeps the ranks that it was built with, and earlier releases ranked a map differently if it has
   a junction with over 16 neighbors.
 - If a file of changes names a street twice, the later line stands.
-- `routes` answers a blank line or a comment with an error, so that answers match lines one for one.
-  It carries on after a mistake, and exits with 2 at the end.
+- `routes` answers a blank line with an error, so that answers match lines one for one. Its input has no
+  comments, since a junction's name may begin with `#`. It carries on after a mistake, and exits with 2
+  at the end.
 - A commit waits for the queries in progress, and new ones wait for it. Nobody gives up waiting.
   `routes` takes up to 32 lines that have already arrived as one query.
 - A shortcut counts as recomputed if one of its streets changed, or it has a new time or a new way.

@@ -275,7 +275,7 @@ test "routes knows every junction that a map can name" with scenarios {
     if not byte.is_space() { marks.push("{Char(byte)}") }
   }
 
-  names = marks.flat_map(mark => [copy mark, "{mark}.j", "j.{mark}"])
+  names = marks.flat_map(mark => [copy mark, "{mark}ab", "ab{mark}"])
   with_tool(() => {
     map = List.filled_by(names.size, i => "s{i} {names[i]} <-> depot 1\n").join("")
     expect run_command("build db -", input: map).exit_code == 0

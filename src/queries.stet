@@ -45,9 +45,10 @@ pub fn directions(take roads: Store, from: Str, to: Str) -> List<u8>? {
   text
 }
 
-// Adds a route's time and streets.
+// Adds a route's time and streets. No line is a comment, since a junction's name may begin with #.
 fn add_route(edit roads: Store, line: [u8], edit out: List<u8>) {
-  [from, to] = road_map.words_of(line) else fail Problem.not_a_query
+  text = line.utf8() else fail Problem.not_utf8
+  [from, to] = text.words().list() else fail Problem.not_a_query
   roads.cache.trim(cache_room)
   route = find_route(edit roads, from, to) else {
     out.extend("no route")

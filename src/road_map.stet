@@ -89,12 +89,6 @@ pub fn parse_times(time: [u8], back: [u8]?, is_one_way: Bool) -> Times {
   Times { forward, backward: if is_one_way { none } else { forward } }
 }
 
-// Returns no words for a blank line or a comment.
-pub fn words_of(line: [u8]) -> List<Str> {
-  text = line.utf8() else fail Problem.not_utf8
-  if text.trim_start().starts_with("#") { [] } else { text.words().list() }
-}
-
 pub fn without_byte_order_mark(input: [u8]) -> [u8] { input.strip_prefix("\u{feff}") else input }
 
 // Passes on the number and the words of each line that has some, and adds that number to any
