@@ -277,6 +277,10 @@ pub fn Pager.replace<E>(
   // The old file's log is only removed once its pages are synced in their places. It's gone for
   // good before there's a new file to lay it over.
   claim before redo.retire(_) { (old @held).is_empty() or Pager.write_in_place returned _ }
+  claim before io.remove(_, _) {
+    (old @held).is_empty() or not io.remove called or Pager.write_in_place returned _
+  }
+
   claim before write_draft(_, _, _) { log_is_gone(old @folder) }
 
   // Only a finished draft takes the name, durably, and with readers locked out.
@@ -322,9 +326,14 @@ fn Pager.commit(edit self) -> Commit {
   claim before io.rename(_, _, durable) { durable and redo.write_draft returned _ }
   claim before io.File.write_at(_, _, _) { io.rename returned _ }
   claim before redo.retire(_) { Pager.write_in_place returned _ }
+  claim before io.File.write_at(_, _, _) { not Pager.write_in_place returned _ }
 
-  // Readers are locked out before anything that they read changes.
+  // Until then just one file is removed, which is any earlier draft of the log.
+  claim before io.remove(_, _) { not io.remove called or Pager.write_in_place returned _ }
+
+  // Readers are locked out before anything that they read changes, and stay out.
   claim before io.rename(_, _, _) { io.File.lock(shared: false) returned _ }
+  claim io.File.unlock never called
 
   // Changed pages are never reported as committed unless the log has taken its name.
   claim if succeeds and not (old @held).is_empty() { io.rename returned _ }
