@@ -4,6 +4,13 @@
 - SPEC.md gives no format for a map or a change, and no commands. README.md has the ones chosen here.
 - It speaks only of travel times that change. So a store's streets and junctions are fixed when it's
   built, and a new street needs a new store. A street that will open later can be listed as closed.
+- Is a 32-bit checksum enough to tell a page's versions apart? About one changed page in four billion
+  keeps its checksum, and times can be picked so that one does. A `routes` that's open then answers from
+  the page that it has, against rules 1 and 6, until it's restarted. Numbering each page's versions would
+  rule that out, but needs a new format.
+- Should `build` refuse a map that's unlike roads, or a folder that isn't empty? It does neither. Many
+  long streets between unrelated places multiply the shortcuts, and nothing limits the memory that they
+  take. And it removes any files named `redo` and `pages.new` from the folder, as an earlier store's.
 
 ## Rules that must always hold
 1. A route takes exactly as many seconds as a plain shortest-path search finds, and there's no route
@@ -21,6 +28,7 @@
 - A time is at most 999,999,999 seconds and a map has at most 100 million streets, so that no route's
   time can overflow. A time may be 0.
 - Names are compared byte for byte. No two streets share a name, so a long road is listed in pieces.
+- On the command line, put `--` before a name that could be taken for an option, such as `--help`.
 - Two junctions may have several streets, and a street may return to its own junction.
 - A one-way street can't be given a time for the way back.
 - A route from a junction to itself takes 0 seconds and has no streets.
@@ -43,7 +51,7 @@
   only converted if its shortcuts agree with its streets.
 - The counts of pages include the ledger's, which has about one for each thousand in a store over 4 MB.
 - If an update reaches the redo log but not the pages, it warns and exits with 0, since it's saved.
-- The file `redo` is part of the store whenever it's there. Copy a store as a whole folder, while no
-  update is running. A command that reads an old page among newer ones exits with 3, and says that the
-  shortcuts don't agree with the streets. A log that's older than the pages is passed over. If the
-  whole of an earlier store is put back, nothing can tell.
+- The file `redo` is part of the store whenever it's there. Copy or move a store as a whole folder,
+  while no update is running. A command that reads an old page among newer ones exits with 3, and says
+  that the shortcuts don't agree with the streets. A log that's older than the pages is passed over. If
+  the whole of an earlier store is put back, nothing can tell.
