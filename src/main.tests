@@ -1,6 +1,7 @@
 // These tests run the real main on a simulated machine.
 import server/scenarios {
-  CommandResult, check_all_or_nothing, check_concurrent, read_file_bytes, run_command, write_file,
+  CommandResult, HostProcess, becomes_true, check_all_or_nothing, check_concurrent, read_file_bytes,
+  run_command, start_command, write_file,
 }
 
 const town = """
@@ -308,5 +309,48 @@ test "shortcuts from before an update are noticed, though their page is intact" 
     out_of_step = refused(3, "the store can't be used: its shortcuts don't agree with its streets")
     expect run_command("check db") == out_of_step
     expect run_command("route db depot castle") == out_of_step
+  })
+}
+
+// Asks a `routes` that's open, and returns all that it prints in reply.
+fn ask(routes: HostProcess, query: Str) -> Text {
+  printed_before = routes.stdout().size
+  routes.type_text("{query}\n")
+  _ = becomes_true(1s, () => routes.stdout().size > printed_before)
+  "{routes.stdout()[printed_before..]}{routes.stderr()}"
+}
+
+fn separate_streets(count: Size, seconds: Int) -> Text {
+  List.filled_by(count, i => "s{i} a{i} <-> b{i} {seconds}\n").join("")
+}
+
+// In these two, the new times leave a page with the checksum that it had.
+test "an open routes sees an update that keeps a page's checksum, or two that do" with scenarios {
+  updates: List<Text> =
+    each(["s0 141984271\ns1 134218155 134217728"], ["s0 141984271", "s1 134218155 134217728"])
+  with_tool(() => {
+    expect run_command("build db -", input: separate_streets(3, 134_217_728)).exit_code == 0
+    routes = start_command("routes db -")
+    expect ask(routes, "a0 b0") == "134217728 s0\n"
+    for changes in updates {
+      expect run_command("update db -", input: changes).exit_code == 0
+    }
+
+    expect ask(routes, "a0 b0") == "141984271 s0\n"
+  })
+}
+
+test "an open routes doesn't take such an update for damage" with scenarios {
+  with_tool(() => {
+    expect run_command("build db -", input: separate_streets(4, 64)).exit_code == 0
+    routes = start_command("routes db -")
+    expect ask(routes, "a0 b0") == "64 s0\n"
+    expect run_command("update db -", input: "s0 closed\ns1 91 76\ns2 104 114\ns3 72 76\n")
+      == printed("4 shortcuts recomputed, 4 with a new time, 3 pages written\n")
+    expect ask(routes, "a0 b0") == "no route\n"
+
+    (queries, answers) = ("a1 b1\nb1 a1\nb2 a2\na3 b3", "91 s1\n76 s1\n114 s2\n72 s3\n")
+    expect ask(routes, queries) == answers
+    expect run_command("routes db -", input: "a0 b0\n{queries}\n") == printed("no route\n{answers}")
   })
 }
