@@ -1,5 +1,6 @@
 import io
 import system { FakeDisk }
+import ./opening { Session }
 import ./runs { Placer }
 
 with Fs, Disk, FileInfo, FileControl = FakeDisk.new()
@@ -29,25 +30,44 @@ fn create_records(sizes: [Size], first_changing: Size = 1, per_sheet: Size = 2) 
   addresses
 }
 
-fn overwrite(address: Size, size: Size, byte: u8) {
+fn overwrite(address: Size, bytes: [u8]) {
   var writer = pager.open_to_update("db"), cache = Cache.new(writer.root)
   at = cache.locate(writer, address)
-  cache.bytes[at..at + size].fill(byte)
+  cache.bytes[at..at + bytes.size].copy_from(bytes)
   cache.mark_changed(address)
   writer.accept(cache.save(writer))
   _ = writer.finish()
 }
 
 // Reads a record as a reader that has kept its cache does.
-fn read_again(edit cache: Cache, edit root: Root, address: Size, size: Size) -> List<u8> {
-  reader = pager.open_to_read("db")
-  cache.refresh(root, reader)
-  root = reader.root
-  at = cache.locate(reader, address)
-  copy cache.bytes[at..at + size]
+fn read_again(edit session: Session, address: Size, size: Size, reach: Int = 1) -> List<u8> {
+  var bytes = List<u8>()
+  session.with_store((edit roads) => {
+    roads.cache.reach = reach
+    at = roads.cache.locate(roads.pager, address)
+    bytes.extend(roads.cache.bytes[at..at + size])
+  })
+
+  bytes
 }
 
-type Step = look(u8) | write(u8, u8) | trim
+// Changes a page's bytes and not its checksum, by adding the checksum's own polynomial. Every
+// change that keeps a checksum is a sum of these.
+fn disguise(edit bytes: [u8], choice: u16) {
+  if bytes.size < 5 { return }
+  at = Int(choice) / 8 % (bytes.size - 4)
+  for i, byte in (u64(0x1_05ec_76f1) << (choice % 8)).le_bytes()[..5] { bytes[at + i] ^= byte }
+}
+
+test "a disguised change keeps a page's checksum" (choice: u16) {
+  var bytes = page.blank()
+  page.seal(1, edit bytes)
+  before = copy bytes
+  disguise(edit bytes[..page.capacity], choice)
+  expect bytes != before and page.is_intact(1, bytes)
+}
+
+type Step = look(u8) | write(u8, u8) | disguise(u8, u16) | trim
 type Lengths = List<Length> where 1 <= it.size <= 6
 
 test "a reader's cache always has the latest bytes" (
@@ -58,41 +78,50 @@ test "a reader's cache always has the latest bytes" (
 ) {
   sizes = lengths.map(length => length.bytes)
   addresses = create_records(sizes, per_sheet: per_sheet % 20 + 2)
-  var latest = List.filled_by(sizes.size, i => u8(i))
-  var root = copy pager.open_to_read("db").root, cache = Cache.new(root)
-  cache.reach = reach % 5 + 1
+  var latest = List.filled_by(sizes.size, i => List.filled(sizes[i], u8(i)))
+  var session = Session.new("db")
   for step in steps {
     match step {
       :look(choice) => {
         i = Int(choice) % sizes.size
-        expect read_again(edit cache, edit root, addresses[i], sizes[i])
-          == List.filled(sizes[i], latest[i])
+        expect read_again(edit session, addresses[i], sizes[i], reach % 5 + 1) == latest[i]
       }
       :write(choice, byte) => {
         i = Int(choice) % sizes.size
-        overwrite(addresses[i], sizes[i], byte)
-        latest[i] = byte
+        latest[i].fill(byte)
+        overwrite(addresses[i], latest[i])
       }
-      :trim => {
-        cache.trim(2 * page.size)
-        expect cache.used <= 2
+      :disguise(choice, place) => {
+        i = Int(choice) % sizes.size
+        disguise(edit latest[i], place)
+        overwrite(addresses[i], latest[i])
       }
+      :trim => session.with_store((edit roads) => {
+        roads.cache.trim(2 * page.size)
+        expect roads.cache.used <= 2
+      })
     }
+  }
+
+  for i, size in sizes {
+    expect read_again(edit session, addresses[i], size) == latest[i]
   }
 }
 
 test "a commit puts only its own pages out of date, and a new file all of them" {
   addresses = create_records([4000, 4000, 4000], first_changing: 2)
-  var root = copy pager.open_to_read("db").root, cache = Cache.new(root)
-  for address in addresses { _ = read_again(edit cache, edit root, address, 1) }
+  var session = Session.new("db")
+  for address in addresses { _ = read_again(edit session, address, 1) }
 
-  overwrite(addresses[2], 1, 9)
-  expect read_again(edit cache, edit root, addresses[0], 1) == [0]
-  expect cache.slots == [0, 1, 2, 0] and cache.free == [3]
+  overwrite(addresses[2], [9])
+  expect read_again(edit session, addresses[0], 1) == [0]
+  session.with_store((edit roads) => {
+    expect roads.cache.slots == [0, 1, 2, 0] and roads.cache.free == [3]
+  })
 
   io.remove("db/pages")
   _ = create_records([1, 3000, 4000, 4000], first_changing: 2)
-  expect read_again(edit cache, edit root, addresses[0], 2) == [0, 1]
+  expect read_again(edit session, addresses[0], 2) == [0, 1]
 }
 
 // Changes that are alike are what a weak checksum loses. So this flips the same bit of two records,
@@ -103,7 +132,7 @@ fn flip_two(addresses: [Size]) -> List<List<u8>> {
   for record in [first, each(first + 1..4)] {
     at = 4 * each(0..4)
     latest[record][at] ^= 1
-    overwrite(addresses[record] + at, 1, latest[record][at])
+    overwrite(addresses[record] + at, [latest[record][at]])
   }
 
   latest
@@ -114,16 +143,16 @@ fn create_full_pages() -> List<Size> {
   create_records(List.filled(8, Length.full.bytes), per_sheet: each(2, 4, 8))
 }
 
-fn read_all(edit cache: Cache, edit root: Root, addresses: [Size]) -> List<List<u8>> {
-  addresses.map(address => read_again(edit cache, edit root, address, Length.full.bytes))
+fn read_all(edit session: Session, addresses: [Size]) -> List<List<u8>> {
+  addresses.map(address => read_again(edit session, address, Length.full.bytes))
 }
 
 test "however alike two changes are, a reader that has kept its cache sees both" {
   addresses = create_full_pages()
-  var root = copy pager.open_to_read("db").root, cache = Cache.new(root)
-  _ = read_all(edit cache, edit root, addresses)
+  var session = Session.new("db")
+  _ = read_all(edit session, addresses)
   latest = flip_two(addresses)
-  expect read_all(edit cache, edit root, addresses) == latest
+  expect read_all(edit session, addresses) == latest
 }
 
 test "however alike two changes are, the new root doesn't vouch for the pages from before" {
@@ -132,6 +161,6 @@ test "however alike two changes are, the new root doesn't vouch for the pages fr
   _ = flip_two(addresses)
   Fs.files["db/pages"][page.size..].copy_from(earlier[page.size..])
 
-  var root = copy pager.open_to_read("db").root, cache = Cache.new(root)
-  expect read_all(edit cache, edit root, addresses) fails Damage.out_of_step
+  var session = Session.new("db")
+  expect read_all(edit session, addresses) fails Damage.out_of_step
 }
