@@ -1,17 +1,22 @@
-// The checksum that each page should have now, which tells a current page from an old but intact
-// one.
+// The stamp that each page has now.
 //
 // The ledger has an entry for each page after the root, in order. The root holds the last entries,
 // and in a small store that's all of them. The rest fill *sheets*, which are pages at the end of
 // the file, with entries of their own. So the root vouches for every page.
 import ./names
 import ./page { Damage, Page }
-import ./root { Root }
+import ./root { Format, Root }
+
+// `version` is that of the last commit to write the page, and tells a reader for certain whether
+// its copy is current. `checksum` tells the page in the file from an old but intact one.
+pub data Stamp { version: u64, checksum: u32 }
+
+pub const entry_size = 12
 
 // `page_count` counts the root and the pages of records, which come before the sheets.
 pub data Extent { page_count: Size where it >= 1, per_sheet: Size where it >= 2 }
 
-// Where a page's checksum is. Sheet 0 is the root.
+// Where a page's stamp is. Sheet 0 is the root.
 pub data Entry { sheet: Size, slot: Size }
 
 // The count of pages in the whole file.
@@ -34,22 +39,45 @@ pub proof fn pages_share_no_entry(extent: Extent, one: Size, other: Size) {
   claim extent.entry_of(one) != extent.entry_of(other)
 }
 
+// `entries` are those of a sheet, or of the root.
+fn stamp_at(format: Format, entries: [u8], slot: Size) -> Stamp {
+  if format is :third {
+    return Stamp { version: 0, checksum: entries.load_le32(4 * slot) }
+  }
+
+  at = entry_size * slot
+  Stamp { version: entries.load_le64(at), checksum: entries.load_le32(at + 8) }
+}
+
+pub fn set_stamp(edit entries: [u8], slot: Size, stamp: Stamp) {
+  // It reads back, and disturbs no other.
+  claim stamp_at(:present, entries, slot) == stamp
+  claim every other in 0..entries.size / entry_size {
+    other == slot or stamp_at(:present, entries, other) == stamp_at(:present, old entries, other)
+  }
+
+  entries.store_le64(entry_size * slot, stamp.version)
+  entries.store_le32(entry_size * slot + 8, stamp.checksum)
+}
+
+data Sheet { stamp: Stamp, bytes: Box<Page> }
+
 // The sheets that have been read so far, under one root.
-pub type Ledger { sheets: Map<Size, Box<Page>> = Map() }
+pub type Ledger { sheets: Map<Size, Sheet> = Map() }
 
 pub fn Ledger.new() -> Ledger { Ledger {} }
 
 // `read` returns an intact page. This fails if a sheet on the way is out of date.
-pub fn Ledger.checksum_of<E>(
+pub fn Ledger.stamp_of<E>(
   edit self,
   root: Root,
   number: Size,
   read: fn(Size) -> Box<Page> fails E | Damage,
-) -> u32 {
+) -> Stamp {
   entry = root.extent().entry_of(number)
-  if entry.sheet == 0 { return root.entries().load_le32(4 * entry.slot) }
+  if entry.sheet == 0 { return stamp_at(root.format, root.entries(), entry.slot) }
   if not @sheets.has(entry.sheet) { @fetch(root, entry.sheet, read) }
-  @sheets[entry.sheet].value.load_le32(4 * entry.slot)
+  stamp_at(root.format, @sheets[entry.sheet].bytes.value, entry.slot)
 }
 
 fn Ledger.fetch<E>(
@@ -59,15 +87,13 @@ fn Ledger.fetch<E>(
   read: fn(Size) -> Box<Page> fails E | Damage,
 ) {
   bytes = read(sheet)
-  if page.stored_checksum(bytes.value) != @checksum_of(root, sheet, read) {
-    fail Damage.out_of_step
-  }
-
-  @sheets[sheet] = bytes
+  stamp = @stamp_of(root, sheet, read)
+  if page.stored_checksum(bytes.value) != stamp.checksum { fail Damage.out_of_step }
+  @sheets[sheet] = Sheet { stamp, bytes }
 }
 
 // Brings the ledger from one root of a file to another. Of the pages that have been looked up, it
-// passes on each that has changed, and perhaps others that have.
+// passes on each that has been written, and perhaps others that have.
 pub fn Ledger.refresh<E>(
   edit self,
   before: Root,
@@ -75,15 +101,17 @@ pub fn Ledger.refresh<E>(
   read: fn(Size) -> Box<Page> fails E | Damage,
   visit: fn(Size),
 ) {
+  require not before.is_old() and not now.is_old()
+
   if before.entries() == now.entries() { return }
   extent = now.extent()
   each_difference(extent, extent.end(), before.entries(), now.entries(), visit)
   for sheet, known in replace(edit @sheets, Map()) {
-    if page.stored_checksum(known.value) == @checksum_of(now, sheet, read) {
+    if known.stamp == @stamp_of(now, sheet, read) {
       @sheets[sheet] = known
     } else {
       @fetch(now, sheet, read)
-      each_difference(extent, sheet, known.value, @sheets[sheet].value, visit)
+      each_difference(extent, sheet, known.bytes.value, @sheets[sheet].bytes.value, visit)
     }
   }
 }
@@ -92,35 +120,42 @@ pub fn Ledger.refresh<E>(
 fn each_difference(extent: Extent, sheet: Size, before: [u8], now: [u8], visit: fn(Size)) {
   first = (sheet - extent.page_count) * extent.per_sheet + 1
   for slot in 0..extent.per_sheet {
-    if before.load_le32(4 * slot) != now.load_le32(4 * slot) { visit(first + slot) }
+    if stamp_at(:present, before, slot) != stamp_at(:present, now, slot) { visit(first + slot) }
   }
 }
 
-// Enters new checksums, by their pages' numbers, and returns the sealed sheets that have changed.
-// `is_new` says that the file has no sheets yet.
+// Enters a commit's pages under a new version, given their checksums by their numbers. Returns the
+// sealed sheets that have changed. `is_new` says that the file has no sheets yet.
 pub fn enter<E>(
   edit root: Root,
   checksums: Map<Size, u32>,
   is_new: Bool,
   read: fn(Size) -> Box<Page> fails E | Damage,
 ) -> List<(Size, Box<Page>)> {
-  extent = root.extent()
+  root.begin_version()
+  (extent, version) = (root.extent(), root.version())
   var due = Map<Size, List<(Size, u32)>>()
   for number, checksum in checksums { post(edit due, extent.entry_of(number), checksum) }
 
-  // A sheet's own entry is on a later one. The root changes last, since it vouches for what's read.
+  // A sheet's own entry is on a later one. The root's are set last, as they vouch for what's read.
   var earlier = Ledger.new(), changed = List<(Size, Box<Page>)>()
   for sheet in extent.page_count..extent.end() {
     entries = due.swap_remove(sheet) else continue
     if not is_new { earlier.fetch(root, sheet, read) }
-    var bytes = if is_new { Box.of(page.blank()) } else { copy earlier.sheets[sheet] }
-    for (slot, checksum) in entries { bytes.value.store_le32(4 * slot, checksum) }
+    var bytes = if is_new { Box.of(page.blank()) } else { copy earlier.sheets[sheet].bytes }
+    for (slot, checksum) in entries {
+      set_stamp(edit bytes.value, slot, Stamp { version, checksum })
+    }
+
     seal_sheet(sheet, edit bytes.value)
     post(edit due, extent.entry_of(sheet), page.stored_checksum(bytes.value))
     changed.push((sheet, bytes))
   }
 
-  for (slot, checksum) in due.swap_remove(0) else [] { root.set_entry(slot, checksum) }
+  for (slot, checksum) in due.swap_remove(0) else [] {
+    root.set_entry(slot, Stamp { version, checksum })
+  }
+
   changed
 }
 
@@ -128,8 +163,7 @@ pub fn enter<E>(
 const hash_at = page.capacity - 8
 
 // A page's checksum is linear, so in a checksum of checksums, like changes to two pages could
-// cancel out. A sheet ends with a hash of its entries to prevent that. Nothing else reads the hash,
-// and a sheet from an earlier release has none.
+// cancel out. A sheet ends with a hash of its entries to prevent that. Nothing else reads the hash.
 fn seal_sheet(sheet: Size, edit bytes: Page) {
   bytes.store_le64(hash_at, names.hash(bytes[..hash_at]))
   page.seal(sheet, edit bytes)

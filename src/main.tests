@@ -206,14 +206,17 @@ const first_pages: [u8] = embed "golden/old.pages"
 const first_log: [u8] = embed "golden/old.redo"
 const second_pages: [u8] = embed "golden/second.pages"
 const second_log: [u8] = embed "golden/second.redo"
+const third_pages: [u8] = embed "golden/third.pages"
+const third_log: [u8] = embed "golden/third.redo"
 
 const old_views: List<Text> = ["route old 8,8 île", "route old 0,0 1,0"]
 
 fn with_old_store(scene: fn()) {
-  is_first = each(true, false)
+  (pages, log) =
+    each((first_pages, first_log), (second_pages, second_log), (third_pages, third_log))
   with_tool(() => {
-    write_file("old/pages", if is_first { first_pages } else { second_pages })
-    write_file("old/redo", if is_first { first_log } else { second_log })
+    write_file("old/pages", pages)
+    write_file("old/redo", log)
     scene()
   })
 }

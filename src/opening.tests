@@ -8,16 +8,20 @@ import ./runs
 import ./samples { Road }
 import ./updating
 
-// Earlier releases built these pages from this map. The logs are of `set ferry 600 700`.
+// Earlier releases built these pages from this map. The logs are of `set ferry 600 700`. The third
+// was given four entries to a sheet, so that its ledger is like a large store's.
 const old_map: [u8] = embed "golden/old.map"
 const first_pages: [u8] = embed "golden/old.pages"
 const first_log: [u8] = embed "golden/old.redo"
 const second_pages: [u8] = embed "golden/second.pages"
 const second_log: [u8] = embed "golden/second.redo"
+const third_pages: [u8] = embed "golden/third.pages"
+const third_log: [u8] = embed "golden/third.redo"
 
 table Release | pages: [u8]  | log: [u8] {
   first       | first_pages  | first_log
   second      | second_pages | second_log
+  third       | third_pages  | third_log
 }
 
 with Fs, Disk, FileInfo, FileControl = FakeDisk.new()
@@ -76,6 +80,14 @@ test "damage to an old store is reported" {
 test "a store that mixes old and new pages isn't given a ledger" {
   _ = put_old_store(:second, has_log: false)
   entry = second_log[8..].chunk(each(1, 2), 8 + 4096)
+  Fs.files["db/pages"].chunk(Int(entry.load_le64(0)), 4096).copy_from(entry[8..])
+  expect to_read("db") fails Damage.out_of_step
+  expect not Fs.files.has("db/pages.new")
+}
+
+test "nor is one whose own ledger refuses a page" {
+  _ = put_old_store(:third, has_log: false)
+  entry = third_log[8..].chunk(each(0..third_log.size / 4096), 8 + 4096)
   Fs.files["db/pages"].chunk(Int(entry.load_le64(0)), 4096).copy_from(entry[8..])
   expect to_read("db") fails Damage.out_of_step
   expect not Fs.files.has("db/pages.new")

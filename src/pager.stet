@@ -72,7 +72,7 @@ fn Pager.of(take folder: Path, take file: io.File, take turn: io.File?) -> Pager
   if held.get(0) is some(logged) and is_left_over(file, Root.of(logged)) { held.clear() }
   first = held.get(0) else read_root(file)
   root = Root.of(first)
-  end = if root.is_old() { root.page_count() } else { root.extent().end() }
+  end = if root.format.has_ledger { root.extent().end() } else { root.page_count() }
   if held.any((number, _) => number >= end) { fail Damage.redo_log }
   Pager { folder, file, turn, root, held }
 }
@@ -83,7 +83,7 @@ fn Pager.of(take folder: Path, take file: io.File, take turn: io.File?) -> Pager
 fn is_left_over(file: io.File, logged: Root) -> Bool {
   bytes = read_root(file) catch Damage(_) { return false }  // The commit was writing it.
   in_place = Root.of(bytes)
-  not in_place.is_same_file(logged) or logged.commits() < in_place.commits()
+  not in_place.is_same_file(logged) or logged.version() < in_place.version()
 }
 
 fn read_root(file: io.File) -> Box<Page> {
@@ -105,10 +105,10 @@ fn read_pages(file: io.File, first: Size, edit into: [u8]) {
 // keeps the sheets that this needs for the next call.
 pub fn Pager.load(self, edit known: Ledger, first: Size, edit into: [u8]) {
   @load_intact(first, edit into)
-  if @root.is_old() { return }
+  if not @root.format.has_ledger { return }
   for i in 0..into.size / page.size {
     expected = @unlisted.get(first + i)
-      else known.checksum_of(@root, first + i, sheet => @intact_page(sheet))
+      else known.stamp_of(@root, first + i, sheet => @intact_page(sheet)).checksum
     if page.stored_checksum(into.chunk(i, page.size)) != expected { fail Damage.out_of_step }
   }
 }
@@ -179,7 +179,6 @@ fn Pager.list_new_pages(edit self) -> Pages {
   if @unlisted.is_empty() { return [] }
   var root = copy @root
   sheets = ledger.enter(edit root, @unlisted, @is_draft, sheet => @intact_page(sheet))
-  root.count_commit()
   @root = root
   @unlisted.clear()
   sheets

@@ -193,7 +193,7 @@ test "so does any order of a batch's write and the sync beside it" {
 test "so does a power cut in a commit that's really over 8 MB" {
   set_time_limit(120s)
   count = bulk.batch_pages + 100
-  create_sample(count, per_sheet: 900)
+  create_sample(count, per_sheet: 300)
   Disk.garbles_torn_writes = true
 
   // A batch is 32 writes. These cuts fall about the log's second batch, and then the pages'.
@@ -220,6 +220,31 @@ test "an old page is refused, whether it has records, is a sheet of the ledger o
 
     io.save("db/pages", current)
   }
+}
+
+fn versions() -> List<u64> {
+  reader = open_to_read("db")
+  var known = Ledger.new()
+  List.filled_by(
+    reader.root.extent().end() - 1,
+    i => known.stamp_of(reader.root, i + 1, sheet => reader.intact_page(sheet)).version,
+  )
+}
+
+test "just the pages and sheets that a commit writes get a new version, whatever their bytes" {
+  create_sample(9, per_sheet: each(2, 3, 9))
+  number = each(1..=9)
+  (before, extent) = (versions(), open_to_read("db").root.extent())
+  _ = commit_bytes([number], each(u8(number), 77))
+
+  var expected = copy before, written: Size = number
+  latest = open_to_read("db").root.version()
+  while written != 0 {
+    expected[written - 1] = latest
+    written = extent.entry_of(written).sheet
+  }
+
+  expect versions() == expected and before.all(version => version < latest)
 }
 
 test "a commit doesn't come to vouch for an old sheet" {

@@ -129,7 +129,8 @@ pub fn upgrade(take old_pages: Pager) -> Store {
     plan = building.plan_for(map)
     (Recipe { map, plan }, take old_pages)
   } else {
-    // It has no ledger, so only a full check shows that the new one won't vouch for an old page.
+    // Where there's no ledger, only a full check shows that the new one won't vouch for an old
+    // page.
     var roads = Store.of(old_pages)
     (recipe_for_the_same(edit roads), take roads.pager)
   }

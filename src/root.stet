@@ -1,22 +1,23 @@
 // Page 0, which says what the file is and vouches for all its other pages.
-import ./ledger { Extent }
+import ./ledger { Extent, Stamp }
 import ./page { Damage, Page }
 
-// The second format has the present one's records, but no ledger or count of commits. Of a first
-// root's fields, only the count of pages is where it is now.
-pub table Format | label: Str {
-  first          | "road shortcuts 1"
-  second         | "road shortcuts 2"
-  present        | "road shortcuts 3"
+// The third format's ledger has only checksums. The second has the same records, but no ledger and
+// no version. Of a first root's fields, only the count of pages is where it is now.
+pub table Format | label: Str         | has_ledger: Bool {
+  first          | "road shortcuts 1" | false
+  second         | "road shortcuts 2" | false
+  third          | "road shortcuts 3" | true
+  present        | "road shortcuts 4" | true
 }
 
 const contents_at = 40
 pub const contents_size = 128
 
-const commits_at = contents_at + contents_size
-const per_sheet_at = commits_at + 8
+const version_at = contents_at + contents_size
+const per_sheet_at = version_at + 8
 const entries_at = per_sheet_at + 4
-const max_entries = (page.capacity - entries_at) / 4
+const max_entries = (page.capacity - entries_at) / ledger.entry_size
 
 // The pages below `first_changing` never change, and `identity` is the sum of their checksums.
 pub type Root { pub readonly bytes: Box<Page>, pub readonly format: Format }
@@ -46,23 +47,29 @@ pub fn Root.identity(self) -> u64 { @bytes.value.load_le64(24) }
 pub fn Root.first_changing(self) -> Size { Size(@bytes.value.load_le64(32)) }
 
 // Room for the file's user.
-pub fn Root.contents(self) -> [u8] { @bytes.value[contents_at..commits_at] }
+pub fn Root.contents(self) -> [u8] { @bytes.value[contents_at..version_at] }
 
 pub fn Root.set_contents(edit self, contents: [u8; contents_size]) {
-  @bytes.value[contents_at..commits_at].copy_from(contents)
+  @bytes.value[contents_at..version_at].copy_from(contents)
 }
 
-pub fn Root.commits(self) -> u64 {
-  if @is_old() { 0 } else { @bytes.value.load_le64(commits_at) }
+// The number of the latest commit.
+pub fn Root.version(self) -> u64 {
+  if @format.has_ledger { @bytes.value.load_le64(version_at) } else { 0 }
 }
 
-pub fn Root.count_commit(edit self) {
-  commits = @commits() + 1
-  @bytes.value.store_le64(commits_at, commits)
+pub fn Root.begin_version(edit self) {
+  require not @is_old()
+
+  // No two commits to a file have the same version.
+  claim @version() > (old self).version()
+
+  version = @version() + 1
+  @bytes.value.store_le64(version_at, version)
 }
 
 pub fn Root.extent(self) -> Extent {
-  require not @is_old()
+  require @format.has_ledger
 
   Extent { page_count: @page_count(), per_sheet: @bytes.value.load_le32(per_sheet_at) }
 }
@@ -70,8 +77,8 @@ pub fn Root.extent(self) -> Extent {
 // The root's part of the ledger.
 pub fn Root.entries(self) -> [u8] { @bytes.value[entries_at..page.capacity] }
 
-pub fn Root.set_entry(edit self, slot: Size, checksum: u32) {
-  @bytes.value[entries_at..page.capacity].store_le32(4 * slot, checksum)
+pub fn Root.set_entry(edit self, slot: Size, stamp: Stamp) {
+  ledger.set_stamp(edit @bytes.value[entries_at..page.capacity], slot, stamp)
 }
 
 pub fn Root.note_write(edit self, number: Size, checksum: u32) {
