@@ -1,7 +1,7 @@
 // These tests run the real main on a simulated machine.
 import server/scenarios {
   CommandResult, HostProcess, becomes_true, check_all_or_nothing, check_concurrent, read_file_bytes,
-  run_command, start_command, write_file,
+  remove_file, run_command, start_command, write_file,
 }
 
 const town = """
@@ -355,5 +355,34 @@ test "an open routes doesn't take such an update for damage" with scenarios {
     (queries, answers) = ("a1 b1\nb1 a1\nb2 a2\na3 b3", "91 s1\n76 s1\n114 s2\n72 s3\n")
     expect ask(routes, queries) == answers
     expect run_command("routes db -", input: "a0 b0\n{queries}\n") == printed("no route\n{answers}")
+  })
+}
+
+test "an open routes follows a store that's built again, with the same checksums" with scenarios {
+  with_tool(() => {
+    expect run_command("build db -", input: separate_streets(3, 134_217_728)).exit_code == 0
+    routes = start_command("routes db -")
+    expect ask(routes, "a0 b0") == "134217728 s0\n"
+
+    remove_file("db/pages")
+    map = "s0 a0 <-> b0 141984271\ns1 a1 <-> b1 134218155 134217728\ns2 a2 <-> b2 134217728"
+    expect run_command("build db -", input: map).exit_code == 0
+    expect ask(routes, "a0 b0") == "141984271 s0\n"
+  })
+}
+
+test "an open routes sees such an update of a store that was put back" with scenarios {
+  with_tool(() => {
+    expect run_command("build db -", input: separate_streets(3, 1)).exit_code == 0
+    backup = read_file_bytes("db/pages") else panic("it was just built")
+    expect run_command("update db -", input: "s0 134217728\ns1 134217728\ns2 134217728").exit_code
+      == 0
+    routes = start_command("routes db -")
+    expect ask(routes, "a0 b0") == "134217728 s0\n"
+
+    scenarios.main_host().edit_disk(disk => { disk.files["db/pages"] = backup })
+    changes = "s0 141984271\ns1 134218155 134217728\ns2 134217728"
+    expect run_command("update db -", input: changes).exit_code == 0
+    expect ask(routes, "a0 b0") == "141984271 s0\n"
   })
 }
