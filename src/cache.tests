@@ -1,5 +1,6 @@
 import io
 import system { FakeDisk }
+import tasks
 import ./opening { Session }
 import ./runs { Placer }
 
@@ -15,13 +16,21 @@ table Length | bytes: Size {
 
 // Each record is filled with its own index. Returns their addresses.
 fn create_records(sizes: [Size], first_changing: Size = 1, per_sheet: Size = 2) -> List<Size> {
+  create_with(
+    List.filled_by(sizes.size, i => List.filled(sizes[i], u8(i))),
+    first_changing,
+    per_sheet,
+  )
+}
+
+fn create_with(records: [List<u8>], first_changing: Size, per_sheet: Size) -> List<Size> {
   var placer = Placer.new(1)
-  addresses = sizes.map(size => placer.place(size))
+  addresses = records.map(record => placer.place(record.size))
   pager.create("db", Root.new(placer.next_page, first_changing, per_sheet), (edit draft) => {
     var cache = Cache.new(draft.root)
-    for i, size in sizes {
-      at = cache.add(addresses[i], size)
-      cache.bytes[at..at + size].fill(u8(i))
+    for i, record in records {
+      at = cache.add(addresses[i], record.size)
+      cache.bytes[at..at + record.size].copy_from(record)
     }
 
     draft.accept(cache.save(draft))
@@ -67,19 +76,14 @@ test "a disguised change keeps a page's checksum" (choice: u16) {
   expect bytes != before and page.is_intact(1, bytes)
 }
 
-type Step = look(u8) | write(u8, u8) | disguise(u8, u16) | trim
+type Step = look(u8) | write(u8, u8) | disguise(u8, u16) | trim | rebuild(u8, u16) | put_back
 type Lengths = List<Length> where 1 <= it.size <= 6
 
-test "a reader's cache always has the latest bytes" (
-  lengths: Lengths,
-  steps: List<Step>,
-  reach: u8,
-  per_sheet: u8,
-) {
+fn expect_latest_bytes(lengths: [Length], steps: [Step], reach: u8, per_sheet: u8) {
   sizes = lengths.map(length => length.bytes)
   addresses = create_records(sizes, per_sheet: per_sheet % 20 + 2)
   var latest = List.filled_by(sizes.size, i => List.filled(sizes[i], u8(i)))
-  var session = Session.new("db")
+  var session = Session.new("db"), backup = (io.read("db/pages"), copy latest)
   for step in steps {
     match step {
       :look(choice) => {
@@ -100,12 +104,40 @@ test "a reader's cache always has the latest bytes" (
         roads.cache.trim(2 * page.size)
         expect roads.cache.used <= 2
       })
+      // The clock has stood still.
+      :rebuild(choice, place) => {
+        disguise(edit latest[Int(choice) % sizes.size], place)
+        io.remove("db/pages")
+        _ = create_with(latest, 1, per_sheet % 20 + 2)
+        backup = (io.read("db/pages"), copy latest)
+      }
+      :put_back => {
+        _ = tasks.sleep(1s)
+        io.open_to_write("db/pages").write_at(0, backup.0)
+        latest = copy backup.1
+      }
     }
   }
 
   for i, size in sizes {
     expect read_again(edit session, addresses[i], size) == latest[i]
   }
+}
+
+test "a reader's cache always has the latest bytes" (
+  lengths: Lengths,
+  steps: List<Step>,
+  reach: u8,
+  per_sheet: u8,
+) {
+  expect_latest_bytes(lengths, steps, reach, per_sheet)
+}
+
+fn any_quiet_step(place: u16) -> Step { each(:disguise(0, place), :rebuild(0, place), :put_back) }
+
+test "so it does after any three steps that keep every checksum" {
+  steps: List<Step> = [any_quiet_step(1), :look(0), any_quiet_step(2), any_quiet_step(3)]
+  expect_latest_bytes([:full, :full, :full], steps, reach: 0, per_sheet: each(0, 9))
 }
 
 test "a commit puts only its own pages out of date, and a new file all of them" {
@@ -122,6 +154,20 @@ test "a commit puts only its own pages out of date, and a new file all of them" 
   io.remove("db/pages")
   _ = create_records([1, 3000, 4000, 4000], first_changing: 2)
   expect read_again(edit session, addresses[0], 2) == [0, 1]
+}
+
+test "a file that's copied over another isn't taken for it, though their roots are alike" {
+  _ = create_records([4000, 4000, 9000], first_changing: 2)
+  other = io.read("db/pages")
+  io.remove("db/pages")
+  _ = tasks.sleep(1s)
+  var session = Session.new("db")
+  for address in create_records([4000, 9000, 4000], first_changing: 2) {
+    _ = read_again(edit session, address, 1)
+  }
+
+  io.open_to_write("db/pages").write_at(0, other)
+  expect read_again(edit session, runs.first_address(3), 9000) == List.filled(9000, u8(2))
 }
 
 // Changes that are alike are what a weak checksum loses. So this flips the same bit of two records,

@@ -3,7 +3,9 @@ import ./changes
 import ./harness
 import ./plain_hierarchy as plain
 import ./page { Damage }
+import ./redo
 import ./road_map
+import ./routing
 import ./runs
 import ./samples { Road }
 import ./updating
@@ -67,6 +69,56 @@ test "an old store that can't be written is read all the same, and follows its c
   }
 
   expect totals == [totals[0], totals[0], totals[0] + 700] and io.read("db/pages") == release.pages
+}
+
+// Returns a small store's pages in the second format. Nothing in the root depends on their bytes.
+fn in_second_format(map: Str) -> List<u8> {
+  io.remove("draft/pages")
+  harness.build("draft", map)
+  var pages = io.read("draft/pages")
+  pages[..16].copy_from(second_pages[..16])
+  pages[168..page.capacity].fill(0)
+  page.seal(0, edit pages[..page.size])
+  pages
+}
+
+fn seconds_from_a_to_b(edit session: Session) -> Int? {
+  var seconds: Int? = none
+  session.with_store((edit roads) => {
+    (some(a), some(b)) = (roads.find_junction("a"), roads.find_junction("b")) else return
+    seconds = routing.quickest(edit roads, a, b)?.seconds
+  })
+
+  seconds
+}
+
+type Arrival = in_place | new_file | in_log
+
+test "it follows them even if its root stays the same" {
+  before = in_second_format("s a -> b 1\nt b -> c 2")
+  after = in_second_format("s a -> b 2\nt b -> c 1")
+  expect before[..page.size] == after[..page.size]
+  io.make_folders("db")
+  io.save("db/pages", before)
+  Fs.denied = ["db/writer.lock"]
+  var session = Session.new("db")
+  expect seconds_from_a_to_b(edit session) == 1
+
+  match each(Arrival.all) {
+    :in_place => io.open_to_write("db/pages").write_at(0, after)
+    :new_file => io.save("db/pages", after)
+    :in_log => {
+      redo.write_draft(
+        "db",
+        List.filled_by(after.size / page.size, number => Size(number)),
+        8,
+        (number, edit log) => log.extend(after.chunk(number, page.size)),
+      )
+      redo.publish("db")
+    }
+  }
+
+  expect seconds_from_a_to_b(edit session) == 2
 }
 
 test "damage to an old store is reported" {
