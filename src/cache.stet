@@ -180,15 +180,13 @@ pub inline fn Cache.trim(edit self, room: Int) {
   }
 }
 
-// Brings the cache from the time of the root `before` to the pager's.
-pub fn Cache.refresh(edit self, before: Root, pager: Pager) {
-  if not before.is_same_file(pager.root) {
+// Brings the cache up to date for `pager`. It was last used with `earlier`.
+pub fn Cache.refresh(edit self, earlier: Pager, pager: Pager) {
+  outdated = pager.changes_since(earlier, edit @ledger) else {
     self = Cache.new(pager.root)
     return
   }
 
-  var outdated = List<Size>()
-  pager.each_change(edit @ledger, before, number => outdated.push(number))
   for number in outdated {
     if number < @slots.size { @forget_run_with(number) }  // The rest are sheets of the ledger.
   }

@@ -124,15 +124,14 @@ fn each_difference(extent: Extent, sheet: Size, before: [u8], now: [u8], visit: 
   }
 }
 
-// Enters a commit's pages under a new version, given their checksums by their numbers. Returns the
-// sealed sheets that have changed. `is_new` says that the file has no sheets yet.
+// Enters a commit's pages under the root's version, given their checksums by their numbers. Returns
+// the sealed sheets that have changed. `is_new` says that the file has no sheets yet.
 pub fn enter<E>(
   edit root: Root,
   checksums: Map<Size, u32>,
   is_new: Bool,
   read: fn(Size) -> Box<Page> fails E | Damage,
 ) -> List<(Size, Box<Page>)> {
-  root.begin_version()
   (extent, version) = (root.extent(), root.version())
   var due = Map<Size, List<(Size, u32)>>()
   for number, checksum in checksums { post(edit due, extent.entry_of(number), checksum) }

@@ -1,10 +1,8 @@
 // Opens a store for a command. One in an older format is brought up to date on the way.
 import io
-import ./cache { Cache }
 import ./page { Damage }
-import ./pager { Pager }
+import ./pager { Imprint, Pager }
 import ./rebuilding
-import ./root { Root }
 import ./store { Store }
 
 pub fn to_update(folder: Path) -> Store {
@@ -15,8 +13,8 @@ pub fn to_update(folder: Path) -> Store {
 // A reader that lets go of the store between its queries, and keeps what's still current.
 //
 // If the store is in an older format and can't be written, `stand_in` is a copy in the present
-// one, with the root that it was made from.
-pub type Session { folder: Path, memory: (Root, Cache)? = none, stand_in: (Root, Store)? = none }
+// one, with the imprint of what it was made from.
+pub type Session { folder: Path, memory: Store? = none, stand_in: (Imprint, Store)? = none }
 
 pub fn Session.new(take folder: Path) -> Session { Session { folder } }
 
@@ -29,20 +27,22 @@ pub fn Session.with_store<E>(edit self, use: fn(edit Store) fails E | Damage | i
   }
 
   if pages.root.is_old() {
-    if @stand_in?.0 != pages.root { @stand_in = (copy pages.root, rebuilding.upgrade(pages)) }
+    imprint = pages.imprint()
+    if @stand_in?.0 != imprint { @stand_in = (imprint, rebuilding.upgrade(pages)) }
     if edit @stand_in is some((_, roads)) { use(edit roads) }
     return
   }
 
   @stand_in = none
-  var roads = if @memory.take() is some((root, cache)) {
-    Store.resume(pages, root, cache)
+  var roads = if @memory.take() is some(earlier) {
+    Store.resume(pages, earlier)
   } else {
     Store.of(pages)
   }
 
   use(edit roads)
-  @memory = (take roads.pager.root, take roads.cache)
+  roads.pager.let_go()
+  @memory = roads
 }
 
 fn upgraded_if_possible(folder: Path) -> Pager {

@@ -19,10 +19,12 @@ fn pages_path(folder: Path) -> Path { "{folder}/pages" }
 
 // A view of the pages that no other commit changes. `turn` is none for a reader. The pages that are
 // `held` in memory stand in for the file's. `unlisted` has the checksums of new pages, which
-// aren't in the ledger yet. A draft is a file that's still being made.
+// aren't in the ledger yet. A draft is a file that's still being made. `stat` is from when the
+// file was opened.
 pub type Pager {
   folder: Path,
   file: io.File,
+  stat: io.Stat,
   turn: io.File?,
   pub root: Root,
   held: Map<Size, Box<Page>> = Map(),
@@ -74,7 +76,8 @@ fn Pager.of(take folder: Path, take file: io.File, take turn: io.File?) -> Pager
   root = Root.of(first)
   end = if root.format.has_ledger { root.extent().end() } else { root.page_count() }
   if held.any((number, _) => number >= end) { fail Damage.redo_log }
-  Pager { folder, file, turn, root, held }
+  stat = file.stat()
+  Pager { folder, file, stat, turn, root, held }
 }
 
 // A power cut can keep a log's name and lose that of the new file that it was for. Then the log's
@@ -113,11 +116,26 @@ pub fn Pager.load(self, edit known: Ledger, first: Size, edit into: [u8]) {
   }
 }
 
-// Passes on the pages that have changed since `known` was used to load them, under the root
-// `before`.
-pub fn Pager.each_change(self, edit known: Ledger, before: Root, visit: fn(Size)) {
-  known.refresh(before, @root, sheet => @intact_page(sheet), visit)
+// Lets commits go ahead. The file stays open, so that no other can be given its inode and be taken
+// for it.
+pub fn Pager.let_go(self) { @file.unlock() }
+
+// Returns the pages that have been written since `earlier` used `known` to load them, or none if
+// any page may differ.
+pub fn Pager.changes_since(self, earlier: Pager, edit known: Ledger) -> List<Size>? {
+  if not (@stat.is_same_file(earlier.stat) and @root.is_same_file(earlier.root)) { return none }
+  var written = List<Size>()
+  known.refresh(earlier.root, @root, sheet => @intact_page(sheet), number => written.push(number))
+
+  // No commit writes these, so another file has been copied over this one.
+  if written.any(number => number < @root.first_changing()) { return none }
+  written
 }
+
+// An old format has no versions, so only all of this together shows that nothing has changed.
+pub data Imprint { stat: io.Stat, root: Root, logged: Map<Size, Box<Page>> }
+
+pub fn Pager.imprint(self) -> Imprint { Imprint { stat: @stat, root: @root, logged: @held } }
 
 fn Pager.intact_page(self, number: Size) -> Box<Page> {
   var bytes = Box.of(page.blank())
@@ -178,6 +196,7 @@ pub fn Pager.accept(edit self, take receipt: Receipt) {
 fn Pager.list_new_pages(edit self) -> Pages {
   if @unlisted.is_empty() { return [] }
   var root = copy @root
+  root.begin_version(Clock.now())
   sheets = ledger.enter(edit root, @unlisted, @is_draft, sheet => @intact_page(sheet))
   @root = root
   @unlisted.clear()
@@ -238,7 +257,8 @@ fn write_draft<E>(folder: Path, take root: Root, fill: fn(edit Pager) fails E | 
   path: Path = "{folder}/pages.new"
   io.remove(path)
   file = io.create_new(path, replacing: pages_path(folder))
-  var draft = Pager { folder, file, turn: none, root, is_draft: true }
+  stat = file.stat()
+  var draft = Pager { folder, file, stat, turn: none, root, is_draft: true }
   {
     fill(edit draft)
     draft.finish_draft()
@@ -310,8 +330,8 @@ pub fn Pager.replace<E>(
 
 // Lets go of the file, and begins a new set of pages that are only ever in memory.
 pub fn Pager.into_memory(take self, take root: Root) -> Pager {
-  @file.unlock()
-  Pager { folder: take @folder, file: take @file, turn: none, root }
+  @let_go()
+  Pager { folder: take @folder, file: take @file, stat: @stat, turn: none, root }
 }
 
 // `setback` is why the pages are only in the log, if they are. They're committed all the same.

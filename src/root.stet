@@ -53,18 +53,20 @@ pub fn Root.set_contents(edit self, contents: [u8; contents_size]) {
   @bytes.value[contents_at..version_at].copy_from(contents)
 }
 
-// The number of the latest commit.
+// That of the latest commit.
 pub fn Root.version(self) -> u64 {
   if @format.has_ledger { @bytes.value.load_le64(version_at) } else { 0 }
 }
 
-pub fn Root.begin_version(edit self) {
+// Versions keep up with the clock, so that a backup which is put back and then updated doesn't use
+// the same ones again.
+pub fn Root.begin_version(edit self, now: Moment) {
   require not @is_old()
 
-  // No two commits to a file have the same version.
+  // No two commits to a file have the same version, whatever the clock does.
   claim @version() > (old self).version()
 
-  version = @version() + 1
+  version = max(@version() + 1, u64(max(now.micros(), 0)))
   @bytes.value.store_le64(version_at, version)
 }
 

@@ -7,7 +7,6 @@ import ./page { Damage }
 import ./pager { Pager }
 import ./records { Shape, Table }
 import ./road_map { PackedTimes }
-import ./root { Root }
 import ./runs
 import ./widths { Narrow, Wide, Width }
 
@@ -21,12 +20,13 @@ pub fn Store.of(take pager: Pager) -> Store {
   Store { pager, contents, cache }
 }
 
-// `cache` was last used under the root `before`.
-pub fn Store.resume(take pager: Pager, before: Root, take cache: Cache) -> Store {
+// Keeps what's still current of an earlier cache.
+pub fn Store.resume(take pager: Pager, take earlier: Store) -> Store {
   require not pager.root.is_old()
 
   contents = Contents.decode(pager.root.contents())
-  cache.refresh(before, pager)
+  var cache = take earlier.cache
+  cache.refresh(earlier.pager, pager)
   Store { pager, contents, cache }
 }
 
