@@ -12,21 +12,17 @@ pub fn to_update(folder: Path) -> Store {
 
 // A reader that lets go of the store between its queries, and keeps what's still current.
 //
-// If the store is in an older format and can't be written, `stand_in` is a copy in the present
-// one, with the imprint of what it was made from.
+// If the store has no ledger and can't be written, `stand_in` is a copy in the present format, with
+// the imprint of what it was made from.
 pub type Session { folder: Path, memory: Store? = none, stand_in: (Imprint, Store)? = none }
 
 pub fn Session.new(take folder: Path) -> Session { Session { folder } }
 
 // The store is locked while `use` runs.
 pub fn Session.with_store<E>(edit self, use: fn(edit Store) fails E | Damage | io.Error) {
-  pages = if @stand_in is none {
-    upgraded_if_possible(@folder)
-  } else {
-    pager.open_to_read(@folder)
-  }
-
-  if pages.root.is_old() {
+  has_stayed_old = @stand_in is not none or (@memory is some(last) and last.pager.root.is_old())
+  pages = if has_stayed_old { pager.open_to_read(@folder) } else { upgraded_if_possible(@folder) }
+  if not pages.root.format.has_ledger {
     imprint = pages.imprint()
     if @stand_in?.0 != imprint { @stand_in = (imprint, rebuilding.upgrade(pages)) }
     if edit @stand_in is some((_, roads)) { use(edit roads) }
@@ -55,5 +51,5 @@ fn upgraded_if_possible(folder: Path) -> Pager {
 
 pub fn to_read(folder: Path) -> Store {
   pages = upgraded_if_possible(folder)
-  if pages.root.is_old() { rebuilding.upgrade(pages) } else { Store.of(pages) }
+  if pages.root.format.has_ledger { Store.of(pages) } else { rebuilding.upgrade(pages) }
 }

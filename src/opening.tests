@@ -82,11 +82,11 @@ fn in_second_format(map: Str) -> List<u8> {
   pages
 }
 
-fn seconds_from_a_to_b(edit session: Session) -> Int? {
+fn time_of(edit session: Session, from: Str, to: Str) -> Int? {
   var seconds: Int? = none
   session.with_store((edit roads) => {
-    (some(a), some(b)) = (roads.find_junction("a"), roads.find_junction("b")) else return
-    seconds = routing.quickest(edit roads, a, b)?.seconds
+    (some(start), some(end)) = (roads.find_junction(from), roads.find_junction(to)) else return
+    seconds = routing.quickest(edit roads, start, end)?.seconds
   })
 
   seconds
@@ -102,7 +102,7 @@ test "it follows them even if its root stays the same" {
   io.save("db/pages", before)
   Fs.denied = ["db/writer.lock"]
   var session = Session.new("db")
-  expect seconds_from_a_to_b(edit session) == 1
+  expect time_of(edit session, "a", "b") == 1
 
   match each(Arrival.all) {
     :in_place => io.open_to_write("db/pages").write_at(0, after)
@@ -118,7 +118,25 @@ test "it follows them even if its root stays the same" {
     }
   }
 
-  expect seconds_from_a_to_b(edit session) == 2
+  expect time_of(edit session, "a", "b") == 2
+}
+
+test "one in the third format is read as it is, and followed until it's converted and after" {
+  map = put_old_store(:third, has_log: false)
+  Fs.denied = ["db/writer.lock"]
+  expect to_read("db").pager.root.format is :third
+  harness.expect_quickest_routes("db", map, stride: 40)
+
+  var session = Session.new("db")
+  expect time_of(edit session, "8,8", "île") is none
+  io.save("db/redo", third_log)
+  expect time_of(edit session, "8,8", "île") == 600
+
+  Fs.denied = []
+  roads = to_update("db")
+  all = changes.parse(roads, "ferry 5")
+  _ = updating.apply(roads, all).1.finish()
+  expect time_of(edit session, "8,8", "île") == 5
 }
 
 test "damage to an old store is reported" {

@@ -124,6 +124,10 @@ pub fn Pager.let_go(self) { @file.unlock() }
 // any page may differ.
 pub fn Pager.changes_since(self, earlier: Pager, edit known: Ledger) -> List<Size>? {
   if not (@stat.is_same_file(earlier.stat) and @root.is_same_file(earlier.root)) { return none }
+  if @root.is_old() {
+    return if @imprint() == earlier.imprint() { [] } else { none }
+  }
+
   var written = List<Size>()
   known.refresh(earlier.root, @root, sheet => @intact_page(sheet), number => written.push(number))
 
@@ -132,7 +136,8 @@ pub fn Pager.changes_since(self, earlier: Pager, edit known: Ledger) -> List<Siz
   written
 }
 
-// An old format has no versions, so only all of this together shows that nothing has changed.
+// An old format's pages have no versions, so only all of this together shows that nothing has
+// changed.
 pub data Imprint { stat: io.Stat, root: Root, logged: Map<Size, Box<Page>> }
 
 pub fn Pager.imprint(self) -> Imprint { Imprint { stat: @stat, root: @root, logged: @held } }

@@ -22,7 +22,7 @@ pub fn Store.of(take pager: Pager) -> Store {
 
 // Keeps what's still current of an earlier cache.
 pub fn Store.resume(take pager: Pager, take earlier: Store) -> Store {
-  require not pager.root.is_old()
+  require pager.root.format.has_ledger
 
   contents = Contents.decode(pager.root.contents())
   var cache = take earlier.cache
