@@ -386,3 +386,28 @@ test "an open routes sees such an update of a store that was put back" with scen
     expect ask(routes, "a0 b0") == "141984271 s0\n"
   })
 }
+
+test "build refuses a folder whose own files have a store's names, every time" with scenarios {
+  name = each("redo", "redo.new", "pages.new")
+  with_tool(() => {
+    write_file("docs/{name}", "lane depot <-> market 40\n")
+    for map in ["town", "docs/{name}", "docs/{name}"] {
+      expect run_command("build docs {map}") == refused(3, "\"docs/{name}\": it already exists")
+    }
+
+    expect run_command("build data docs/{name}")
+      == printed("2 junctions, 1 street, 1 shortcut, 7 pages\n")
+  })
+}
+
+test "in a folder that has writer.lock, build clears away what's left" with scenarios {
+  with_tool(() => {
+    write_file("data/four.map", separate_streets(4, 64))
+    write_file("data/writer.lock", "")
+    write_file("data/pages.new", "left by a killed build")
+    write_file("data/redo", "left by a deleted store")
+    expect run_command("build data data/four.map")
+      == printed("8 junctions, 4 streets, 4 shortcuts, 7 pages\n")
+    expect run_command("check data") == printed("ok\n")
+  })
+}
