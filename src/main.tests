@@ -411,3 +411,32 @@ test "in a folder that has writer.lock, build clears away what's left" with scen
     expect run_command("check data") == printed("ok\n")
   })
 }
+
+fn files_in_docs() -> Map<Text, List<u8>> {
+  scenarios.main_host().edit_disk(disk => disk.files.filter((path, _) => path.starts_with("docs/")))
+}
+
+// A command that left writer.lock behind would let the next build take the folder for a store's.
+test "no command costs me a file in a folder that isn't a store's, or marks it as one"
+    with scenarios {
+  mine = ["redo", "redo.new", "pages.new", "pages", "redo.txt"].filter(_ => each(false, true))
+  with_tool(() => {
+    for name in mine { write_file("docs/{name}", "my own {name}") }
+    before = files_in_docs()
+    for command in [
+      "set docs l 2", "update docs storm", "route docs a b", "routes docs -", "check docs",
+      "info docs",
+    ] {
+      expect run_command(command).exit_code == 3 and files_in_docs() == before
+    }
+
+    built = run_command("build docs lane")
+    if mine.find_where(name => name != "redo.txt") is some(first) {
+      expect built == refused(3, "\"docs/{mine[first]}\": it already exists")
+      expect files_in_docs() == before
+    } else {
+      expect built.exit_code == 0 and run_command("set docs l 2").exit_code == 0
+      expect before.all((path, bytes) => read_file_bytes(path) == bytes)
+    }
+  })
+}

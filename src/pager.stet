@@ -17,6 +17,10 @@ pub type Pages = List<(Size, Box<Page>)>
 
 fn pages_path(folder: Path) -> Path { "{folder}/pages" }
 
+fn draft_path(folder: Path) -> Path { "{folder}/pages.new" }
+
+fn lock_path(folder: Path) -> Path { "{folder}/writer.lock" }
+
 // A view of the pages that no other commit changes. `turn` is none for a reader. The pages that are
 // `held` in memory stand in for the file's. `unlisted` has the checksums of new pages, which
 // aren't in the ledger yet. A draft is a file that's still being made. `stat` is from when the
@@ -35,7 +39,7 @@ pub type Pager {
 
 // Waits until nobody else is writing to the folder. The turn lasts until the file is dropped.
 fn take_writers_turn(folder: Path) -> io.File {
-  turn = io.open_to_write("{folder}/writer.lock", durable: false)
+  turn = io.open_to_write(lock_path(folder), durable: false)
   turn.lock()
   turn
 }
@@ -227,6 +231,14 @@ spec fn log_is_gone(folder: Path) -> Bool {
   }
 }
 
+// The folder has been found to be a store's, or to hold nothing that a store would remove.
+spec fn is_safe_to_use(folder: Path) -> Bool {
+  io.exists(lock_path(folder)) returned true
+    or (io.exists(redo.log_path(folder)) returned false
+      and io.exists(redo.draft_path(folder)) returned false
+      and io.exists(draft_path(folder)) returned false)
+}
+
 // Makes a file of the pages that `fill` puts. It appears whole or not at all, and never replaces
 // one.
 pub fn create<E>(folder: Path, take root: Root, fill: fn(edit Pager) fails E | io.Error) {
@@ -242,6 +254,12 @@ pub fn create<E>(folder: Path, take root: Root, fill: fn(edit Pager) fails E | i
   claim before io.exists(_) { io.File.lock(shared: false) returned _ }
   claim before io.remove(_, _) { io.exists(pages_path(folder)) returned false }
   claim before io.rename(_, _, _) { io.exists(pages_path(folder)) returned false }
+
+  // Until the folder has been found safe, nothing in it is made, removed or replaced.
+  claim before io.open_to_write(_, _, _) { is_safe_to_use(folder) }
+  claim before io.create_new(_, _) { is_safe_to_use(folder) }
+  claim before io.remove(_, _) { is_safe_to_use(folder) }
+  claim before io.rename(_, _, _) { is_safe_to_use(folder) }
 
   io.make_folders(folder)
   _turn = take_writers_turn(folder)
@@ -259,7 +277,7 @@ fn write_draft<E>(folder: Path, take root: Root, fill: fn(edit Pager) fails E | 
     io.create_new(result) returned _ and Pager.finish_draft returned _
   }
 
-  path: Path = "{folder}/pages.new"
+  path = draft_path(folder)
   io.remove(path)
   file = io.create_new(path, replacing: pages_path(folder))
   stat = file.stat()

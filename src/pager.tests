@@ -1,3 +1,4 @@
+import file_details
 import sim
 import system { FakeDisk }
 
@@ -35,6 +36,19 @@ test "a file is never replaced" {
   create_sample()
   expect create("db", Root.new(1, 1), (edit _) => {}) fails io.Error { reason: :exists, .. }
   expect first_bytes() == [1, 2, 3]
+}
+
+test "nor is a folder or a broken link that has the name of a log or a draft" {
+  name = each("redo", "redo.new", "pages.new")
+  io.make_folders("db")
+  if each(true, false) {
+    io.make_folders("db/{name}")
+  } else {
+    file_details.make_symlink("nowhere", "db/{name}")
+  }
+
+  expect create_sample() fails io.Error { reason: :exists, .. }
+  expect io.list_names("db") == [name]
 }
 
 test "a damaged page is refused" {

@@ -11,7 +11,7 @@ const entry_size = 8 + page.size
 
 pub fn log_path(folder: Path) -> Path { "{folder}/redo" }
 
-fn draft_path(folder: Path) -> Path { "{folder}/redo.new" }
+pub fn draft_path(folder: Path) -> Path { "{folder}/redo.new" }
 
 // The pages have to be sealed. The rename would sync them too, but by then readers are waiting.
 pub fn write_draft(
