@@ -68,7 +68,8 @@ pub fn open_to_read(folder: Path) -> Pager { Pager.of(folder, open_shared(folder
 
 // Readers carry on until the commit.
 pub fn open_to_update(folder: Path) -> Pager {
-  _ = io.open(pages_path(folder))  // A folder that isn't a store shouldn't get a lock file.
+  // The lock file marks a folder as a store's, so no other folder may get one.
+  if not io.exists(lock_path(folder)) { _ = open_to_read(folder) }
   turn = take_writers_turn(folder)
   Pager.of(folder, io.open_to_write(pages_path(folder), create: false), turn)
 }
@@ -231,12 +232,23 @@ spec fn log_is_gone(folder: Path) -> Bool {
   }
 }
 
+spec fn is_free_in_turn(folder: Path) -> Bool {
+  io.File.lock(shared: false) returned _
+    and after io.File.lock returned _ { io.exists(pages_path(folder)) returned false }
+}
+
 // The folder has been found to be a store's, or to hold nothing that a store would remove.
 spec fn is_safe_to_use(folder: Path) -> Bool {
   io.exists(lock_path(folder)) returned true
     or (io.exists(redo.log_path(folder)) returned false
       and io.exists(redo.draft_path(folder)) returned false
       and io.exists(draft_path(folder)) returned false)
+}
+
+// Fails if something is at `path`, and the folder isn't a store's. A build makes the lock file
+// before any other, so looking for it second can't take a running build's file for the user's.
+fn refuse_if_foreign(folder: Path, path: Path) {
+  if io.exists(path) and not io.exists(lock_path(folder)) { fail io.error(path, :exists) }
 }
 
 // Makes a file of the pages that `fill` puts. It appears whole or not at all, and never replaces
@@ -251,9 +263,8 @@ pub fn create<E>(folder: Path, take root: Root, fill: fn(edit Pager) fails E | i
   claim if succeeds { io.rename returned _ }
 
   // Nothing is removed or renamed until the name has been found free, in the writers' turn.
-  claim before io.exists(_) { io.File.lock(shared: false) returned _ }
-  claim before io.remove(_, _) { io.exists(pages_path(folder)) returned false }
-  claim before io.rename(_, _, _) { io.exists(pages_path(folder)) returned false }
+  claim before io.remove(_, _) { is_free_in_turn(folder) }
+  claim before io.rename(_, _, _) { is_free_in_turn(folder) }
 
   // Until the folder has been found safe, nothing in it is made, removed or replaced.
   claim before io.open_to_write(_, _, _) { is_safe_to_use(folder) }
@@ -261,6 +272,10 @@ pub fn create<E>(folder: Path, take root: Root, fill: fn(edit Pager) fails E | i
   claim before io.remove(_, _) { is_safe_to_use(folder) }
   claim before io.rename(_, _, _) { is_safe_to_use(folder) }
 
+  refuse_if_foreign(folder, redo.log_path(folder))
+  refuse_if_foreign(folder, redo.draft_path(folder))
+  refuse_if_foreign(folder, draft_path(folder))
+  refuse_if_foreign(folder, pages_path(folder))
   io.make_folders(folder)
   _turn = take_writers_turn(folder)
   if io.exists(pages_path(folder)) { fail io.error(pages_path(folder), :exists) }
