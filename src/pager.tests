@@ -107,6 +107,18 @@ test "readers see an interrupted commit whole, and the next commit finishes it" 
   expect first_bytes() == [9, 8, 9] and not Fs.files.has("db/redo")
 }
 
+fn mode_of(path: Path) -> Int? { file_details.metadata(path, follow: true)?.mode }
+
+test "a killed commit's log has the mode of the pages, whatever the umask" {
+  (mode, umask) = each((0o644, 0o077), (0o600, 0o022))
+  create_sample()
+  file_details.chmod("db/pages", mode)
+  Fs.default_umask = umask
+  Fs.syncs_before_failure = 3
+  expect commit_bytes([1], 9).setback is not none
+  expect mode_of("db/redo") == mode
+}
+
 test "a damaged log is refused" {
   create_sample()
   interrupt_commit([1, 3], 9)
