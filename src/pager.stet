@@ -292,6 +292,9 @@ fn write_draft<E>(folder: Path, take root: Root, fill: fn(edit Pager) fails E | 
     io.create_new(result) returned _ and Pager.finish_draft returned _
   }
 
+  // It's given the permissions of any pages that it will replace.
+  claim before io.create_new(_, like) { like == pages_path(folder) }
+
   path = draft_path(folder)
   io.remove(path)
   file = io.create_new(path, replacing: pages_path(folder))
@@ -387,6 +390,9 @@ fn Pager.commit(edit self) -> Commit {
 
   // Until then just one file is removed, which is any earlier draft of the log.
   claim before io.remove(_, _) { not io.remove called or Pager.write_in_place returned _ }
+
+  // Any new file is given the permissions of the pages.
+  claim before io.create_new(_, like) { like == pages_path(old @folder) }
 
   // Readers are locked out before anything that they read changes, and stay out.
   claim before io.rename(_, _, _) { io.File.lock(shared: false) returned _ }

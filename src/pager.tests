@@ -322,3 +322,60 @@ test "a power cut at any point leaves the old file or all of its replacement, wi
   Disk.restart(each(0..6))
   expect_all_or_none(7, is_acknowledged)
 }
+
+// The pages are in this group.
+const couriers = 50
+
+table Updater | user: Int | group: Int {
+  root        | 0         | 0
+  member      | 7         | couriers
+  outsider    | 7         | 7
+}
+
+// Whether each of these can read a file: its owner, a courier and anyone else.
+fn readers_of(path: Path) -> (Bool, Bool, Bool) {
+  file = file_details.metadata(path, follow: true) else panic("it was just listed")
+  (by_owner, by_group, by_others) =
+    (file.mode & 0o400 != 0, file.mode & 0o040 != 0, file.mode & 0o004 != 0)
+  (
+    by_owner and file.user == 7,
+    if file.group == couriers { by_group } else { by_others },
+    by_others,
+  )
+}
+
+test "wherever a commit or a replacement is killed, the same people can read each file" {
+  set_time_limit(120s)
+  (updater, mode) = (each(Updater.all), each(0o600, 0o640, 0o664))
+  create_sample()
+  for name in io.list_names("db") { file_details.chown("db/{name}", 7, couriers) }
+  file_details.chmod("db/pages", mode)
+  readers = readers_of("db/pages")
+  (Fs.user, Fs.group, Fs.default_umask) = (updater.user, updater.group, each(0, 0o077))
+
+  last_kill = 24
+  kill = each(0..=last_kill)
+  Fs.snapshot_at = kill
+  is_done = {
+    if each(true, false) {
+      _ = commit_bytes([1], 9)
+    } else {
+      _ = open_to_update("db").replace(Root.new(2, 1), (edit draft) => put_filled(edit draft, 1, 9))
+    }
+
+    true
+  } catch io.Error { reason: :denied, .. } {
+    false
+  }
+
+  // Only someone who would have shut the couriers out is refused.
+  expect is_done == not (updater is :outsider and mode == 0o640)
+  if kill == last_kill { expect not Fs.has_snapshot() }
+  with Fs, Disk, FileInfo, FileControl = Fs.at_snapshot() {
+    for name in io.list_names("db") {
+      if io.read("db/{name}").is_empty() { continue }
+      expect (name, readers_of("db/{name}")) == (name, readers)
+      if updater is not :outsider { expect mode_of("db/{name}") == mode }
+    }
+  }
+}
