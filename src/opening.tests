@@ -110,6 +110,7 @@ test "it follows them even if its root stays the same" {
     :in_log => {
       redo.write_draft(
         "db",
+        "db/pages",
         List.filled_by(after.size / page.size, number => Size(number)),
         8,
         (number, edit log) => log.extend(after.chunk(number, page.size)),

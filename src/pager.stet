@@ -5,6 +5,7 @@
 // includes them, so there's no separate step of recovery, and a reader never has to write.
 import io
 import ./bulk
+import ./drafts
 import ./ledger { Ledger }
 import ./page { Damage, Page }
 import ./redo
@@ -297,7 +298,7 @@ fn write_draft<E>(folder: Path, take root: Root, fill: fn(edit Pager) fails E | 
 
   path = draft_path(folder)
   io.remove(path)
-  file = io.create_new(path, replacing: pages_path(folder))
+  file = drafts.create(path, pages_path(folder))
   stat = file.stat()
   var draft = Pager { folder, file, stat, turn: none, root, is_draft: true }
   {
@@ -407,6 +408,7 @@ fn Pager.commit(edit self) -> Commit {
   numbers = @held.keys().sorted()
   redo.write_draft(
     @folder,
+    pages_path(@folder),
     numbers,
     @batch_pages,
     (number, edit log) => log.extend(@held[number].value),

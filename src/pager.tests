@@ -78,6 +78,7 @@ fn interrupt_commit(numbers: [Size], byte: u8) {
   pager.held[0] = pager.root.sealed()
   redo.write_draft(
     "db",
+    "db/pages",
     pager.held.keys(),
     bulk.batch_pages,
     (number, edit log) => log.extend(pager.held[number].value),

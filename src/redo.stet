@@ -5,6 +5,7 @@
 // That also means that a log which fails a check is damaged, and not just unfinished.
 import io
 import ./bulk
+import ./drafts
 import ./page { Damage, Page }
 
 const entry_size = 8 + page.size
@@ -16,6 +17,7 @@ pub fn draft_path(folder: Path) -> Path { "{folder}/redo.new" }
 // The pages have to be sealed. The rename would sync them too, but by then readers are waiting.
 pub fn write_draft(
   folder: Path,
+  pages_path: Path,
   numbers: [Size],
   batch_pages: Int,
   add_page: fn(Size, edit List<u8>),
@@ -28,7 +30,7 @@ pub fn write_draft(
   }
 
   io.remove(draft_path(folder), durable: false)
-  draft = io.create_new(draft_path(folder), replacing: none)
+  draft = drafts.create(draft_path(folder), pages_path)
   var unwritten = List<u8>()
   unwritten.put_le64(u64(numbers.size))
   bulk.in_batches(

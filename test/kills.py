@@ -1,5 +1,6 @@
 #!/usr/bin/env python3
 """Kills real updates as they commit, and runs real readers and writers side by side."""
+import itertools
 import os
 import random
 import subprocess
@@ -12,6 +13,7 @@ rng = random.Random(2)
 streets = roads.region(100, rng)
 roads.run("build", "db", "-", input=roads.map_text(streets))
 queries = roads.pairs(streets, 3, 10, rng)
+permissions = itertools.cycle([(0o644, 0o077), (0o600, 0o022)])  # The pages' mode, and the umask.
 
 
 def stored_times():
@@ -30,12 +32,18 @@ def identity(path, least_size=0):
 def kill_update(store, watched, least_size=0):
     """Kills an update just after it touches a file, and returns whether it had finished."""
     before = identity(watched)
-    update = subprocess.Popen([roads.PROGRAM, "update", store, "changes"], stdout=subprocess.DEVNULL)
+    left = {path: identity(path) for path in (f"{store}/redo", f"{store}/redo.new")}
+    mode, umask = next(permissions)
+    os.chmod(f"{store}/pages", mode)
+    update = subprocess.Popen([roads.PROGRAM, "update", store, "changes"], stdout=subprocess.DEVNULL, umask=umask)
     while update.poll() is None and identity(watched, least_size) in (before, None):
         pass
     update.kill()
     update.wait()
     print(watched, update.returncode, sorted(os.listdir(store)))
+    for path, earlier in left.items():
+        if identity(path, least_size=1) not in (None, earlier):
+            assert os.stat(path).st_mode & 0o777 == mode, path
     assert roads.run("check", store) == "ok\n"
     return update.returncode == 0
 
