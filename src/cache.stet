@@ -187,9 +187,7 @@ pub fn Cache.refresh(edit self, earlier: Pager, pager: Pager) {
     return
   }
 
-  for number in outdated {
-    if number < @slots.size { @forget_run_with(number) }  // The rest are sheets of the ledger.
-  }
+  for number in outdated { @forget_run_with(number) }
 }
 
 fn Cache.forget_run_with(edit self, number: Size) {

@@ -40,7 +40,7 @@ pub proof fn pages_share_no_entry(extent: Extent, one: Size, other: Size) {
 }
 
 // `entries` are those of a sheet, or of the root.
-fn stamp_at(format: Format, entries: [u8], slot: Size) -> Stamp {
+inline fn stamp_at(format: Format, entries: [u8], slot: Size) -> Stamp {
   if format is :third {
     return Stamp { version: 0, checksum: entries.load_le32(4 * slot) }
   }
@@ -60,10 +60,8 @@ pub fn set_stamp(edit entries: [u8], slot: Size, stamp: Stamp) {
   entries.store_le32(entry_size * slot + 8, stamp.checksum)
 }
 
-data Sheet { stamp: Stamp, bytes: Box<Page> }
-
 // The sheets that have been read so far, under one root.
-pub type Ledger { sheets: Map<Size, Sheet> = Map() }
+pub type Ledger { sheets: Map<Size, Box<Page>> = Map() }
 
 pub fn Ledger.new() -> Ledger { Ledger {} }
 
@@ -77,7 +75,7 @@ pub fn Ledger.stamp_of<E>(
   entry = root.extent().entry_of(number)
   if entry.sheet == 0 { return stamp_at(root.format, root.entries(), entry.slot) }
   if not @sheets.has(entry.sheet) { @fetch(root, entry.sheet, read) }
-  stamp_at(root.format, @sheets[entry.sheet].bytes.value, entry.slot)
+  stamp_at(root.format, @sheets[entry.sheet].value, entry.slot)
 }
 
 fn Ledger.fetch<E>(
@@ -87,41 +85,51 @@ fn Ledger.fetch<E>(
   read: fn(Size) -> Box<Page> fails E | Damage,
 ) {
   bytes = read(sheet)
-  stamp = @stamp_of(root, sheet, read)
-  if page.stored_checksum(bytes.value) != stamp.checksum { fail Damage.out_of_step }
-  @sheets[sheet] = Sheet { stamp, bytes }
+  if page.stored_checksum(bytes.value) != @stamp_of(root, sheet, read).checksum {
+    fail Damage.out_of_step
+  }
+
+  @sheets[sheet] = bytes
 }
 
 // Brings the ledger from one root of a file to another. Of the pages that have been looked up, it
-// passes on each that has been written, and perhaps others that have.
+// returns each that has been written, and perhaps others that have.
 pub fn Ledger.refresh<E>(
   edit self,
   before: Root,
   now: Root,
   read: fn(Size) -> Box<Page> fails E | Damage,
-  visit: fn(Size),
-) {
+) -> List<Size> {
   require not before.is_old() and not now.is_old()
 
-  if before.entries() == now.entries() { return }
+  if before.entries() == now.entries() { return [] }
   extent = now.extent()
-  each_difference(extent, extent.end(), before.entries(), now.entries(), visit)
-  for sheet, known in replace(edit @sheets, Map()) {
-    if known.stamp == @stamp_of(now, sheet, read) {
-      @sheets[sheet] = known
-    } else {
-      @fetch(now, sheet, read)
-      each_difference(extent, sheet, known.bytes.value, @sheets[sheet].bytes.value, visit)
+  var due = differences(extent, extent.end(), before.entries(), now.entries())
+  var written = List<Size>()
+  while due.pop() is some(number) {
+    if number < extent.page_count {
+      written.push(number)
+    } else if @sheets.swap_remove(number) is some(known) {
+      @fetch(now, number, read)
+      due.append(differences(extent, number, known.value, @sheets[number].value))
     }
   }
+
+  written
 }
 
-// The root's entries follow on from the last sheet's, so here it counts as the sheet after that.
-fn each_difference(extent: Extent, sheet: Size, before: [u8], now: [u8], visit: fn(Size)) {
+// Returns the pages and sheets whose stamps differ. The root's entries follow on from the last
+// sheet's, so here it counts as the sheet after that.
+fn differences(extent: Extent, sheet: Size, before: [u8], now: [u8]) -> List<Size> {
   first = (sheet - extent.page_count) * extent.per_sheet + 1
+  var numbers = List<Size>()
   for slot in 0..extent.per_sheet {
-    if stamp_at(:present, before, slot) != stamp_at(:present, now, slot) { visit(first + slot) }
+    if stamp_at(:present, before, slot) != stamp_at(:present, now, slot) {
+      numbers.push(first + slot)
+    }
   }
+
+  numbers
 }
 
 // Enters a commit's pages under the root's version, given their checksums by their numbers. Returns
@@ -141,7 +149,7 @@ pub fn enter<E>(
   for sheet in extent.page_count..extent.end() {
     entries = due.swap_remove(sheet) else continue
     if not is_new { earlier.fetch(root, sheet, read) }
-    var bytes = if is_new { Box.of(page.blank()) } else { copy earlier.sheets[sheet].bytes }
+    var bytes = if is_new { Box.of(page.blank()) } else { copy earlier.sheets[sheet] }
     for (slot, checksum) in entries {
       set_stamp(edit bytes.value, slot, Stamp { version, checksum })
     }

@@ -134,8 +134,7 @@ pub fn Pager.changes_since(self, earlier: Pager, edit known: Ledger) -> List<Siz
     return if @imprint() == earlier.imprint() { [] } else { none }
   }
 
-  var written = List<Size>()
-  known.refresh(earlier.root, @root, sheet => @intact_page(sheet), number => written.push(number))
+  written = known.refresh(earlier.root, @root, sheet => @intact_page(sheet))
 
   // No commit writes these, so another file has been copied over this one.
   if written.any(number => number < @root.first_changing()) { return none }
