@@ -1,16 +1,12 @@
 # Notes
 
 ## Open questions
-- SPEC.md gives no format for a map or a change, and no commands. README.md has the ones chosen here.
-- It speaks only of travel times that change. So a store's streets and junctions are fixed when it's
-  built, and a new street needs a new store. A street that will open later can be listed as closed.
-- Is a 32-bit checksum enough to tell a page's versions apart? About one changed page in four billion
-  keeps its checksum, and times can be picked so that one does. A `routes` that's open then answers from
-  the page that it has, against rules 1 and 6, until it's restarted. Numbering each page's versions would
-  rule that out, but needs a new format.
-- Should `build` refuse a map that's unlike roads, or a folder that isn't empty? It does neither. Many
-  long streets between unrelated places multiply the shortcuts, and nothing limits the memory that they
-  take. And it removes any files named `redo` and `pages.new` from the folder, as an earlier store's.
+- What should happen if the user who updates a store isn't in the group of `pages`? They can't give the
+  log that group. Where that would shut a reader out, as with mode 640, the update is refused with exit
+  code 3 and changes nothing, to keep rule 9. The alternative is to go ahead with narrower permissions.
+- Only root can give a file to someone else. So if a colleague updates my store, the log is theirs, and
+  so is `pages` once they widen or convert it. I then read it as one of its group. Is that enough? It
+  breaks rule 9 for an owner who isn't in that group, unless everyone may read.
 
 ## Rules that must always hold
 1. A route takes exactly as many seconds as a plain shortest-path search finds, and there's no route
@@ -22,11 +18,17 @@
    that it's done.
 5. A route never sees half of an update, and updates that arrive together don't undo each other.
 6. A page or a log whose bytes are damaged is reported, and never gives me a wrong route. Nor does
-   an old but intact page among newer ones.
+   an old but intact page among newer ones. Odds of one in four billion are good enough for this.
+7. On an undamaged store, `routes` answers from the latest times, whatever they are and however long it
+   has been open. That never rests on luck.
+8. `build` never costs me a file in a folder that wasn't a store's.
+9. An update, even a killed one, never changes who can read my store.
 
 ## Other rules
 - A time is at most 999,999,999 seconds and a map has at most 100 million streets, so that no route's
   time can overflow. A time may be 0.
+- A store's streets and junctions are fixed when it's built. A street that will open later can be
+  listed as closed.
 - Names are compared byte for byte. No two streets share a name, so a long road is listed in pieces.
 - On the command line, put `--` before a name that could be taken for an option, such as `--help`.
 - Two junctions may have several streets, and a street may return to its own junction.
@@ -46,10 +48,19 @@
   that might pass that first rewrites the whole store with 64 bits, and it stays so. That's larger and
   slower, and gives the same answers. So is a store with a huge name or a junction of thousands of streets,
   or on a large map, of a hundred that lead far apart.
-- A store in an older format that can't be written is converted in memory, by each command that reads it.
-  Converting reads every page, so damage to any of them is reported. A store in the second format is
-  only converted if its shortcuts agree with its streets.
-- The counts of pages include the ledger's, which has about one for each thousand in a store over 4 MB.
+- A store in the first or second format that can't be written is converted in memory, by each command
+  that reads it. One in the third is read as it is, and an open `routes` forgets all of its pages when
+  it changes. Converting reads every page, so damage to any of them is reported. A store in the second or
+  third format is only converted if its shortcuts agree with its streets.
+- The counts of pages include the ledger's, which has one for each 325 in a store over 1.3 MB.
+- A folder that has `writer.lock` is a store's own, and `build` clears away any log or draft there. In
+  any other, `build` refuses if anything is named `redo`, `redo.new`, `pages.new` or `pages`. It names
+  the first, exits with 3 and changes nothing. No command puts `writer.lock` in a folder that it refuses.
+- The log and its draft get the permissions that `pages` has when the update writes them.
+- An open `routes` follows a store that's deleted and built again, or put back. It keeps the old file's
+  space on the disk until its next query. Versions go by the clock, so two stores of one map differ in
+  their bytes. If `pages` is copied over in place, and the clock has given the two files the very same
+  version, only checksums tell their pages apart.
 - If an update reaches the redo log but not the pages, it warns and exits with 0, since it's saved.
 - The file `redo` is part of the store whenever it's there. Copy or move a store as a whole folder,
   while no update is running. A command that reads an old page among newer ones exits with 3, and says
