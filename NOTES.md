@@ -1,12 +1,10 @@
 # Notes
 
 ## Open questions
-- What should happen if the user who updates a store isn't in the group of `pages`? They can't give the
-  log that group. Where that would shut a reader out, as with mode 640, the update is refused with exit
-  code 3 and changes nothing, to keep rule 9. The alternative is to go ahead with narrower permissions.
-- Only root can give a file to someone else. So if a colleague updates my store, the log is theirs, and
-  so is `pages` once they widen or convert it. I then read it as one of its group. Is that enough? It
-  breaks rule 9 for an owner who isn't in that group, unless everyone may read.
+- One file of changes may give a street a new time and then its old one. Has the street changed? It has
+  always counted as changed, and a store that never had a closure must print the same counts, so there it
+  still does. Once a store has had a closure it doesn't, since a courier meets nothing new. Should every
+  store count it that way?
 
 ## Rules that must always hold
 1. A route takes exactly as many seconds as a plain shortest-path search finds, and there's no route
@@ -22,7 +20,9 @@
 7. On an undamaged store, `routes` answers from the latest times, whatever they are and however long it
    has been open. That never rests on luck.
 8. `build` never costs me a file in a folder that wasn't a store's.
-9. An update, even a killed one, never changes who can read my store.
+9. An update, even a killed one, never changes who can read my store, so long as I'm in its group.
+10. No route takes a direction that a closure covers, whatever reports arrive.
+11. Once a closure is lifted, every answer is as if it had never been made.
 
 ## Other rules
 - A time is at most 999,999,999 seconds and a map has at most 100 million streets, so that no route's
@@ -43,11 +43,19 @@
   at the end.
 - A commit waits for the queries in progress, and new ones wait for it. Nobody gives up waiting.
   `routes` takes up to 32 lines that have already arrived as one query.
-- A shortcut counts as recomputed if one of its streets changed, or it has a new time or a new way.
+- A shortcut counts as recomputed if what a courier meets on one of its streets has changed, or it has a
+  new time or a new way.
+- `close` and `reopen` are updates, so every rule here for an update holds for them.
+- Both directions of a street that returns to its own junction leave it, so FROM covers both.
+- `close` skips a byte-order mark, as `update` does. So if the first name that `closures` prints begins
+  with one, it prints another before it.
+- The counts of pages include those of closures. The pages of a lifted closure are kept for later ones,
+  so a store stays as large as it was at its fullest.
+- The last release can use a store until it first has a closure, and refuses it from then on.
 - A store keeps times in 32 bits while its streets take under 2^31 - 1 seconds all together. An update
   that might pass that first rewrites the whole store with 64 bits, and it stays so. That's larger and
   slower, and gives the same answers. So is a store with a huge name or a junction of thousands of streets,
-  or on a large map, of a hundred that lead far apart.
+  or on a large map, of a hundred that lead far apart. A time under a closure counts once it's lifted.
 - A store in the first or second format that can't be written is converted in memory, by each command
   that reads it. One in the third is read as it is, and an open `routes` forgets all of its pages when
   it changes. Converting reads every page, so damage to any of them is reported. A store in the second or
@@ -56,7 +64,9 @@
 - A folder that has `writer.lock` is a store's own, and `build` clears away any log or draft there. In
   any other, `build` refuses if anything is named `redo`, `redo.new`, `pages.new` or `pages`. It names
   the first, exits with 3 and changes nothing. No command puts `writer.lock` in a folder that it refuses.
-- The log and its draft get the permissions that `pages` has when the update writes them.
+- The log and its draft get the permissions that `pages` has when the update writes them. A user who
+  isn't in its group can't give them that group. Where that would shut a reader out, as with mode 640, the
+  update exits with 3 and changes nothing.
 - An open `routes` follows a store that's deleted and built again, or put back. It keeps the old file's
   space on the disk until its next query. Versions go by the clock, so two stores of one map differ in
   their bytes. If `pages` is copied over in place, and the clock has given the two files the very same
