@@ -3,7 +3,7 @@ import cores
 import ./cache { Cache }
 import ./layout { Contents }
 import ./pager { Pager }
-import ./road_map { BadLine, PackedTimes, Problem }
+import ./road_map { BadLine, BadName, PackedTimes, Problem }
 import ./store { Store }
 import ./widths { Narrow, Wide, Width }
 
@@ -33,8 +33,8 @@ fn change_of<W: Width>(
   words: [[u8]],
 ) -> Change {
   if words.size is not 2 | 3 { fail Problem.not_a_change }
-  entry =
-    contents.street_index<W>().find<W>(pager, edit cache, words[0]) else fail Problem.unknown_street
+  entry = contents.street_index<W>().find<W>(pager, edit cache, words[0])
+    else fail BadName { problem: :unknown_street, name: words[0].utf8_lossy() }
   shape = store.shape<W>(pager, edit cache, entry.group)
   street = entry.index - shape.members
   is_one_way = shape.reach(cache.bytes, street).is_one_way

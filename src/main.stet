@@ -11,7 +11,7 @@ import ./pager
 import ./queries { UnknownJunction }
 import ./ranking
 import ./rebuilding
-import ./road_map { BadLine, Problem }
+import ./road_map { BadLine, BadName, Problem }
 import ./store { Store }
 import ./updating
 
@@ -140,7 +140,8 @@ fn main() -> u8 {
   command = cli.read<Command>("shortcuts") catch e { return cli.report(e) }
   run(command) catch failure {
     match failure {
-      BadLine(line) => report(exit_bad_request, "line {line.number}: {line.problem.message}")
+      BadLine(line) => report(exit_bad_request, line.message())
+      BadName(name) => report(exit_bad_request, name.message())
       Problem(problem) => report(exit_bad_request, problem.message)
       UnknownJunction(unknown) => report(exit_bad_request, unknown.message())
       Damage(damage) => report(exit_file_trouble, "the store can't be used: {damage}")

@@ -146,12 +146,12 @@ test "in a file of changes, a street's last one stands" with scenarios {
 test "a mistake in a change leaves the store as it was" with scenarios {
   with_town(() => {
     before = read_file_bytes("db/pages")
-    expect run_command("set db canal 5") == refused(2, "no street has this name")
+    expect run_command("set db canal 5") == refused(2, "no street has this name: canal")
     expect run_command("set db high-street 5 5") == refused(2, "a one-way street has only one time")
     expect run_command("set db ferry -5")
       == refused(2, "a time is a whole number of seconds up to 999999999, or closed")
     expect run_command("update db -", input: "ferry 1\ncanal 2")
-      == refused(2, "line 2: no street has this name")
+      == refused(2, "line 2: no street has this name: canal")
     expect run_command("update db -", input: "ferry")
       == refused(2, "line 1: expected STREET TIME [BACK]")
     expect read_file_bytes("db/pages") == before

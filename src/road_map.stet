@@ -66,7 +66,17 @@ pub table Problem  | message: Str {
   too_many_streets | "a map can have at most 100 million streets"
 }
 
-pub data BadLine { number: Int, problem: Problem }
+// A problem, with the name that's at fault.
+pub data BadName { problem: Problem, name: Text }
+
+pub fn BadName.message(self) -> Text { "{@problem.message}: {@name}" }
+
+pub data BadLine { number: Int, problem: Problem, name: Text? = none }
+
+pub fn BadLine.message(self) -> Text {
+  name = @name else return "line {@number}: {@problem.message}"
+  "line {@number}: {BadName { problem: @problem, name }.message()}"
+}
 
 // Returns none for "closed".
 fn parse_time(word: [u8]) -> Seconds? {
@@ -93,7 +103,10 @@ pub fn without_byte_order_mark(input: [u8]) -> [u8] { input.strip_prefix("\u{fef
 
 // Passes on the number and the words of each line that has some, and adds that number to any
 // problem. Returns how many lines have ended.
-pub inline fn each_entry<E>(input: [u8], handle: fn(Int, [[u8]]) fails E | Problem) -> Int {
+pub inline fn each_entry<E>(
+  input: [u8],
+  handle: fn(Int, [[u8]]) fails E | Problem | BadName,
+) -> Int {
   valid_size = input.find_invalid_utf8() else input.size
   var words = List<[u8]>(), number = 0, end = -1
   for line in input.split('\n') {
@@ -104,7 +117,13 @@ pub inline fn each_entry<E>(input: [u8], handle: fn(Int, [[u8]]) fails E | Probl
     words.clear()
     for word in line.words() { words.push(word) }
     if words.is_empty() or words[0].starts_with("#") { continue }
-    handle(number, words) catch Problem(problem) { fail BadLine { number, problem } }
+    handle(number, words) catch failure {
+      match failure {
+        Problem(problem) => fail BadLine { number, problem }
+        BadName(bad) => fail BadLine { number, problem: bad.problem, name: bad.name }
+        else => fail failure
+      }
+    }
   }
 
   number - 1

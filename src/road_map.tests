@@ -22,22 +22,41 @@ test "a byte-order mark isn't part of the first name" {
 test "a time is a whole number within the limit" {
   expect parse("s a -> b 999999999").streets[0].times.unpack().forward == 999_999_999
   time = each("1000000000", "99999999999999999999", "-1", "+1", "1.5", "open")
-  expect parse("s a -> b {time}") fails BadLine { number: 1, problem: :bad_time }
+  expect parse("s a -> b {time}") fails BadLine { number: 1, problem: :bad_time, name: none }
 }
 
 test "a mistake is reported with its line" {
   line = each("s a b 1", "s a => b 1", "s a -> b", "s a <-> b 1 2 3")
-  expect parse("\n# note\n{line}") fails BadLine { number: 3, problem: :not_a_street }
-  expect parse("s a -> b 1 2") fails BadLine { number: 1, problem: :one_way }
-  expect parse("s a -> b 1\ns b -> c 1") fails BadLine { number: 2, problem: :repeated_street }
-  expect parse([0xff]) fails BadLine { number: 1, problem: :not_utf8 }
+  expect parse("\n# note\n{line}") fails BadLine { number: 3, problem: :not_a_street, name: none }
+  expect parse("s a -> b 1 2") fails BadLine { number: 1, problem: :one_way, name: none }
+  expect parse("s a -> b 1\ns b -> c 1") fails BadLine {
+    number: 2,
+    problem: :repeated_street,
+    name: none,
+  }
+
+  expect parse([0xff]) fails BadLine { number: 1, problem: :not_utf8, name: none }
 }
 
 test "the first mistake is the one that's reported" {
-  expect parse("s a -> b 1\ns b -> c x") fails BadLine { number: 2, problem: :repeated_street }
-  expect parse("s a -> b x\ns b -> c 1") fails BadLine { number: 1, problem: :bad_time }
-  expect parse(concat(["s a\n", [0xff]])) fails BadLine { number: 1, problem: :not_a_street }
-  expect parse(concat(["\n# ", [0xff], "\ns"])) fails BadLine { number: 2, problem: :not_utf8 }
+  expect parse("s a -> b 1\ns b -> c x") fails BadLine {
+    number: 2,
+    problem: :repeated_street,
+    name: none,
+  }
+
+  expect parse("s a -> b x\ns b -> c 1") fails BadLine { number: 1, problem: :bad_time, name: none }
+  expect parse(concat(["s a\n", [0xff]])) fails BadLine {
+    number: 1,
+    problem: :not_a_street,
+    name: none,
+  }
+
+  expect parse(concat(["\n# ", [0xff], "\ns"])) fails BadLine {
+    number: 2,
+    problem: :not_utf8,
+    name: none,
+  }
 }
 
 test "a long file reads as it parses" with Fs, Disk, FileInfo, FileControl = FakeDisk.new() {
@@ -50,5 +69,9 @@ test "a long file reads as it parses" with Fs, Disk, FileInfo, FileControl = Fak
   expect read(io.reader("map")) == parse(text)
 
   io.save("map", "{text}s5 a -> b 1")
-  expect read(io.reader("map")) fails BadLine { number: 1201, problem: :repeated_street }
+  expect read(io.reader("map")) fails BadLine {
+    number: 1201,
+    problem: :repeated_street,
+    name: none,
+  }
 }

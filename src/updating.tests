@@ -134,5 +134,6 @@ test "a mistake in a long file is reported with its line" {
   expect commit_changes("{lines}t 5\n{lines}s") fails road_map.BadLine {
     number: 3001,
     problem: :unknown_street,
+    name: "t",
   }
 }
