@@ -1,8 +1,9 @@
 // The stamp that each page has now.
 //
 // The ledger has an entry for each page after the root, in order. The root holds the last entries,
-// and in a small store that's all of them. The rest fill *sheets*, which are pages at the end of
-// the file, with entries of their own. So the root vouches for every page.
+// and in a small store that's all of them. The rest fill *sheets*, which are pages after the
+// records, with entries of their own. So the root vouches for every page. An annex, which comes
+// after the sheets, has no entries, and is vouched for in its own way.
 import ./names
 import ./page { Damage, Page }
 import ./root { Format, Root }
@@ -19,7 +20,7 @@ pub data Extent { page_count: Size where it >= 1, per_sheet: Size where it >= 2 
 // Where a page's stamp is. Sheet 0 is the root.
 pub data Entry { sheet: Size, slot: Size }
 
-// The count of pages in the whole file.
+// The count of pages before any annex.
 pub fn Extent.end(self) -> Size { @page_count + max(@page_count - 3, 0) / (@per_sheet - 1) }
 
 pub fn Extent.entry_of(self, number: Size) -> Entry {

@@ -57,7 +57,7 @@ fn info(folder: Path) -> Text {
     roads.contents.junctions.with_noun("junction", "junctions"),
     roads.contents.streets.with_noun("street", "streets"),
     roads.contents.shortcuts.with_noun("shortcut", "shortcuts"),
-    roads.pager.root.extent().end().with_noun("page", "pages"),
+    roads.pager.root.end().with_noun("page", "pages"),
   ]
 
   "{counts.join(", ")}\n"

@@ -25,7 +25,7 @@ fn lock_path(folder: Path) -> Path { "{folder}/writer.lock" }
 // A view of the pages that no other commit changes. `turn` is none for a reader. The pages that are
 // `held` in memory stand in for the file's. `unlisted` has the checksums of new pages, which
 // aren't in the ledger yet. A draft is a file that's still being made. `stat` is from when the
-// file was opened.
+// file was opened. If the file `has_outgrown_root`, the root is from before its annex last grew.
 pub type Pager {
   folder: Path,
   file: io.File,
@@ -35,6 +35,7 @@ pub type Pager {
   held: Map<Size, Box<Page>> = Map(),
   unlisted: Map<Size, u32> = Map(),
   is_draft: Bool = false,
+  pub readonly has_outgrown_root: Bool = false,
   batch_pages: Int = bulk.batch_pages,
 }
 
@@ -80,10 +81,15 @@ fn Pager.of(take folder: Path, take file: io.File, take turn: io.File?) -> Pager
   if held.get(0) is some(logged) and is_left_over(file, Root.of(logged)) { held.clear() }
   first = held.get(0) else read_root(file)
   root = Root.of(first)
-  end = if root.format.has_ledger { root.extent().end() } else { root.page_count() }
+  end = root.end()
   if held.any((number, _) => number >= end) { fail Damage.redo_log }
   stat = file.stat()
-  Pager { folder, file, stat, turn, root, held }
+  has_outgrown_root = stat.size > end * page.size and has_page(file, end)
+  Pager { folder, file, stat, turn, root, held, has_outgrown_root }
+}
+
+fn has_page(file: io.File, number: Size) -> Bool {
+  file.read_exact(number * page.size, page.size) is some(bytes) and page.is_intact(number, bytes)
 }
 
 // A power cut can keep a log's name and lose that of the new file that it was for. Then the log's
@@ -202,11 +208,34 @@ pub fn Pager.accept(edit self, take receipt: Receipt) {
   for (number, bytes) in take receipt.unwritten { @held[number] = bytes }
 }
 
+// The annex numbers its pages from 0, and tells for itself whether one is out of date.
+pub fn Pager.annex_page(self, number: Size) -> Box<Page> {
+  @intact_page(@root.extent().end() + number)
+}
+
+pub fn Pager.put_annex_page(edit self, number: Size, take bytes: Box<Page>) {
+  place = @root.extent().end() + number
+  page.seal(place, edit bytes.value)
+  var receipt = Receipt.new()
+  @put([(place, bytes)], edit receipt)
+  @accept(receipt)
+}
+
+fn Pager.copy_annex(edit self, earlier: Pager) {
+  if earlier.root.format is not :annexed { return }
+  for number in 0..earlier.root.annex_pages() {
+    @put_annex_page(number, earlier.annex_page(number))
+  }
+
+  @root.set_annex(earlier.root.annex_pages(), earlier.root.annex_hash())
+}
+
 // Enters the new pages in the ledger, and returns its changed sheets.
 fn Pager.list_new_pages(edit self) -> Pages {
   if @unlisted.is_empty() { return [] }
   var root = copy @root
   root.begin_version(Clock.now())
+  @unlisted.retain((number, _) => number < root.page_count())  // The rest are the annex's.
   sheets = ledger.enter(edit root, @unlisted, @is_draft, sheet => @intact_page(sheet))
   @root = root
   @unlisted.clear()
@@ -326,7 +355,8 @@ fn Pager.finish_draft(take self) {
 
 pub fn Pager.can_write(self) -> Bool { @turn is not none }
 
-// Puts a new file in place of this one, whole or not at all, and opens that to update.
+// Puts a new file in place of this one, whole or not at all, and opens that to update. It keeps
+// the annex.
 pub fn Pager.replace<E>(
   take self,
   take root: Root,
@@ -362,7 +392,11 @@ pub fn Pager.replace<E>(
   redo.retire(@folder)
   io.sync(@folder)
 
-  draft = write_draft(@folder, root, fill)
+  draft = write_draft(@folder, root, (edit fresh) => {
+    fill(edit fresh)
+    fresh.copy_annex(self)
+  })
+
   _gate = lock_out_readers(@folder, @file)
   io.rename(draft, pages_path(@folder))
   file = io.open_to_write(pages_path(@folder), create: false)

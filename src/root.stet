@@ -3,18 +3,22 @@ import ./ledger { Extent, Stamp }
 import ./page { Damage, Page }
 
 // The third format's ledger has only checksums. The second has the same records, but no ledger and
-// no version. Of a first root's fields, only the count of pages is where it is now.
+// no version. Of a first root's fields, only the count of pages is where it is now. A store in the
+// present format is `annexed` once it has an annex, so that a release which knows nothing of
+// closures refuses it.
 pub table Format | label: Str         | has_ledger: Bool {
   first          | "road shortcuts 1" | false
   second         | "road shortcuts 2" | false
   third          | "road shortcuts 3" | true
   present        | "road shortcuts 4" | true
+  annexed        | "road shortcuts 5" | true
 }
 
 const contents_at = 40
-pub const contents_size = 128
+pub const contents_size = 120
 
-const version_at = contents_at + contents_size
+const annex_at = contents_at + contents_size
+const version_at = annex_at + 8
 const per_sheet_at = version_at + 8
 const entries_at = per_sheet_at + 4
 const max_entries = (page.capacity - entries_at) / ledger.entry_size
@@ -37,9 +41,9 @@ pub fn Root.of(take bytes: Box<Page>) -> Root {
   Root { bytes, format }
 }
 
-pub fn Root.is_old(self) -> Bool { @format is not :present }
+pub fn Root.is_old(self) -> Bool { @format is not :present | :annexed }
 
-// This leaves out the ledger's sheets.
+// This leaves out the ledger's sheets and the annex.
 pub fn Root.page_count(self) -> Size { Size(@bytes.value.load_le64(16)) }
 
 pub fn Root.identity(self) -> u64 { @bytes.value.load_le64(24) }
@@ -47,10 +51,10 @@ pub fn Root.identity(self) -> u64 { @bytes.value.load_le64(24) }
 pub fn Root.first_changing(self) -> Size { Size(@bytes.value.load_le64(32)) }
 
 // Room for the file's user.
-pub fn Root.contents(self) -> [u8] { @bytes.value[contents_at..version_at] }
+pub fn Root.contents(self) -> [u8] { @bytes.value[contents_at..annex_at] }
 
 pub fn Root.set_contents(edit self, contents: [u8; contents_size]) {
-  @bytes.value[contents_at..version_at].copy_from(contents)
+  @bytes.value[contents_at..annex_at].copy_from(contents)
 }
 
 // That of the latest commit.
@@ -74,6 +78,27 @@ pub fn Root.extent(self) -> Extent {
   require @format.has_ledger
 
   Extent { page_count: @page_count(), per_sheet: @bytes.value.load_le32(per_sheet_at) }
+}
+
+pub fn Root.annex_pages(self) -> Size {
+  if @format is :annexed { @bytes.value.load_le32(annex_at) } else { 0 }
+}
+
+// That of the annex's first page.
+pub fn Root.annex_hash(self) -> u32 { @bytes.value.load_le32(annex_at + 4) }
+
+pub fn Root.set_annex(edit self, pages: Size, hash: u32) {
+  require not @is_old()
+
+  @format = :annexed
+  @bytes.value[..16].copy_from(Format.annexed.label)
+  @bytes.value.store_le32(annex_at, u32(pages))
+  @bytes.value.store_le32(annex_at + 4, hash)
+}
+
+// The count of pages in the whole file.
+pub fn Root.end(self) -> Size {
+  if @format.has_ledger { @extent().end() + @annex_pages() } else { @page_count() }
 }
 
 // The root's part of the ledger.
@@ -101,6 +126,7 @@ pub fn Root.is_same_file(self, other: Root) -> Bool {
   if @format is :first {
     other.format is :first
   } else {
-    @bytes.value[..contents_at] == other.bytes.value[..contents_at]
+    (@format == other.format or not (@is_old() or other.is_old()))
+      and @bytes.value[16..contents_at] == other.bytes.value[16..contents_at]
   }
 }
