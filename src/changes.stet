@@ -3,9 +3,9 @@ import cores
 import ./cache { Cache }
 import ./layout { Contents }
 import ./pager { Pager }
-import ./road_map { BadLine, BadName, PackedTimes, Problem }
+import ./road_map { BadLine, PackedTimes, Problem }
 import ./store { Store }
-import ./widths { Narrow, Wide, Width }
+import ./streets { Place }
 
 // `street` counts from the first of its group's.
 pub data Change { group: Size, street: u32, times: PackedTimes }
@@ -26,28 +26,11 @@ const long_piece_size = 1 << 18
 // A record that's larger than the cache's room isn't read again for every line.
 const lines_per_trim = 48
 
-fn change_of<W: Width>(
-  pager: Pager,
-  contents: Contents,
-  edit cache: Cache,
-  words: [[u8]],
-) -> Change {
-  if words.size is not 2 | 3 { fail Problem.not_a_change }
-  entry = contents.street_index<W>().find<W>(pager, edit cache, words[0])
-    else fail BadName { problem: :unknown_street, name: words[0].utf8_lossy() }
-  shape = store.shape<W>(pager, edit cache, entry.group)
-  street = entry.index - shape.members
-  is_one_way = shape.reach(cache.bytes, street).is_one_way
-  times = road_map.parse_times(words[1], words.get(2), is_one_way)
-  Change { group: entry.group, street, times: times.pack(is_one_way) }
-}
-
 fn look_up(pager: Pager, contents: Contents, edit cache: Cache, words: [[u8]]) -> Change {
-  if contents.is_wide {
-    change_of<Wide>(pager, contents, edit cache, words)
-  } else {
-    change_of<Narrow>(pager, contents, edit cache, words)
-  }
+  if words.size is not 2 | 3 { fail Problem.not_a_change }
+  Place { group, street, is_one_way } = streets.find(pager, contents, edit cache, words[0])
+  times = road_map.parse_times(words[1], words.get(2), is_one_way)
+  Change { group, street, times: times.pack(is_one_way) }
 }
 
 pub fn parse_one(edit roads: Store, words: [[u8]]) -> Change {

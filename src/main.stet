@@ -13,6 +13,7 @@ import ./ranking
 import ./rebuilding
 import ./road_map { BadLine, BadName, Problem }
 import ./store { Store }
+import ./streets
 import ./updating
 
 // Finds the quickest routes on a road map whose travel times keep changing.
@@ -22,6 +23,7 @@ type Command =
   | routes(store: cli.File, queries: cli.FileOrDash)  // answer each line, FROM TO, as it arrives
   | set(store: cli.File, street: Text, time: Text, back: Text?)  // change a street's time
   | update(store: cli.File, changes: cli.FileOrDash)  // make a file's changes, all or none
+  | street(store: cli.File, street: Text)  // print a street's own times and its closures
   | check(store: cli.File)  // check every page and every shortcut
   | info(store: cli.File)  // count what a store holds
 
@@ -66,6 +68,13 @@ fn info(folder: Path) -> Text {
 fn check(folder: Path) -> Text {
   rebuilding.check(opening.to_read(folder))
   "ok\n"
+}
+
+fn describe_street(folder: Path, name: Str) -> List<u8> {
+  var roads = opening.to_read(folder)
+  place = streets.named(edit roads, name)
+  ends = place.ends(edit roads)
+  streets.map_line(name, ends, place.times(edit roads))
 }
 
 fn print_route(folder: Path, from: Str, to: Str) -> u8 {
@@ -125,6 +134,7 @@ fn run(command: Command) -> u8 {
     :set(folder, street, time, back) =>
       io.write_stdout(set_street(folder.path(), street, time, back))
     :update(folder, file) => io.write_stdout(update(folder.path(), file))
+    :street(folder, name) => io.write_stdout(describe_street(folder.path(), name))
     :check(folder) => io.write_stdout(check(folder.path()))
     :info(folder) => io.write_stdout(info(folder.path()))
   }

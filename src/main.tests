@@ -136,6 +136,16 @@ test "a street closes, reopens and takes a time for each direction" with scenari
   })
 }
 
+test "street prints a line of a map, with the latest times" with scenarios {
+  with_town(() => {
+    expect run_command("set db ferry closed 7").exit_code == 0
+    expect run_command("street db ferry") == printed("ferry bridge <-> island closed 7\n")
+    expect run_command("street db towpath") == printed("towpath bridge <-> depot 120 120\n")
+    expect run_command("street db high-street") == printed("high-street market -> bridge 25\n")
+    expect run_command("street db canal") == refused(2, "no street has this name: canal")
+  })
+}
+
 test "in a file of changes, a street's last one stands" with scenarios {
   with_town(() => {
     expect run_command("update db -", input: "ferry 1\n# later\nferry 2 3\n").exit_code == 0

@@ -85,6 +85,10 @@ fn parse_time(word: [u8]) -> Seconds? {
   Seconds.of(number) else fail Problem.bad_time
 }
 
+pub fn spell_time(time: Seconds?) -> Text {
+  if time is some(seconds) { "{seconds}" } else { "closed" }
+}
+
 // A two-way street takes the same time in both directions, unless `back` is given.
 pub fn parse_times(time: [u8], back: [u8]?, is_one_way: Bool) -> Times {
   // Nothing opens a one-way street in the wrong direction.

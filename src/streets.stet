@@ -1,0 +1,82 @@
+// Looks up one street of a store.
+import ./cache { Cache }
+import ./layout { Contents }
+import ./pager { Pager }
+import ./road_map { BadName, PackedTimes }
+import ./store { Store }
+import ./widths { Narrow, Wide, Width }
+
+// `street` counts from the first of its group's.
+pub data Place { group: Size, street: u32, is_one_way: Bool }
+
+pub fn find(pager: Pager, contents: Contents, edit cache: Cache, name: [u8]) -> Place {
+  found = if contents.is_wide {
+    find_in<Wide>(pager, contents, edit cache, name)
+  } else {
+    find_in<Narrow>(pager, contents, edit cache, name)
+  }
+
+  found else fail BadName { problem: :unknown_street, name: name.utf8_lossy() }
+}
+
+fn find_in<W: Width>(pager: Pager, contents: Contents, edit cache: Cache, name: [u8]) -> Place? {
+  entry = try contents.street_index<W>().find<W>(pager, edit cache, name)
+  shape = store.shape<W>(pager, edit cache, entry.group)
+  street = entry.index - shape.members
+  Place { group: entry.group, street, is_one_way: shape.reach(cache.bytes, street).is_one_way }
+}
+
+pub fn named(edit roads: Store, name: [u8]) -> Place {
+  find(roads.pager, roads.contents, edit roads.cache, name)
+}
+
+// The times that a courier meets, which the shortcuts are made from.
+pub fn Place.times(self, edit roads: Store) -> PackedTimes {
+  if roads.contents.is_wide { @times_in<Wide>(edit roads) } else { @times_in<Narrow>(edit roads) }
+}
+
+fn Place.times_in<W: Width>(self, edit roads: Store) -> PackedTimes {
+  shape = roads.shape<W>(@group)
+  store.street_times(roads.pager, edit roads.cache, shape, @street)
+}
+
+// The names of a street's junctions, in the map's order.
+pub data Ends { from: List<u8>, to: List<u8> }
+
+pub fn Place.ends(self, edit roads: Store) -> Ends {
+  if roads.contents.is_wide { @ends_in<Wide>(edit roads) } else { @ends_in<Narrow>(edit roads) }
+}
+
+fn Place.ends_in<W: Width>(self, edit roads: Store) -> Ends {
+  var shape = roads.shape<W>(@group), member = 0
+  while shape.streets_of(roads.cache.bytes, member).1 <= @street { member += 1 }
+  lower = copy shape.name(roads.cache.bytes, member)
+
+  // The upper end is a member of this group or of an ancestor.
+  reach = shape.reach(roads.cache.bytes, @street)
+  depth = shape.depth(roads.cache.bytes, reach.column)
+  while shape.depth(roads.cache.bytes, 0) - depth >= shape.members {
+    shape = roads.shape<W>(shape.parent(roads.cache.bytes) else panic("a column is an ancestor"))
+  }
+
+  upper = copy shape.name(roads.cache.bytes, shape.depth(roads.cache.bytes, 0) - depth)
+  if reach.climbs { Ends { from: lower, to: upper } } else { Ends { from: upper, to: lower } }
+}
+
+// Returns a street as a line of a map.
+pub fn map_line(name: [u8], ends: Ends, times: PackedTimes) -> List<u8> {
+  (arrow, back) = if times.is_one_way() {
+    (" -> ", "")
+  } else {
+    (" <-> ", " {road_map.spell_time(times.unpack().backward)}")
+  }
+
+  concat([
+    name,
+    " ",
+    ends.from,
+    arrow,
+    ends.to,
+    " {road_map.spell_time(times.unpack().forward)}{back}\n",
+  ])
+}
