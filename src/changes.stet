@@ -2,6 +2,7 @@
 import cores
 import ./cache { Cache }
 import ./layout { Contents }
+import ./names { Names }
 import ./pager { Pager }
 import ./road_map { BadLine, PackedTimes, Problem }
 import ./store { Store }
@@ -9,6 +10,14 @@ import ./streets { Place }
 
 // `street` counts from the first of its group's.
 pub data Change { group: Size, street: u32, times: PackedTimes }
+
+// Changes in the order that they were given, and the name of each one's street.
+pub data Timings { changes: List<Change> = [], names: Names = Names.new() }
+
+fn Timings.add(edit self, name: [u8], change: Change) {
+  @names.push(name)
+  @changes.push(change)
+}
 
 // The most that these can add to a store's total.
 pub spec fn seconds_in(all: [Change]) -> Int {
@@ -33,21 +42,23 @@ fn look_up(pager: Pager, contents: Contents, edit cache: Cache, words: [[u8]]) -
   Change { group, street, times: times.pack(is_one_way) }
 }
 
-pub fn parse_one(edit roads: Store, words: [[u8]]) -> Change {
-  look_up(roads.pager, roads.contents, edit roads.cache, words)
+pub fn parse_one(edit roads: Store, words: [[u8]]) -> Timings {
+  var timings = Timings {}
+  timings.add(words[0], look_up(roads.pager, roads.contents, edit roads.cache, words))
+  timings
 }
 
 // Some whole lines, as far as the first mistake.
-data Piece { changes: List<Change> = [], line_count: Int = 0, mistake: BadLine? = none }
+data Piece { timings: Timings = Timings {}, line_count: Int = 0, mistake: BadLine? = none }
 
 fn Piece.of(pager: Pager, contents: Contents, input: [u8]) -> Piece {
   var piece = Piece {}, cache = Cache.new(pager.root)
   piece.line_count = road_map.each_entry(input, (_, words) => {
-    if piece.changes.size % lines_per_trim == 0 {
+    if piece.timings.changes.size % lines_per_trim == 0 {
       cache.trim(if input.size < long_piece_size { 1 << 18 } else { 1 << 25 })
     }
 
-    piece.changes.push(look_up(pager, contents, edit cache, words))
+    piece.timings.add(words[0], look_up(pager, contents, edit cache, words))
   }) catch BadLine(mistake) {
     piece.mistake = mistake
     0
@@ -56,7 +67,7 @@ fn Piece.of(pager: Pager, contents: Contents, input: [u8]) -> Piece {
   piece
 }
 
-pub fn parse(roads: Store, input: [u8]) -> List<Change> {
+pub fn parse(roads: Store, input: [u8]) -> Timings {
   var parts = List<[u8]>(), rest = road_map.without_byte_order_mark(input)
   while not rest.is_empty() {
     least = min(max(least_piece_size, input.size / 4), rest.size)
@@ -66,15 +77,15 @@ pub fn parse(roads: Store, input: [u8]) -> List<Change> {
   }
 
   (pager, contents) = (roads.pager, roads.contents)
-  var changes = List<Change>(), line_count = 0
+  var timings = Timings {}, line_count = 0
   for piece in cores.map(parts, part => Piece.of(pager, contents, part)) {
     if piece.mistake is some(mistake) {
       fail BadLine { ..mistake, number: line_count + mistake.number }
     }
 
-    changes.extend(piece.changes)
+    for i, change in piece.timings.changes { timings.add(piece.timings.names.get(i), change) }
     line_count += piece.line_count
   }
 
-  changes
+  timings
 }

@@ -3,17 +3,19 @@ import cli
 import io
 import system
 import ./building
-import ./changes { Change }
+import ./changes
 import ./hierarchy
+import ./listings
 import ./opening { Session }
 import ./page { Damage }
 import ./pager
 import ./queries { UnknownJunction }
 import ./ranking
 import ./rebuilding
+import ./revisions { Revision }
 import ./road_map { BadLine, BadName, Problem }
+import ./spreading { Report }
 import ./store { Store }
-import ./streets
 import ./updating
 
 // Finds the quickest routes on a road map whose travel times keep changing.
@@ -23,6 +25,8 @@ type Command =
   | routes(store: cli.File, queries: cli.FileOrDash)  // answer each line, FROM TO, as it arrives
   | set(store: cli.File, street: Text, time: Text, back: Text?)  // change a street's time
   | update(store: cli.File, changes: cli.FileOrDash)  // make a file's changes, all or none
+  | close(store: cli.File, file: cli.FileOrDash)  // put a file's closures in force, all or none
+  | closures(store: cli.File)  // list the closures in force
   | street(store: cli.File, street: Text)  // print a street's own times and its closures
   | check(store: cli.File)  // check every page and every shortcut
   | info(store: cli.File)  // count what a store holds
@@ -70,13 +74,6 @@ fn check(folder: Path) -> Text {
   "ok\n"
 }
 
-fn describe_street(folder: Path, name: Str) -> List<u8> {
-  var roads = opening.to_read(folder)
-  place = streets.named(edit roads, name)
-  ends = place.ends(edit roads)
-  streets.map_line(name, ends, place.times(edit roads))
-}
-
 fn print_route(folder: Path, from: Str, to: Str) -> u8 {
   text = queries.directions(opening.to_read(folder), from, to)
   io.write_stdout(text else "no route\n".bytes)
@@ -94,35 +91,61 @@ fn print_routes(folder: Path, file: cli.FileOrDash) -> u8 {
 fn set_street(folder: Path, street: Str, time: Str, back: Str?) -> Text {
   var words: List<[u8]> = [street.bytes, time.bytes]
   if back is some(word) { words.push(word.bytes) }
-  commit_changes(folder, (edit roads) => [changes.parse_one(edit roads, words)])
+  commit_changes(folder, (edit roads) => {
+    timings = changes.parse_one(edit roads, words)
+    revisions.retime(roads, timings)
+  }).of_times()
 }
 
 fn update(folder: Path, file: cli.FileOrDash) -> Text {
   // This comes first, so that slow input holds up no other update.
   input = io.reader_or_stdin(file.path()).read_all()
-  commit_changes(folder, (edit roads) => changes.parse(roads, input))
+  commit_changes(folder, (edit roads) => revisions.retime(roads, changes.parse(roads, input)))
+    .of_times()
+}
+
+fn close(folder: Path, file: cli.FileOrDash) -> Text {
+  input = io.reader_or_stdin(file.path()).read_all()
+  commit_changes(folder, (edit roads) => revisions.close(edit roads, input)).of_closures()
+}
+
+// What a writing command did, and how many closures it left in force.
+data Summary { work: Report, pages: Size, closures: Size }
+
+fn Summary.of_shortcuts(self) -> Text {
+  recomputed = @work.recomputed.with_noun("shortcut", "shortcuts")
+  "{recomputed} recomputed, {@work.changed.with_commas()} with a new time"
+}
+
+fn Summary.of_times(self) -> Text {
+  "{@of_shortcuts()}, {@pages.with_noun("page", "pages")} written\n"
+}
+
+fn Summary.of_closures(self) -> Text {
+  "{@closures.with_noun("closure", "closures")} in force, {@of_shortcuts()}\n"
 }
 
 fn commit_changes<E>(
   folder: Path,
-  parse: fn(edit Store) -> List<Change> fails E | Damage | io.Error,
-) -> Text {
+  revise: fn(edit Store) -> Revision fails E | Damage | io.Error,
+) -> Summary {
   var roads = opening.to_update(folder)
-  var all = parse(edit roads)
-  if not updating.has_room(roads, all) {
+  var revision = revise(edit roads)
+  if not updating.has_room(roads, revision.changes) {
     roads = rebuilding.widen(roads)
-    all = parse(edit roads)  // The groups have new addresses.
+    revision = revise(edit roads)  // The groups have new addresses.
   }
 
-  (work, pages) = updating.apply(roads, all)
+  closures = revision.register.count
+  (work, updated) = updating.apply(roads, take revision.changes)
+  var pages = take updated
+  (take revision.register).save(edit pages)
   commit = pages.finish()
   if commit.setback is some(error) {
     io.print_error("shortcuts: the update is saved, but only in the redo log for now: {error}")
   }
 
-  recomputed = work.recomputed.with_noun("shortcut", "shortcuts")
-  written = commit.pages.with_noun("page", "pages")
-  "{recomputed} recomputed, {work.changed.with_commas()} with a new time, {written} written\n"
+  Summary { work, pages: commit.pages, closures }
 }
 
 // Each command has let go of the store before this prints, so a slow reader holds nobody up.
@@ -134,7 +157,9 @@ fn run(command: Command) -> u8 {
     :set(folder, street, time, back) =>
       io.write_stdout(set_street(folder.path(), street, time, back))
     :update(folder, file) => io.write_stdout(update(folder.path(), file))
-    :street(folder, name) => io.write_stdout(describe_street(folder.path(), name))
+    :close(folder, file) => io.write_stdout(close(folder.path(), file))
+    :closures(folder) => io.write_stdout(listings.closures(opening.to_read(folder.path())))
+    :street(folder, name) => io.write_stdout(listings.street(opening.to_read(folder.path()), name))
     :check(folder) => io.write_stdout(check(folder.path()))
     :info(folder) => io.write_stdout(info(folder.path()))
   }

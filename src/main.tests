@@ -450,3 +450,94 @@ test "no command costs me a file in a folder that isn't a store's, or marks it a
     }
   })
 }
+
+fn close_lines(lines: Str) -> CommandResult { run_command("close db -", input: lines) }
+
+test "a week of closures" with scenarios {
+  with_town(() => {
+    expect close_lines("""
+      # this week
+      works hill-road market
+      parade castle-gate
+
+      works high-street
+      parade ferry
+      works hill-road market
+      """)
+      == printed("2 closures in force, 5 shortcuts recomputed, 5 with a new time\n")
+    expect close_lines("""
+      parade towpath depot
+      parade high-street market
+      Tides ferry island
+      parade hill-road castle
+      Tides ferry bridge
+      """)
+      == printed("3 closures in force, 4 shortcuts recomputed, 4 with a new time\n")
+    expect close_lines("works mill-lane\nfair high-street bridge\n")
+      == refused(2, "line 2: no direction of the street leaves this junction: bridge")
+    expect run_command("closures db") == printed("""
+      Tides ferry
+      parade high-street
+      parade hill-road castle
+      parade towpath depot
+      works high-street
+      works hill-road market
+
+      """)
+    expect run_command("street db hill-road") == printed(
+      "hill-road market <-> castle 90 60\nparade hill-road castle\nworks hill-road market\n"
+    )
+  })
+}
+
+test "a report gives a street its own time under a closure, and recomputes nothing" with scenarios {
+  with_town(() => {
+    expect close_lines("works high-street").exit_code == 0
+    expect run_command(each("set db high-street 70", "update db -"), input: "high-street 70")
+      == printed("0 shortcuts recomputed, 0 with a new time, 3 pages written\n")
+    expect run_command("update db -", input: "high-street 5\nferry 5\nhigh-street 70\nferry closed")
+      == printed("0 shortcuts recomputed, 0 with a new time, 0 pages written\n")
+    expect time_of("market bridge") == "120 seconds"
+    expect run_command("street db high-street")
+      == printed("high-street market -> bridge 70\nworks high-street\n")
+  })
+}
+
+test "a mistake in a closure leaves the store as it was, and so does an empty file" with scenarios {
+  with_town(() => {
+    before = read_file_bytes("db/pages")
+    for (line, message) in [
+      ("fair", "expected CLOSURE STREET [FROM]"),
+      ("fair ferry bridge island", "expected CLOSURE STREET [FROM]"),
+      ("fair canal", "no street has this name: canal"),
+      ("fair ferry depot", "no direction of the street leaves this junction: depot"),
+      ("fair ferry moon", "no direction of the street leaves this junction: moon"),
+    ] {
+      expect close_lines("works towpath\n\n{line}\nlater") == refused(2, "line 3: {message}")
+    }
+
+    expect close_lines("# none")
+      == printed("0 closures in force, 0 shortcuts recomputed, 0 with a new time\n")
+    expect run_command("closures db") == printed("") and read_file_bytes("db/pages") == before
+  })
+}
+
+test "closures are sorted byte for byte, and their list reads back whatever their names"
+    with scenarios {
+  names: List<Text> =
+    each(["-", "a", "a\u{1}", "a!", "ferry", "é".repeat(9000)], ["\u{feff}#", "\u{feff}a"])
+  with_town(() => {
+    expect close_lines(
+      "\n{names.reversed().map(name => "{name} ferry island\n").join("")}"
+    ).exit_code == 0
+    listed = run_command("closures db")
+    lines = names.map(name => "{name} ferry island\n").join("")
+    expect listed.stdout.trim_prefix("\u{feff}") == lines
+    expect run_command("street db ferry")
+      == printed("ferry bridge <-> island closed closed\n{lines}")
+
+    expect run_command("build new town").exit_code == 0
+    expect run_command("close new -", input: listed.stdout).exit_code == 0
+    expect run_command("closures new") == listed
+  })
+}

@@ -135,7 +135,7 @@ test "one in the third format is read as it is, and followed until it's converte
 
   Fs.denied = []
   roads = to_update("db")
-  all = changes.parse(roads, "ferry 5")
+  all = changes.parse(roads, "ferry 5").changes
   _ = updating.apply(roads, all).1.finish()
   expect time_of(edit session, "8,8", "île") == 5
 }
@@ -167,7 +167,7 @@ test "nor is one whose own ledger refuses a page" {
 test "a log that outlived its new file is passed over" {
   harness.build("other", "s a -> b 1")
   roads = to_update("other")
-  all = changes.parse(roads, "s 2")
+  all = changes.parse(roads, "s 2").changes
   (_, updated) = updating.apply(roads, all)
   Fs.syncs_before_failure = 3
   expect updated.finish().setback is not none

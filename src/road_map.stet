@@ -58,8 +58,10 @@ pub table Problem  | message: Str {
   not_utf8         | "it isn't UTF-8"
   not_a_street     | "expected STREET FROM <-> TO TIME [BACK], or STREET FROM -> TO TIME"
   not_a_change     | "expected STREET TIME [BACK]"
+  not_a_closure    | "expected CLOSURE STREET [FROM]"
   not_a_query      | "expected FROM TO"
   unknown_street   | "no street has this name"
+  no_direction     | "no direction of the street leaves this junction"
   bad_time         | "a time is a whole number of seconds up to 999999999, or closed"
   one_way          | "a one-way street has only one time"
   repeated_street  | "an earlier street has this name"
@@ -103,7 +105,11 @@ pub fn parse_times(time: [u8], back: [u8]?, is_one_way: Bool) -> Times {
   Times { forward, backward: if is_one_way { none } else { forward } }
 }
 
-pub fn without_byte_order_mark(input: [u8]) -> [u8] { input.strip_prefix("\u{feff}") else input }
+pub const byte_order_mark = "\u{feff}"
+
+pub fn without_byte_order_mark(input: [u8]) -> [u8] {
+  input.strip_prefix(byte_order_mark) else input
+}
 
 // Passes on the number and the words of each line that has some, and adds that number to any
 // problem. Returns how many lines have ended.

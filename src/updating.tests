@@ -9,7 +9,7 @@ with Fs, Disk, FileInfo, FileControl = FakeDisk.new()
 
 fn commit_changes(text: Str) -> Report {
   roads = Store.of(pager.open_to_update("db"))
-  all = changes.parse(roads, text)
+  all = changes.parse(roads, text).changes
   (report, updated) = apply(roads, all)
   _ = updated.finish()
   report

@@ -1,0 +1,101 @@
+// The closures in force, which are two trees in the annex. Routes never read them, since a group's
+// record has the times that a courier meets.
+//
+// A key is two names with a space between. `by_closure` has a cover for each "CLOSURE STREET", and
+// `by_street` has the same for "STREET CLOSURE". While a street has closures, `by_street` also has
+// its own times, under "STREET ".
+import ./annex { Annex }
+import ./covers { Cover, Standing }
+import ./pager { Pager }
+import ./road_map { PackedTimes }
+import ./tree { Edit, Entry, Tree }
+
+// What one closure covers, by the names of its streets.
+pub type Closure = Map<List<u8>, Cover>
+
+// Changes wait in the edits, where lookups don't see them, until they're saved.
+pub type Register {
+  pub count: Size = 0,
+  by_closure: Tree = Tree.new(none),
+  by_street: Tree = Tree.new(none),
+  closure_edits: List<Edit> = [],
+  street_edits: List<Edit> = [],
+}
+
+pub fn Register.open(pager: Pager) -> Register {
+  space = Annex.open(pager)
+  if space.summary.is_empty() { return Register {} }
+  Register {
+    count: Size(space.summary.load_le64(0)),
+    by_closure: Tree.new(annex.unpack(space.summary.load_le64(8))),
+    by_street: Tree.new(annex.unpack(space.summary.load_le64(16))),
+  }
+}
+
+// Call this before the pager's commit.
+pub fn Register.save(take self, edit pager: Pager) {
+  if @street_edits.is_empty() { return }
+  @closure_edits.sort_by(change => change.key[..])
+  @street_edits.sort_by(change => change.key[..])
+  var space = Annex.open(pager), summary = List<u8>()
+  @by_closure.apply(edit pager, edit space, @closure_edits.take())
+  @by_street.apply(edit pager, edit space, @street_edits.take())
+  summary.put_le64(u64(@count))
+  summary.put_le64(annex.pack(@by_closure.top))
+  summary.put_le64(annex.pack(@by_street.top))
+  space.save(edit pager, summary)
+}
+
+fn key_of(first: [u8], second: [u8]) -> List<u8> { concat([first, " ", second]) }
+
+fn cover_in(entry: Entry) -> Cover { Cover.all[Int(entry.value)] }
+
+fn times_of(value: u64) -> PackedTimes {
+  PackedTimes { forward: u32(value >> 32), backward: u32.wrap(value) }
+}
+
+fn value_of(times: PackedTimes) -> u64 {
+  claim times_of(result) == times
+
+  u64(times.forward) * (1 << 32) + u64(times.backward)
+}
+
+// This is empty if the closure isn't in force.
+pub fn Register.closure(edit self, pager: Pager, name: [u8]) -> Closure {
+  entries = @by_closure.find(pager, key_of(name, []))
+  Map.of(entries, entry => (copy entry.key[name.size + 1..], cover_in(entry)))
+}
+
+// Returns none if the street has no closures. They come in order of their names.
+pub fn Register.standing(edit self, pager: Pager, street: [u8]) -> Standing? {
+  entries = @by_street.find(pager, key_of(street, []))
+  Standing {
+    own: times_of((try entries.first()).value),
+    closures: Map.of(entries[1..], entry => (copy entry.key[street.size + 1..], cover_in(entry))),
+  }
+}
+
+pub fn Register.set_cover(edit self, closure: [u8], street: [u8], cover: Cover?) {
+  value = cover.map(directions => u64(Int(directions)))
+  @closure_edits.push(Edit { key: key_of(closure, street), value })
+  @street_edits.push(Edit { key: key_of(street, closure), value })
+}
+
+// Pass none once the street has no closures.
+pub fn Register.set_own_times(edit self, street: [u8], own: PackedTimes?) {
+  @street_edits.push(Edit { key: key_of(street, []), value: own.map(value_of) })
+}
+
+pub data Line { closure: List<u8>, street: List<u8>, cover: Cover }
+
+// These are sorted by closure and then by street.
+pub fn Register.lines(self, pager: Pager) -> List<Line> {
+  var lines = @by_closure.list(pager).entries.map(entry => {
+    (closure, some(street)) = entry.key.cut(' ') else panic("a key has two names")
+    Line { closure, street, cover: cover_in(entry) }
+  })
+
+  // The keys' order differs, where a name has a byte that's lower than a space.
+  lines.sort_by(line => line.closure[..])
+  lines
+}
