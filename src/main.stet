@@ -26,10 +26,13 @@ type Command =
   | set(store: cli.File, street: Text, time: Text, back: Text?)  // change a street's time
   | update(store: cli.File, changes: cli.FileOrDash)  // make a file's changes, all or none
   | close(store: cli.File, file: cli.FileOrDash)  // put a file's closures in force, all or none
+  | reopen(store: cli.File, closure: ClosureNames)  // lift closures, all or none
   | closures(store: cli.File)  // list the closures in force
   | street(store: cli.File, street: Text)  // print a street's own times and its closures
   | check(store: cli.File)  // check every page and every shortcut
   | info(store: cli.File)  // count what a store holds
+
+type ClosureNames = List<Text> where it.size > 0
 
 Command is cli.Cli
 
@@ -109,6 +112,10 @@ fn close(folder: Path, file: cli.FileOrDash) -> Text {
   commit_changes(folder, (edit roads) => revisions.close(edit roads, input)).of_closures()
 }
 
+fn reopen(folder: Path, names: [Text]) -> Text {
+  commit_changes(folder, (edit roads) => revisions.reopen(edit roads, names)).of_closures()
+}
+
 // What a writing command did, and how many closures it left in force.
 data Summary { work: Report, pages: Size, closures: Size }
 
@@ -158,6 +165,7 @@ fn run(command: Command) -> u8 {
       io.write_stdout(set_street(folder.path(), street, time, back))
     :update(folder, file) => io.write_stdout(update(folder.path(), file))
     :close(folder, file) => io.write_stdout(close(folder.path(), file))
+    :reopen(folder, names) => io.write_stdout(reopen(folder.path(), names))
     :closures(folder) => io.write_stdout(listings.closures(opening.to_read(folder.path())))
     :street(folder, name) => io.write_stdout(listings.street(opening.to_read(folder.path()), name))
     :check(folder) => io.write_stdout(check(folder.path()))

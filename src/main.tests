@@ -435,7 +435,7 @@ test "no command costs me a file in a folder that isn't a store's, or marks it a
     before = files_in_docs()
     for command in [
       "set docs l 2", "update docs storm", "route docs a b", "routes docs -", "check docs",
-      "info docs",
+      "info docs", "close docs -", "reopen docs works", "closures docs", "street docs l",
     ] {
       expect run_command(command).exit_code == 3 and files_in_docs() == before
     }
@@ -487,6 +487,20 @@ test "a week of closures" with scenarios {
     expect run_command("street db hill-road") == printed(
       "hill-road market <-> castle 90 60\nparade hill-road castle\nworks hill-road market\n"
     )
+
+    expect run_command("reopen db works Tides works")
+      == printed("1 closure in force, 2 shortcuts recomputed, 2 with a new time\n")
+    trips =
+      "depot castle\nmarket bridge\ndepot bridge\ncastle market\nbridge depot\nbridge island\n"
+    expect run_command("routes db -", input: trips) == printed("""
+      130 mill-lane hill-road
+      120 hill-road castle-gate
+      160 mill-lane hill-road castle-gate
+      190 castle-gate towpath mill-lane
+      120 towpath
+      no route
+
+      """)
   })
 }
 
@@ -539,5 +553,57 @@ test "closures are sorted byte for byte, and their list reads back whatever thei
     expect run_command("build new town").exit_code == 0
     expect run_command("close new -", input: listed.stdout).exit_code == 0
     expect run_command("closures new") == listed
+  })
+}
+
+test "a closure that isn't in force can't be reopened, and then no other is" with scenarios {
+  with_town(() => {
+    expect run_command("reopen db works") == refused(2, "no closure in force has this name: works")
+    expect close_lines("works towpath\nfair ferry\n--help ferry").exit_code == 0
+    expect run_command("reopen db -- fair --help").stdout.starts_with("1 closure in force")
+    before = read_file_bytes("db/pages")
+    name = each("fair", "work", "towpath")
+    expect run_command("reopen db works {name} other")
+      == refused(2, "no closure in force has this name: {name}")
+    expect run_command("reopen db").exit_code == 2 and read_file_bytes("db/pages") == before
+  })
+}
+
+test "closures outlast a widening, and lifting one can cause it" with scenarios {
+  with_town(() => {
+    expect close_lines(each("works ferry", "works ferry\nworks towpath\nworks mill-lane")).exit_code
+      == 0
+    expect close_lines("fair high-street\nfair hill-road market").exit_code == 0
+    expect run_command("update db gridlock").exit_code == 0
+    if each(false, true) {
+      expect run_command("set db castle-gate 999999999").exit_code == 0
+    }
+
+    expect time_of("market island") == "no route"
+    expect run_command("reopen db works").exit_code == 0
+    expect time_of("market island") == "2999999997 seconds"
+    expect run_command("reopen db fair").exit_code == 0
+    expect time_of("market island") == "1000000024 seconds"
+  })
+}
+
+test "an old store has no closures, and can be given some" with scenarios {
+  with_old_store(() => {
+    if each(false, true) { expect run_command("closures old") == printed("") }
+    expect run_command("close old -", input: "tide ferry île").exit_code == 0
+    expect run_command("street old ferry") == printed("ferry 8,8 <-> île 600 700\ntide ferry île\n")
+    expect run_command("route old île 8,8").stdout == "no route\n"
+  })
+}
+
+test "an open routes sees closures come and go" with scenarios {
+  with_town(() => {
+    routes = start_command("routes db -")
+    expect ask(routes, "market bridge") == "25 high-street\n"
+    expect close_lines("works high-street").exit_code == 0
+    expect run_command("set db high-street 70").exit_code == 0
+    expect ask(routes, "market bridge") == "120 hill-road castle-gate\n"
+    expect run_command("reopen db works").exit_code == 0
+    expect ask(routes, "market bridge") == "70 high-street\n"
   })
 }

@@ -55,16 +55,32 @@ fn cover_of(edit roads: Store, street: [u8], from: [u8]?) -> Cover {
     else fail BadName { problem: :no_direction, name: junction.utf8_lossy() }
 }
 
+pub fn reopen(edit roads: Store, names: [Text]) -> Revision {
+  var closures = Map<List<u8>, Closure>()
+  for name in names { closures[name.bytes] = Map() }
+  replace_closures(edit roads, closures)
+}
+
 // The closures that now cover one street differently, or not at all.
 type Amendments = List<(List<u8>, Cover?)>
 
-// Each street is revised once, however many of the closures touch it.
+// A closure that's to cover nothing is lifted. Each street is amended once, however many of the
+// closures touch it.
 fn replace_closures(edit roads: Store, take closures: Map<List<u8>, Closure>) -> Revision {
   var revision = Revision { register: Register.open(roads.pager) }
   var by_street = Map<List<u8>, Amendments>()
   for name, wanted in closures {
     before = revision.register.closure(roads.pager, name)
-    if before.is_empty() { revision.register.count += 1 }
+    if wanted.is_empty() {
+      if before.is_empty() {
+        fail BadName { problem: :unknown_closure, name: name.utf8_lossy() }
+      }
+
+      revision.register.count -= 1
+    } else if before.is_empty() {
+      revision.register.count += 1
+    }
+
     for street, _ in before {
       if not wanted.has(street) { by_street.get_or_insert(street, []).push((name, none)) }
     }

@@ -61,6 +61,7 @@ pub table Problem  | message: Str {
   not_a_closure    | "expected CLOSURE STREET [FROM]"
   not_a_query      | "expected FROM TO"
   unknown_street   | "no street has this name"
+  unknown_closure  | "no closure in force has this name"
   no_direction     | "no direction of the street leaves this junction"
   bad_time         | "a time is a whole number of seconds up to 999999999, or closed"
   one_way          | "a one-way street has only one time"
