@@ -607,3 +607,43 @@ test "an open routes sees closures come and go" with scenarios {
     expect ask(routes, "market bridge") == "70 high-street\n"
   })
 }
+
+test "a damaged or old page never changes an answer about closures, and check finds it"
+    with scenarios {
+  set_time_limit(120s)
+  with_town(() => {
+    lines = "works high-street\nfair towpath depot\n{"x".repeat(5000)} ferry"
+    last = each("close db -", "set db high-street 70", "reopen db fair {"x".repeat(5000)}")
+    if last != "close db -" { expect close_lines(lines).exit_code == 0 }
+    stale = read_file_bytes("db/pages") else panic("it was just built")
+    expect run_command(last, input: lines).exit_code == 0
+    intact = read_file_bytes("db/pages") else panic("it was just updated")
+    expect run_command("check db") == printed("ok\n")
+    expect run_command("info db").stdout.ends_with(" {intact.size / 4096} pages\n")
+
+    reads = ["closures db", "street db high-street", "route db depot bridge"]
+    right = reads.map(command => run_command(command))
+    is_stale = each(false, true)
+    for number in 0..(if is_stale { stale.size } else { intact.size }) / 4096 {
+      var bytes = copy intact
+      if is_stale {
+        bytes.chunk(number, 4096).copy_from(stale.chunk(number, 4096))
+      } else {
+        bytes[number * 4096 + 8] ^= 1
+      }
+
+      if bytes == intact { continue }
+      write_file("db/pages", bytes)
+
+      why = if is_stale {
+        "its shortcuts don't agree with its streets"
+      } else {
+        "page {number} is damaged"
+      }
+
+      refusal = refused(3, "the store can't be used: {why}")
+      expect run_command("check db") == refusal
+      for i, command in reads { expect [right[i], refusal].has(run_command(command)) }
+    }
+  })
+}

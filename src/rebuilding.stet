@@ -10,8 +10,10 @@ import ./page { Damage }
 import ./pager { Pager }
 import ./ranking { Ranking }
 import ./records
-import ./road_map { RoadMap, Street }
+import ./register { Register }
+import ./road_map { BadName, RoadMap, Street }
 import ./store { Store }
+import ./streets
 import ./widths { Narrow, Wide, Width }
 
 // Junctions are numbered by rank.
@@ -105,8 +107,19 @@ fn recipe_for_the_same(edit roads: Store) -> Recipe {
   Recipe { map, plan, checksums }
 }
 
-// Checks every page, and that it's just what the streets would give now.
+// A street that has closures has to have just the times that they leave it.
+fn check_closures(edit roads: Store) {
+  var in_force = Register.open(roads.pager)
+  for name in in_force.check(roads.pager) {
+    place = streets.named(edit roads, name) catch BadName(_) { fail Damage.out_of_step }
+    standing = in_force.standing(roads.pager, name) else panic("it was just listed")
+    if place.times(edit roads) != standing.met() { fail Damage.out_of_step }
+  }
+}
+
+// Checks every page, and that it's just what the streets and closures would give now.
 pub fn check(take roads: Store) {
+  check_closures(edit roads)
   recipe = recipe_for_the_same(edit roads)
   _ = recipe.in_memory(take roads.pager)
 }
@@ -124,8 +137,8 @@ pub fn widen(take roads: Store) -> Store {
 // Brings a store from an older format. If it's only open to read, that's done in memory.
 pub fn upgrade(take old_pages: Pager) -> Store {
   (recipe, pages) = if old_pages.root.format is :first {
-    (streets, ranking) = old_format.read(old_pages)
-    map = hierarchy.build(streets, ranking)
+    (old_map, ranking) = old_format.read(old_pages)
+    map = hierarchy.build(old_map, ranking)
     plan = building.plan_for(map)
     (Recipe { map, plan }, take old_pages)
   } else {

@@ -6,6 +6,7 @@
 // its own times, under "STREET ".
 import ./annex { Annex }
 import ./covers { Cover, Standing }
+import ./page { Damage }
 import ./pager { Pager }
 import ./road_map { PackedTimes }
 import ./tree { Edit, Entry, Tree }
@@ -47,6 +48,11 @@ pub fn Register.save(take self, edit pager: Pager) {
 }
 
 fn key_of(first: [u8], second: [u8]) -> List<u8> { concat([first, " ", second]) }
+
+fn names_in(key: [u8]) -> ([u8], [u8]) {
+  (first, some(second)) = key.cut(' ') else panic("every key has a space")
+  (first, second)
+}
 
 fn cover_in(entry: Entry) -> Cover { Cover.all[Int(entry.value)] }
 
@@ -91,11 +97,33 @@ pub data Line { closure: List<u8>, street: List<u8>, cover: Cover }
 // These are sorted by closure and then by street.
 pub fn Register.lines(self, pager: Pager) -> List<Line> {
   var lines = @by_closure.list(pager).entries.map(entry => {
-    (closure, some(street)) = entry.key.cut(' ') else panic("a key has two names")
+    (closure, street) = names_in(entry.key)
     Line { closure, street, cover: cover_in(entry) }
   })
 
   // The keys' order differs, where a name has a byte that's lower than a space.
   lines.sort_by(line => line.closure[..])
   lines
+}
+
+// Reads every page of the annex, and fails unless the two trees and the count agree. Returns the
+// streets that have closures.
+pub fn Register.check(self, pager: Pager) -> List<List<u8>> {
+  (by_closure, by_street) = (@by_closure.list(pager), @by_street.list(pager))
+  Annex.open(pager).check(pager, by_closure.pages + by_street.pages)
+
+  var streets = List<List<u8>>(), turned = List<Entry>()
+  for entries in by_street.entries.chunks_by(entry => copy names_in(entry.key).0) {
+    (street, closure) = names_in(entries[0].key)
+    if not closure.is_empty() or entries.size < 2 { fail Damage.out_of_step }
+    streets.push(street)
+    for entry in entries[1..] {
+      turned.push(Entry { key: key_of(names_in(entry.key).1, street), value: entry.value })
+    }
+  }
+
+  turned.sort_by(entry => entry.key[..])
+  count = turned.chunks_by(entry => copy names_in(entry.key).0).size
+  if turned != by_closure.entries or count != @count { fail Damage.out_of_step }
+  streets
 }
