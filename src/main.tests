@@ -23,6 +23,8 @@ fn with_tool(scene: fn()) {
       ("town", town),
       ("lane", "l a -> b 1"),
       ("storm", "high-street closed\nferry 600 700"),
+      ("works", "works high-street\nworks towpath depot"),
+      ("fair", "fair high-street\nworks mill-lane\n{"x".repeat(5000)} ferry"),
       // This widens a store.
       ("gridlock", "ferry 999999999\ntowpath 999999999\nmill-lane 999999999"),
     ],
@@ -718,4 +720,43 @@ test "until a store has had a closure, a street that's changed and changed back 
     expect run_command("update db -", input: "ferry 5\nferry closed")
       == printed("1 shortcut recomputed, 0 with a new time, 2 pages written\n")
   })
+}
+
+const closure_views: List<Text> = [
+  "check db",
+  "closures db",
+  "street db high-street",
+  "route db depot bridge",
+]
+
+test "whatever fails, a store's first closure is made whole or not at all" with scenarios {
+  set_time_limit(120s)
+  with_town(() => check_all_or_nothing("close db works", reads: closure_views))
+}
+
+table UnderWorks | arguments: Str {
+  fair           | "close db fair"
+  reopen         | "reopen db works"
+  storm          | "update db storm"
+  gridlock       | "update db gridlock"
+}
+
+fn with_works(scene: fn()) {
+  with_town(() => {
+    expect run_command("close db works").exit_code == 0
+    scene()
+  })
+}
+
+test "so is any update while a closure is in force" with scenarios {
+  set_time_limit(120s)
+  command = each(UnderWorks.all)
+  with_works(() => check_all_or_nothing(command.arguments, reads: closure_views))
+}
+
+test "two commands at once take turns with closures too" with scenarios {
+  set_time_limit(120s)
+  first = each(UnderWorks.all)
+  second = each("close db fair", "reopen db works", "closures db", "street db high-street")
+  with_works(() => check_concurrent(first.arguments, second, reads: closure_views))
 }
