@@ -46,6 +46,8 @@
 - A shortcut counts as recomputed if what a courier meets on one of its streets has changed, or it has a
   new time or a new way.
 - `close` and `reopen` are updates, so every rule here for an update holds for them.
+- A closure whose name can't be an argument, because it has a NUL byte or is too long for the system, can be
+  made and replaced, but `reopen` can't be given it.
 - Both directions of a street that returns to its own junction leave it, so FROM covers both.
 - `close` skips a byte-order mark, as `update` does. So if the first name that `closures` prints begins
   with one, it prints another before it.
