@@ -1,10 +1,7 @@
 # Notes
 
 ## Open questions
-- One file of changes may give a street a new time and then its old one. Has the street changed? It has
-  always counted as changed, and a store that never had a closure must print the same counts, so there it
-  still does. Once a store has had a closure it doesn't, since a courier meets nothing new. Should every
-  store count it that way?
+None.
 
 ## Rules that must always hold
 1. A route takes exactly as many seconds as a plain shortest-path search finds, and there's no route
@@ -23,6 +20,8 @@
 9. An update, even a killed one, never changes who can read my store, so long as I'm in its group.
 10. No route takes a direction that a closure covers, whatever reports arrive.
 11. Once a closure is lifted, every answer is as if it had never been made.
+12. A signed time gives the same answers as the plain time that it works out to.
+13. No time wraps round or is quietly cut to fit.
 
 ## Other rules
 - A time is at most 999,999,999 seconds and a map has at most 100 million streets, so that no route's
@@ -37,7 +36,11 @@
 - Which of two equally quick routes is printed depends only on the map and its present times. But a
   store keeps the ranks that it was built with, and earlier releases ranked a map differently if it has
   a junction with over 16 neighbors.
-- If a file of changes names a street twice, the later line stands.
+- A street has changed only if a file of changes leaves it with other times than it had. So on every store, a
+  file that changes a street and changes it back recomputes nothing, writes no page and causes no widening.
+- A signed time is added to a direction's own time, also under a closure. Only an own time of `closed` ignores it.
+- A signed time with over 999,999,999 after its sign is a mistake even for a closed direction. So is `+0` as
+  the way back of a one-way street.
 - `routes` answers a blank line with an error, so that answers match lines one for one. Its input has no
   comments, since a junction's name may begin with `#`. It carries on after a mistake, and exits with 2
   at the end.
