@@ -95,8 +95,8 @@ fn set_street(folder: Path, street: Str, time: Str, back: Str?) -> Text {
   var words: List<[u8]> = [street.bytes, time.bytes]
   if back is some(word) { words.push(word.bytes) }
   commit_changes(folder, (edit roads) => {
-    timings = changes.parse_one(edit roads, words)
-    revisions.retime(roads, timings)
+    requests = changes.parse_one(edit roads, words)
+    revisions.retime(roads, requests)
   }).of_times()
 }
 

@@ -714,11 +714,22 @@ test "closures and reports act as a plain model says" (roads: SomeRoads, steps: 
   })
 }
 
-test "until a store has had a closure, a street that's changed and changed back is counted"
-    with scenarios {
+// The second and third files name times that would have the store widened, if they counted.
+test "a file that changes a street and changes it back writes nothing" with scenarios {
   with_town(() => {
-    expect run_command("update db -", input: "ferry 5\nferry closed")
-      == printed("1 shortcut recomputed, 0 with a new time, 2 pages written\n")
+    expect run_command("update db -", input: "towpath 999999999\nmill-lane 999999999").exit_code
+      == 0
+    if each(false, true) { expect close_lines("works hill-road").exit_code == 0 }
+    before = read_file_bytes("db/pages")
+    for input in [
+      "ferry 5\nferry closed",
+      "ferry 999999999\nferry closed",
+      "towpath 5\ntowpath 999999999",
+    ] {
+      expect run_command("update db -", input)
+        == printed("0 shortcuts recomputed, 0 with a new time, 0 pages written\n")
+      expect read_file_bytes("db/pages") == before
+    }
   })
 }
 

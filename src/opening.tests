@@ -4,6 +4,7 @@ import ./harness
 import ./plain_hierarchy as plain
 import ./page { Damage }
 import ./redo
+import ./revisions
 import ./road_map
 import ./routing
 import ./runs
@@ -135,7 +136,7 @@ test "one in the third format is read as it is, and followed until it's converte
 
   Fs.denied = []
   roads = to_update("db")
-  all = changes.parse(roads, "ferry 5").changes
+  all = revisions.retime(roads, changes.parse(roads, "ferry 5")).changes
   _ = updating.apply(roads, all).1.finish()
   expect time_of(edit session, "8,8", "île") == 5
 }
@@ -167,7 +168,7 @@ test "nor is one whose own ledger refuses a page" {
 test "a log that outlived its new file is passed over" {
   harness.build("other", "s a -> b 1")
   roads = to_update("other")
-  all = changes.parse(roads, "s 2").changes
+  all = revisions.retime(roads, changes.parse(roads, "s 2")).changes
   (_, updated) = updating.apply(roads, all)
   Fs.syncs_before_failure = 3
   expect updated.finish().setback is not none

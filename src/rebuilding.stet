@@ -113,7 +113,7 @@ fn check_closures(edit roads: Store) {
   for name in in_force.check(roads.pager) {
     place = streets.named(edit roads, name) catch BadName(_) { fail Damage.out_of_step }
     standing = in_force.standing(roads.pager, name) else panic("it was just listed")
-    if place.times(edit roads) != standing.met() { fail Damage.out_of_step }
+    if place.times(roads.pager, edit roads.cache) != standing.met() { fail Damage.out_of_step }
   }
 }
 

@@ -1,38 +1,61 @@
 // Works out what a writing command does to the closures, and to the times that a courier meets.
 // Nothing here writes to the store.
-import ./changes { Change, Timings }
+import cores
+import ./cache { Cache }
+import ./changes { Change, Request, Requests }
 import ./covers { Cover, Standing }
+import ./names { Names }
+import ./pager { Pager }
 import ./register { Closure, Register }
-import ./road_map { BadName, Problem }
+import ./road_map { BadName, PackedTimes, Problem }
 import ./store { Store }
 import ./streets
 
 // Both parts have to go in one commit.
 pub data Revision { register: Register, changes: List<Change> = [] }
 
-// Gives streets their own times.
-pub fn retime(roads: Store, take timings: Timings) -> Revision {
-  var revision = Revision { register: Register.open(roads.pager) }, seen = Set<(Size, u32)>()
+// Fewer streets aren't worth sharing between cores.
+const least_share_size = 256
 
-  // A store that has never had a closure takes every line in turn, which its counts can show.
-  if roads.pager.root.format is not :annexed {
-    revision.changes = take timings.changes
-    return revision
-  }
+// Gives streets their own times. A street that ends with the times it had is left out, so it can't
+// cause a widening.
+pub fn retime(roads: Store, take requests: Requests) -> Revision {
+  requests.all.sort_by_int(request => request.place.times_address())
+  by_street = requests.all.chunks_by(request => request.place.times_address())
+  shares = by_street.chunks(max(least_share_size, by_street.size.ceil_div(8))).list()
 
-  for i, change in reverse timings.changes {
-    if not seen.add((change.group, change.street)) { continue }
-    name = timings.names.get(i)
-    var times = change.times
-    if revision.register.standing(roads.pager, name) is some(standing) {
-      if standing.own != times { revision.register.set_own_times(name, times) }
-      times = Standing { ..standing, own: times }.met()
-    }
-
-    revision.changes.push(Change { ..change, times })
+  (pager, names) = (roads.pager, requests.names)
+  var revision = Revision { register: Register.open(pager) }
+  for share in cores.map(shares, each_street => Share.of(pager, names, each_street)) {
+    for (name, own) in share.own_times { revision.register.set_own_times(names.get(name), own) }
+    revision.changes.extend(share.changes)
   }
 
   revision
+}
+
+// What's new for some of the streets. `own_times` is for those that have closures, by the numbers
+// of their names.
+data Share { changes: List<Change> = [], own_times: List<(Size, PackedTimes)> = [] }
+
+fn Share.of(pager: Pager, names: Names, by_street: [[Request]]) -> Share {
+  var share = Share {}, in_force = Register.open(pager), cache = Cache.new(pager.root)
+  for requests in by_street {
+    (place, name) = (requests[0].place, requests[0].name)
+    met_before = place.times(pager, edit cache)
+    var standing = in_force.standing(pager, names.get(name)) else Standing { own: met_before }
+    own = requests[requests.size - 1].times
+    if own == standing.own { continue }
+
+    standing.own = own
+    if not standing.closures.is_empty() { share.own_times.push((name, own)) }
+    times = standing.met()
+    if times != met_before {
+      share.changes.push(Change { group: place.group, street: place.street, times })
+    }
+  }
+
+  share
 }
 
 // Reads lines of CLOSURE STREET [FROM].
@@ -96,7 +119,7 @@ fn replace_closures(edit roads: Store, take closures: Map<List<u8>, Closure>) ->
 
 fn Revision.amend(edit self, edit roads: Store, street: [u8], amendments: Amendments) {
   place = streets.named(edit roads, street)
-  met_before = place.times(edit roads)
+  met_before = place.times(roads.pager, edit roads.cache)
   var standing = @register.standing(roads.pager, street) else Standing { own: met_before }
   if standing.closures.is_empty() { @register.set_own_times(street, standing.own) }
   for (closure, cover) in amendments {

@@ -2,12 +2,16 @@
 import ./cache { Cache }
 import ./layout { Contents }
 import ./pager { Pager }
+import ./records
 import ./road_map { BadName, PackedTimes }
 import ./store { Store }
 import ./widths { Narrow, Wide, Width }
 
-// `street` counts from the first of its group's.
-pub data Place { group: Size, street: u32, is_one_way: Bool }
+// `street` counts from the first of its group's, whose times are at `group_times`.
+pub data Place { group: Size, group_times: Size, street: u32, is_one_way: Bool }
+
+// Each street has its own, and they're in order of their groups.
+pub inline fn Place.times_address(self) -> Int { @group_times + Int(@street) * records.times_size }
 
 pub fn find(pager: Pager, contents: Contents, edit cache: Cache, name: [u8]) -> Place {
   found = if contents.is_wide {
@@ -23,7 +27,12 @@ fn find_in<W: Width>(pager: Pager, contents: Contents, edit cache: Cache, name: 
   entry = try contents.street_index<W>().find<W>(pager, edit cache, name)
   shape = store.shape<W>(pager, edit cache, entry.group)
   street = entry.index - shape.members
-  Place { group: entry.group, street, is_one_way: shape.reach(cache.bytes, street).is_one_way }
+  Place {
+    group: entry.group,
+    group_times: shape.times_address(cache.bytes),
+    street,
+    is_one_way: shape.reach(cache.bytes, street).is_one_way,
+  }
 }
 
 pub fn named(edit roads: Store, name: [u8]) -> Place {
@@ -31,13 +40,9 @@ pub fn named(edit roads: Store, name: [u8]) -> Place {
 }
 
 // The times that a courier meets, which the shortcuts are made from.
-pub fn Place.times(self, edit roads: Store) -> PackedTimes {
-  if roads.contents.is_wide { @times_in<Wide>(edit roads) } else { @times_in<Narrow>(edit roads) }
-}
-
-fn Place.times_in<W: Width>(self, edit roads: Store) -> PackedTimes {
-  shape = roads.shape<W>(@group)
-  store.street_times(roads.pager, edit roads.cache, shape, @street)
+pub fn Place.times(self, pager: Pager, edit cache: Cache) -> PackedTimes {
+  at = cache.locate(pager, @group_times)
+  records.street_times(cache.bytes, at, @street)
 }
 
 // The names of a street's junctions, in the map's order.

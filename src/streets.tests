@@ -12,7 +12,7 @@ fn expect_lines_back(map: Str, is_wide: Bool) {
     var words = line.words().list()
     if words[2] == "<->" and words.size == 5 { words.push(words[4]) }
     place = named(edit roads, words[0])
-    (ends, times) = (place.ends(edit roads), place.times(edit roads))
+    (ends, times) = (place.ends(edit roads), place.times(roads.pager, edit roads.cache))
     expect map_line(words[0], ends, times).utf8_lossy() == "{words.join(" ")}\n"
   }
 }
