@@ -64,6 +64,8 @@ pub table Problem  | message: Str {
   unknown_closure  | "no closure in force has this name"
   no_direction     | "no direction of the street leaves this junction"
   bad_time         | "a time is a whole number of seconds up to 999999999, or closed"
+  bad_signed_time  | "after + or - comes a whole number of seconds up to 999999999"
+  out_of_range     | "this would take a time below 0 or above 999999999"
   one_way          | "a one-way street has only one time"
   repeated_street  | "an earlier street has this name"
   too_many_streets | "a map can have at most 100 million streets"
@@ -82,7 +84,7 @@ pub fn BadLine.message(self) -> Text {
 }
 
 // Returns none for "closed".
-fn parse_time(word: [u8]) -> Seconds? {
+pub fn parse_time(word: [u8]) -> Seconds? {
   if word == "closed" { return none }
   number = word.parse_digits(10) else fail Problem.bad_time
   Seconds.of(number) else fail Problem.bad_time
