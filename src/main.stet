@@ -23,7 +23,7 @@ type Command =
   | build(store: cli.File, map: cli.FileOrDash)  // make a new store from a map
   | route(store: cli.File, from: Text, to: Text)  // print the quickest route
   | routes(store: cli.File, queries: cli.FileOrDash)  // answer each line, FROM TO, as it arrives
-  | set(store: cli.File, street: Text, time: Text, back: Text?)  // change a street's time
+  | set(store: cli.File, street: Text, time: Text, back: Text?)  // set a time, or add +N or -N
   | update(store: cli.File, changes: cli.FileOrDash)  // make a file's changes, all or none
   | close(store: cli.File, file: cli.FileOrDash)  // put a file's closures in force, all or none
   | reopen(store: cli.File, closure: ClosureNames)  // lift closures, all or none

@@ -150,7 +150,7 @@ test "street prints a line of a map, with the latest times" with scenarios {
   })
 }
 
-test "in a file of changes, a street's last one stands" with scenarios {
+test "in a file of changes, a street's last plain time stands" with scenarios {
   with_town(() => {
     expect run_command("update db -", input: "ferry 1\n# later\nferry 2 3\n").exit_code == 0
     expect time_of("bridge island") == "2 seconds" and time_of("island bridge") == "3 seconds"
@@ -162,13 +162,99 @@ test "a mistake in a change leaves the store as it was" with scenarios {
     before = read_file_bytes("db/pages")
     expect run_command("set db canal 5") == refused(2, "no street has this name: canal")
     expect run_command("set db high-street 5 5") == refused(2, "a one-way street has only one time")
-    expect run_command("set db ferry -5")
+    expect run_command("set db ferry 1.5")
       == refused(2, "a time is a whole number of seconds up to 999999999, or closed")
     expect run_command("update db -", input: "ferry 1\ncanal 2")
       == refused(2, "line 2: no street has this name: canal")
     expect run_command("update db -", input: "ferry")
       == refused(2, "line 1: expected STREET TIME [BACK]")
     expect read_file_bytes("db/pages") == before
+  })
+}
+
+fn update_lines(lines: Str) -> CommandResult { run_command("update db -", input: lines) }
+
+const out_of_range = "this would take a time below 0 or above 999999999"
+
+test "a day of delays" with scenarios {
+  with_town(() => {
+    expect run_command("set db hill-road +30")
+      == printed("2 shortcuts recomputed, 2 with a new time, 3 pages written\n")
+    expect update_lines("""
+      # noon
+      towpath +10
+      towpath +10 -20
+      high-street 50
+      high-street -5
+      ferry +60
+      castle-gate +0 closed
+      castle-gate +3
+      """)
+      == printed("3 shortcuts recomputed, 3 with a new time, 3 pages written\n")
+    expect update_lines("mill-lane +5\nhigh-street -46\nhigh-street +46\nnowhere 5\n")
+      == refused(2, "line 2: {out_of_range}: high-street")
+    expect update_lines("mill-lane -40\nhill-road 7\nmill-lane +40\nhill-road 120 90\n")
+      == printed("0 shortcuts recomputed, 0 with a new time, 0 pages written\n")
+    expect run_command("set db mill-lane +999999960") == refused(2, "{out_of_range}: mill-lane")
+    expect run_command("set db mill-lane -40 -15")
+      == printed("4 shortcuts recomputed, 4 with a new time, 3 pages written\n")
+
+    trips = """
+      depot market
+      market depot
+      depot castle
+      castle market
+      castle bridge
+      market bridge
+      bridge castle
+      bridge depot
+      bridge island
+      """
+    expect run_command("routes db -", input: trips) == printed("""
+      0 mill-lane
+      25 mill-lane
+      120 mill-lane hill-road
+      90 hill-road
+      33 castle-gate
+      45 high-street
+      260 towpath mill-lane hill-road
+      140 towpath
+      no route
+
+      """)
+  })
+}
+
+test "a file's first bad line is the one that's named, whatever is wrong with it" with scenarios {
+  mistakes = [
+    ("towpath -121", "{out_of_range}: towpath"),
+    ("hill-road 5 +999999940", "{out_of_range}: hill-road"),
+    ("ferry +1000000000", "after + or - comes a whole number of seconds up to 999999999: ferry"),
+    ("ferry soon", "a time is a whole number of seconds up to 999999999, or closed"),
+    ("high-street +0 +0", "a one-way street has only one time"),
+    ("canal +5", "no street has this name: canal"),
+    ("ferry +1 +2 +3", "expected STREET TIME [BACK]"),
+  ]
+
+  with_town(() => {
+    before = read_file_bytes("db/pages")
+    for (first, message) in mistakes {
+      for (second, _) in mistakes {
+        expect update_lines("# noon\nmill-lane +5\n\n{first}\n{second}\ntowpath 9\nhill-road 9")
+          == refused(2, "line 4: {message}")
+      }
+    }
+
+    expect read_file_bytes("db/pages") == before
+  })
+}
+
+test "a delay that widens the store is added once" with scenarios {
+  with_town(() => {
+    expect update_lines("towpath +999999000\nmill-lane +999999000\nhill-road +999999000").exit_code
+      == 0
+    expect time_of("depot market") == "999999040 seconds"
+    expect run_command("check db") == printed("ok\n")
   })
 }
 
@@ -518,6 +604,21 @@ test "a report gives a street its own time under a closure, and recomputes nothi
     expect time_of("market bridge") == "120 seconds"
     expect run_command("street db high-street")
       == printed("high-street market -> bridge 70\nworks high-street\n")
+  })
+}
+
+test "under a closure, a delay goes by the street's own time" with scenarios {
+  with_town(() => {
+    expect close_lines("works towpath\nfair hill-road market").exit_code == 0
+    expect run_command("set db towpath -20")
+      == printed("0 shortcuts recomputed, 0 with a new time, 3 pages written\n")
+    expect run_command("set db towpath -101") == refused(2, "{out_of_range}: towpath")
+    expect run_command("set db hill-road +30").exit_code == 0
+    expect time_of("castle market") == "90 seconds"
+    expect run_command("street db hill-road")
+      == printed("hill-road market <-> castle 120 90\nfair hill-road market\n")
+    expect run_command("reopen db works").exit_code == 0
+    expect time_of("bridge depot") == "100 seconds"
   })
 }
 

@@ -20,35 +20,50 @@ const least_share_size = 256
 // Gives streets their own times. A street that ends with the times it had is left out, so it can't
 // cause a widening.
 pub fn retime(roads: Store, take requests: Requests) -> Revision {
+  // The sort is stable, so a street's lines stay in order.
   requests.all.sort_by_int(request => request.place.times_address())
   by_street = requests.all.chunks_by(request => request.place.times_address())
-  shares = by_street.chunks(max(least_share_size, by_street.size.ceil_div(8))).list()
+  runs = by_street.chunks(max(least_share_size, by_street.size.ceil_div(8))).list()
 
   (pager, names) = (roads.pager, requests.names)
+  shares = cores.map(runs, run => Share.of(pager, names, run))
+  requests.refuse_mistakes(shares.flat_map(share => share.out_of_range).min())
+
   var revision = Revision { register: Register.open(pager) }
-  for share in cores.map(shares, each_street => Share.of(pager, names, each_street)) {
-    for (name, own) in share.own_times { revision.register.set_own_times(names.get(name), own) }
+  for share in shares {
+    for (number, own) in share.own_times { revision.register.set_own_times(names.get(number), own) }
     revision.changes.extend(share.changes)
   }
 
   revision
 }
 
-// What's new for some of the streets. `own_times` is for those that have closures, by the numbers
-// of their names.
-data Share { changes: List<Change> = [], own_times: List<(Size, PackedTimes)> = [] }
+// What's new for some of the streets. `own_times` is for those that have closures. It and
+// `out_of_range` have the numbers of requests.
+data Share {
+  changes: List<Change> = [],
+  own_times: List<(Size, PackedTimes)> = [],
+  out_of_range: List<Size> = [],
+}
 
 fn Share.of(pager: Pager, names: Names, by_street: [[Request]]) -> Share {
   var share = Share {}, in_force = Register.open(pager), cache = Cache.new(pager.root)
   for requests in by_street {
-    (place, name) = (requests[0].place, requests[0].name)
+    Request { number, place, .. } = requests[0]
     met_before = place.times(pager, edit cache)
-    var standing = in_force.standing(pager, names.get(name)) else Standing { own: met_before }
-    own = requests[requests.size - 1].times
+    var standing = in_force.standing(pager, names.get(number)) else Standing { own: met_before }
+    var own = standing.own
+    for request in requests {
+      own = request.timings.applied_to(own) catch :out_of_range {
+        share.out_of_range.push(request.number)
+        break
+      }
+    }
+
     if own == standing.own { continue }
 
     standing.own = own
-    if not standing.closures.is_empty() { share.own_times.push((name, own)) }
+    if not standing.closures.is_empty() { share.own_times.push((number, own)) }
     times = standing.met()
     if times != met_before {
       share.changes.push(Change { group: place.group, street: place.street, times })

@@ -33,3 +33,29 @@ test "in a long file, each street is changed once, or not at all if it's changed
   expect changes_for("{back}{closed}") == changes_for(closed)
   expect changes_for(closed).size == map.lines().size
 }
+
+test "in a long file, each delay is added to what the earlier lines left" {
+  map = samples.grid_text(20)
+  harness.build("db", map, is_wide: each(false, true))
+  summed = line_for_each(map, time => "{(time.to_int() else panic("none is closed")) + 13}")
+  expect changes_for(["+10", "-7", "+10"].map(delay => line_for_each(map, _ => delay)).join(""))
+    == changes_for(summed)
+}
+
+test "of many lines that go out of range, the first is reported, before any later mistake" {
+  map = samples.grid_text(20)
+  harness.build("db", map)
+  (zeros, wrong) = (line_for_each(map, _ => "0"), line_for_each(map, _ => "-1"))
+  name = each("e0,0", "s9,9", "e18,19")
+  expect changes_for("{zeros}\n{name} -1\n{wrong}{zeros}canal 5") fails road_map.BadLine {
+    number: 762,
+    problem: :out_of_range,
+    name,
+  }
+
+  expect changes_for("{zeros}\ncanal 5\n{zeros}{wrong}") fails road_map.BadLine {
+    number: 762,
+    problem: :unknown_street,
+    name: "canal",
+  }
+}
