@@ -12,35 +12,6 @@ import ./timings { Timings }
 // `street` counts from the first of its group's.
 pub data Change { group: Size, street: u32, times: PackedTimes }
 
-// What one line asks for. `number` counts the requests before it.
-pub data Request { number: Size, place: Place, timings: Timings }
-
-// The requests as far as the first line that's wrong in itself, whose `mistake` has to wait, since
-// an earlier line may take a time out of range. `names` and `lines` go by a request's number. The
-// command line's has no line.
-pub type Requests {
-  pub all: List<Request> = [],
-  pub readonly names: Names = Names.new(),
-  lines: List<Int> = [],
-  mistake: BadLine? = none,
-}
-
-fn Requests.add(edit self, name: [u8], place: Place, asked: Timings) {
-  @all.push(Request { number: @all.size, place, timings: asked })
-  @names.push(name)
-}
-
-// Fails with the earliest mistake, if there's any. Pass the first request that's out of range.
-pub fn Requests.refuse_mistakes(self, out_of_range: Size?) {
-  if out_of_range is some(number) {
-    name = @names.get(number).utf8_lossy()
-    line = @lines.get(number) else fail BadName { problem: :out_of_range, name }
-    fail BadLine { number: line, problem: :out_of_range, name }
-  }
-
-  if @mistake is some(mistake) { fail mistake }
-}
-
 // The most that these can add to a store's total.
 pub spec fn seconds_in(all: [Change]) -> Int {
   claim result >= 0
@@ -57,40 +28,76 @@ const long_piece_size = 1 << 18
 // A record that's larger than the cache's room isn't read again for every line.
 const lines_per_trim = 48
 
-fn Requests.read(edit self, pager: Pager, contents: Contents, edit cache: Cache, words: [[u8]]) {
+// Fewer requests aren't worth sharing between cores.
+const least_span_size = 256
+
+// What one line asks for. `line` counts from the start of its piece.
+pub data Request { line: Int, place: Place, timings: Timings }
+
+// Some whole lines, as far as the first that's wrong in itself. `names` has each request's street.
+data Piece {
+  requests: List<Request> = [],
+  names: Names = Names.new(),
+  span: Span = Span {},
+  lines_before: Int = 0,
+  line_count: Int = 0,
+  mistake: BadLine? = none,
+}
+
+// The streets whose times are at these addresses.
+pub data Span { first: Int = Int.max_value(), end: Int = 0 }
+
+fn Span.plus(self, other: Span) -> Span {
+  Span { first: min(@first, other.first), end: max(@end, other.end) }
+}
+
+fn Piece.add(edit self, name: [u8], request: Request) {
+  address = request.place.times_address()
+  @span = @span.plus(Span { first: address, end: address + 1 })
+  @requests.push(request)
+  @names.push(name)
+}
+
+fn look_up(
+  pager: Pager,
+  contents: Contents,
+  edit cache: Cache,
+  line: Int,
+  words: [[u8]],
+) -> Request {
   if words.size is not 2 | 3 { fail Problem.not_a_change }
   place = streets.find(pager, contents, edit cache, words[0])
   asked = timings.parse(words[1], words.get(2), place.is_one_way) catch :bad_signed_time {
     fail BadName { problem: :bad_signed_time, name: words[0].utf8_lossy() }
   }
 
-  @add(words[0], place, asked)
+  Request { line, place, timings: asked }
 }
-
-pub fn parse_one(edit roads: Store, words: [[u8]]) -> Requests {
-  var requests = Requests {}
-  requests.read(roads.pager, roads.contents, edit roads.cache, words)
-  requests
-}
-
-// Some whole lines, as far as the first mistake.
-data Piece { requests: Requests, line_count: Int }
 
 fn Piece.of(pager: Pager, contents: Contents, input: [u8]) -> Piece {
-  var requests = Requests {}, cache = Cache.new(pager.root)
-  line_count = road_map.each_entry(input, (line, words) => {
-    if requests.all.size % lines_per_trim == 0 {
+  var piece = Piece {}, cache = Cache.new(pager.root)
+  piece.line_count = road_map.each_entry(input, (line, words) => {
+    if piece.requests.size % lines_per_trim == 0 {
       cache.trim(if input.size < long_piece_size { 1 << 18 } else { 1 << 25 })
     }
 
-    requests.read(pager, contents, edit cache, words)
-    requests.lines.push(line)
+    piece.add(words[0], look_up(pager, contents, edit cache, line, words))
   }) catch BadLine(mistake) {
-    requests.mistake = mistake
+    piece.mistake = mistake
     0
   }
 
-  Piece { requests, line_count }
+  piece
+}
+
+// The requests as far as the first line that's wrong in itself. That `mistake` has to wait, since
+// an earlier line may take a time out of range.
+pub type Requests { pieces: List<Piece> = [], mistake: BadLine? = none, is_file: Bool = true }
+
+pub fn parse_one(edit roads: Store, words: [[u8]]) -> Requests {
+  var piece = Piece {}
+  piece.add(words[0], look_up(roads.pager, roads.contents, edit roads.cache, 1, words))
+  Requests { pieces: [piece], is_file: false }
 }
 
 pub fn parse(roads: Store, input: [u8]) -> Requests {
@@ -104,20 +111,59 @@ pub fn parse(roads: Store, input: [u8]) -> Requests {
 
   (pager, contents) = (roads.pager, roads.contents)
   var requests = Requests {}, line_count = 0
-  for piece in cores.map(parts, part => Piece.of(pager, contents, part)) {
-    found = piece.requests
-    for i, request in found.all {
-      requests.add(found.names.get(i), request.place, request.timings)
-      requests.lines.push(line_count + found.lines[i])
-    }
-
-    if found.mistake is some(mistake) {
-      requests.mistake = BadLine { ..mistake, number: line_count + mistake.number }
-      break
-    }
-
+  for piece in take cores.map(parts, part => Piece.of(pager, contents, part)) {
+    requests.mistake = piece.mistake.map(bad => BadLine { ..bad, number: line_count + bad.number })
+    lines_before = line_count
     line_count += piece.line_count
+    requests.pieces.push(Piece { ..piece, lines_before })
+    if requests.mistake is not none { break }
   }
 
   requests
+}
+
+// Divides the streets that are named between cores, in order of their groups.
+pub fn Requests.spans(self) -> List<Span> {
+  var all = Span {}
+  for piece in @pieces { all = all.plus(piece.span) }
+  count = min(@pieces.sum(piece => piece.requests.size).ceil_div(least_span_size), 4)
+  List.filled_by(count, i => Span {
+    first: all.first + (all.end - all.first) * i / count,
+    end: all.first + (all.end - all.first) * (i + 1) / count,
+  })
+}
+
+// A request, with its street's name and its line in the whole file.
+pub data Entry { line: Int, name: [u8], request: read Request }
+
+// Passes on the entries for each street of a span, in the order that they were given.
+pub inline fn Requests.each_street<E>(self, span: Span, handle: fn([Entry]) fails E) {
+  var entries = List<Entry>()
+  for piece in @pieces {
+    for i, request in piece.requests {
+      if span.first <= request.place.times_address() < span.end {
+        entries.push(Entry {
+          line: piece.lines_before + request.line,
+          name: piece.names.get(i),
+          request,
+        })
+      }
+    }
+  }
+
+  entries.sort_by_int(entry => entry.request.place.times_address())
+  for run in entries.chunks_by(entry => entry.request.place.times_address()) { handle(run) }
+}
+
+// A line that would take a time out of range.
+pub data Overrun { line: Int, street: Text }
+
+// Fails with the earliest mistake, if there's any.
+pub fn Requests.refuse_mistakes(self, overruns: [Overrun]) {
+  if overruns.min_by(overrun => overrun.line) is some(first) {
+    if not @is_file { fail BadName { problem: :out_of_range, name: first.street } }
+    fail BadLine { number: first.line, problem: :out_of_range, name: first.street }
+  }
+
+  if @mistake is some(mistake) { fail mistake }
 }

@@ -2,9 +2,8 @@
 // Nothing here writes to the store.
 import cores
 import ./cache { Cache }
-import ./changes { Change, Request, Requests }
+import ./changes { Change, Overrun, Requests, Span }
 import ./covers { Cover, Standing }
-import ./names { Names }
 import ./pager { Pager }
 import ./register { Closure, Register }
 import ./road_map { BadName, PackedTimes, Problem }
@@ -14,61 +13,50 @@ import ./streets
 // Both parts have to go in one commit.
 pub data Revision { register: Register, changes: List<Change> = [] }
 
-// Fewer streets aren't worth sharing between cores.
-const least_share_size = 256
-
 // Gives streets their own times. A street that ends with the times it had is left out, so it can't
 // cause a widening.
-pub fn retime(roads: Store, take requests: Requests) -> Revision {
-  // The sort is stable, so a street's lines stay in order.
-  requests.all.sort_by_int(request => request.place.times_address())
-  by_street = requests.all.chunks_by(request => request.place.times_address())
-  runs = by_street.chunks(max(least_share_size, by_street.size.ceil_div(8))).list()
-
-  (pager, names) = (roads.pager, requests.names)
-  shares = cores.map(runs, run => Share.of(pager, names, run))
-  requests.refuse_mistakes(shares.flat_map(share => share.out_of_range).min())
+pub fn retime(roads: Store, requests: Requests) -> Revision {
+  pager = roads.pager
+  shares = cores.map(requests.spans(), span => Share.of(pager, requests, span))
+  requests.refuse_mistakes(shares.flat_map(share => share.overruns))
 
   var revision = Revision { register: Register.open(pager) }
   for share in shares {
-    for (number, own) in share.own_times { revision.register.set_own_times(names.get(number), own) }
+    for (street, own) in share.own_times { revision.register.set_own_times(street, own) }
     revision.changes.extend(share.changes)
   }
 
   revision
 }
 
-// What's new for some of the streets. `own_times` is for those that have closures. It and
-// `out_of_range` have the numbers of requests.
+// What's new for some of the streets. `own_times` is for those that have closures.
 data Share {
   changes: List<Change> = [],
-  own_times: List<(Size, PackedTimes)> = [],
-  out_of_range: List<Size> = [],
+  own_times: List<(List<u8>, PackedTimes)> = [],
+  overruns: List<Overrun> = [],
 }
 
-fn Share.of(pager: Pager, names: Names, by_street: [[Request]]) -> Share {
+fn Share.of(pager: Pager, requests: Requests, span: Span) -> Share {
   var share = Share {}, in_force = Register.open(pager), cache = Cache.new(pager.root)
-  for requests in by_street {
-    Request { number, place, .. } = requests[0]
+  requests.each_street(span, entries => {
+    (place, name) = (entries[0].request.place, entries[0].name)
     met_before = place.times(pager, edit cache)
-    var standing = in_force.standing(pager, names.get(number)) else Standing { own: met_before }
-    var own = standing.own
-    for request in requests {
-      own = request.timings.applied_to(own) catch :out_of_range {
-        share.out_of_range.push(request.number)
-        break
+    var standing = in_force.standing(pager, name) else Standing { own: met_before }
+    own_before = standing.own
+    for entry in entries {
+      standing.own = entry.request.timings.applied_to(standing.own) catch :out_of_range {
+        share.overruns.push(Overrun { line: entry.line, street: name.utf8_lossy() })
+        return
       }
     }
 
-    if own == standing.own { continue }
-
-    standing.own = own
-    if not standing.closures.is_empty() { share.own_times.push((number, own)) }
+    if standing.own == own_before { return }
+    if not standing.closures.is_empty() { share.own_times.push((name, standing.own)) }
     times = standing.met()
     if times != met_before {
       share.changes.push(Change { group: place.group, street: place.street, times })
     }
-  }
+  })
 
   share
 }

@@ -59,3 +59,8 @@ test "of many lines that go out of range, the first is reported, before any late
     name: "canal",
   }
 }
+
+test "a long file may be all for one street" {
+  harness.build("db", "s a -> b 1")
+  expect changes_for("s +1\n".repeat(3000)) == changes_for("s 3001")
+}
