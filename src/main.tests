@@ -346,6 +346,14 @@ test "two commands at once act as if one ran after the other" with scenarios {
   with_town(() => check_concurrent(first.arguments, second.arguments, reads: views))
 }
 
+test "two delays at once both count, and the second may find no time left to take off"
+    with scenarios {
+  set_time_limit(120s)
+  first = each("set db towpath -70", "set db towpath +999999000")
+  second = each("set db towpath -70 +5", "update db gridlock", "close db works")
+  with_town(() => check_concurrent(first, second, reads: ["check db", "street db towpath"]))
+}
+
 test "routes answers every line, and carries on after a mistake" with scenarios {
   with_town(() => {
     queries = "depot bridge\ndepot island\ndepot moon\n\ndepot depot"
@@ -753,7 +761,8 @@ test "a damaged or old page never changes an answer about closures, and check fi
   })
 }
 
-type Step = close(FewLines) | reopen(FewNames) | update(List<(u8, Pace, Pace)>)
+type Step = close(FewLines) | reopen(FewNames) | update(List<(u8, Pace, Pace)>) | delay(FewDelays)
+type FewDelays = List<plain_closures.Delay> where it.size <= 6
 type FewLines = List<plain_closures.Line> where it.size <= 6
 type FewNames = List<plain_closures.Name> where 1 <= it.size <= 2
 type SomeRoads = List<Road> where 1 <= it.size <= 12
@@ -776,6 +785,16 @@ fn expect_step(edit model: Town, step: Step) {
       for (road, pace, back) in retimings { text.add(model.retime(road, pace, back)) }
       run_command("update db -", input: text)
     }
+    :delay(lines) => {
+      (text, first_bad) = model.delay(lines)
+      is_right = first_bad is none
+      updated = update_lines(text)
+      if first_bad is some(number) {
+        expect updated.stderr.starts_with("shortcuts: line {number}: ")
+      }
+
+      updated
+    }
   }
 
   expect result.exit_code == if is_right { 0 } else { 2 }
@@ -785,7 +804,7 @@ fn expect_step(edit model: Town, step: Step) {
   lines = model.map_met().lines().map(line => line.words().map(word => "{word}"))
   met = lines.map(words => "{words[0]} {words[4..].join(" ")}\n").join("")
   counts = run_command("update twin -", input: met).stdout.cut_last(',').0
-  if step is not :update(..) {
+  if step is :close(..) | :reopen(..) {
     in_force = "{model.count().with_noun("closure", "closures")} in force, "
   }
 
@@ -805,7 +824,10 @@ test "closures and reports act as a plain model says" (roads: SomeRoads, steps: 
       expect run_command("build {name} -", input: model.map_met()).exit_code == 0
     }
 
-    expect_step(edit model, :close([plain_closures.Line { closure: 0, road: 0, from: :start }]))
+    if each(true, false) {
+      expect_step(edit model, :close([plain_closures.Line { closure: 0, road: 0, from: :start }]))
+    }
+
     for step in steps { expect_step(edit model, step) }
     for i in 0..roads.size {
       expect run_command("street db s{i}") == printed(model.describe(i))
