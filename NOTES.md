@@ -38,7 +38,6 @@ None.
   a junction with over 16 neighbors.
 - A street has changed only if a file of changes leaves it with other times than it had. So on every store, a
   file that changes a street and changes it back recomputes nothing, writes no page and causes no widening.
-- A signed time is added to a direction's own time, also under a closure. Only an own time of `closed` ignores it.
 - A signed time with over 999,999,999 after its sign is a mistake even for a closed direction. So is `+0` as
   the way back of a one-way street.
 - `routes` answers a blank line with an error, so that answers match lines one for one. Its input has no
@@ -56,7 +55,7 @@ None.
   with one, it prints another before it.
 - The counts of pages include those of closures. The pages of a lifted closure are kept for later ones,
   so a store stays as large as it was at its fullest.
-- The last release can use a store until it first has a closure, and refuses it from then on.
+- The release before closures can use a store until it first has a closure, and refuses it from then on.
 - A store keeps times in 32 bits while its streets take under 2^31 - 1 seconds all together. An update
   that might pass that first rewrites the whole store with 64 bits, and it stays so. That's larger and
   slower, and gives the same answers. So is a store with a huge name or a junction of thousands of streets,
