@@ -78,3 +78,77 @@ place, and ask again.
   arguments.
 
 Not tried: other users, real power cuts, and maps near the limit of 100 million streets.
+
+## 2027-01-09, a second review, at 90c72bd
+
+The code is the same as above, so bugs 1 and 2 still stand. This review looked elsewhere.
+
+### Bugs, worst first
+
+Both use the map `region(1000, random.Random(1))` from test/roads.py, which has 985,919 junctions.
+
+**3. After an update is interrupted as it commits, `routes` is over 200 times slower until the next update.**
+
+report has 20,000 streets from `retimed`, in the same script. Start `routes data -`, and ask it 20,000
+routes between random junctions, a line at a time. Run this, and then ask the same routes again.
+
+```sh
+shortcuts update data report &
+until [ -e data/redo ]; do :; done; kill -9 $!    # leaves a log of 68 MB
+```
+
+- Right: about 1.5 s, as before the kill. README.md gives 1.9 s for that many routes, and a kill during an
+  update is a case that SPEC.md names.
+- Seen: **366 s**. The answers are right, and nothing warns. A new `routes` is as slow, and `check` says `ok`
+  and doesn't cure it. After `shortcuts update data /dev/null`, the same routes take 1.5 s again.
+- A report of 1,000 streets makes each route 50 times slower (3.7 ms for 0.075). With the 20,000 routes in a
+  file, the larger report makes them take 12.6 s for 1.3.
+- Ctrl-C and SIGTERM leave the same log. The window was the last 0.04 s of an update of 0.15 s. It takes no
+  timing if `pages` can't be written, as under `ulimit -f`: the update warns that it's only in the log, exits
+  with 0, and the file of routes is as slow.
+
+**4. If `writer.lock` is deleted while an update widens the store, another update can be lost.** This is
+unlikely, but the file is always there, so it looks like a stale lock to someone whose command is waiting.
+
+```sh
+printf 'e0,0 999999999\ne1,0 999999999\ne2,0 999999999\n' | shortcuts update data - &
+sleep 0.1; rm data/writer.lock
+echo 'works e500,512' | shortcuts close data -    # 1 closure in force
+wait; shortcuts closures data; shortcuts route data 500,512 501,512
+```
+
+- Right: the closure is in force, or one of the two commands fails (NOTES.md, rules 4, 5 and 10). Neither
+  README.md nor NOTES.md warns against deleting the file, and `close` makes a new one without a word.
+- Seen: both exit with 0. `closures` prints nothing, the route goes along `e500,512`, and `check` says `ok`.
+  That came in 7 runs of 7, with pauses of 0.05 to 0.3 s.
+- With a report that doesn't widen, nothing was lost in 27 runs. In 16 of them the report exited with 3, and
+  it could call the undamaged store damaged.
+
+### For the owner to decide
+
+- **A backup that's copied over a store keeps the update that it was meant to undo, if that left a log.** Run
+  `cp -r data backup`, interrupt an update as in bug 3, and run `cp -r backup/. data`. `street` still gives the
+  update's times, and `check` says `ok`. Whoever then enters the same delays again counts them twice. NOTES.md
+  says that `redo` is part of the store, but README.md doesn't say how to make or restore a backup.
+- **A copy made with hard links (`cp -al`) isn't a backup.** A later `set` on the store changes the copy too.
+- **A store can't be named as `data/.`** Commands exit with 3, and the message doesn't give the path. `data/`
+  and `.` work.
+
+### Tried, with nothing found
+
+- About 3,000 stores of 11 shapes, with up to 45,000 streets. Some 2,500 were built and updated by six earlier
+  releases, each compiled from the history. Some had a leftover log, or couldn't be converted at first. Each gave
+  its old release's routes. Then it took reports and closures under an open `routes`, against Dijkstra's search,
+  with no loop in any route, even where every time was 0.
+- A map of exactly 100 million streets, in a chain, and a route along 25 million of them. `build` took 44 s and
+  `check` 16 GB. `set`, `close` and `street` were right and instant, and one more street was refused.
+- A grid of a million junctions, too large for the cache, through 24 reports and a widening. An open `routes`
+  agreed with a new one on 36,000 routes, and stayed under 300 MB.
+- Two million closures, a million on one street, 100,000 lifted at once, and 4,000 with dated names of up to
+  4 KB, which came and went without the store's growing steadily.
+- Input from pipes and links, odd names for a store, closed and full standard streams, `routes` appending to its
+  own input, one core, few file descriptors, and root updating a store that has another owner.
+- Millions of streets between the same two junctions. A report on all of a million took 0.3 s, and one on three
+  million hadn't ended after 100 s. No real map is like that, so it isn't counted as a bug.
+
+Not tried: running as another user, and real power cuts.
