@@ -1,4 +1,5 @@
 """What the scripts share: made-up maps, a plain search, and ways to run the built program."""
+import fcntl
 import heapq
 import os
 import subprocess
@@ -18,6 +19,39 @@ def timed(label, *args, input=""):
     output = run(*args, input=input)
     print(f"{label}: {time.monotonic() - start:.3f} s", flush=True)
     return output
+
+
+def start_update(store, changes):
+    """Starts an update, and returns it once it has its turn to write."""
+    with open("changes", "w") as file:
+        file.write(changes)
+    command = [PROGRAM, "update", store, "changes"]
+    update = subprocess.Popen(command, stdout=subprocess.PIPE, stderr=subprocess.PIPE, text=True)
+    while update.poll() is None:
+        with open(f"{store}/writer.lock") as lock:
+            try:
+                fcntl.flock(lock, fcntl.LOCK_SH | fcntl.LOCK_NB)
+            except BlockingIOError:
+                break
+        time.sleep(0.001)
+    time.sleep(0.02)
+    return update
+
+
+def outcome(process):
+    """Waits for a process, and returns its exit code and its message."""
+    _, message = process.communicate()
+    return process.returncode, message
+
+
+def grid_text(side, seconds):
+    return "".join(
+        f"{kind}{x},{y} {x},{y} <-> {a},{b} {seconds}\n"
+        for y in range(side)
+        for x in range(side)
+        for kind, a, b in (("e", x + 1, y), ("s", x, y + 1))
+        if max(a, b) < side
+    )
 
 
 def region(side, rng):

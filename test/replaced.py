@@ -1,0 +1,65 @@
+#!/usr/bin/env python3
+"""Puts another store at a running update's path. The update may not touch that one."""
+import os
+import shutil
+
+import roads
+
+TOWN = "mill-lane depot <-> market 40\ntowpath bridge <-> depot 120\n"
+WIDENING = "e0,0 999999999\ne1,0 999999999\ne2,0 999999999\n"
+REPLACED = "shortcuts: the store was replaced or deleted during this update\n"
+
+
+def files_in(store):
+    files = {}
+    for name in os.listdir(store):
+        with open(f"{store}/{name}", "rb") as file:
+            files[name] = file.read()
+    return files
+
+
+def build_town(store):
+    roads.run("build", store, "-", input=TOWN)
+    roads.run("close", store, "-", input="works towpath\n")
+    return files_in(store)
+
+
+def repoint(link, store):
+    os.symlink(store, "next")
+    os.replace("next", link)
+
+
+roads.run("build", "grid", "-", input=roads.grid_text(700, 10))
+
+# The store is deleted, with its folder or without, and a town is built there.
+for is_folder_kept in (False, True):
+    shutil.copytree("grid", "data")
+    update = roads.start_update("data", WIDENING)
+    for name in os.listdir("data"):
+        os.remove(f"data/{name}")
+    if not is_folder_kept:
+        os.rmdir("data")
+    town = build_town("data")
+    assert roads.outcome(update) == (3, REPLACED)
+    assert files_in("data") == town
+    shutil.rmtree("data")
+
+# A link is repointed, and the update finishes where it began.
+shutil.copytree("grid", "first")
+town = build_town("town")
+repoint("current", "first")
+update = roads.start_update("current", WIDENING)
+repoint("current", "town")
+assert roads.outcome(update) == (0, "")
+assert files_in("town") == town
+assert roads.run("street", "first", "e0,0") == "e0,0 0,0 <-> 1,0 999999999 999999999\n"
+
+# A report that doesn't widen never disturbs a store of the same map.
+roads.run("build", "twin", "-", input=roads.grid_text(700, 20))
+repoint("current", "grid")
+update = roads.start_update("current", "".join(f"e{i % 699},{i // 699 * 24} 30\n" for i in range(20_000)))
+repoint("current", "twin")
+while update.poll() is None:
+    assert roads.run("routes", "twin", "-", input="0,0 1,0") == "20 e0,0\n"
+assert roads.outcome(update) == (0, "")
+assert roads.run("street", "grid", "e0,0") == "e0,0 0,0 <-> 1,0 30 30\n"
