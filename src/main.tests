@@ -1,4 +1,6 @@
 // These tests run the real main on a simulated machine.
+import file_details
+import sim
 import server/scenarios {
   CommandResult, HostProcess, becomes_true, check_all_or_nothing, check_concurrent, read_file_bytes,
   remove_file, run_command, start_command, write_file,
@@ -893,4 +895,79 @@ test "two commands at once take turns with closures too" with scenarios {
   first = each(UnderWorks.all)
   second = each("close db fair", "reopen db works", "closures db", "street db high-street")
   with_works(() => check_concurrent(first.arguments, second, reads: closure_views))
+}
+
+fn on_disk(work: fn()) { scenarios.main_host().run_function(work) }
+
+fn views_of(store: Str) -> List<CommandResult> {
+  ["check", "info", "closures"].map(command => run_command("{command} {store}"))
+    + [run_command("routes {store} -", input: "depot castle\nbridge island\ndepot market\n")]
+}
+
+// It has the town's map, so its pages could pass for db's.
+fn build_other(store: Str) {
+  expect run_command("build {store} -", input: town.replace("40", "41")).exit_code == 0
+  expect run_command("close {store} -", input: "other towpath").exit_code == 0
+}
+
+const replaced = "the store was replaced or deleted during this update"
+
+// How another store comes to be at `here`, which begins as a link to db.
+type Swap = relink | rename_folder | rebuild_folder | rebuild_files
+
+// Returns where the first store is now.
+fn Swap.make(self) -> Text? {
+  match self {
+    :relink => on_disk(() => {
+      io.remove("here")
+      file_details.make_symlink("other", "here")
+    })
+    :rename_folder => on_disk(() => {
+      io.rename("db", "aside")
+      io.rename("other", "db")
+    })
+    :rebuild_folder => on_disk(() => io.remove_tree("db"))
+    :rebuild_files => on_disk(() => for name in io.list_names("db") { io.remove("db/{name}") })
+  }
+
+  match self {
+    :relink => "db"
+    :rename_folder => "aside"
+    :rebuild_folder | :rebuild_files => {
+      build_other("db")
+      none
+    }
+  }
+}
+
+// By this file operation an update has opened its store's pages, and by the last it has ended.
+const first_pause = 6
+const last_pause = 160
+
+test "whenever another store takes its path, an update is kept in its own or refused"
+    with scenarios {
+  set_time_limit(120s)
+  (command, file) = each(("close", "works"), ("update", "gridlock"))
+  (swap, operation) = (each(Swap.all), each(first_pause..=last_pause))
+  with_town(() => {
+    on_disk(() => file_details.make_symlink("db", "here"))
+    build_other("other")
+    expected = views_of("other")
+    (result, swapped) = sim.pause_at_file_operation(
+      operation,
+      1s,
+      () => run_command("{command} here {file}"),
+      _ => (swap.make(), views_of("here")),
+    )
+
+    if operation == last_pause { expect swapped is none }
+    (first, meanwhile) = swapped else return
+    expect meanwhile == expected and views_of("here") == expected
+    if first is some(store) {
+      expect run_command("build twin town").exit_code == 0
+      expect result == run_command("{command} twin {file}") and views_of(store) == views_of("twin")
+    } else if result.exit_code != 0 {
+      expect result == refused(3, replaced)
+    }
+  })
 }
