@@ -1,15 +1,21 @@
 // Makes the files that will become part of a store.
 import file_details
 import io
+import ./home { Home, pages_name }
 
 const read_bits = 0o444
+
+pub spec fn is_name_of_pages(name: Str?) -> Bool {
+  any Home.followed(_, asked) returned found { asked == pages_name and name == found }
+}
 
 // The new file has the permissions of `pages`, if that exists. A user who isn't in its group can
 // only give narrower ones, so this fails, and leaves the file empty, if they would shut a reader
 // out.
-pub fn create(path: Path, pages: Path) -> io.File {
-  file = io.create_new(path, replacing: pages)
-  wanted = file_details.metadata(pages, follow: true) else return file
+pub fn create(home: Home, name: Str) -> io.File {
+  pages = home.followed(pages_name)
+  file = home.folder.create_new(name, replacing: pages)
+  wanted = file_details.metadata_in(home.folder, pages) else return file
   if file_details.metadata_of(file).mode & read_bits != wanted.mode & read_bits {
     fail file.error(:denied)
   }

@@ -49,6 +49,24 @@ claim never uses files except [
   io.File.unlock,
 ]
 
+// No file is changed by its path, which may have come to lead to another store.
+claim never uses files except [
+  files.read,
+  io.make_folders,
+  io.Folder.open_to_edit,
+  io.Folder.lock,
+  io.Folder.open_to_write,
+  io.Folder.create_new,
+  io.Folder.rename,
+  io.Folder.remove,
+  io.Folder.sync,
+  io.File.lock,
+  io.File.unlock,
+  io.File.add,
+  io.File.write_at,
+  io.File.sync,
+]
+
 const exit_no_route = 1
 const exit_bad_request = 2
 const exit_file_trouble = 3

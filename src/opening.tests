@@ -1,6 +1,7 @@
 import system { FakeDisk }
 import ./changes
 import ./harness
+import ./home { Home }
 import ./plain_hierarchy as plain
 import ./page { Damage }
 import ./redo
@@ -109,14 +110,14 @@ test "it follows them even if its root stays the same" {
     :in_place => io.open_to_write("db/pages").write_at(0, after)
     :new_file => io.save("db/pages", after)
     :in_log => {
+      home = Home.to_edit("db")
       redo.write_draft(
-        "db",
-        "db/pages",
+        home,
         List.filled_by(after.size / page.size, number => Size(number)),
         8,
         (number, edit log) => log.extend(after.chunk(number, page.size)),
       )
-      redo.publish("db")
+      redo.publish(home)
     }
   }
 

@@ -6,6 +6,7 @@
 import io
 import ./bulk
 import ./drafts
+import ./home { Home, Turn, lock_name, pages_name }
 import ./ledger { Ledger }
 import ./page { Damage, Page }
 import ./redo
@@ -16,21 +17,16 @@ pub const first_free_page = 1
 // Sealed pages, each with its number.
 pub type Pages = List<(Size, Box<Page>)>
 
-fn pages_path(folder: Path) -> Path { "{folder}/pages" }
-
-fn draft_path(folder: Path) -> Path { "{folder}/pages.new" }
-
-fn lock_path(folder: Path) -> Path { "{folder}/writer.lock" }
+const draft_name = "pages.new"
 
 // A view of the pages that no other commit changes. `turn` is none for a reader. The pages that are
 // `held` in memory stand in for the file's. `unlisted` has the checksums of new pages, which
 // aren't in the ledger yet. A draft is a file that's still being made. `stat` is from when the
 // file was opened. If the file `has_outgrown_root`, the root is from before its annex last grew.
 pub type Pager {
-  folder: Path,
   file: io.File,
   stat: io.Stat,
-  turn: io.File?,
+  turn: Turn?,
   pub root: Root,
   held: Map<Size, Box<Page>> = Map(),
   unlisted: Map<Size, u32> = Map(),
@@ -39,45 +35,44 @@ pub type Pager {
   batch_pages: Int = bulk.batch_pages,
 }
 
-// Waits until nobody else is writing to the folder. The turn lasts until the file is dropped.
-fn take_writers_turn(folder: Path) -> io.File {
-  turn = io.open_to_write(lock_path(folder), durable: false)
-  turn.lock()
-  turn
-}
-
 // Readers share a lock on the pages, and a commit has it alone. Both first pass the folder's lock,
 // which a commit keeps while it waits, so that a stream of readers can't put it off forever.
-fn lock_out_readers(folder: Path, file: io.File) -> io.Lock {
-  gate = io.lock("{folder}/", shared: false)
+fn lock_out_readers(home: Home, file: io.File) -> io.Lock {
+  gate = home.folder.lock(shared: false)
   file.lock(shared: false)
   gate
 }
 
 // The file is opened inside the gate, so it can't be replaced before it's locked.
-fn open_shared(folder: Path) -> io.File {
-  _gate = io.lock("{folder}/", shared: true) catch error {
-    _ = io.open(pages_path(folder))  // If there's no store, this says so.
-    fail error
-  }
-
-  file = io.open(pages_path(folder))
+fn open_shared(home: Home) -> io.File {
+  _gate = home.folder.lock(shared: true)
+  file = home.open(pages_name)
   file.lock(shared: true)
   file
 }
 
-pub fn open_to_read(folder: Path) -> Pager { Pager.of(folder, open_shared(folder), turn: none) }
+pub fn open_to_read(folder: Path) -> Pager {
+  home = Home.to_read(folder)
+  Pager.of(home, open_shared(home))
+}
 
 // Readers carry on until the commit.
 pub fn open_to_update(folder: Path) -> Pager {
+  home = Home.to_edit(folder)
+
   // The lock file marks a folder as a store's, so no other folder may get one.
-  if not io.exists(lock_path(folder)) { _ = open_to_read(folder) }
-  turn = take_writers_turn(folder)
-  Pager.of(folder, io.open_to_write(pages_path(folder), create: false), turn)
+  if not home.folder.exists(lock_name) { _ = Pager.of(home, open_shared(home)) }
+  Pager.in_turn(home.take_turn())
 }
 
-fn Pager.of(take folder: Path, take file: io.File, take turn: io.File?) -> Pager {
-  var held = redo.read(folder)
+fn Pager.in_turn(take turn: Turn) -> Pager {
+  var pager = Pager.of(turn.home, turn.home.open_pages_to_write())
+  pager.turn = turn
+  pager
+}
+
+fn Pager.of(home: Home, take file: io.File) -> Pager {
+  var held = redo.read(home)
   if held.get(0) is some(logged) and is_left_over(file, Root.of(logged)) { held.clear() }
   first = held.get(0) else read_root(file)
   root = Root.of(first)
@@ -85,7 +80,7 @@ fn Pager.of(take folder: Path, take file: io.File, take turn: io.File?) -> Pager
   if held.any((number, _) => number >= end) { fail Damage.redo_log }
   stat = file.stat()
   has_outgrown_root = stat.size > end * page.size and has_page(file, end)
-  Pager { folder, file, stat, turn, root, held, has_outgrown_root }
+  Pager { file, stat, turn: none, root, held, has_outgrown_root }
 }
 
 fn has_page(file: io.File, number: Size) -> Bool {
@@ -255,89 +250,90 @@ fn write_pages(file: io.File, numbers: [Size], add: fn(Size, edit List<u8>)) {
 }
 
 // The log has been removed, and the folder synced since, so no power cut can bring it back.
-spec fn log_is_gone(folder: Path) -> Bool {
-  io.remove(redo.log_path(folder)) returned _ and after io.remove(path, _) returned _ {
-    path != redo.log_path(folder) or io.sync(folder) returned _
-  }
+spec fn log_is_gone() -> Bool {
+  io.Folder.remove(path: redo.log_name) returned _
+    and after io.Folder.remove(_, name, _) returned _ {
+      name != redo.log_name or io.Folder.sync(path: "") returned _
+    }
 }
 
-spec fn is_free_in_turn(folder: Path) -> Bool {
+spec fn is_free_in_turn() -> Bool {
   io.File.lock(shared: false) returned _
-    and after io.File.lock returned _ { io.exists(pages_path(folder)) returned false }
+    and after io.File.lock returned _ { io.Folder.exists(path: pages_name) returned false }
 }
 
 // The folder has been found to be a store's, or to hold nothing that a store would remove.
-spec fn is_safe_to_use(folder: Path) -> Bool {
-  io.exists(lock_path(folder)) returned true
-    or (io.exists(redo.log_path(folder)) returned false
-      and io.exists(redo.draft_path(folder)) returned false
-      and io.exists(draft_path(folder)) returned false)
+spec fn is_safe_to_use() -> Bool {
+  io.Folder.exists(path: lock_name) returned true
+    or (io.Folder.exists(path: redo.log_name) returned false
+      and io.Folder.exists(path: redo.draft_name) returned false
+      and io.Folder.exists(path: draft_name) returned false)
 }
 
-// Fails if something is at `path`, and the folder isn't a store's. A build makes the lock file
+// Fails if something has this name, and the folder isn't a store's. A build makes the lock file
 // before any other, so looking for it second can't take a running build's file for the user's.
-fn refuse_if_foreign(folder: Path, path: Path) {
-  if io.exists(path) and not io.exists(lock_path(folder)) { fail io.error(path, :exists) }
+fn refuse_if_foreign(folder: io.Folder, name: Str) {
+  if folder.exists(name) and not folder.exists(lock_name) { fail folder.error(name, :exists) }
 }
 
 // Makes a file of the pages that `fill` puts. It appears whole or not at all, and never replaces
 // one.
 pub fn create<E>(folder: Path, take root: Root, fill: fn(edit Pager) fails E | io.Error) {
   // Only a finished draft takes the name, durably, and only once any earlier log is gone for good.
-  claim before io.rename(from, to, durable) {
-    durable and to == pages_path(folder) and last write_draft returned from
+  claim before io.Folder.rename(_, from, to, durable, _) {
+    durable and from == draft_name and to == pages_name and last write_draft returned _
   }
 
-  claim before write_draft(_, _, _) { log_is_gone(folder) }
-  claim if succeeds { io.rename returned _ }
+  claim before write_draft(_, _, _) { log_is_gone() }
+  claim if succeeds { io.Folder.rename returned _ }
 
   // Nothing is removed or renamed until the name has been found free, in the writers' turn.
-  claim before io.remove(_, _) { is_free_in_turn(folder) }
-  claim before io.rename(_, _, _) { is_free_in_turn(folder) }
+  claim before io.Folder.remove(_, _, _) { is_free_in_turn() }
+  claim before io.Folder.rename(_, _, _, _, _) { is_free_in_turn() }
 
   // Until the folder has been found safe, nothing in it is made, removed or replaced.
-  claim before io.open_to_write(_, _, _) { is_safe_to_use(folder) }
-  claim before io.create_new(_, _) { is_safe_to_use(folder) }
-  claim before io.remove(_, _) { is_safe_to_use(folder) }
-  claim before io.rename(_, _, _) { is_safe_to_use(folder) }
+  claim before io.Folder.open_to_write(_, _, _, _, _) { is_safe_to_use() }
+  claim before io.Folder.create_new(_, _, _, _, _) { is_safe_to_use() }
+  claim before io.Folder.remove(_, _, _) { is_safe_to_use() }
+  claim before io.Folder.rename(_, _, _, _, _) { is_safe_to_use() }
 
-  refuse_if_foreign(folder, redo.log_path(folder))
-  refuse_if_foreign(folder, redo.draft_path(folder))
-  refuse_if_foreign(folder, draft_path(folder))
-  refuse_if_foreign(folder, pages_path(folder))
   io.make_folders(folder)
-  _turn = take_writers_turn(folder)
-  if io.exists(pages_path(folder)) { fail io.error(pages_path(folder), :exists) }
+  found = Home.to_edit(folder)
+  refuse_if_foreign(found.folder, redo.log_name)
+  refuse_if_foreign(found.folder, redo.draft_name)
+  refuse_if_foreign(found.folder, draft_name)
+  refuse_if_foreign(found.folder, pages_name)
+  turn = found.take_turn()
+  home = turn.home
+  if home.folder.exists(pages_name) { fail home.folder.error(pages_name, :exists) }
 
   // A log here belongs to pages that have been deleted, and mustn't be laid over the new ones.
-  redo.retire(folder)
-  io.sync(folder)
-  io.rename(write_draft(folder, root, fill), pages_path(folder))
+  redo.retire(home)
+  home.folder.sync()
+  write_draft(home, root, fill)
+  home.folder.rename(draft_name, pages_name)
 }
 
-fn write_draft<E>(folder: Path, take root: Root, fill: fn(edit Pager) fails E | io.Error) -> Path {
-  // The path is that of a new file, which has been finished.
+fn write_draft<E>(home: Home, take root: Root, fill: fn(edit Pager) fails E | io.Error) {
+  // The draft is a new file, which has been finished.
   claim if succeeds {
-    io.create_new(result) returned _ and Pager.finish_draft returned _
+    io.Folder.create_new(path: draft_name) returned _ and Pager.finish_draft returned _
   }
 
   // It's given the permissions of any pages that it will replace.
-  claim before io.create_new(_, like) { like == pages_path(folder) }
+  claim before io.Folder.create_new(_, _, like, _, _) { drafts.is_name_of_pages(like) }
 
-  path = draft_path(folder)
-  io.remove(path)
-  file = drafts.create(path, pages_path(folder))
+  home.folder.remove(draft_name)
+  file = drafts.create(home, draft_name)
   stat = file.stat()
-  var draft = Pager { folder, file, stat, turn: none, root, is_draft: true }
+  var draft = Pager { file, stat, turn: none, root, is_draft: true }
   {
     fill(edit draft)
     draft.finish_draft()
   } catch error {
-    io.remove(path, durable: false) catch _ {}  // It may be what has filled the disk.
+    home.folder.remove(draft_name, durable: false) catch _ {}  // It may have filled the disk.
     fail error
   }
-
-  path
 }
 
 // This uses the draft up, so nothing can be put in it afterward.
@@ -355,6 +351,8 @@ fn Pager.finish_draft(take self) {
 
 pub fn Pager.can_write(self) -> Bool { @turn is not none }
 
+fn Pager.home(self) -> read Home { (@turn else panic("only a writer has its folder")).home }
+
 // Puts a new file in place of this one, whole or not at all, and opens that to update. It keeps
 // the annex.
 pub fn Pager.replace<E>(
@@ -367,46 +365,45 @@ pub fn Pager.replace<E>(
   // The old file's log is only removed once its pages are synced in their places. It's gone for
   // good before there's a new file to lay it over.
   claim before redo.retire(_) { (old @held).is_empty() or Pager.write_in_place returned _ }
-  claim before io.remove(_, _) {
-    (old @held).is_empty() or not io.remove called or Pager.write_in_place returned _
+  claim before io.Folder.remove(_, _, _) {
+    (old @held).is_empty() or not io.Folder.remove called or Pager.write_in_place returned _
   }
 
-  claim before write_draft(_, _, _) { log_is_gone(old @folder) }
+  claim before write_draft(_, _, _) { log_is_gone() }
 
   // Only a finished draft takes the name, durably, and with readers locked out.
-  claim before io.rename(from, to, durable) {
+  claim before io.Folder.rename(_, from, to, durable, _) {
     not write_draft called
-      or (durable and to == pages_path(old @folder) and last write_draft returned from)
+      or (durable and from == draft_name and to == pages_name and last write_draft returned _)
   }
 
-  claim before io.rename(_, _, _) {
+  claim before io.Folder.rename(_, _, _, _, _) {
     after write_draft returned _ { io.File.lock(shared: false) returned _ }
   }
 
   claim if succeeds {
-    write_draft returned _ and after write_draft returned _ { io.rename returned _ }
+    write_draft returned _ and after write_draft returned _ { io.Folder.rename returned _ }
   }
 
   if @commit().setback is some(error) { fail error }
   @file.unlock()
-  redo.retire(@folder)
-  io.sync(@folder)
+  redo.retire(@home())
+  @home().folder.sync()
 
-  draft = write_draft(@folder, root, (edit fresh) => {
+  write_draft(@home(), root, (edit fresh) => {
     fill(edit fresh)
     fresh.copy_annex(self)
   })
 
-  _gate = lock_out_readers(@folder, @file)
-  io.rename(draft, pages_path(@folder))
-  file = io.open_to_write(pages_path(@folder), create: false)
-  Pager.of(copy @folder, file, take @turn)
+  _gate = lock_out_readers(@home(), @file)
+  @home().folder.rename(draft_name, pages_name)
+  Pager.in_turn(take @turn else panic("it can write"))
 }
 
 // Lets go of the file, and begins a new set of pages that are only ever in memory.
 pub fn Pager.into_memory(take self, take root: Root) -> Pager {
   @let_go()
-  Pager { folder: take @folder, file: take @file, stat: @stat, turn: none, root }
+  Pager { file: take @file, stat: @stat, turn: none, root }
 }
 
 // `setback` is why the pages are only in the log, if they are. They're committed all the same.
@@ -417,42 +414,43 @@ fn Pager.commit(edit self) -> Commit {
   require @turn is not none
 
   // No page is overwritten until the log is safely on disk, and the log stays until they all are.
-  claim before io.rename(_, _, durable) { durable and redo.write_draft returned _ }
-  claim before io.File.write_at(_, _, _) { io.rename returned _ }
+  claim before io.Folder.rename(_, _, _, durable, _) { durable and redo.write_draft returned _ }
+  claim before io.File.write_at(_, _, _) { io.Folder.rename returned _ }
   claim before redo.retire(_) { Pager.write_in_place returned _ }
   claim before io.File.write_at(_, _, _) { not Pager.write_in_place returned _ }
 
   // Until then just one file is removed, which is any earlier draft of the log.
-  claim before io.remove(_, _) { not io.remove called or Pager.write_in_place returned _ }
+  claim before io.Folder.remove(_, _, _) {
+    not io.Folder.remove called or Pager.write_in_place returned _
+  }
 
   // Any new file is given the permissions of the pages.
-  claim before io.create_new(_, like) { like == pages_path(old @folder) }
+  claim before io.Folder.create_new(_, _, like, _, _) { drafts.is_name_of_pages(like) }
 
   // Readers are locked out before anything that they read changes, and stay out.
-  claim before io.rename(_, _, _) { io.File.lock(shared: false) returned _ }
+  claim before io.Folder.rename(_, _, _, _, _) { io.File.lock(shared: false) returned _ }
   claim io.File.unlock never called
 
   // Changed pages are never reported as committed unless the log has taken its name.
-  claim if succeeds and not (old @held).is_empty() { io.rename returned _ }
+  claim if succeeds and not (old @held).is_empty() { io.Folder.rename returned _ }
 
   if @held.is_empty() { return Commit { pages: 0, setback: none } }
   for (number, sheet) in @list_new_pages() { @held[number] = sheet }
   @held[0] = @root.sealed()
   numbers = @held.keys().sorted()
   redo.write_draft(
-    @folder,
-    pages_path(@folder),
+    @home(),
     numbers,
     @batch_pages,
     (number, edit log) => log.extend(@held[number].value),
   )
 
-  gate = lock_out_readers(@folder, @file)
+  gate = lock_out_readers(@home(), @file)
   _ = take gate
-  redo.publish(@folder)
+  redo.publish(@home())
   {
     @write_in_place(numbers)
-    redo.retire(@folder)
+    redo.retire(@home())
   } catch error {
     return Commit { pages: numbers.size, setback: error }
   }

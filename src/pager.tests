@@ -77,13 +77,12 @@ fn interrupt_commit(numbers: [Size], byte: u8) {
   expect pager.list_new_pages().is_empty()
   pager.held[0] = pager.root.sealed()
   redo.write_draft(
-    "db",
-    "db/pages",
+    pager.home(),
     pager.held.keys(),
     bulk.batch_pages,
     (number, edit log) => log.extend(pager.held[number].value),
   )
-  redo.publish("db")
+  redo.publish(pager.home())
   Fs.files["db/pages"][numbers[0] * page.size] = byte
 }
 

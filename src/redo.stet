@@ -6,18 +6,17 @@
 import io
 import ./bulk
 import ./drafts
+import ./home { Home }
 import ./page { Damage, Page }
 
 const entry_size = 8 + page.size
 
-pub fn log_path(folder: Path) -> Path { "{folder}/redo" }
-
-pub fn draft_path(folder: Path) -> Path { "{folder}/redo.new" }
+pub const log_name = "redo"
+pub const draft_name = "redo.new"
 
 // The pages have to be sealed. The rename would sync them too, but by then readers are waiting.
 pub fn write_draft(
-  folder: Path,
-  pages_path: Path,
+  home: Home,
   numbers: [Size],
   batch_pages: Int,
   add_page: fn(Size, edit List<u8>),
@@ -29,8 +28,8 @@ pub fn write_draft(
     after bulk.in_batches returned _ { io.File.sync returned _ }
   }
 
-  io.remove(draft_path(folder), durable: false)
-  draft = drafts.create(draft_path(folder), pages_path)
+  home.folder.remove(draft_name, durable: false)
+  draft = drafts.create(home, draft_name)
   var unwritten = List<u8>()
   unwritten.put_le64(u64(numbers.size))
   bulk.in_batches(
@@ -51,16 +50,16 @@ pub fn write_draft(
 }
 
 // This is the moment of commit. The draft replaces any earlier log.
-pub fn publish(folder: Path) { io.rename(draft_path(folder), log_path(folder)) }
+pub fn publish(home: Home) { home.folder.rename(draft_name, log_name) }
 
 // Call this once the log's pages are synced in their places. If a power cut brings the log back, it
 // only repeats what's there, so this needs no sync.
-pub fn retire(folder: Path) { io.remove(log_path(folder), durable: false) }
+pub fn retire(home: Home) { home.folder.remove(log_name, durable: false) }
 
 // Returns the pages by their numbers. There are none if there's no log.
-pub fn read(folder: Path) -> Map<Size, Box<Page>> {
+pub fn read(home: Home) -> Map<Size, Box<Page>> {
   var pages = Map<Size, Box<Page>>()
-  log = io.open(log_path(folder)) catch io.Error { reason: :missing, .. } { return pages }
+  log = home.open(log_name) catch io.Error { reason: :missing, .. } { return pages }
   count = (log.read_exact(0, 8) else fail Damage.redo_log).load_le64(0)
   if count == 0 or i128(count) * entry_size + 8 != log.size() { fail Damage.redo_log }
 

@@ -1,0 +1,48 @@
+// A store's folder, held open. Every file is named through it, so a command keeps to one folder
+// wherever its path comes to lead.
+import file_details
+import io
+
+pub const pages_name = "pages"
+pub const lock_name = "writer.lock"
+
+pub type Home { path: Path, pub readonly folder: io.Folder }
+
+pub fn Home.to_read(take path: Path) -> Home {
+  folder = io.Folder.open_to_read(path) catch error { fail_to_open(path, error) }
+  Home { path, folder }
+}
+
+pub fn Home.to_edit(take path: Path) -> Home {
+  folder = io.Folder.open_to_edit(path) catch error { fail_to_open(path, error) }
+  Home { path, folder }
+}
+
+fn fail_to_open(path: Path, take error: io.Error) -> never {
+  _ = io.open("{path}/{pages_name}")  // If there's no store, this says so.
+  fail error
+}
+
+// A store's file may be a link to another in the folder, and a Folder follows no link by itself.
+pub fn Home.followed(self, name: Str) -> Text {
+  if @folder.stat(name)?.kind != :link { return name }
+  file_details.resolve_inside_text(@path, name, :follow)
+}
+
+pub fn Home.open(self, name: Str) -> io.File {
+  @folder.open(name) catch io.Error { reason: :link, .. } { @folder.open(@followed(name)) }
+}
+
+pub fn Home.open_pages_to_write(self) -> io.File {
+  @folder.open_to_write(@followed(pages_name), create: false)
+}
+
+// The right to write to a folder, which lasts until it's dropped.
+pub type Turn { pub readonly home: Home, lock: io.File }
+
+// Waits until nobody else is writing.
+pub fn Home.take_turn(take self) -> Turn {
+  lock = @folder.open_to_write(@followed(lock_name), durable: false)
+  lock.lock()
+  Turn { home: self, lock }
+}
