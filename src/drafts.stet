@@ -9,10 +9,11 @@ pub spec fn is_name_of_pages(name: Str?) -> Bool {
   any Home.followed(_, asked) returned found { asked == pages_name and name == found }
 }
 
-// The new file has the permissions of `pages`, if that exists. A user who isn't in its group can
-// only give narrower ones, so this fails, and leaves the file empty, if they would shut a reader
-// out.
+// The new file replaces any earlier draft, and has the permissions of `pages`, if that exists. A
+// user who isn't in its group can only give narrower ones, so this fails, and leaves the file
+// empty, if they would shut a reader out.
 pub fn create(home: Home, name: Str) -> io.File {
+  home.folder.remove(name, durable: false)
   pages = home.followed(pages_name)
   file = home.folder.create_new(name, replacing: pages)
   wanted = file_details.metadata_in(home.folder, pages) else return file
@@ -21,4 +22,12 @@ pub fn create(home: Home, name: Str) -> io.File {
   }
 
   file
+}
+
+// Removes a draft that won't be used, unless another's has taken its name. Call this inside the
+// gate, once something has failed. That failure is the one to report, so this has none of its own.
+pub fn discard(home: Home, name: Str, draft: io.File) {
+  {
+    if home.has(name, draft) { home.folder.remove(name, durable: false) }
+  } catch _ {}
 }

@@ -37,6 +37,15 @@ pub fn Home.open_pages_to_write(self) -> io.File {
   @folder.open_to_write(@followed(pages_name), create: false)
 }
 
+// Whether the name still leads to a file that's open.
+pub fn Home.has(self, name: Str, file: io.File) -> Bool {
+  @folder.stat(@followed(name)) is some(named) and named.is_same_file(file.stat())
+}
+
+// A command holds the gate alone while it checks that the store is still its own, and then makes,
+// renames or removes a file. Unlike a file's lock, this one can't be deleted from under it.
+pub fn Home.close_gate(self) -> io.Lock { @folder.lock(shared: false) }
+
 // The right to write to a folder, which lasts until it's dropped.
 pub type Turn { pub readonly home: Home, lock: io.File }
 

@@ -8,7 +8,7 @@ import ./hierarchy
 import ./listings
 import ./opening { Session }
 import ./page { Damage }
-import ./pager
+import ./pager { Replaced }
 import ./queries { UnknownJunction }
 import ./ranking
 import ./rebuilding
@@ -206,6 +206,8 @@ fn main() -> u8 {
       Problem(problem) => report(exit_bad_request, problem.message)
       UnknownJunction(unknown) => report(exit_bad_request, unknown.message())
       Damage(damage) => report(exit_file_trouble, "the store can't be used: {damage}")
+      Replaced(_) =>
+        report(exit_file_trouble, "the store was replaced or deleted during this update")
       io.Error(error) => report(exit_file_trouble, "{error}")
     }
   }

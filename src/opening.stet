@@ -45,7 +45,12 @@ fn upgraded_if_possible(folder: Path) -> Pager {
   pages = pager.open_to_read(folder)
   if not pages.root.is_old() { return pages }
   _ = take pages
-  _ = to_update(folder) catch io.Error(_) {}  // A reader doesn't have to be able to write.
+
+  // A reader doesn't have to be able to write, and reads whichever store is there afterward.
+  _ = to_update(folder) catch failure {
+    if failure is Damage(damage) { fail damage }
+  }
+
   pager.open_to_read(folder)
 }
 

@@ -1,5 +1,6 @@
 import system { FakeDisk }
 import ./changes
+import ./drafts
 import ./harness
 import ./home { Home }
 import ./plain_hierarchy as plain
@@ -112,7 +113,7 @@ test "it follows them even if its root stays the same" {
     :in_log => {
       home = Home.to_edit("db")
       redo.write_draft(
-        home,
+        drafts.create(home, redo.draft_name),
         List.filled_by(after.size / page.size, number => Size(number)),
         8,
         (number, edit log) => log.extend(after.chunk(number, page.size)),

@@ -19,13 +19,18 @@ pub type Pages = List<(Size, Box<Page>)>
 
 const draft_name = "pages.new"
 
+// The store that an update began with has been deleted, or another has taken its place.
+pub data Replaced {}
+
 // A view of the pages that no other commit changes. `turn` is none for a reader. The pages that are
 // `held` in memory stand in for the file's. `unlisted` has the checksums of new pages, which
 // aren't in the ledger yet. A draft is a file that's still being made. `stat` is from when the
-// file was opened. If the file `has_outgrown_root`, the root is from before its annex last grew.
+// file was opened, and `first_page` is what it has in the root's place, even if that's torn. If the
+// file `has_outgrown_root`, the root is from before its annex last grew.
 pub type Pager {
   file: io.File,
   stat: io.Stat,
+  first_page: List<u8>? = none,
   turn: Turn?,
   pub root: Root,
   held: Map<Size, Box<Page>> = Map(),
@@ -35,15 +40,9 @@ pub type Pager {
   batch_pages: Int = bulk.batch_pages,
 }
 
-// Readers share a lock on the pages, and a commit has it alone. Both first pass the folder's lock,
-// which a commit keeps while it waits, so that a stream of readers can't put it off forever.
-fn lock_out_readers(home: Home, file: io.File) -> io.Lock {
-  gate = home.folder.lock(shared: false)
-  file.lock(shared: false)
-  gate
-}
-
-// The file is opened inside the gate, so it can't be replaced before it's locked.
+// Readers share a lock on the pages, and a commit has it alone. Both first pass the gate, which a
+// commit keeps while it waits, so that a stream of readers can't put it off forever. The file is
+// opened inside the gate, so it can't be replaced before it's locked.
 fn open_shared(home: Home) -> io.File {
   _gate = home.folder.lock(shared: true)
   file = home.open(pages_name)
@@ -80,8 +79,10 @@ fn Pager.of(home: Home, take file: io.File) -> Pager {
   if held.any((number, _) => number >= end) { fail Damage.redo_log }
   stat = file.stat()
   has_outgrown_root = stat.size > end * page.size and has_page(file, end)
-  Pager { file, stat, turn: none, root, held, has_outgrown_root }
+  Pager { file, stat, first_page: first_page_of(file), turn: none, root, held, has_outgrown_root }
 }
+
+fn first_page_of(file: io.File) -> List<u8>? { file.read_exact(0, page.size) }
 
 fn has_page(file: io.File, number: Size) -> Bool {
   file.read_exact(number * page.size, page.size) is some(bytes) and page.is_intact(number, bytes)
@@ -284,7 +285,7 @@ pub fn create<E>(folder: Path, take root: Root, fill: fn(edit Pager) fails E | i
     durable and from == draft_name and to == pages_name and last write_draft returned _
   }
 
-  claim before write_draft(_, _, _) { log_is_gone() }
+  claim before write_draft(_, _, _, _) { log_is_gone() and begin_new_file returned _ }
   claim if succeeds { io.Folder.rename returned _ }
 
   // Nothing is removed or renamed until the name has been found free, in the writers' turn.
@@ -305,39 +306,65 @@ pub fn create<E>(folder: Path, take root: Root, fill: fn(edit Pager) fails E | i
   refuse_if_foreign(found.folder, pages_name)
   turn = found.take_turn()
   home = turn.home
-  if home.folder.exists(pages_name) { fail home.folder.error(pages_name, :exists) }
+  gate = home.close_gate()
+  refuse_if_built(home.folder)
+  file = begin_new_file(home)
+  _ = take gate
 
-  // A log here belongs to pages that have been deleted, and mustn't be laid over the new ones.
-  redo.retire(home)
-  home.folder.sync()
-  write_draft(home, root, fill)
+  draft = write_draft(home, file, root, fill)
+  _gate = home.close_gate()
+  {
+    refuse_if_built(home.folder)
+    if not home.has(draft_name, draft) { fail home.folder.error(draft_name, :missing) }
+  } catch error {
+    drafts.discard(home, draft_name, draft)
+    fail error
+  }
+
   home.folder.rename(draft_name, pages_name)
 }
 
-fn write_draft<E>(home: Home, take root: Root, fill: fn(edit Pager) fails E | io.Error) {
-  // The draft is a new file, which has been finished.
-  claim if succeeds {
-    io.Folder.create_new(path: draft_name) returned _ and Pager.finish_draft returned _
-  }
+fn refuse_if_built(folder: io.Folder) {
+  if folder.exists(pages_name) { fail folder.error(pages_name, :exists) }
+}
 
-  // It's given the permissions of any pages that it will replace.
+// Any log belongs to earlier pages, and mustn't be laid over the new ones.
+fn begin_new_file(home: Home) -> io.File {
+  // The draft is a new file, with the permissions of any pages that it will replace.
+  claim if succeeds { io.Folder.create_new(path: draft_name) returned _ }
   claim before io.Folder.create_new(_, _, like, _, _) { drafts.is_name_of_pages(like) }
 
-  home.folder.remove(draft_name)
-  file = drafts.create(home, draft_name)
+  redo.retire(home)
+  home.folder.sync()
+  drafts.create(home, draft_name)
+}
+
+fn write_draft<E>(
+  home: Home,
+  take file: io.File,
+  take root: Root,
+  fill: fn(edit Pager) fails E | io.Error,
+) -> io.File {
+  // The draft has been finished, and nothing is put in it afterward.
+  claim if succeeds { Pager.finish_draft returned _ }
+  claim before io.File.write_at(_, _, _) { not Pager.finish_draft returned _ } except [fill]
+
   stat = file.stat()
   var draft = Pager { file, stat, turn: none, root, is_draft: true }
   {
     fill(edit draft)
     draft.finish_draft()
   } catch error {
-    home.folder.remove(draft_name, durable: false) catch _ {}  // It may have filled the disk.
+    // It may be what has filled the disk.
+    _gate = home.close_gate()
+    drafts.discard(home, draft_name, draft.file)
     fail error
   }
+
+  take draft.file
 }
 
-// This uses the draft up, so nothing can be put in it afterward.
-fn Pager.finish_draft(take self) {
+fn Pager.finish_draft(edit self) {
   // The root is written, and the file is synced after its last write.
   claim if succeeds { io.File.write_at(_, 0, _) returned _ }
   claim if succeeds {
@@ -352,6 +379,27 @@ fn Pager.finish_draft(take self) {
 pub fn Pager.can_write(self) -> Bool { @turn is not none }
 
 fn Pager.home(self) -> read Home { (@turn else panic("only a writer has its folder")).home }
+
+// Call this inside the gate. It fails if the pages have been deleted, or others moved or copied
+// over them.
+fn Pager.confirm(self) {
+  if not @home().has(pages_name, @file) or first_page_of(@file) != @first_page { fail Replaced {} }
+}
+
+// Returns the gate, closed, once this draft may take its place. If it may not, it's removed.
+fn Pager.lock_out_readers(self, name: Str, draft: io.File) -> io.Lock {
+  gate = @home().close_gate()
+  @file.lock(shared: false)
+  {
+    @confirm()
+    if not @home().has(name, draft) { fail Replaced {} }
+  } catch failure {
+    drafts.discard(@home(), name, draft)
+    fail failure
+  }
+
+  gate
+}
 
 // Puts a new file in place of this one, whole or not at all, and opens that to update. It keeps
 // the annex.
@@ -369,7 +417,7 @@ pub fn Pager.replace<E>(
     (old @held).is_empty() or not io.Folder.remove called or Pager.write_in_place returned _
   }
 
-  claim before write_draft(_, _, _) { log_is_gone() }
+  claim before write_draft(_, _, _, _) { log_is_gone() and begin_new_file returned _ }
 
   // Only a finished draft takes the name, durably, and with readers locked out.
   claim before io.Folder.rename(_, from, to, durable, _) {
@@ -387,15 +435,17 @@ pub fn Pager.replace<E>(
 
   if @commit().setback is some(error) { fail error }
   @file.unlock()
-  redo.retire(@home())
-  @home().folder.sync()
+  gate = @home().close_gate()
+  @confirm()
+  file = begin_new_file(@home())
+  _ = take gate
 
-  write_draft(@home(), root, (edit fresh) => {
+  draft = write_draft(@home(), file, root, (edit fresh) => {
     fill(edit fresh)
     fresh.copy_annex(self)
   })
 
-  _gate = lock_out_readers(@home(), @file)
+  _gate = @lock_out_readers(draft_name, draft)
   @home().folder.rename(draft_name, pages_name)
   Pager.in_turn(take @turn else panic("it can write"))
 }
@@ -419,9 +469,9 @@ fn Pager.commit(edit self) -> Commit {
   claim before redo.retire(_) { Pager.write_in_place returned _ }
   claim before io.File.write_at(_, _, _) { not Pager.write_in_place returned _ }
 
-  // Until then just one file is removed, which is any earlier draft of the log.
-  claim before io.Folder.remove(_, _, _) {
-    not io.Folder.remove called or Pager.write_in_place returned _
+  // Until then nothing is removed but a draft of the log.
+  claim before io.Folder.remove(_, name, _) {
+    name == redo.draft_name or Pager.write_in_place returned _
   }
 
   // Any new file is given the permissions of the pages.
@@ -438,16 +488,21 @@ fn Pager.commit(edit self) -> Commit {
   for (number, sheet) in @list_new_pages() { @held[number] = sheet }
   @held[0] = @root.sealed()
   numbers = @held.keys().sorted()
+  gate = @home().close_gate()
+  @confirm()
+  draft = drafts.create(@home(), redo.draft_name)
+  _ = take gate
+
   redo.write_draft(
-    @home(),
+    draft,
     numbers,
     @batch_pages,
     (number, edit log) => log.extend(@held[number].value),
   )
 
-  gate = lock_out_readers(@home(), @file)
-  _ = take gate
+  _gate = @lock_out_readers(redo.draft_name, draft)
   redo.publish(@home())
+  @first_page = copy @held[0].value[..]
   {
     @write_in_place(numbers)
     redo.retire(@home())

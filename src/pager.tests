@@ -77,7 +77,7 @@ fn interrupt_commit(numbers: [Size], byte: u8) {
   expect pager.list_new_pages().is_empty()
   pager.held[0] = pager.root.sealed()
   redo.write_draft(
-    pager.home(),
+    drafts.create(pager.home(), redo.draft_name),
     pager.held.keys(),
     bulk.batch_pages,
     (number, edit log) => log.extend(pager.held[number].value),

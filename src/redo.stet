@@ -5,7 +5,6 @@
 // That also means that a log which fails a check is damaged, and not just unfinished.
 import io
 import ./bulk
-import ./drafts
 import ./home { Home }
 import ./page { Damage, Page }
 
@@ -16,7 +15,7 @@ pub const draft_name = "redo.new"
 
 // The pages have to be sealed. The rename would sync them too, but by then readers are waiting.
 pub fn write_draft(
-  home: Home,
+  draft: io.File,
   numbers: [Size],
   batch_pages: Int,
   add_page: fn(Size, edit List<u8>),
@@ -28,8 +27,6 @@ pub fn write_draft(
     after bulk.in_batches returned _ { io.File.sync returned _ }
   }
 
-  home.folder.remove(draft_name, durable: false)
-  draft = drafts.create(home, draft_name)
   var unwritten = List<u8>()
   unwritten.put_le64(u64(numbers.size))
   bulk.in_batches(
