@@ -1,7 +1,6 @@
 import io
 import system { FakeDisk }
 import ./harness
-import ./opening
 import ./rebuilding
 
 with Fs, Disk, FileInfo, FileControl = FakeDisk.new()
@@ -13,7 +12,7 @@ fn links_in(annex: Annex) -> List<Link?> {
 
 // Keeps the first `kept` records, and puts `added` in place of the rest.
 fn commit(kept: Size, added: [List<u8>]) {
-  var writer = pager.open_to_update("db"), annex = Annex.open(writer), summary = List<u8>()
+  var writer = harness.open_to_update("db"), annex = Annex.open(writer), summary = List<u8>()
   for i, link in links_in(annex) {
     if i < kept { summary.put_le64(pack(link)) } else { _ = annex.remove(writer, link) }
   }
@@ -66,7 +65,7 @@ test "a widened store has the same records" {
   commit(0, [sample(9000, 1), sample(9000, 2)])
   commit(1, [])
   before = pager.open_to_read("db").root.end()
-  expect rebuilding.widen(opening.to_update("db")).pager.root.end() > before
+  expect rebuilding.widen(harness.to_update("db")).pager.root.end() > before
   expect stored() == [sample(9000, 1)]
 }
 

@@ -1,6 +1,7 @@
 import io
 import system { FakeDisk }
 import tasks
+import ./harness
 import ./opening { Session }
 import ./runs { Placer }
 
@@ -40,7 +41,7 @@ fn create_with(records: [List<u8>], first_changing: Size, per_sheet: Size) -> Li
 }
 
 fn overwrite(address: Size, bytes: [u8]) {
-  var writer = pager.open_to_update("db"), cache = Cache.new(writer.root)
+  var writer = harness.open_to_update("db"), cache = Cache.new(writer.root)
   at = cache.locate(writer, address)
   cache.bytes[at..at + bytes.size].copy_from(bytes)
   cache.mark_changed(address)

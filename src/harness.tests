@@ -5,13 +5,15 @@ import ./plain_hierarchy as plain
 import ./model { Lane }
 import ./name_index { Entry }
 import ./plain_ways { Way }
-import ./pager
+import ./opening
+import ./pager { Pager }
 import ./plain_routing
 import ./ranking
 import ./records { Direction, Shape }
 import ./road_map
 import ./routing
 import ./store { Store }
+import ./target { Target }
 import ./vias
 import ./widths { Narrow, Wide, Width }
 
@@ -21,6 +23,10 @@ pub fn build(folder: Path, text: Str, is_wide: Bool = false) {
   plan = if is_wide { building.plan_wide(built) } else { building.plan_for(built) }
   pager.create(folder, plan.root(), (edit draft) => building.fill(edit draft, built, plan))
 }
+
+pub fn open_to_update(folder: Path) -> Pager { Target.of(folder).open() }
+
+pub fn to_update(folder: Path) -> Store { opening.to_update(open_to_update(folder)) }
 
 // Every junction, street and shortcut has to be the same, and each way has to go the same way.
 pub fn expect_plain_contents(folder: Path, expected: plain.Hierarchy) {

@@ -37,6 +37,11 @@ pub fn Home.open_pages_to_write(self) -> io.File {
   @folder.open_to_write(@followed(pages_name), create: false)
 }
 
+pub fn Home.is_same_folder(self, other: Home) -> Bool {
+  (mine, theirs) = (file_details.metadata_of(@folder), file_details.metadata_of(other.folder))
+  (mine.device, mine.inode) == (theirs.device, theirs.inode)
+}
+
 // Whether the name still leads to a file that's open.
 pub fn Home.has(self, name: Str, file: io.File) -> Bool {
   @folder.stat(@followed(name)) is some(named) and named.is_same_file(file.stat())

@@ -133,17 +133,17 @@ fn differences(extent: Extent, sheet: Size, before: [u8], now: [u8]) -> List<Siz
   numbers
 }
 
-// Enters a commit's pages under the root's version, given their checksums by their numbers. Returns
-// the sealed sheets that have changed. `is_new` says that the file has no sheets yet.
+// Enters a commit's pages, given their numbers and stamps. Returns the sealed sheets that have
+// changed, which get the root's version. `is_new` says that the file has no sheets yet.
 pub fn enter<E>(
   edit root: Root,
-  checksums: Map<Size, u32>,
+  stamps: [(Size, Stamp)],
   is_new: Bool,
   read: fn(Size) -> Box<Page> fails E | Damage,
 ) -> List<(Size, Box<Page>)> {
   (extent, version) = (root.extent(), root.version())
-  var due = Map<Size, List<(Size, u32)>>()
-  for number, checksum in checksums { post(edit due, extent.entry_of(number), checksum) }
+  var due = Map<Size, List<(Size, Stamp)>>()
+  for (number, stamp) in stamps { post(edit due, extent.entry_of(number), stamp) }
 
   // A sheet's own entry is on a later one. The root's are set last, as they vouch for what's read.
   var earlier = Ledger.new(), changed = List<(Size, Box<Page>)>()
@@ -151,19 +151,14 @@ pub fn enter<E>(
     entries = due.swap_remove(sheet) else continue
     if not is_new { earlier.fetch(root, sheet, read) }
     var bytes = if is_new { Box.of(page.blank()) } else { copy earlier.sheets[sheet] }
-    for (slot, checksum) in entries {
-      set_stamp(edit bytes.value, slot, Stamp { version, checksum })
-    }
-
+    for (slot, stamp) in entries { set_stamp(edit bytes.value, slot, stamp) }
     seal_sheet(sheet, edit bytes.value)
-    post(edit due, extent.entry_of(sheet), page.stored_checksum(bytes.value))
+    checksum = page.stored_checksum(bytes.value)
+    post(edit due, extent.entry_of(sheet), Stamp { version, checksum })
     changed.push((sheet, bytes))
   }
 
-  for (slot, checksum) in due.swap_remove(0) else [] {
-    root.set_entry(slot, Stamp { version, checksum })
-  }
-
+  for (slot, stamp) in due.swap_remove(0) else [] { root.set_entry(slot, stamp) }
   changed
 }
 
@@ -177,6 +172,6 @@ fn seal_sheet(sheet: Size, edit bytes: Page) {
   page.seal(sheet, edit bytes)
 }
 
-fn post(edit due: Map<Size, List<(Size, u32)>>, entry: Entry, checksum: u32) {
-  due.get_or_insert(entry.sheet, []).push((entry.slot, checksum))
+fn post(edit due: Map<Size, List<(Size, Stamp)>>, entry: Entry, stamp: Stamp) {
+  due.get_or_insert(entry.sheet, []).push((entry.slot, stamp))
 }

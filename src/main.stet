@@ -16,6 +16,7 @@ import ./revisions { Revision }
 import ./road_map { BadLine, BadName, Problem }
 import ./spreading { Report }
 import ./store { Store }
+import ./target { Target }
 import ./updating
 
 // Finds the quickest routes on a road map whose travel times keep changing.
@@ -44,7 +45,8 @@ claim never uses files except [
   pager.Pager.replace,
   pager.Pager.commit,
   pager.open_to_read,
-  pager.open_to_update,
+  pager.glance,
+  Target.open,
   pager.Pager.put,
   io.File.unlock,
 ]
@@ -112,26 +114,30 @@ fn print_routes(folder: Path, file: cli.FileOrDash) -> u8 {
 fn set_street(folder: Path, street: Str, time: Str, back: Str?) -> Text {
   var words: List<[u8]> = [street.bytes, time.bytes]
   if back is some(word) { words.push(word.bytes) }
-  commit_changes(folder, (edit roads) => {
+  commit_changes(Target.of(folder), (edit roads) => {
     requests = changes.parse_one(edit roads, words)
     revisions.retime(roads, requests)
   }).of_times()
 }
 
 fn update(folder: Path, file: cli.FileOrDash) -> Text {
-  // This comes first, so that slow input holds up no other update.
+  target = Target.of(folder)
+
+  // This comes before the turn, so that slow input holds up no other update.
   input = io.reader_or_stdin(file.path()).read_all()
-  commit_changes(folder, (edit roads) => revisions.retime(roads, changes.parse(roads, input)))
+  commit_changes(target, (edit roads) => revisions.retime(roads, changes.parse(roads, input)))
     .of_times()
 }
 
 fn close(folder: Path, file: cli.FileOrDash) -> Text {
+  target = Target.of(folder)
   input = io.reader_or_stdin(file.path()).read_all()
-  commit_changes(folder, (edit roads) => revisions.close(edit roads, input)).of_closures()
+  commit_changes(target, (edit roads) => revisions.close(edit roads, input)).of_closures()
 }
 
 fn reopen(folder: Path, names: [Text]) -> Text {
-  commit_changes(folder, (edit roads) => revisions.reopen(edit roads, names)).of_closures()
+  commit_changes(Target.of(folder), (edit roads) => revisions.reopen(edit roads, names))
+    .of_closures()
 }
 
 // What a writing command did, and how many closures it left in force.
@@ -151,10 +157,16 @@ fn Summary.of_closures(self) -> Text {
 }
 
 fn commit_changes<E>(
-  folder: Path,
+  target: Target,
   revise: fn(edit Store) -> Revision fails E | Damage | io.Error,
 ) -> Summary {
-  var roads = opening.to_update(folder)
+  target.update((take pages) => commit_in_turn(opening.to_update(pages), revise))
+}
+
+fn commit_in_turn<E>(
+  take roads: Store,
+  revise: fn(edit Store) -> Revision fails E | Damage | io.Error,
+) -> Summary {
   var revision = revise(edit roads)
   if not updating.has_room(roads, revision.changes) {
     roads = rebuilding.widen(roads)

@@ -963,11 +963,87 @@ test "whenever another store takes its path, an update is kept in its own or ref
     if operation == last_pause { expect swapped is none }
     (first, meanwhile) = swapped else return
     expect meanwhile == expected and views_of("here") == expected
-    if first is some(store) {
-      expect run_command("build twin town").exit_code == 0
-      expect result == run_command("{command} twin {file}") and views_of(store) == views_of("twin")
-    } else if result.exit_code != 0 {
-      expect result == refused(3, replaced)
+    expect run_command("build twin town").exit_code == 0
+    if result != refused(3, replaced) { expect result == run_command("{command} twin {file}") }
+    if first is some(store) { expect views_of(store) == views_of("twin") }
+  })
+}
+
+// An update that has begun, and is waiting for its input.
+fn start_waiting(command: Str) -> HostProcess {
+  waiting = start_command(command)
+  expect waiting.wait_for_exit(1s) is none
+  waiting
+}
+
+fn finish(waiting: HostProcess, input: Str) -> (Int?, Text) {
+  waiting.type_text(input)
+  waiting.close_input()
+  (waiting.wait_for_exit(1m), waiting.stderr())
+}
+
+test "nor does an update that's waiting for its input take another store for its own"
+    with scenarios {
+  (command, input) = each(("update here -", "mill-lane 7\n"), ("close here -", "works ferry\n"))
+  swap = each(Swap.all)
+  with_town(() => {
+    on_disk(() => file_details.make_symlink("db", "here"))
+    build_other("other")
+    waiting = start_waiting(command)
+    _ = swap.make()
+    if each(false, true) { expect run_command("update here gridlock").exit_code == 0 }
+    expected = views_of("here")
+    expect finish(waiting, input) == (3, "shortcuts: {replaced}\n") and views_of("here") == expected
+  })
+}
+
+test "pages that are moved or copied in are another store's, even if they're a backup"
+    with scenarios {
+  with_town(() => {
+    write_file("backup/pages", read_file_bytes("db/pages") else panic("it was just built"))
+    build_other("other")
+    expect run_command("update db {each("storm", "gridlock")}").exit_code == 0
+    waiting = start_waiting("update db -")
+    (source, is_moved) = (each("backup", "other"), each(false, true))
+    pages = read_file_bytes("{source}/pages") else panic("it was just made")
+    on_disk(() => {
+      if is_moved { io.remove("db/pages") }
+      file = io.open_to_write("db/pages")
+      file.resize(0)
+      file.write_at(0, pages)
+    })
+
+    expect finish(waiting, "mill-lane 7\n") == (3, "shortcuts: {replaced}\n")
+    expect read_file_bytes("db/pages") == pages
+  })
+}
+
+test "a store that's updated, converted and widened meanwhile is still the update's own"
+    with scenarios {
+  with_old_store(() => {
+    if each(false, true) { expect run_command("info old").exit_code == 0 }
+    waiting = start_waiting("update old -")
+    scenarios.move_clock(-1h)
+    expect run_command("close old -", input: "tide twin").exit_code == 0
+    before = run_command("info old")
+    for street in ["twin", "ferry", "e0,0", "e2,0"] {
+      expect run_command("set old {street} 999999999").exit_code == 0
     }
+
+    expect run_command("info old") != before
+    expect finish(waiting, "ferry -9\n") == (0, "")
+    expect run_command("street old ferry") == printed("ferry 8,8 <-> île 999999990 999999990\n")
+  })
+}
+
+test "a store's pages may be a link to another file in its folder" with scenarios {
+  with_town(() => {
+    on_disk(() => {
+      io.rename("db/pages", "db/monday")
+      file_details.make_symlink("./monday", "db/pages")
+    })
+
+    for file in ["storm", "gridlock"] { expect run_command("update db {file}").exit_code == 0 }
+    expect time_of("bridge island") == "999999999 seconds"
   })
 }

@@ -4,9 +4,10 @@ import ./page { Damage }
 import ./pager { Imprint, Pager }
 import ./rebuilding
 import ./store { Store }
+import ./target { Target }
 
-pub fn to_update(folder: Path) -> Store {
-  pages = pager.open_to_update(folder)
+// The pages have to be open to update.
+pub fn to_update(take pages: Pager) -> Store {
   if pages.root.is_old() { rebuilding.upgrade(pages) } else { Store.of(pages) }
 }
 
@@ -47,7 +48,7 @@ fn upgraded_if_possible(folder: Path) -> Pager {
   _ = take pages
 
   // A reader doesn't have to be able to write, and reads whichever store is there afterward.
-  _ = to_update(folder) catch failure {
+  Target.of(folder).update((take old_pages) => { _ = to_update(old_pages) }) catch failure {
     if failure is Damage(damage) { fail damage }
   }
 

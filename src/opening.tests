@@ -42,7 +42,7 @@ fn put_old_store(release: Release, has_log: Bool) -> Text {
 
 test "an old store is upgraded by whoever opens it, with its log" {
   map = put_old_store(each(Release.all), each(false, true))
-  if each(false, true) { _ = to_update("db") } else { _ = to_read("db") }
+  if each(false, true) { _ = harness.to_update("db") } else { _ = to_read("db") }
   harness.expect_plain_contents("db", plain.build(road_map.parse(map)))
   harness.expect_quickest_routes("db", map, stride: 40)
   rebuilding.check(to_read("db"))
@@ -53,7 +53,7 @@ test "a power cut during an upgrade loses nothing" {
   map = put_old_store(each(Release.all), has_log: true)
   Disk.garbles_torn_writes = true
   Disk.power_loss_after = each(0..28)
-  _ = to_update("db") catch _ {}
+  _ = harness.to_update("db") catch _ {}
   Disk.restart(each(0..3))
   expect to_read("db").contents.total_seconds
     == road_map.parse(map).streets.sum(street => street.times.longest())
@@ -137,7 +137,7 @@ test "one in the third format is read as it is, and followed until it's converte
   expect time_of(edit session, "8,8", "île") == 600
 
   Fs.denied = []
-  roads = to_update("db")
+  roads = harness.to_update("db")
   all = revisions.retime(roads, changes.parse(roads, "ferry 5")).changes
   _ = updating.apply(roads, all).1.finish()
   expect time_of(edit session, "8,8", "île") == 5
@@ -169,7 +169,7 @@ test "nor is one whose own ledger refuses a page" {
 
 test "a log that outlived its new file is passed over" {
   harness.build("other", "s a -> b 1")
-  roads = to_update("other")
+  roads = harness.to_update("other")
   all = revisions.retime(roads, changes.parse(roads, "s 2")).changes
   (_, updated) = updating.apply(roads, all)
   Fs.syncs_before_failure = 3
@@ -186,14 +186,14 @@ test "a store passes its check, and is the same once it's widened" (roads: List<
   map = samples.map_text(roads)
   harness.build("db", map)
   rebuilding.check(to_read("db"))
-  expect rebuilding.widen(to_update("db")).contents.is_wide
+  expect rebuilding.widen(harness.to_update("db")).contents.is_wide
   rebuilding.check(to_read("db"))
   harness.expect_plain_contents("db", plain.build(road_map.parse(map)))
 }
 
 test "check finds a wrong shortcut, even if the ledger vouches for it" {
   harness.build("db", "s a -> b 1")
-  var roads = to_update("db")
+  var roads = harness.to_update("db")
   address = runs.first_address(roads.pager.root.first_changing())
   at = roads.cache.locate(roads.pager, address)
   roads.cache.bytes[at] ^= 2

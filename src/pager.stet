@@ -7,7 +7,7 @@ import io
 import ./bulk
 import ./drafts
 import ./home { Home, Turn, lock_name, pages_name }
-import ./ledger { Ledger }
+import ./ledger { Ledger, Stamp }
 import ./page { Damage, Page }
 import ./redo
 import ./root { Root }
@@ -29,13 +29,14 @@ pub data Replaced {}
 // file `has_outgrown_root`, the root is from before its annex last grew.
 pub type Pager {
   file: io.File,
-  stat: io.Stat,
+  pub readonly stat: io.Stat,
   first_page: List<u8>? = none,
   turn: Turn?,
   pub root: Root,
   held: Map<Size, Box<Page>> = Map(),
   unlisted: Map<Size, u32> = Map(),
   is_draft: Bool = false,
+  inherited_birth: u64? = none,
   pub readonly has_outgrown_root: Bool = false,
   batch_pages: Int = bulk.batch_pages,
 }
@@ -55,16 +56,15 @@ pub fn open_to_read(folder: Path) -> Pager {
   Pager.of(home, open_shared(home))
 }
 
-// Readers carry on until the commit.
-pub fn open_to_update(folder: Path) -> Pager {
-  home = Home.to_edit(folder)
-
-  // The lock file marks a folder as a store's, so no other folder may get one.
-  if not home.folder.exists(lock_name) { _ = Pager.of(home, open_shared(home)) }
-  Pager.in_turn(home.take_turn())
+// A brief look, which doesn't wait at the gate. So the file may have just been widened or
+// converted.
+pub fn glance(home: Home) -> Pager {
+  file = home.open(pages_name)
+  file.lock(shared: true)
+  Pager.of(home, file)
 }
 
-fn Pager.in_turn(take turn: Turn) -> Pager {
+pub fn Pager.in_turn(take turn: Turn) -> Pager {
   var pager = Pager.of(turn.home, turn.home.open_pages_to_write())
   pager.turn = turn
   pager
@@ -122,6 +122,16 @@ pub fn Pager.load(self, edit known: Ledger, first: Size, edit into: [u8]) {
       else known.stamp_of(@root, first + i, sheet => @intact_page(sheet)).checksum
     if page.stored_checksum(into.chunk(i, page.size)) != expected { fail Damage.out_of_step }
   }
+}
+
+// Tells a store from any other that was built, whatever its times. It's the version of a page that
+// no commit writes, and a file that replaces this one inherits it. An old format has no versions,
+// so its layout has to do.
+pub fn Pager.birth(self) -> u64 {
+  if @root.format is :first { return u64(@root.page_count()) }
+  if @root.is_old() { return @root.identity() }
+  var known = Ledger.new()
+  known.stamp_of(@root, first_free_page, sheet => @intact_page(sheet)).version
 }
 
 // Lets commits go ahead. The file stays open, so that no other can be given its inode and be taken
@@ -232,7 +242,12 @@ fn Pager.list_new_pages(edit self) -> Pages {
   var root = copy @root
   root.begin_version(Clock.now())
   @unlisted.retain((number, _) => number < root.page_count())  // The rest are the annex's.
-  sheets = ledger.enter(edit root, @unlisted, @is_draft, sheet => @intact_page(sheet))
+  stamps = @unlisted.map((number, checksum) => {
+    inherited = if number == first_free_page { @inherited_birth } else { none }
+    (number, Stamp { version: inherited else root.version(), checksum })
+  })
+
+  sheets = ledger.enter(edit root, stamps, @is_draft, sheet => @intact_page(sheet))
   @root = root
   @unlisted.clear()
   sheets
@@ -402,7 +417,7 @@ fn Pager.lock_out_readers(self, name: Str, draft: io.File) -> io.Lock {
 }
 
 // Puts a new file in place of this one, whole or not at all, and opens that to update. It keeps
-// the annex.
+// the annex and the birth.
 pub fn Pager.replace<E>(
   take self,
   take root: Root,
@@ -443,6 +458,8 @@ pub fn Pager.replace<E>(
   draft = write_draft(@home(), file, root, (edit fresh) => {
     fill(edit fresh)
     fresh.copy_annex(self)
+    fresh.inherited_birth = @birth()
+    fresh.root.follow(@root)
   })
 
   _gate = @lock_out_readers(draft_name, draft)
@@ -469,9 +486,11 @@ fn Pager.commit(edit self) -> Commit {
   claim before redo.retire(_) { Pager.write_in_place returned _ }
   claim before io.File.write_at(_, _, _) { not Pager.write_in_place returned _ }
 
-  // Until then nothing is removed but a draft of the log.
+  // Until then nothing is removed but a draft of the log, unless the pages have gone.
   claim before io.Folder.remove(_, name, _) {
-    name == redo.draft_name or Pager.write_in_place returned _
+    name == redo.draft_name
+      or Pager.write_in_place returned _
+      or Home.has(name: pages_name) returned false
   }
 
   // Any new file is given the permissions of the pages.
@@ -507,6 +526,12 @@ fn Pager.commit(edit self) -> Commit {
     @write_in_place(numbers)
     redo.retire(@home())
   } catch error {
+    // The sync fails if the pages have been deleted, and then the log has nothing to belong to.
+    if not (@home().has(pages_name, @file) catch _ { true }) {
+      drafts.discard(@home(), redo.log_name, draft)
+      fail Replaced {}
+    }
+
     return Commit { pages: numbers.size, setback: error }
   }
 

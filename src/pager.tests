@@ -1,6 +1,7 @@
 import file_details
 import sim
 import system { FakeDisk }
+import ./harness
 
 with Fs, Disk, FileInfo, FileControl = FakeDisk.new()
 
@@ -65,14 +66,14 @@ test "a file that's cut short is refused" {
 }
 
 fn commit_bytes(numbers: [Size], byte: u8) -> Commit {
-  var pager = open_to_update("db")
+  var pager = harness.open_to_update("db")
   for number in numbers { put_filled(edit pager, number, byte) }
   pager.commit()
 }
 
 // Leaves the folder as a kill would, after the log has its name and one page is torn.
 fn interrupt_commit(numbers: [Size], byte: u8) {
-  var pager = open_to_update("db")
+  var pager = harness.open_to_update("db")
   for number in numbers { put_filled(edit pager, number, byte) }
   expect pager.list_new_pages().is_empty()
   pager.held[0] = pager.root.sealed()
@@ -87,7 +88,7 @@ fn interrupt_commit(numbers: [Size], byte: u8) {
 }
 
 fn write_and_give_up() {
-  var pager = open_to_update("db")
+  var pager = harness.open_to_update("db")
   put_filled(edit pager, 1, 9)
 }
 
@@ -162,7 +163,7 @@ test "a commit stands if its pages can't be synced in their places" {
 // Fills pages 1 to `count` with 99, and returns whether the commit said that it was done.
 fn commit_in_batches(count: Size, batch_pages: Int) -> Bool {
   {
-    var pager = open_to_update("db")
+    var pager = harness.open_to_update("db")
     pager.batch_pages = batch_pages
     for number in 1..=count { put_filled(edit pager, number, 99) }
     pager.commit().pages > 0
@@ -309,7 +310,7 @@ test "a power cut at any point leaves the old file or all of its replacement, wi
   Disk.garbles_torn_writes = true
   Disk.power_loss_after = cut
   is_acknowledged = {
-    _ = open_to_update("db").replace(
+    _ = harness.open_to_update("db").replace(
       Root.new(8, 2, 2),
       (edit draft) => for number in 1..=7 { put_filled(edit draft, number, 99) },
     )
@@ -360,7 +361,8 @@ test "wherever a commit or a replacement is killed, the same people can read eac
     if each(true, false) {
       _ = commit_bytes([1], 9)
     } else {
-      _ = open_to_update("db").replace(Root.new(2, 1), (edit draft) => put_filled(edit draft, 1, 9))
+      _ = harness.open_to_update("db")
+        .replace(Root.new(2, 1), (edit draft) => put_filled(edit draft, 1, 9))
     }
 
     true

@@ -18,7 +18,7 @@ type Slip =
 
 test "check finds closures that are wrong, even if the root vouches for them" {
   harness.build("db", "s a -> b closed\nt a -> b 5")
-  var pages = pager.open_to_update("db"), in_force = Register { count: 1 }
+  var pages = harness.open_to_update("db"), in_force = Register { count: 1 }
   slip = each(Slip.all)
   street = match slip {
     :left_open => "t"

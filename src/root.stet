@@ -74,6 +74,11 @@ pub fn Root.begin_version(edit self, now: Moment) {
   @bytes.value.store_le64(version_at, version)
 }
 
+// Has a new file carry on from the versions of the one that it replaces.
+pub fn Root.follow(edit self, earlier: Root) {
+  @bytes.value.store_le64(version_at, earlier.version())
+}
+
 pub fn Root.extent(self) -> Extent {
   require @format.has_ledger
 

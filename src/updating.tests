@@ -10,7 +10,7 @@ with Fs, Disk, FileInfo, FileControl = FakeDisk.new()
 
 // Every line is passed on, even one that a command would leave out because it changes nothing.
 fn commit_changes(text: Str) -> Report {
-  var roads = Store.of(pager.open_to_update("db")), all = List<Change>()
+  var roads = Store.of(harness.open_to_update("db")), all = List<Change>()
   for line in text.lines() {
     words = line.bytes.words().list()
     place = streets.named(edit roads, words[0])

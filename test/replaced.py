@@ -1,5 +1,7 @@
 #!/usr/bin/env python3
 """Puts another store at a running update's path. The update may not touch that one."""
+import contextlib
+import fcntl
 import os
 import shutil
 
@@ -7,7 +9,7 @@ import roads
 
 TOWN = "mill-lane depot <-> market 40\ntowpath bridge <-> depot 120\n"
 WIDENING = "e0,0 999999999\ne1,0 999999999\ne2,0 999999999\n"
-REPLACED = "shortcuts: the store was replaced or deleted during this update\n"
+REPLACED = "shortcuts: the store was replaced or deleted during this update"
 
 
 def files_in(store):
@@ -34,13 +36,18 @@ roads.run("build", "grid", "-", input=roads.grid_text(700, 10))
 # The store is deleted, with its folder or without, and a town is built there.
 for is_folder_kept in (False, True):
     shutil.copytree("grid", "data")
-    update = roads.start_update("data", WIDENING)
-    for name in os.listdir("data"):
-        os.remove(f"data/{name}")
-    if not is_folder_kept:
-        os.rmdir("data")
+    with open("data/pages") as reader:
+        fcntl.flock(reader, fcntl.LOCK_SH)  # So the update can't finish first, however slow this is.
+        update = roads.start_update("data", WIDENING)
+        os.remove("data/pages")
+        for name in os.listdir("data"):
+            with contextlib.suppress(FileNotFoundError):
+                os.remove(f"data/{name}")
+        if not is_folder_kept:
+            os.rmdir("data")
     town = build_town("data")
-    assert roads.outcome(update) == (3, REPLACED)
+    code, message = roads.outcome(update)
+    assert (code, message.splitlines()[-1]) == (3, REPLACED), message  # A deleted draft is logged first.
     assert files_in("data") == town
     shutil.rmtree("data")
 

@@ -1,0 +1,59 @@
+// The store that an update began with. Another may take its path while the update waits for its
+// input or its turn, and has to be told from this one, which other updates may change meanwhile.
+import io
+import ./home { Home, lock_name }
+import ./page { Damage }
+import ./pager { Pager, Replaced }
+
+// `home` and `began` are kept open, so that nothing else can be given their inodes.
+pub type Target { path: Path, home: Home, began: Pager, birth: u64 }
+
+// It holds no lock once this returns.
+pub fn Target.of(take path: Path) -> Target {
+  home = Home.to_read(path)
+  began = pager.glance(home)
+  birth = began.birth()
+  began.let_go()
+  Target { path, home, began, birth }
+}
+
+// Only a widening or a conversion gives a store a new file, and only those give it a new layout.
+fn Target.is_store_of(self, pages: Pager) -> Bool {
+  pages.stat.is_same_file(@began.stat) == pages.root.is_same_file(@began.root)
+    and pages.root.version() >= @began.root.version()
+    and pages.birth() == @birth
+}
+
+// Fails if the store has gone from its folder. This reads just what `of` could read.
+fn Target.confirm(self) {
+  is_there = @is_store_of(pager.glance(@home)) catch failure {
+    if failure is io.Error(error) and error.reason is not :missing { fail error }
+    false
+  }
+
+  if not is_there { fail Replaced {} }
+}
+
+// Waits for the writers' turn. Readers carry on until the commit.
+pub fn Target.open(self) -> Pager {
+  home = Home.to_edit(@path) catch io.Error { reason: :missing, .. } { fail Replaced {} }
+  if not home.is_same_folder(@home) { fail Replaced {} }
+
+  // The lock file marks a folder as a store's, so no other folder may get one.
+  if not home.folder.exists(lock_name) { @confirm() }
+  pages = Pager.in_turn(home.take_turn())
+  if not @is_store_of(pages) { fail Replaced {} }
+  pages
+}
+
+// Gives `work` the pages to update. A missing file or a wrong page isn't blamed on a store that has
+// been replaced.
+pub fn Target.update<T: Owned, E>(
+  self,
+  work: fn(take Pager) -> T fails E | Damage | Replaced | io.Error,
+) -> T {
+  work(@open()) catch failure {
+    if failure is Damage(_) | io.Error(_) { @confirm() }
+    fail failure
+  }
+}
