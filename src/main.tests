@@ -1047,3 +1047,45 @@ test "a store's pages may be a link to another file in its folder" with scenario
     expect time_of("bridge island") == "999999999 seconds"
   })
 }
+
+test "whenever writer.lock is deleted, two updates act as if one ran after the other"
+    with scenarios {
+  set_time_limit(120s)
+  (first, second) = each(
+    ("update STORE gridlock", "close STORE works"),
+    ("set STORE mill-lane +5", "set STORE mill-lane +7"),
+    ("close STORE works", "update STORE gridlock"),
+  )
+
+  operation = each(1..=last_pause)
+  with_town(() => {
+    (result, other) = sim.pause_at_file_operation(
+      operation,
+      1s,
+      () => run_command(first.replace("STORE", "db")),
+      _ => {
+        remove_file("db/writer.lock")
+        run_command(second.replace("STORE", "db"))
+      },
+    )
+
+    if operation == last_pause { expect other is none }
+    meanwhile = other else return
+    expect (result.exit_code, result.stderr, meanwhile.exit_code, meanwhile.stderr)
+      == (0, "", 0, "")
+    expect run_command("build twin town").exit_code == 0
+    for command in [first, second] {
+      expect run_command(command.replace("STORE", "twin")).exit_code == 0
+    }
+
+    expect views_of("db") == views_of("twin")
+  })
+}
+
+test "a store whose writer.lock was deleted while it was idle still takes updates" with scenarios {
+  with_town(() => {
+    remove_file("db/writer.lock")
+    expect close_lines("works towpath").exit_code == 0
+    expect run_command("closures db") == printed("works towpath\n")
+  })
+}
