@@ -51,7 +51,7 @@ pub fn Home.has(self, name: Str, file: io.File) -> Bool {
 // renames or removes a file. Unlike a file's lock, this one can't be deleted from under it.
 pub fn Home.close_gate(self) -> io.Lock { @folder.lock(shared: false) }
 
-// The right to write to a folder, which lasts until it's dropped.
+// The right to write to a folder. It lasts until it's dropped, or the lock file is deleted.
 pub type Turn { pub readonly home: Home, lock: io.File }
 
 // Waits until nobody else is writing.
@@ -60,3 +60,5 @@ pub fn Home.take_turn(take self) -> Turn {
   lock.lock()
   Turn { home: self, lock }
 }
+
+pub fn Turn.lasts(self) -> Bool { @home.has(lock_name, @lock) }

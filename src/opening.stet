@@ -25,7 +25,7 @@ pub fn Session.with_store<E>(edit self, use: fn(edit Store) fails E | Damage | i
   pages = if has_stayed_old { pager.open_to_read(@folder) } else { upgraded_if_possible(@folder) }
   if not pages.root.format.has_ledger {
     imprint = pages.imprint()
-    if @stand_in?.0 != imprint { @stand_in = (imprint, rebuilding.upgrade(pages)) }
+    if @stand_in?.0 != imprint { @stand_in = (imprint, rebuilding.upgrade_in_memory(pages)) }
     if edit @stand_in is some((_, roads)) { use(edit roads) }
     return
   }
@@ -57,5 +57,5 @@ fn upgraded_if_possible(folder: Path) -> Pager {
 
 pub fn to_read(folder: Path) -> Store {
   pages = upgraded_if_possible(folder)
-  if pages.root.format.has_ledger { Store.of(pages) } else { rebuilding.upgrade(pages) }
+  if pages.root.format.has_ledger { Store.of(pages) } else { rebuilding.upgrade_in_memory(pages) }
 }

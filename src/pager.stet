@@ -22,6 +22,10 @@ const draft_name = "pages.new"
 // The store that an update began with has been deleted, or another has taken its place.
 pub data Replaced {}
 
+// An update's lock file or draft has been deleted, so another may have run beside it. None of its
+// changes have been made.
+pub data TurnLost {}
+
 // A view of the pages that no other commit changes. `turn` is none for a reader. The pages that are
 // `held` in memory stand in for the file's. `unlisted` has the checksums of new pages, which
 // aren't in the ledger yet. A draft is a file that's still being made. `stat` is from when the
@@ -64,6 +68,7 @@ pub fn glance(home: Home) -> Pager {
   Pager.of(home, file)
 }
 
+// Call this inside the gate, since an update that has lost its turn may be finishing a commit.
 pub fn Pager.in_turn(take turn: Turn) -> Pager {
   var pager = Pager.of(turn.home, turn.home.open_pages_to_write())
   pager.turn = turn
@@ -391,14 +396,27 @@ fn Pager.finish_draft(edit self) {
   @file.sync()
 }
 
-pub fn Pager.can_write(self) -> Bool { @turn is not none }
+fn Pager.can_write(self) -> Bool { @turn is not none }
 
-fn Pager.home(self) -> read Home { (@turn else panic("only a writer has its folder")).home }
+fn Pager.own_turn(self) -> read Turn { @turn else panic("it's open to update") }
 
-// Call this inside the gate. It fails if the pages have been deleted, or others moved or copied
-// over them.
+fn Pager.home(self) -> read Home { @own_turn().home }
+
+// Call this inside the gate. While the turn lasts no other command changes the pages, so if they
+// differ they've been deleted, or others have been moved or copied over them.
 fn Pager.confirm(self) {
+  claim if succeeds {
+    Turn.lasts returned true and Home.has(name: pages_name) returned true
+  }
+
+  if not @own_turn().lasts() { fail TurnLost {} }
   if not @home().has(pages_name, @file) or first_page_of(@file) != @first_page { fail Replaced {} }
+}
+
+// A draft can't be synced once another update has removed it.
+fn Pager.fail_draft(self, take error: io.Error) -> never {
+  if not @own_turn().lasts() { fail TurnLost {} }
+  fail error
 }
 
 // Returns the gate, closed, once this draft may take its place. If it may not, it's removed.
@@ -407,13 +425,26 @@ fn Pager.lock_out_readers(self, name: Str, draft: io.File) -> io.Lock {
   @file.lock(shared: false)
   {
     @confirm()
-    if not @home().has(name, draft) { fail Replaced {} }
+    if not @home().has(name, draft) { fail TurnLost {} }
   } catch failure {
     drafts.discard(@home(), name, draft)
     fail failure
   }
 
   gate
+}
+
+// A log isn't needed once its pages are synced in their places, or their file has been deleted.
+spec fn may_remove(removed: Str) -> Bool {
+  removed == redo.draft_name
+    or Pager.write_in_place returned _
+    or Home.has(name: pages_name) returned false
+}
+
+// The gate has been closed, and since then the turn and the pages have been found to be its own.
+spec fn is_confirmed() -> Bool {
+  io.Folder.lock(shared: false) returned _
+    and after io.Folder.lock returned _ { Pager.confirm returned _ }
 }
 
 // Puts a new file in place of this one, whole or not at all, and opens that to update. It keeps
@@ -428,9 +459,7 @@ pub fn Pager.replace<E>(
   // The old file's log is only removed once its pages are synced in their places. It's gone for
   // good before there's a new file to lay it over.
   claim before redo.retire(_) { (old @held).is_empty() or Pager.write_in_place returned _ }
-  claim before io.Folder.remove(_, _, _) {
-    (old @held).is_empty() or not io.Folder.remove called or Pager.write_in_place returned _
-  }
+  claim before io.Folder.remove(_, name, _) { (old @held).is_empty() or may_remove(name) }
 
   claim before write_draft(_, _, _, _) { log_is_gone() and begin_new_file returned _ }
 
@@ -443,6 +472,10 @@ pub fn Pager.replace<E>(
   claim before io.Folder.rename(_, _, _, _, _) {
     after write_draft returned _ { io.File.lock(shared: false) returned _ }
   }
+
+  // Nothing is made or renamed in a store that's now another's.
+  claim before io.Folder.create_new(_, _, _, _, _) { is_confirmed() }
+  claim before io.Folder.rename(_, _, _, _, _) { is_confirmed() }
 
   claim if succeeds {
     write_draft returned _ and after write_draft returned _ { io.Folder.rename returned _ }
@@ -460,7 +493,9 @@ pub fn Pager.replace<E>(
     fresh.copy_annex(self)
     fresh.inherited_birth = @birth()
     fresh.root.follow(@root)
-  })
+  }) catch io.Error(error) {
+    @fail_draft(error)
+  }
 
   _gate = @lock_out_readers(draft_name, draft)
   @home().folder.rename(draft_name, pages_name)
@@ -487,11 +522,7 @@ fn Pager.commit(edit self) -> Commit {
   claim before io.File.write_at(_, _, _) { not Pager.write_in_place returned _ }
 
   // Until then nothing is removed but a draft of the log, unless the pages have gone.
-  claim before io.Folder.remove(_, name, _) {
-    name == redo.draft_name
-      or Pager.write_in_place returned _
-      or Home.has(name: pages_name) returned false
-  }
+  claim before io.Folder.remove(_, name, _) { may_remove(name) }
 
   // Any new file is given the permissions of the pages.
   claim before io.Folder.create_new(_, _, like, _, _) { drafts.is_name_of_pages(like) }
@@ -499,6 +530,10 @@ fn Pager.commit(edit self) -> Commit {
   // Readers are locked out before anything that they read changes, and stay out.
   claim before io.Folder.rename(_, _, _, _, _) { io.File.lock(shared: false) returned _ }
   claim io.File.unlock never called
+
+  // Nothing is made or renamed in a store that's now another's.
+  claim before io.Folder.create_new(_, _, _, _, _) { is_confirmed() }
+  claim before io.Folder.rename(_, _, _, _, _) { is_confirmed() }
 
   // Changed pages are never reported as committed unless the log has taken its name.
   claim if succeeds and not (old @held).is_empty() { io.Folder.rename returned _ }
@@ -517,7 +552,9 @@ fn Pager.commit(edit self) -> Commit {
     numbers,
     @batch_pages,
     (number, edit log) => log.extend(@held[number].value),
-  )
+  ) catch error {
+    @fail_draft(error)
+  }
 
   _gate = @lock_out_readers(redo.draft_name, draft)
   redo.publish(@home())

@@ -134,9 +134,19 @@ pub fn widen(take roads: Store) -> Store {
   Recipe { map, plan }.in_place_of(take roads.pager)
 }
 
-// Brings a store from an older format. If it's only open to read, that's done in memory.
+// Brings a store from an older format. It has to be open to update, and stays so.
 pub fn upgrade(take old_pages: Pager) -> Store {
-  (recipe, pages) = if old_pages.root.format is :first {
+  (recipe, pages) = recipe_for_old(old_pages)
+  recipe.in_place_of(pages)
+}
+
+pub fn upgrade_in_memory(take old_pages: Pager) -> Store {
+  (recipe, pages) = recipe_for_old(old_pages)
+  recipe.in_memory(pages)
+}
+
+fn recipe_for_old(take old_pages: Pager) -> (Recipe, Pager) {
+  if old_pages.root.format is :first {
     (old_map, ranking) = old_format.read(old_pages)
     map = hierarchy.build(old_map, ranking)
     plan = building.plan_for(map)
@@ -147,6 +157,4 @@ pub fn upgrade(take old_pages: Pager) -> Store {
     var roads = Store.of(old_pages)
     (recipe_for_the_same(edit roads), take roads.pager)
   }
-
-  if pages.can_write() { recipe.in_place_of(pages) } else { recipe.in_memory(pages) }
 }

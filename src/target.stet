@@ -3,7 +3,7 @@
 import io
 import ./home { Home, lock_name }
 import ./page { Damage }
-import ./pager { Pager, Replaced }
+import ./pager { Pager, Replaced, TurnLost }
 
 // `home` and `began` are kept open, so that nothing else can be given their inodes.
 pub type Target { path: Path, home: Home, began: Pager, birth: u64 }
@@ -24,14 +24,17 @@ fn Target.is_store_of(self, pages: Pager) -> Bool {
     and pages.birth() == @birth
 }
 
-// Fails if the store has gone from its folder. This reads just what `of` could read.
-fn Target.confirm(self) {
-  is_there = @is_store_of(pager.glance(@home)) catch failure {
+// Fails if the store has gone from its folder. This reads just what `of` could read, so damage is a
+// sign of that too.
+fn Target.latest_version(self) -> u64 {
+  {
+    pages = pager.glance(@home)
+    if @is_store_of(pages) { return pages.root.version() }
+  } catch failure {
     if failure is io.Error(error) and error.reason is not :missing { fail error }
-    false
   }
 
-  if not is_there { fail Replaced {} }
+  fail Replaced {}
 }
 
 // Waits for the writers' turn. Readers carry on until the commit.
@@ -40,20 +43,41 @@ pub fn Target.open(self) -> Pager {
   if not home.is_same_folder(@home) { fail Replaced {} }
 
   // The lock file marks a folder as a store's, so no other folder may get one.
-  if not home.folder.exists(lock_name) { @confirm() }
-  pages = Pager.in_turn(home.take_turn())
+  if not home.folder.exists(lock_name) { _ = @latest_version() }
+  turn = home.take_turn()
+  _gate = turn.home.folder.lock(shared: true)
+  pages = Pager.in_turn(turn)
   if not @is_store_of(pages) { fail Replaced {} }
   pages
 }
 
-// Gives `work` the pages to update. A missing file or a wrong page isn't blamed on a store that has
-// been replaced.
+// Gives `work` the pages to update, and does so again if it loses its turn before its commit. A
+// missing file or a wrong page isn't blamed on a store that has been replaced.
 pub fn Target.update<T: Owned, E>(
   self,
-  work: fn(take Pager) -> T fails E | Damage | Replaced | io.Error,
+  work: fn(take Pager) -> T fails E | Damage | Replaced | TurnLost | io.Error,
 ) -> T {
-  work(@open()) catch failure {
-    if failure is Damage(_) | io.Error(_) { @confirm() }
-    fail failure
+  var version = @began.root.version()
+  loop {
+    return work(@open()) catch failure {
+      match failure {
+        TurnLost(_) => continue
+
+        // Without the turn, it may have read a page that another update had just written.
+        Damage(damage) => {
+          latest = @latest_version()
+          if latest == version { fail damage }
+          version = latest
+          continue
+        }
+
+        // This may have come after the commit, so the work can't be done again.
+        io.Error(error) => {
+          _ = @latest_version()
+          fail error
+        }
+        else => fail failure
+      }
+    }
   }
 }
