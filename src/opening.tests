@@ -202,3 +202,49 @@ test "check finds a wrong shortcut, even if the ledger vouches for it" {
   _ = (take roads.pager).finish()
   expect rebuilding.check(to_read("db")) fails Damage.out_of_step
 }
+
+fn bytes_read() -> Int {
+  Disk.read_at.calls.sum(call => if call.result is :ok(count) { count } else { 0 })
+}
+
+test "once a reader has answered, it reads little until the store changes, whatever its state" {
+  release = each(Release.all)
+  _ = put_old_store(release, has_log: each(false, true))
+  match each("read-only", "converted", "interrupted") {
+    "read-only" => Fs.denied = ["db/writer.lock"]
+    "converted" => _ = harness.to_update("db")
+    else => interrupt_update("ferry 5")
+  }
+
+  var session = Session.new("db")
+  time = time_of(edit session, "8,8", "île")
+  before = bytes_read()
+  expect time_of(edit session, "8,8", "île") == time
+
+  // That's enough to tell the root and the log from any others.
+  expect bytes_read() - before < 3 * page.size
+}
+
+// Leaves the update in the log.
+fn interrupt_update(lines: Str) {
+  roads = harness.to_update("db")
+  all = revisions.retime(roads, changes.parse(roads, lines)).changes
+  (_, updated) = updating.apply(roads, all)
+  Fs.syncs_before_failure = 3
+  expect updated.finish().setback is not none
+  Fs.syncs_before_failure = none
+}
+
+test "a reader that has kept a log sees the next, though it's as long and the pages are the same" {
+  harness.build("db", "s a -> b 1")
+  built = io.read("db/pages")
+  var session = Session.new("db")
+  for seconds in 2..5 {
+    interrupt_update("s {seconds}")
+    Fs.files["db/pages"] = built
+    expect time_of(edit session, "a", "b") == seconds
+  }
+
+  io.remove("db/redo")
+  expect time_of(edit session, "a", "b") == 1
+}
