@@ -46,6 +46,7 @@ claim never uses files except [
   pager.Pager.commit,
   pager.open_to_read,
   pager.glance,
+  pager.Pager.lock_if_unchanged,
   Target.open,
   pager.Pager.put,
   io.File.unlock,

@@ -1,7 +1,7 @@
 // Opens a store for a command. One in an older format is brought up to date on the way.
 import io
 import ./page { Damage }
-import ./pager { Imprint, Pager }
+import ./pager { Pager }
 import ./rebuilding
 import ./store { Store }
 import ./target { Target }
@@ -13,33 +13,35 @@ pub fn to_update(take pages: Pager) -> Store {
 
 // A reader that lets go of the store between its queries, and keeps what's still current.
 //
-// If the store has no ledger and can't be written, `stand_in` is a copy in the present format, with
-// the imprint of what it was made from.
-pub type Session { folder: Path, memory: Store? = none, stand_in: (Imprint, Store)? = none }
+// If the store has no ledger and can't be written, `memory` is a stand-in in the present format.
+pub type Session { folder: Path, memory: Store? = none, is_stand_in: Bool = false }
 
 pub fn Session.new(take folder: Path) -> Session { Session { folder } }
 
-// The store is locked while `use` runs.
+// No commit changes what `use` sees.
 pub fn Session.with_store<E>(edit self, use: fn(edit Store) fails E | Damage | io.Error) {
-  has_stayed_old = @stand_in is not none or (@memory is some(last) and last.pager.root.is_old())
-  pages = if has_stayed_old { pager.open_to_read(@folder) } else { upgraded_if_possible(@folder) }
-  if not pages.root.format.has_ledger {
-    imprint = pages.imprint()
-    if @stand_in?.0 != imprint { @stand_in = (imprint, rebuilding.upgrade_in_memory(pages)) }
-    if edit @stand_in is some((_, roads)) { use(edit roads) }
+  if edit @memory is some(roads) and roads.pager.lock_if_unchanged(@folder) is some(lock) {
+    use(edit roads)
+    _ = take lock
     return
   }
 
-  @stand_in = none
-  var roads = if @memory.take() is some(earlier) {
-    Store.resume(pages, earlier)
-  } else {
-    Store.of(pages)
-  }
-
+  var roads = @open_again()
   use(edit roads)
   roads.pager.let_go()
   @memory = roads
+}
+
+fn Session.open_again(edit self) -> Store {
+  has_stayed_old = @is_stand_in or (@memory is some(last) and last.pager.root.is_old())
+  pages = if has_stayed_old { pager.open_to_read(@folder) } else { upgraded_if_possible(@folder) }
+  earlier = @memory.take()
+  was_stand_in = replace(edit @is_stand_in, not pages.root.format.has_ledger)
+  if @is_stand_in { return rebuilding.upgrade_in_memory(pages) }
+  match take earlier {
+    some(roads) if not was_stand_in => Store.resume(pages, roads)
+    else => Store.of(pages)
+  }
 }
 
 fn upgraded_if_possible(folder: Path) -> Pager {

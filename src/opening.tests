@@ -169,12 +169,7 @@ test "nor is one whose own ledger refuses a page" {
 
 test "a log that outlived its new file is passed over" {
   harness.build("other", "s a -> b 1")
-  roads = harness.to_update("other")
-  all = revisions.retime(roads, changes.parse(roads, "s 2")).changes
-  (_, updated) = updating.apply(roads, all)
-  Fs.syncs_before_failure = 3
-  expect updated.finish().setback is not none
-  Fs.syncs_before_failure = none
+  interrupt_update("other", "s 2")
 
   map = put_old_store(each(Release.all), has_log: false)
   io.copy_file("other/redo", "db/redo")
@@ -213,7 +208,7 @@ test "once a reader has answered, it reads little until the store changes, whate
   match each("read-only", "converted", "interrupted") {
     "read-only" => Fs.denied = ["db/writer.lock"]
     "converted" => _ = harness.to_update("db")
-    else => interrupt_update("ferry 5")
+    else => interrupt_update("db", "ferry 5")
   }
 
   var session = Session.new("db")
@@ -226,8 +221,8 @@ test "once a reader has answered, it reads little until the store changes, whate
 }
 
 // Leaves the update in the log.
-fn interrupt_update(lines: Str) {
-  roads = harness.to_update("db")
+fn interrupt_update(folder: Path, lines: Str) {
+  roads = harness.to_update(folder)
   all = revisions.retime(roads, changes.parse(roads, lines)).changes
   (_, updated) = updating.apply(roads, all)
   Fs.syncs_before_failure = 3
@@ -240,7 +235,7 @@ test "a reader that has kept a log sees the next, though it's as long and the pa
   built = io.read("db/pages")
   var session = Session.new("db")
   for seconds in 2..5 {
-    interrupt_update("s {seconds}")
+    interrupt_update("db", "s {seconds}")
     Fs.files["db/pages"] = built
     expect time_of(edit session, "a", "b") == seconds
   }

@@ -7,6 +7,7 @@ import io
 import ./bulk
 import ./drafts
 import ./home { Home, Turn, lock_name, pages_name }
+import ./imprints { Imprint, Trace }
 import ./ledger { Ledger, Stamp }
 import ./page { Damage, Page }
 import ./redo
@@ -28,13 +29,11 @@ pub data TurnLost {}
 
 // A view of the pages that no other commit changes. `turn` is none for a reader. The pages that are
 // `held` in memory stand in for the file's. `unlisted` has the checksums of new pages, which
-// aren't in the ledger yet. A draft is a file that's still being made. `stat` is from when the
-// file was opened, and `first_page` is what it has in the root's place, even if that's torn. If the
-// file `has_outgrown_root`, the root is from before its annex last grew.
+// aren't in the ledger yet. A draft is a file that's still being made. `imprint` is from when the
+// file was opened. If the file `has_outgrown_root`, the root is from before its annex last grew.
 pub type Pager {
   file: io.File,
-  pub readonly stat: io.Stat,
-  first_page: List<u8>? = none,
+  imprint: Imprint,
   turn: Turn?,
   pub root: Root,
   held: Map<Size, Box<Page>> = Map(),
@@ -76,18 +75,16 @@ pub fn Pager.in_turn(take turn: Turn) -> Pager {
 }
 
 fn Pager.of(home: Home, take file: io.File) -> Pager {
+  imprint = Imprint.of(home, file)
   var held = redo.read(home)
   if held.get(0) is some(logged) and is_left_over(file, Root.of(logged)) { held.clear() }
   first = held.get(0) else read_root(file)
   root = Root.of(first)
   end = root.end()
   if held.any((number, _) => number >= end) { fail Damage.redo_log }
-  stat = file.stat()
-  has_outgrown_root = stat.size > end * page.size and has_page(file, end)
-  Pager { file, stat, first_page: first_page_of(file), turn: none, root, held, has_outgrown_root }
+  has_outgrown_root = imprint.pages.stat.size > end * page.size and has_page(file, end)
+  Pager { file, imprint, turn: none, root, held, has_outgrown_root }
 }
-
-fn first_page_of(file: io.File) -> List<u8>? { file.read_exact(0, page.size) }
 
 fn has_page(file: io.File, number: Size) -> Bool {
   file.read_exact(number * page.size, page.size) is some(bytes) and page.is_intact(number, bytes)
@@ -143,26 +140,29 @@ pub fn Pager.birth(self) -> u64 {
 // for it.
 pub fn Pager.let_go(self) { @file.unlock() }
 
+// Locks the store in `folder` for reading, if it's just as it was when this was opened. Then these
+// pages are current until the result is dropped, and no log has to be read again.
+pub fn Pager.lock_if_unchanged(self, folder: Path) -> io.File? {
+  home = Home.to_read(folder)
+  file = open_shared(home)
+  if Imprint.of(home, file) == @imprint { file } else { none }
+}
+
+pub fn Pager.has_file_of(self, other: Pager) -> Bool {
+  @imprint.pages.stat.is_same_file(other.imprint.pages.stat)
+}
+
 // Returns the pages that have been written since `earlier` used `known` to load them, or none if
 // any page may differ.
 pub fn Pager.changes_since(self, earlier: Pager, edit known: Ledger) -> List<Size>? {
-  if not (@stat.is_same_file(earlier.stat) and @root.is_same_file(earlier.root)) { return none }
-  if @root.is_old() {
-    return if @imprint() == earlier.imprint() { [] } else { none }
-  }
-
+  if not (@has_file_of(earlier) and @root.is_same_file(earlier.root)) { return none }
+  if @root.is_old() { return none }
   written = known.refresh(earlier.root, @root, sheet => @intact_page(sheet))
 
   // No commit writes these, so another file has been copied over this one.
   if written.any(number => number < @root.first_changing()) { return none }
   written
 }
-
-// An old format's pages have no versions, so only all of this together shows that nothing has
-// changed.
-pub data Imprint { stat: io.Stat, root: Root, logged: Map<Size, Box<Page>> }
-
-pub fn Pager.imprint(self) -> Imprint { Imprint { stat: @stat, root: @root, logged: @held } }
 
 fn Pager.intact_page(self, number: Size) -> Box<Page> {
   var bytes = Box.of(page.blank())
@@ -369,8 +369,8 @@ fn write_draft<E>(
   claim if succeeds { Pager.finish_draft returned _ }
   claim before io.File.write_at(_, _, _) { not Pager.finish_draft returned _ } except [fill]
 
-  stat = file.stat()
-  var draft = Pager { file, stat, turn: none, root, is_draft: true }
+  imprint = Imprint { pages: Trace.of(file) }
+  var draft = Pager { file, imprint, turn: none, root, is_draft: true }
   {
     fill(edit draft)
     draft.finish_draft()
@@ -410,7 +410,9 @@ fn Pager.confirm(self) {
   }
 
   if not @own_turn().lasts() { fail TurnLost {} }
-  if not @home().has(pages_name, @file) or first_page_of(@file) != @first_page { fail Replaced {} }
+  if not @home().has(pages_name, @file) or Trace.of(@file).head != @imprint.pages.head {
+    fail Replaced {}
+  }
 }
 
 // A draft can't be synced once another update has removed it.
@@ -505,7 +507,7 @@ pub fn Pager.replace<E>(
 // Lets go of the file, and begins a new set of pages that are only ever in memory.
 pub fn Pager.into_memory(take self, take root: Root) -> Pager {
   @let_go()
-  Pager { file: take @file, stat: @stat, turn: none, root }
+  Pager { file: take @file, imprint: take @imprint, turn: none, root }
 }
 
 // `setback` is why the pages are only in the log, if they are. They're committed all the same.
@@ -558,7 +560,7 @@ fn Pager.commit(edit self) -> Commit {
 
   _gate = @lock_out_readers(redo.draft_name, draft)
   redo.publish(@home())
-  @first_page = copy @held[0].value[..]
+  @imprint.pages.head = copy @held[0].value[..]
   {
     @write_in_place(numbers)
     redo.retire(@home())

@@ -10,6 +10,9 @@ import ./page { Damage, Page }
 
 const entry_size = 8 + page.size
 
+// The count and the first page, which is the root.
+pub const head_size = 8 + entry_size
+
 pub const log_name = "redo"
 pub const draft_name = "redo.new"
 
@@ -53,10 +56,14 @@ pub fn publish(home: Home) { home.folder.rename(draft_name, log_name) }
 // only repeats what's there, so this needs no sync.
 pub fn retire(home: Home) { home.folder.remove(log_name, durable: false) }
 
+pub fn open(home: Home) -> io.File? {
+  home.open(log_name) catch io.Error { reason: :missing, .. } { none }
+}
+
 // Returns the pages by their numbers. There are none if there's no log.
 pub fn read(home: Home) -> Map<Size, Box<Page>> {
   var pages = Map<Size, Box<Page>>()
-  log = home.open(log_name) catch io.Error { reason: :missing, .. } { return pages }
+  log = open(home) else return pages
   count = (log.read_exact(0, 8) else fail Damage.redo_log).load_le64(0)
   if count == 0 or i128(count) * entry_size + 8 != log.size() { fail Damage.redo_log }
 

@@ -19,7 +19,7 @@ pub fn Target.of(take path: Path) -> Target {
 
 // Only a widening or a conversion gives a store a new file, and only those give it a new layout.
 fn Target.is_store_of(self, pages: Pager) -> Bool {
-  pages.stat.is_same_file(@began.stat) == pages.root.is_same_file(@began.root)
+  pages.has_file_of(@began) == pages.root.is_same_file(@began.root)
     and pages.root.version() >= @began.root.version()
     and pages.birth() == @birth
 }
