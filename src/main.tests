@@ -723,6 +723,19 @@ test "an open routes sees closures come and go" with scenarios {
   })
 }
 
+test "an open routes isn't fooled by a root from before a closure" with scenarios {
+  with_town(() => {
+    saved = read_file_bytes("db/pages") else panic("it was just built")
+    routes = start_command("routes db -")
+    expect ask(routes, "depot castle") == "95 mill-lane high-street castle-gate\n"
+    expect close_lines("works high-street").exit_code == 0
+    on_disk(() => io.open_to_write("db/pages").write_at(0, saved[..4096]))
+    expect ask(routes, "depot castle")
+      == "shortcuts: the store can't be used: its shortcuts don't agree with its streets\n"
+    expect routes.wait_for_exit(1s) == 3
+  })
+}
+
 test "a damaged or old page never changes an answer about closures, and check finds it"
     with scenarios {
   set_time_limit(120s)
