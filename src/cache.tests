@@ -1,3 +1,4 @@
+import file_details
 import io
 import system { FakeDisk }
 import tasks
@@ -210,4 +211,73 @@ test "however alike two changes are, the new root doesn't vouch for the pages fr
 
   var session = Session.new("db")
   expect read_all(edit session, addresses) fails Damage.out_of_step
+}
+
+// Each record is read as the latest commit left it, or is refused.
+fn expect_latest_or_refused(edit session: Session, addresses: [Size], latest: [u8]) {
+  for i, address in addresses {
+    found = read_again(edit session, address, 1) catch Damage.out_of_step { continue }
+    expect (i, found) == (i, [latest[i]])
+  }
+}
+
+type Commits = List<(u8, Bool)> where 1 <= it.size <= 3
+
+// A commit is the record that it changes, and whether the reader looks afterward.
+test "no page from any earlier commit fools a reader, whenever it last looked" (
+  commits: Commits,
+  age: u8,
+  keeps_time: Bool,
+) {
+  addresses = create_full_pages()
+  var session = Session.new("db"), latest = List.filled_by(addresses.size, i => u8(i))
+  var history = List<(List<u8>, system.FileTime)>()
+  _ = read_all(edit session, addresses)
+  for i, (choice, looks) in commits {
+    history.push((io.read("db/pages"), io.open("db/pages").stat().modified))
+    _ = tasks.sleep(1m)
+    record = Int(choice) % addresses.size
+    latest[record] = 100 + u8(i)
+    overwrite(addresses[record], [latest[record]])
+    _ = tasks.sleep(1m)
+    if looks { expect_latest_or_refused(edit session, addresses, latest) }
+  }
+
+  (earlier, time) = history[Int(age) % history.size]
+  number = each(0..earlier.size / page.size)
+  io.open_to_write("db/pages").write_at(number * page.size, earlier.chunk(number, page.size))
+  if keeps_time { file_details.set_times("db/pages", time, time) }
+  expect_latest_or_refused(edit session, addresses, latest)
+}
+
+test "nor does the root that it knows, even with its sheets" {
+  addresses = create_full_pages()
+  var session = Session.new("db"), latest = List.filled_by(addresses.size, i => u8(i))
+  _ = read_all(edit session, addresses)
+  var mixed = io.read("db/pages")
+  record = each(0..addresses.size)
+  latest[record] = 100
+  overwrite(addresses[record], [100])
+  mixed.chunk(record + 1, page.size).copy_from(io.read("db/pages").chunk(record + 1, page.size))
+  io.open_to_write("db/pages").write_at(0, mixed)
+  expect_latest_or_refused(edit session, addresses, latest)
+}
+
+test "nor does an old root that comes within one tick of the disk's clock" {
+  addresses = create_full_pages()
+  var session = Session.new("db"), latest = List.filled_by(addresses.size, i => u8(i))
+  before = io.read("db/pages")
+  record = each(0..addresses.size)
+  latest[record] = 100
+  overwrite(addresses[record], [100])
+  after = io.read("db/pages")
+
+  // The reader sees both the pages from before and the mixture with the very same stat.
+  Fs.files["db/pages"] = before
+  _ = read_all(edit session, addresses)
+  metadata = file_details.metadata("db/pages", follow: true)
+  Fs.files["db/pages"][page.size..].copy_from(after[page.size..])
+  expect file_details.metadata("db/pages", follow: true) == metadata
+  _ = tasks.sleep(each(1ms, 1h))
+  expect_latest_or_refused(edit session, addresses, latest)
 }
