@@ -34,6 +34,15 @@ pub fn Extent.entry_of(self, number: Size) -> Entry {
   Entry { sheet: if sheet < @end() { sheet } else { 0 }, slot: (number - 1) % @per_sheet }
 }
 
+// The root has the entries of the pages from this one on.
+pub fn Extent.first_in_root(self) -> Size { (@end() - @page_count) * @per_sheet + 1 }
+
+pub proof fn the_root_has_the_rest(extent: Extent, number: Size) {
+  require 0 < number < extent.end()
+
+  claim (extent.entry_of(number).sheet == 0) == (number >= extent.first_in_root())
+}
+
 pub proof fn pages_share_no_entry(extent: Extent, one: Size, other: Size) {
   require 0 < one < other < extent.end()
 

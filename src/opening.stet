@@ -1,5 +1,6 @@
 // Opens a store for a command. One in an older format is brought up to date on the way.
 import io
+import ./cache { Cache }
 import ./page { Damage }
 import ./pager { Pager }
 import ./rebuilding
@@ -14,13 +15,33 @@ pub fn to_update(take pages: Pager) -> Store {
 // A reader that lets go of the store between its queries, and keeps what's still current.
 //
 // If the store has no ledger and can't be written, `memory` is a stand-in in the present format.
-pub type Session { folder: Path, memory: Store? = none, is_stand_in: Bool = false }
+//
+// Just after a write, a commit and an old root could both come without changing the file's imprint.
+// So until that can't happen, the root is checked again at `next_check`.
+pub type Session {
+  folder: Path,
+  memory: Store? = none,
+  is_stand_in: Bool = false,
+  next_check: MonotonicTime? = none,
+}
+
+// To check for every query would slow them by nearly half.
+const check_interval = 1ms
+
+fn next_check_of(pages: Pager) -> MonotonicTime? {
+  if pages.imprint.pages.is_recent(Clock.now()) { Clock.monotonic() + check_interval } else { none }
+}
 
 pub fn Session.new(take folder: Path) -> Session { Session { folder } }
 
 // No commit changes what `use` sees.
 pub fn Session.with_store<E>(edit self, use: fn(edit Store) fails E | Damage | io.Error) {
   if edit @memory is some(roads) and roads.pager.lock_if_unchanged(@folder) is some(lock) {
+    if @next_check is some(time) and Clock.monotonic() >= time {
+      @next_check = next_check_of(roads.pager)
+      if not roads.pager.has_latest_root() { roads.cache = Cache.new(roads.pager.root) }
+    }
+
     use(edit roads)
     _ = take lock
     return
@@ -37,6 +58,7 @@ fn Session.open_again(edit self) -> Store {
   pages = if has_stayed_old { pager.open_to_read(@folder) } else { upgraded_if_possible(@folder) }
   earlier = @memory.take()
   was_stand_in = replace(edit @is_stand_in, not pages.root.format.has_ledger)
+  @next_check = if @is_stand_in { none } else { next_check_of(pages) }
   if @is_stand_in { return rebuilding.upgrade_in_memory(pages) }
   match take earlier {
     some(roads) if not was_stand_in => Store.resume(pages, roads)

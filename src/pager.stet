@@ -33,7 +33,7 @@ pub data TurnLost {}
 // file was opened. If the file `has_outgrown_root`, the root is from before its annex last grew.
 pub type Pager {
   file: io.File,
-  imprint: Imprint,
+  pub readonly imprint: Imprint,
   turn: Turn?,
   pub root: Root,
   held: Map<Size, Box<Page>> = Map(),
@@ -82,7 +82,7 @@ fn Pager.of(home: Home, take file: io.File) -> Pager {
   root = Root.of(first)
   end = root.end()
   if held.any((number, _) => number >= end) { fail Damage.redo_log }
-  has_outgrown_root = imprint.pages.stat.size > end * page.size and has_page(file, end)
+  has_outgrown_root = imprint.pages.size > end * page.size and has_page(file, end)
   Pager { file, imprint, turn: none, root, held, has_outgrown_root }
 }
 
@@ -149,14 +149,32 @@ pub fn Pager.lock_if_unchanged(self, folder: Path) -> io.File? {
 }
 
 pub fn Pager.has_file_of(self, other: Pager) -> Bool {
-  @imprint.pages.stat.is_same_file(other.imprint.pages.stat)
+  @imprint.pages.identity == other.imprint.pages.identity
+}
+
+// A commit that writes any page also writes one whose entry is in the root. So if none of those
+// differs from its entry, the root isn't an old one among newer pages.
+pub fn Pager.has_latest_root(self) -> Bool {
+  extent = @root.extent()
+  var known = Ledger.new(), checksum = [u8(0); 4]
+  for number in max(extent.first_in_root(), @root.first_changing())..extent.end() {
+    if @held.has(number) { continue }
+    size = @file.read_at(number * page.size + page.capacity, edit checksum)
+    stamp = known.stamp_of(@root, number, sheet => @intact_page(sheet))
+    if size < checksum.size or checksum.load_le32(0) != stamp.checksum { return false }
+  }
+
+  true
 }
 
 // Returns the pages that have been written since `earlier` used `known` to load them, or none if
-// any page may differ.
+// any page may differ. Call this when the files have changed.
 pub fn Pager.changes_since(self, earlier: Pager, edit known: Ledger) -> List<Size>? {
   if not (@has_file_of(earlier) and @root.is_same_file(earlier.root)) { return none }
   if @root.is_old() { return none }
+
+  // Unless commits account for the change, the root can't be trusted to list what was written.
+  if @root.version() <= earlier.root.version() or not @has_latest_root() { return none }
   written = known.refresh(earlier.root, @root, sheet => @intact_page(sheet))
 
   // No commit writes these, so another file has been copied over this one.
