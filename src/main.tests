@@ -1102,3 +1102,32 @@ test "a store whose writer.lock was deleted while it was idle still takes update
     expect run_command("closures db") == printed("works towpath\n")
   })
 }
+
+const bom = "\u{feff}"
+
+test "files that each begin with a byte-order mark may be joined" with scenarios {
+  with_tool(() => {
+    map = "{bom}{town.replace("castle-gate", "{bom}# by the river\n{bom}castle-gate")}\n"
+    expect run_command("build db -", input: map)
+      == printed("5 junctions, 6 streets, 7 shortcuts, 7 pages\n")
+    expect close_lines("{bom}works high-street\n{bom}# towpath\n{bom}works towpath\n")
+      == printed("1 closure in force, 2 shortcuts recomputed, 2 with a new time\n")
+    expect update_lines("{bom}ferry 600\r\n{bom}\r\n{bom}castle-gate +5\r\n")
+      == printed("2 shortcuts recomputed, 2 with a new time, 3 pages written\n")
+    expect run_command("routes db -", input: "{bom}depot bridge\n{bom}island depot\n")
+      == printed("165 mill-lane hill-road castle-gate\n735 ferry castle-gate hill-road mill-lane\n")
+
+    marked = "{bom}{bom}works hill-road market\n{bom}{bom}works mill-lane market\n"
+    expect close_lines("parade ferry island\n{marked}")
+      == printed("3 closures in force, 4 shortcuts recomputed, 4 with a new time\n")
+    expect run_command("closures db")
+      == printed("parade ferry island\nworks high-street\nworks towpath\n{marked}")
+    expect run_command("reopen db works")
+      == printed("2 closures in force, 2 shortcuts recomputed, 2 with a new time\n")
+
+    trips = "depot castle\n{bom}market depot\nbridge island\n{bom}island bridge\n"
+    expect run_command("routes db -", input: trips) == printed(
+      "100 mill-lane high-street castle-gate\n145 high-street towpath\n600 ferry\nno route\n"
+    )
+  })
+}
