@@ -101,7 +101,7 @@ pub fn parse_one(edit roads: Store, words: [[u8]]) -> Requests {
 }
 
 pub fn parse(roads: Store, input: [u8]) -> Requests {
-  var parts = List<[u8]>(), rest = road_map.without_byte_order_mark(input)
+  var parts = List<[u8]>(), rest = input
   while not rest.is_empty() {
     least = min(max(least_piece_size, input.size / 4), rest.size)
     size = min(least + rest[least..].find_or_end('\n') + 1, rest.size)

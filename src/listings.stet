@@ -19,14 +19,13 @@ fn add_line(edit roads: Store, line: Line, edit out: List<u8>) {
 
 pub fn closures(take roads: Store) -> List<u8> {
   var out = List<u8>()
-  for line in Register.open(roads.pager).lines(roads.pager) { add_line(edit roads, line, edit out) }
-
-  // `close` skips one mark, which mustn't be a name's.
-  if out.starts_with(road_map.byte_order_mark) {
-    concat([road_map.byte_order_mark, out])
-  } else {
-    out
+  for line in Register.open(roads.pager).lines(roads.pager) {
+    // `close` skips one mark, which mustn't be a name's.
+    if line.closure.starts_with(road_map.byte_order_mark) { out.extend(road_map.byte_order_mark) }
+    add_line(edit roads, line, edit out)
   }
+
+  out
 }
 
 // Returns the street's line of a map, with its own times, and then its closures.

@@ -383,6 +383,11 @@ test "routes can begin at a junction whose name begins with #" with scenarios {
   })
 }
 
+// At the start of a line, a name's own byte-order mark needs another before it.
+fn escaped(name: Str) -> Text {
+  if name.starts_with(bom) { "{bom}{name}" } else { name }
+}
+
 test "routes knows every junction that a map can name" with scenarios {
   var marks: List<Text> = ["\u{85}", "\u{a0}", "\u{2003}", "\u{2028}", "\u{feff}", "é"]
   for byte in u8(0)..128 {
@@ -394,7 +399,7 @@ test "routes knows every junction that a map can name" with scenarios {
     map = List.filled_by(names.size, i => "s{i} {names[i]} <-> depot 1\n").join("")
     expect run_command("build db -", input: map).exit_code == 0
 
-    queries = names.map(name => "depot {name}\n{name} depot\n").join("")
+    queries = names.map(name => "depot {name}\n{escaped(name)} depot\n").join("")
     answers = run_command("routes db -", input: queries).stdout.lines()
     for i, name in names {
       expect (name, answers[2 * i], answers[2 * i + 1]) == (name, "1 s{i}", "1 s{i}")
@@ -657,11 +662,11 @@ test "closures are sorted byte for byte, and their list reads back whatever thei
     each(["-", "a", "a\u{1}", "a!", "ferry", "é".repeat(9000)], ["\u{feff}#", "\u{feff}a"])
   with_town(() => {
     expect close_lines(
-      "\n{names.reversed().map(name => "{name} ferry island\n").join("")}"
+      "\n{names.reversed().map(name => "{escaped(name)} ferry island\n").join("")}"
     ).exit_code == 0
     listed = run_command("closures db")
     lines = names.map(name => "{name} ferry island\n").join("")
-    expect listed.stdout.trim_prefix("\u{feff}") == lines
+    expect listed == printed(lines.replace(bom, "{bom}{bom}"))
     expect run_command("street db ferry")
       == printed("ferry bridge <-> island closed closed\n{lines}")
 
@@ -1172,9 +1177,7 @@ test "in every kind of file, a name is the same whichever line it's on" (
     listed.push("{name} {name}\n")
   }
 
-  listing = listed.sorted()
-    .map(line => if line.starts_with(bom) { "{bom}{line}" } else { copy line })
-    .join("")
+  listing = listed.sorted().map(line => escaped(line)).join("")
   with_tool(() => {
     for store in ["db", "twin"] {
       expect run_command("build {store} -", input: map).exit_code == 0

@@ -47,7 +47,7 @@ pub fn directions(take roads: Store, from: Str, to: Str) -> List<u8>? {
 
 // Adds a route's time and streets. No line is a comment, since a junction's name may begin with #.
 fn add_route(edit roads: Store, line: [u8], edit out: List<u8>) {
-  text = line.utf8() else fail Problem.not_utf8
+  text = road_map.without_byte_order_mark(line).utf8() else fail Problem.not_utf8
   [from, to] = text.words().list() else fail Problem.not_a_query
   roads.cache.trim(cache_room)
   route = find_route(edit roads, from, to) else {
@@ -81,7 +81,7 @@ fn answer(edit roads: Store, line: [u8], edit out: List<u8>) -> Bool {
 // Answers each line as it arrives, and returns whether they were all right. The store is only
 // locked while lines that have already arrived are being answered, so each sees the latest update.
 pub fn print_answers(take session: Session, take input: io.Reader) -> Bool {
-  var unread = List<u8>(), out = List<u8>(), all_right = true, is_first = true, has_ended = false
+  var unread = List<u8>(), out = List<u8>(), all_right = true, has_ended = false
   while not has_ended {
     piece = input.next()
     has_ended = piece is none
@@ -93,12 +93,7 @@ pub fn print_answers(take session: Session, take input: io.Reader) -> Bool {
       searched + (unread[searched..].find_last('\n') else continue) + 1
     }
 
-    var all = unread[..size].lines()
-    if replace(edit is_first, false) and not all.is_empty() {
-      all[0] = road_map.without_byte_order_mark(all[0])
-    }
-
-    for lines in all.chunks(most_at_once) {
+    for lines in unread[..size].lines().chunks(most_at_once) {
       session.with_store(
         (edit roads) => for line in lines {
           if not answer(edit roads, line, edit out) { all_right = false }

@@ -64,7 +64,7 @@ fn Share.of(pager: Pager, requests: Requests, span: Span) -> Share {
 // Reads lines of CLOSURE STREET [FROM].
 pub fn close(edit roads: Store, input: [u8]) -> Revision {
   var closures = Map<List<u8>, Closure>()
-  _ = road_map.each_entry(road_map.without_byte_order_mark(input), (_, words) => {
+  _ = road_map.each_entry(input, (_, words) => {
     if words.size is not 2 | 3 { fail Problem.not_a_closure }
     cover = cover_of(edit roads, words[1], words.get(2))
     edit so_far = closures.get_or_insert(words[0], Map()).get_or_insert(words[1], cover)

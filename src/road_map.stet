@@ -110,8 +110,9 @@ pub fn parse_times(time: [u8], back: [u8]?, is_one_way: Bool) -> Times {
 
 pub const byte_order_mark = "\u{feff}"
 
-pub fn without_byte_order_mark(input: [u8]) -> [u8] {
-  input.strip_prefix(byte_order_mark) else input
+// Any line may begin with one, since files get joined. A second is part of a name.
+pub inline fn without_byte_order_mark(line: [u8]) -> [u8] {
+  line.strip_prefix(byte_order_mark) else line
 }
 
 // Passes on the number and the words of each line that has some, and adds that number to any
@@ -128,7 +129,7 @@ pub inline fn each_entry<E>(
     if end > valid_size { fail BadLine { number, problem: :not_utf8 } }
 
     words.clear()
-    for word in line.words() { words.push(word) }
+    for word in without_byte_order_mark(line).words() { words.push(word) }
     if words.is_empty() or words[0].starts_with("#") { continue }
     handle(number, words) catch failure {
       match failure {
@@ -222,11 +223,11 @@ fn Draft.finish(take self) -> RoadMap {
 // For a map that's already in memory, as the tests' are.
 pub fn parse(input: [u8]) -> RoadMap {
   var draft = Draft {}
-  draft.add(Batch.of(without_byte_order_mark(input)))
+  draft.add(Batch.of(input))
   draft.finish()
 }
 
-type Source { file: io.Reader, lines: streams.LineReader, is_at_start: Bool = true }
+type Source { file: io.Reader, lines: streams.LineReader }
 
 fn Source.next(edit self) -> List<u8>? {
   has_more = @lines.next(() => @file.next()) catch streams.LineTooLong(_) {
@@ -234,8 +235,7 @@ fn Source.next(edit self) -> List<u8>? {
   }
 
   if not has_more { return none }
-  piece = @lines.take_line_with_ending()
-  if replace(edit @is_at_start, false) { copy without_byte_order_mark(piece) } else { piece }
+  @lines.take_line_with_ending()
 }
 
 // Gives the same map as `parse`, with the lines shared between cores.
