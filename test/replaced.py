@@ -1,9 +1,10 @@
 #!/usr/bin/env python3
 """Puts another store at a running update's path. The update may not touch that one."""
 import contextlib
-import fcntl
+import itertools
 import os
 import shutil
+import time
 
 import roads
 
@@ -36,8 +37,7 @@ roads.run("build", "grid", "-", input=roads.grid_text(700, 10))
 # The store is deleted, with its folder or without, and a town is built there.
 for is_folder_kept in (False, True):
     shutil.copytree("grid", "data")
-    with open("data/pages") as reader:
-        fcntl.flock(reader, fcntl.LOCK_SH)  # So the update can't finish first, however slow this is.
+    with roads.shared_lock("data/pages"):  # So the update can't finish first, however slow this is.
         update = roads.start_update("data", WIDENING)
         os.remove("data/pages")
         for name in os.listdir("data"):
@@ -51,9 +51,24 @@ for is_folder_kept in (False, True):
     assert files_in("data") == town
     shutil.rmtree("data")
 
+# Just the pages are moved or copied in, once a draft has been begun.
+town = build_town("town")
+for put_in, (changes, draft) in itertools.product(
+    (os.replace, shutil.copyfile), ((WIDENING, "pages.new"), ("e0,0 5\n", "redo.new"))
+):
+    shutil.copytree("grid", "data")
+    shutil.copyfile("town/pages", "pages")
+    with roads.shared_lock("data/pages"):
+        update = roads.start_update("data", changes)
+        while update.poll() is None and not os.path.exists(f"data/{draft}"):
+            time.sleep(0.001)
+        put_in("pages", "data/pages")
+    assert roads.outcome(update) == (3, REPLACED + "\n")
+    assert files_in("data") == town
+    shutil.rmtree("data")
+
 # A link is repointed, and the update finishes where it began.
 shutil.copytree("grid", "first")
-town = build_town("town")
 repoint("current", "first")
 update = roads.start_update("current", WIDENING)
 repoint("current", "town")

@@ -1,4 +1,5 @@
 """What the scripts share: made-up maps, a plain search, and ways to run the built program."""
+import contextlib
 import fcntl
 import heapq
 import os
@@ -36,6 +37,15 @@ def start_update(store, changes):
         time.sleep(0.001)
     time.sleep(0.02)
     return update
+
+
+@contextlib.contextmanager
+def shared_lock(path):
+    """Does what `flock -s` does."""
+    handle = os.open(path, os.O_RDONLY)
+    fcntl.flock(handle, fcntl.LOCK_SH)
+    yield
+    os.close(handle)
 
 
 def outcome(process):
