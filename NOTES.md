@@ -1,7 +1,8 @@
 # Notes
 
 ## Open questions
-None.
+- Should `street` also print an extra byte-order mark before a line that begins with one? Only `closures` was
+  asked to, so `street` prints names as they are, and such a line of its doesn't read back.
 
 ## Rules that must always hold
 1. A route takes exactly as many seconds as a plain shortest-path search finds, and there's no route
@@ -13,7 +14,8 @@ None.
    that it's done.
 5. A route never sees half of an update, and updates that arrive together don't undo each other.
 6. A page or a log whose bytes are damaged is reported, and never gives me a wrong route. Nor does
-   an old but intact page among newer ones. Odds of one in four billion are good enough for this.
+   an old but intact page among newer ones, however long `routes` has been open. Odds of one in four
+   billion are good enough for this.
 7. On an undamaged store, `routes` answers from the latest times, whatever they are and however long it
    has been open. That never rests on luck.
 8. `build` never costs me a file in a folder that wasn't a store's.
@@ -22,6 +24,8 @@ None.
 11. Once a closure is lifted, every answer is as if it had never been made.
 12. A signed time gives the same answers as the plain time that it works out to.
 13. No time wraps round or is quietly cut to fit.
+14. An update that exits with 0 is kept in its own store, and no update harms another store.
+15. What `closures` prints reads back as the same closures.
 
 ## Other rules
 - A time is at most 999,999,999 seconds and a map has at most 100 million streets, so that no route's
@@ -51,8 +55,11 @@ None.
 - A closure whose name can't be an argument, because it has a NUL byte or is too long for the system, can be
   made and replaced, but `reopen` can't be given it.
 - Both directions of a street that returns to its own junction leave it, so FROM covers both.
-- `close` skips a byte-order mark, as `update` does. So if the first name that `closures` prints begins
-  with one, it prints another before it.
+- A query that begins with a junction whose name begins with a byte-order mark needs another before it. So does
+  such a street's line in a map or a file of changes. Arguments are taken as they are.
+- An update looks for its store before it reads its input, and exits with 3 at once if there's none. It holds no
+  lock while it reads. One whose path has come to lead elsewhere by the end of its input is refused.
+- `pages` may be a relative link to another file in the store's folder, so long as it never leads out of it.
 - The counts of pages include those of closures. The pages of a lifted closure are kept for later ones,
   so a store stays as large as it was at its fullest.
 - The release before closures can use a store until it first has a closure, and refuses it from then on.
@@ -76,7 +83,6 @@ None.
   their bytes. If `pages` is copied over in place, and the clock has given the two files the very same
   version, only checksums tell their pages apart.
 - If an update reaches the redo log but not the pages, it warns and exits with 0, since it's saved.
-- The file `redo` is part of the store whenever it's there. Copy or move a store as a whole folder,
-  while no update is running. A command that reads an old page among newer ones exits with 3, and says
-  that the shortcuts don't agree with the streets. A log that's older than the pages is passed over. If
-  the whole of an earlier store is put back, nothing can tell.
+- A command that reads an old page among newer ones exits with 3, and says that the shortcuts don't agree
+  with the streets. A log that's older than the pages is passed over. If the whole of an earlier store is
+  put back, nothing can tell.
