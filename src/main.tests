@@ -5,6 +5,7 @@ import server/scenarios {
   CommandResult, HostProcess, becomes_true, check_all_or_nothing, check_concurrent, read_file_bytes,
   remove_file, run_command, start_command, write_file,
 }
+import ./old_stores { OldStore }
 import ./plain_closures { Town }
 import ./samples { Pace, Road }
 
@@ -303,22 +304,13 @@ test "a route that grows to just the narrow limit, or past it, isn't taken for c
   })
 }
 
-// Earlier releases wrote these, and each log opens the ferry.
-const first_pages: [u8] = embed "golden/old.pages"
-const first_log: [u8] = embed "golden/old.redo"
-const second_pages: [u8] = embed "golden/second.pages"
-const second_log: [u8] = embed "golden/second.redo"
-const third_pages: [u8] = embed "golden/third.pages"
-const third_log: [u8] = embed "golden/third.redo"
-
 const old_views: List<Text> = ["route old 8,8 île", "route old 0,0 1,0"]
 
 fn with_old_store(scene: fn()) {
-  (pages, log) =
-    each((first_pages, first_log), (second_pages, second_log), (third_pages, third_log))
+  old_store = each(OldStore.all)
   with_tool(() => {
-    write_file("old/pages", pages)
-    write_file("old/redo", log)
+    write_file("old/pages", old_store.pages)
+    write_file("old/redo", old_store.log)
     scene()
   })
 }

@@ -3,6 +3,7 @@ import ./changes
 import ./drafts
 import ./harness
 import ./home { Home }
+import ./old_stores { OldStore }
 import ./plain_hierarchy as plain
 import ./page { Damage }
 import ./redo
@@ -13,35 +14,19 @@ import ./runs
 import ./samples { Road }
 import ./updating
 
-// Earlier releases built these pages from this map. The logs are of `set ferry 600 700`. The third
-// was given four entries to a sheet, so that its ledger is like a large store's.
-const old_map: [u8] = embed "golden/old.map"
-const first_pages: [u8] = embed "golden/old.pages"
-const first_log: [u8] = embed "golden/old.redo"
-const second_pages: [u8] = embed "golden/second.pages"
-const second_log: [u8] = embed "golden/second.redo"
-const third_pages: [u8] = embed "golden/third.pages"
-const third_log: [u8] = embed "golden/third.redo"
-
-table Release | pages: [u8]  | log: [u8] {
-  first       | first_pages  | first_log
-  second      | second_pages | second_log
-  third       | third_pages  | third_log
-}
-
 with Fs, Disk, FileInfo, FileControl = FakeDisk.new()
 
 // Returns the map that the store now stands for.
-fn put_old_store(release: Release, has_log: Bool) -> Text {
+fn put_old_store(old_store: OldStore, has_log: Bool) -> Text {
   io.make_folders("db")
-  io.save("db/pages", release.pages)
-  if not has_log { return old_map.utf8_lossy() }
-  io.save("db/redo", release.log)
-  old_map.utf8_lossy().replace("île closed", "île 600 700")
+  io.save("db/pages", old_store.pages)
+  if not has_log { return old_stores.map.utf8_lossy() }
+  io.save("db/redo", old_store.log)
+  old_stores.map.utf8_lossy().replace("île closed", "île 600 700")
 }
 
 test "an old store is upgraded by whoever opens it, with its log" {
-  map = put_old_store(each(Release.all), each(false, true))
+  map = put_old_store(each(OldStore.all), each(false, true))
   if each(false, true) { _ = harness.to_update("db") } else { _ = to_read("db") }
   harness.expect_plain_contents("db", plain.build(road_map.parse(map)))
   harness.expect_quickest_routes("db", map, stride: 40)
@@ -50,7 +35,7 @@ test "an old store is upgraded by whoever opens it, with its log" {
 
 test "a power cut during an upgrade loses nothing" {
   set_time_limit(120s)
-  map = put_old_store(each(Release.all), has_log: true)
+  map = put_old_store(each(OldStore.all), has_log: true)
   Disk.garbles_torn_writes = true
   Disk.power_loss_after = each(0..28)
   _ = harness.to_update("db") catch _ {}
@@ -60,18 +45,19 @@ test "a power cut during an upgrade loses nothing" {
 }
 
 test "an old store that can't be written is read all the same, and follows its changes" {
-  release = each(Release.all)
-  _ = put_old_store(release, has_log: false)
+  old_store = each(OldStore.all)
+  _ = put_old_store(old_store, has_log: false)
   Fs.denied = ["db/writer.lock"]
   rebuilding.check(to_read("db"))
 
   var session = Session.new("db"), totals = List<Int>()
   for round in 0..3 {
-    if round == 2 { io.save("db/redo", release.log) }
+    if round == 2 { io.save("db/redo", old_store.log) }
     session.with_store((edit roads) => totals.push(roads.contents.total_seconds))
   }
 
-  expect totals == [totals[0], totals[0], totals[0] + 700] and io.read("db/pages") == release.pages
+  expect totals == [totals[0], totals[0], totals[0] + 700]
+    and io.read("db/pages") == old_store.pages
 }
 
 // Returns a small store's pages in the second format. Nothing in the root depends on their bytes.
@@ -79,7 +65,7 @@ fn in_second_format(map: Str) -> List<u8> {
   io.remove("draft/pages")
   harness.build("draft", map)
   var pages = io.read("draft/pages")
-  pages[..16].copy_from(second_pages[..16])
+  pages[..16].copy_from(OldStore.second.pages[..16])
   pages[168..page.capacity].fill(0)
   page.seal(0, edit pages[..page.size])
   pages
@@ -133,7 +119,7 @@ test "one in the third format is read as it is, and followed until it's converte
 
   var session = Session.new("db")
   expect time_of(edit session, "8,8", "île") is none
-  io.save("db/redo", third_log)
+  io.save("db/redo", OldStore.third.log)
   expect time_of(edit session, "8,8", "île") == 600
 
   Fs.denied = []
@@ -144,16 +130,16 @@ test "one in the third format is read as it is, and followed until it's converte
 }
 
 test "damage to an old store is reported" {
-  release = each(Release.all)
-  _ = put_old_store(release, has_log: false)
-  number = each(0..release.pages.size / 4096)
+  old_store = each(OldStore.all)
+  _ = put_old_store(old_store, has_log: false)
+  number = each(0..old_store.pages.size / 4096)
   Fs.files["db/pages"][number * 4096 + 8] ^= 1
   expect to_read("db") fails Damage.page(number)
 }
 
 test "a store that mixes old and new pages isn't given a ledger" {
   _ = put_old_store(:second, has_log: false)
-  entry = second_log[8..].chunk(each(1, 2), 8 + 4096)
+  entry = OldStore.second.log[8..].chunk(each(1, 2), 8 + 4096)
   Fs.files["db/pages"].chunk(Int(entry.load_le64(0)), 4096).copy_from(entry[8..])
   expect to_read("db") fails Damage.out_of_step
   expect not Fs.files.has("db/pages.new")
@@ -161,7 +147,7 @@ test "a store that mixes old and new pages isn't given a ledger" {
 
 test "nor is one whose own ledger refuses a page" {
   _ = put_old_store(:third, has_log: false)
-  entry = third_log[8..].chunk(each(0..third_log.size / 4096), 8 + 4096)
+  entry = OldStore.third.log[8..].chunk(each(0..OldStore.third.log.size / 4096), 8 + 4096)
   Fs.files["db/pages"].chunk(Int(entry.load_le64(0)), 4096).copy_from(entry[8..])
   expect to_read("db") fails Damage.out_of_step
   expect not Fs.files.has("db/pages.new")
@@ -171,7 +157,7 @@ test "a log that outlived its new file is passed over" {
   harness.build("other", "s a -> b 1")
   interrupt_update("other", "s 2")
 
-  map = put_old_store(each(Release.all), has_log: false)
+  map = put_old_store(each(OldStore.all), has_log: false)
   io.copy_file("other/redo", "db/redo")
   _ = to_read("db")
   harness.expect_plain_contents("db", plain.build(road_map.parse(map)))
@@ -203,8 +189,8 @@ fn bytes_read() -> Int {
 }
 
 test "once a reader has answered, it reads little until the store changes, whatever its state" {
-  release = each(Release.all)
-  _ = put_old_store(release, has_log: each(false, true))
+  old_store = each(OldStore.all)
+  _ = put_old_store(old_store, has_log: each(false, true))
   match each("read-only", "converted", "interrupted") {
     "read-only" => Fs.denied = ["db/writer.lock"]
     "converted" => _ = harness.to_update("db")
