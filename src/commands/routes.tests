@@ -1,6 +1,6 @@
 // Answers from `route` and `routes`.
 import server/scenarios { CommandResult, run_command }
-import /src/main { escaped, printed, refused, with_tool, with_town }
+import /src/main { escaped, printed, refused, update_lines, with_tool, with_town }
 
 test "a route lists its streets, and keeps to one-way ones" with scenarios {
   with_town(() => {
@@ -77,5 +77,43 @@ test "routes takes a byte-order mark, CR LF and more lines than it answers at on
     expect run_command("routes db -", input: "\u{feff}{"depot market\r\n".repeat(400)}")
       == printed("40 mill-lane\n".repeat(400))
     expect run_command("routes db -", input: "\u{feff}").stdout == "error: expected FROM TO\n"
+  })
+}
+
+test "a harbor has parallel streets, a loop, and times at both limits" with scenarios {
+  with_tool(() => {
+    counts = printed("3 junctions, 5 streets, 3 shortcuts, 7 pages\n")
+    expect run_command("build db -", input: """
+      # the harbor
+      quay dock <-> mill 10 50
+      slipway\tdock -> mill 0
+      ring mill <-> mill 5
+      lane mill -> farm 999999999
+      track farm -> dock closed
+
+      """)
+      == counts
+    expect run_command("route db dock farm")
+      == printed("999999999 seconds\nslipway dock -> mill 0\nlane mill -> farm 999999999\n")
+    expect run_command("route db farm dock") == CommandResult { exit_code: 1, stdout: "no route\n" }
+    expect update_lines("track 999999999\nslipway closed\nquay 999999999 50\nlane -1\n")
+      == printed("3 shortcuts recomputed, 3 with a new time, 3 pages written\n")
+
+    queries = "farm mill\n\nmill mill\ndock moon\n# mill\nmill dock\ndock farm"
+    expect run_command("routes db -", input: queries) == CommandResult {
+      exit_code: 2,
+      stdout: """
+        1999999998 track quay
+        error: expected FROM TO
+        0
+        error: no junction is named moon
+        error: no junction is named #
+        50 quay
+        1999999997 quay lane
+
+        """,
+    }
+
+    expect run_command("check db") == printed("ok\n") and run_command("info db") == counts
   })
 }

@@ -1,6 +1,8 @@
 // Plain and signed times, given by `set` and `update`.
 import server/scenarios { read_file_bytes, run_command }
-import /src/main { close_lines, out_of_range, printed, refused, time_of, update_lines, with_town }
+import /src/main {
+  close_lines, out_of_range, printed, refused, time_of, update_lines, with_tool, with_town,
+}
 
 test "a street closes, reopens and takes a time for each direction" with scenarios {
   with_town(() => {
@@ -137,5 +139,12 @@ test "a file's first bad line is the one that's named, whatever is wrong with it
     }
 
     expect read_file_bytes("db/pages") == before
+  })
+}
+
+test "an update of a store that isn't there names its path" with scenarios {
+  with_tool(() => {
+    expect run_command("set nowhere quay 5")
+      == refused(3, "\"nowhere/pages\": no such file or folder")
   })
 }
