@@ -8,7 +8,6 @@ import ./plain_ways { Way }
 import ./opening
 import ./pager { Pager }
 import ./plain_routing
-import ./ranking
 import ./records { Direction, Shape }
 import ./road_map
 import ./routing
@@ -18,8 +17,7 @@ import ./vias
 import ./widths { Narrow, Wide, Width }
 
 pub fn build(folder: Path, text: Str, is_wide: Bool = false) {
-  map = road_map.parse(text)
-  built = hierarchy.build(map, ranking.rank(map))
+  built = hierarchy.of(road_map.parse(text))
   plan = if is_wide { building.plan_wide(built) } else { building.plan_for(built) }
   pager.create(folder, plan.root(), (edit draft) => building.fill(edit draft, built, plan))
 }

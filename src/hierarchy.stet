@@ -79,6 +79,12 @@ pub inline fn Hierarchy.name(self, group: Int, index: Int) -> [u8] {
   @map.street_names.get(@streets_of(group)[index - @members(group)])
 }
 
+pub fn of(take map: RoadMap) -> Hierarchy {
+  ranks = ranking.rank(map)
+  build(map, ranks)
+}
+
+// For a map that already has its ranks.
 pub fn build(take map: RoadMap, take ranking: Ranking) -> Hierarchy {
   count = ranking.order.size
   renumber(edit map, places_of(ranking.order))

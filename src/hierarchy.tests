@@ -1,11 +1,10 @@
 import ./plain_hierarchy as plain
-import ./ranking
 import ./road_map
 import ./samples { Road }
 
 fn expect_plain_shortcuts(text: Str) {
   map = road_map.parse(text)
-  built = build(map, ranking.rank(map))
+  built = of(map)
   rows = plain.build(map).rows
 
   // The plain version numbers junctions by their precedence.

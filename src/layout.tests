@@ -1,18 +1,12 @@
-import ./ranking
 import ./road_map
 import ./samples
 import ./widths { Narrow }
-
-fn hierarchy_of(text: Str) -> Hierarchy {
-  map = road_map.parse(text)
-  hierarchy.build(map, ranking.rank(map))
-}
 
 test "districts share no page, and each follows those that it depends on" (
   seed: u32,
   side: samples.Side,
 ) {
-  map = hierarchy_of(samples.patchy_text(side + 6, seed))
+  map = hierarchy.of(road_map.parse(samples.patchy_text(side + 6, seed)))
   planned = plan<Narrow>(map) else panic("it's small")
   district_of = List.filled_by(
     map.group_count(),
@@ -47,7 +41,7 @@ test "the parts follow one another" {
 }
 
 fn is_narrow(text: Str) -> Bool {
-  map = hierarchy_of(text)
+  map = hierarchy.of(road_map.parse(text))
   expect plan<Wide>(map) is not none
   plan<Narrow>(map) is not none
 }

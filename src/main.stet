@@ -10,7 +10,6 @@ import ./opening { Session }
 import ./page { Damage }
 import ./pager { Replaced }
 import ./queries { UnknownJunction }
-import ./ranking
 import ./rebuilding
 import ./revisions { Revision }
 import ./road_map { BadLine, BadName, Problem }
@@ -76,8 +75,7 @@ const exit_file_trouble = 3
 
 fn build(folder: Path, map_file: cli.FileOrDash) -> Text {
   map = road_map.read(io.reader_or_stdin(map_file.path()))
-  ranks = ranking.rank(map)
-  building.create(folder, hierarchy.build(map, ranks))
+  building.create(folder, hierarchy.of(map))
   info(folder)
 }
 

@@ -52,8 +52,7 @@ test "a grid is cut by no more junctions than it is wide" {
 }
 
 fn shortcuts_in(text: Str) -> Int {
-  map = road_map.parse(text)
-  building.plan_for(hierarchy.build(map, rank(map))).contents.shortcuts
+  building.plan_for(hierarchy.of(road_map.parse(text))).contents.shortcuts
 }
 
 // If the depot ranks highest, it adds at most one shortcut for each other junction.
