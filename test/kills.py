@@ -86,14 +86,12 @@ def write(first):
 
 
 def ask():
-    command = [roads.PROGRAM, "routes", "line", "-"]
-    with subprocess.Popen(command, stdin=subprocess.PIPE, stdout=subprocess.PIPE, text=True) as courier:
+    with roads.open_routes("line") as courier:
         latest, is_last, deadline = 0, False, time.monotonic() + 120
         while not is_last:
             assert time.monotonic() < deadline, "the writers were kept waiting"
             is_last = is_finished.is_set()
-            print("j0 j600", file=courier.stdin, flush=True)
-            seconds = int(courier.stdout.readline().split()[0])
+            seconds = int(roads.ask(courier, "j0", "j600").split()[0])
             assert seconds % 200 == 0 and seconds >= latest, (latest, seconds)
             latest = seconds
         assert latest == 6000, latest

@@ -18,11 +18,6 @@ roads.run("build", "db", "-", input=roads.map_text(streets))
 trips = roads.pairs(streets, 4, 500, rng)
 
 
-def start_routes():
-    command = [roads.PROGRAM, "routes", "db", "-"]
-    return subprocess.Popen(command, stdin=subprocess.PIPE, stdout=subprocess.PIPE, text=True)
-
-
 def ask_all(routes):
     """Asks a line at a time. Returns the times, and the seconds of CPU that `routes` took."""
 
@@ -32,8 +27,7 @@ def ask_all(routes):
 
     before, times = spent(), []
     for trip in trips:
-        print(*trip, file=routes.stdin, flush=True)
-        times.append(roads.drive(streets, trip, routes.stdout.readline().rstrip("\n")))
+        times.append(roads.drive(streets, trip, roads.ask(routes, *trip).rstrip("\n")))
     return times, spent() - before
 
 
@@ -42,7 +36,7 @@ def limit_writes():
     resource.setrlimit(resource.RLIMIT_FSIZE, (size, size))
 
 
-with start_routes() as opened:
+with roads.open_routes("db") as opened:
     _, usual = ask_all(opened)
 
     # The log fits within the limit, but the last pages can't be written.
@@ -53,7 +47,7 @@ with start_routes() as opened:
     streets.update(changes)
     right = roads.least_times(streets, trips)
 
-    with start_routes() as new:
+    with roads.open_routes("db") as new:
         for routes in (opened, new):
             times, seconds = ask_all(routes)
             print(f"{seconds:.2f} s with a log, and {usual:.2f} s without")

@@ -8,12 +8,10 @@ import time
 
 import roads
 
-WIDENING = "e0,0 999999999\ne1,0 999999999\ne2,0 999999999\n"
-
 roads.run("build", "grid", "-", input=roads.grid_text(700, 10))
 for pause in (0, 0.08, 0.5):
     shutil.copytree("grid", "data")
-    update = roads.start_update("data", WIDENING)
+    update = roads.start_update("data", roads.WIDENING)
     time.sleep(pause)
     os.remove("data/writer.lock")
     roads.run("close", "data", "-", input="works e350,350\n")

@@ -9,7 +9,6 @@ import time
 import roads
 
 TOWN = "mill-lane depot <-> market 40\ntowpath bridge <-> depot 120\n"
-WIDENING = "e0,0 999999999\ne1,0 999999999\ne2,0 999999999\n"
 REPLACED = "shortcuts: the store was replaced or deleted during this update"
 
 
@@ -38,7 +37,7 @@ roads.run("build", "grid", "-", input=roads.grid_text(700, 10))
 for is_folder_kept in (False, True):
     shutil.copytree("grid", "data")
     with roads.shared_lock("data/pages"):  # So the update can't finish first, however slow this is.
-        update = roads.start_update("data", WIDENING)
+        update = roads.start_update("data", roads.WIDENING)
         os.remove("data/pages")
         for name in os.listdir("data"):
             with contextlib.suppress(FileNotFoundError):
@@ -54,7 +53,7 @@ for is_folder_kept in (False, True):
 # Just the pages are moved or copied in, once a draft has been begun.
 town = build_town("town")
 for put_in, (changes, draft) in itertools.product(
-    (os.replace, shutil.copyfile), ((WIDENING, "pages.new"), ("e0,0 5\n", "redo.new"))
+    (os.replace, shutil.copyfile), ((roads.WIDENING, "pages.new"), ("e0,0 5\n", "redo.new"))
 ):
     shutil.copytree("grid", "data")
     shutil.copyfile("town/pages", "pages")
@@ -70,7 +69,7 @@ for put_in, (changes, draft) in itertools.product(
 # A link is repointed, and the update finishes where it began.
 shutil.copytree("grid", "first")
 repoint("current", "first")
-update = roads.start_update("current", WIDENING)
+update = roads.start_update("current", roads.WIDENING)
 repoint("current", "town")
 assert roads.outcome(update) == (0, "")
 assert files_in("town") == town

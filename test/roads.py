@@ -8,6 +8,9 @@ import time
 
 PROGRAM = os.environ["PROGRAM"]
 
+# This report makes a store of `grid_text` widen.
+WIDENING = "e0,0 999999999\ne1,0 999999999\ne2,0 999999999\n"
+
 
 def run(*args, input=""):
     done = subprocess.run([PROGRAM, *args], input=input, capture_output=True, text=True)
@@ -20,6 +23,21 @@ def timed(label, *args, input=""):
     output = run(*args, input=input)
     print(f"{label}: {time.monotonic() - start:.3f} s", flush=True)
     return output
+
+
+@contextlib.contextmanager
+def open_routes(store):
+    """Starts a `routes` that stays open, for `ask`. It has to exit with 0 afterward."""
+    command = [PROGRAM, "routes", store, "-"]
+    with subprocess.Popen(command, stdin=subprocess.PIPE, stdout=subprocess.PIPE, text=True) as routes:
+        yield routes
+    assert routes.returncode == 0, routes.returncode
+
+
+def ask(routes, start, end):
+    """Returns an open `routes`'s answer, with its newline."""
+    print(start, end, file=routes.stdin, flush=True)
+    return routes.stdout.readline()
 
 
 def start_update(store, changes):
