@@ -1,13 +1,15 @@
 // Reads changes, which have a line for each street: STREET TIME [BACK].
 import cores
 import ./cache { Cache }
+import ./input_lines
 import ./layout { Contents }
+import ./mistakes { BadLine, BadName, Problem }
 import ./names { Names }
 import ./pager { Pager }
-import ./road_map { BadLine, BadName, PackedTimes, Problem }
 import ./store { Store }
 import ./streets { Place }
 import ./timings { Timings }
+import ./travel_times { PackedTimes }
 
 // `street` counts from the first of its group's.
 pub data Change { group: Size, street: u32, times: PackedTimes }
@@ -76,7 +78,7 @@ fn look_up(
 
 fn Piece.of(pager: Pager, contents: Contents, input: [u8]) -> Piece {
   var piece = Piece {}, cache = Cache.new(pager.root)
-  piece.line_count = road_map.each_entry(input, (line, words) => {
+  piece.line_count = input_lines.each_line(input, (line, words) => {
     if piece.requests.size % lines_per_trim == 0 {
       cache.trim(if input.size < long_piece_size { 1 << 18 } else { 1 << 25 })
     }

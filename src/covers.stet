@@ -1,6 +1,6 @@
 // The rules of closures, for one street.
-import ./road_map { PackedTimes, Times }
 import ./streets { Ends }
+import ./travel_times { PackedTimes, Times }
 
 // The directions of a street that a closure covers. A one-way street's cover is always `whole`.
 // Stores keep a cover as its position here.

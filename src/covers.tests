@@ -1,4 +1,4 @@
-fn two_way(forward: road_map.Seconds?, backward: road_map.Seconds?) -> PackedTimes {
+fn two_way(forward: travel_times.Seconds?, backward: travel_times.Seconds?) -> PackedTimes {
   Times { forward, backward }.pack(is_one_way: false)
 }
 

@@ -1,7 +1,7 @@
 // Lists closures, in the form that `close` reads.
 import ./covers { Standing }
+import ./input_lines
 import ./register { Line, Register }
-import ./road_map
 import ./store { Store }
 import ./streets
 
@@ -21,7 +21,10 @@ pub fn closures(take roads: Store) -> List<u8> {
   var out = List<u8>()
   for line in Register.open(roads.pager).lines(roads.pager) {
     // `close` skips one mark, which mustn't be a name's.
-    if line.closure.starts_with(road_map.byte_order_mark) { out.extend(road_map.byte_order_mark) }
+    if line.closure.starts_with(input_lines.byte_order_mark) {
+      out.extend(input_lines.byte_order_mark)
+    }
+
     add_line(edit roads, line, edit out)
   }
 

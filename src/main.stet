@@ -6,13 +6,14 @@ import ./building
 import ./changes
 import ./hierarchy
 import ./listings
+import ./mistakes { BadLine, BadName, Problem }
 import ./opening { Session }
 import ./page { Damage }
 import ./pager { Replaced }
 import ./queries { UnknownJunction }
 import ./rebuilding
 import ./revisions { Revision }
-import ./road_map { BadLine, BadName, Problem }
+import ./road_map
 import ./spreading { Report }
 import ./store { Store }
 import ./target { Target }

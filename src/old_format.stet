@@ -5,7 +5,8 @@ import ./names { Names }
 import ./page
 import ./pager { Pager }
 import ./ranking { Ranking }
-import ./road_map { RoadMap, Seconds, Street, Times }
+import ./road_map { RoadMap, Street }
+import ./travel_times { Seconds, Times }
 
 table Section    | record_size: Int {
   junctions      | 32  // by rank, and one more to mark the ends

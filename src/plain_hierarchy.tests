@@ -4,9 +4,10 @@
 // Two junctions have a shortcut if some path joins them through junctions that rank below both,
 // whatever its times. So a change of time never adds or removes a shortcut.
 import ./plain_ranking
-import ./road_map { RoadMap, Seconds, Times }
-import ./samples { Road }
 import ./plain_ways { Time, Way, blocked, chain, no_way }
+import ./road_map { RoadMap }
+import ./samples { Road }
+import ./travel_times { Seconds, Times }
 
 // A shortcut belongs to its lower junction. `up` leads from there to `upper`, and `down` back.
 //

@@ -1,8 +1,9 @@
 // Answers requests for routes, as text.
 import io
+import ./input_lines
+import ./mistakes { Problem }
 import ./name_index { Entry }
 import ./opening { Session }
-import ./road_map { Problem }
 import ./routing { Route }
 import ./store { Store }
 
@@ -47,7 +48,7 @@ pub fn directions(take roads: Store, from: Str, to: Str) -> List<u8>? {
 
 // Adds a route's time and streets. No line is a comment, since a junction's name may begin with #.
 fn add_route(edit roads: Store, line: [u8], edit out: List<u8>) {
-  text = road_map.without_byte_order_mark(line).utf8() else fail Problem.not_utf8
+  text = input_lines.without_byte_order_mark(line).utf8() else fail Problem.not_utf8
   [from, to] = text.words().list() else fail Problem.not_a_query
   roads.cache.trim(cache_room)
   route = find_route(edit roads, from, to) else {

@@ -4,6 +4,7 @@ import ./building
 import ./hierarchy { Hierarchy }
 import ./layout { Plan }
 import ./ledger { Ledger }
+import ./mistakes { BadName }
 import ./names { Names }
 import ./old_format
 import ./page { Damage }
@@ -11,7 +12,7 @@ import ./pager { Pager }
 import ./ranking { Ranking }
 import ./records
 import ./register { Register }
-import ./road_map { BadName, RoadMap, Street }
+import ./road_map { RoadMap, Street }
 import ./store { Store }
 import ./streets
 import ./widths { Narrow, Wide, Width }

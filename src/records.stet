@@ -4,7 +4,7 @@
 //
 // A group's *columns* are its members and then its boundary, from the lowest rank. A member has a
 // shortcut up to each later column.
-import ./road_map { PackedTimes }
+import ./travel_times { PackedTimes }
 import ./widths { Width, load, number_at, parts, same_outside, store }
 
 // A shape has these, in order:

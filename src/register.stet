@@ -8,7 +8,7 @@ import ./annex { Annex }
 import ./covers { Cover, Standing }
 import ./page { Damage }
 import ./pager { Pager }
-import ./road_map { PackedTimes }
+import ./travel_times { PackedTimes }
 import ./tree { Edit, Entry, Tree }
 
 // What one closure covers, by the names of its streets.

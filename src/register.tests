@@ -2,7 +2,7 @@ import system { FakeDisk }
 import ./harness
 import ./opening
 import ./rebuilding
-import ./road_map { Times }
+import ./travel_times { Times }
 
 with Fs, Disk, FileInfo, FileControl = FakeDisk.new()
 

@@ -4,11 +4,13 @@ import cores
 import ./cache { Cache }
 import ./changes { Change, Overrun, Requests, Span }
 import ./covers { Cover, Standing }
+import ./input_lines
+import ./mistakes { BadName, Problem }
 import ./pager { Pager }
 import ./register { Closure, Register }
-import ./road_map { BadName, PackedTimes, Problem }
 import ./store { Store }
 import ./streets
+import ./travel_times { PackedTimes }
 
 // Both parts have to go in one commit.
 pub data Revision { register: Register, changes: List<Change> = [] }
@@ -64,7 +66,7 @@ fn Share.of(pager: Pager, requests: Requests, span: Span) -> Share {
 // Reads lines of CLOSURE STREET [FROM].
 pub fn close(edit roads: Store, input: [u8]) -> Revision {
   var closures = Map<List<u8>, Closure>()
-  _ = road_map.each_entry(input, (_, words) => {
+  _ = input_lines.each_line(input, (_, words) => {
     if words.size is not 2 | 3 { fail Problem.not_a_closure }
     cover = cover_of(edit roads, words[1], words.get(2))
     edit so_far = closures.get_or_insert(words[0], Map()).get_or_insert(words[1], cover)

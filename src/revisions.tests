@@ -1,5 +1,6 @@
 import system { FakeDisk }
 import ./harness
+import ./mistakes
 import ./opening
 import ./samples
 
@@ -13,7 +14,7 @@ fn changes_for(text: Str) -> List<Change> {
 test "a mistake in a long file is reported with its line" {
   harness.build("db", "s a -> b 1")
   lines = "s 5\n".repeat(3000)
-  expect changes_for("{lines}t 5\n{lines}s") fails road_map.BadLine {
+  expect changes_for("{lines}t 5\n{lines}s") fails mistakes.BadLine {
     number: 3001,
     problem: :unknown_street,
     name: "t",
@@ -47,13 +48,13 @@ test "of many lines that go out of range, the first is reported, before any late
   harness.build("db", map)
   (zeros, wrong) = (line_for_each(map, _ => "0"), line_for_each(map, _ => "-1"))
   name = each("e0,0", "s9,9", "e18,19")
-  expect changes_for("{zeros}\n{name} -1\n{wrong}{zeros}canal 5") fails road_map.BadLine {
+  expect changes_for("{zeros}\n{name} -1\n{wrong}{zeros}canal 5") fails mistakes.BadLine {
     number: 762,
     problem: :out_of_range,
     name,
   }
 
-  expect changes_for("{zeros}\ncanal 5\n{zeros}{wrong}") fails road_map.BadLine {
+  expect changes_for("{zeros}\ncanal 5\n{zeros}{wrong}") fails mistakes.BadLine {
     number: 762,
     problem: :unknown_street,
     name: "canal",

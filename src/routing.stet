@@ -3,9 +3,9 @@ import ./hops { Course, Hop, Junction, Stage }
 import ./name_index { Entry }
 import ./page { Damage }
 import ./records { Direction, Reach, Shape }
-import ./road_map { Seconds, Times }
 import ./search
 import ./store { Store }
+import ./travel_times { Seconds, Times }
 import ./vias
 import ./widths { Narrow, Wide, Width, load }
 

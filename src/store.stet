@@ -6,8 +6,8 @@ import ./name_index { Entry }
 import ./page { Damage }
 import ./pager { Pager }
 import ./records { Shape, Table }
-import ./road_map { PackedTimes }
 import ./runs
+import ./travel_times { PackedTimes }
 import ./widths { Narrow, Wide, Width }
 
 pub data Store { pager: Pager, contents: Contents, cache: Cache }

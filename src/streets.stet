@@ -1,10 +1,11 @@
 // Looks up one street of a store.
 import ./cache { Cache }
 import ./layout { Contents }
+import ./mistakes { BadName }
 import ./pager { Pager }
 import ./records
-import ./road_map { BadName, PackedTimes }
 import ./store { Store }
+import ./travel_times { PackedTimes }
 import ./widths { Narrow, Wide, Width }
 
 // `street` counts from the first of its group's, whose times are at `group_times`.
@@ -73,7 +74,7 @@ pub fn map_line(name: [u8], ends: Ends, times: PackedTimes) -> List<u8> {
   (arrow, back) = if times.is_one_way() {
     (" -> ", "")
   } else {
-    (" <-> ", " {road_map.spell_time(times.unpack().backward)}")
+    (" <-> ", " {travel_times.spell_time(times.unpack().backward)}")
   }
 
   concat([
@@ -82,6 +83,6 @@ pub fn map_line(name: [u8], ends: Ends, times: PackedTimes) -> List<u8> {
     ends.from,
     arrow,
     ends.to,
-    " {road_map.spell_time(times.unpack().forward)}{back}\n",
+    " {travel_times.spell_time(times.unpack().forward)}{back}\n",
   ])
 }

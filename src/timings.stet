@@ -1,5 +1,6 @@
 // What a change does to one street's own times: TIME [BACK], where either may be signed.
-import ./road_map { PackedTimes, Problem, Seconds, Times, max_seconds }
+import ./mistakes { Problem }
+import ./travel_times { PackedTimes, Seconds, Times, max_seconds }
 
 // These are in 32 bits, since a large report holds millions.
 type Plain = i32 where 0 <= it <= max_seconds
@@ -29,7 +30,7 @@ fn Timing.parse(word: [u8]) -> Timing {
     }
   }
 
-  if not (word.first() is some('+' | '-')) { return Timing.of(road_map.parse_time(word)) }
+  if not (word.first() is some('+' | '-')) { return Timing.of(travel_times.parse_time(word)) }
   number = word[1..].parse_digits(10) else fail Problem.bad_signed_time
   seconds = Seconds.of(number) else fail Problem.bad_signed_time
   :signed(i32(if word[0] == '-' { -seconds } else { seconds }))

@@ -5,6 +5,7 @@ import ./plain_hierarchy as plain
 import ./road_map
 import ./samples { Pace, Road }
 import ./streets
+import ./travel_times
 
 with Fs, Disk, FileInfo, FileControl = FakeDisk.new()
 
@@ -14,7 +15,8 @@ fn commit_changes(text: Str) -> Report {
   for line in text.lines() {
     words = line.bytes.words().list()
     place = streets.named(edit roads, words[0])
-    times = road_map.parse_times(words[1], words.get(2), place.is_one_way).pack(place.is_one_way)
+    times =
+      travel_times.parse_times(words[1], words.get(2), place.is_one_way).pack(place.is_one_way)
     all.push(Change { group: place.group, street: place.street, times })
   }
 

@@ -1,5 +1,6 @@
 // For claims: every way that a courier could drive along a map's streets.
 import ./road_map { Street }
+import ./travel_times
 
 // One street, taken in one direction.
 pub spec data Drive { number: Int, street: Street, is_forward: Bool }
@@ -13,7 +14,7 @@ pub spec fn Drive.end(self) -> Int {
 }
 
 // It's none if the street is closed that way.
-pub spec fn Drive.seconds(self) -> road_map.Seconds? {
+pub spec fn Drive.seconds(self) -> travel_times.Seconds? {
   if @is_forward { @street.times.unpack().forward } else { @street.times.unpack().backward }
 }
 

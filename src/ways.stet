@@ -3,8 +3,8 @@ import ./cache { Cache }
 import ./offers { Source, are_capped }
 import ./pager { Pager }
 import ./records { Direction, Reach, Shape, Table }
-import ./road_map { Seconds, Times }
 import ./store
+import ./travel_times { Seconds, Times }
 import ./vias { Via, own_link }
 import ./widths { Width, consider, is_no_worse, parts }
 
