@@ -15,42 +15,42 @@ const bytes_at = size_at + 4
 pub const room = page.capacity - bytes_at
 
 // Pages are numbered from the head, so links still hold in a widened store.
-pub data Link { number: u32, hash: u32 }
+pub data PageLink { number: u32, hash: u32 }
 
 // Nothing links to the head, so 0 can stand for no link.
-pub fn pack(link: Link?) -> u64 {
+pub fn pack(link: PageLink?) -> u64 {
   claim if link?.number != 0 { unpack(result) == link }
 
   if link is some(it) { u64(it.number) * (1 << 32) + u64(it.hash) } else { 0 }
 }
 
-pub fn unpack(bits: u64) -> Link? {
-  if bits == 0 { none } else { Link { number: u32(bits >> 32), hash: u32.wrap(bits) } }
+pub fn unpack(bits: u64) -> PageLink? {
+  if bits == 0 { none } else { PageLink { number: u32(bits >> 32), hash: u32.wrap(bits) } }
 }
 
 fn hash_of(bytes: Page) -> u32 { u32.wrap(xxh.xxh64(bytes[..page.capacity])) }
 
 // Adds a page's bytes to `out`, and returns its link.
-fn read_page(pager: Pager, link: Link, edit out: List<u8>) -> Link? {
+fn read_page(pager: Pager, link: PageLink, edit out: List<u8>) -> PageLink? {
   bytes = pager.annex_page(link.number)
   if hash_of(bytes.value) != link.hash { fail Damage.out_of_step }
   out.extend(bytes.value[bytes_at..][..bytes.value.load_le32(size_at)])
   unpack(bytes.value.load_le64(0))
 }
 
-fn write_page(edit pager: Pager, number: u32, part: [u8], next: Link?) -> Link {
+fn write_page(edit pager: Pager, number: u32, part: [u8], next: PageLink?) -> PageLink {
   var bytes = Box.of(page.blank())
   bytes.value.store_le64(0, pack(next))
   bytes.value.store_le32(size_at, u32(part.size))
   bytes.value[bytes_at..][..part.size].copy_from(part)
-  link = Link { number, hash: hash_of(bytes.value) }
+  link = PageLink { number, hash: hash_of(bytes.value) }
   pager.put_annex_page(number, bytes)
   link
 }
 
 pub data Record { bytes: List<u8> = [], pages: List<u32> = [] }
 
-pub fn read(pager: Pager, first: Link?) -> Record {
+pub fn read(pager: Pager, first: PageLink?) -> Record {
   var record = Record {}, next = first
   while next is some(link) {
     record.pages.push(link.number)
@@ -64,7 +64,7 @@ pub fn read(pager: Pager, first: Link?) -> Record {
 pub type Annex {
   pub readonly summary: List<u8> = [],
   page_count: Size = 1,
-  free: Link? = none,
+  free: PageLink? = none,
   spare: List<u32> = [],
 }
 
@@ -73,7 +73,7 @@ pub fn Annex.open(pager: Pager) -> Annex {
   if pager.has_outgrown_root { fail Damage.out_of_step }
   if pager.root.format is not :annexed { return Annex {} }
   var summary = List<u8>()
-  free = read_page(pager, Link { number: 0, hash: pager.root.annex_hash() }, edit summary)
+  free = read_page(pager, PageLink { number: 0, hash: pager.root.annex_hash() }, edit summary)
   Annex { summary, page_count: pager.root.annex_pages(), free }
 }
 
@@ -92,8 +92,8 @@ fn Annex.take_page(edit self, pager: Pager) -> u32 {
   u32(@page_count - 1)
 }
 
-pub fn Annex.add(edit self, edit pager: Pager, record: [u8]) -> Link? {
-  var next: Link? = none
+pub fn Annex.add(edit self, edit pager: Pager, record: [u8]) -> PageLink? {
+  var next: PageLink? = none
   for part in reverse record.chunks(room).list() {
     number = @take_page(pager)
     next = write_page(edit pager, number, part, next)
@@ -103,7 +103,7 @@ pub fn Annex.add(edit self, edit pager: Pager, record: [u8]) -> Link? {
 }
 
 // Returns a record, and frees its pages.
-pub fn Annex.remove(edit self, pager: Pager, first: Link?) -> List<u8> {
+pub fn Annex.remove(edit self, pager: Pager, first: PageLink?) -> List<u8> {
   record = read(pager, first)
   @spare.extend(record.pages)
   take record.bytes

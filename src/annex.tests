@@ -6,7 +6,7 @@ import ./rebuilding
 with Fs, Disk, FileInfo, FileControl = FakeDisk.new()
 
 // In these tests, the summary lists the records.
-fn links_in(annex: Annex) -> List<Link?> {
+fn links_in(annex: Annex) -> List<PageLink?> {
   annex.summary.chunks(8).map(bits => unpack(bits.load_le64(0)))
 }
 

@@ -4,7 +4,7 @@ import ./cache { Cache }
 import ./districts
 import ./hierarchy { Hierarchy }
 import ./layout { Plan }
-import ./name_index { Entry }
+import ./name_index { NamePosition }
 import ./pager { Pager, Receipt }
 import ./records
 import ./shaping
@@ -55,7 +55,7 @@ fn run<W: Width>(pager: Pager, map: Hierarchy, plan: Plan, job: Job) -> Receipt 
     :junction_index => plan.contents.junction_index().write<W>(edit cache, add => {
       for rank, junction in map.junctions {
         group = map.group_of[rank]
-        add(map.map.junctions.get(junction), Entry {
+        add(map.map.junctions.get(junction), NamePosition {
           group: plan.shapes[group],
           index: u32(rank - map.first(group)),
         })
@@ -64,7 +64,7 @@ fn run<W: Width>(pager: Pager, map: Hierarchy, plan: Plan, job: Job) -> Receipt 
     :street_index => plan.contents.street_index<W>().write<W>(edit cache, add => {
       for group, address in plan.shapes {
         for i, number in map.streets_of(group) {
-          add(map.map.street_names.get(number), Entry {
+          add(map.map.street_names.get(number), NamePosition {
             group: address,
             index: u32(map.members(group) + i),
           })

@@ -7,7 +7,7 @@ import ./mistakes { BadLine, BadName, Problem }
 import ./names { Names }
 import ./pager { Pager }
 import ./store { Store }
-import ./streets { Place }
+import ./streets { StreetPlace }
 import ./timings { Timings }
 import ./travel_times { PackedTimes }
 
@@ -34,7 +34,7 @@ const lines_per_trim = 48
 const least_span_size = 256
 
 // What one line asks for. `line` counts from the start of its piece.
-pub data Request { line: Int, place: Place, timings: Timings }
+pub data Request { line: Int, place: StreetPlace, timings: Timings }
 
 // Some whole lines, as far as the first that's wrong in itself. `names` has each request's street.
 data Piece {
@@ -136,15 +136,15 @@ pub fn Requests.spans(self) -> List<Span> {
 }
 
 // A request, with its street's name and its line in the whole file.
-pub data Entry { line: Int, name: [u8], request: read Request }
+pub data NamedRequest { line: Int, name: [u8], request: read Request }
 
-// Passes on the entries for each street of a span, in the order that they were given.
-pub inline fn Requests.each_street<E>(self, span: Span, handle: fn([Entry]) fails E) {
-  var entries = List<Entry>()
+// Passes on the requests for each street of a span, in the order that they were given.
+pub inline fn Requests.each_street<E>(self, span: Span, handle: fn([NamedRequest]) fails E) {
+  var found = List<NamedRequest>()
   for piece in @pieces {
     for i, request in piece.requests {
       if span.first <= request.place.times_address() < span.end {
-        entries.push(Entry {
+        found.push(NamedRequest {
           line: piece.lines_before + request.line,
           name: piece.names.get(i),
           request,
@@ -153,8 +153,8 @@ pub inline fn Requests.each_street<E>(self, span: Span, handle: fn([Entry]) fail
     }
   }
 
-  entries.sort_by_int(entry => entry.request.place.times_address())
-  for run in entries.chunks_by(entry => entry.request.place.times_address()) { handle(run) }
+  found.sort_by_int(named => named.request.place.times_address())
+  for run in found.chunks_by(named => named.request.place.times_address()) { handle(run) }
 }
 
 // A line that would take a time out of range.

@@ -3,7 +3,7 @@ import ./building
 import ./hierarchy
 import ./plain_hierarchy as plain
 import ./model { Lane }
-import ./name_index { Entry }
+import ./name_index { NamePosition }
 import ./plain_ways { Way }
 import ./opening
 import ./pager { Pager }
@@ -101,8 +101,9 @@ fn expect_groups<W: Width>(edit roads: Store, expected: plain.Hierarchy) {
         expect (street.from, street.to) == if reach.climbs { (rank, upper) } else { (upper, rank) }
         expect times.unpack() == street.times and times.is_one_way() == street.is_one_way
         expect reach.is_one_way == street.is_one_way
-        entry = roads.contents.street_index<W>().find<W>(roads.pager, edit roads.cache, street.name)
-        expect entry?.group == address and entry?.index == shape.members + u32(i)
+        position =
+          roads.contents.street_index<W>().find<W>(roads.pager, edit roads.cache, street.name)
+        expect position?.group == address and position?.index == shape.members + u32(i)
         streets += 1
       }
     }
@@ -152,7 +153,7 @@ fn way_of<W: Width>(
   Way { time: if W.time_of(key) == W.blocked { plain_ways.blocked } else { W.time_of(key) }, via }
 }
 
-fn entry_of(edit roads: Store, name: Str) -> Entry {
+fn position_of(edit roads: Store, name: Str) -> NamePosition {
   roads.find_junction(name) else panic("it's in the map")
 }
 
@@ -167,7 +168,7 @@ pub fn expect_quickest_routes(folder: Path, map: Str, stride: Int = 1) {
   for from in 0..names.size by stride {
     least = model.times_from(lanes, names[from])
     for to in 0..names.size {
-      (start, end) = (entry_of(edit roads, names[from]), entry_of(edit roads, names[to]))
+      (start, end) = (position_of(edit roads, names[from]), position_of(edit roads, names[to]))
       found = routing.quickest(edit roads, start, end)
       expect found?.seconds == least.get(names[to])
       route = found else continue

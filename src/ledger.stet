@@ -18,12 +18,12 @@ pub const entry_size = 12
 pub data Extent { page_count: Size where it >= 1, per_sheet: Size where it >= 2 }
 
 // Where a page's stamp is. Sheet 0 is the root.
-pub data Entry { sheet: Size, slot: Size }
+pub data EntryPosition { sheet: Size, slot: Size }
 
 // The count of pages before any annex.
 pub fn Extent.end(self) -> Size { @page_count + max(@page_count - 3, 0) / (@per_sheet - 1) }
 
-pub fn Extent.entry_of(self, number: Size) -> Entry {
+pub fn Extent.entry_of(self, number: Size) -> EntryPosition {
   require 0 < number < @end()
 
   // An entry is in the root or on a later page, so every chain of them ends at the root.
@@ -31,7 +31,7 @@ pub fn Extent.entry_of(self, number: Size) -> Entry {
   claim result.slot < @per_sheet
 
   sheet = @page_count + (number - 1) / @per_sheet
-  Entry { sheet: if sheet < @end() { sheet } else { 0 }, slot: (number - 1) % @per_sheet }
+  EntryPosition { sheet: if sheet < @end() { sheet } else { 0 }, slot: (number - 1) % @per_sheet }
 }
 
 // The root has the entries of the pages from this one on.
@@ -181,6 +181,6 @@ fn seal_sheet(sheet: Size, edit bytes: Page) {
   page.seal(sheet, edit bytes)
 }
 
-fn post(edit due: Map<Size, List<(Size, Stamp)>>, entry: Entry, stamp: Stamp) {
+fn post(edit due: Map<Size, List<(Size, Stamp)>>, entry: EntryPosition, stamp: Stamp) {
   due.get_or_insert(entry.sheet, []).push((entry.slot, stamp))
 }

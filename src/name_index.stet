@@ -11,7 +11,7 @@ import ./widths { Width, load, store }
 pub data Index { first_page: Size, name_count: Size }
 
 // One of a shape's names.
-pub data Entry { group: Size, index: u32 }
+pub data NamePosition { group: Size, index: u32 }
 
 inline fn slot_size<W: Width>() -> Int { 1 + W.word + W.small }
 
@@ -37,36 +37,41 @@ inline fn Index.address<W: Width>(self, slot: Int) -> Size {
 }
 
 // Adds an index to a cache. `fill` passes it each name.
-pub inline fn Index.write<W: Width>(self, edit cache: Cache, fill: fn(fn([u8], Entry))) {
+pub inline fn Index.write<W: Width>(self, edit cache: Cache, fill: fn(fn([u8], NamePosition))) {
   for number in @first_page..@end_page<W>() { _ = cache.add(runs.first_address(number), runs.room) }
   shift = cache.add(runs.first_address(@first_page), runs.room) - runs.first_address(@first_page)
 
   // A name waits for some others, while its slot is fetched.
-  var waiting = List<(u64, Entry)>()
-  fill((name, entry) => {
+  var waiting = List<(u64, NamePosition)>()
+  fill((name, position) => {
     hashed = names.hash(name)
     cache.bytes.prefetch(shift + @address<W>(@home(hashed)))
-    waiting.push((hashed, entry))
+    waiting.push((hashed, position))
     if waiting.size == 64 { @insert<W>(edit cache.bytes, shift, edit waiting) }
   })
 
   @insert<W>(edit cache.bytes, shift, edit waiting)
 }
 
-fn Index.insert<W: Width>(self, edit bytes: [u8], shift: Int, edit waiting: List<(u64, Entry)>) {
-  for (hashed, entry) in waiting {
+fn Index.insert<W: Width>(
+  self,
+  edit bytes: [u8],
+  shift: Int,
+  edit waiting: List<(u64, NamePosition)>,
+) {
+  for (hashed, position) in waiting {
     var slot = @home(hashed)
     while load(bytes, shift + @address<W>(slot) + 1, W.word) != 0 { slot = @next(slot) }
     at = shift + @address<W>(slot)
     bytes[at] = tag_of(hashed)
-    store(edit bytes, at + 1, W.word, entry.group)
-    store(edit bytes, at + 1 + W.word, W.small, entry.index)
+    store(edit bytes, at + 1, W.word, position.group)
+    store(edit bytes, at + 1 + W.word, W.small, position.index)
   }
 
   waiting.clear()
 }
 
-pub fn Index.find<W: Width>(self, pager: Pager, edit cache: Cache, name: [u8]) -> Entry? {
+pub fn Index.find<W: Width>(self, pager: Pager, edit cache: Cache, name: [u8]) -> NamePosition? {
   hashed = names.hash(name)
   var slot = @home(hashed)
   loop {
@@ -77,7 +82,7 @@ pub fn Index.find<W: Width>(self, pager: Pager, edit cache: Cache, name: [u8]) -
       index = load(cache.bytes, at + 1 + W.word, W.small)
       shape_at = cache.locate(pager, group)
       if records.shape_at<W>(cache.bytes, shape_at).name(cache.bytes, index) == name {
-        return Entry { group, index: u32(index) }
+        return NamePosition { group, index: u32(index) }
       }
     }
 

@@ -1,6 +1,6 @@
 // Closures as a plain list of the directions that each covers, beside each direction's own time. It
 // shares no code with the engine.
-import ./samples { Pace, Place, Road }
+import ./samples { JunctionNumber, Pace, Road }
 
 pub type Name = Int where 0 <= it < 4
 
@@ -37,7 +37,7 @@ fn own_times(road: Road, pace: Pace, back: Pace) -> List<Int?> {
 }
 
 // Each direction of a road, with the junction that it leaves.
-fn directions(road: Road) -> List<(Bool, Place)> {
+fn directions(road: Road) -> List<(Bool, JunctionNumber)> {
   if road.back is none { [(false, road.from)] } else { [(false, road.from), (true, road.to)] }
 }
 
@@ -48,7 +48,7 @@ pub fn Town.close(edit self, lines: [Line]) -> (Text, Bool) {
   for line in lines {
     street = Int(line.road) % @roads.size
     road = @roads[street]
-    from: Place? = match line.from {
+    from: JunctionNumber? = match line.from {
       :anywhere => none
       :start => road.from
       :end => road.to

@@ -2,7 +2,7 @@
 import io
 import ./input_lines
 import ./mistakes { Problem }
-import ./name_index { Entry }
+import ./name_index { NamePosition }
 import ./opening { Session }
 import ./routing { Route }
 import ./store { Store }
@@ -18,7 +18,7 @@ pub data UnknownJunction { name: Text }
 
 pub fn UnknownJunction.message(self) -> Text { "no junction is named {@name}" }
 
-fn junction_named(edit roads: Store, name: Str) -> Entry {
+fn junction_named(edit roads: Store, name: Str) -> NamePosition {
   roads.find_junction(name) else fail UnknownJunction { name }
 }
 

@@ -44,7 +44,7 @@ fn sample_table<W: Width>() -> List<u8> {
 
 fn matches(bytes: [u8], hex: Str) -> Bool { codec.hex(bytes) == hex.words().list().join("") }
 
-// Existing stores have these bytes, so a change here needs a new `format_name` in root.stet.
+// Existing stores have these bytes, so a change here needs a new `Format` in root.stet.
 test "records read back, and their bytes stay the same" {
   expect matches(sample_shape<Narrow>(), """
     11000000 66000000 22000000 33000000 0200 0300 0100  0900 0800 0700  4400  0100 0100  0000 0100  0900

@@ -40,14 +40,14 @@ data Share {
 
 fn Share.of(pager: Pager, requests: Requests, span: Span) -> Share {
   var share = Share {}, in_force = Register.open(pager), cache = Cache.new(pager.root)
-  requests.each_street(span, entries => {
-    (place, name) = (entries[0].request.place, entries[0].name)
+  requests.each_street(span, asked => {
+    (place, name) = (asked[0].request.place, asked[0].name)
     met_before = place.times(pager, edit cache)
     var standing = in_force.standing(pager, name) else Standing { own: met_before }
     own_before = standing.own
-    for entry in entries {
-      standing.own = entry.request.timings.applied_to(standing.own) catch :out_of_range {
-        share.overruns.push(Overrun { line: entry.line, street: name.utf8_lossy() })
+    for named in asked {
+      standing.own = named.request.timings.applied_to(standing.own) catch :out_of_range {
+        share.overruns.push(Overrun { line: named.line, street: name.utf8_lossy() })
         return
       }
     }

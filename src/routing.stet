@@ -1,6 +1,6 @@
 // Finds a quickest route, and replaces each of its shortcuts with the streets that it stands for.
 import ./hops { Course, Hop, Junction, Stage }
-import ./name_index { Entry }
+import ./name_index { NamePosition }
 import ./page { Damage }
 import ./records { Direction, Reach, Shape }
 import ./search
@@ -51,7 +51,7 @@ pub fn Leg.end_name(self, roads: Store) -> [u8] {
 }
 
 // Returns none if there's no route. The route is checked against its streets before it's returned.
-pub fn quickest(edit roads: Store, from: Entry, to: Entry) -> Route? {
+pub fn quickest(edit roads: Store, from: NamePosition, to: NamePosition) -> Route? {
   claim if succeeds and result is some(found) {
     join_up(found.legs) and found.legs.sum(leg => leg.seconds) == found.seconds
   }
@@ -63,7 +63,7 @@ pub fn quickest(edit roads: Store, from: Entry, to: Entry) -> Route? {
   }
 }
 
-fn route<W: Width>(edit roads: Store, from: Entry, to: Entry) -> Route? {
+fn route<W: Width>(edit roads: Store, from: NamePosition, to: NamePosition) -> Route? {
   (seconds, stages) = try search.quickest<W>(edit roads, from, to)
   legs = unpack(edit roads, stages)
   if legs.sum(leg => leg.seconds) != seconds { fail Damage.out_of_step }
@@ -81,11 +81,11 @@ data Split { stretch: u32, lower: Junction, link_at: Size, near: u32 }
 data Arrival { stretch: u32, street: u32, times_at: Size }
 
 // The places make a linked list, so that a way can be split where it is.
-data Place { leg: Leg, next: u32, course: ProofOnly<Course> }
+data LegPlace { leg: Leg, next: u32, course: ProofOnly<Course> }
 
 const nowhere = u32.max_value()
 
-spec fn are_linked(places: [Place]) -> Bool {
+spec fn are_linked(places: [LegPlace]) -> Bool {
   places.size <= nowhere and every place in places {
     place.course.end.is_at(place.leg.to)
       and (place.leg.course is none or place.leg.course == place.course)
@@ -95,19 +95,19 @@ spec fn are_linked(places: [Place]) -> Bool {
   }
 }
 
-spec fn Stretch.fits(self, places: [Place]) -> Bool {
+spec fn Stretch.fits(self, places: [LegPlace]) -> Bool {
   @place < places.size and places[@place].course == @hop.course()
 }
 
 // Each stretch has a place of its own.
-spec fn are_placed<W: Width>(stretches: [Stretch<W>], places: [Place]) -> Bool {
+spec fn are_placed<W: Width>(stretches: [Stretch<W>], places: [LegPlace]) -> Bool {
   every i, way in stretches {
     way.fits(places) and every earlier in 0..i { stretches[earlier].place != way.place }
   }
 }
 
 // Each place has its street, or a stretch that will give it one.
-spec fn are_provided_for<W: Width>(places: [Place], stretches: [Stretch<W>]) -> Bool {
+spec fn are_provided_for<W: Width>(places: [LegPlace], stretches: [Stretch<W>]) -> Bool {
   every at, place in places {
     place.leg.course is not none or any way in stretches { way.place == at }
   }
@@ -126,7 +126,7 @@ fn unpack<W: Width>(edit roads: Store, stages: [Stage<W>]) -> List<Leg> {
   proved require hops.join_up(stages)
   claim if succeeds { join_up(result) }
 
-  var places = List<Place>(), stretches = List<Stretch<W>>(), halves = List<Stretch<W>>()
+  var places = List<LegPlace>(), stretches = List<Stretch<W>>(), halves = List<Stretch<W>>()
   var splits = List<Split>(), arrivals = List<Arrival>()
   places.reserve(1024)
   stretches.reserve(256)
@@ -145,7 +145,7 @@ fn unpack<W: Width>(edit roads: Store, stages: [Stage<W>]) -> List<Leg> {
     }
 
     next = if at + 1 < stages.size { u32(at + 1) } else { nowhere }
-    places.push(Place { leg: leg_to(stage.to), next, course: proof_only(stage.hop.course()) })
+    places.push(LegPlace { leg: leg_to(stage.to), next, course: proof_only(stage.hop.course()) })
     table_at = roads.table(stage.hop.shape).at
     stretches.push(stretch(roads.cache.bytes, stage.hop, table_at, at))
   }
@@ -214,7 +214,7 @@ inline fn set_streets<W: Width>(
   bytes: [u8],
   stretches: [Stretch<W>],
   arrivals: [Arrival],
-  edit places: [Place],
+  edit places: [LegPlace],
 ) {
   proved require are_linked(places)
     and are_placed(stretches, places)
@@ -237,7 +237,7 @@ inline fn set_streets<W: Width>(
 spec fn have_streets<W: Width>(
   stretches: [Stretch<W>],
   arrivals: [Arrival],
-  places: [Place],
+  places: [LegPlace],
 ) -> Bool {
   every arrival in arrivals {
     stretches.get(arrival.stretch) is some(way)
@@ -248,7 +248,7 @@ spec fn have_streets<W: Width>(
 
 // Each place has its street, one of the halves, or a split from `first` on.
 spec fn are_accounted_for<W: Width>(
-  places: [Place],
+  places: [LegPlace],
   halves: [Stretch<W>],
   stretches: [Stretch<W>],
   splits: [Split],
@@ -267,7 +267,7 @@ inline fn halve_all<W: Width>(
   edit roads: Store,
   stretches: [Stretch<W>],
   splits: [Split],
-  edit places: List<Place>,
+  edit places: List<LegPlace>,
   edit halves: List<Stretch<W>>,
 ) {
   proved require are_linked(places)
@@ -327,7 +327,7 @@ inline fn halves_of<W: Width>(
 
 // The first half keeps the place, and the second has a new one.
 inline fn split_place(
-  edit places: List<Place>,
+  edit places: List<LegPlace>,
   at: u32,
   middle: Junction,
   first: ProofOnly<Course>,
@@ -341,11 +341,11 @@ inline fn split_place(
   claim places[at].course == first and places[places.size - 1].course == second
   claim every other in 0..old places.size { other == at or places[other] == (old places)[other] }
 
-  places.push(Place { leg: leg_to(places[at].leg.to), next: places[at].next, course: second })
-  places[at] = Place { leg: leg_to(middle), next: u32(places.size - 1), course: first }
+  places.push(LegPlace { leg: leg_to(places[at].leg.to), next: places[at].next, course: second })
+  places[at] = LegPlace { leg: leg_to(middle), next: u32(places.size - 1), course: first }
 }
 
-inline fn legs_in_order(places: [Place]) -> List<Leg> {
+inline fn legs_in_order(places: [LegPlace]) -> List<Leg> {
   proved require are_linked(places) and every place in places { place.leg.course is not none }
   claim join_up(result)
 

@@ -2,7 +2,7 @@
 import random
 
 // Few junctions and few times, so that maps have ties, loops and parallel streets.
-pub type Place = Int where 0 <= it < 8
+pub type JunctionNumber = Int where 0 <= it < 8
 
 pub table Pace | word: Str   | seconds: Int? {
   instant      | "0"         | 0
@@ -14,7 +14,7 @@ pub table Pace | word: Str   | seconds: Int? {
 }
 
 // A street with no `back` is one-way.
-pub data Road { from: Place, to: Place, pace: Pace, back: Pace? }
+pub data Road { from: JunctionNumber, to: JunctionNumber, pace: Pace, back: Pace? }
 
 // Street i is named si, and junction n is named jn.
 pub fn map_text(roads: [Road]) -> Text {

@@ -3,7 +3,7 @@
 // backward from the end.
 import ./following
 import ./hops { End, Hop, Junction, Stage }
-import ./name_index { Entry }
+import ./name_index { NamePosition }
 import ./network { Lineage, Progress }
 import ./page { Damage }
 import ./readings { Outline, Readings, Rows, is_improved, time_in, times_in }
@@ -46,7 +46,7 @@ spec fn Climb.is_new(self, direction: Direction) -> Bool {
   }
 }
 
-fn Climb.new<W: Width>(edit roads: Store, start: Entry, direction: Direction) -> Climb<W> {
+fn Climb.new<W: Width>(edit roads: Store, start: NamePosition, direction: Direction) -> Climb<W> {
   claim if succeeds { result.is_new(direction) }
 
   shape = roads.shape<W>(start.group)
@@ -314,7 +314,11 @@ spec fn keep_pace(
 
 // Returns the least time, and the hops that take it. Ties go to the lowest junction, as they do
 // between a shortcut's ways, which keeps loops out of the route.
-pub fn quickest<W: Width>(edit roads: Store, from: Entry, to: Entry) -> (Int, List<Stage<W>>)? {
+pub fn quickest<W: Width>(
+  edit roads: Store,
+  from: NamePosition,
+  to: NamePosition,
+) -> (Int, List<Stage<W>>)? {
   claim if succeeds and result is some((_, found)) { hops.join_up(found) }
 
   var forward = Climb.new<W>(edit roads, from, :up), backward = Climb.new<W>(edit roads, to, :down)

@@ -2,7 +2,7 @@
 import ./cache { Cache }
 import ./districts { District }
 import ./layout { Contents }
-import ./name_index { Entry }
+import ./name_index { NamePosition }
 import ./page { Damage }
 import ./pager { Pager }
 import ./records { Shape, Table }
@@ -57,8 +57,8 @@ pub inline fn Store.table<W: Width>(edit self, of: Shape<W>) -> Table<W> {
   table(@pager, edit @cache, of)
 }
 
-// The entry's index is the junction's place among its group's members.
-pub fn Store.find_junction(edit self, name: [u8]) -> Entry? {
+// The result's index is the junction's place among its group's members.
+pub fn Store.find_junction(edit self, name: [u8]) -> NamePosition? {
   index = @contents.junction_index()
   if @contents.is_wide {
     index.find<Wide>(@pager, edit @cache, name)

@@ -9,12 +9,14 @@ import ./travel_times { PackedTimes }
 import ./widths { Narrow, Wide, Width }
 
 // `street` counts from the first of its group's, whose times are at `group_times`.
-pub data Place { group: Size, group_times: Size, street: u32, is_one_way: Bool }
+pub data StreetPlace { group: Size, group_times: Size, street: u32, is_one_way: Bool }
 
 // Each street has its own, and they're in order of their groups.
-pub inline fn Place.times_address(self) -> Int { @group_times + Int(@street) * records.times_size }
+pub inline fn StreetPlace.times_address(self) -> Int {
+  @group_times + Int(@street) * records.times_size
+}
 
-pub fn find(pager: Pager, contents: Contents, edit cache: Cache, name: [u8]) -> Place {
+pub fn find(pager: Pager, contents: Contents, edit cache: Cache, name: [u8]) -> StreetPlace {
   found = if contents.is_wide {
     find_in<Wide>(pager, contents, edit cache, name)
   } else {
@@ -24,24 +26,29 @@ pub fn find(pager: Pager, contents: Contents, edit cache: Cache, name: [u8]) -> 
   found else fail BadName { problem: :unknown_street, name: name.utf8_lossy() }
 }
 
-fn find_in<W: Width>(pager: Pager, contents: Contents, edit cache: Cache, name: [u8]) -> Place? {
-  entry = try contents.street_index<W>().find<W>(pager, edit cache, name)
-  shape = store.shape<W>(pager, edit cache, entry.group)
-  street = entry.index - shape.members
-  Place {
-    group: entry.group,
+fn find_in<W: Width>(
+  pager: Pager,
+  contents: Contents,
+  edit cache: Cache,
+  name: [u8],
+) -> StreetPlace? {
+  position = try contents.street_index<W>().find<W>(pager, edit cache, name)
+  shape = store.shape<W>(pager, edit cache, position.group)
+  street = position.index - shape.members
+  StreetPlace {
+    group: position.group,
     group_times: shape.times_address(cache.bytes),
     street,
     is_one_way: shape.reach(cache.bytes, street).is_one_way,
   }
 }
 
-pub fn named(edit roads: Store, name: [u8]) -> Place {
+pub fn named(edit roads: Store, name: [u8]) -> StreetPlace {
   find(roads.pager, roads.contents, edit roads.cache, name)
 }
 
 // The times that a courier meets, which the shortcuts are made from.
-pub fn Place.times(self, pager: Pager, edit cache: Cache) -> PackedTimes {
+pub fn StreetPlace.times(self, pager: Pager, edit cache: Cache) -> PackedTimes {
   at = cache.locate(pager, @group_times)
   records.street_times(cache.bytes, at, @street)
 }
@@ -49,11 +56,11 @@ pub fn Place.times(self, pager: Pager, edit cache: Cache) -> PackedTimes {
 // The names of a street's junctions, in the map's order.
 pub data Ends { from: List<u8>, to: List<u8> }
 
-pub fn Place.ends(self, edit roads: Store) -> Ends {
+pub fn StreetPlace.ends(self, edit roads: Store) -> Ends {
   if roads.contents.is_wide { @ends_in<Wide>(edit roads) } else { @ends_in<Narrow>(edit roads) }
 }
 
-fn Place.ends_in<W: Width>(self, edit roads: Store) -> Ends {
+fn StreetPlace.ends_in<W: Width>(self, edit roads: Store) -> Ends {
   var shape = roads.shape<W>(@group), member = 0
   while shape.streets_of(roads.cache.bytes, member).1 <= @street { member += 1 }
   lower = copy shape.name(roads.cache.bytes, member)

@@ -3,7 +3,7 @@
 // A node is a record: its height, and then each entry's value and key. A leaf's height is 0. Any
 // other node has an entry for each child, with the child's first key and the link to it. A node
 // fits a page unless its keys are very long.
-import ./annex { Annex, Link }
+import ./annex { Annex, PageLink }
 import ./page { Damage }
 import ./pager { Pager }
 
@@ -43,9 +43,9 @@ fn decode(bytes: [u8]) -> Node {
 }
 
 // `nodes` are those that searches have read.
-pub type Tree { pub readonly top: Link?, nodes: Map<Link, Node> = Map() }
+pub type Tree { pub readonly top: PageLink?, nodes: Map<PageLink, Node> = Map() }
 
-pub fn Tree.new(top: Link?) -> Tree { Tree { top } }
+pub fn Tree.new(top: PageLink?) -> Tree { Tree { top } }
 
 // Returns the entries whose keys begin with `prefix`, in order.
 pub fn Tree.find(edit self, pager: Pager, prefix: [u8]) -> List<Entry> {
@@ -54,7 +54,7 @@ pub fn Tree.find(edit self, pager: Pager, prefix: [u8]) -> List<Entry> {
   found
 }
 
-fn Tree.search(edit self, pager: Pager, start: Link?, prefix: [u8], edit found: List<Entry>) {
+fn Tree.search(edit self, pager: Pager, start: PageLink?, prefix: [u8], edit found: List<Entry>) {
   link = start else return
   if not @nodes.has(link) { @nodes[link] = decode(annex.read(pager, link).bytes) }
   node = @nodes[link]
@@ -93,12 +93,12 @@ pub fn Tree.apply(edit self, edit pager: Pager, edit space: Annex, edits: [Edit]
   }
 }
 
-fn take_node(pager: Pager, edit space: Annex, link: Link?) -> Node {
+fn take_node(pager: Pager, edit space: Annex, link: PageLink?) -> Node {
   decode(space.remove(pager, link))
 }
 
 // Takes a node out of the annex, and returns it with the edits made, however large that leaves it.
-fn rewrite(edit pager: Pager, edit space: Annex, link: Link?, edits: [Edit]) -> Node {
+fn rewrite(edit pager: Pager, edit space: Annex, link: PageLink?, edits: [Edit]) -> Node {
   node = take_node(pager, edit space, link)
   if node.height == 0 { return Node { entries: merge(node.entries, edits) } }
 
@@ -182,7 +182,7 @@ pub fn Tree.list(self, pager: Pager) -> Listing {
   listing
 }
 
-fn Listing.add_node(edit self, pager: Pager, link: Link?) {
+fn Listing.add_node(edit self, pager: Pager, link: PageLink?) {
   record = annex.read(pager, link)
   @pages.extend(record.pages)
   Node { height, entries } = decode(record.bytes)
