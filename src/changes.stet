@@ -6,6 +6,7 @@ import ./layout { Contents }
 import ./mistakes { BadLine, BadName, Problem }
 import ./names { Names }
 import ./pager { Pager }
+import ./spans { Span }
 import ./store { Store }
 import ./streets { StreetPlace }
 import ./timings { Timings }
@@ -36,7 +37,8 @@ const least_span_size = 256
 // What one line asks for. `line` counts from the start of its piece.
 pub data Request { line: Int, place: StreetPlace, timings: Timings }
 
-// Some whole lines, as far as the first that's wrong in itself. `names` has each request's street.
+// Some whole lines, as far as the first that's wrong in itself. `names` has each request's street,
+// and `span` has the addresses of those streets' times.
 data Piece {
   requests: List<Request> = [],
   names: Names = Names.new(),
@@ -46,16 +48,9 @@ data Piece {
   mistake: BadLine? = none,
 }
 
-// The streets whose times are at these addresses.
-pub data Span { first: Int = Int.max_value(), end: Int = 0 }
-
-fn Span.plus(self, other: Span) -> Span {
-  Span { first: min(@first, other.first), end: max(@end, other.end) }
-}
-
 fn Piece.add(edit self, name: [u8], request: Request) {
   address = request.place.times_address()
-  @span = @span.plus(Span { first: address, end: address + 1 })
+  @span.cover(address, address + 1)
   @requests.push(request)
   @names.push(name)
 }
@@ -127,7 +122,7 @@ pub fn parse(roads: Store, input: [u8]) -> Requests {
 // Divides the streets that are named between cores, in order of their groups.
 pub fn Requests.spans(self) -> List<Span> {
   var all = Span {}
-  for piece in @pieces { all = all.plus(piece.span) }
+  for piece in @pieces { all.cover(piece.span.first, piece.span.end) }
   count = min(@pieces.sum(piece => piece.requests.size).ceil_div(least_span_size), 4)
   List.filled_by(count, i => Span {
     first: all.first + (all.end - all.first) * i / count,

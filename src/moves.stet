@@ -1,20 +1,6 @@
 // Which of a group's columns have a shortcut with a new time. That's the only thing that a change
 // spreads from.
-
-// Columns `first..end`. It's empty if `first` isn't the less.
-pub data Span { first: Int = 1 << 32, end: Int = 0 }
-
-pub spec fn Span.has(self, column: Int) -> Bool { @first <= column < @end }
-
-pub spec fn Span.covers(self, part: Span) -> Bool {
-  part.is_empty() or (@first <= part.first and part.end <= @end)
-}
-
-pub inline fn Span.is_empty(self) -> Bool { @first >= @end }
-
-pub inline fn Span.cover(edit self, first: Int, end: Int) {
-  (@first, @end) = (min(@first, first), max(@end, end))
-}
+import ./spans { Span }
 
 // `end` is just past the last column that has moved.
 pub type Moves { moved: List<Bool> = [], pub readonly end: Size = 0 }

@@ -2,12 +2,13 @@
 // Nothing here writes to the store.
 import cores
 import ./cache { Cache }
-import ./changes { Change, Overrun, Requests, Span }
+import ./changes { Change, Overrun, Requests }
 import ./covers { Cover, Standing }
 import ./input_lines
 import ./mistakes { BadName, Problem }
 import ./pager { Pager }
 import ./register { Closure, Register }
+import ./spans { Span }
 import ./store { Store }
 import ./streets
 import ./travel_times { PackedTimes }

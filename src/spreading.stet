@@ -8,11 +8,12 @@ part visiting, weighing, new_times
 import ./cache { Cache }
 import ./changes { Change, seconds_in }
 import ./hierarchy
-import ./moves { Moves, Span }
+import ./moves { Moves }
 import ./notices { Mail, Notice }
 import ./offers { Source }
 import ./pager { Pager }
 import ./records { Direction, Shape, Table }
+import ./spans { Span }
 import ./store
 import ./vias { own_link }
 import ./ways { Row, slot_of }
