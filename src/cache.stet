@@ -30,6 +30,14 @@ pub type Cache {
 
 const continued = i32.min_value()
 
+// A page's size is a power of two, so an address is its page's number and then its offset, in bits.
+// These two shift and mask, since they run for every record that a route reads.
+inline fn page_of(address: Size) -> Size { address >> page.size_bits }
+
+inline fn offset_in(slot: i32, address: Size) -> Size {
+  (Int(slot) << page.size_bits) | (address & (page.size - 1))
+}
+
 pub fn Cache.new(root: Root) -> Cache { Cache { slots: List.filled(root.page_count(), i32(0)) } }
 
 // Call this if most pages will be needed, since it's cheaper to read several at once.
@@ -49,9 +57,9 @@ pub spec fn Cache.extends(self, before: Cache) -> Bool {
 pub inline fn Cache.locate(edit self, pager: Pager, address: Size) -> Size {
   claim if succeeds { @extends(old self) }
 
-  number = address >> 12
+  number = page_of(address)
   if @slots[number] <= 0 { @load(pager, number) }
-  (Int(@slots[number]) << 12) | (address & 4095)
+  offset_in(@slots[number], address)
 }
 
 fn Cache.load(edit self, pager: Pager, number: Size) {
@@ -127,9 +135,9 @@ fn Cache.note_run(edit self, number: Size, slot: Size, count: Size) {
 
 // Returns where a new record goes, which is blank. Records have to be added in order.
 pub inline fn Cache.add(edit self, address: Size, size: Size) -> Size {
-  number = address >> 12
+  number = page_of(address)
   if @slots[number] == 0 { @add_run(number, runs.pages_for(size)) }
-  (Int(@slots[number]) << 12) | (address & 4095)
+  offset_in(@slots[number], address)
 }
 
 fn Cache.add_run(edit self, number: Size, count: Size) {
@@ -143,7 +151,7 @@ fn Cache.add_run(edit self, number: Size, count: Size) {
 
 // Call this for a record that's been changed in `bytes`.
 pub inline fn Cache.mark_changed(edit self, address: Size) {
-  if @changed.last() != address >> 12 { @changed.push(address >> 12) }
+  if @changed.last() != page_of(address) { @changed.push(page_of(address)) }
 }
 
 // Gives the pager the runs that are new or changed, a few at a time.

@@ -1,7 +1,8 @@
 // The unit that's read, cached and logged. A page ends with a checksum of its number and contents.
 import crc
 
-pub const size = 4096
+pub const size_bits = 12
+pub const size = 1 << size_bits
 pub const capacity = size - 4
 
 pub type Page = [u8; size]
