@@ -1,5 +1,4 @@
 // Lists closures, in the form that `close` reads.
-import ./covers { Standing }
 import ./input_lines
 import ./register { Line, Register }
 import ./store { Store }
@@ -35,8 +34,7 @@ pub fn closures(take roads: Store) -> List<u8> {
 pub fn street(take roads: Store, name: [u8]) -> List<u8> {
   place = streets.named(edit roads, name)
   var in_force = Register.open(roads.pager)
-  standing = in_force.standing(roads.pager, name)
-    else Standing { own: place.times(roads.pager, edit roads.cache) }
+  standing = in_force.standing(roads.pager, edit roads.cache, name, place)
   var out = streets.map_line(name, place.ends(edit roads), standing.own)
   for closure, cover in standing.closures {
     add_line(edit roads, Line { closure, street: copy name, cover }, edit out)

@@ -113,7 +113,7 @@ fn check_closures(edit roads: Store) {
   var in_force = Register.open(roads.pager)
   for name in in_force.check(roads.pager) {
     place = streets.named(edit roads, name) catch BadName(_) { fail Damage.out_of_step }
-    standing = in_force.standing(roads.pager, name) else panic("it was just listed")
+    standing = in_force.listed_standing(roads.pager, name) else panic("it was just listed")
     if place.times(roads.pager, edit roads.cache) != standing.met() { fail Damage.out_of_step }
   }
 }

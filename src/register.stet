@@ -5,9 +5,11 @@
 // `by_street` has the same for "STREET CLOSURE". While a street has closures, `by_street` also has
 // its own times, under "STREET ".
 import ./annex { Annex }
+import ./cache { Cache }
 import ./covers { Cover, Standing }
 import ./page { Damage }
 import ./pager { Pager }
+import ./streets { StreetPlace }
 import ./travel_times { PackedTimes }
 import ./tree { Edit, Entry, Tree }
 
@@ -72,8 +74,19 @@ pub fn Register.closure(edit self, pager: Pager, name: [u8]) -> Closure {
   Map.of(entries, entry => (copy entry.key[name.size + 1..], cover_in(entry)))
 }
 
+// A street that has no closures isn't listed here, and its own times are the ones in its group.
+pub fn Register.standing(
+  edit self,
+  pager: Pager,
+  edit cache: Cache,
+  street: [u8],
+  place: StreetPlace,
+) -> Standing {
+  @listed_standing(pager, street) else Standing { own: place.times(pager, edit cache) }
+}
+
 // Returns none if the street has no closures. They come in order of their names.
-pub fn Register.standing(edit self, pager: Pager, street: [u8]) -> Standing? {
+pub fn Register.listed_standing(edit self, pager: Pager, street: [u8]) -> Standing? {
   entries = @by_street.find(pager, key_of(street, []))
   Standing {
     own: times_of((try entries.first()).value),

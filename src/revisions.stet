@@ -10,11 +10,32 @@ import ./pager { Pager }
 import ./register { Closure, Register }
 import ./spans { Span }
 import ./store { Store }
-import ./streets
+import ./streets { StreetPlace }
 import ./travel_times { PackedTimes }
 
 // Both parts have to go in one commit.
 pub data Revision { register: Register, changes: List<Change> = [] }
+
+// A street whose `standing` is being changed. `met_before` is what a courier meets in the store.
+data RevisedStreet { place: StreetPlace, met_before: PackedTimes, standing: Standing }
+
+inline fn RevisedStreet.of(
+  edit in_force: Register,
+  pager: Pager,
+  edit cache: Cache,
+  name: [u8],
+  place: StreetPlace,
+) -> RevisedStreet {
+  met_before = place.times(pager, edit cache)
+  RevisedStreet { place, met_before, standing: in_force.standing(pager, edit cache, name, place) }
+}
+
+// Returns none if a courier meets the same times as before.
+inline fn RevisedStreet.change(self) -> Change? {
+  times = @standing.met()
+  if times == @met_before { return none }
+  Change { group: @place.group, street: @place.street, times }
+}
 
 // Gives streets their own times. A street that ends with the times it had is left out, so it can't
 // cause a widening.
@@ -43,8 +64,8 @@ fn Share.of(pager: Pager, requests: Requests, span: Span) -> Share {
   var share = Share {}, in_force = Register.open(pager), cache = Cache.new(pager.root)
   requests.each_street(span, asked => {
     (place, name) = (asked[0].request.place, asked[0].name)
-    met_before = place.times(pager, edit cache)
-    var standing = in_force.standing(pager, name) else Standing { own: met_before }
+    var street = RevisedStreet.of(edit in_force, pager, edit cache, name, place)
+    edit standing = street.standing
     own_before = standing.own
     for named in asked {
       standing.own = named.request.timings.applied_to(standing.own) catch :out_of_range {
@@ -55,10 +76,7 @@ fn Share.of(pager: Pager, requests: Requests, span: Span) -> Share {
 
     if standing.own == own_before { return }
     if not standing.closures.is_empty() { share.own_times.push((name, standing.own)) }
-    times = standing.met()
-    if times != met_before {
-      share.changes.push(Change { group: place.group, street: place.street, times })
-    }
+    if street.change() is some(change) { share.changes.push(change) }
   })
 
   share
@@ -123,19 +141,16 @@ fn replace_closures(edit roads: Store, take closures: Map<List<u8>, Closure>) ->
   revision
 }
 
-fn Revision.amend(edit self, edit roads: Store, street: [u8], amendments: Amendments) {
-  place = streets.named(edit roads, street)
-  met_before = place.times(roads.pager, edit roads.cache)
-  var standing = @register.standing(roads.pager, street) else Standing { own: met_before }
-  if standing.closures.is_empty() { @register.set_own_times(street, standing.own) }
+fn Revision.amend(edit self, edit roads: Store, name: [u8], amendments: Amendments) {
+  place = streets.named(edit roads, name)
+  var street = RevisedStreet.of(edit @register, roads.pager, edit roads.cache, name, place)
+  edit standing = street.standing
+  if standing.closures.is_empty() { @register.set_own_times(name, standing.own) }
   for (closure, cover) in amendments {
     standing.set_cover(closure, cover)
-    @register.set_cover(closure, street, cover)
+    @register.set_cover(closure, name, cover)
   }
 
-  if standing.closures.is_empty() { @register.set_own_times(street, none) }
-  times = standing.met()
-  if times != met_before {
-    @changes.push(Change { group: place.group, street: place.street, times })
-  }
+  if standing.closures.is_empty() { @register.set_own_times(name, none) }
+  if street.change() is some(change) { @changes.push(change) }
 }
