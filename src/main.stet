@@ -4,6 +4,7 @@ import io
 import system
 import ./building
 import ./changes
+import ./committing { Summary }
 import ./hierarchy
 import ./listings
 import ./mistakes { BadLine, BadName, Problem }
@@ -14,10 +15,8 @@ import ./queries { UnknownJunction }
 import ./rebuilding
 import ./revisions { Revision }
 import ./road_map
-import ./spreading { Report }
 import ./store { Store }
 import ./target { Target }
-import ./updating
 
 // Finds the quickest routes on a road map whose travel times keep changing.
 type Command =
@@ -114,10 +113,10 @@ fn print_routes(folder: Path, file: cli.FileOrDash) -> u8 {
 fn set_street(folder: Path, street: Str, time: Str, back: Str?) -> Text {
   var words: List<[u8]> = [street.bytes, time.bytes]
   if back is some(word) { words.push(word.bytes) }
-  commit_changes(Target.of(folder), (edit roads) => {
+  times_line(run_update(Target.of(folder), (edit roads) => {
     requests = changes.parse_one(edit roads, words)
     revisions.retime(roads, requests)
-  }).of_times()
+  }))
 }
 
 fn update(folder: Path, file: cli.FileOrDash) -> Text {
@@ -125,64 +124,44 @@ fn update(folder: Path, file: cli.FileOrDash) -> Text {
 
   // This comes before the turn, so that slow input holds up no other update.
   input = io.reader_or_stdin(file.path()).read_all()
-  commit_changes(target, (edit roads) => revisions.retime(roads, changes.parse(roads, input)))
-    .of_times()
+  times_line(
+    run_update(target, (edit roads) => revisions.retime(roads, changes.parse(roads, input)))
+  )
 }
 
 fn close(folder: Path, file: cli.FileOrDash) -> Text {
   target = Target.of(folder)
   input = io.reader_or_stdin(file.path()).read_all()
-  commit_changes(target, (edit roads) => revisions.close(edit roads, input)).of_closures()
+  closures_line(run_update(target, (edit roads) => revisions.close(edit roads, input)))
 }
 
 fn reopen(folder: Path, names: [Text]) -> Text {
-  commit_changes(Target.of(folder), (edit roads) => revisions.reopen(edit roads, names))
-    .of_closures()
+  closures_line(run_update(Target.of(folder), (edit roads) => revisions.reopen(edit roads, names)))
 }
 
-// What a writing command did, and how many closures it left in force.
-data Summary { work: Report, pages: Size, closures: Size }
-
-fn Summary.of_shortcuts(self) -> Text {
-  recomputed = @work.recomputed.with_noun("shortcut", "shortcuts")
-  "{recomputed} recomputed, {@work.changed.with_commas()} with a new time"
-}
-
-fn Summary.of_times(self) -> Text {
-  "{@of_shortcuts()}, {@pages.with_noun("page", "pages")} written\n"
-}
-
-fn Summary.of_closures(self) -> Text {
-  "{@closures.with_noun("closure", "closures")} in force, {@of_shortcuts()}\n"
-}
-
-fn commit_changes<E>(
+fn run_update<E>(
   target: Target,
   revise: fn(edit Store) -> Revision fails E | Damage | io.Error,
 ) -> Summary {
-  target.update((take pages) => commit_in_turn(opening.to_update(pages), revise))
-}
-
-fn commit_in_turn<E>(
-  take roads: Store,
-  revise: fn(edit Store) -> Revision fails E | Damage | io.Error,
-) -> Summary {
-  var revision = revise(edit roads)
-  if not updating.has_room(roads, revision.changes) {
-    roads = rebuilding.widen(roads)
-    revision = revise(edit roads)  // The groups have new addresses.
-  }
-
-  closures = revision.register.count
-  (work, updated) = updating.apply(roads, take revision.changes)
-  var pages = take updated
-  (take revision.register).save(edit pages)
-  commit = pages.finish()
-  if commit.setback is some(error) {
+  summary = committing.run(target, revise)
+  if summary.commit.setback is some(error) {
     io.print_error("shortcuts: the update is saved, but only in the redo log for now: {error}")
   }
 
-  Summary { work, pages: commit.pages, closures }
+  summary
+}
+
+fn shortcut_counts(summary: Summary) -> Text {
+  recomputed = summary.work.recomputed.with_noun("shortcut", "shortcuts")
+  "{recomputed} recomputed, {summary.work.changed.with_commas()} with a new time"
+}
+
+fn times_line(summary: Summary) -> Text {
+  "{shortcut_counts(summary)}, {summary.commit.pages.with_noun("page", "pages")} written\n"
+}
+
+fn closures_line(summary: Summary) -> Text {
+  "{summary.closures.with_noun("closure", "closures")} in force, {shortcut_counts(summary)}\n"
 }
 
 // Each command has let go of the store before this prints, so a slow reader holds nobody up.
