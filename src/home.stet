@@ -4,7 +4,12 @@ import file_details
 import io
 
 pub const pages_name = "pages"
+pub const log_name = "redo"
 pub const lock_name = "writer.lock"
+
+// The pages and the log are each written under another name first.
+pub const pages_draft_name = "pages.new"
+pub const log_draft_name = "redo.new"
 
 pub type Home { path: Path, pub readonly folder: io.Folder }
 
@@ -46,19 +51,3 @@ pub fn Home.is_same_folder(self, other: Home) -> Bool {
 pub fn Home.has(self, name: Str, file: io.File) -> Bool {
   @folder.stat(@followed(name)) is some(named) and named.is_same_file(file.stat())
 }
-
-// A command holds the gate alone while it checks that the store is still its own, and then makes,
-// renames or removes a file. Unlike a file's lock, this one can't be deleted from under it.
-pub fn Home.close_gate(self) -> io.Lock { @folder.lock(shared: false) }
-
-// The right to write to a folder. It lasts until it's dropped, or the lock file is deleted.
-pub type Turn { pub readonly home: Home, lock: io.File }
-
-// Waits until nobody else is writing.
-pub fn Home.take_turn(take self) -> Turn {
-  lock = @folder.open_to_write(@followed(lock_name), durable: false)
-  lock.lock()
-  Turn { home: self, lock }
-}
-
-pub fn Turn.lasts(self) -> Bool { @home.has(lock_name, @lock) }

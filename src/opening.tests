@@ -2,10 +2,10 @@ import system { FakeDisk }
 import ./changes
 import ./drafts
 import ./harness
-import ./home { Home }
+import ./home { Home, log_draft_name }
 import ./old_stores { OldStore }
-import ./plain_hierarchy as plain
 import ./page { Damage }
+import ./plain_hierarchy as plain
 import ./redo
 import ./revisions
 import ./road_map
@@ -98,8 +98,8 @@ test "it follows them even if its root stays the same" {
     :new_file => io.save("db/pages", after)
     :in_log => {
       home = Home.to_edit("db")
-      redo.write_draft(
-        drafts.create(home, redo.draft_name),
+      redo.write(
+        drafts.create(home, log_draft_name),
         List.filled_by(after.size / page.size, number => Size(number)),
         8,
         (number, edit log) => log.extend(after.chunk(number, page.size)),

@@ -6,9 +6,10 @@
 import io
 import ./bulk
 import ./drafts
-import ./home { Home, Turn, lock_name, pages_name }
+import ./home { Home, lock_name, log_draft_name, log_name, pages_draft_name, pages_name }
 import ./imprints { Imprint, Trace }
 import ./ledger { Ledger, Stamp }
+import ./locks { Turn, TurnLost }
 import ./page { Damage, Page }
 import ./redo
 import ./root { Root }
@@ -18,14 +19,8 @@ pub const first_free_page = 1
 // Sealed pages, each with its number.
 pub type Pages = List<(Size, Box<Page>)>
 
-const draft_name = "pages.new"
-
 // The store that an update began with has been deleted, or another has taken its place.
 pub data Replaced {}
-
-// An update's lock file or draft has been deleted, so another may have run beside it. None of its
-// changes have been made.
-pub data TurnLost {}
 
 // A view of the pages that no other commit changes. `turn` is none for a reader. The pages that are
 // `held` in memory stand in for the file's. `unlisted` has the checksums of new pages, which
@@ -44,28 +39,12 @@ pub type Pager {
   batch_pages: Int = bulk.batch_pages,
 }
 
-// Readers share a lock on the pages, and a commit has it alone. Both first pass the gate, which a
-// commit keeps while it waits, so that a stream of readers can't put it off forever. The file is
-// opened inside the gate, so it can't be replaced before it's locked.
-fn open_shared(home: Home) -> io.File {
-  _gate = home.folder.lock(shared: true)
-  file = home.open(pages_name)
-  file.lock(shared: true)
-  file
-}
-
 pub fn open_to_read(folder: Path) -> Pager {
   home = Home.to_read(folder)
-  Pager.of(home, open_shared(home))
+  Pager.of(home, locks.share_pages(home))
 }
 
-// A brief look, which doesn't wait at the gate. So the file may have just been widened or
-// converted.
-pub fn glance(home: Home) -> Pager {
-  file = home.open(pages_name)
-  file.lock(shared: true)
-  Pager.of(home, file)
-}
+pub fn glance(home: Home) -> Pager { Pager.of(home, locks.share_pages_without_gate(home)) }
 
 // Call this inside the gate, since an update that has lost its turn may be finishing a commit.
 pub fn Pager.in_turn(take turn: Turn) -> Pager {
@@ -144,7 +123,7 @@ pub fn Pager.let_go(self) { @file.unlock() }
 // pages are current until the result is dropped, and no log has to be read again.
 pub fn Pager.lock_if_unchanged(self, folder: Path) -> io.File? {
   home = Home.to_read(folder)
-  file = open_shared(home)
+  file = locks.share_pages(home)
   if Imprint.of(home, file) == @imprint { file } else { none }
 }
 
@@ -290,10 +269,9 @@ fn write_pages(file: io.File, numbers: [Size], add: fn(Size, edit List<u8>)) {
 
 // The log has been removed, and the folder synced since, so no power cut can bring it back.
 spec fn log_is_gone() -> Bool {
-  io.Folder.remove(path: redo.log_name) returned _
-    and after io.Folder.remove(_, name, _) returned _ {
-      name != redo.log_name or io.Folder.sync(path: "") returned _
-    }
+  io.Folder.remove(path: log_name) returned _ and after io.Folder.remove(_, name, _) returned _ {
+    name != log_name or io.Folder.sync(path: "") returned _
+  }
 }
 
 spec fn is_free_in_turn() -> Bool {
@@ -304,9 +282,9 @@ spec fn is_free_in_turn() -> Bool {
 // The folder has been found to be a store's, or to hold nothing that a store would remove.
 spec fn is_safe_to_use() -> Bool {
   io.Folder.exists(path: lock_name) returned true
-    or (io.Folder.exists(path: redo.log_name) returned false
-      and io.Folder.exists(path: redo.draft_name) returned false
-      and io.Folder.exists(path: draft_name) returned false)
+    or (io.Folder.exists(path: log_name) returned false
+      and io.Folder.exists(path: log_draft_name) returned false
+      and io.Folder.exists(path: pages_draft_name) returned false)
 }
 
 // Fails if something has this name, and the folder isn't a store's. A build makes the lock file
@@ -320,10 +298,10 @@ fn refuse_if_foreign(folder: io.Folder, name: Str) {
 pub fn create<E>(folder: Path, take root: Root, fill: fn(edit Pager) fails E | io.Error) {
   // Only a finished draft takes the name, durably, and only once any earlier log is gone for good.
   claim before io.Folder.rename(_, from, to, durable, _) {
-    durable and from == draft_name and to == pages_name and last write_draft returned _
+    durable and from == pages_draft_name and to == pages_name and last write_new_file returned _
   }
 
-  claim before write_draft(_, _, _, _) { log_is_gone() and begin_new_file returned _ }
+  claim before write_new_file(_, _, _, _) { log_is_gone() and begin_new_file returned _ }
   claim if succeeds { io.Folder.rename returned _ }
 
   // Nothing is removed or renamed until the name has been found free, in the writers' turn.
@@ -338,28 +316,28 @@ pub fn create<E>(folder: Path, take root: Root, fill: fn(edit Pager) fails E | i
 
   io.make_folders(folder)
   found = Home.to_edit(folder)
-  refuse_if_foreign(found.folder, redo.log_name)
-  refuse_if_foreign(found.folder, redo.draft_name)
-  refuse_if_foreign(found.folder, draft_name)
+  refuse_if_foreign(found.folder, log_name)
+  refuse_if_foreign(found.folder, log_draft_name)
+  refuse_if_foreign(found.folder, pages_draft_name)
   refuse_if_foreign(found.folder, pages_name)
-  turn = found.take_turn()
+  turn = locks.take_turn(found)
   home = turn.home
-  gate = home.close_gate()
+  gate = locks.close_gate(home)
   refuse_if_built(home.folder)
   file = begin_new_file(home)
   _ = take gate
 
-  draft = write_draft(home, file, root, fill)
-  _gate = home.close_gate()
+  draft = write_new_file(home, file, root, fill)
+  _gate = locks.close_gate(home)
   {
     refuse_if_built(home.folder)
-    if not home.has(draft_name, draft) { fail home.folder.error(draft_name, :missing) }
+    if not home.has(pages_draft_name, draft) { fail home.folder.error(pages_draft_name, :missing) }
   } catch error {
-    drafts.discard(home, draft_name, draft)
+    drafts.discard(home, pages_draft_name, draft)
     fail error
   }
 
-  home.folder.rename(draft_name, pages_name)
+  home.folder.rename(pages_draft_name, pages_name)
 }
 
 fn refuse_if_built(folder: io.Folder) {
@@ -369,15 +347,15 @@ fn refuse_if_built(folder: io.Folder) {
 // Any log belongs to earlier pages, and mustn't be laid over the new ones.
 fn begin_new_file(home: Home) -> io.File {
   // The draft is a new file, with the permissions of any pages that it will replace.
-  claim if succeeds { io.Folder.create_new(path: draft_name) returned _ }
+  claim if succeeds { io.Folder.create_new(path: pages_draft_name) returned _ }
   claim before io.Folder.create_new(_, _, like, _, _) { drafts.is_name_of_pages(like) }
 
   redo.retire(home)
   home.folder.sync()
-  drafts.create(home, draft_name)
+  drafts.create(home, pages_draft_name)
 }
 
-fn write_draft<E>(
+fn write_new_file<E>(
   home: Home,
   take file: io.File,
   take root: Root,
@@ -394,8 +372,8 @@ fn write_draft<E>(
     draft.finish_draft()
   } catch error {
     // It may be what has filled the disk.
-    _gate = home.close_gate()
-    drafts.discard(home, draft_name, draft.file)
+    _gate = locks.close_gate(home)
+    drafts.discard(home, pages_draft_name, draft.file)
     fail error
   }
 
@@ -441,8 +419,8 @@ fn Pager.fail_draft(self, take error: io.Error) -> never {
 
 // Returns the gate, closed, once this draft may take its place. If it may not, it's removed.
 fn Pager.lock_out_readers(self, name: Str, draft: io.File) -> io.Lock {
-  gate = @home().close_gate()
-  @file.lock(shared: false)
+  gate = locks.close_gate(@home())
+  locks.lock_out_readers(@file)
   {
     @confirm()
     if not @home().has(name, draft) { fail TurnLost {} }
@@ -456,7 +434,7 @@ fn Pager.lock_out_readers(self, name: Str, draft: io.File) -> io.Lock {
 
 // A log isn't needed once its pages are synced in their places, or their file has been deleted.
 spec fn may_remove(removed: Str) -> Bool {
-  removed == redo.draft_name
+  removed == log_draft_name
     or Pager.write_in_place returned _
     or Home.has(name: pages_name) returned false
 }
@@ -481,16 +459,19 @@ pub fn Pager.replace<E>(
   claim before redo.retire(_) { (old @held).is_empty() or Pager.write_in_place returned _ }
   claim before io.Folder.remove(_, name, _) { (old @held).is_empty() or may_remove(name) }
 
-  claim before write_draft(_, _, _, _) { log_is_gone() and begin_new_file returned _ }
+  claim before write_new_file(_, _, _, _) { log_is_gone() and begin_new_file returned _ }
 
   // Only a finished draft takes the name, durably, and with readers locked out.
   claim before io.Folder.rename(_, from, to, durable, _) {
-    not write_draft called
-      or (durable and from == draft_name and to == pages_name and last write_draft returned _)
+    not write_new_file called
+      or (durable
+        and from == pages_draft_name
+        and to == pages_name
+        and last write_new_file returned _)
   }
 
   claim before io.Folder.rename(_, _, _, _, _) {
-    after write_draft returned _ { io.File.lock(shared: false) returned _ }
+    after write_new_file returned _ { io.File.lock(shared: false) returned _ }
   }
 
   // Nothing is made or renamed in a store that's now another's.
@@ -498,17 +479,17 @@ pub fn Pager.replace<E>(
   claim before io.Folder.rename(_, _, _, _, _) { is_confirmed() }
 
   claim if succeeds {
-    write_draft returned _ and after write_draft returned _ { io.Folder.rename returned _ }
+    write_new_file returned _ and after write_new_file returned _ { io.Folder.rename returned _ }
   }
 
   if @commit().setback is some(error) { fail error }
   @file.unlock()
-  gate = @home().close_gate()
+  gate = locks.close_gate(@home())
   @confirm()
   file = begin_new_file(@home())
   _ = take gate
 
-  draft = write_draft(@home(), file, root, (edit fresh) => {
+  draft = write_new_file(@home(), file, root, (edit fresh) => {
     fill(edit fresh)
     fresh.copy_annex(self)
     fresh.inherited_birth = @birth()
@@ -517,8 +498,8 @@ pub fn Pager.replace<E>(
     @fail_draft(error)
   }
 
-  _gate = @lock_out_readers(draft_name, draft)
-  @home().folder.rename(draft_name, pages_name)
+  _gate = @lock_out_readers(pages_draft_name, draft)
+  @home().folder.rename(pages_draft_name, pages_name)
   Pager.in_turn(take @turn else panic("it can write"))
 }
 
@@ -536,7 +517,7 @@ fn Pager.commit(edit self) -> Commit {
   require @turn is not none
 
   // No page is overwritten until the log is safely on disk, and the log stays until they all are.
-  claim before io.Folder.rename(_, _, _, durable, _) { durable and redo.write_draft returned _ }
+  claim before io.Folder.rename(_, _, _, durable, _) { durable and redo.write returned _ }
   claim before io.File.write_at(_, _, _) { io.Folder.rename returned _ }
   claim before redo.retire(_) { Pager.write_in_place returned _ }
   claim before io.File.write_at(_, _, _) { not Pager.write_in_place returned _ }
@@ -562,12 +543,12 @@ fn Pager.commit(edit self) -> Commit {
   for (number, sheet) in @list_new_pages() { @held[number] = sheet }
   @held[0] = @root.sealed()
   numbers = @held.keys().sorted()
-  gate = @home().close_gate()
+  gate = locks.close_gate(@home())
   @confirm()
-  draft = drafts.create(@home(), redo.draft_name)
+  draft = drafts.create(@home(), log_draft_name)
   _ = take gate
 
-  redo.write_draft(
+  redo.write(
     draft,
     numbers,
     @batch_pages,
@@ -576,7 +557,7 @@ fn Pager.commit(edit self) -> Commit {
     @fail_draft(error)
   }
 
-  _gate = @lock_out_readers(redo.draft_name, draft)
+  _gate = @lock_out_readers(log_draft_name, draft)
   redo.publish(@home())
   @imprint.pages.head = copy @held[0].value[..]
   {
@@ -585,7 +566,7 @@ fn Pager.commit(edit self) -> Commit {
   } catch error {
     // The sync fails if the pages have been deleted, and then the log has nothing to belong to.
     if not (@home().has(pages_name, @file) catch _ { true }) {
-      drafts.discard(@home(), redo.log_name, draft)
+      drafts.discard(@home(), log_name, draft)
       fail Replaced {}
     }
 

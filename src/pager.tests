@@ -77,8 +77,8 @@ fn interrupt_commit(numbers: [Size], byte: u8) {
   for number in numbers { put_filled(edit pager, number, byte) }
   expect pager.list_new_pages().is_empty()
   pager.held[0] = pager.root.sealed()
-  redo.write_draft(
-    drafts.create(pager.home(), redo.draft_name),
+  redo.write(
+    drafts.create(pager.home(), log_draft_name),
     pager.held.keys(),
     bulk.batch_pages,
     (number, edit log) => log.extend(pager.held[number].value),

@@ -5,7 +5,7 @@
 // That also means that a log which fails a check is damaged, and not just unfinished.
 import io
 import ./bulk
-import ./home { Home }
+import ./home { Home, log_draft_name, log_name }
 import ./page { Damage, Page }
 
 const entry_size = 8 + page.size
@@ -13,16 +13,8 @@ const entry_size = 8 + page.size
 // The count and the first page, which is the root.
 pub const head_size = 8 + entry_size
 
-pub const log_name = "redo"
-pub const draft_name = "redo.new"
-
 // The pages have to be sealed. The rename would sync them too, but by then readers are waiting.
-pub fn write_draft(
-  draft: io.File,
-  numbers: [Size],
-  batch_pages: Int,
-  add_page: fn(Size, edit List<u8>),
-) {
+pub fn write(draft: io.File, numbers: [Size], batch_pages: Int, add_page: fn(Size, edit List<u8>)) {
   // The draft is synced after it's all been written.
   claim before io.File.add(_, _) { not bulk.in_batches returned _ }
   claim if succeeds { bulk.in_batches returned _ }
@@ -50,7 +42,7 @@ pub fn write_draft(
 }
 
 // This is the moment of commit. The draft replaces any earlier log.
-pub fn publish(home: Home) { home.folder.rename(draft_name, log_name) }
+pub fn publish(home: Home) { home.folder.rename(log_draft_name, log_name) }
 
 // Call this once the log's pages are synced in their places. If a power cut brings the log back, it
 // only repeats what's there, so this needs no sync.

@@ -2,8 +2,9 @@
 // input or its turn, and has to be told from this one, which other updates may change meanwhile.
 import io
 import ./home { Home, lock_name }
+import ./locks { TurnLost }
 import ./page { Damage }
-import ./pager { Pager, Replaced, TurnLost }
+import ./pager { Pager, Replaced }
 
 // `home` and `began` are kept open, so that nothing else can be given their inodes.
 pub type Target { path: Path, home: Home, began: Pager, birth: u64 }
@@ -44,8 +45,8 @@ pub fn Target.open(self) -> Pager {
 
   // The lock file marks a folder as a store's, so no other folder may get one.
   if not home.folder.exists(lock_name) { _ = @latest_version() }
-  turn = home.take_turn()
-  _gate = turn.home.folder.lock(shared: true)
+  turn = locks.take_turn(home)
+  _gate = locks.pass_gate(turn.home)
   pages = Pager.in_turn(turn)
   if not @is_store_of(pages) { fail Replaced {} }
   pages
