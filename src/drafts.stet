@@ -1,12 +1,42 @@
-// Makes the files that will become part of a store.
+// Makes the files that will become part of a store. Each takes the same steps: `begin` makes it,
+// its writer fills and syncs it while the gate is open, and `approve` closes the gate for its
+// rename.
 import file_details
 import io
 import ./home { Home, pages_name }
+import ./locks { TurnLost }
 
 const read_bits = 0o444
 
 pub spec fn is_name_of_pages(name: Str?) -> Bool {
   any Home.followed(_, asked) returned found { asked == pages_name and name == found }
+}
+
+// Makes an empty draft, if `prepare` succeeds. The gate is closed for both.
+pub inline fn begin<E>(home: Home, name: Str, prepare: fn() fails E | io.Error) -> io.File {
+  _gate = locks.close_gate(home)
+  prepare()
+  create(home, name)
+}
+
+// Returns the gate, closed, once `check` has passed inside it and the draft is found to be still
+// there. If the draft may not take its place, it's removed.
+pub inline fn approve<E>(
+  home: Home,
+  name: Str,
+  draft: io.File,
+  check: fn() fails E | TurnLost | io.Error,
+) -> io.Lock {
+  gate = locks.close_gate(home)
+  {
+    check()
+    if not home.has(name, draft) { fail TurnLost {} }
+  } catch failure {
+    discard(home, name, draft)
+    fail failure
+  }
+
+  gate
 }
 
 // The new file replaces any earlier draft, and has the permissions of `pages`, if that exists. A

@@ -322,19 +322,15 @@ pub fn create<E>(folder: Path, take root: Root, fill: fn(edit Pager) fails E | i
   refuse_if_foreign(found.folder, pages_name)
   turn = locks.take_turn(found)
   home = turn.home
-  gate = locks.close_gate(home)
-  refuse_if_built(home.folder)
-  file = begin_new_file(home)
-  _ = take gate
-
+  file = begin_new_file(home, () => refuse_if_built(home.folder))
   draft = write_new_file(home, file, root, fill)
-  _gate = locks.close_gate(home)
-  {
-    refuse_if_built(home.folder)
-    if not home.has(pages_draft_name, draft) { fail home.folder.error(pages_draft_name, :missing) }
-  } catch error {
-    drafts.discard(home, pages_draft_name, draft)
-    fail error
+  _gate = drafts.approve(
+    home,
+    pages_draft_name,
+    draft,
+    () => refuse_if_built(home.folder),
+  ) catch TurnLost(_) {
+    fail home.folder.error(pages_draft_name, :missing)
   }
 
   home.folder.rename(pages_draft_name, pages_name)
@@ -345,14 +341,16 @@ fn refuse_if_built(folder: io.Folder) {
 }
 
 // Any log belongs to earlier pages, and mustn't be laid over the new ones.
-fn begin_new_file(home: Home) -> io.File {
+fn begin_new_file<E>(home: Home, check: fn() fails E | io.Error) -> io.File {
   // The draft is a new file, with the permissions of any pages that it will replace.
   claim if succeeds { io.Folder.create_new(path: pages_draft_name) returned _ }
   claim before io.Folder.create_new(_, _, like, _, _) { drafts.is_name_of_pages(like) }
 
-  redo.retire(home)
-  home.folder.sync()
-  drafts.create(home, pages_draft_name)
+  drafts.begin(home, pages_draft_name, () => {
+    check()
+    redo.retire(home)
+    home.folder.sync()
+  })
 }
 
 fn write_new_file<E>(
@@ -419,17 +417,10 @@ fn Pager.fail_draft(self, take error: io.Error) -> never {
 
 // Returns the gate, closed, once this draft may take its place. If it may not, it's removed.
 fn Pager.lock_out_readers(self, name: Str, draft: io.File) -> io.Lock {
-  gate = locks.close_gate(@home())
-  locks.lock_out_readers(@file)
-  {
+  drafts.approve(@home(), name, draft, () => {
+    locks.lock_out_readers(@file)
     @confirm()
-    if not @home().has(name, draft) { fail TurnLost {} }
-  } catch failure {
-    drafts.discard(@home(), name, draft)
-    fail failure
-  }
-
-  gate
+  })
 }
 
 // A log isn't needed once its pages are synced in their places, or their file has been deleted.
@@ -484,11 +475,7 @@ pub fn Pager.replace<E>(
 
   if @commit().setback is some(error) { fail error }
   @file.unlock()
-  gate = locks.close_gate(@home())
-  @confirm()
-  file = begin_new_file(@home())
-  _ = take gate
-
+  file = begin_new_file(@home(), () => @confirm())
   draft = write_new_file(@home(), file, root, (edit fresh) => {
     fill(edit fresh)
     fresh.copy_annex(self)
@@ -543,11 +530,7 @@ fn Pager.commit(edit self) -> Commit {
   for (number, sheet) in @list_new_pages() { @held[number] = sheet }
   @held[0] = @root.sealed()
   numbers = @held.keys().sorted()
-  gate = locks.close_gate(@home())
-  @confirm()
-  draft = drafts.create(@home(), log_draft_name)
-  _ = take gate
-
+  draft = drafts.begin(@home(), log_draft_name, () => @confirm())
   redo.write(
     draft,
     numbers,
