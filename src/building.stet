@@ -5,6 +5,7 @@ import ./districts
 import ./hierarchy { Hierarchy }
 import ./layout { Plan }
 import ./name_index { NamePosition }
+import ./new_pages
 import ./pager { Pager, Receipt }
 import ./records
 import ./shaping
@@ -21,7 +22,7 @@ pub fn plan_for(map: Hierarchy) -> Plan { layout.plan<Narrow>(map) else plan_wid
 
 pub fn create(folder: Path, map: Hierarchy) {
   plan = plan_for(map)
-  pager.create(folder, plan.root(), (edit draft) => fill(edit draft, map, plan))
+  new_pages.create(folder, plan.root(), (edit draft) => fill(edit draft, map, plan))
 }
 
 type Job = street_index | junction_index | district_list | district(Size)

@@ -16,3 +16,15 @@ pub fn in_batches(file: io.File, numbers: [Size], write: fn([Size]) fails io.Err
     _ = tasks.all(() => write(numbers[first..].first_items(size)), () => file.sync())
   }
 }
+
+// Pages that are next to each other are written together. `add` is given an index of `numbers`.
+pub fn write_pages(file: io.File, numbers: [Size], add: fn(Size, edit List<u8>)) {
+  var run = List<u8>()
+  for i, number in numbers {
+    add(i, edit run)
+    if numbers.get(i + 1) != number + 1 or run.size >= write_size {
+      file.write_at((number + 1) * page.size - run.size, run)
+      run.clear()
+    }
+  }
+}

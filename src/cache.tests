@@ -3,6 +3,7 @@ import io
 import system { FakeDisk }
 import tasks
 import ./harness
+import ./new_pages
 import ./opening { Session }
 import ./runs { Placer }
 
@@ -28,7 +29,7 @@ fn create_records(sizes: [Size], first_changing: Size = 1, per_sheet: Size = 2) 
 fn create_with(records: [List<u8>], first_changing: Size, per_sheet: Size) -> List<Size> {
   var placer = Placer.new(1)
   addresses = records.map(record => placer.place(record.size))
-  pager.create("db", Root.new(placer.next_page, first_changing, per_sheet), (edit draft) => {
+  new_pages.create("db", Root.new(placer.next_page, first_changing, per_sheet), (edit draft) => {
     var cache = Cache.new(draft.root)
     for i, record in records {
       at = cache.add(addresses[i], record.size)

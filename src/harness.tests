@@ -1,13 +1,14 @@
 // Builds stores, and compares them with the plain version.
 import ./building
 import ./hierarchy
-import ./plain_hierarchy as plain
 import ./model { Lane }
 import ./name_index { NamePosition }
-import ./plain_ways { Way }
+import ./new_pages
 import ./opening
 import ./pager { Pager }
+import ./plain_hierarchy as plain
 import ./plain_routing
+import ./plain_ways { Way }
 import ./records { Direction, Shape }
 import ./road_map
 import ./routing
@@ -19,7 +20,7 @@ import ./widths { Narrow, Wide, Width }
 pub fn build(folder: Path, text: Str, is_wide: Bool = false) {
   built = hierarchy.of(road_map.parse(text))
   plan = if is_wide { building.plan_wide(built) } else { building.plan_for(built) }
-  pager.create(folder, plan.root(), (edit draft) => building.fill(edit draft, built, plan))
+  new_pages.create(folder, plan.root(), (edit draft) => building.fill(edit draft, built, plan))
 }
 
 pub fn open_to_update(folder: Path) -> Pager { Target.of(folder).open() }

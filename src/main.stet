@@ -8,6 +8,7 @@ import ./committing { Summary }
 import ./hierarchy
 import ./listings
 import ./mistakes { BadLine, BadName, Problem }
+import ./new_pages
 import ./opening { Session }
 import ./page { Damage }
 import ./pager { Replaced }
@@ -40,7 +41,7 @@ Command is cli.Cli
 // rest of these read, take locks or fill a draft.
 claim never uses files except [
   files.read,
-  pager.create,
+  new_pages.create,
   pager.Pager.replace,
   pager.Pager.commit,
   pager.open_to_read,

@@ -6,10 +6,11 @@
 import io
 import ./bulk
 import ./drafts
-import ./home { Home, lock_name, log_draft_name, log_name, pages_draft_name, pages_name }
+import ./home { Home, log_draft_name, log_name, pages_draft_name, pages_name }
 import ./imprints { Imprint, Trace }
 import ./ledger { Ledger, Stamp }
 import ./locks { Turn, TurnLost }
+import ./new_pages
 import ./page { Damage, Page }
 import ./redo
 import ./root { Root }
@@ -27,14 +28,13 @@ pub data Replaced {}
 // aren't in the ledger yet. A draft is a file that's still being made. `imprint` is from when the
 // file was opened. If the file `has_outgrown_root`, the root is from before its annex last grew.
 pub type Pager {
-  file: io.File,
+  pub readonly file: io.File,
   pub readonly imprint: Imprint,
   turn: Turn?,
   pub root: Root,
   held: Map<Size, Box<Page>> = Map(),
   unlisted: Map<Size, u32> = Map(),
   is_draft: Bool = false,
-  inherited_birth: u64? = none,
   pub readonly has_outgrown_root: Bool = false,
   batch_pages: Int = bulk.batch_pages,
 }
@@ -64,6 +64,14 @@ fn Pager.of(home: Home, take file: io.File) -> Pager {
   has_outgrown_root = imprint.pages.size > end * page.size and has_page(file, end)
   Pager { file, imprint, turn: none, root, held, has_outgrown_root }
 }
+
+// Its pages go straight to `file`, which has to be empty.
+pub fn Pager.draft(take file: io.File, take root: Root) -> Pager {
+  imprint = Imprint { pages: Trace.of(file) }
+  Pager { file, imprint, turn: none, root, is_draft: true }
+}
+
+pub fn Pager.into_file(take self) -> io.File { take @file }
 
 fn has_page(file: io.File, number: Size) -> Bool {
   file.read_exact(number * page.size, page.size) is some(bytes) and page.is_intact(number, bytes)
@@ -201,7 +209,11 @@ pub fn Pager.put(self, take pages: Pages, edit receipt: Receipt) {
   }
 
   if @is_draft {
-    write_pages(@file, pages.map(entry => entry.0), (i, edit out) => out.extend(pages[i].1.value))
+    bulk.write_pages(
+      @file,
+      pages.map(entry => entry.0),
+      (i, edit out) => out.extend(pages[i].1.value),
+    )
   } else {
     receipt.unwritten.append(pages)
   }
@@ -238,14 +250,15 @@ fn Pager.copy_annex(edit self, earlier: Pager) {
   @root.set_annex(earlier.root.annex_pages(), earlier.root.annex_hash())
 }
 
-// Enters the new pages in the ledger, and returns its changed sheets.
-fn Pager.list_new_pages(edit self) -> Pages {
+// Enters the new pages in the ledger, and returns its changed sheets. A new file may be given the
+// `birth` of the store that it's for.
+pub fn Pager.list_new_pages(edit self, birth: u64? = none) -> Pages {
   if @unlisted.is_empty() { return [] }
   var root = copy @root
   root.begin_version(Clock.now())
   @unlisted.retain((number, _) => number < root.page_count())  // The rest are the annex's.
   stamps = @unlisted.map((number, checksum) => {
-    inherited = if number == first_free_page { @inherited_birth } else { none }
+    inherited = if number == first_free_page { birth } else { none }
     (number, Stamp { version: inherited else root.version(), checksum })
   })
 
@@ -253,141 +266,6 @@ fn Pager.list_new_pages(edit self) -> Pages {
   @root = root
   @unlisted.clear()
   sheets
-}
-
-// Pages that are next to each other are written together. `add` is given an index of `numbers`.
-fn write_pages(file: io.File, numbers: [Size], add: fn(Size, edit List<u8>)) {
-  var run = List<u8>()
-  for i, number in numbers {
-    add(i, edit run)
-    if numbers.get(i + 1) != number + 1 or run.size >= bulk.write_size {
-      file.write_at((number + 1) * page.size - run.size, run)
-      run.clear()
-    }
-  }
-}
-
-// The log has been removed, and the folder synced since, so no power cut can bring it back.
-spec fn log_is_gone() -> Bool {
-  io.Folder.remove(path: log_name) returned _ and after io.Folder.remove(_, name, _) returned _ {
-    name != log_name or io.Folder.sync(path: "") returned _
-  }
-}
-
-spec fn is_free_in_turn() -> Bool {
-  io.File.lock(shared: false) returned _
-    and after io.File.lock returned _ { io.Folder.exists(path: pages_name) returned false }
-}
-
-// The folder has been found to be a store's, or to hold nothing that a store would remove.
-spec fn is_safe_to_use() -> Bool {
-  io.Folder.exists(path: lock_name) returned true
-    or (io.Folder.exists(path: log_name) returned false
-      and io.Folder.exists(path: log_draft_name) returned false
-      and io.Folder.exists(path: pages_draft_name) returned false)
-}
-
-// Fails if something has this name, and the folder isn't a store's. A build makes the lock file
-// before any other, so looking for it second can't take a running build's file for the user's.
-fn refuse_if_foreign(folder: io.Folder, name: Str) {
-  if folder.exists(name) and not folder.exists(lock_name) { fail folder.error(name, :exists) }
-}
-
-// Makes a file of the pages that `fill` puts. It appears whole or not at all, and never replaces
-// one.
-pub fn create<E>(folder: Path, take root: Root, fill: fn(edit Pager) fails E | io.Error) {
-  // Only a finished draft takes the name, durably, and only once any earlier log is gone for good.
-  claim before io.Folder.rename(_, from, to, durable, _) {
-    durable and from == pages_draft_name and to == pages_name and last write_new_file returned _
-  }
-
-  claim before write_new_file(_, _, _, _) { log_is_gone() and begin_new_file returned _ }
-  claim if succeeds { io.Folder.rename returned _ }
-
-  // Nothing is removed or renamed until the name has been found free, in the writers' turn.
-  claim before io.Folder.remove(_, _, _) { is_free_in_turn() }
-  claim before io.Folder.rename(_, _, _, _, _) { is_free_in_turn() }
-
-  // Until the folder has been found safe, nothing in it is made, removed or replaced.
-  claim before io.Folder.open_to_write(_, _, _, _, _) { is_safe_to_use() }
-  claim before io.Folder.create_new(_, _, _, _, _) { is_safe_to_use() }
-  claim before io.Folder.remove(_, _, _) { is_safe_to_use() }
-  claim before io.Folder.rename(_, _, _, _, _) { is_safe_to_use() }
-
-  io.make_folders(folder)
-  found = Home.to_edit(folder)
-  refuse_if_foreign(found.folder, log_name)
-  refuse_if_foreign(found.folder, log_draft_name)
-  refuse_if_foreign(found.folder, pages_draft_name)
-  refuse_if_foreign(found.folder, pages_name)
-  turn = locks.take_turn(found)
-  home = turn.home
-  file = begin_new_file(home, () => refuse_if_built(home.folder))
-  draft = write_new_file(home, file, root, fill)
-  _gate = drafts.approve(
-    home,
-    pages_draft_name,
-    draft,
-    () => refuse_if_built(home.folder),
-  ) catch TurnLost(_) {
-    fail home.folder.error(pages_draft_name, :missing)
-  }
-
-  home.folder.rename(pages_draft_name, pages_name)
-}
-
-fn refuse_if_built(folder: io.Folder) {
-  if folder.exists(pages_name) { fail folder.error(pages_name, :exists) }
-}
-
-// Any log belongs to earlier pages, and mustn't be laid over the new ones.
-fn begin_new_file<E>(home: Home, check: fn() fails E | io.Error) -> io.File {
-  // The draft is a new file, with the permissions of any pages that it will replace.
-  claim if succeeds { io.Folder.create_new(path: pages_draft_name) returned _ }
-  claim before io.Folder.create_new(_, _, like, _, _) { drafts.is_name_of_pages(like) }
-
-  drafts.begin(home, pages_draft_name, () => {
-    check()
-    redo.retire(home)
-    home.folder.sync()
-  })
-}
-
-fn write_new_file<E>(
-  home: Home,
-  take file: io.File,
-  take root: Root,
-  fill: fn(edit Pager) fails E | io.Error,
-) -> io.File {
-  // The draft has been finished, and nothing is put in it afterward.
-  claim if succeeds { Pager.finish_draft returned _ }
-  claim before io.File.write_at(_, _, _) { not Pager.finish_draft returned _ } except [fill]
-
-  imprint = Imprint { pages: Trace.of(file) }
-  var draft = Pager { file, imprint, turn: none, root, is_draft: true }
-  {
-    fill(edit draft)
-    draft.finish_draft()
-  } catch error {
-    // It may be what has filled the disk.
-    _gate = locks.close_gate(home)
-    drafts.discard(home, pages_draft_name, draft.file)
-    fail error
-  }
-
-  take draft.file
-}
-
-fn Pager.finish_draft(edit self) {
-  // The root is written, and the file is synced after its last write.
-  claim if succeeds { io.File.write_at(_, 0, _) returned _ }
-  claim if succeeds {
-    after io.File.write_at returned _ { io.File.sync returned _ }
-  }
-
-  for (number, sheet) in @list_new_pages() { @file.write_at(number * page.size, sheet.value) }
-  @file.write_at(0, @root.sealed().value)
-  @file.sync()
 }
 
 fn Pager.can_write(self) -> Bool { @turn is not none }
@@ -450,19 +328,21 @@ pub fn Pager.replace<E>(
   claim before redo.retire(_) { (old @held).is_empty() or Pager.write_in_place returned _ }
   claim before io.Folder.remove(_, name, _) { (old @held).is_empty() or may_remove(name) }
 
-  claim before write_new_file(_, _, _, _) { log_is_gone() and begin_new_file returned _ }
+  claim before new_pages.write(_, _, _, _, _) {
+    new_pages.log_is_gone() and new_pages.begin returned _
+  }
 
   // Only a finished draft takes the name, durably, and with readers locked out.
   claim before io.Folder.rename(_, from, to, durable, _) {
-    not write_new_file called
+    not new_pages.write called
       or (durable
         and from == pages_draft_name
         and to == pages_name
-        and last write_new_file returned _)
+        and last new_pages.write returned _)
   }
 
   claim before io.Folder.rename(_, _, _, _, _) {
-    after write_new_file returned _ { io.File.lock(shared: false) returned _ }
+    after new_pages.write returned _ { io.File.lock(shared: false) returned _ }
   }
 
   // Nothing is made or renamed in a store that's now another's.
@@ -470,16 +350,16 @@ pub fn Pager.replace<E>(
   claim before io.Folder.rename(_, _, _, _, _) { is_confirmed() }
 
   claim if succeeds {
-    write_new_file returned _ and after write_new_file returned _ { io.Folder.rename returned _ }
+    new_pages.write returned _ and after new_pages.write returned _ { io.Folder.rename returned _ }
   }
 
+  birth = @birth()
   if @commit().setback is some(error) { fail error }
   @file.unlock()
-  file = begin_new_file(@home(), () => @confirm())
-  draft = write_new_file(@home(), file, root, (edit fresh) => {
+  file = new_pages.begin(@home(), () => @confirm())
+  draft = new_pages.write(@home(), file, root, birth, (edit fresh) => {
     fill(edit fresh)
     fresh.copy_annex(self)
-    fresh.inherited_birth = @birth()
     fresh.root.follow(@root)
   }) catch io.Error(error) {
     @fail_draft(error)
@@ -573,7 +453,7 @@ fn Pager.write_in_place(self, numbers: [Size]) {
   bulk.in_batches(
     @file,
     numbers,
-    batch => write_pages(@file, batch, (i, edit out) => out.extend(@held[batch[i]].value)),
+    batch => bulk.write_pages(@file, batch, (i, edit out) => out.extend(@held[batch[i]].value)),
     @batch_pages,
   )
   @file.sync()

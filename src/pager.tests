@@ -15,7 +15,7 @@ fn put_filled(edit pager: Pager, number: Size, byte: u8) {
 
 // Pages 1 to `count`, each filled with its own number.
 fn create_sample(count: Size = 3, per_sheet: Size = 3) {
-  create(
+  new_pages.create(
     "db",
     Root.new(count + 1, 1, per_sheet),
     (edit draft) => for number in 1..=count { put_filled(edit draft, number, u8.wrap(number)) },
@@ -35,7 +35,11 @@ test "pages read back" {
 
 test "a file is never replaced" {
   create_sample()
-  expect create("db", Root.new(1, 1), (edit _) => {}) fails io.Error { reason: :exists, .. }
+  expect new_pages.create("db", Root.new(1, 1), (edit _) => {}) fails io.Error {
+    reason: :exists,
+    ..,
+  }
+
   expect first_bytes() == [1, 2, 3]
 }
 
