@@ -6,7 +6,7 @@
 // vouches for every page here too.
 import xxh
 import ./page { Damage, Page }
-import ./pager { Pager }
+import ./pager { Pager, Receipt }
 
 const size_at = 8
 const bytes_at = size_at + 4
@@ -30,9 +30,32 @@ pub fn unpack(bits: u64) -> PageLink? {
 
 fn hash_of(bytes: Page) -> u32 { u32.wrap(xxh.xxh64(bytes[..page.capacity])) }
 
+// These two go by the annex's own numbers. Only a link's hash shows that a page isn't out of date.
+fn get_page(pager: Pager, number: Size) -> Box<Page> {
+  pager.intact_page(pager.root.extent().end() + number)
+}
+
+fn put_page(edit pager: Pager, number: Size, take bytes: Box<Page>) {
+  place = pager.root.extent().end() + number
+  page.seal(place, edit bytes.value)
+  var receipt = Receipt.new()
+  pager.put([(place, bytes)], edit receipt)
+  pager.accept(receipt)
+}
+
+// Copies any annex to the file that will replace `earlier`.
+pub fn carry_over(earlier: Pager, edit fresh: Pager) {
+  if earlier.root.format is not :annexed { return }
+  for number in 0..earlier.root.annex_pages() {
+    put_page(edit fresh, number, get_page(earlier, number))
+  }
+
+  fresh.root.set_annex(earlier.root.annex_pages(), earlier.root.annex_hash())
+}
+
 // Adds a page's bytes to `out`, and returns its link.
 fn read_page(pager: Pager, link: PageLink, edit out: List<u8>) -> PageLink? {
-  bytes = pager.annex_page(link.number)
+  bytes = get_page(pager, link.number)
   if hash_of(bytes.value) != link.hash { fail Damage.out_of_step }
   out.extend(bytes.value[bytes_at..][..bytes.value.load_le32(size_at)])
   unpack(bytes.value.load_le64(0))
@@ -44,7 +67,7 @@ fn write_page(edit pager: Pager, number: u32, part: [u8], next: PageLink?) -> Pa
   bytes.value.store_le32(size_at, u32(part.size))
   bytes.value[bytes_at..][..part.size].copy_from(part)
   link = PageLink { number, hash: hash_of(bytes.value) }
-  pager.put_annex_page(number, bytes)
+  put_page(edit pager, number, bytes)
   link
 }
 
@@ -109,7 +132,7 @@ pub fn Annex.remove(edit self, pager: Pager, first: PageLink?) -> List<u8> {
   take record.bytes
 }
 
-// Call this before the pager's commit.
+// Call this before the commit.
 pub fn Annex.save(take self, edit pager: Pager, summary: [u8]) {
   require summary.size <= room
 

@@ -1,7 +1,6 @@
 import io
 import system { FakeDisk }
 import ./harness
-import ./rebuilding
 
 with Fs, Disk, FileInfo, FileControl = FakeDisk.new()
 
@@ -12,14 +11,15 @@ fn links_in(annex: Annex) -> List<PageLink?> {
 
 // Keeps the first `kept` records, and puts `added` in place of the rest.
 fn commit(kept: Size, added: [List<u8>]) {
-  var writer = harness.open_to_update("db"), annex = Annex.open(writer), summary = List<u8>()
+  var (writer, pages) = harness.open_to_update("db")
+  var annex = Annex.open(pages), summary = List<u8>()
   for i, link in links_in(annex) {
-    if i < kept { summary.put_le64(pack(link)) } else { _ = annex.remove(writer, link) }
+    if i < kept { summary.put_le64(pack(link)) } else { _ = annex.remove(pages, link) }
   }
 
-  for record in added { summary.put_le64(pack(annex.add(edit writer, record))) }
-  annex.save(edit writer, summary)
-  _ = writer.finish()
+  for record in added { summary.put_le64(pack(annex.add(edit pages, record))) }
+  annex.save(edit pages, summary)
+  _ = writer.finish(pages)
 }
 
 // This reads every page.
@@ -65,7 +65,7 @@ test "a widened store has the same records" {
   commit(0, [sample(9000, 1), sample(9000, 2)])
   commit(1, [])
   before = pager.open_to_read("db").root.end()
-  expect rebuilding.widen(harness.to_update("db")).pager.root.end() > before
+  expect harness.widen("db").pager.root.end() > before
   expect stored() == [sample(9000, 1)]
 }
 

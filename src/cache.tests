@@ -43,12 +43,13 @@ fn create_with(records: [List<u8>], first_changing: Size, per_sheet: Size) -> Li
 }
 
 fn overwrite(address: Size, bytes: [u8]) {
-  var writer = harness.open_to_update("db"), cache = Cache.new(writer.root)
-  at = cache.locate(writer, address)
+  var (writer, pages) = harness.open_to_update("db")
+  var cache = Cache.new(pages.root)
+  at = cache.locate(pages, address)
   cache.bytes[at..at + bytes.size].copy_from(bytes)
   cache.mark_changed(address)
-  writer.accept(cache.save(writer))
-  _ = writer.finish()
+  pages.accept(cache.save(pages))
+  _ = writer.finish(pages)
 }
 
 // Reads a record as a reader that has kept its cache does.

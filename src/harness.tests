@@ -9,6 +9,7 @@ import ./pager { Pager }
 import ./plain_hierarchy as plain
 import ./plain_routing
 import ./plain_ways { Way }
+import ./rebuilding
 import ./records { Direction, Shape }
 import ./road_map
 import ./routing
@@ -16,6 +17,7 @@ import ./store { Store }
 import ./target { Target }
 import ./vias
 import ./widths { Narrow, Wide, Width }
+import ./writer { Writer }
 
 pub fn build(folder: Path, text: Str, is_wide: Bool = false) {
   built = hierarchy.of(road_map.parse(text))
@@ -23,9 +25,18 @@ pub fn build(folder: Path, text: Str, is_wide: Bool = false) {
   new_pages.create(folder, plan.root(), (edit draft) => building.fill(edit draft, built, plan))
 }
 
-pub fn open_to_update(folder: Path) -> Pager { Target.of(folder).open() }
+pub fn open_to_update(folder: Path) -> (Writer, Pager) { Target.of(folder).open() }
 
-pub fn to_update(folder: Path) -> Store { opening.to_update(open_to_update(folder)) }
+pub fn to_update(folder: Path) -> (Writer, Store) {
+  var (writer, pages) = open_to_update(folder)
+  roads = opening.to_update(edit writer, pages)
+  (writer, roads)
+}
+
+pub fn widen(folder: Path) -> Store {
+  var (writer, roads) = to_update(folder)
+  rebuilding.widen(edit writer, roads)
+}
 
 // Every junction, street and shortcut has to be the same, and each way has to go the same way.
 pub fn expect_plain_contents(folder: Path, expected: plain.Hierarchy) {

@@ -18,6 +18,7 @@ import ./revisions { Revision }
 import ./road_map
 import ./store { Store }
 import ./target { Target }
+import ./writer { Writer }
 
 // Finds the quickest routes on a road map whose travel times keep changing.
 type Command =
@@ -42,8 +43,8 @@ Command is cli.Cli
 claim never uses files except [
   files.read,
   new_pages.create,
-  pager.Pager.replace,
-  pager.Pager.commit,
+  Writer.replace,
+  Writer.commit,
   pager.open_to_read,
   pager.glance,
   pager.Pager.lock_if_unchanged,

@@ -6,10 +6,10 @@ import ./pager { Pager }
 import ./rebuilding
 import ./store { Store }
 import ./target { Target }
+import ./writer { Writer }
 
-// The pages have to be open to update.
-pub fn to_update(take pages: Pager) -> Store {
-  if pages.root.is_old() { rebuilding.upgrade(pages) } else { Store.of(pages) }
+pub fn to_update(edit writer: Writer, take pages: Pager) -> Store {
+  if pages.root.is_old() { rebuilding.upgrade(edit writer, pages) } else { Store.of(pages) }
 }
 
 // A reader that lets go of the store between its queries, and keeps what's still current.
@@ -72,7 +72,9 @@ fn upgraded_if_possible(folder: Path) -> Pager {
   _ = take pages
 
   // A reader doesn't have to be able to write, and reads whichever store is there afterward.
-  Target.of(folder).update((take old_pages) => { _ = to_update(old_pages) }) catch failure {
+  Target.of(folder).update((take writer, take old_pages) => {
+    _ = to_update(edit writer, old_pages)
+  }) catch failure {
     if failure is Damage(damage) { fail damage }
   }
 

@@ -123,9 +123,9 @@ test "one in the third format is read as it is, and followed until it's converte
   expect time_of(edit session, "8,8", "île") == 600
 
   Fs.denied = []
-  roads = harness.to_update("db")
+  (writer, roads) = harness.to_update("db")
   all = revisions.retime(roads, changes.parse(roads, "ferry 5")).changes
-  _ = updating.apply(roads, all).1.finish()
+  _ = writer.finish(updating.apply(roads, all).1)
   expect time_of(edit session, "8,8", "île") == 5
 }
 
@@ -167,20 +167,20 @@ test "a store passes its check, and is the same once it's widened" (roads: List<
   map = samples.map_text(roads)
   harness.build("db", map)
   rebuilding.check(to_read("db"))
-  expect rebuilding.widen(harness.to_update("db")).contents.is_wide
+  expect harness.widen("db").contents.is_wide
   rebuilding.check(to_read("db"))
   harness.expect_plain_contents("db", plain.build(road_map.parse(map)))
 }
 
 test "check finds a wrong shortcut, even if the ledger vouches for it" {
   harness.build("db", "s a -> b 1")
-  var roads = harness.to_update("db")
+  var (writer, roads) = harness.to_update("db")
   address = runs.first_address(roads.pager.root.first_changing())
   at = roads.cache.locate(roads.pager, address)
   roads.cache.bytes[at] ^= 2
   roads.cache.mark_changed(address)
   roads.pager.accept((take roads.cache).save(roads.pager))
-  _ = (take roads.pager).finish()
+  _ = writer.finish(take roads.pager)
   expect rebuilding.check(to_read("db")) fails Damage.out_of_step
 }
 
@@ -208,11 +208,11 @@ test "once a reader has answered, it reads little until the store changes, whate
 
 // Leaves the update in the log.
 fn interrupt_update(folder: Path, lines: Str) {
-  roads = harness.to_update(folder)
+  (writer, roads) = harness.to_update(folder)
   all = revisions.retime(roads, changes.parse(roads, lines)).changes
   (_, updated) = updating.apply(roads, all)
   Fs.syncs_before_failure = 3
-  expect updated.finish().setback is not none
+  expect writer.finish(updated).setback is not none
   Fs.syncs_before_failure = none
 }
 

@@ -1,16 +1,10 @@
 // A folder that holds numbered pages, in the file `pages`. Page 0 is the root.
-//
-// A commit writes its pages to the redo log, and only then to their places. If it's cut short, the
-// log stays, and whoever opens the folder next takes those pages from the log. The next commit
-// includes them, so there's no separate step of recovery, and a reader never has to write.
 import io
 import ./bulk
-import ./drafts
-import ./home { Home, log_draft_name, log_name, pages_draft_name, pages_name }
+import ./home { Home }
 import ./imprints { Imprint, Trace }
 import ./ledger { Ledger, Stamp }
-import ./locks { Turn, TurnLost }
-import ./new_pages
+import ./locks
 import ./page { Damage, Page }
 import ./redo
 import ./root { Root }
@@ -23,20 +17,18 @@ pub type Pages = List<(Size, Box<Page>)>
 // The store that an update began with has been deleted, or another has taken its place.
 pub data Replaced {}
 
-// A view of the pages that no other commit changes. `turn` is none for a reader. The pages that are
+// A view of the pages that no other commit changes. The pages that are
 // `held` in memory stand in for the file's. `unlisted` has the checksums of new pages, which
 // aren't in the ledger yet. A draft is a file that's still being made. `imprint` is from when the
 // file was opened. If the file `has_outgrown_root`, the root is from before its annex last grew.
 pub type Pager {
   pub readonly file: io.File,
   pub readonly imprint: Imprint,
-  turn: Turn?,
   pub root: Root,
-  held: Map<Size, Box<Page>> = Map(),
+  pub readonly held: Map<Size, Box<Page>> = Map(),
   unlisted: Map<Size, u32> = Map(),
   is_draft: Bool = false,
   pub readonly has_outgrown_root: Bool = false,
-  batch_pages: Int = bulk.batch_pages,
 }
 
 pub fn open_to_read(folder: Path) -> Pager {
@@ -46,14 +38,7 @@ pub fn open_to_read(folder: Path) -> Pager {
 
 pub fn glance(home: Home) -> Pager { Pager.of(home, locks.share_pages_without_gate(home)) }
 
-// Call this inside the gate, since an update that has lost its turn may be finishing a commit.
-pub fn Pager.in_turn(take turn: Turn) -> Pager {
-  var pager = Pager.of(turn.home, turn.home.open_pages_to_write())
-  pager.turn = turn
-  pager
-}
-
-fn Pager.of(home: Home, take file: io.File) -> Pager {
+pub fn Pager.of(home: Home, take file: io.File) -> Pager {
   imprint = Imprint.of(home, file)
   var held = redo.read(home)
   if held.get(0) is some(logged) and is_left_over(file, Root.of(logged)) { held.clear() }
@@ -62,13 +47,13 @@ fn Pager.of(home: Home, take file: io.File) -> Pager {
   end = root.end()
   if held.any((number, _) => number >= end) { fail Damage.redo_log }
   has_outgrown_root = imprint.pages.size > end * page.size and has_page(file, end)
-  Pager { file, imprint, turn: none, root, held, has_outgrown_root }
+  Pager { file, imprint, root, held, has_outgrown_root }
 }
 
 // Its pages go straight to `file`, which has to be empty.
 pub fn Pager.draft(take file: io.File, take root: Root) -> Pager {
   imprint = Imprint { pages: Trace.of(file) }
-  Pager { file, imprint, turn: none, root, is_draft: true }
+  Pager { file, imprint, root, is_draft: true }
 }
 
 pub fn Pager.into_file(take self) -> io.File { take @file }
@@ -169,7 +154,7 @@ pub fn Pager.changes_since(self, earlier: Pager, edit known: Ledger) -> List<Siz
   written
 }
 
-fn Pager.intact_page(self, number: Size) -> Box<Page> {
+pub fn Pager.intact_page(self, number: Size) -> Box<Page> {
   var bytes = Box.of(page.blank())
   @load_intact(number, edit bytes.value)
   bytes
@@ -228,28 +213,6 @@ pub fn Pager.accept(edit self, take receipt: Receipt) {
   for (number, bytes) in take receipt.unwritten { @held[number] = bytes }
 }
 
-// The annex numbers its pages from 0, and tells for itself whether one is out of date.
-pub fn Pager.annex_page(self, number: Size) -> Box<Page> {
-  @intact_page(@root.extent().end() + number)
-}
-
-pub fn Pager.put_annex_page(edit self, number: Size, take bytes: Box<Page>) {
-  place = @root.extent().end() + number
-  page.seal(place, edit bytes.value)
-  var receipt = Receipt.new()
-  @put([(place, bytes)], edit receipt)
-  @accept(receipt)
-}
-
-fn Pager.copy_annex(edit self, earlier: Pager) {
-  if earlier.root.format is not :annexed { return }
-  for number in 0..earlier.root.annex_pages() {
-    @put_annex_page(number, earlier.annex_page(number))
-  }
-
-  @root.set_annex(earlier.root.annex_pages(), earlier.root.annex_hash())
-}
-
 // Enters the new pages in the ledger, and returns its changed sheets. A new file may be given the
 // `birth` of the store that it's for.
 pub fn Pager.list_new_pages(edit self, birth: u64? = none) -> Pages {
@@ -268,193 +231,14 @@ pub fn Pager.list_new_pages(edit self, birth: u64? = none) -> Pages {
   sheets
 }
 
-fn Pager.can_write(self) -> Bool { @turn is not none }
-
-fn Pager.own_turn(self) -> read Turn { @turn else panic("it's open to update") }
-
-fn Pager.home(self) -> read Home { @own_turn().home }
-
-// Call this inside the gate. While the turn lasts no other command changes the pages, so if they
-// differ they've been deleted, or others have been moved or copied over them.
-fn Pager.confirm(self) {
-  claim if succeeds {
-    Turn.lasts returned true and Home.has(name: pages_name) returned true
-  }
-
-  if not @own_turn().lasts() { fail TurnLost {} }
-  if not @home().has(pages_name, @file) or Trace.of(@file).head != @imprint.pages.head {
-    fail Replaced {}
-  }
-}
-
-// A draft can't be synced once another update has removed it.
-fn Pager.fail_draft(self, take error: io.Error) -> never {
-  if not @own_turn().lasts() { fail TurnLost {} }
-  fail error
-}
-
-// Returns the gate, closed, once this draft may take its place. If it may not, it's removed.
-fn Pager.lock_out_readers(self, name: Str, draft: io.File) -> io.Lock {
-  drafts.approve(@home(), name, draft, () => {
-    locks.lock_out_readers(@file)
-    @confirm()
-  })
-}
-
-// A log isn't needed once its pages are synced in their places, or their file has been deleted.
-spec fn may_remove(removed: Str) -> Bool {
-  removed == log_draft_name
-    or Pager.write_in_place returned _
-    or Home.has(name: pages_name) returned false
-}
-
-// The gate has been closed, and since then the turn and the pages have been found to be its own.
-spec fn is_confirmed() -> Bool {
-  io.Folder.lock(shared: false) returned _
-    and after io.Folder.lock returned _ { Pager.confirm returned _ }
-}
-
-// Puts a new file in place of this one, whole or not at all, and opens that to update. It keeps
-// the annex and the birth.
-pub fn Pager.replace<E>(
-  take self,
-  take root: Root,
-  fill: fn(edit Pager) fails E | io.Error,
-) -> Pager {
-  require @can_write()
-
-  // The old file's log is only removed once its pages are synced in their places. It's gone for
-  // good before there's a new file to lay it over.
-  claim before redo.retire(_) { (old @held).is_empty() or Pager.write_in_place returned _ }
-  claim before io.Folder.remove(_, name, _) { (old @held).is_empty() or may_remove(name) }
-
-  claim before new_pages.write(_, _, _, _, _) {
-    new_pages.log_is_gone() and new_pages.begin returned _
-  }
-
-  // Only a finished draft takes the name, durably, and with readers locked out.
-  claim before io.Folder.rename(_, from, to, durable, _) {
-    not new_pages.write called
-      or (durable
-        and from == pages_draft_name
-        and to == pages_name
-        and last new_pages.write returned _)
-  }
-
-  claim before io.Folder.rename(_, _, _, _, _) {
-    after new_pages.write returned _ { io.File.lock(shared: false) returned _ }
-  }
-
-  // Nothing is made or renamed in a store that's now another's.
-  claim before io.Folder.create_new(_, _, _, _, _) { is_confirmed() }
-  claim before io.Folder.rename(_, _, _, _, _) { is_confirmed() }
-
-  claim if succeeds {
-    new_pages.write returned _ and after new_pages.write returned _ { io.Folder.rename returned _ }
-  }
-
-  birth = @birth()
-  if @commit().setback is some(error) { fail error }
-  @file.unlock()
-  file = new_pages.begin(@home(), () => @confirm())
-  draft = new_pages.write(@home(), file, root, birth, (edit fresh) => {
-    fill(edit fresh)
-    fresh.copy_annex(self)
-    fresh.root.follow(@root)
-  }) catch io.Error(error) {
-    @fail_draft(error)
-  }
-
-  _gate = @lock_out_readers(pages_draft_name, draft)
-  @home().folder.rename(pages_draft_name, pages_name)
-  Pager.in_turn(take @turn else panic("it can write"))
+// Adds the changed sheets and the root to the pages that are held, which makes them a whole commit.
+pub fn Pager.hold_ledger_and_root(edit self) {
+  for (number, sheet) in @list_new_pages() { @held[number] = sheet }
+  @held[0] = @root.sealed()
 }
 
 // Lets go of the file, and begins a new set of pages that are only ever in memory.
 pub fn Pager.into_memory(take self, take root: Root) -> Pager {
   @let_go()
-  Pager { file: take @file, imprint: take @imprint, turn: none, root }
-}
-
-// `setback` is why the pages are only in the log, if they are. They're committed all the same.
-pub data Commit { pages: Size, setback: io.Error? }
-
-// If this fails, either all of the changes are there or none.
-fn Pager.commit(edit self) -> Commit {
-  require @turn is not none
-
-  // No page is overwritten until the log is safely on disk, and the log stays until they all are.
-  claim before io.Folder.rename(_, _, _, durable, _) { durable and redo.write returned _ }
-  claim before io.File.write_at(_, _, _) { io.Folder.rename returned _ }
-  claim before redo.retire(_) { Pager.write_in_place returned _ }
-  claim before io.File.write_at(_, _, _) { not Pager.write_in_place returned _ }
-
-  // Until then nothing is removed but a draft of the log, unless the pages have gone.
-  claim before io.Folder.remove(_, name, _) { may_remove(name) }
-
-  // Any new file is given the permissions of the pages.
-  claim before io.Folder.create_new(_, _, like, _, _) { drafts.is_name_of_pages(like) }
-
-  // Readers are locked out before anything that they read changes, and stay out.
-  claim before io.Folder.rename(_, _, _, _, _) { io.File.lock(shared: false) returned _ }
-  claim io.File.unlock never called
-
-  // Nothing is made or renamed in a store that's now another's.
-  claim before io.Folder.create_new(_, _, _, _, _) { is_confirmed() }
-  claim before io.Folder.rename(_, _, _, _, _) { is_confirmed() }
-
-  // Changed pages are never reported as committed unless the log has taken its name.
-  claim if succeeds and not (old @held).is_empty() { io.Folder.rename returned _ }
-
-  if @held.is_empty() { return Commit { pages: 0, setback: none } }
-  for (number, sheet) in @list_new_pages() { @held[number] = sheet }
-  @held[0] = @root.sealed()
-  numbers = @held.keys().sorted()
-  draft = drafts.begin(@home(), log_draft_name, () => @confirm())
-  redo.write(
-    draft,
-    numbers,
-    @batch_pages,
-    (number, edit log) => log.extend(@held[number].value),
-  ) catch error {
-    @fail_draft(error)
-  }
-
-  _gate = @lock_out_readers(log_draft_name, draft)
-  redo.publish(@home())
-  @imprint.pages.head = copy @held[0].value[..]
-  {
-    @write_in_place(numbers)
-    redo.retire(@home())
-  } catch error {
-    // The sync fails if the pages have been deleted, and then the log has nothing to belong to.
-    if not (@home().has(pages_name, @file) catch _ { true }) {
-      drafts.discard(@home(), log_name, draft)
-      fail Replaced {}
-    }
-
-    return Commit { pages: numbers.size, setback: error }
-  }
-
-  Commit { pages: numbers.size, setback: none }
-}
-
-// Commits, and lets go of the store.
-pub fn Pager.finish(take self) -> Commit { @commit() }
-
-fn Pager.write_in_place(self, numbers: [Size]) {
-  // The file is synced after the last write.
-  claim before io.File.write_at(_, _, _) { not bulk.in_batches returned _ }
-  claim if succeeds { bulk.in_batches returned _ }
-  claim if succeeds {
-    after bulk.in_batches returned _ { io.File.sync returned _ }
-  }
-
-  bulk.in_batches(
-    @file,
-    numbers,
-    batch => bulk.write_pages(@file, batch, (i, edit out) => out.extend(@held[batch[i]].value)),
-    @batch_pages,
-  )
-  @file.sync()
+  Pager { file: take @file, imprint: take @imprint, root }
 }

@@ -16,6 +16,7 @@ import ./road_map { RoadMap, Street }
 import ./store { Store }
 import ./streets
 import ./widths { Narrow, Wide, Width }
+import ./writer { Writer }
 
 // Junctions are numbered by rank.
 fn read_map<W: Width>(edit roads: Store) -> (RoadMap, Ranking) {
@@ -88,8 +89,8 @@ fn Recipe.fill(self, edit fresh: Pager) {
   if @checksums is some(expected) and checksums_of(fresh) != expected { fail Damage.out_of_step }
 }
 
-fn Recipe.in_place_of(self, take pages: Pager) -> Store {
-  fresh = pages.replace(@plan.root(), (edit draft) => @fill(edit draft))
+fn Recipe.in_place_of(self, edit writer: Writer, take pages: Pager) -> Store {
+  fresh = writer.replace(pages, @plan.root(), (edit draft) => @fill(edit draft))
   Store { ..Store.of(fresh), contents: @plan.contents }
 }
 
@@ -125,20 +126,19 @@ pub fn check(take roads: Store) {
   _ = recipe.in_memory(take roads.pager)
 }
 
-// The store has to be open to update, and stays so.
-pub fn widen(take roads: Store) -> Store {
+pub fn widen(edit writer: Writer, take roads: Store) -> Store {
   claim if succeeds { result.contents.is_wide }
 
   _ = checksums_of(roads.pager)
   map = hierarchy_of(edit roads)
   plan = building.plan_wide(map)
-  Recipe { map, plan }.in_place_of(take roads.pager)
+  Recipe { map, plan }.in_place_of(edit writer, take roads.pager)
 }
 
-// Brings a store from an older format. It has to be open to update, and stays so.
-pub fn upgrade(take old_pages: Pager) -> Store {
+// Brings a store from an older format.
+pub fn upgrade(edit writer: Writer, take old_pages: Pager) -> Store {
   (recipe, pages) = recipe_for_old(old_pages)
-  recipe.in_place_of(pages)
+  recipe.in_place_of(edit writer, pages)
 }
 
 pub fn upgrade_in_memory(take old_pages: Pager) -> Store {

@@ -35,7 +35,7 @@ pub fn Register.open(pager: Pager) -> Register {
   }
 }
 
-// Call this before the pager's commit.
+// Call this before the commit.
 pub fn Register.save(take self, edit pager: Pager) {
   if @street_edits.is_empty() { return }
   @closure_edits.sort_by(change => change.key[..])

@@ -18,7 +18,8 @@ type Slip =
 
 test "check finds closures that are wrong, even if the root vouches for them" {
   harness.build("db", "s a -> b closed\nt a -> b 5")
-  var pages = harness.open_to_update("db"), in_force = Register { count: 1 }
+  var (writer, pages) = harness.open_to_update("db")
+  var in_force = Register { count: 1 }
   slip = each(Slip.all)
   street = match slip {
     :left_open => "t"
@@ -42,7 +43,7 @@ test "check finds closures that are wrong, even if the root vouches for them" {
   }
 
   in_force.save(edit pages)
-  _ = pages.finish()
+  _ = writer.finish(pages)
   if slip is :nothing {
     rebuilding.check(opening.to_read("db"))
   } else {

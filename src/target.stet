@@ -5,6 +5,7 @@ import ./home { Home, lock_name }
 import ./locks { TurnLost }
 import ./page { Damage }
 import ./pager { Pager, Replaced }
+import ./writer { Writer }
 
 // `home` and `began` are kept open, so that nothing else can be given their inodes.
 pub type Target { path: Path, home: Home, began: Pager, birth: u64 }
@@ -39,7 +40,7 @@ fn Target.latest_version(self) -> u64 {
 }
 
 // Waits for the writers' turn. Readers carry on until the commit.
-pub fn Target.open(self) -> Pager {
+pub fn Target.open(self) -> (Writer, Pager) {
   home = Home.to_edit(@path) catch io.Error { reason: :missing, .. } { fail Replaced {} }
   if not home.is_same_folder(@home) { fail Replaced {} }
 
@@ -47,29 +48,31 @@ pub fn Target.open(self) -> Pager {
   if not home.folder.exists(lock_name) { _ = @latest_version() }
   turn = locks.take_turn(home)
   _gate = locks.pass_gate(turn.home)
-  pages = Pager.in_turn(turn)
-  if not @is_store_of(pages) { fail Replaced {} }
-  pages
+  opened = writer.open(turn)
+  if not @is_store_of(opened.1) { fail Replaced {} }
+  opened
 }
 
 // Gives `work` the pages to update, and does so again if it loses its turn before its commit. A
 // missing file or a wrong page isn't blamed on a store that has been replaced.
 pub fn Target.update<T: Owned, E>(
   self,
-  work: fn(take Pager) -> T fails E | Damage | Replaced | TurnLost | io.Error,
+  work: fn(take Writer, take Pager) -> T fails E | Damage | Replaced | TurnLost | io.Error,
 ) -> T {
   var version = @began.root.version()
   loop {
-    return work(@open()) catch failure {
+    {
+      (writer, pages) = @open()
+      return work(writer, pages)
+    } catch failure {
       match failure {
-        TurnLost(_) => continue
+        TurnLost(_) => {}
 
         // Without the turn, it may have read a page that another update had just written.
         Damage(damage) => {
           latest = @latest_version()
           if latest == version { fail damage }
           version = latest
-          continue
         }
 
         // This may have come after the commit, so the work can't be done again.

@@ -9,7 +9,7 @@ type Twins { pager: Pager, tree: Tree = Tree.new(none), plain: Map<List<u8>, u64
 
 fn Twins.new() -> Twins {
   harness.build("db", "s a -> b 1")
-  Twins { pager: harness.open_to_update("db") }
+  Twins { pager: harness.open_to_update("db").1 }
 }
 
 fn Twins.apply(edit self, take edits: List<Edit>) {

@@ -44,7 +44,7 @@ fn Job.new_cache(self, pager: Pager) -> Cache {
   cache
 }
 
-// If a street is changed twice, the later change stands. Nothing is saved until the pager's commit.
+// If a street is changed twice, the later change stands. Nothing is saved until the commit.
 pub fn apply(take roads: Store, take all: List<Change>) -> (Report, Pager) {
   proved require roads.contents.is_wide
     or roads.contents.total_seconds + seconds_in(all) < Narrow.blocked

@@ -11,7 +11,8 @@ with Fs, Disk, FileInfo, FileControl = FakeDisk.new()
 
 // Every line is passed on, even one that a command would leave out because it changes nothing.
 fn commit_changes(text: Str) -> Report {
-  var roads = Store.of(harness.open_to_update("db")), all = List<Change>()
+  var (writer, roads) = harness.to_update("db")
+  var all = List<Change>()
   for line in text.lines() {
     words = line.bytes.words().list()
     place = streets.named(edit roads, words[0])
@@ -21,7 +22,7 @@ fn commit_changes(text: Str) -> Report {
   }
 
   (report, updated) = apply(roads, all)
-  _ = updated.finish()
+  _ = writer.finish(updated)
   report
 }
 
