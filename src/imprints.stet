@@ -10,7 +10,7 @@ import ./redo
 // commit. But an old format has no versions, and an old root may be put back. Then only the times
 // show a change, and `changed` is the one that can't be set.
 pub data Trace {
-  identity: (Int, Int),
+  inode: (Int, Int),
   size: Int,
   modified: FileTime,
   changed: FileTime,
@@ -20,7 +20,7 @@ pub data Trace {
 pub fn Trace.of(file: io.File, head_size: Size = page.size) -> Trace {
   found = file_details.metadata_of(file)
   Trace {
-    identity: (found.device, found.inode),
+    inode: (found.device, found.inode),
     size: found.size,
     modified: found.modified,
     changed: found.changed,

@@ -6,12 +6,14 @@ import ./building
 import ./changes
 import ./committing { Summary }
 import ./hierarchy
+import ./identity { Replaced }
 import ./listings
+import ./locks
 import ./mistakes { BadLine, BadName, Problem }
 import ./new_pages
 import ./opening { Session }
 import ./page { Damage }
-import ./pager { Replaced }
+import ./pager
 import ./queries { UnknownJunction }
 import ./rebuilding
 import ./revisions { Revision }
@@ -46,7 +48,7 @@ claim never uses files except [
   Writer.replace,
   Writer.commit,
   pager.open_to_read,
-  pager.glance,
+  locks.share_pages_without_gate,
   pager.Pager.lock_if_unchanged,
   Target.open,
   pager.Pager.put,

@@ -2,6 +2,7 @@
 import io
 import ./bulk
 import ./home { Home }
+import ./identity
 import ./imprints { Imprint, Trace }
 import ./ledger { Ledger, Stamp }
 import ./locks
@@ -13,9 +14,6 @@ pub const first_free_page = 1
 
 // Sealed pages, each with its number.
 pub type Pages = List<(Size, Box<Page>)>
-
-// The store that an update began with has been deleted, or another has taken its place.
-pub data Replaced {}
 
 // A view of the pages that no other commit changes. The pages that are
 // `held` in memory stand in for the file's. `unlisted` has the checksums of new pages, which
@@ -35,8 +33,6 @@ pub fn open_to_read(folder: Path) -> Pager {
   home = Home.to_read(folder)
   Pager.of(home, locks.share_pages(home))
 }
-
-pub fn glance(home: Home) -> Pager { Pager.of(home, locks.share_pages_without_gate(home)) }
 
 pub fn Pager.of(home: Home, take file: io.File) -> Pager {
   imprint = Imprint.of(home, file)
@@ -68,7 +64,7 @@ fn has_page(file: io.File, number: Size) -> Bool {
 fn is_left_over(file: io.File, logged: Root) -> Bool {
   bytes = read_root(file) catch Damage(_) { return false }  // The commit was writing it.
   in_place = Root.of(bytes)
-  not in_place.is_same_file(logged) or logged.version() < in_place.version()
+  not in_place.has_layout_of(logged) or logged.version() < in_place.version()
 }
 
 fn read_root(file: io.File) -> Box<Page> {
@@ -92,20 +88,14 @@ pub fn Pager.load(self, edit known: Ledger, first: Size, edit into: [u8]) {
   @load_intact(first, edit into)
   if not @root.format.has_ledger { return }
   for i in 0..into.size / page.size {
-    expected = @unlisted.get(first + i)
-      else known.stamp_of(@root, first + i, sheet => @intact_page(sheet)).checksum
+    expected = @unlisted.get(first + i) else @stamp_of(edit known, first + i).checksum
     if page.stored_checksum(into.chunk(i, page.size)) != expected { fail Damage.out_of_step }
   }
 }
 
-// Tells a store from any other that was built, whatever its times. It's the version of a page that
-// no commit writes, and a file that replaces this one inherits it. An old format has no versions,
-// so its layout has to do.
-pub fn Pager.birth(self) -> u64 {
-  if @root.format is :first { return u64(@root.page_count()) }
-  if @root.is_old() { return @root.identity() }
-  var known = Ledger.new()
-  known.stamp_of(@root, first_free_page, sheet => @intact_page(sheet)).version
+// The ledger's stamp for a page. `known` is as for `load`.
+pub fn Pager.stamp_of(self, edit known: Ledger, number: Size) -> Stamp {
+  known.stamp_of(@root, number, sheet => @intact_page(sheet))
 }
 
 // Lets commits go ahead. The file stays open, so that no other can be given its inode and be taken
@@ -120,10 +110,6 @@ pub fn Pager.lock_if_unchanged(self, folder: Path) -> io.File? {
   if Imprint.of(home, file) == @imprint { file } else { none }
 }
 
-pub fn Pager.has_file_of(self, other: Pager) -> Bool {
-  @imprint.pages.identity == other.imprint.pages.identity
-}
-
 // A commit that writes any page also writes one whose entry is in the root. So if none of those
 // differs from its entry, the root isn't an old one among newer pages.
 pub fn Pager.has_latest_root(self) -> Bool {
@@ -132,7 +118,7 @@ pub fn Pager.has_latest_root(self) -> Bool {
   for number in max(extent.first_in_root(), @root.first_changing())..extent.end() {
     if @held.has(number) { continue }
     size = @file.read_at(number * page.size + page.capacity, edit checksum)
-    stamp = known.stamp_of(@root, number, sheet => @intact_page(sheet))
+    stamp = @stamp_of(edit known, number)
     if size < checksum.size or checksum.load_le32(0) != stamp.checksum { return false }
   }
 
@@ -142,7 +128,7 @@ pub fn Pager.has_latest_root(self) -> Bool {
 // Returns the pages that have been written since `earlier` used `known` to load them, or none if
 // any page may differ. Call this when the files have changed.
 pub fn Pager.changes_since(self, earlier: Pager, edit known: Ledger) -> List<Size>? {
-  if not (@has_file_of(earlier) and @root.is_same_file(earlier.root)) { return none }
+  if identity.fate_of(earlier, self) is not :kept { return none }
   if @root.is_old() { return none }
 
   // Unless commits account for the change, the root can't be trusted to list what was written.

@@ -76,8 +76,8 @@ fn checksums_of(pager: Pager) -> List<u32> {
     for each in pages.chunks(page.size) { checksums.push(page.stored_checksum(each)) }
   }
 
-  identity = checksums[..pager.root.first_changing() - 1].sum(checksum => u64(checksum))
-  if identity != pager.root.identity() { fail Damage.out_of_step }
+  layout_sum = checksums[..pager.root.first_changing() - 1].sum(checksum => u64(checksum))
+  if layout_sum != pager.root.layout_sum() { fail Damage.out_of_step }
   checksums
 }
 

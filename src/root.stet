@@ -23,7 +23,7 @@ const per_sheet_at = version_at + 8
 const entries_at = per_sheet_at + 4
 const max_entries = (page.capacity - entries_at) / ledger.entry_size
 
-// The pages below `first_changing` never change, and `identity` is the sum of their checksums.
+// The pages below `first_changing` never change, and `layout_sum` is the sum of their checksums.
 pub type Root { pub readonly bytes: Box<Page>, pub readonly format: Format }
 
 pub fn Root.new(page_count: Size, first_changing: Size, per_sheet: Size = max_entries) -> Root {
@@ -46,7 +46,7 @@ pub fn Root.is_old(self) -> Bool { @format is not :present | :annexed }
 // This leaves out the ledger's sheets and the annex.
 pub fn Root.page_count(self) -> Size { Size(@bytes.value.load_le64(16)) }
 
-pub fn Root.identity(self) -> u64 { @bytes.value.load_le64(24) }
+pub fn Root.layout_sum(self) -> u64 { @bytes.value.load_le64(24) }
 
 pub fn Root.first_changing(self) -> Size { Size(@bytes.value.load_le64(32)) }
 
@@ -115,8 +115,8 @@ pub fn Root.set_entry(edit self, slot: Size, stamp: Stamp) {
 
 pub fn Root.note_write(edit self, number: Size, checksum: u32) {
   if number < @first_changing() {
-    identity = @identity() +% u64(checksum)
-    @bytes.value.store_le64(24, identity)
+    layout_sum = @layout_sum() +% u64(checksum)
+    @bytes.value.store_le64(24, layout_sum)
   }
 }
 
@@ -126,8 +126,8 @@ pub fn Root.sealed(self) -> Box<Page> {
   bytes
 }
 
-// Whether both describe the same file, though perhaps at different times.
-pub fn Root.is_same_file(self, other: Root) -> Bool {
+// Whether both describe the same records in the same places, though perhaps with other times.
+pub fn Root.has_layout_of(self, other: Root) -> Bool {
   if @format is :first {
     other.format is :first
   } else {

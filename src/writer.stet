@@ -8,10 +8,11 @@ import ./annex
 import ./bulk
 import ./drafts
 import ./home { Home, log_draft_name, log_name, pages_draft_name, pages_name }
+import ./identity { Replaced }
 import ./locks { Turn, TurnLost }
 import ./new_pages
 import ./page
-import ./pager { Pager, Replaced }
+import ./pager { Pager }
 import ./redo
 import ./root { Root }
 
@@ -194,7 +195,7 @@ pub fn Writer.replace<E>(
     new_pages.write returned _ and after new_pages.write returned _ { io.Folder.rename returned _ }
   }
 
-  birth = pages.birth()
+  birth = identity.birth_of(pages)
   if @commit(edit pages).setback is some(error) { fail error }
   pages.let_go()
   file = new_pages.begin(@turn.home, () => @confirm(pages.file))

@@ -193,10 +193,7 @@ test "an old page is refused, whether it has records, is a sheet of the ledger o
 fn versions() -> List<u64> {
   reader = open_to_read("db")
   var known = Ledger.new()
-  List.filled_by(
-    reader.root.extent().end() - 1,
-    i => known.stamp_of(reader.root, i + 1, sheet => reader.intact_page(sheet)).version,
-  )
+  List.filled_by(reader.root.extent().end() - 1, i => reader.stamp_of(edit known, i + 1).version)
 }
 
 test "just the pages and sheets that a commit writes get a new version, whatever their bytes" {
