@@ -93,7 +93,7 @@ pub type Annex {
 
 // A store that has no annex gives an empty one, and gains it on the first `save`.
 pub fn Annex.open(pager: Pager) -> Annex {
-  if pager.has_outgrown_root { fail Damage.out_of_step }
+  if pager.has_outgrown_root() { fail Damage.out_of_step }
   if pager.root.format is not :annexed { return Annex {} }
   var summary = List<u8>()
   free = read_page(pager, PageLink { number: 0, hash: pager.root.annex_hash() }, edit summary)

@@ -24,7 +24,7 @@ fn commit(kept: Size, added: [List<u8>]) {
 
 // This reads every page.
 fn stored() -> List<List<u8>> {
-  reader = pager.open_to_read("db")
+  reader = harness.open_to_read("db")
   annex = Annex.open(reader)
   records = links_in(annex).map(link => read(reader, link))
   annex.check(reader, records.flat_map(record => copy record.pages))
@@ -64,7 +64,7 @@ test "a widened store has the same records" {
   harness.build("db", List.filled_by(500, i => "s{i} a{i} -> b{i} 1").join("\n"))
   commit(0, [sample(9000, 1), sample(9000, 2)])
   commit(1, [])
-  before = pager.open_to_read("db").root.end()
+  before = harness.open_to_read("db").root.end()
   expect harness.widen("db").pager.root.end() > before
   expect stored() == [sample(9000, 1)]
 }

@@ -10,7 +10,7 @@ with Fs, Disk, FileInfo, FileControl = FakeDisk.new()
 fn expect_reads_back(text: Str, is_wide: Bool = false) {
   harness.build("db", text, is_wide)
   harness.expect_plain_contents("db", plain.build(road_map.parse(text)))
-  var roads = Store.of(pager.open_to_read("db"))
+  var roads = Store.of(harness.open_to_read("db"))
   expect roads.find_junction("nowhere") is none and roads.find_junction("") is none
 }
 

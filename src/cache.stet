@@ -1,6 +1,7 @@
 // The runs of pages that are in memory. They're all in one list, so a record is just an offset
 // there. A run's pages are closed up over their checksums, which leaves even a long record in one
 // piece.
+import ./freshness
 import ./ledger { Ledger }
 import ./page { Damage }
 import ./pager { Pager, Pages, Receipt }
@@ -190,7 +191,7 @@ pub inline fn Cache.trim(edit self, room: Int) {
 
 // Brings the cache up to date for `pager`. It was last used with `earlier`.
 pub fn Cache.refresh(edit self, earlier: Pager, pager: Pager) {
-  outdated = pager.changes_since(earlier, edit @ledger) else {
+  outdated = freshness.written_since(earlier, pager, edit @ledger) else {
     self = Cache.new(pager.root)
     return
   }

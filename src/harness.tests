@@ -1,5 +1,6 @@
 // Builds stores, and compares them with the plain version.
 import ./building
+import ./freshness { Snapshot }
 import ./hierarchy
 import ./model { Lane }
 import ./name_index { NamePosition }
@@ -25,6 +26,8 @@ pub fn build(folder: Path, text: Str, is_wide: Bool = false) {
   new_pages.create(folder, plan.root(), (edit draft) => building.fill(edit draft, built, plan))
 }
 
+pub fn open_to_read(folder: Path) -> Pager { take Snapshot.of(folder).pages }
+
 pub fn open_to_update(folder: Path) -> (Writer, Pager) { Target.of(folder).open() }
 
 pub fn to_update(folder: Path) -> (Writer, Store) {
@@ -40,7 +43,7 @@ pub fn widen(folder: Path) -> Store {
 
 // Every junction, street and shortcut has to be the same, and each way has to go the same way.
 pub fn expect_plain_contents(folder: Path, expected: plain.Hierarchy) {
-  var roads = Store.of(pager.open_to_read(folder))
+  var roads = Store.of(open_to_read(folder))
   expect (roads.contents.junctions, roads.contents.streets)
     == (expected.rows.size, expected.streets.size)
   expect roads.contents.shortcuts == expected.rows.sum(row => row.size)
@@ -172,7 +175,7 @@ fn position_of(edit roads: Store, name: Str) -> NamePosition {
 // Checks the routes from every `stride`th junction to every junction. Each has to take the model's
 // time, and be the very route that the plain version picks.
 pub fn expect_quickest_routes(folder: Path, map: Str, stride: Int = 1) {
-  var roads = Store.of(pager.open_to_read(folder))
+  var roads = Store.of(open_to_read(folder))
   built = plain.build(road_map.parse(map))
   (names, lanes) = (built.junctions, model.lanes_of(map))
   open_lanes = Set.of(lanes)

@@ -23,7 +23,7 @@ table fate_from(is_same_file: Bool, is_same_layout: Bool) -> Fate {
 }
 
 pub fn fate_of(earlier: Pager, now: Pager) -> Fate {
-  fate_from(now.file.stat().is_same_file(earlier.file.stat()), now.root.has_layout_of(earlier.root))
+  fate_from(now.stat.is_same_file(earlier.stat), now.root.has_layout_of(earlier.root))
 }
 
 // Tells a store from any other that was built, whatever its times. It's the version of a page that

@@ -47,9 +47,8 @@ claim never uses files except [
   new_pages.create,
   Writer.replace,
   Writer.commit,
-  pager.open_to_read,
+  locks.share_pages,
   locks.share_pages_without_gate,
-  pager.Pager.lock_if_unchanged,
   Target.open,
   pager.Pager.put,
   io.File.unlock,

@@ -1,11 +1,10 @@
-// A folder that holds numbered pages, in the file `pages`. Page 0 is the root.
+// Reads a store's numbered pages, checks them, and keeps new ones for their commit. Page 0 is the
+// root. If a commit was cut short, its pages are taken from the redo log.
 import io
+import system { Stat }
 import ./bulk
 import ./home { Home }
-import ./identity
-import ./imprints { Imprint, Trace }
 import ./ledger { Ledger, Stamp }
-import ./locks
 import ./page { Damage, Page }
 import ./redo
 import ./root { Root }
@@ -15,44 +14,55 @@ pub const first_free_page = 1
 // Sealed pages, each with its number.
 pub type Pages = List<(Size, Box<Page>)>
 
-// A view of the pages that no other commit changes. The pages that are
-// `held` in memory stand in for the file's. `unlisted` has the checksums of new pages, which
-// aren't in the ledger yet. A draft is a file that's still being made. `imprint` is from when the
-// file was opened. If the file `has_outgrown_root`, the root is from before its annex last grew.
+// A `stored` pager reads a store's file, and holds new pages until a Writer commits them. If the
+// file `has_outgrown_root`, the root is from before its annex last grew. A `draft` writes new pages
+// straight to a file that's still being made. A `stand_in` holds all of its pages, and only keeps
+// its file open.
+type Kind = stored(has_outgrown_root: Bool) | draft | stand_in
+
+// A view of the pages that no other commit changes. Those that are `held` in memory are read in
+// place of the file's. `unlisted` has the checksums of new pages, which aren't in the ledger yet.
 pub type Pager {
+  kind: Kind,
   pub readonly file: io.File,
-  pub readonly imprint: Imprint,
+  pub readonly stat: Stat,  // from when the file was opened
   pub root: Root,
   pub readonly held: Map<Size, Box<Page>> = Map(),
   unlisted: Map<Size, u32> = Map(),
-  is_draft: Bool = false,
-  pub readonly has_outgrown_root: Bool = false,
 }
 
-pub fn open_to_read(folder: Path) -> Pager {
-  home = Home.to_read(folder)
-  Pager.of(home, locks.share_pages(home))
-}
-
+// `file` is the folder's `pages`. The caller has locked it, or has the turn.
 pub fn Pager.of(home: Home, take file: io.File) -> Pager {
-  imprint = Imprint.of(home, file)
+  stat = file.stat()
   var held = redo.read(home)
   if held.get(0) is some(logged) and is_left_over(file, Root.of(logged)) { held.clear() }
   first = held.get(0) else read_root(file)
   root = Root.of(first)
   end = root.end()
   if held.any((number, _) => number >= end) { fail Damage.redo_log }
-  has_outgrown_root = imprint.pages.size > end * page.size and has_page(file, end)
-  Pager { file, imprint, root, held, has_outgrown_root }
+  has_outgrown_root = stat.size > end * page.size and has_page(file, end)
+  Pager { kind: :stored(has_outgrown_root), file, stat, root, held }
 }
 
-// Its pages go straight to `file`, which has to be empty.
+// `file` has to be empty.
 pub fn Pager.draft(take file: io.File, take root: Root) -> Pager {
-  imprint = Imprint { pages: Trace.of(file) }
-  Pager { file, imprint, root, is_draft: true }
+  stat = file.stat()
+  Pager { kind: :draft, file, stat, root }
+}
+
+// Lets go of the file, and begins a new set of pages that are only ever in memory.
+pub fn Pager.into_stand_in(take self, take root: Root) -> Pager {
+  @let_go()
+  Pager { kind: :stand_in, file: take @file, stat: @stat, root }
 }
 
 pub fn Pager.into_file(take self) -> io.File { take @file }
+
+// Lets commits go ahead. The file stays open, so that no other can be given its inode and be taken
+// for it.
+pub fn Pager.let_go(self) { @file.unlock() }
+
+pub fn Pager.has_outgrown_root(self) -> Bool { @kind is :stored(true) }
 
 fn has_page(file: io.File, number: Size) -> Bool {
   file.read_exact(number * page.size, page.size) is some(bytes) and page.is_intact(number, bytes)
@@ -98,48 +108,6 @@ pub fn Pager.stamp_of(self, edit known: Ledger, number: Size) -> Stamp {
   known.stamp_of(@root, number, sheet => @intact_page(sheet))
 }
 
-// Lets commits go ahead. The file stays open, so that no other can be given its inode and be taken
-// for it.
-pub fn Pager.let_go(self) { @file.unlock() }
-
-// Locks the store in `folder` for reading, if it's just as it was when this was opened. Then these
-// pages are current until the result is dropped, and no log has to be read again.
-pub fn Pager.lock_if_unchanged(self, folder: Path) -> io.File? {
-  home = Home.to_read(folder)
-  file = locks.share_pages(home)
-  if Imprint.of(home, file) == @imprint { file } else { none }
-}
-
-// A commit that writes any page also writes one whose entry is in the root. So if none of those
-// differs from its entry, the root isn't an old one among newer pages.
-pub fn Pager.has_latest_root(self) -> Bool {
-  extent = @root.extent()
-  var known = Ledger.new(), checksum = [u8(0); 4]
-  for number in max(extent.first_in_root(), @root.first_changing())..extent.end() {
-    if @held.has(number) { continue }
-    size = @file.read_at(number * page.size + page.capacity, edit checksum)
-    stamp = @stamp_of(edit known, number)
-    if size < checksum.size or checksum.load_le32(0) != stamp.checksum { return false }
-  }
-
-  true
-}
-
-// Returns the pages that have been written since `earlier` used `known` to load them, or none if
-// any page may differ. Call this when the files have changed.
-pub fn Pager.changes_since(self, earlier: Pager, edit known: Ledger) -> List<Size>? {
-  if identity.fate_of(earlier, self) is not :kept { return none }
-  if @root.is_old() { return none }
-
-  // Unless commits account for the change, the root can't be trusted to list what was written.
-  if @root.version() <= earlier.root.version() or not @has_latest_root() { return none }
-  written = known.refresh(earlier.root, @root, sheet => @intact_page(sheet))
-
-  // No commit writes these, so another file has been copied over this one.
-  if written.any(number => number < @root.first_changing()) { return none }
-  written
-}
-
 pub fn Pager.intact_page(self, number: Size) -> Box<Page> {
   var bytes = Box.of(page.blank())
   @load_intact(number, edit bytes.value)
@@ -173,13 +141,13 @@ pub fn Receipt.new() -> Receipt { Receipt { checksums: [], unwritten: [] } }
 // New pages are added in two steps, so that several cores can take the first at once. Only a
 // draft's go straight to the file.
 pub fn Pager.put(self, take pages: Pages, edit receipt: Receipt) {
-  claim if not @is_draft { io.File.write_at never called }
+  claim if @kind is not :draft { io.File.write_at never called }
 
   for (number, bytes) in pages {
     receipt.checksums.push((number, page.stored_checksum(bytes.value)))
   }
 
-  if @is_draft {
+  if @kind is :draft {
     bulk.write_pages(
       @file,
       pages.map(entry => entry.0),
@@ -211,7 +179,7 @@ pub fn Pager.list_new_pages(edit self, birth: u64? = none) -> Pages {
     (number, Stamp { version: inherited else root.version(), checksum })
   })
 
-  sheets = ledger.enter(edit root, stamps, @is_draft, sheet => @intact_page(sheet))
+  sheets = ledger.enter(edit root, stamps, @kind is :draft, sheet => @intact_page(sheet))
   @root = root
   @unlisted.clear()
   sheets
@@ -221,10 +189,4 @@ pub fn Pager.list_new_pages(edit self, birth: u64? = none) -> Pages {
 pub fn Pager.hold_ledger_and_root(edit self) {
   for (number, sheet) in @list_new_pages() { @held[number] = sheet }
   @held[0] = @root.sealed()
-}
-
-// Lets go of the file, and begins a new set of pages that are only ever in memory.
-pub fn Pager.into_memory(take self, take root: Root) -> Pager {
-  @let_go()
-  Pager { file: take @file, imprint: take @imprint, root }
 }

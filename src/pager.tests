@@ -1,4 +1,5 @@
 import system { FakeDisk }
+import ./harness
 import ./new_pages
 
 with Fs, Disk, FileInfo, FileControl = FakeDisk.new()
@@ -22,7 +23,7 @@ pub fn create_sample(count: Size = 3, per_sheet: Size = 3) {
 
 pub fn first_bytes(count: Size = 3) -> List<u8> {
   var bytes = List.filled(count * page.size, u8(0)), known = Ledger.new()
-  open_to_read("db").load(edit known, 1, edit bytes)
+  harness.open_to_read("db").load(edit known, 1, edit bytes)
   List.filled_by(count, i => bytes[i * page.size])
 }
 

@@ -96,7 +96,7 @@ fn Recipe.in_place_of(self, edit writer: Writer, take pages: Pager) -> Store {
 
 // This lets go of `pages` first, so updates needn't wait for it.
 fn Recipe.in_memory(self, take pages: Pager) -> Store {
-  var fresh = pages.into_memory(@plan.root())
+  var fresh = pages.into_stand_in(@plan.root())
   @fill(edit fresh)
   Store.of(fresh)
 }

@@ -14,6 +14,8 @@ pub table Format | label: Str         | has_ledger: Bool {
   annexed        | "road shortcuts 5" | true
 }
 
+pub fn Format.is_old(self) -> Bool { self is not :present | :annexed }
+
 const contents_at = 40
 pub const contents_size = 120
 
@@ -41,7 +43,7 @@ pub fn Root.of(take bytes: Box<Page>) -> Root {
   Root { bytes, format }
 }
 
-pub fn Root.is_old(self) -> Bool { @format is not :present | :annexed }
+pub fn Root.is_old(self) -> Bool { @format.is_old() }
 
 // This leaves out the ledger's sheets and the annex.
 pub fn Root.page_count(self) -> Size { Size(@bytes.value.load_le64(16)) }

@@ -4,7 +4,7 @@ import system { FakeDisk }
 import ./harness
 import ./ledger { Ledger }
 import ./page { Damage }
-import ./pager { create_sample, first_bytes, open_to_read, put_filled }
+import ./pager { create_sample, first_bytes, put_filled }
 
 with Fs, Disk, FileInfo, FileControl = FakeDisk.new()
 
@@ -191,7 +191,7 @@ test "an old page is refused, whether it has records, is a sheet of the ledger o
 }
 
 fn versions() -> List<u64> {
-  reader = open_to_read("db")
+  reader = harness.open_to_read("db")
   var known = Ledger.new()
   List.filled_by(reader.root.extent().end() - 1, i => reader.stamp_of(edit known, i + 1).version)
 }
@@ -199,11 +199,11 @@ fn versions() -> List<u64> {
 test "just the pages and sheets that a commit writes get a new version, whatever their bytes" {
   create_sample(9, per_sheet: each(2, 3, 9))
   number = each(1..=9)
-  (before, extent) = (versions(), open_to_read("db").root.extent())
+  (before, extent) = (versions(), harness.open_to_read("db").root.extent())
   _ = commit_bytes([number], each(u8(number), 77))
 
   var expected = copy before, written: Size = number
-  latest = open_to_read("db").root.version()
+  latest = harness.open_to_read("db").root.version()
   while written != 0 {
     expected[written - 1] = latest
     written = extent.entry_of(written).sheet
