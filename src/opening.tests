@@ -1,12 +1,10 @@
 import system { FakeDisk }
 import ./changes
-import ./drafts
 import ./harness
-import ./home { Home, log_draft_name }
+import ./leftovers
 import ./old_stores { OldStore }
-import ./page { Damage }
+import ./page { Damage, Page }
 import ./plain_hierarchy as plain
-import ./redo
 import ./revisions
 import ./road_map
 import ./routing
@@ -23,6 +21,28 @@ fn put_old_store(old_store: OldStore, has_log: Bool) -> Text {
   if not has_log { return old_stores.map.utf8_lossy() }
   io.save("db/redo", old_store.log)
   old_stores.map.utf8_lossy().replace("île closed", "île 600 700")
+}
+
+fn time_of(edit session: Session, from: Str, to: Str) -> Int? {
+  var seconds: Int? = none
+  session.with_store((edit roads) => {
+    (some(start), some(end)) = (roads.find_junction(from), roads.find_junction(to)) else return
+    seconds = routing.quickest(edit roads, start, end)?.seconds
+  })
+
+  seconds
+}
+
+// Returns an update that's ready to commit.
+fn retimed(folder: Path, lines: Str) -> (Writer, Pager) {
+  (writer, roads) = harness.to_update(folder)
+  all = revisions.retime(roads, changes.parse(roads, lines)).changes
+  (writer, updating.apply(roads, all).1)
+}
+
+fn update_unsynced(folder: Path, lines: Str) {
+  (writer, pages) = retimed(folder, lines)
+  leftovers.commit_without_last_sync(writer, pages)
 }
 
 test "an old store is upgraded by whoever opens it, with its log" {
@@ -71,14 +91,13 @@ fn in_second_format(map: Str) -> List<u8> {
   pages
 }
 
-fn time_of(edit session: Session, from: Str, to: Str) -> Int? {
-  var seconds: Int? = none
-  session.with_store((edit roads) => {
-    (some(start), some(end)) = (roads.find_junction(from), roads.find_junction(to)) else return
-    seconds = routing.quickest(edit roads, start, end)?.seconds
-  })
+fn numbered(file: [u8]) -> Map<Size, Box<Page>> {
+  var pages = Map<Size, Box<Page>>()
+  for number in 0..file.size / page.size {
+    pages.get_or_insert(number, Box.of(page.blank())).value.copy_from(file.chunk(number, page.size))
+  }
 
-  seconds
+  pages
 }
 
 type Arrival = in_place | new_file | in_log
@@ -96,16 +115,7 @@ test "it follows them even if its root stays the same" {
   match each(Arrival.all) {
     :in_place => io.open_to_write("db/pages").write_at(0, after)
     :new_file => io.save("db/pages", after)
-    :in_log => {
-      home = Home.to_edit("db")
-      redo.write(
-        drafts.create(home, log_draft_name),
-        List.filled_by(after.size / page.size, number => Size(number)),
-        8,
-        (number, edit log) => log.extend(after.chunk(number, page.size)),
-      )
-      redo.publish(home)
-    }
+    :in_log => leftovers.put_log("db", numbered(after))
   }
 
   expect time_of(edit session, "a", "b") == 2
@@ -123,9 +133,8 @@ test "one in the third format is read as it is, and followed until it's converte
   expect time_of(edit session, "8,8", "île") == 600
 
   Fs.denied = []
-  (writer, roads) = harness.to_update("db")
-  all = revisions.retime(roads, changes.parse(roads, "ferry 5")).changes
-  _ = writer.finish(updating.apply(roads, all).1)
+  (writer, pages) = retimed("db", "ferry 5")
+  _ = writer.finish(pages)
   expect time_of(edit session, "8,8", "île") == 5
 }
 
@@ -155,7 +164,7 @@ test "nor is one whose own ledger refuses a page" {
 
 test "a log that outlived its new file is passed over" {
   harness.build("other", "s a -> b 1")
-  interrupt_update("other", "s 2")
+  update_unsynced("other", "s 2")
 
   map = put_old_store(each(OldStore.all), has_log: false)
   io.copy_file("other/redo", "db/redo")
@@ -194,7 +203,7 @@ test "once a reader has answered, it reads little until the store changes, whate
   match each("read-only", "converted", "interrupted") {
     "read-only" => Fs.denied = ["db/writer.lock"]
     "converted" => _ = harness.to_update("db")
-    else => interrupt_update("db", "ferry 5")
+    else => update_unsynced("db", "ferry 5")
   }
 
   var session = Session.new("db")
@@ -206,22 +215,12 @@ test "once a reader has answered, it reads little until the store changes, whate
   expect bytes_read() - before < 3 * page.size
 }
 
-// Leaves the update in the log.
-fn interrupt_update(folder: Path, lines: Str) {
-  (writer, roads) = harness.to_update(folder)
-  all = revisions.retime(roads, changes.parse(roads, lines)).changes
-  (_, updated) = updating.apply(roads, all)
-  Fs.syncs_before_failure = 3
-  expect writer.finish(updated).setback is not none
-  Fs.syncs_before_failure = none
-}
-
 test "a reader that has kept a log sees the next, though it's as long and the pages are the same" {
   harness.build("db", "s a -> b 1")
   built = io.read("db/pages")
   var session = Session.new("db")
   for seconds in 2..5 {
-    interrupt_update("db", "s {seconds}")
+    update_unsynced("db", "s {seconds}")
     Fs.files["db/pages"] = built
     expect time_of(edit session, "a", "b") == seconds
   }

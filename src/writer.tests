@@ -3,40 +3,40 @@ import sim
 import system { FakeDisk }
 import ./harness
 import ./ledger { Ledger }
+import ./leftovers
 import ./page { Damage }
 import ./pager { create_sample, first_bytes, put_filled }
 
 with Fs, Disk, FileInfo, FileControl = FakeDisk.new()
 
-fn commit_bytes(numbers: [Size], byte: u8) -> Commit {
+// Opens the sample to update, and fills some pages with a byte.
+fn write_bytes(numbers: [Size], byte: u8) -> (Writer, Pager) {
   var (writer, pages) = harness.open_to_update("db")
   for number in numbers { put_filled(edit pages, number, byte) }
-  writer.commit(edit pages)
+  (writer, pages)
+}
+
+fn commit_bytes(numbers: [Size], byte: u8) -> Commit {
+  (writer, pages) = write_bytes(numbers, byte)
+  writer.finish(pages)
+}
+
+fn commit_unsynced(numbers: [Size], byte: u8) {
+  (writer, pages) = write_bytes(numbers, byte)
+  leftovers.commit_without_last_sync(writer, pages)
 }
 
 // Leaves the folder as a kill would, after the log has its name and one page is torn.
-fn interrupt_commit(numbers: [Size], byte: u8) {
-  var (writer, pages) = harness.open_to_update("db")
-  for number in numbers { put_filled(edit pages, number, byte) }
+fn kill_commit(numbers: [Size], byte: u8) {
+  var pages = write_bytes(numbers, byte).1
   pages.hold_ledger_and_root()
-  redo.write(
-    drafts.create(Home.to_edit("db"), log_draft_name),
-    pages.held.keys(),
-    bulk.batch_pages,
-    (number, edit log) => log.extend(pages.held[number].value),
-  )
-  redo.publish(Home.to_edit("db"))
+  leftovers.put_log("db", pages.held)
   Fs.files["db/pages"][numbers[0] * page.size] = byte
-}
-
-fn write_and_give_up() {
-  var (writer, pages) = harness.open_to_update("db")
-  put_filled(edit pages, 1, 9)
 }
 
 test "changes count only once they're committed" {
   create_sample()
-  write_and_give_up()
+  _ = write_bytes([1], 9)
   expect first_bytes() == [1, 2, 3]
   expect commit_bytes([3, 1], 9) == Commit { pages: 3, setback: none }
   expect first_bytes() == [9, 2, 9] and not Fs.files.has("db/redo")
@@ -44,7 +44,7 @@ test "changes count only once they're committed" {
 
 test "readers see an interrupted commit whole, and the next commit finishes it" {
   create_sample()
-  interrupt_commit([1, 3], 9)
+  kill_commit([1, 3], 9)
   expect first_bytes() == [9, 2, 9]
   _ = commit_bytes([2], 8)
   expect first_bytes() == [9, 8, 9] and not Fs.files.has("db/redo")
@@ -57,14 +57,13 @@ test "a killed commit's log has the mode of the pages, whatever the umask" {
   create_sample()
   file_details.chmod("db/pages", mode)
   Fs.default_umask = umask
-  Fs.syncs_before_failure = 3
-  expect commit_bytes([1], 9).setback is not none
+  commit_unsynced([1], 9)
   expect mode_of("db/redo") == mode
 }
 
 test "a damaged log is refused" {
   create_sample()
-  interrupt_commit([1, 3], 9)
+  kill_commit([1, 3], 9)
   at = each(0, 7, 8, 15, 16, 4111, 4112, 8215)
   if each(true, false) { Fs.files["db/redo"][at] ^= 1 } else { Fs.files["db/redo"].truncate(at) }
   expect first_bytes() fails Damage.redo_log
@@ -72,7 +71,7 @@ test "a damaged log is refused" {
 
 test "a new file doesn't inherit the log of one that was deleted" {
   create_sample()
-  interrupt_commit([1], 9)
+  kill_commit([1], 9)
   io.remove("db/pages")
   create_sample()
   expect first_bytes() == [1, 2, 3]
@@ -81,7 +80,7 @@ test "a new file doesn't inherit the log of one that was deleted" {
 test "a power cut at any point leaves all of a commit or none" {
   create_sample()
   was_interrupted = each(false, true)
-  if was_interrupted { interrupt_commit([2], 2) }
+  if was_interrupted { kill_commit([2], 2) }
 
   Disk.garbles_torn_writes = true
   Disk.power_loss_after = each(0..12)
@@ -92,9 +91,7 @@ test "a power cut at any point leaves all of a commit or none" {
 
 test "a commit stands if its pages can't be synced in their places" {
   create_sample()
-  Fs.syncs_before_failure = 3  // The draft's, and the rename's of the log and its folder.
-  expect commit_bytes([1, 3], 9).setback is not none
-  Fs.syncs_before_failure = none
+  commit_unsynced([1, 3], 9)
 
   // The next commit has to write those pages again, though they read back as if they were saved.
   expect commit_bytes([2], 8).setback is none
@@ -225,7 +222,7 @@ test "a commit doesn't come to vouch for an old sheet" {
 
 test "an old log that's put back undoes no later commit" {
   create_sample()
-  interrupt_commit([1], 9)
+  kill_commit([1], 9)
   log = io.read("db/redo")
   _ = commit_bytes([1], 8)
   io.save("db/redo", log)
@@ -236,7 +233,7 @@ test "a log doesn't hide that the pages have missed a commit" {
   create_sample()
   earlier = io.read("db/pages")
   _ = commit_bytes([1], 8)
-  interrupt_commit([2], 9)
+  kill_commit([2], 9)
   io.save("db/pages", earlier)
   expect first_bytes() fails Damage.out_of_step
 }
