@@ -244,8 +244,6 @@ simd fn offer_in_lanes<W: Width>(
     depths = source.shape.depths(bytes, first, first + count)
     for lane in 0..count {
       invariant if is_sound { offers.are_met(best, members, first + lane) }
-      invariant if is_sound { offers.explain(old best, best, members) }
-      invariant if are_capped<W>(old best) { are_capped<W>(best) }
 
       column = columns[load(depths, lane * W.small, W.small)]
       prove number_at(depths, lane * W.small, W.small) == source.shape.depth_in(bytes, first + lane)

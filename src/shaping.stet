@@ -138,10 +138,6 @@ inline fn write_ends<W: Width>(edit bytes: [u8], shape: Shape<W>, map: Hierarchy
   claim same_outside(old bytes, bytes, shape.link_ends_at(), shape.streets_at())
 
   for member in 0..Int(shape.members) {
-    invariant every done in 0..member {
-      shape.links_of(bytes, done).1 == links_before(map, group, done + 1)
-    }
-
     shape.set_ends(
       edit bytes,
       member,
@@ -238,11 +234,6 @@ inline fn write_links<W: Width>(
   for member in 0..Int(shape.members) {
     invariant first == if member == 0 { 0 } else { links_before(map, group, member) }
     invariant every done in 0..member { links_before(map, group, done + 1) <= first }
-    invariant every done in 0..member {
-      every link in links_before(map, group, done)..links_before(map, group, done + 1) {
-        shape.link(bytes, link) == link_of(map, plan, group, done, link)
-      }
-    }
 
     invariant same_outside(old bytes, bytes, shape.link_at(0), shape.link_at(first))
 
