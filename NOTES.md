@@ -63,9 +63,8 @@ An *update* is any of `set`, `update`, `close` and `reopen`. README.md explains 
 - A shortcut counts as recomputed if what a courier meets on one of its streets has changed, or it has a
   new time or a new way.
 - If an update reaches the redo log but not the pages, it warns and exits with 0, since it's saved.
-- The log and its draft get the permissions that `pages` has when the update writes them. A user who
-  isn't in its group can't give them that group. Where that would shut a reader out, as with mode 640, the
-  update exits with 3 and changes nothing.
+- A user who isn't in the group of `pages` can't give the log that group. Where that would shut a reader out, as
+  with mode 640, the update exits with 3 and changes nothing.
 
 ### Stores
 - A folder that has `writer.lock` is a store's own, and `build` clears away any log or draft there. In
@@ -75,9 +74,9 @@ An *update* is any of `set`, `update`, `close` and `reopen`. README.md explains 
 - The counts of pages include the ledger's, which has one for each 325 in a store over 1.3 MB, and those of
   closures. The pages of a lifted closure are kept for later ones, so a store stays as large as it was at
   its fullest.
-- A store keeps times in 32 bits while its streets take under 2^31 - 1 seconds all together, and a time under
-  a closure counts once it's lifted. A store is built with 64 bits if it has a huge name or a junction of
-  thousands of streets, or on a large map, of a hundred that lead far apart. One that has 64 bits keeps them.
+- A time under a closure counts toward a widening once the closure is lifted, and a widened store stays so. A store
+  is built with 64 bits if its total needs them, or it has a huge name or a junction of thousands of streets, or on
+  a large map, of a hundred that lead far apart.
 - A store in format 4 becomes format 5 when it first has a closure. From then on, a build of this program
   that has no `close` command refuses it.
 - A store in format 1 or 2 that can't be written is converted in memory, by each command that reads it.
